@@ -1,0 +1,78 @@
+// A braille code: the characters, indicators and contractions of a transcriber's table.
+import unicode
+import ./dots { Dots }
+
+pub type Cells = List<Dots> where not it.is_empty()
+
+// A number carries on through a `numeric` sign, such as a decimal point. A `separator`, such as a
+// hyphen or the space, ends a word.
+pub type Kind = letter | digit | sign | numeric | separator
+
+pub data Character { kind: Kind, cells: Cells }
+
+// Each of these is a rule that adds cells which stand for no print character.
+pub table Indicator | keyword: Str   | title: Str             | purpose: Str {
+  capital           | "capital"      | "capital sign"         | "the next letter is a capital"
+  capital_word      | "capital-word" | "capital word sign"    | "a run of capitals begins"
+  capital_end       | "capital-end"  | "end of capitals sign" | "small letters follow capitals"
+  number            | "number"       | "number sign"          | "a number begins"
+  letter            | "letter"       | "letter sign"          | "not a digit or a whole-word sign"
+  continuation      | "continuation" | "continuation sign"    | "the word goes on in the next line"
+}
+
+// Where a group of letters stands in its word. `joined` is for letters that would be a whole word,
+// but for what's attached to them by punctuation or digits, as in "and/or".
+pub table Place | title: Str {
+  word          | "whole word"
+  start         | "start of word"
+  middle        | "middle of word"
+  end           | "end of word"
+  joined        | "joined word"
+}
+
+// `letters` are in lower case, and `line` is the contraction's line in the table.
+pub data Contraction { letters: List<Char>, cells: Cells, places: List<Place>, line: Size }
+  where not letters.is_empty()
+
+pub fn Contraction.name(self) -> Text { @letters.map(letter => "{letter}").join("") }
+
+pub type Code {
+  pub readonly characters: Map<Char, Character>,
+  pub readonly contractions: List<Contraction>,
+  indicators: List<Cells>,
+  by_first_letter: Map<Char, List<Size>>,
+} where indicators.size == Indicator.all.size
+
+// `indicators` are in the order of `Indicator.all`.
+pub fn Code.new(
+  take characters: Map<Char, Character>,
+  take indicators: List<Cells>,
+  take contractions: List<Contraction>,
+) -> Code {
+  require indicators.size == Indicator.all.size
+
+  var by_first_letter = Map<Char, List<Size>>()
+  for id, contraction in contractions {
+    by_first_letter.get_or_insert(contraction.letters[0], []).push(id)
+  }
+
+  Code { characters, contractions, indicators, by_first_letter }
+}
+
+// Returns the small letter for a capital, and any other character as it is. A capital that isn't
+// just the large form of its small letter, such as İ, is left alone so that it isn't misspelled.
+pub fn small(char: Char) -> Char {
+  lower = unicode.lower_char(char)
+  if unicode.upper_char(lower) == char { lower } else { char }
+}
+
+pub fn is_capital(char: Char) -> Bool { small(char) != char }
+
+pub fn Code.character(self, char: Char) -> read Character? { @characters.get(small(char)) }
+
+pub fn Code.indicator(self, indicator: Indicator) -> [Dots] { @indicators[Int(indicator)] }
+
+// Returns positions in `contractions`, in the table's order.
+pub fn Code.starting_with(self, char: Char) -> [Size] {
+  @by_first_letter.get(small(char)) else return []
+}
