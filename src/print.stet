@@ -1,0 +1,57 @@
+// The print of a paragraph, and how it falls into words.
+import ./code { Code }
+
+// A boundary is a mark between two characters. It's never embossed, and doesn't end a word.
+pub type Item = typed(Char) | boundary
+
+pub fn Item.char(self) -> Char? {
+  if self is :typed(char) { char } else { none }
+}
+
+pub fn items_of(text: Str) -> List<Item> { text.char_list().map(char => :typed(char)) }
+
+pub fn text_of(items: [Item]) -> Text {
+  var text = ""
+  for item in items {
+    if item.char() is some(char) { text.push_char(char) }
+  }
+
+  text
+}
+
+// What an item is, according to a table.
+pub type Role = small | capital | digit | sign | numeric | separator | missing | boundary
+
+pub fn Role.is_letter(self) -> Bool { self is :small | :capital }
+
+pub fn role(braille: Code, item: Item) -> Role {
+  char = item.char() else return :boundary
+  character = braille.character(char) else return :missing
+  match character.kind {
+    :letter => if code.is_capital(char) { :capital } else { :small }
+    :digit => :digit
+    :sign => :sign
+    :numeric => :numeric
+    :separator => :separator
+  }
+}
+
+// The role of the first item that isn't a boundary.
+pub fn first_role(braille: Code, items: [Item]) -> Role? {
+  role(braille, try items.first_where(item => item is not :boundary))
+}
+
+pub data Span { from: Size, to: Size }
+
+// A word is all that lies between two separators, with its punctuation. A separator is a word by
+// itself, so that a paragraph's words cover all of it.
+pub fn word_around(braille: Code, items: [Item], at: Size) -> Span {
+  require at < items.size
+
+  if role(braille, items[at]) is :separator { return Span { from: at, to: at + 1 } }
+
+  var from = at, to = at + 1
+  while from > 0 and role(braille, items[from - 1]) is not :separator { from -= 1 }
+  while to < items.size and role(braille, items[to]) is not :separator { to += 1 }
+  Span { from, to }
+}
