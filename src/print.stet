@@ -41,6 +41,11 @@ pub fn first_role(braille: Code, items: [Item]) -> Role? {
   role(braille, try items.first_where(item => item is not :boundary))
 }
 
+// The role of the last item that isn't a boundary.
+pub fn last_role(braille: Code, items: [Item]) -> Role? {
+  role(braille, try items.last_where(item => item is not :boundary))
+}
+
 pub data Span { from: Size, to: Size }
 
 // A word is all that lies between two separators, with its punctuation. A separator is a word by

@@ -37,3 +37,47 @@ test "each cell says which print it's for" {
     Cell { dots: 0, origin: :missing, from: 3, to: 4 },
   ]
 }
+
+test "a contraction is used only in the places that the table gives" {
+  expect braille_of("can cans scan") == "c cans scan"               // whole word
+  expect braille_of("concert bacon second") == "3c]t bacon second"  // start
+  expect braille_of("eat seat sea") == "eat s1t sea"                // middle
+  expect braille_of("ingot singer sing") == "9got s+] s+"           // middle or end
+  expect braille_of("the then other bathe") == "! !n o!r ba!"       // anywhere
+}
+
+test "a whole word may have punctuation around it, but nothing attached by it" {
+  expect braille_of("“Go!” so-so") == "8,g60 s-s"
+  expect braille_of("go.com it/you and/or") == "go4com it_/y\\ &_/or"
+  expect braille_of("sea's it's") == "sea's x's"
+}
+
+test "a word is written in the fewest cells, and earlier entries settle a tie" {
+  expect braille_of("thence") == "?;e"    // not the-n-c-e
+  expect braille_of("dear") == "de>"      // not d-ea-r
+  expect braille_of("coffee") == "c(fee"  // not c-o-ff-e-e
+  expect braille_of("fenced") == "f;ed"   // not f-en-c-ed
+}
+
+test "a contraction may follow an indicator, but not hide one" {
+  expect braille_of("The THE tHe THe") == ",! ,,! t,he ,,?,'e"
+}
+
+test "nothing is contracted after a digit" { expect braille_of("1st 3ed st1") == "#ast #c;ed st#a" }
+
+test "a contraction doesn't cross a boundary" {
+  expect braille_of("mishap mis|hap") == "mi%ap mishap"
+  expect braille_of("sweetheart sweet|heart") == "swee!>t sweethe>t"
+  expect braille_of("b|ut |but|") == "but b"
+}
+
+test "a boundary doesn't start or end a word" {
+  expect braille_of("can|not s|ing se|a ba|con") == "cannot s+ sea bacon"
+}
+
+test "a contraction's cells stand for all of its letters" {
+  cells = paragraph(english, marked("a Day"))[2..]
+  expect cells.map(cell => (cell.from, cell.to)) == [(2, 5), (2, 5), (2, 5)]
+  expect cells[0].origin is :indicator(:capital)
+  expect cells[2].origin is :contraction(id) and english.contractions[id].name() == "day"
+}
