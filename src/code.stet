@@ -41,6 +41,7 @@ pub type Code {
   pub readonly contractions: List<Contraction>,
   indicators: List<Cells>,
   by_first_letter: Map<Char, List<Size>>,
+  word_signs: Set<List<Dots>>,
 } where indicators.size == Indicator.all.size
 
 // `indicators` are in the order of `Indicator.all`.
@@ -51,12 +52,13 @@ pub fn Code.new(
 ) -> Code {
   require indicators.size == Indicator.all.size
 
-  var by_first_letter = Map<Char, List<Size>>()
+  var by_first_letter = Map<Char, List<Size>>(), word_signs = Set<List<Dots>>()
   for id, contraction in contractions {
     by_first_letter.get_or_insert(contraction.letters[0], []).push(id)
+    if contraction.places.has(:word) { word_signs.add(contraction.cells) }
   }
 
-  Code { characters, contractions, indicators, by_first_letter }
+  Code { characters, contractions, indicators, by_first_letter, word_signs }
 }
 
 // Returns the small letter for a capital, and any other character as it is. A capital that isn't
@@ -76,3 +78,6 @@ pub fn Code.indicator(self, indicator: Indicator) -> [Dots] { @indicators[Int(in
 pub fn Code.starting_with(self, char: Char) -> [Size] {
   @by_first_letter.get(small(char)) else return []
 }
+
+// Whether these cells, standing alone, are read as a contraction.
+pub fn Code.is_word_sign(self, cells: [Dots]) -> Bool { @word_signs.has(cells) }

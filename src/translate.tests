@@ -81,3 +81,10 @@ test "a contraction's cells stand for all of its letters" {
   expect cells[0].origin is :indicator(:capital)
   expect cells[2].origin is :contraction(id) and english.contractions[id].name() == "day"
 }
+
+test "letters that would be read as another word get the letter sign" {
+  expect braille_of("Plan B.") == ",plan ;,b4"
+  expect braille_of("(x) x-ray CD cd") == `"<;x"> ;x-ray ;,,cd ;cd`
+  expect braille_of("a I O but could") == "a ,i ,o b cd"
+  expect braille_of("e.g. 4k don't") == "e4g4 #dk don't"
+}
