@@ -41,12 +41,14 @@ type Way { first: Size? = none, cells: Int = 0, rank: Int = 0 }
 fn Way.is_better_than(self, other: Way) -> Bool { (@cells, @rank) < (other.cells, other.rank) }
 
 // Returns, for each item, the contraction to begin there if no earlier one covers it. Together they
-// write the word in the fewest cells. `needed` has the indicator that goes before each item.
-pub fn choose(braille: Code, word: [Item], needed: [Indicator?]) -> List<Size?> {
+// write the word in the fewest cells. `needed` has the indicator that goes before each item, and
+// `forbidden` names the contractions that are forbidden everywhere.
+pub fn choose(braille: Code, word: [Item], needed: [Indicator?], forbidden: [Text]) -> List<Size?> {
   require needed.size == word.size
 
   // A contraction after a digit could be read as part of the number.
   first_digit = word.find_where(item => print.role(braille, item) is :digit) else word.size
+  forbidden_here = print.forbidden_in(word)
 
   var ways = List.filled(word.size + 1, Way {})
   for at in reverse 0..word.size {
@@ -56,6 +58,9 @@ pub fn choose(braille: Code, word: [Item], needed: [Indicator?]) -> List<Size?> 
       for id in braille.starting_with(char) {
         contraction = braille.contractions[id]
         if at > first_digit or not fits(braille, word, at, contraction) { continue }
+
+        name = contraction.name()
+        if forbidden.has(name) or forbidden_here.has(name) { continue }
 
         // An indicator can't go inside a contraction.
         to = at + contraction.letters.size

@@ -2,13 +2,16 @@
 import ./code { Code }
 
 // A boundary is a mark between two characters. It's never embossed, and doesn't end a word.
-pub type Item = typed(Char) | boundary
+//
+// `forbidden` names contractions that the character's word may not use. Forbidding one marks every
+// character of the word, so that the choice outlasts a correction and goes when the word does.
+pub type Item = typed(Char, forbidden: List<Text>) | boundary
 
 pub fn Item.char(self) -> Char? {
-  if self is :typed(char) { char } else { none }
+  if self is :typed(char, _) { char } else { none }
 }
 
-pub fn items_of(text: Str) -> List<Item> { text.char_list().map(char => :typed(char)) }
+pub fn items_of(text: Str) -> List<Item> { text.char_list().map(char => :typed(char, [])) }
 
 pub fn text_of(items: [Item]) -> Text {
   var text = ""
@@ -59,4 +62,32 @@ pub fn word_around(braille: Code, items: [Item], at: Size) -> Span {
   while from > 0 and role(braille, items[from - 1]) is not :separator { from -= 1 }
   while to < items.size and role(braille, items[to]) is not :separator { to += 1 }
   Span { from, to }
+}
+
+pub fn Item.forbids(self, name: Str) -> Bool {
+  self is :typed(_, forbidden) and forbidden.has(name)
+}
+
+// The contractions that are forbidden in this word alone.
+pub fn forbidden_in(word: [Item]) -> List<Text> {
+  var names = List<Text>()
+  for item in word {
+    if item is :typed(_, forbidden) {
+      for name in forbidden { names.push_unique(name) }
+    }
+  }
+
+  names
+}
+
+pub fn forbid(edit word: [Item], name: Str) {
+  for edit item in word {
+    if edit item is :typed(_, forbidden) { forbidden.push_unique(name) }
+  }
+}
+
+pub fn allow(edit word: [Item], name: Str) {
+  for edit item in word {
+    if edit item is :typed(_, forbidden) { forbidden.retain(each => each != name) }
+  }
 }

@@ -12,12 +12,13 @@ pub type Origin = character | contraction(Size) | indicator(Indicator) | missing
 // The cell stands for the items `from..to` of its paragraph, or is an indicator that precedes them.
 pub data Cell { dots: Dots, origin: Origin, from: Size, to: Size }
 
-pub fn paragraph(braille: Code, items: [Item]) -> List<Cell> {
+// `forbidden` names the contractions that are forbidden everywhere.
+pub fn paragraph(braille: Code, items: [Item], forbidden: [Text]) -> List<Cell> {
   var cells = List<Cell>(), at: Size = 0
   while at < items.size {
     span = print.word_around(braille, items, at)
     word = items[at..span.to]
-    var written = write_word(braille, word)
+    var written = write_word(braille, word, forbidden)
     add_letter_sign(edit written, braille, word)
     for cell in written {
       cells.push(Cell { ..cell, from: at + cell.from, to: at + cell.to })
@@ -30,9 +31,9 @@ pub fn paragraph(braille: Code, items: [Item]) -> List<Cell> {
 }
 
 // Here a cell's `from` and `to` count from the start of the word.
-fn write_word(braille: Code, word: [Item]) -> List<Cell> {
+fn write_word(braille: Code, word: [Item], forbidden: [Text]) -> List<Cell> {
   needed = indicators.for_word(braille, word)
-  chosen = contractions.choose(braille, word, needed)
+  chosen = contractions.choose(braille, word, needed, forbidden)
   var cells = List<Cell>(), at: Size = 0
   while at < word.size {
     size = if chosen[at] is some(id) { braille.contractions[id].letters.size } else { 1 }

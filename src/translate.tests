@@ -1,6 +1,6 @@
 import ./samples { ascii, english, marked }
 
-fn braille_of(text: Str) -> Text { ascii(paragraph(english, marked(text))) }
+fn braille_of(text: Str) -> Text { ascii(paragraph(english, marked(text), [])) }
 
 test "capitals get their signs" {
   expect braille_of("Tom") == ",tom"
@@ -28,7 +28,7 @@ test "a letter after a number isn't left to read as a digit" {
 test "a boundary changes no indicator" { expect braille_of("U|K 1|2 3|a |") == ",,uk #ab #c;a " }
 
 test "each cell says which print it's for" {
-  expect paragraph(english, marked("a|É☃")) == [
+  expect paragraph(english, marked("a|É☃"), []) == [
     Cell { dots: 1, origin: :character, from: 0, to: 1 },
     Cell { dots: 32, origin: :indicator(:capital), from: 2, to: 3 },
     Cell { dots: 24, origin: :character, from: 2, to: 3 },
@@ -76,7 +76,7 @@ test "a boundary doesn't start or end a word" {
 }
 
 test "a contraction's cells stand for all of its letters" {
-  cells = paragraph(english, marked("a Day"))[2..]
+  cells = paragraph(english, marked("a Day"), [])[2..]
   expect cells.map(cell => (cell.from, cell.to)) == [(2, 5), (2, 5), (2, 5)]
   expect cells[0].origin is :indicator(:capital)
   expect cells[2].origin is :contraction(id) and english.contractions[id].name() == "day"
@@ -87,4 +87,24 @@ test "letters that would be read as another word get the letter sign" {
   expect braille_of("(x) x-ray CD cd") == `"<;x"> ;x-ray ;,,cd ;cd`
   expect braille_of("a I O but could") == "a ,i ,o b cd"
   expect braille_of("e.g. 4k don't") == "e4g4 #dk don't"
+}
+
+test "a contraction can be forbidden everywhere, and shorter ones take over" {
+  expect ascii(paragraph(english, marked("The other day"), ["the", "day"])) == ",?e o?] day"
+}
+
+test "a contraction can be forbidden in one word, and allowed again" {
+  var items = marked("cone cone")
+  print.forbid(edit items[..4], "con")
+  print.forbid(edit items[..4], "one")
+  expect ascii(paragraph(english, items, [])) == "cone 3e"
+
+  print.allow(edit items[..4], "one")
+  expect ascii(paragraph(english, items, [])) == `c"o 3e`
+}
+
+test "a word's choice covers letters that are typed into it later" {
+  var items = marked("s")
+  print.forbid(edit items, "ing")
+  expect ascii(paragraph(english, items + marked("ing sing"), [])) == "s9g s+"
 }
