@@ -7,7 +7,7 @@ import ./print { Item }
 
 // A contraction is named by its position in the code's `contractions`. A `missing` cell only holds
 // the place of a character that the table lacks.
-pub type Origin = character | contraction(Size) | indicator(Indicator) | missing
+pub type Origin = space | character | contraction(Size) | indicator(Indicator) | missing
 
 // The cell stands for the items `from..to` of its paragraph, or is an indicator that precedes them.
 pub data Cell { dots: Dots, origin: Origin, from: Size, to: Size }
@@ -46,6 +46,7 @@ fn write_word(braille: Code, word: [Item], forbidden: [Text]) -> List<Cell> {
       add(edit cells, braille.contractions[id].cells, :contraction(id), at, to)
     } else if word[at].char() is some(char) {
       match braille.character(char) {
+        some(_) if char == ' ' => add(edit cells, [dots.blank], :space, at, to)
         some(character) => add(edit cells, character.cells, :character, at, to)
         none => add(edit cells, [dots.blank], :missing, at, to)
       }
