@@ -1,6 +1,7 @@
 // What several modules' tests share.
 import ./code { Code }
 import ./dots
+import ./letter { Letter }
 import ./print { Item }
 import ./table_file
 import ./translate { Cell }
@@ -17,4 +18,18 @@ pub fn marked(text: Str) -> List<Item> {
 // Writes cells in Braille ASCII, in lower case as braille books quote it.
 pub fn ascii(cells: [Cell]) -> Text {
   cells.map(cell => dots.ascii(cell.dots).lower_ascii()).utf8_lossy()
+}
+
+pub fn letter_of(text: Str) -> Letter { Letter.of_text(Frozen.of(english), text) }
+
+// The letter's print, with | for a boundary and a line for each paragraph.
+pub fn print_of(letter: Letter) -> Text {
+  letter.paragraphs
+    .map(each => each.items.map(item => "{item.char() else '|'}").join(""))
+    .join("\n")
+}
+
+// The letter's lines, in Braille ASCII.
+pub fn lines_of(letter: Letter) -> List<Text> {
+  letter.paragraphs.flat_map(paragraph => paragraph.lines.map(line => ascii(line)))
 }

@@ -1,0 +1,173 @@
+// A letter: its print, the choices made about it, and its braille, which every edit keeps current.
+import unicode
+import ./code { Code }
+import ./print { Item, Span }
+import ./translate
+import ./wrap { Line, Width }
+
+pub type Height = Size where it >= 1
+
+// The usual size is that of 11 by 11½ inch braille paper.
+pub data PageSize { cells: Width = 40, lines: Height = 25 }
+
+// The gap before an item of a paragraph, or at the paragraph's end.
+pub data Position { paragraph: Size = 0, at: Size = 0 }
+
+// `missing` has the position of each item that the table lacks.
+pub type Paragraph {
+  pub readonly items: List<Item>,
+  pub readonly lines: List<Line>,
+  pub readonly cell_count: Int,
+  pub readonly missing: List<Size>,
+}
+
+fn typeset(take items: List<Item>, braille: Code, forbidden: [Text], width: Width) -> Paragraph {
+  cells = translate.paragraph(braille, items, forbidden)
+  lines = wrap.lines(cells, width, braille.indicator(:continuation)[0])
+  missing = cells.filter(cell => cell.origin is :missing).map(cell => cell.from)
+  Paragraph { items, cell_count: lines.sum(line => line.size), lines, missing }
+}
+
+// `forbidden` names the contractions that are forbidden everywhere. Paragraphs are shared between
+// copies of a letter, since the screen copies it for every key and undo keeps earlier ones.
+pub type Letter {
+  pub readonly braille: Frozen<Code>,
+  pub readonly page: PageSize,
+  pub readonly forbidden: List<Text>,
+  pub readonly paragraphs: List<Frozen<Paragraph>>,
+}
+
+pub fn Letter.new(
+  take braille: Frozen<Code>,
+  page: PageSize,
+  take forbidden: List<Text>,
+  take print_paragraphs: List<List<Item>>,
+) -> Letter {
+  if print_paragraphs.is_empty() { print_paragraphs.push([]) }
+
+  var paragraphs = List<Frozen<Paragraph>>()
+  for items in take print_paragraphs {
+    paragraphs.push(Frozen.of(typeset(items, braille.value, forbidden, page.cells)))
+  }
+
+  Letter { braille, page, forbidden, paragraphs }
+}
+
+// Each line of the text is a paragraph.
+pub fn Letter.of_text(take braille: Frozen<Code>, text: Str) -> Letter {
+  Letter(braille, PageSize {}, [], split_paragraphs(text.trim_prefix("\u{feff}").trim_end()))
+}
+
+// An accent is joined to its letter, as a table lists it. A terminal pastes a line's end as CR.
+fn split_paragraphs(text: Str) -> List<List<Item>> {
+  joined = unicode.nfc(text).replace("\r\n", "\n").replace("\r", "\n")
+  joined.split('\n').map(line => print.items_of(line))
+}
+
+pub fn Letter.items(self, paragraph: Size) -> [Item] { @paragraphs[paragraph].items }
+
+fn Letter.typeset(self, take items: List<Item>) -> Frozen<Paragraph> {
+  Frozen.of(typeset(items, @braille.value, @forbidden, @page.cells))
+}
+
+// Returns the position after the text.
+pub fn Letter.insert(edit self, position: Position, text: Str) -> Position {
+  var parts = split_paragraphs(text)
+  items = @items(position.paragraph)
+  parts[0] = items[..position.at] + parts[0]
+  last = parts.size - 1
+  end = Position { paragraph: position.paragraph + last, at: parts[last].size }
+  parts[last].extend(items[position.at..])
+
+  typed = parts.map(part => @typeset(part))
+  @paragraphs = @paragraphs[..position.paragraph] + typed + @paragraphs[position.paragraph + 1..]
+  end
+}
+
+pub fn Letter.insert_boundary(edit self, position: Position) {
+  var items = copy @items(position.paragraph)
+  items.insert(position.at, :boundary)
+  @paragraphs[position.paragraph] = @typeset(items)
+}
+
+// Removes the item after the position, or at a paragraph's end joins the next one to it.
+pub fn Letter.remove(edit self, position: Position) {
+  var items = copy @items(position.paragraph)
+  if position.at < items.size {
+    _ = items.remove(position.at)
+  } else {
+    items.extend(@paragraphs.remove(position.paragraph + 1).items)
+  }
+
+  @paragraphs[position.paragraph] = @typeset(items)
+}
+
+// The position one step back, or none at the start of the letter.
+pub fn Letter.before(self, position: Position) -> Position? {
+  if position.at > 0 { return Position { ..position, at: position.at - 1 } }
+  if position.paragraph == 0 { return none }
+  Position { paragraph: position.paragraph - 1, at: @items(position.paragraph - 1).size }
+}
+
+// The position one step on, or none at the end of the letter.
+pub fn Letter.after(self, position: Position) -> Position? {
+  if position.at < @items(position.paragraph).size {
+    return Position { ..position, at: position.at + 1 }
+  }
+
+  if position.paragraph + 1 == @paragraphs.size { return none }
+  Position { paragraph: position.paragraph + 1 }
+}
+
+pub fn Letter.end(self) -> Position {
+  Position { paragraph: @paragraphs.size - 1, at: @items(@paragraphs.size - 1).size }
+}
+
+pub fn Letter.set_page(edit self, page: PageSize) {
+  self = Letter(@braille, page, @forbidden, @paragraphs.map(paragraph => copy paragraph.items))
+}
+
+pub fn Letter.forbid_everywhere(edit self, name: Str, is_forbidden: Bool) {
+  var forbidden = @forbidden.filter(each => each != name)
+  if is_forbidden { forbidden.push(name) }
+  self = Letter(@braille, @page, forbidden, @paragraphs.map(paragraph => copy paragraph.items))
+}
+
+pub fn Letter.forbid_in_word(
+  edit self,
+  paragraph: Size,
+  word: Span,
+  name: Str,
+  is_forbidden: Bool,
+) {
+  var items = copy @items(paragraph)
+  if is_forbidden {
+    print.forbid(edit items[word.from..word.to], name)
+  } else {
+    print.allow(edit items[word.from..word.to], name)
+  }
+
+  @paragraphs[paragraph] = @typeset(items)
+}
+
+// The cells of every line, with the blank ones between words.
+pub fn Letter.cell_count(self) -> Int { @paragraphs.sum(paragraph => paragraph.cell_count) }
+
+// How many lines of braille come before a paragraph.
+pub fn Letter.lines_before(self, paragraph: Size) -> Int {
+  @paragraphs[..paragraph].sum(each => each.lines.size)
+}
+
+pub fn Letter.page_count(self) -> Int { @lines_before(@paragraphs.size).ceil_div(@page.lines) }
+
+// Each character that the table lacks, with how often it's used, in order of first use.
+pub fn Letter.missing(self) -> Map<Char, Int> {
+  var counts = Map<Char, Int>()
+  for paragraph in @paragraphs {
+    for at in paragraph.missing {
+      counts.increment(paragraph.items[at].char() else panic("only a character can be missing"))
+    }
+  }
+
+  counts
+}

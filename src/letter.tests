@@ -1,0 +1,61 @@
+import ./samples { letter_of, lines_of, print_of }
+
+test "a new letter has one empty line on one page" {
+  letter = letter_of("")
+  expect lines_of(letter) == [""] and letter.cell_count() == 0 and letter.page_count() == 1
+}
+
+test "any kind of line ending starts a paragraph, and accents join their letters" {
+  expect print_of(letter_of("\u{feff}a\r\nb\rc\n\ne\u{301}\n")) == "a\nb\nc\n\né"
+}
+
+test "the braille follows each edit" {
+  var letter = letter_of("sing")
+  expect letter.insert(Position { at: 1 }, "o\nth") == Position { paragraph: 1, at: 2 }
+  expect lines_of(letter) == ["s", "?+"]
+
+  letter.remove(Position { at: 2 })
+  expect print_of(letter) == "sothing" and lines_of(letter) == ["so?+"]
+
+  letter.insert_boundary(Position { at: 3 })
+  expect print_of(letter) == "sot|hing" and lines_of(letter) == ["soth+"]
+
+  letter.remove(Position { at: 3 })
+  expect lines_of(letter) == ["so?+"]
+}
+
+test "a step goes from one paragraph to the next, and stops at the ends" {
+  letter = letter_of("a\nb")
+  expect letter.after(Position { at: 1 }) == Position { paragraph: 1 }
+  expect letter.before(Position { paragraph: 1 }) == Position { at: 1 }
+  expect letter.before(Position {}) is none and letter.after(letter.end()) is none
+}
+
+test "the counts follow the page size" {
+  var letter = letter_of("and the people\n\nfor you")
+  expect letter.cell_count() == 8 and letter.page_count() == 1
+
+  letter.set_page(PageSize { cells: 3, lines: 2 })
+  expect lines_of(letter) == ["& !", "p", "", "= y"]
+  expect letter.cell_count() == 7 and letter.page_count() == 2
+
+  letter.set_page(PageSize { cells: 3, lines: 3 })
+  expect letter.page_count() == 2
+}
+
+test "forbidding reaches one word or every paragraph, and text that's typed later" {
+  var letter = letter_of("for for\nfor")
+  letter.forbid_in_word(0, Span { from: 4, to: 7 }, "for", true)
+  expect lines_of(letter) == ["= for", "="]
+
+  letter.forbid_everywhere("for", true)
+  _ = letter.insert(letter.end(), " fort")
+  expect lines_of(letter) == ["for for", "for fort"]
+
+  letter.forbid_everywhere("for", false)
+  expect lines_of(letter) == ["= for", "= =t"]
+}
+
+test "missing characters are counted" {
+  expect letter_of("5€\n\t☃ €").missing() == Map.of_pairs([('€', 2), ('\t', 1), ('☃', 1)])
+}
