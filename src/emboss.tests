@@ -1,0 +1,30 @@
+import ./letter { PageSize }
+import ./samples { letter_of }
+
+test "lines and pages end where the page size says" {
+  var letter = letter_of("Dear Ann,\n\nThe 2 of us")
+  letter.set_page(PageSize { cells: 10, lines: 2 })
+  expect brf(letter) == ",DE> ,ANN1\r\n\r\n\x0c,! #B ( U\r\n\x0c"
+}
+
+test "there are no pages while a character is missing" {
+  expect brf(letter_of(each("☃", "fine\nand a\ttab"))) fails MissingCharacters {}
+}
+
+type Small = Int where 2 <= it <= 9
+
+test "the file fits the page, and has the cells and pages that were counted" (
+  keys: List<u8>,
+  cells: Small,
+  lines: Small,
+) {
+  var letter =
+    letter_of(keys.map(key => ["a", "B", "7", " ", "\n", "day", "é", "."][key % 8]).join(""))
+  letter.set_page(PageSize { cells, lines: lines - 1 })
+  text = brf(letter).utf8_lossy()
+  pages = text.trim_suffix("\x0c").split('\x0c').map(page => page.lines())
+  expect pages.size == letter.page_count()
+  expect pages.all(page => page.size < lines and page.all(line => line.size <= cells))
+  expect pages[..pages.size - 1].all(page => page.size == lines - 1)
+  expect text.bytes.count(byte => byte >= ' ') == letter.cell_count()
+}
