@@ -1,0 +1,28 @@
+import ./samples { english, lines_of }
+
+const sample =
+  `{"cells_per_line":8,"lines_per_page":3,"forbidden_everywhere":["the"],"paragraphs":[`
+    + `[{"text":"mis"},"boundary",{"text":"hap "},{"forbidding":["dish",["dis"]]}],[],[{"text":"the"}]]}`
+
+test "a saved letter is read with its marks and page size, and written as it was" {
+  letter = decode(Frozen.of(english), sample)
+  expect lines_of(letter) == ["mishap", "di%", "", "?e"]
+  expect encode(letter) == sample
+}
+
+test "any letter reads back the same" (
+  page: PageSize,
+  forbidden: List<Text>,
+  paragraphs: List<List<Item>>,
+) {
+  letter = Letter(Frozen.of(english), page, forbidden, paragraphs)
+  read = decode(letter.braille, encode(letter))
+  expect read.paragraphs == letter.paragraphs and read.page == page and read.forbidden == forbidden
+}
+
+test "anything else is refused" {
+  too_narrow = sample.replace(":8", ":1")
+  from_a_later_version = sample.replace(`"lines_per_page"`, `"margin":2,"lines_per_page"`)
+  contents: Str = each("", "Dear Ann", `{}`, too_narrow, from_a_later_version)
+  expect decode(Frozen.of(english), contents) fails json.Error { .. }
+}
