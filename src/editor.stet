@@ -1,0 +1,154 @@
+// A letter with a caret in it. This module knows nothing about keys or drawing.
+import ./letter { Letter, PageSize, Position }
+import ./link { Spot }
+import ./print_rows
+
+pub type Move = left | right | up | down | home | end | page_up | page_down | first | last
+
+pub type Editor {
+  pub readonly letter: Letter,
+  pub readonly caret: Position = Position {},
+  // This goes up at each change to the letter.
+  pub readonly revision: Int = 0,
+  // This is set while the caret moves through the braille, where several cells may share a
+  // position.
+  braille_caret: Spot? = none,
+  // The column to return to, as the caret goes up or down past shorter rows.
+  goal_column: Int? = none,
+}
+
+pub fn Editor.new(take letter: Letter) -> Editor { Editor { letter, caret: letter.end() } }
+
+pub fn Editor.is_in_braille(self) -> Bool { @braille_caret is not none }
+
+pub fn Editor.spot(self) -> Spot { @braille_caret else link.spot_for(@letter, @caret) }
+
+pub fn Editor.switch_side(edit self) {
+  @braille_caret = if @is_in_braille() { none } else { @spot() }
+  @goal_column = none
+}
+
+fn Editor.go_to(edit self, position: Position) {
+  @caret = position
+  @goal_column = none
+  if @is_in_braille() { @braille_caret = link.spot_for(@letter, position) }
+}
+
+fn Editor.go_to_spot(edit self, spot: Spot) {
+  @caret = link.position_for(@letter, spot)
+  if @is_in_braille() { @braille_caret = spot }
+}
+
+// `columns` is the width at which the print is wrapped. Page up and down go by pages of braille.
+pub fn Editor.move(edit self, move: Move, columns: Int) {
+  if move is not :up | :down { @goal_column = none }
+  match move {
+    :first => @go_to(Position {})
+    :last => @go_to(@letter.end())
+    :page_up => if not @move_lines(-@letter.page.lines) { @go_to(Position {}) }
+    :page_down => if not @move_lines(@letter.page.lines) { @go_to(@letter.end()) }
+    _ if @is_in_braille() => @move_in_braille(move)
+    _ => @move_in_print(move, columns)
+  }
+}
+
+fn Editor.move_in_print(edit self, move: Move, columns: Int) {
+  window = print_rows.around(@letter, @caret, columns, 1)
+  row = window.rows[window.current]
+  match move {
+    :left => @go_to(@letter.before(@caret) else return)
+    :right => @go_to(@letter.after(@caret) else return)
+    :home => @go_to(row.position_at(@letter, 0))
+    :end => @go_to(row.position_at(@letter, columns))
+    else => {
+      target = window.rows.get(window.current + if move is :up { -1 } else { 1 }) else return
+      column = @goal_column else row.column_of(@letter, @caret)
+      @go_to(target.position_at(@letter, column))
+      @goal_column = column
+    }
+  }
+}
+
+fn Editor.move_in_braille(edit self, move: Move) {
+  spot = @spot()
+  size = link.line_at(@letter, spot).size
+  match move {
+    :left if spot.cell > 0 => @go_to_spot(Spot { ..spot, cell: spot.cell - 1 })
+    :left => if @move_lines(-1) { @move_in_braille(:end) }
+    :right if spot.cell < size => @go_to_spot(Spot { ..spot, cell: spot.cell + 1 })
+    :right => if @move_lines(1) { @move_in_braille(:home) }
+    :home => @go_to_spot(Spot { ..spot, cell: 0 })
+    :end => @go_to_spot(Spot { ..spot, cell: size })
+    else => {
+      @goal_column = @goal_column else spot.cell
+      _ = @move_lines(if move is :up { -1 } else { 1 })
+    }
+  }
+}
+
+// Goes down by lines of braille, or up if the count is negative. Returns false if there's no such
+// line.
+fn Editor.move_lines(edit self, count: Int) -> Bool {
+  spot = @spot()
+  start = link.line_start(@letter, link.line_number(@letter, spot) + count) else return false
+  cell = min(@goal_column else spot.cell, link.line_at(@letter, start).size)
+  @go_to_spot(Spot { ..start, cell })
+  true
+}
+
+// Goes to the next character that the table lacks, starting again from the top if need be.
+pub fn Editor.find_missing(edit self) -> Bool {
+  var all = List<Position>()
+  for paragraph, each in @letter.paragraphs {
+    for at in each.missing { all.push(Position { paragraph, at }) }
+  }
+
+  here = (@caret.paragraph, @caret.at)
+  @go_to(
+    all.first_where(each => (each.paragraph, each.at) > here) else all.first() else return false
+  )
+  true
+}
+
+// Every change to the letter goes through here. `change` returns where the caret is to be.
+fn Editor.apply(edit self, change: fn(edit Letter) -> Position) {
+  caret = change(edit @letter)
+  @revision += 1
+  @go_to(caret)
+}
+
+pub fn Editor.insert(edit self, text: Str) {
+  caret = @caret
+  @braille_caret = none
+  @apply((edit letter) => letter.insert(caret, text))
+}
+
+pub fn Editor.mark_boundary(edit self) {
+  caret = @caret
+  @apply((edit letter) => {
+    letter.insert_boundary(caret)
+    Position { ..caret, at: caret.at + 1 }
+  })
+}
+
+pub fn Editor.delete_backward(edit self) { @remove(@letter.before(@caret) else return) }
+
+pub fn Editor.delete_forward(edit self) {
+  if @caret != @letter.end() { @remove(@caret) }
+}
+
+fn Editor.remove(edit self, position: Position) {
+  @braille_caret = none
+  @apply((edit letter) => {
+    letter.remove(position)
+    position
+  })
+}
+
+pub fn Editor.set_page(edit self, page: PageSize) {
+  caret = @caret
+  @apply((edit letter) => {
+    letter.set_page(page)
+    caret
+  })
+}

@@ -1,0 +1,68 @@
+import ./samples { letter_of, lines_of, print_of }
+
+fn editor_after(text: Str, moves: [Move]) -> Editor {
+  var editor = Editor(letter_of(text))
+  for move in moves { editor.move(move, 10) }
+  editor
+}
+
+test "typing and deleting happen at the caret" {
+  var editor = editor_after("misap", [:left, :left])
+  editor.mark_boundary()
+  editor.insert("h")
+  expect print_of(editor.letter) == "mis|hap" and lines_of(editor.letter) == ["mishap"]
+
+  editor.insert("\n")
+  editor.delete_backward()
+  editor.delete_forward()
+  expect print_of(editor.letter) == "mis|hp" and editor.revision == 5
+}
+
+test "there's nothing to delete beyond the ends" {
+  var editor = editor_after("", [])
+  editor.delete_backward()
+  editor.delete_forward()
+  expect editor.revision == 0
+}
+
+test "up and down keep their column past a short row" {
+  // The first paragraph's rows are "abcdef " and "gh ijklm".
+  expect editor_after("abcdef gh ijklm\n\nabc", [:up, :up]).caret == Position { at: 10 }
+  expect editor_after("abcdef gh ijklm\n\nabc", [:up, :up, :up]).caret == Position { at: 3 }
+}
+
+test "in the braille, the caret stops at each cell and the print follows" {
+  var editor = editor_after("The day\nis", [:first])
+  editor.switch_side()
+  var stops = List<(Int, Int)>()
+  for _ in 0..6 {
+    editor.move(:right, 10)
+    stops.push((editor.spot().cell, editor.caret.at))
+  }
+
+  expect stops == [(1, 0), (2, 3), (3, 4), (4, 4), (5, 7), (0, 0)]
+  editor.move(:left, 10)
+  expect editor.spot() == Spot { cell: 5 }
+
+  editor.insert("!")
+  expect print_of(editor.letter) == "The day!\nis" and not editor.is_in_braille()
+}
+
+test "page up and down go by pages of braille" {
+  var editor = editor_after("a\na\na\na\na\na", [:first])
+  editor.set_page(PageSize { lines: 3 })
+  editor.move(:page_down, 10)
+  expect editor.caret == Position { paragraph: 3 }
+
+  editor.move(:page_down, 10)
+  expect editor.caret == editor.letter.end()
+}
+
+test "the missing characters are visited in turn" {
+  var editor = editor_after("a☃\n€", [])
+  expect editor.find_missing() and editor.caret == Position { at: 1 }
+  expect editor.find_missing() and editor.caret == Position { paragraph: 1 }
+
+  var complete = editor_after("a", [])
+  expect not complete.find_missing()
+}
