@@ -72,9 +72,10 @@ fn Letter.typeset(self, take items: List<Item>) -> Frozen<Paragraph> {
 
 // Returns the position after the text.
 pub fn Letter.insert(edit self, position: Position, text: Str) -> Position {
-  var parts = split_paragraphs(text)
   items = @items(position.paragraph)
-  parts[0] = items[..position.at] + parts[0]
+  var parts = split_paragraphs(text)
+  first = items[..position.at] + parts[0]
+  parts[0] = first
   last = parts.size - 1
   end = Position { paragraph: position.paragraph + last, at: parts[last].size }
   parts[last].extend(items[position.at..])

@@ -1,8 +1,124 @@
 // What the screen shows, and what each key does.
 import extra/term_ui as ui
+import extra/tui { Key, Mods, Style }
+import ./app { App }
+import ./editor { Editor, Move }
+import ./link
+import ./panes
+import ./print_rows
 
-pub fn show() {
-  ui.panel("Braille Page Preparer", height: :fill, () => {})
-  if ui.is_pressed(:char('q'), mods: :ctrl, help: "quit") { ui.quit() }
-  ui.key_help()
+// With less room than this beside the braille, the print goes above it.
+const min_print_columns = 30
+
+// This runs again after every key or timer, so change the state only inside a handler.
+pub fn show(edit app: App) {
+  ui.with_size((columns, _) => {
+    width = app.editor.letter.page.cells
+    braille_columns = width + "│{width}".char_count() + 2  // with its counts and its border
+    is_beside = columns - braille_columns >= min_print_columns
+    if is_beside {
+      ui.row(height: :fill, () => {
+        print_pane(app.editor)
+        braille_pane(app.editor, :fixed(braille_columns))
+      })
+    } else {
+      print_pane(app.editor)
+      braille_pane(app.editor, :fill)
+    }
+
+    print_columns = columns - 2 - if is_beside { braille_columns } else { 0 }
+    ui.on_event(event => handle(edit app, event, print_columns))
+  })
+
+  status(app)
+  ui.label("Tab other pane  ^B boundary  ^N next missing  ^Q quit", style: panes.muted)
+}
+
+fn border(has_caret: Bool) -> Style {
+  if has_caret { ui.theme().focus } else { panes.muted }
+}
+
+fn print_pane(editor: Editor) {
+  ui.panel(
+    "Print",
+    width: :fill,
+    height: :fill,
+    border_style: border(not editor.is_in_braille()),
+    () => {
+      ui.canvas((edit frame) => panes.draw_print(edit frame, editor))
+    },
+  )
+}
+
+fn braille_pane(editor: Editor, width: ui.Length) {
+  ui.panel(
+    "Braille",
+    width: width,
+    height: :fill,
+    border_style: border(editor.is_in_braille()),
+    () => {
+      ui.canvas((edit frame) => panes.draw_braille(edit frame, editor))
+    },
+  )
+}
+
+fn status(app: App) {
+  (letter, spot) = (app.editor.letter, app.editor.spot())
+  line = link.line_number(letter, spot)
+  ui.label(
+    "Page {line / letter.page.lines + 1} of {letter.page_count()}, "
+      + "line {line % letter.page.lines + 1} of {letter.page.lines} · "
+      + "{letter.cell_count().with_noun("cell", "cells")} in all",
+    style: Style { bold: true },
+  )
+
+  missing = letter.missing().map((char, count) => "{describe(char)} ×{count}").join(", ")
+  if not app.notice.is_empty() {
+    ui.text(app.notice, style: Style { color: :yellow })
+  } else {
+    ui.label(
+      if missing.is_empty() { "" } else { "Not in the table: {missing}" },
+      style: panes.alarm,
+    )
+  }
+}
+
+fn describe(char: Char) -> Text {
+  "{print_rows.glyph(:typed(char, []))} (U+{Int(char).hex(4).upper_ascii()})"
+}
+
+table move_for(key: Key, mods: Mods) -> Move? {
+  :left      | :plain => :left
+  :right     | :plain => :right
+  :up        | :plain => :up
+  :down      | :plain => :down
+  :home      | :plain => :home
+  :end       | :plain => :end
+  :page_up   | :plain => :page_up
+  :page_down | :plain => :page_down
+  :home      | :ctrl  => :first
+  :end       | :ctrl  => :last
+  _          | _      => none
+}
+
+// Returns false for an event that means nothing here.
+fn handle(edit app: App, event: tui.Event, print_columns: Int) -> Bool {
+  app.notice = ""
+  match event {
+    :paste(text) => app.editor.insert(text)
+    :key(:char(char), :plain) => app.editor.insert("{char}")
+    :key(:enter, _) => app.editor.insert("\n")
+    :key(:backspace, _) => app.editor.delete_backward()
+    :key(:delete, _) => app.editor.delete_forward()
+    :key(:tab, _) => app.editor.switch_side()
+    :key(:char('b'), :ctrl) => app.editor.mark_boundary()
+    :key(:char('n'), :ctrl) => if not app.editor.find_missing() {
+      app.notice = "Every character is in the table."
+    }
+    :key(:char('q'), :ctrl) => ui.quit()
+    :key(key, mods) => app.editor.move(move_for(key, mods) else return false, print_columns)
+    else => return false
+  }
+
+  true
 }

@@ -1,0 +1,99 @@
+// Draws the print and the braille, with what's at the caret lit up in both.
+import extra/tui { Frame, Style }
+import ./dots
+import ./editor { Editor }
+import ./link { Spot }
+import ./print
+import ./print_rows
+import ./translate { Cell, Origin }
+
+pub const muted = Style { dim: true }
+pub const alarm = Style { color: :red, bold: true }
+
+pub table origin_style(origin: Origin) -> Style {
+  :space or :character => Style {}
+  :contraction(_)      => Style { color: :cyan }
+  :indicator(_)        => Style { color: :yellow }
+  :missing             => alarm
+}
+
+pub fn cell_glyph(cell: Cell) -> Text {
+  if cell.origin is :missing { "?" } else { "{dots.pattern(cell.dots)}" }
+}
+
+// The first row to show, so that the caret's is in the middle unless it's near either end.
+fn top_row(current: Int, total: Int, visible: Int) -> Int {
+  max(min(current - visible / 2, total - visible), 0)
+}
+
+// Underlining marks a word in which a contraction is forbidden.
+pub fn draw_print(edit frame: Frame, editor: Editor) {
+  (letter, caret) = (editor.letter, editor.caret)
+  window = print_rows.around(letter, caret, frame.columns, frame.rows)
+  top = top_row(window.current, window.rows.size, frame.rows)
+  linked = link.span_for(letter, caret)
+  for y, row in window.rows[top..].first_items(frame.rows) {
+    var x = 0
+    for at in row.from..row.to {
+      item = letter.items(row.paragraph)[at]
+      var style = match print.role(letter.braille.value, item) {
+        :missing => alarm
+        :boundary => Style { color: :magenta, bold: true }
+        else => Style {}
+      }
+
+      style.underline = item is :typed(_, forbidden) and not forbidden.is_empty()
+      style.reverse =
+        row.paragraph == caret.paragraph and linked is some(span) and span.from <= at < span.to
+      frame.put(x, y, "{print_rows.glyph(item)}", style)
+      x += print_rows.width([item])
+    }
+  }
+
+  if not editor.is_in_braille() {
+    frame.cursor = (window.rows[window.current].column_of(letter, caret), window.current - top)
+  }
+}
+
+// Each page begins with a row that names it, and each line ends with its count of cells.
+pub fn draw_braille(edit frame: Frame, editor: Editor) {
+  (letter, spot) = (editor.letter, editor.spot())
+  height = letter.page.lines
+  line = link.line_number(letter, spot)
+  current = line + line / height + 1
+  line_count = letter.lines_before(letter.paragraphs.size)
+  top = top_row(current, line_count + letter.page_count(), frame.rows)
+
+  // A page that's wider than the pane scrolls sideways.
+  left = max(spot.cell + 1 - frame.columns, 0)
+  rows_per_page = min(height, line_count) + 1
+  for y in 0..frame.rows {
+    (page, row) = ((top + y) / rows_per_page, (top + y) % rows_per_page)
+    if page == letter.page_count() { break }
+    if row == 0 {
+      title = "── Page {page + 1} of {letter.page_count()} "
+      frame.put(0, y, title + "─".repeat(frame.columns), Style { color: :green })
+    } else if link.line_start(letter, page * height + row - 1) is some(start) {
+      draw_line(edit frame, editor, start, -left, y)
+    }
+  }
+
+  if editor.is_in_braille() { frame.cursor = (spot.cell - left, current - top) }
+}
+
+fn draw_line(edit frame: Frame, editor: Editor, start: Spot, x: Int, y: Int) {
+  (caret, width) = (editor.caret, editor.letter.page.cells)
+  line = link.line_at(editor.letter, start)
+  for at, cell in line {
+    is_linked = start.paragraph == caret.paragraph and cell.from <= caret.at < cell.to
+    frame.put(x + at, y, cell_glyph(cell), Style {
+      ..origin_style(cell.origin),
+      reverse: is_linked,
+    })
+  }
+
+  frame.put(x + width, y, "│" + "{line.size}".pad_start("{width}".size), muted)
+  if editor.spot() == (Spot { ..start, cell: line.size }) and not editor.is_in_braille() {
+    frame.put(x + line.size, y, " ", Style { reverse: true })
+  }
+}

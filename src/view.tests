@@ -1,0 +1,69 @@
+// A Session runs the view with no terminal.
+import ./letter { PageSize }
+import ./samples { letter_of, print_of }
+
+const left = "\x1b[D"
+
+fn frame_after(edit app: App, keys: Str, size: (Int, Int) = (80, 24)) -> tui.Frame {
+  var session = ui.Session.new(size)
+  session.send_keys(keys)
+  session.render((edit provider) => with ui.View = edit provider { show(edit app) })
+}
+
+fn frame_of(keys: Str) -> tui.Frame {
+  var app = App(letter_of(""))
+  frame_after(edit app, keys)
+}
+
+fn screen_of(keys: Str) -> Text { frame_of(keys).text() }
+
+test "typing shows the print, its dots and the count of cells" {
+  screen = screen_of("The day\r2")
+  expect screen.contains("│The day ") and screen.contains("│⠠⠮\u{2800}⠐⠙ ")
+  expect screen.contains("│ 5│") and screen.contains("│ 2│")
+  expect screen.contains("Page 1 of 1, line 2 of 25 · 7 cells in all")
+}
+
+test "the print and the cells at the caret are lit up together" {
+  lit = ui.highlighted_text(frame_of("a Mother" + left))
+  expect lit.lines() == ["Mother", "⠠⠐⠍"]
+}
+
+test "Tab takes the cursor to the linked cell" {
+  expect frame_of("a mother" + left).cursor == (8, 1)
+  expect frame_of("a mother" + left + "\t").cursor == (38, 2)
+}
+
+test "a boundary is shown in the print, and undoes the contraction" {
+  screen = screen_of("mishap" + left.repeat(3) + "\x02")
+  expect screen.contains("mis¦hap") and screen.contains("⠍⠊⠎⠓⠁⠏")
+}
+
+test "page breaks are drawn between the right lines" {
+  var letter = letter_of("a\ni\no")
+  letter.set_page(PageSize { cells: 20, lines: 2 })
+  var app = App(letter)
+  rows = frame_after(edit app, "").text().lines()
+  expect rows[1].contains("Page 1 of 2") and rows[3].contains("⠊")
+  expect rows[4].contains("Page 2 of 2") and rows[5].contains("⠕")
+}
+
+test "both panes scroll to the caret, and stack on a narrow screen" {
+  var app = App(letter_of("a\n".repeat(99) + "zebra"))
+  screen = frame_after(edit app, "", each((80, 24), (40, 20))).text()
+  expect screen.contains("zebra") and screen.contains("⠵⠑⠃⠗⠁")
+  expect screen.contains("Page 4 of 4, line 25 of 25")
+}
+
+test "missing characters are reported" {
+  screen = screen_of("a€€ \x1b[200~\t\x1b[201~")
+  expect screen.contains("Not in the table: € (U+20AC) ×2, □ (U+0009) ×1")
+    and screen.contains("⠁??")
+  expect screen_of("a\x0e").contains("Every character is in the table.")
+}
+
+test "a paste goes in as text" {
+  var app = App(letter_of(""))
+  _ = frame_after(edit app, "\x1b[200~one\rtwo\x1b[201~!")
+  expect print_of(app.editor.letter) == "one\ntwo!"
+}
