@@ -74,8 +74,8 @@ fn Letter.typeset(self, take items: List<Item>) -> Frozen<Paragraph> {
 pub fn Letter.insert(edit self, position: Position, text: Str) -> Position {
   items = @items(position.paragraph)
   var parts = split_paragraphs(text)
-  first = items[..position.at] + parts[0]
-  parts[0] = first
+  first = items[..position.at] + parts.remove(0)
+  parts.insert(0, first)
   last = parts.size - 1
   end = Position { paragraph: position.paragraph + last, at: parts[last].size }
   parts[last].extend(items[position.at..])

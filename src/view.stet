@@ -3,9 +3,9 @@ import extra/term_ui as ui
 import extra/tui { Key, Mods, Style }
 import ./app { App }
 import ./editor { Editor, Move }
+import ./inspector
 import ./link
 import ./panes
-import ./print_rows
 
 // With less room than this beside the braille, the print goes above it.
 const min_print_columns = 30
@@ -30,6 +30,10 @@ pub fn show(edit app: App) {
     ui.on_event(event => handle(edit app, event, print_columns))
   })
 
+  ui.canvas(
+    height: :fixed(inspector.height),
+    (edit frame) => inspector.draw(edit frame, app.editor),
+  )
   status(app)
   ui.label("Tab other pane  ^B boundary  ^N next missing  ^Q quit", style: panes.muted)
 }
@@ -72,7 +76,7 @@ fn status(app: App) {
     style: Style { bold: true },
   )
 
-  missing = letter.missing().map((char, count) => "{describe(char)} ×{count}").join(", ")
+  missing = letter.missing().map((char, count) => "{inspector.describe(char)} ×{count}").join(", ")
   if not app.notice.is_empty() {
     ui.text(app.notice, style: Style { color: :yellow })
   } else {
@@ -81,10 +85,6 @@ fn status(app: App) {
       style: panes.alarm,
     )
   }
-}
-
-fn describe(char: Char) -> Text {
-  "{print_rows.glyph(:typed(char, []))} (U+{Int(char).hex(4).upper_ascii()})"
 }
 
 table move_for(key: Key, mods: Mods) -> Move? {

@@ -67,3 +67,26 @@ test "a paste goes in as text" {
   _ = frame_after(edit app, "\x1b[200~one\rtwo\x1b[201~!")
   expect print_of(app.editor.letter) == "one\ntwo!"
 }
+
+test "the cells at the caret are traced to their print or their rule" {
+  screen = screen_of("Then" + left.repeat(2))
+  expect screen.contains(" · ·  · ●        dots 6       capital sign: the next letter is a capital")
+  expect screen.contains(
+    " · ·  ● ·        dots 2346    “The” contracted: start of word, table line 87"
+  )
+  expect screen.contains(" · ●  ● ●")
+}
+
+test "everything that the caret can be on is explained" {
+  (keys, expected) = each(
+    ("", "The end of a paragraph."),
+    ("7", "number sign: a number begins"),
+    ("é", "dots 45-34-15 “é”"),
+    ("a ", "dots 0       a space"),
+    ("☃", "☃ (U+2603) isn't in the table"),
+    ("a\x02", "A boundary"),
+    ("a".repeat(40) + " ", "A space that's dropped"),
+    ("a".repeat(41) + left.repeat(3), "continuation sign"),
+  )
+  expect screen_of(keys).contains(expected)
+}

@@ -1,0 +1,85 @@
+// Shows the cells at the caret as large dots, and says where each came from.
+import extra/tui { Frame, Style }
+import ./contractions
+import ./dots
+import ./editor { Editor }
+import ./letter { Letter, Position }
+import ./link
+import ./panes
+import ./print
+import ./print_rows
+import ./translate { Cell }
+
+// There's a row for each of two indicators, the sign itself and a continuation sign.
+pub const height = 4
+
+const columns_per_cell = 5
+
+pub fn describe(char: Char) -> Text {
+  "{print_rows.glyph(:typed(char, []))} (U+{Int(char).hex(4).upper_ascii()})"
+}
+
+// Names the print or the rule that a cell came from.
+fn source(letter: Letter, paragraph: Size, cell: Cell) -> Text {
+  (braille, items) = (letter.braille.value, letter.items(paragraph))
+  text = print.text_of(items[cell.from..cell.to])
+  match cell.origin {
+    :space => "a space"
+    :character => "“{text}”"
+    :missing => "{describe(text.char_list()[0])} isn't in the table"
+    :indicator(indicator) => "{indicator.title}: {indicator.purpose}"
+    :contraction(id) => {
+      word = print.word_around(braille, items, cell.from)
+      (from, to) = (cell.from - word.from, cell.to - word.from)
+      place = contractions.place(braille, items[word.from..word.to], from, to)
+      "“{text}” contracted: {place.title}, table line {braille.contractions[id].line}"
+    }
+  }
+}
+
+// At the end of a paragraph, that's whatever was just typed.
+fn subject(editor: Editor) -> Position {
+  caret = editor.caret
+  is_at_end = 0 < caret.at and caret.at == editor.letter.items(caret.paragraph).size
+  if is_at_end and not editor.is_in_braille() {
+    Position { ..caret, at: caret.at - 1 }
+  } else {
+    caret
+  }
+}
+
+pub fn draw(edit frame: Frame, editor: Editor) {
+  (letter, position) = (editor.letter, subject(editor))
+  cells = link.cells_for(letter, position)
+  if cells.is_empty() {
+    frame.put(
+      1,
+      0,
+      match letter.items(position.paragraph).get(position.at) {
+        none => "The end of a paragraph."
+        some(:boundary) => "A boundary, which no contraction crosses."
+        some(_) => "A space that's dropped where the line ends."
+      },
+      panes.muted,
+    )
+    return
+  }
+
+  for at, cell in cells { draw_large(edit frame, 1 + at * columns_per_cell, cell) }
+
+  x = 2 + max(cells.size, 3) * columns_per_cell
+  for y, sign in cells.chunks_by(cell => cell.origin).list() {
+    numbers = sign.map(cell => dots.numbers(cell.dots)).join("-")
+    label = if sign[0].origin is :missing { "no dots" } else { "dots {numbers}" }
+    text = "{label.pad_end(12)} {source(letter, position.paragraph, sign[0])}"
+    frame.put(x, y, text, panes.origin_style(sign[0].origin))
+  }
+}
+
+fn draw_large(edit frame: Frame, x: Int, cell: Cell) {
+  for dot in 1..=6 {
+    is_raised = dots.is_raised(cell.dots, dot)
+    style: Style = if is_raised { panes.origin_style(cell.origin) } else { panes.muted }
+    frame.put(x + (dot - 1) / 3 * 2, (dot - 1) % 3, if is_raised { "●" } else { "·" }, style)
+  }
+}
