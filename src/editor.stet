@@ -1,4 +1,5 @@
 // A letter with a caret in it. This module knows nothing about keys or drawing.
+import ./choices { Scope }
 import ./letter { Letter, PageSize, Position }
 import ./link { Spot }
 import ./print_rows
@@ -149,6 +150,23 @@ pub fn Editor.set_page(edit self, page: PageSize) {
   caret = @caret
   @apply((edit letter) => {
     letter.set_page(page)
+    caret
+  })
+}
+
+// The scope `word` is the word at the caret, and means nothing if there isn't one.
+pub fn Editor.set_forbidden(edit self, name: Str, scope: Scope, is_forbidden: Bool) {
+  caret = @caret
+  word = choices.word_at(@letter, caret)
+  if scope is :word and word is none { return }
+
+  @apply((edit letter) => {
+    if scope is :word and word is some(span) {
+      letter.forbid_in_word(caret.paragraph, span, name, is_forbidden)
+    } else {
+      letter.forbid_everywhere(name, is_forbidden)
+    }
+
     caret
   })
 }

@@ -2,6 +2,7 @@
 import extra/term_ui as ui
 import extra/tui { Key, Mods, Style }
 import ./app { App }
+import ./dialogs
 import ./editor { Editor, Move }
 import ./inspector
 import ./link
@@ -35,7 +36,8 @@ pub fn show(edit app: App) {
     (edit frame) => inspector.draw(edit frame, app.editor),
   )
   status(app)
-  ui.label("Tab other pane  ^B boundary  ^N next missing  ^Q quit", style: panes.muted)
+  ui.label("Tab other pane  ^B boundary  ^F forbid  ^N next missing  ^Q quit", style: panes.muted)
+  dialogs.show(edit app)
 }
 
 fn border(has_caret: Bool) -> Style {
@@ -112,6 +114,7 @@ fn handle(edit app: App, event: tui.Event, print_columns: Int) -> Bool {
     :key(:delete, _) => app.editor.delete_forward()
     :key(:tab, _) => app.editor.switch_side()
     :key(:char('b'), :ctrl) => app.editor.mark_boundary()
+    :key(:char('f'), :ctrl) => app.dialog = :forbidding(0)
     :key(:char('n'), :ctrl) => if not app.editor.find_missing() {
       app.notice = "Every character is in the table."
     }

@@ -1,8 +1,9 @@
 // A Session runs the view with no terminal.
 import ./letter { PageSize }
-import ./samples { letter_of, print_of }
+import ./samples { letter_of, lines_of, print_of }
 
 const left = "\x1b[D"
+const down = "\x1b[B"
 
 fn frame_after(edit app: App, keys: Str, size: (Int, Int) = (80, 24)) -> tui.Frame {
   var session = ui.Session.new(size)
@@ -89,4 +90,31 @@ test "everything that the caret can be on is explained" {
     ("a".repeat(41) + left.repeat(3), "continuation sign"),
   )
   expect screen_of(keys).contains(expected)
+}
+
+fn lines_after(keys: Str) -> List<Text> {
+  var app = App(letter_of(""))
+  _ = frame_after(edit app, keys)
+  lines_of(app.editor.letter)
+}
+
+test "Ctrl-F lists a word's contractions, and whether each is used" {
+  screen = screen_of("other\x06")
+  expect screen.contains("Contractions in “other”")
+  expect screen.contains("the          ⠮     used")
+    and screen.contains("th           ⠹     not used")
+  expect screen_of("a\x06").contains("There are none here.")
+}
+
+test "w forbids a contraction in one word, and e everywhere" {
+  expect lines_after("other other\x06w\r other") == ["o!r o?] o!r"]
+  expect lines_after("other other\x06e\r other") == ["o?] o?] o?]"]
+  expect lines_after("other\x06w" + down + "w") == ["oth]"]
+  expect lines_after("other\x06wewe") == ["o!r"]
+  expect screen_of("other\x06we").contains("forbidden in this word and everywhere")
+}
+
+test "a contraction can be allowed again from outside any word" {
+  expect screen_of("other\x06e\r \x06").contains("Forbidden contractions")
+  expect lines_after("other\x06e\r \x06we") == ["o!r "]
 }

@@ -1,0 +1,67 @@
+// The contractions that can be forbidden or allowed from the caret.
+import ./contractions
+import ./dots { Dots }
+import ./letter { Letter, Position }
+import ./print { Span }
+
+pub table Scope | title: Str {
+  word          | "in this word"
+  everywhere    | "everywhere"
+}
+
+// `cells` is empty for one that's listed only so that it can be allowed again.
+pub data Choice { name: Text, cells: List<Dots>, is_used: Bool, forbidden: List<Scope> }
+
+// The word that the caret is in, or has just passed.
+pub fn word_at(letter: Letter, caret: Position) -> Span? {
+  (braille, items) = (letter.braille.value, letter.items(caret.paragraph))
+  at = try [caret.at, caret.at - 1].first_where(each => {
+    items.get(each) is some(item) and print.role(braille, item) is not :separator
+  })
+
+  print.word_around(braille, items, at)
+}
+
+// Lists those that fit somewhere in the word, from left to right, and then any others that are
+// forbidden in it or everywhere.
+pub fn at_caret(letter: Letter, caret: Position) -> List<Choice> {
+  braille = letter.braille.value
+  span = word_at(letter, caret) else Span { from: 0, to: 0 }
+  word = letter.items(caret.paragraph)[span.from..span.to]
+
+  var candidates = Map<Text, List<Dots>>()
+  for at, item in word {
+    for id in braille.starting_with(item.char() else continue) {
+      contraction = braille.contractions[id]
+      if contractions.fits(braille, word, at, contraction) {
+        _ = candidates.get_or_insert(contraction.name(), contraction.cells)
+      }
+    }
+  }
+
+  forbidden_here = print.forbidden_in(word)
+  for name in forbidden_here + letter.forbidden { _ = candidates.get_or_insert(name, []) }
+
+  used = names_used(letter, caret.paragraph, span)
+  candidates.map((name, cells) => {
+    forbidden = Scope.all.filter(scope => match scope {
+      :word => forbidden_here.has(name)
+      :everywhere => letter.forbidden.has(name)
+    })
+
+    Choice { name, cells, is_used: used.has(name), forbidden }
+  })
+}
+
+fn names_used(letter: Letter, paragraph: Size, word: Span) -> Set<Text> {
+  var names = Set<Text>()
+  for line in letter.paragraphs[paragraph].lines {
+    for cell in line {
+      if cell.origin is :contraction(id) and word.from <= cell.from < word.to {
+        names.add(letter.braille.contractions[id].name())
+      }
+    }
+  }
+
+  names
+}
