@@ -2,8 +2,10 @@
 import ./editor { Editor }
 import ./letter { Letter }
 
+pub data PageForm { cells: Text, lines: Text, complaint: Text = "" }
+
 // `forbidding` holds the selected row.
-pub type Dialog = closed | forbidding(Size)
+pub type Dialog = closed | forbidding(Size) | page_size(PageForm)
 
 // `notice` is shown until the next key.
 pub data App { editor: Editor, dialog: Dialog = :closed, notice: Text = "" }

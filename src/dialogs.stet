@@ -1,15 +1,18 @@
 // The dialogs that open over the editor.
 import extra/term_ui as ui
-import ./app { App }
+import ./app { App, PageForm }
 import ./choices { Choice, Scope }
 import ./dots
+import ./letter { Height, PageSize }
 import ./panes
 import ./print
+import ./wrap { Width }
 
 pub fn show(edit app: App) {
   match app.dialog {
     :closed => {}
     :forbidding(selected) => forbidding(edit app, selected)
+    :page_size(form) => page_size(edit app, form)
   }
 }
 
@@ -59,4 +62,49 @@ fn describe(choice: Choice) -> Text {
   }
 
   "{choice.name.pad_end(12)} {patterns.pad_end(5)} {state}"
+}
+
+pub fn open_page_size(edit app: App) {
+  page = app.editor.letter.page
+  app.dialog = :page_size(PageForm { cells: "{page.cells}", lines: "{page.lines}" })
+}
+
+fn parse_page(form: PageForm) -> PageSize? {
+  PageSize {
+    cells: try Width.of(try form.cells.trim().to_int()),
+    lines: try Height.of(try form.lines.trim().to_int()),
+  }
+}
+
+// Returns true at Enter.
+fn field(title: Str, edit value: Text) -> Bool {
+  var is_entered = false
+  ui.row(() => {
+    ui.label(title, width: :fixed(17))
+    is_entered = ui.text_input(title, edit value)
+  })
+
+  is_entered
+}
+
+fn page_size(edit app: App, take form: PageForm) {
+  ui.dialog("page size", "Page size", () => {
+    cells_entered = field("Cells in a line", edit form.cells)
+    lines_entered = field("Lines on a page", edit form.lines)
+    ui.label(form.complaint, style: panes.alarm)
+    ui.label("Tab next  Enter accept  Esc cancel", style: panes.muted)
+    app.dialog = :page_size(form)
+    if ui.is_pressed(:escape) { app.dialog = :closed }
+    if cells_entered or lines_entered { accept_page(edit app, form) }
+  })
+}
+
+fn accept_page(edit app: App, form: PageForm) {
+  if parse_page(form) is some(page) {
+    app.editor.set_page(page)
+    app.dialog = :closed
+  } else {
+    app.dialog =
+      :page_size(PageForm { ..form, complaint: "A page needs at least 2 cells and 1 line." })
+  }
 }

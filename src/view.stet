@@ -36,7 +36,10 @@ pub fn show(edit app: App) {
     (edit frame) => inspector.draw(edit frame, app.editor),
   )
   status(app)
-  ui.label("Tab other pane  ^B boundary  ^F forbid  ^N next missing  ^Q quit", style: panes.muted)
+  ui.label(
+    "Tab other pane  ^B boundary  ^F forbid  ^N next missing  ^P page size  ^Q quit",
+    style: panes.muted,
+  )
   dialogs.show(edit app)
 }
 
@@ -118,6 +121,7 @@ fn handle(edit app: App, event: tui.Event, print_columns: Int) -> Bool {
     :key(:char('n'), :ctrl) => if not app.editor.find_missing() {
       app.notice = "Every character is in the table."
     }
+    :key(:char('p'), :ctrl) => dialogs.open_page_size(edit app)
     :key(:char('q'), :ctrl) => ui.quit()
     :key(key, mods) => app.editor.move(move_for(key, mods) else return false, print_columns)
     else => return false

@@ -118,3 +118,23 @@ test "a contraction can be allowed again from outside any word" {
   expect screen_of("other\x06e\r \x06").contains("Forbidden contractions")
   expect lines_after("other\x06e\r \x06we") == ["o!r "]
 }
+
+// The keys that open the page's dialog and fill it in. Ctrl-U clears a field.
+fn page_keys(cells: Str, lines: Str) -> Text { "\x10\x15{cells}\t\x15{lines}\r" }
+
+test "Ctrl-P changes the page size" {
+  screen = screen_of("aaa aaa aaa" + page_keys("4", "2"))
+  expect screen.contains("Page 2 of 2, line 1 of 2 · 9 cells") and not screen.contains("Page size")
+  expect lines_after("aaa aaa\x10\x154\x1b") == ["aaa aaa"]
+}
+
+test "a page size that can't be is refused" {
+  (cells, lines) = each(("1", "25"), ("40", "0"), ("", "25"), ("-4", "x"), ("9".repeat(19), "1"))
+  screen = screen_of(page_keys(cells, lines))
+  expect screen.contains("at least 2 cells") and screen.contains("line 1 of 25")
+}
+
+test "a page that's wider than the screen scrolls to the caret" {
+  huge = "{1 << 56}"
+  expect screen_of(page_keys(huge, huge) + "a".repeat(100) + "z").contains("⠁⠁⠁⠁⠵")
+}
