@@ -6,6 +6,10 @@ import ./print_rows
 
 pub type Move = left | right | up | down | home | end | page_up | page_down | first | last
 
+const undo_steps = 200
+
+type Version { letter: Letter, caret: Position }
+
 pub type Editor {
   pub readonly letter: Letter,
   pub readonly caret: Position = Position {},
@@ -16,6 +20,11 @@ pub type Editor {
   braille_caret: Spot? = none,
   // The column to return to, as the caret goes up or down past shorter rows.
   goal_column: Int? = none,
+  past: Deque<Frozen<Version>> = Deque(),
+  undone: List<Frozen<Version>> = [],
+  // Where the last change left the caret, if it was a typed letter. More letters there join its
+  // undo step.
+  typing_at: Position? = none,
 }
 
 pub fn Editor.new(take letter: Letter) -> Editor { Editor { letter, caret: letter.end() } }
@@ -111,17 +120,44 @@ pub fn Editor.find_missing(edit self) -> Bool {
   true
 }
 
-// Every change to the letter goes through here. `change` returns where the caret is to be.
-fn Editor.apply(edit self, change: fn(edit Letter) -> Position) {
+fn Editor.version(self) -> Frozen<Version> { Frozen.of(Version { letter: @letter, caret: @caret }) }
+
+// Every new change to the letter goes through here. `change` returns where the caret is to be.
+fn Editor.apply(edit self, is_typing: Bool = false, change: fn(edit Letter) -> Position) {
+  if not (is_typing and @typing_at == @caret) { @past.push_back(@version()) }
+  if @past.size > undo_steps { _ = @past.pop_front() }
+  @undone.clear()
+
   caret = change(edit @letter)
   @revision += 1
+  @typing_at = if is_typing { caret } else { none }
   @go_to(caret)
+}
+
+fn Editor.restore(edit self, version: Version) {
+  @letter = version.letter
+  @revision += 1
+  @typing_at = none
+  @go_to(version.caret)
+}
+
+pub fn Editor.undo(edit self) {
+  version = @past.pop_back() else return
+  @undone.push(@version())
+  @restore(version.value)
+}
+
+pub fn Editor.redo(edit self) {
+  version = @undone.pop() else return
+  @past.push_back(@version())
+  @restore(version.value)
 }
 
 pub fn Editor.insert(edit self, text: Str) {
   caret = @caret
   @braille_caret = none
-  @apply((edit letter) => letter.insert(caret, text))
+  is_typing = text.char_list() is [char] and not char.is_space()
+  @apply(is_typing, (edit letter) => letter.insert(caret, text))
 }
 
 pub fn Editor.mark_boundary(edit self) {

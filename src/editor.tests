@@ -66,3 +66,72 @@ test "the missing characters are visited in turn" {
   var complete = editor_after("a", [])
   expect not complete.find_missing()
 }
+
+test "undo takes back a word or a mark at a time, and redo puts it back" {
+  var editor = editor_after("", [])
+  for char in "an the".chars { editor.insert("{char}") }
+  editor.set_forbidden("the", :word, true)
+  editor.undo()
+  expect lines_of(editor.letter) == ["an !"]
+
+  editor.undo()
+  expect print_of(editor.letter) == "an " and editor.caret == Position { at: 3 }
+
+  editor.redo()
+  editor.redo()
+  editor.redo()
+  expect lines_of(editor.letter) == ["an ?e"]
+
+  editor.undo()
+  editor.insert("n")
+  editor.redo()
+  expect lines_of(editor.letter) == ["an !n"]
+}
+
+type Key = u8 where it < 8
+
+type Step =
+  | type_in(Key)
+  | move(Move)
+  | switch
+  | boundary
+  | backward
+  | forward
+  | forbid(Scope, Bool)
+  | page(Key, Key)
+  | undo
+  | redo
+
+fn Editor.take_step(edit self, step: Step) {
+  match step {
+    :type_in(key) => @insert(["t", "he", "A", "1", " ", "\n", "the end", "☃"][key])
+    :move(move) => @move(move, 7)
+    :switch => @switch_side()
+    :boundary => @mark_boundary()
+    :backward => @delete_backward()
+    :forward => @delete_forward()
+    :forbid(scope, is_forbidden) => @set_forbidden("the", scope, is_forbidden)
+    :page(cells, lines) => @set_page(PageSize { cells: cells + 2, lines: lines + 1 })
+    :undo => @undo()
+    :redo => @redo()
+  }
+}
+
+test "after any steps the braille is current and the carets are in it, and all can be undone" (
+  steps: List<Step>,
+) {
+  var editor = editor_after("The other\n\n12 theatres", [])
+  original = editor.letter.paragraphs
+  for step in steps.first_items(undo_steps) {
+    editor.take_step(step)
+    letter = editor.letter
+    print_paragraphs = letter.paragraphs.map(each => copy each.items)
+    expect letter.paragraphs
+      == Letter(letter.braille, letter.page, letter.forbidden, print_paragraphs).paragraphs
+    expect editor.caret.at <= letter.items(editor.caret.paragraph).size
+    expect editor.spot().cell <= link.line_at(letter, editor.spot()).size
+  }
+
+  for _ in steps { editor.undo() }
+  expect editor.letter.paragraphs == original
+}
