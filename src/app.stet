@@ -7,7 +7,13 @@ pub data PageForm { cells: Text, lines: Text, complaint: Text = "" }
 // `forbidding` holds the selected row.
 pub type Dialog = closed | forbidding(Size) | page_size(PageForm)
 
-// `notice` is shown until the next key.
-pub data App { editor: Editor, dialog: Dialog = :closed, notice: Text = "" }
+pub data App {
+  editor: Editor,
+  dialog: Dialog = :closed,
+  // This is shown until the next key.
+  notice: Text = "",
+  // Why the letter's last save failed, if it did.
+  save_failure: Text? = none,
+}
 
 pub fn App.new(take letter: Letter) -> App { App { editor: Editor(letter) } }

@@ -1,4 +1,4 @@
-// braille
+// braille LETTER --table FILE
 //
 // Prepares a print letter for embossing, on the terminal.
 import cli
@@ -8,39 +8,50 @@ import system
 import terminal
 import extra/term_ui as ui
 import ./app { App }
-import ./code { Code }
-import ./letter { Letter }
-import ./table_file
+import ./letter_file
+import ./storage { Failure, Files, Storage }
 import ./view
 
 // Prepares a print letter for embossing.
 data Options {
+  letter: cli.File,      // where the letter and its marks are kept, as you type
   table_file: cli.File,  // the transcriber's contraction table
+  from: cli.File?,       // plain text to start a new letter from
 }
 
-Options is cli.Cli { table_file as "--table FILE" }
+Options is cli.Cli {
+  letter as "LETTER", table_file as "--table FILE", from as "--from FILE"
+}
 
 // How long the program has to finish after a signal such as SIGTERM.
 const time_to_stop = 5s
+const save_interval = 1s
 
-type Failure { message: Text }
+type State { app: App, storage: Storage }
 
-fn read_table(path: Path) -> Code {
-  text = io.read_text(path) catch e { fail Failure { message: "can't read the table: {e}" } }
-  table_file.parse(text) catch e {
-    fail Failure { message: "the table has a mistake: {e.describe()}" }
+// Editing goes on after a failure, under a warning, and the save is tried again.
+fn State.save_letter(edit self) {
+  @app.save_failure = none
+  @storage.save_letter(@app.editor.letter, @app.editor.revision) catch failure {
+    @app.save_failure = failure.message
   }
 }
 
-fn run(options: Options) {
-  braille = Frozen.of(read_table(options.table_file.path()))
-  var app = App(Letter.of_text(braille, ""))
+fn show(edit state: State) {
+  view.show(edit state.app)
+  has_changes = state.storage.saved_revision != state.app.editor.revision
+  if has_changes and ui.every("save", save_interval) { state.save_letter() }
+}
+
+fn run(take files: Files) {
+  (opened, letter) = storage.open(files)
+  var state = State { app: App(letter), storage: opened }
 
   // Without the mouse, the terminal's own selecting and copying still work.
-  screen_options = ui.Options { uses_mouse: false }
+  options = ui.Options { uses_mouse: false }
   (_, received) = terminal.full_screen(time_to_stop, screen => with ScreenIo = screen.io() {
-    ui.run(edit app, screen_options, (edit draft, edit provider) => with ui.View = edit provider {
-      view.show(edit draft)
+    ui.run(edit state, options, (edit draft, edit provider) => with ui.View = edit provider {
+      show(edit draft)
     })
   }) catch e {
     fail Failure { message: "can't use the terminal: {e}" }
@@ -48,11 +59,25 @@ fn run(options: Options) {
 
   // This takes effect when main returns.
   if received is some(signal) { Signals.exit_with_signal(signal) }
+
+  state.save_letter()
+  if state.app.save_failure is some(reason) {
+    Console.print(letter_file.encode(state.app.editor.letter))
+    fail Failure {
+      message: "can't save the letter, so its file's contents are printed above: {reason}",
+    }
+  }
 }
 
 fn main() -> u8 {
   options = cli.read<Options>("braille") catch e { return cli.report(e) }
-  run(options) catch failure {
+  files = Files {
+    letter: options.letter.path(),
+    table_file: options.table_file.path(),
+    source: options.from?.path(),
+  }
+
+  run(files) catch failure {
     return io.report(1, "braille: {system.unquoted_line(failure.message)}")
   }
 

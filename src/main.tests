@@ -1,9 +1,11 @@
 // These tests run the real main on a simulated machine, with a terminal.
 import extra/tui
-import server/scenarios { HostProcess, becomes_true, run_command, start_command, write_file }
+import server/scenarios {
+  HostProcess, becomes_true, main_host, read_file, run_command, start_command, wait, write_file,
+}
 import ./samples { english_table }
 
-const arguments = "--table t"
+const arguments = "letter --table t"
 const quit = "\x11"
 
 fn with_machine(story: fn()) {
@@ -59,4 +61,69 @@ test "a table that can't be used is reported" with scenarios {
 
 test "it says so if there's no terminal" with scenarios {
   with_machine(() => expect refusal().contains("can't use the terminal"))
+}
+
+test "a letter is kept with its marks, however the program is left" with scenarios {
+  with_machine(() => {
+    first = start()
+    press(first, "mis\x02hap other\x06e\r", "mis¦hap other")
+    match each(0..4) {
+      0 => first.type_text(quit)
+      1 => first.type_text("\x03")
+      2 => first.signal(:term)
+      else => {
+        wait(2s)
+        first.signal(:kill)
+      }
+    }
+
+    wait(1s)
+    expect first.exit_code() is not none
+    second = start()
+    press(second, "", "⠍⠊⠎⠓⠁⠏\u{2800}⠕⠹⠻")
+    finish(second)
+  })
+}
+
+test "a new letter can start from plain text, and an old one can't" with scenarios {
+  with_machine(() => {
+    write_file("text", "Dear Ann\n")
+    finish(start(arguments + " --from text"))
+    expect read_file("letter") is some(saved) and saved.contains(`[[{"text":"Dear Ann"}]]`)
+    expect refusal(arguments + " --from text").contains("already exists")
+  })
+}
+
+test "a file that isn't a letter is left alone" with scenarios {
+  with_machine(() => {
+    write_file("letter", "Dear Ann")
+    expect refusal().contains("isn't a saved letter") and read_file("letter") == "Dear Ann"
+  })
+}
+
+test "two copies on one letter don't overwrite each other" with scenarios {
+  with_machine(() => {
+    (first, second) = (start(), start())
+    first.type_text("one")
+    wait(2s)
+    press(second, "two", "isn't saved: another program")
+    finish(first)
+
+    second.type_text(quit)
+    expect second.wait_for_exit(5s) == 1 and second.terminal_output().contains(`{"text":"two"}`)
+    expect read_file("letter") is some(saved) and saved.contains("one")
+  })
+}
+
+test "a full disk is reported, and saving resumes when there's room" with scenarios {
+  with_machine(() => {
+    app = start()
+    main_host().edit_disk(disk => disk.free_bytes = 0)
+    press(app, "one", "The letter isn't saved")
+    main_host().edit_disk(disk => disk.free_bytes = 1 << 20)
+    wait(2s)
+    expect not screen(app).contains("isn't saved")
+    expect read_file("letter") is some(saved) and saved.contains("one")
+    finish(app)
+  })
 }

@@ -79,6 +79,10 @@ fn status(app: App) {
     style: Style { bold: true },
   )
 
+  if app.save_failure is some(reason) {
+    ui.text("The letter isn't saved: {reason}", style: panes.alarm)
+  }
+
   missing = letter.missing().map((char, count) => "{inspector.describe(char)} ×{count}").join(", ")
   if not app.notice.is_empty() {
     ui.text(app.notice, style: Style { color: :yellow })

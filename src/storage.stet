@@ -1,0 +1,82 @@
+// The files that the editor reads and saves.
+import io
+import sha256 { sha256 }
+import ./code { Code }
+import ./letter { Letter }
+import ./letter_file
+import ./table_file
+
+pub data Failure { message: Text }
+
+// `source` is plain text to start a new letter from.
+pub data Files { letter: Path, table_file: Path, source: Path? }
+
+pub type Storage {
+  files: Files,
+  // The hashes of what the letter's file may hold, if nothing else has changed it. There can be
+  // several, since a save that fails may still have taken effect.
+  expected: List<[u8; 32]>,
+  // The editor's revision that the file holds. It's none until a new letter is first saved.
+  pub readonly saved_revision: Int?,
+}
+
+fn read_table(path: Path) -> Code {
+  text = io.read_text(path) catch e { fail Failure { message: "can't read the table: {e}" } }
+  table_file.parse(text) catch e {
+    fail Failure { message: "the table has a mistake: {e.describe()}" }
+  }
+}
+
+fn read_if_present(path: Path) -> List<u8>? {
+  io.read(path) catch e {
+    if e.reason is :missing { return none }
+    fail Failure { message: "can't read the letter: {e}" }
+  }
+}
+
+fn read_source(source: Path?) -> Text {
+  io.read_text(source else return "") catch e {
+    fail Failure { message: "can't read the text: {e}" }
+  }
+}
+
+pub fn open(take files: Files) -> (Storage, Letter) {
+  braille = Frozen.of(read_table(files.table_file))
+  contents = read_if_present(files.letter) else {
+    letter = Letter.of_text(braille, read_source(files.source))
+    return (Storage { files, expected: [], saved_revision: none }, letter)
+  }
+
+  letter = letter_file.decode(braille, contents) catch e {
+    fail Failure {
+      message: "that isn't a saved letter ({e}). To start one from plain text, use --from",
+    }
+  }
+
+  if files.source is not none {
+    fail Failure { message: "the letter already exists, so leave out --from" }
+  }
+
+  (Storage { files, expected: [sha256(contents)], saved_revision: 0 }, letter)
+}
+
+// Refuses to replace what another program, or another copy of this one, has saved meanwhile.
+pub fn Storage.save_letter(edit self, letter: Letter, revision: Int) {
+  if @saved_revision == revision { return }
+
+  contents = letter_file.encode(letter)
+  hash = sha256(contents)
+  @expected.push_unique(hash)
+  io.update(@files.letter, wait: 2s, current => {
+    if current is some(bytes) and not @expected.has(sha256(bytes)) {
+      fail Failure { message: "another program has changed its file" }
+    }
+
+    copy contents.bytes
+  }) catch io.Error(e) {
+    fail Failure { message: "{e}" }
+  }
+
+  @expected = [hash]
+  @saved_revision = revision
+}
