@@ -14,6 +14,8 @@ pub data App {
   notice: Text = "",
   // Why the letter's last save failed, if it did.
   save_failure: Text? = none,
+  // The editor's revision when the pages were last saved.
+  pages_revision: Int? = none,
 }
 
 pub fn App.new(take letter: Letter) -> App { App { editor: Editor(letter) } }

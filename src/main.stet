@@ -1,4 +1,4 @@
-// braille LETTER --table FILE
+// braille LETTER --table FILE --pages FILE
 //
 // Prepares a print letter for embossing, on the terminal.
 import cli
@@ -16,11 +16,12 @@ import ./view
 data Options {
   letter: cli.File,      // where the letter and its marks are kept, as you type
   table_file: cli.File,  // the transcriber's contraction table
+  pages: cli.File,       // where Ctrl-S saves the pages, as BRF
   from: cli.File?,       // plain text to start a new letter from
 }
 
 Options is cli.Cli {
-  letter as "LETTER", table_file as "--table FILE", from as "--from FILE"
+  letter as "LETTER", table_file as "--table FILE", pages as "--pages FILE", from as "--from FILE"
 }
 
 // How long the program has to finish after a signal such as SIGTERM.
@@ -37,8 +38,21 @@ fn State.save_letter(edit self) {
   }
 }
 
+fn State.save_pages(edit self) {
+  // A new letter's file has to exist before the pages' file can be told apart from it.
+  @save_letter()
+  @storage.save_pages(@app.editor.letter) catch failure {
+    @app.notice = "The pages weren't saved: {failure.message}."
+    return
+  }
+
+  @app.pages_revision = @app.editor.revision
+}
+
 fn show(edit state: State) {
   view.show(edit state.app)
+  if ui.is_pressed(:char('s'), mods: :ctrl) { state.save_pages() }
+
   has_changes = state.storage.saved_revision != state.app.editor.revision
   if has_changes and ui.every("save", save_interval) { state.save_letter() }
 }
@@ -73,6 +87,7 @@ fn main() -> u8 {
   options = cli.read<Options>("braille") catch e { return cli.report(e) }
   files = Files {
     letter: options.letter.path(),
+    pages: options.pages.path(),
     table_file: options.table_file.path(),
     source: options.from?.path(),
   }

@@ -5,7 +5,8 @@ import server/scenarios {
 }
 import ./samples { english_table }
 
-const arguments = "letter --table t"
+const arguments = "letter --table t --pages out"
+const save_pages = "\x13"
 const quit = "\x11"
 
 fn with_machine(story: fn()) {
@@ -125,5 +126,57 @@ test "a full disk is reported, and saving resumes when there's room" with scenar
     expect not screen(app).contains("isn't saved")
     expect read_file("letter") is some(saved) and saved.contains("one")
     finish(app)
+  })
+}
+
+test "Ctrl-S saves the pages that are on the screen" with scenarios {
+  with_machine(() => {
+    app = start()
+    press(app, "Dear Ann\r2 days", "pages not saved yet")
+    press(app, save_pages, "15 cells in all · pages saved")
+    expect read_file("out") == ",DE> ,ANN\r\n#B \"DS\r\n\x0c"
+    press(app, "!", "saved pages are old")
+    finish(app)
+  })
+}
+
+test "pages aren't saved while a character is missing" with scenarios {
+  with_machine(() => {
+    app = start()
+    press(app, "5€" + save_pages, "The pages weren't saved: some characters aren't in the table")
+    expect read_file("out") is none
+    press(app, "\x0e", "€ (U+20AC) isn't in the table")
+    press(app, "\x1b[3~" + save_pages, "· pages saved")
+    finish(app)
+  })
+}
+
+test "pages never replace the letter, the table or the text" with scenarios {
+  with_machine(() => {
+    write_file("text", "Ann")
+    app = start("letter --table t --from text --pages ./{each("letter", "t", "text")}")
+    press(app, save_pages, "--pages names the letter")
+    finish(app)
+    expect read_file("t") == english_table and read_file("text") == "Ann"
+    expect read_file("letter") is some(saved) and saved.contains("Ann")
+  })
+}
+
+test "whatever fails, each file is left whole, old or new" with scenarios {
+  with_machine(() => {
+    before = start()
+    press(before, "a" + save_pages, "· pages saved")
+    finish(before)
+    old_letter = read_file("letter") else panic("it was saved")
+
+    simulate(() => {
+      app = start_command(arguments, has_terminal: true)
+      app.type_text("a" + save_pages + quit)
+      _ = app.wait_for_exit(1m)
+    })
+
+    expect read_file("letter") is some(saved)
+      and [old_letter, old_letter.replace(`"a"`, `"aa"`)].has(saved)
+    expect read_file("out") is some("A\r\n\x0c" | "AA\r\n\x0c")
   })
 }

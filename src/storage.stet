@@ -2,6 +2,7 @@
 import io
 import sha256 { sha256 }
 import ./code { Code }
+import ./emboss
 import ./letter { Letter }
 import ./letter_file
 import ./table_file
@@ -9,7 +10,7 @@ import ./table_file
 pub data Failure { message: Text }
 
 // `source` is plain text to start a new letter from.
-pub data Files { letter: Path, table_file: Path, source: Path? }
+pub data Files { letter: Path, pages: Path, table_file: Path, source: Path? }
 
 pub type Storage {
   files: Files,
@@ -79,4 +80,26 @@ pub fn Storage.save_letter(edit self, letter: Letter, revision: Int) {
 
   @expected = [hash]
   @saved_revision = revision
+}
+
+fn Files.are_pages_an_input(self) -> Bool {
+  io.is_same_file(@pages, @letter)
+    or io.is_same_file(@pages, @table_file)
+    or (@source is some(source) and io.is_same_file(@pages, source))
+}
+
+pub fn Storage.save_pages(self, letter: Letter) {
+  pages = emboss.brf(letter) catch _ {
+    fail Failure { message: "some characters aren't in the table. ^N finds them" }
+  }
+
+  {
+    if @files.are_pages_an_input() {
+      fail Failure { message: "--pages names the letter, its table or its text" }
+    }
+
+    io.save(@files.pages, pages)
+  } catch io.Error(e) {
+    fail Failure { message: "{e}" }
+  }
 }

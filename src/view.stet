@@ -37,7 +37,7 @@ pub fn show(edit app: App) {
   )
   status(app)
   ui.label("Tab other pane   ^B boundary   ^F forbid   ^N next missing", style: panes.muted)
-  ui.label("^P page size   ^Z undo   ^Y redo   ^Q quit", style: panes.muted)
+  ui.label("^P page size   ^S save pages   ^Z undo   ^Y redo   ^Q quit", style: panes.muted)
   dialogs.show(edit app)
 }
 
@@ -69,13 +69,18 @@ fn braille_pane(editor: Editor, width: ui.Length) {
   )
 }
 
+fn pages_status(app: App) -> Str {
+  saved = app.pages_revision else return "pages not saved yet"
+  if saved == app.editor.revision { "pages saved" } else { "saved pages are old" }
+}
+
 fn status(app: App) {
   (letter, spot) = (app.editor.letter, app.editor.spot())
   line = link.line_number(letter, spot)
   ui.label(
     "Page {line / letter.page.lines + 1} of {letter.page_count()}, "
       + "line {line % letter.page.lines + 1} of {letter.page.lines} · "
-      + "{letter.cell_count().with_noun("cell", "cells")} in all",
+      + "{letter.cell_count().with_noun("cell", "cells")} in all · {pages_status(app)}",
     style: Style { bold: true },
   )
 
