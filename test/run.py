@@ -1,0 +1,76 @@
+#!/usr/bin/env python3
+"""Types into the built program, $PROGRAM, on a pseudo-terminal, and checks the pages it saves."""
+import fcntl
+import os
+import pty
+import select
+import struct
+import subprocess
+import termios
+import time
+from pathlib import Path
+
+examples = Path(__file__).resolve().parent.parent / "examples"
+SAVE_PAGES, QUIT = b"\x13", b"\x11"
+
+
+def prepare(name, text, keys):
+    """Starts a letter from the text, types the keys at its end, and returns its pages' lines."""
+    Path(f"{name}.txt").write_text(text, encoding="utf-8")
+    keyboard, terminal = pty.openpty()
+    fcntl.ioctl(terminal, termios.TIOCSWINSZ, struct.pack("4H", 24, 80, 0, 0))
+    arguments = [f"{name}.json", "--table", examples / "english.table"]
+    arguments += ["--from", f"{name}.txt", "--pages", f"{name}.brf"]
+    started = time.monotonic()
+    program = subprocess.Popen([os.environ["PROGRAM"], *arguments], stdin=terminal, stdout=terminal)
+    os.close(terminal)
+
+    def read():
+        assert select.select([keyboard], [], [], 50)[0], f"{name}: the program is stuck"
+        try:
+            return os.read(keyboard, 65536)
+        except OSError:
+            return b""  # On Linux, this is how a read says that the terminal was closed.
+
+    try:
+        screen = b""
+        while b"cells in all" not in screen:
+            output = read()
+            assert output, f"{name}: it ended with {screen}"
+            screen += output
+
+        opened = time.monotonic()
+        os.write(keyboard, keys + SAVE_PAGES + QUIT)
+        while read():
+            pass
+        assert program.wait() == 0
+    finally:
+        program.kill()
+
+    print(f"{name}: opened in {opened - started:.2f}s, finished in {time.monotonic() - opened:.2f}s")
+    brf = Path(f"{name}.brf").read_bytes().decode("ascii")
+    assert brf.endswith("\r\n\f")
+    pages = [page.split("\r\n")[:-1] for page in brf.split("\f")[:-1]]
+    assert all(len(page) == 25 for page in pages[:-1]) and len(pages[-1]) <= 25
+    assert all(len(line) <= 40 for page in pages for line in page)
+    return pages
+
+
+def words(pages):
+    return [word for page in pages for line in page for word in line.split()]
+
+
+newsletter = (examples / "newsletter.txt").read_text(encoding="utf-8")
+pages = prepare("short", newsletter, b"\rP.S. mis\x02hap")
+assert pages[0][2] == ",DE> ,MIRIAM1" and pages[0][-1] == ",P4,S4 MISHAP", pages
+once = words(pages)[:-2]
+
+# A megabyte, which is over a thousand pages.
+assert words(prepare("book", newsletter * 2500, b" the end")) == once * 2500 + ["!", "5D"]
+
+# Each key translates its whole paragraph again, so one huge paragraph is the slowest case.
+flat = newsletter.replace("\n", " ")
+assert words(prepare("paragraph", flat * 250, b" the end")) == once * 250 + ["!", "5D"]
+
+divided = words(prepare("word", "the" * 30000, b"the"))
+assert "".join(divided).replace('"', "") == "!" * 30001
