@@ -36,6 +36,13 @@ pub type Letter {
   pub readonly forbidden: List<Text>,
   pub readonly paragraphs: List<Frozen<Paragraph>>,
 }
+  // No edit makes a line wider than the page.
+  claim every paragraph in @paragraphs { every line in paragraph.lines { line.size <= @page.cells } }
+
+  // No edit leaves a paragraph's braille out of date.
+  claim every paragraph in @paragraphs {
+    paragraph.value == typeset(paragraph.items, @braille.value, @forbidden, @page.cells)
+  }
 
 pub fn Letter.new(
   take braille: Frozen<Code>,

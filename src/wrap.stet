@@ -9,11 +9,21 @@ pub type Line = List<Cell>
 
 fn is_space(cell: Cell) -> Bool { cell.origin is :space }
 
+// Whether a cell is one that the layout has no say in.
+pub spec fn is_text(cell: Cell) -> Bool { cell.origin is not :space | :indicator(:continuation) }
+
 // Lines end at spaces, which are dropped there. Only a word that's longer than a whole line is
 // divided, and each part but its last ends in `continuation`. An empty paragraph is a blank line.
 pub fn lines(cells: [Cell], width: Width, continuation: Dots) -> List<Line> {
+  claim result.size > 0 and every line in result { line.size <= width }
+
+  // No cell is lost, added or moved, apart from spaces and continuation signs.
+  claim result.flat_map(line => line.filter(is_text)) == cells.filter(is_text)
+
   var done = List<Line>(), at: Size = 0
   while cells.size - at > width {
+    invariant at <= cells.size
+    invariant done.flat_map(line => line.filter(is_text)) == cells[..at].filter(is_text)
     if cells[at..at + width + 1].find_last_where(is_space) is some(space) {
       var end = at + space, next = at + space + 1
       while end > at and is_space(cells[end - 1]) { end -= 1 }
