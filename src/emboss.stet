@@ -1,27 +1,74 @@
 // Writes a letter's pages as BRF, the Braille ASCII files that embossers take.
 import ./dots
 import ./letter { Letter }
+import ./wrap { Line }
 
 pub data MissingCharacters {}
 
-// Each row is one line's cells, a byte for each.
-fn rows(letter: Letter) -> List<List<u8>> {
-  var all = List<List<u8>>()
+// One line's cells, a byte for each.
+type Row = List<u8>
+
+fn row_of(line: Line) -> Row { line.map(cell => dots.ascii(cell.dots)) }
+
+fn rows(letter: Letter) -> List<Row> {
+  claim fails == any paragraph in letter.paragraphs {
+    any line in paragraph.lines {
+      any cell in line { cell.origin is :missing }
+    }
+  }
+
+  claim if succeeds {
+    result == letter.paragraphs.flat_map(each => each.lines.map(row_of))
+  }
+
+  claim if succeeds {
+    every row in result { row.size <= letter.page.cells }
+  }
+
+  var all = List<Row>()
   for paragraph in letter.paragraphs {
     for line in paragraph.lines {
       // Whatever stood in for the character would mean something else to the reader.
       if line.any(cell => cell.origin is :missing) { fail MissingCharacters {} }
-      all.push(line.map(cell => dots.ascii(cell.dots)))
+      all.push(row_of(line))
     }
   }
 
   all
 }
 
+fn pages(letter: Letter) -> List<List<Row>> {
+  claim if succeeds { result.flat_map(page => page) == rows(letter) }
+  claim if succeeds {
+    every at in 0..result.size - 1 { result[at].size == letter.page.lines }
+  }
+
+  claim if succeeds {
+    every page in result {
+      page.size <= letter.page.lines and every row in page { row.size <= letter.page.cells }
+    }
+  }
+
+  all = rows(letter)
+  var done = List<List<Row>>(), at: Size = 0
+  while at < all.size {
+    invariant at <= all.size and done.flat_map(page => page) == all[..at]
+    invariant if at < all.size {
+      every page in done { page.size == letter.page.lines }
+    }
+
+    end = min(at + letter.page.lines, all.size)
+    done.push(copy all[at..end])
+    at = end
+  }
+
+  done
+}
+
 // Every line ends in CR LF, and every page in a form feed.
 pub fn brf(letter: Letter) -> List<u8> {
   var bytes = List<u8>()
-  for page in rows(letter).chunks(letter.page.lines) {
+  for page in pages(letter) {
     for row in page {
       bytes.extend(row)
       bytes.extend("\r\n")

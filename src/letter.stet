@@ -37,7 +37,9 @@ pub type Letter {
   pub readonly paragraphs: List<Frozen<Paragraph>>,
 }
   // No edit makes a line wider than the page.
-  claim every paragraph in @paragraphs { every line in paragraph.lines { line.size <= @page.cells } }
+  claim every paragraph in @paragraphs {
+    every line in paragraph.lines { line.size <= @page.cells }
+  }
 
   // No edit leaves a paragraph's braille out of date.
   claim every paragraph in @paragraphs {

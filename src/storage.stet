@@ -89,6 +89,10 @@ fn Files.are_pages_an_input(self) -> Bool {
 }
 
 pub fn Storage.save_pages(self, letter: Letter) {
+  claim before io.save(_, _) {
+    emboss.brf returned _ and Files.are_pages_an_input returned false
+  }
+
   pages = emboss.brf(letter) catch _ {
     fail Failure { message: "some characters aren't in the table. ^N finds them" }
   }

@@ -24,6 +24,7 @@ pub fn lines(cells: [Cell], width: Width, continuation: Dots) -> List<Line> {
   while cells.size - at > width {
     invariant at <= cells.size
     invariant done.flat_map(line => line.filter(is_text)) == cells[..at].filter(is_text)
+
     if cells[at..at + width + 1].find_last_where(is_space) is some(space) {
       var end = at + space, next = at + space + 1
       while end > at and is_space(cells[end - 1]) { end -= 1 }
