@@ -2,9 +2,34 @@
 import ./code { Code, Contraction, Indicator, Place }
 import ./print { Item }
 
+// Whether only boundaries lie between a letter and the gap before `at`.
+spec fn is_after_letter(braille: Code, word: [Item], at: Int) -> Bool {
+  any other in 0..min(at, word.size) {
+    print.is_kind(braille, word[other], :letter)
+      and every between in other + 1..min(at, word.size) { word[between] is :boundary }
+  }
+}
+
+spec fn is_before_letter(braille: Code, word: [Item], at: Int) -> Bool {
+  any other in max(at, 0)..word.size {
+    print.is_kind(braille, word[other], :letter)
+      and every between in max(at, 0)..other { word[between] is :boundary }
+  }
+}
+
 // Where the letters `from..to` stand in their word. Boundaries make no difference to that.
 pub fn place(braille: Code, word: [Item], from: Size, to: Size) -> Place {
   require from <= to <= word.size
+  claim (result is :middle | :end) == is_after_letter(braille, word, from)
+  claim (result is :middle | :start) == is_before_letter(braille, word, to)
+  claim if result is :word {
+    every at, item in word {
+      from <= at < to
+        or item is :boundary
+        or print.is_kind(braille, item, :sign)
+        or print.is_kind(braille, item, :numeric)
+    }
+  }
 
   follows_letter = print.last_role(braille, word[..from]) is some(:small | :capital)
   precedes_letter = print.first_role(braille, word[to..]) is some(:small | :capital)
@@ -22,9 +47,29 @@ fn is_punctuation(braille: Code, items: [Item]) -> Bool {
   items.all(item => print.role(braille, item) is :sign | :numeric | :boundary)
 }
 
-// Whether the word has the contraction's letters at `from`, with no boundary among them, and in a
-// place that the table allows.
+// Whether the word has these letters at `from`, in either case, with no boundary among them.
+pub spec fn spells(word: [Item], from: Int, letters: [Char]) -> Bool {
+  0 <= from and from + letters.size <= word.size and every at in from..from + letters.size {
+    word[at] is :typed(char, _) and code.small(char) == letters[at - from]
+  }
+}
+
+// Whether the table and the volunteer both allow this contraction at `from`.
+pub spec fn is_allowed(braille: Code, word: [Item], forbidden: [Text], from: Int, id: Int) -> Bool {
+  contraction = braille.contractions.get(id) else return false
+  spells(word, from, contraction.letters)
+    and contraction.places.has(place(braille, word, from, from + contraction.letters.size))
+    and not forbidden.has(contraction.name())
+    and every item in word {
+      not (item is :typed(_, names) and names.has(contraction.name()))
+    }
+}
+
 pub fn fits(braille: Code, word: [Item], from: Size, contraction: Contraction) -> Bool {
+  claim result
+    == (spells(word, from, contraction.letters)
+      and contraction.places.has(place(braille, word, from, from + contraction.letters.size)))
+
   if contraction.letters.size > word.size - from { return false }
   for at, letter in contraction.letters {
     char = word[from + at].char() else return false
@@ -45,6 +90,10 @@ fn Way.is_better_than(self, other: Way) -> Bool { (@cells, @rank) < (other.cells
 // `forbidden` names the contractions that are forbidden everywhere.
 pub fn choose(braille: Code, word: [Item], needed: [Indicator?], forbidden: [Text]) -> List<Size?> {
   require needed.size == word.size
+  claim result.size == word.size
+  claim every at, first in result {
+    if first is some(id) { is_allowed(braille, word, forbidden, at, id) }
+  }
 
   // A contraction after a digit could be read as part of the number.
   first_digit = word.find_where(item => print.role(braille, item) is :digit) else word.size
@@ -52,10 +101,17 @@ pub fn choose(braille: Code, word: [Item], needed: [Indicator?], forbidden: [Tex
 
   var ways = List.filled(word.size + 1, Way {})
   for at in reverse 0..word.size {
+    invariant ways.size == word.size + 1
+    invariant every from, way in ways {
+      if way.first is some(id) { is_allowed(braille, word, forbidden, from, id) }
+    }
+
     var best = Way { ..ways[at + 1], first: none }
     if word[at].char() is some(char) {
       if braille.character(char) is some(character) { best.cells += character.cells.size }
       for id in braille.starting_with(char) {
+        invariant if best.first is some(first) { is_allowed(braille, word, forbidden, at, first) }
+
         contraction = braille.contractions[id]
         if at > first_digit or not fits(braille, word, at, contraction) { continue }
 

@@ -1,5 +1,5 @@
 // The print of a paragraph, and how it falls into words.
-import ./code { Code }
+import ./code { Code, Kind }
 
 // A boundary is a mark between two characters. It's never embossed, and doesn't end a word.
 //
@@ -51,10 +51,24 @@ pub fn last_role(braille: Code, items: [Item]) -> Role? {
 
 pub data Span { from: Size, to: Size }
 
+pub spec fn is_kind(braille: Code, item: Item, kind: Kind) -> Bool {
+  item is :typed(char, _) and braille.character(char) is some(character) and character.kind == kind
+}
+
 // A word is all that lies between two separators, with its punctuation. A separator is a word by
 // itself, so that a paragraph's words cover all of it.
+pub spec fn is_word(braille: Code, items: [Item], from: Int, to: Int) -> Bool {
+  if not (0 <= from < to <= items.size) { return false }
+  if is_kind(braille, items[from], :separator) { return to == from + 1 }
+
+  (from == 0 or is_kind(braille, items[from - 1], :separator))
+    and (to == items.size or is_kind(braille, items[to], :separator))
+    and every at in from..to { not is_kind(braille, items[at], :separator) }
+}
+
 pub fn word_around(braille: Code, items: [Item], at: Size) -> Span {
   require at < items.size
+  claim result.from <= at < result.to and is_word(braille, items, result.from, result.to)
 
   if role(braille, items[at]) is :separator { return Span { from: at, to: at + 1 } }
 
@@ -64,12 +78,14 @@ pub fn word_around(braille: Code, items: [Item], at: Size) -> Span {
   Span { from, to }
 }
 
-pub fn Item.forbids(self, name: Str) -> Bool {
-  self is :typed(_, forbidden) and forbidden.has(name)
-}
-
 // The contractions that are forbidden in this word alone.
 pub fn forbidden_in(word: [Item]) -> List<Text> {
+  claim every item in word {
+    if item is :typed(_, forbidden) {
+      every name in forbidden { result.has(name) }
+    }
+  }
+
   var names = List<Text>()
   for item in word {
     if item is :typed(_, forbidden) {
