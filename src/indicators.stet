@@ -7,6 +7,11 @@ type Mode = plain | capitals | number
 
 // Returns the indicators that go before each of a word's items.
 pub fn for_word(braille: Code, word: [Item]) -> List<Indicator?> {
+  claim result.size == word.size
+  claim every at, item in word {
+    if item is :boundary { result[at] is none }
+  }
+
   var needed = List<Indicator?>(), mode = Mode.plain
   for at, item in word {
     role = print.role(braille, item)

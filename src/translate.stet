@@ -12,18 +12,102 @@ pub type Origin = space | character | contraction(Size) | indicator(Indicator) |
 // The cell stands for the items `from..to` of its paragraph, or is an indicator that precedes them.
 pub data Cell { dots: Dots, origin: Origin, from: Size, to: Size }
 
+// Whether these dots are rightly there for the items `from..to` of a word.
+spec fn traces(
+  braille: Code,
+  word: [Item],
+  forbidden: [Text],
+  cell: Dots,
+  origin: Origin,
+  from: Int,
+  to: Int,
+) -> Bool {
+  if not (0 <= from < to <= word.size) { return false }
+  :typed(char, _) = word[from] else return false
+  match origin {
+    :space => to == from + 1 and char == ' ' and cell == dots.blank
+    :character =>
+      to == from + 1 and braille.character(char) is some(entry) and entry.cells.has(cell)
+    :missing => to == from + 1 and braille.character(char) is none
+    :indicator(indicator) => braille.indicator(indicator).has(cell)
+    :contraction(id) => braille.contractions.get(id) is some(entry)
+      and entry.cells.has(cell)
+      and to == from + entry.letters.size
+      and contractions.is_allowed(braille, word, forbidden, from, id)
+  }
+}
+
+spec fn all_trace(braille: Code, word: [Item], forbidden: [Text], cells: [Cell]) -> Bool {
+  every cell in cells {
+    traces(braille, word, forbidden, cell.dots, cell.origin, cell.from, cell.to)
+  }
+}
+
+// Whether a cell traces to the print of the paragraph's word that's at `start..end`.
+spec fn traces_in(
+  braille: Code,
+  items: [Item],
+  forbidden: [Text],
+  cell: Cell,
+  start: Int,
+  end: Int,
+) -> Bool {
+  print.is_word(braille, items, start, end)
+    and traces(
+      braille,
+      items[start..end],
+      forbidden,
+      cell.dots,
+      cell.origin,
+      cell.from - start,
+      cell.to - start,
+    )
+}
+
+spec fn is_traced(braille: Code, items: [Item], forbidden: [Text], cell: Cell) -> Bool {
+  any start: Size, end: Size { traces_in(braille, items, forbidden, cell, start, end) }
+}
+
+// Whether some cell, other than an indicator, stands for the item at `at`.
+spec fn is_written(cells: [Cell], at: Int) -> Bool {
+  any cell in cells {
+    cell.from <= at < cell.to and cell.origin is not :indicator(_)
+  }
+}
+
 // `forbidden` names the contractions that are forbidden everywhere.
 pub fn paragraph(braille: Code, items: [Item], forbidden: [Text]) -> List<Cell> {
+  claim every cell in result { is_traced(braille, items, forbidden, cell) }
+
+  // No character is left out.
+  claim every at, item in items { item is :boundary or is_written(result, at) }
+
+  // A contraction never crosses a boundary.
+  claim every cell in result {
+    if cell.origin is :contraction(_) {
+      cell.to <= items.size and every at in cell.from..cell.to { items[at] is not :boundary }
+    }
+  }
+
   var cells = List<Cell>(), at: Size = 0
   while at < items.size {
+    invariant at <= items.size
+    invariant every cell in cells { is_traced(braille, items, forbidden, cell) }
+    invariant at == 0
+      or at == items.size
+      or print.is_kind(braille, items[at - 1], :separator)
+      or print.is_kind(braille, items[at], :separator)
+    invariant every done in 0..at { items[done] is :boundary or is_written(cells, done) }
+
     span = print.word_around(braille, items, at)
     word = items[at..span.to]
     var written = write_word(braille, word, forbidden)
     add_letter_sign(edit written, braille, word)
-    for cell in written {
-      cells.push(Cell { ..cell, from: at + cell.from, to: at + cell.to })
-    }
-
+    placed = written.map(cell => Cell { ..cell, from: at + cell.from, to: at + cell.to })
+    prove span.from == at
+    prove every cell in placed { traces_in(braille, items, forbidden, cell, at, span.to) }
+    prove every cell in placed { is_traced(braille, items, forbidden, cell) }
+    cells.append(placed)
     at = span.to
   }
 
@@ -32,10 +116,16 @@ pub fn paragraph(braille: Code, items: [Item], forbidden: [Text]) -> List<Cell> 
 
 // Here a cell's `from` and `to` count from the start of the word.
 fn write_word(braille: Code, word: [Item], forbidden: [Text]) -> List<Cell> {
+  claim all_trace(braille, word, forbidden, result)
+  claim every at, item in word { item is :boundary or is_written(result, at) }
+
   needed = indicators.for_word(braille, word)
   chosen = contractions.choose(braille, word, needed, forbidden)
   var cells = List<Cell>(), at: Size = 0
   while at < word.size {
+    invariant at <= word.size and all_trace(braille, word, forbidden, cells)
+    invariant every done in 0..at { word[done] is :boundary or is_written(cells, done) }
+
     size = if chosen[at] is some(id) { braille.contractions[id].letters.size } else { 1 }
     to = at + size
     if needed[at] is some(indicator) {
@@ -60,6 +150,14 @@ fn write_word(braille: Code, word: [Item], forbidden: [Text]) -> List<Cell> {
 
 // Marks a word whose cells would be read as another word, as "B" would be as "But".
 fn add_letter_sign(edit cells: List<Cell>, braille: Code, word: [Item]) {
+  claim every forbidden: List<Text> {
+    if all_trace(braille, word, forbidden, old cells) { all_trace(braille, word, forbidden, cells) }
+  }
+
+  claim every at: Int {
+    if is_written(old cells, at) { is_written(cells, at) }
+  }
+
   first = cells.find_where(cell => print.role(braille, word[cell.from]).is_letter()) else return
   last = cells.find_last_where(cell => print.role(braille, word[cell.from]).is_letter()) else return
   if not is_misread(braille, word, cells[first..last + 1]) { return }
@@ -80,5 +178,5 @@ fn is_misread(braille: Code, word: [Item], letters: [Cell]) -> Bool {
 }
 
 fn add(edit cells: List<Cell>, sign: [Dots], origin: Origin, from: Size, to: Size) {
-  for cell in sign { cells.push(Cell { dots: cell, origin, from, to }) }
+  cells.append(sign.map(cell => Cell { dots: cell, origin, from, to }))
 }
