@@ -159,17 +159,27 @@ fn add_letter_sign(edit cells: List<Cell>, braille: Code, word: [Item]) {
   }
 
   first = cells.find_where(cell => print.role(braille, word[cell.from]).is_letter()) else return
-  last = cells.find_last_where(cell => print.role(braille, word[cell.from]).is_letter()) else return
-  if not is_misread(braille, word, cells[first..last + 1]) { return }
-
   (from, to) = (cells[first].from, cells[first].to)
+
+  // A reader takes what comes before an apostrophe for a word too, so "p's" would be "people's".
+  apostrophe = word[from..].find_where(item => item.char() is some('\'' | '’'))
+  stem = if apostrophe is some(at) { word[..from + at] } else { word }
+  if not is_misread(braille, word, cells[first..])
+      and not is_misread(braille, stem, cells[first..]) {
+    return
+  }
+
   rest = cells.split_off(first)
   add(edit cells, braille.indicator(:letter), :indicator(:letter), from, to)
   cells.append(rest)
 }
 
-// `letters` are the word's cells, without the punctuation around them.
-fn is_misread(braille: Code, word: [Item], letters: [Cell]) -> Bool {
+// `cells` begin at the word's first letter, and may go on past its end.
+fn is_misread(braille: Code, word: [Item], cells: [Cell]) -> Bool {
+  end = cells.find_last_where(
+    cell => cell.to <= word.size and print.role(braille, word[cell.from]).is_letter()
+  ) else return false
+  letters = cells[..end + 1]
   (first, last) = (letters[0], letters[letters.size - 1])
   if last.origin is :contraction(_) and last.from == first.from { return false }
 

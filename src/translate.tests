@@ -87,6 +87,7 @@ test "letters that would be read as another word get the letter sign" {
   expect braille_of("(x) x-ray CD cd") == `"<;x"> ;x-ray ;,,cd ;cd`
   expect braille_of("a I O but could") == "a ,i ,o b cd"
   expect braille_of("e.g. 4k don't") == "e4g4 #dk don't"
+  expect braille_of("p's Q’s x's it's I'm") == ";p's ;,q's ;x's x's ,i'm"
 }
 
 test "a contraction can be forbidden everywhere, and shorter ones take over" {
