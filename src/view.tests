@@ -138,3 +138,41 @@ test "a page that's wider than the screen scrolls to the caret" {
   huge = "{1 << 56}"
   expect screen_of(page_keys(huge, huge) + "a".repeat(100) + "z").contains("⠁⠁⠁⠁⠵")
 }
+
+const some_keys: List<Text> = [
+  "the",
+  "B",
+  "7",
+  " ",
+  "\r",
+  "日",
+  "w",
+  "e",
+  "\t",
+  "\x7f",
+  "\x1b[3~",
+  "\x1b[A",
+  down,
+  "\x1b[C",
+  left,
+  "\x1b[H",
+  "\x1b[F",
+  "\x1b[5~",
+  "\x1b[6~",
+  "\x02",
+  "\x06",
+  "\x0e",
+  "\x10",
+  "\x19",
+  "\x1a",
+  "\x10\x152\r",
+]
+
+type Extent = Int where 0 <= it <= 100
+
+test "no keys break the screen, at any size" (keys: List<u8>, columns: Extent, rows: Extent) {
+  var app = App(letter_of("The other\n\n12 theatres"))
+  typed = keys.first_items(30).map(key => some_keys[key % some_keys.size]).join("")
+  frame = frame_after(edit app, typed, (columns, rows / 3))
+  if frame.cursor is some((x, y)) { expect 0 <= x < columns and 0 <= y < rows / 3 }
+}
