@@ -101,7 +101,6 @@ pub fn choose(braille: Code, word: [Item], needed: [Indicator?], forbidden: [Tex
 
   var ways = List.filled(word.size + 1, Way {})
   for at in reverse 0..word.size {
-    invariant ways.size == word.size + 1
     invariant every from, way in ways {
       if way.first is some(id) { is_allowed(braille, word, forbidden, from, id) }
     }

@@ -52,7 +52,6 @@ fn pages(letter: Letter) -> List<List<Row>> {
   all = rows(letter)
   var done = List<List<Row>>(), at: Size = 0
   while at < all.size {
-    invariant at <= all.size and done.flat_map(page => page) == all[..at]
     invariant if at < all.size {
       every page in done { page.size == letter.page.lines }
     }

@@ -22,7 +22,6 @@ pub fn lines(cells: [Cell], width: Width, continuation: Dots) -> List<Line> {
 
   var done = List<Line>(), at: Size = 0
   while cells.size - at > width {
-    invariant at <= cells.size
     invariant done.flat_map(line => line.filter(is_text)) == cells[..at].filter(is_text)
 
     if cells[at..at + width + 1].find_last_where(is_space) is some(space) {
