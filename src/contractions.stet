@@ -22,8 +22,8 @@ pub fn place(braille: Code, word: [Item], from: Size, to: Size) -> Place {
   require from <= to <= word.size
   claim (result is :middle | :end) == is_after_letter(braille, word, from)
   claim (result is :middle | :start) == is_before_letter(braille, word, to)
-  claim if result is :word {
-    every at, item in word {
+  claim if result is :word | :joined {
+    (result is :word) == every at, item in word {
       from <= at < to
         or item is :boundary
         or print.is_kind(braille, item, :sign)

@@ -22,6 +22,18 @@ pub type Paragraph {
 }
 
 fn typeset(take items: List<Item>, braille: Code, forbidden: [Text], width: Width) -> Paragraph {
+  claim result.items == old items
+  claim every line in result.lines {
+    every cell in line {
+      cell.origin is :indicator(:continuation)
+        or translate.is_traced(braille, old items, forbidden, cell)
+    }
+  }
+
+  // The lines hold all of the translation.
+  claim result.lines.flat_map(line => line.filter(wrap.is_text))
+    == translate.paragraph(braille, old items, forbidden).filter(wrap.is_text)
+
   cells = translate.paragraph(braille, items, forbidden)
   lines = wrap.lines(cells, width, braille.indicator(:continuation)[0])
   missing = cells.filter(cell => cell.origin is :missing).map(cell => cell.from)

@@ -64,7 +64,7 @@ spec fn traces_in(
     )
 }
 
-spec fn is_traced(braille: Code, items: [Item], forbidden: [Text], cell: Cell) -> Bool {
+pub spec fn is_traced(braille: Code, items: [Item], forbidden: [Text], cell: Cell) -> Bool {
   any start: Size, end: Size { traces_in(braille, items, forbidden, cell, start, end) }
 }
 

@@ -19,6 +19,9 @@ pub fn lines(cells: [Cell], width: Width, continuation: Dots) -> List<Line> {
 
   // No cell is lost, added or moved, apart from spaces and continuation signs.
   claim result.flat_map(line => line.filter(is_text)) == cells.filter(is_text)
+  claim every line in result {
+    every cell in line { cells.has(cell) or cell.origin is :indicator(:continuation) }
+  }
 
   var done = List<Line>(), at: Size = 0
   while cells.size - at > width {
