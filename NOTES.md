@@ -13,3 +13,18 @@
 5. A character that's missing from my table is reported, and never reaches the embosser as something else.
 6. The cell count and the page breaks on the screen are those of the saved pages.
 7. My letter and its marks aren't lost, and saving pages never overwrites my letter or my table.
+
+## Other rules
+- One capital gets the capital sign, and two or more in a row get the capital word sign. If small letters follow that directly, the end of capitals sign goes between.
+- The number sign goes before a number's first digit. After a digit, nothing more in that word is contracted.
+- The letter sign goes before a cell that would be read as more of a number, and before letters that would be read as a whole-word contraction, as in "Plan B" and "p's".
+- A contraction isn't used if an indicator would have to go inside it.
+- A boundary doesn't end a word, so the "ing" of "s¦ing" is still at the end of one.
+- Forbidding goes by a contraction's letters, so forbidding "the" leaves "there" alone. In one word, it lasts until it's allowed again or all of that word's characters are deleted.
+- Lines end only at spaces, which are dropped there. A word that's longer than a line starts a new one, and is divided with the continuation sign.
+- The count of cells includes the blank ones within lines. A missing character counts as one until it's replaced.
+- A tab is a character like any other, so it's reported unless the table has it.
+- Pages have no numbers, headings or margins of their own. A page has at least 2 cells and 1 line.
+- A table is refused if it repeats an entry, or has a contraction that's no shorter than its letters or isn't made of its own letters and signs. The continuation sign is one cell.
+- The letter is saved within about a second of a change, and on leaving, even by Ctrl-C or a signal. If that last save fails, the file's contents are printed and the exit code is 1.
+- Undo goes back 200 steps, where a typed word is one step. It isn't kept after quitting.
