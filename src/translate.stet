@@ -103,6 +103,7 @@ pub fn paragraph(braille: Code, items: [Item], forbidden: [Text]) -> List<Cell> 
     word = items[at..span.to]
     var written = write_word(braille, word, forbidden)
     add_letter_sign(edit written, braille, word)
+    prove all_trace(braille, word, forbidden, written)
     placed = written.map(cell => Cell { ..cell, from: at + cell.from, to: at + cell.to })
     prove span.from == at
     prove every cell in placed { traces_in(braille, items, forbidden, cell, at, span.to) }
@@ -150,8 +151,11 @@ fn write_word(braille: Code, word: [Item], forbidden: [Text]) -> List<Cell> {
 
 // Marks a word whose cells would be read as another word, as "B" would be as "But".
 fn add_letter_sign(edit cells: List<Cell>, braille: Code, word: [Item]) {
-  claim every forbidden: List<Text> {
-    if all_trace(braille, word, forbidden, old cells) { all_trace(braille, word, forbidden, cells) }
+  claim every cell in cells {
+    (old cells).has(cell)
+      or (cell.origin is :indicator(:letter)
+        and braille.indicator(:letter).has(cell.dots)
+        and any other in old cells { other.from == cell.from and other.to == cell.to })
   }
 
   claim every at: Int {
