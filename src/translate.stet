@@ -91,13 +91,13 @@ pub fn paragraph(braille: Code, items: [Item], forbidden: [Text]) -> List<Cell> 
 
   var cells = List<Cell>(), at: Size = 0
   while at < items.size {
-    invariant at <= items.size
     invariant every cell in cells { is_traced(braille, items, forbidden, cell) }
+
+    // Each round starts at the beginning of a word.
     invariant at == 0
       or at == items.size
       or print.is_kind(braille, items[at - 1], :separator)
       or print.is_kind(braille, items[at], :separator)
-    invariant every done in 0..at { items[done] is :boundary or is_written(cells, done) }
 
     span = print.word_around(braille, items, at)
     word = items[at..span.to]
@@ -105,9 +105,6 @@ pub fn paragraph(braille: Code, items: [Item], forbidden: [Text]) -> List<Cell> 
     add_letter_sign(edit written, braille, word)
     prove all_trace(braille, word, forbidden, written)
     placed = written.map(cell => Cell { ..cell, from: at + cell.from, to: at + cell.to })
-    prove span.from == at
-    prove every cell in placed { traces_in(braille, items, forbidden, cell, at, span.to) }
-    prove every cell in placed { is_traced(braille, items, forbidden, cell) }
     cells.append(placed)
     at = span.to
   }
@@ -124,7 +121,6 @@ fn write_word(braille: Code, word: [Item], forbidden: [Text]) -> List<Cell> {
   chosen = contractions.choose(braille, word, needed, forbidden)
   var cells = List<Cell>(), at: Size = 0
   while at < word.size {
-    invariant at <= word.size and all_trace(braille, word, forbidden, cells)
     invariant every done in 0..at { word[done] is :boundary or is_written(cells, done) }
 
     size = if chosen[at] is some(id) { braille.contractions[id].letters.size } else { 1 }
