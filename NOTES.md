@@ -17,7 +17,7 @@
 ## Other rules
 - One capital gets the capital sign, and two or more in a row get the capital word sign. If small letters follow that directly, the end of capitals sign goes between.
 - The number sign goes before a number's first digit. After a digit, nothing more in that word is contracted.
-- The letter sign goes before a cell that would be read as more of a number, and before letters that would be read as a whole-word contraction, as in "Plan B" and "p's".
+- The letter sign goes before a cell that would be read as more of a number, as in "3a" and "5…", though never before a space. It also goes before letters that would be read as a whole-word contraction, as in "Plan B" and "p's".
 - A contraction isn't used if an indicator would have to go inside it.
 - A boundary doesn't end a word, so the "ing" of "s¦ing" is still at the end of one.
 - Forbidding goes by a contraction's letters, so forbidding "the" leaves "there" alone. In one word, it lasts until it's allowed again or all of that word's characters are deleted.

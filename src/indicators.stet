@@ -1,21 +1,21 @@
-// The rules that put capital, number and letter signs into a word.
+// The rules that put capital, number and letter signs into a paragraph.
 import ./code { Code, Indicator }
 import ./print { Item, Role }
 
 // What the signs so far have told the reader to expect.
 type Mode = plain | capitals | number
 
-// Returns the indicators that go before each of a word's items.
-pub fn for_word(braille: Code, word: [Item]) -> List<Indicator?> {
-  claim result.size == word.size
-  claim every at, item in word {
+// Returns the indicator that goes before each item.
+pub fn for_paragraph(braille: Code, items: [Item]) -> List<Indicator?> {
+  claim result.size == items.size
+  claim every at, item in items {
     if item is :boundary { result[at] is none }
   }
 
   var needed = List<Indicator?>(), mode = Mode.plain
-  for at, item in word {
+  for at, item in items {
     role = print.role(braille, item)
-    indicator = needed_before(braille, word[at..], role, mode)
+    indicator = needed_before(braille, items[at..], role, mode)
     needed.push(indicator)
     mode = mode_after(role, indicator, mode)
   }
@@ -31,7 +31,7 @@ fn needed_before(braille: Code, rest: [Item], role: Role, mode: Mode) -> Indicat
     (:capital, _) if print.first_role(braille, rest[1..]) == :capital => :capital_word
     (:capital, _) => :capital
     (:small, :capitals) => :capital_end
-    (:small | :sign, :number) if reads_as_digit(braille, rest[0]) => :letter
+    (:small | :sign | :separator, :number) if reads_as_number(braille, rest[0]) => :letter
     else => none
   }
 }
@@ -45,10 +45,13 @@ table mode_after(role: Role, indicator: Indicator?, mode: Mode) -> Mode {
   _         | _             | _         => :plain
 }
 
-fn reads_as_digit(braille: Code, item: Item) -> Bool {
+// Whether the item begins like a digit, or like a sign that a number carries on through, as "…"
+// begins like a decimal point. A space always ends a number.
+fn reads_as_number(braille: Code, item: Item) -> Bool {
   char = item.char() else return false
   character = braille.character(char) else return false
-  braille.characters.any(
-    (_, other) => other.kind is :digit and other.cells[0] == character.cells[0]
-  )
+  char != ' '
+    and braille.characters.any(
+      (_, other) => other.kind is :digit | :numeric and other.cells[0] == character.cells[0]
+    )
 }

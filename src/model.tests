@@ -39,12 +39,12 @@ fn indicator_before(rules: Table, text: [Typed], at: Int) -> Text? {
     return "capital-end"
   }
 
-  looks_like_number = rules.of_kind("digit").any(each => each.cells[0] == typed.entry.cells[0])
-  if is_in_number and looks_like_number and typed.is_one_of(["letter", "sign"]) {
-    "letter"
-  } else {
-    none
-  }
+  looks_like_number = rules.entries.any(each => {
+    each.kind is "digit" | "numeric" and each.cells[0] == typed.entry.cells[0]
+  })
+
+  ends_number = typed.char != ' ' and typed.is_one_of(["letter", "sign", "separator"])
+  if is_in_number and ends_number and looks_like_number { "letter" } else { none }
 }
 
 fn place(word: [Typed], from: Int, to: Int) -> Str {

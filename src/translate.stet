@@ -89,6 +89,7 @@ pub fn paragraph(braille: Code, items: [Item], forbidden: [Text]) -> List<Cell> 
     }
   }
 
+  needed = indicators.for_paragraph(braille, items)
   var cells = List<Cell>(), at: Size = 0
   while at < items.size {
     invariant every cell in cells { is_traced(braille, items, forbidden, cell) }
@@ -101,7 +102,7 @@ pub fn paragraph(braille: Code, items: [Item], forbidden: [Text]) -> List<Cell> 
 
     span = print.word_around(braille, items, at)
     word = items[at..span.to]
-    var written = write_word(braille, word, forbidden)
+    var written = write_word(braille, word, needed[at..span.to], forbidden)
     add_letter_sign(edit written, braille, word)
     prove all_trace(braille, word, forbidden, written)
     placed = written.map(cell => Cell { ..cell, from: at + cell.from, to: at + cell.to })
@@ -113,11 +114,15 @@ pub fn paragraph(braille: Code, items: [Item], forbidden: [Text]) -> List<Cell> 
 }
 
 // Here a cell's `from` and `to` count from the start of the word.
-fn write_word(braille: Code, word: [Item], forbidden: [Text]) -> List<Cell> {
+fn write_word(braille: Code, word: [Item], needed: [Indicator?], forbidden: [Text]) -> List<Cell> {
+  require needed.size == word.size
+  proved require every at, item in word {
+    if item is :boundary { needed[at] is none }
+  }
+
   claim all_trace(braille, word, forbidden, result)
   claim every at, item in word { item is :boundary or is_written(result, at) }
 
-  needed = indicators.for_word(braille, word)
   chosen = contractions.choose(braille, word, needed, forbidden)
   var cells = List<Cell>(), at: Size = 0
   while at < word.size {

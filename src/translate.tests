@@ -1,4 +1,5 @@
-import ./samples { ascii, english, marked }
+import ./samples { ascii, english, english_table, marked }
+import ./table_file
 
 fn braille_of(text: Str) -> Text { ascii(paragraph(english, marked(text), [])) }
 
@@ -23,6 +24,13 @@ test "a letter after a number isn't left to read as a digit" {
   expect braille_of("3a 31") == "#c;a #ca"
   expect braille_of("3.b") == "#c4;b"
   expect braille_of("3A 3k 3ka") == "#c,a #ck #cka"
+}
+
+test "a number isn't left to carry on through a sign that looks like a decimal point" {
+  expect braille_of("5…a 5...a") == "#e;444a #e444;a"
+
+  own = english_table.replace("sign …", "separator …") + "numeric U+202F 0\n"
+  expect ascii(paragraph(table_file.parse(own), marked("5…a 5 a"), [])) == "#e;444a #e a"
 }
 
 test "a boundary changes no indicator" { expect braille_of("U|K 1|2 3|a |") == ",,uk #ab #c;a " }
