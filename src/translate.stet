@@ -12,12 +12,36 @@ pub type Origin = space | character | contraction(Size) | indicator(Indicator) |
 // The cell stands for the items `from..to` of its paragraph, or is an indicator that precedes them.
 pub data Cell { dots: Dots, origin: Origin, from: Size, to: Size }
 
-// Whether these dots are rightly there for the items `from..to` of a word.
+// One use of an entry in the table, which may have several cells.
+data Sign { origin: Origin, from: Size, to: Size }
+
+// The dots that the table gives a sign.
+spec fn entry_for(braille: Code, items: [Item], origin: Origin, from: Int) -> [Dots] {
+  match origin {
+    :space | :missing => [dots.blank]
+    :character => {
+      some(:typed(char, _)) = items.get(from) else return []
+      entry = braille.character(char) else return []
+      entry.cells
+    }
+    :indicator(indicator) => braille.indicator(indicator)
+    :contraction(id) => {
+      entry = braille.contractions.get(id) else return []
+      entry.cells
+    }
+  }
+}
+
+spec fn cells_of(braille: Code, items: [Item], sign: Sign) -> List<Cell> {
+  entry_for(braille, items, sign.origin, sign.from)
+    .map(each => Cell { dots: each, origin: sign.origin, from: sign.from, to: sign.to })
+}
+
+// Whether a sign is rightly there for the items `from..to` of a word.
 spec fn traces(
   braille: Code,
   word: [Item],
   forbidden: [Text],
-  cell: Dots,
   origin: Origin,
   from: Int,
   to: Int,
@@ -25,30 +49,28 @@ spec fn traces(
   if not (0 <= from < to <= word.size) { return false }
   :typed(char, _) = word[from] else return false
   match origin {
-    :space => to == from + 1 and char == ' ' and cell == dots.blank
-    :character =>
-      to == from + 1 and braille.character(char) is some(entry) and entry.cells.has(cell)
+    :space => to == from + 1 and char == ' '
+    :character => to == from + 1 and braille.character(char) is not none
     :missing => to == from + 1 and braille.character(char) is none
-    :indicator(indicator) => braille.indicator(indicator).has(cell)
+    :indicator(_) => true
     :contraction(id) => braille.contractions.get(id) is some(entry)
-      and entry.cells.has(cell)
       and to == from + entry.letters.size
       and contractions.is_allowed(braille, word, forbidden, from, id)
   }
 }
 
-spec fn all_trace(braille: Code, word: [Item], forbidden: [Text], cells: [Cell]) -> Bool {
-  every cell in cells {
-    traces(braille, word, forbidden, cell.dots, cell.origin, cell.from, cell.to)
+spec fn all_trace(braille: Code, word: [Item], forbidden: [Text], signs: [Sign]) -> Bool {
+  every sign in signs {
+    traces(braille, word, forbidden, sign.origin, sign.from, sign.to)
   }
 }
 
-// Whether a cell traces to the print of the paragraph's word that's at `start..end`.
+// Whether a sign traces to the print of the paragraph's word that's at `start..end`.
 spec fn traces_in(
   braille: Code,
   items: [Item],
   forbidden: [Text],
-  cell: Cell,
+  sign: Sign,
   start: Int,
   end: Int,
 ) -> Bool {
@@ -57,15 +79,22 @@ spec fn traces_in(
       braille,
       items[start..end],
       forbidden,
-      cell.dots,
-      cell.origin,
-      cell.from - start,
-      cell.to - start,
+      sign.origin,
+      sign.from - start,
+      sign.to - start,
     )
 }
 
+spec fn is_sign_traced(braille: Code, items: [Item], forbidden: [Text], sign: Sign) -> Bool {
+  any start: Size, end: Size { traces_in(braille, items, forbidden, sign, start, end) }
+}
+
 pub spec fn is_traced(braille: Code, items: [Item], forbidden: [Text], cell: Cell) -> Bool {
-  any start: Size, end: Size { traces_in(braille, items, forbidden, cell, start, end) }
+  is_sign_traced(braille, items, forbidden, Sign {
+    origin: cell.origin,
+    from: cell.from,
+    to: cell.to,
+  }) and entry_for(braille, items, cell.origin, cell.from).has(cell.dots)
 }
 
 // Whether some cell, other than an indicator, stands for the item at `at`.
@@ -75,8 +104,17 @@ spec fn is_written(cells: [Cell], at: Int) -> Bool {
   }
 }
 
+spec fn has_sign(signs: [Sign], at: Int) -> Bool {
+  any sign in signs {
+    sign.from <= at < sign.to and sign.origin is not :indicator(_)
+  }
+}
+
 // `forbidden` names the contractions that are forbidden everywhere.
 pub fn paragraph(braille: Code, items: [Item], forbidden: [Text]) -> List<Cell> {
+  // Each sign is written whole, once and in its turn.
+  claim result
+    == signs_for(braille, items, forbidden).flat_map(sign => cells_of(braille, items, sign))
   claim every cell in result { is_traced(braille, items, forbidden, cell) }
 
   // No character is left out.
@@ -89,10 +127,52 @@ pub fn paragraph(braille: Code, items: [Item], forbidden: [Text]) -> List<Cell> 
     }
   }
 
+  var cells = List<Cell>()
+  signs = signs_for(braille, items, forbidden)
+  for done, sign in signs {
+    invariant every earlier in signs[..done] {
+      any cell in cells {
+        cell.origin == earlier.origin and cell.from == earlier.from and cell.to == earlier.to
+      }
+    }
+
+    Sign { origin, from, to } = sign
+    spec size = cells.size
+    cells.append(dots_of(braille, items, sign).map(each => Cell { dots: each, origin, from, to }))
+    prove cells.size > size
+      and cells[size].origin == origin
+      and cells[size].from == from
+      and cells[size].to == to
+  }
+
+  cells
+}
+
+const blank_sign: List<Dots> = [dots.blank]
+
+fn dots_of(braille: Code, items: [Item], sign: Sign) -> [Dots] {
+  claim result == entry_for(braille, items, sign.origin, sign.from)
+
+  match sign.origin {
+    :space | :missing => blank_sign
+    :character => {
+      char = items[sign.from].char() else panic("a boundary has no sign")
+      character = braille.character(char) else panic("it would be marked as missing")
+      character.cells
+    }
+    :indicator(indicator) => braille.indicator(indicator)
+    :contraction(id) => braille.contractions[id].cells
+  }
+}
+
+fn signs_for(braille: Code, items: [Item], forbidden: [Text]) -> List<Sign> {
+  claim every sign in result { is_sign_traced(braille, items, forbidden, sign) }
+  claim every at, item in items { item is :boundary or has_sign(result, at) }
+
   needed = indicators.for_paragraph(braille, items)
-  var cells = List<Cell>(), at: Size = 0
+  var signs = List<Sign>(), at: Size = 0
   while at < items.size {
-    invariant every cell in cells { is_traced(braille, items, forbidden, cell) }
+    invariant every sign in signs { is_sign_traced(braille, items, forbidden, sign) }
 
     // Each round starts at the beginning of a word.
     invariant at == 0
@@ -105,93 +185,89 @@ pub fn paragraph(braille: Code, items: [Item], forbidden: [Text]) -> List<Cell> 
     var written = write_word(braille, word, needed[at..span.to], forbidden)
     add_letter_sign(edit written, braille, word)
     prove all_trace(braille, word, forbidden, written)
-    placed = written.map(cell => Cell { ..cell, from: at + cell.from, to: at + cell.to })
-    cells.append(placed)
+    placed = written.map(sign => Sign { ..sign, from: at + sign.from, to: at + sign.to })
+    signs.append(placed)
     at = span.to
   }
 
-  cells
+  signs
 }
 
-// Here a cell's `from` and `to` count from the start of the word.
-fn write_word(braille: Code, word: [Item], needed: [Indicator?], forbidden: [Text]) -> List<Cell> {
+// Here a sign's `from` and `to` count from the start of the word.
+fn write_word(braille: Code, word: [Item], needed: [Indicator?], forbidden: [Text]) -> List<Sign> {
   require needed.size == word.size
   proved require every at, item in word {
     if item is :boundary { needed[at] is none }
   }
 
   claim all_trace(braille, word, forbidden, result)
-  claim every at, item in word { item is :boundary or is_written(result, at) }
+  claim every at, item in word { item is :boundary or has_sign(result, at) }
 
   chosen = contractions.choose(braille, word, needed, forbidden)
-  var cells = List<Cell>(), at: Size = 0
+  var signs = List<Sign>(), at: Size = 0
   while at < word.size {
-    invariant every done in 0..at { word[done] is :boundary or is_written(cells, done) }
+    invariant every done in 0..at { word[done] is :boundary or has_sign(signs, done) }
 
     size = if chosen[at] is some(id) { braille.contractions[id].letters.size } else { 1 }
     to = at + size
     if needed[at] is some(indicator) {
-      add(edit cells, braille.indicator(indicator), :indicator(indicator), at, to)
+      signs.push(Sign { origin: :indicator(indicator), from: at, to })
     }
 
     if chosen[at] is some(id) {
-      add(edit cells, braille.contractions[id].cells, :contraction(id), at, to)
+      signs.push(Sign { origin: :contraction(id), from: at, to })
     } else if word[at].char() is some(char) {
-      match braille.character(char) {
-        some(_) if char == ' ' => add(edit cells, [dots.blank], :space, at, to)
-        some(character) => add(edit cells, character.cells, :character, at, to)
-        none => add(edit cells, [dots.blank], :missing, at, to)
+      origin: Origin = match braille.character(char) {
+        some(_) if char == ' ' => :space
+        some(_) => :character
+        none => :missing
       }
+
+      signs.push(Sign { origin, from: at, to })
     }
 
     at = to
   }
 
-  cells
+  signs
 }
 
 // Marks a word whose cells would be read as another word, as "B" would be as "But".
-fn add_letter_sign(edit cells: List<Cell>, braille: Code, word: [Item]) {
-  claim every cell in cells {
-    (old cells).has(cell)
-      or (cell.origin is :indicator(:letter)
-        and braille.indicator(:letter).has(cell.dots)
-        and any other in old cells { other.from == cell.from and other.to == cell.to })
+fn add_letter_sign(edit signs: List<Sign>, braille: Code, word: [Item]) {
+  claim every sign in signs {
+    (old signs).has(sign)
+      or (sign.origin is :indicator(:letter)
+        and any other in old signs { other.from == sign.from and other.to == sign.to })
   }
 
   claim every at: Int {
-    if is_written(old cells, at) { is_written(cells, at) }
+    if has_sign(old signs, at) { has_sign(signs, at) }
   }
 
-  first = cells.find_where(cell => print.role(braille, word[cell.from]).is_letter()) else return
-  (from, to) = (cells[first].from, cells[first].to)
+  first = signs.find_where(sign => print.role(braille, word[sign.from]).is_letter()) else return
+  (from, to) = (signs[first].from, signs[first].to)
 
   // A reader takes what comes before an apostrophe for a word too, so "p's" would be "people's".
   apostrophe = word[from..].find_where(item => item.char() is some('\'' | '’'))
   stem = if apostrophe is some(at) { word[..from + at] } else { word }
-  if not is_misread(braille, word, cells[first..])
-      and not is_misread(braille, stem, cells[first..]) {
-    return
+  if is_misread(braille, word, signs[first..]) or is_misread(braille, stem, signs[first..]) {
+    signs.insert(first, Sign { origin: :indicator(:letter), from, to })
   }
-
-  rest = cells.split_off(first)
-  add(edit cells, braille.indicator(:letter), :indicator(:letter), from, to)
-  cells.append(rest)
 }
 
-// `cells` begin at the word's first letter, and may go on past its end.
-fn is_misread(braille: Code, word: [Item], cells: [Cell]) -> Bool {
-  end = cells.find_last_where(
-    cell => cell.to <= word.size and print.role(braille, word[cell.from]).is_letter()
+// `signs` begin at the word's first letter, and may go on past its end.
+fn is_misread(braille: Code, word: [Item], signs: [Sign]) -> Bool {
+  end = signs.find_last_where(
+    sign => sign.to <= word.size and print.role(braille, word[sign.from]).is_letter()
   ) else return false
-  letters = cells[..end + 1]
+  letters = signs[..end + 1]
   (first, last) = (letters[0], letters[letters.size - 1])
   if last.origin is :contraction(_) and last.from == first.from { return false }
 
-  shape = letters.filter(cell => cell.origin is not :indicator(_)).map(cell => cell.dots)
-  braille.is_word_sign(shape) and contractions.place(braille, word, first.from, last.to) is :word
-}
+  var shape = List<Dots>()
+  for sign in letters {
+    if sign.origin is not :indicator(_) { shape.extend(dots_of(braille, word, sign)) }
+  }
 
-fn add(edit cells: List<Cell>, sign: [Dots], origin: Origin, from: Size, to: Size) {
-  cells.append(sign.map(cell => Cell { dots: cell, origin, from, to }))
+  braille.is_word_sign(shape) and contractions.place(braille, word, first.from, last.to) is :word
 }
