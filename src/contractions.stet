@@ -65,6 +65,13 @@ pub spec fn is_allowed(braille: Code, word: [Item], forbidden: [Text], from: Int
     }
 }
 
+spec fn hides_no_indicator(braille: Code, needed: [Indicator?], from: Int, id: Int) -> Bool {
+  contraction = braille.contractions.get(id) else return false
+  every at, indicator in needed {
+    if from < at < from + contraction.letters.size { indicator is none }
+  }
+}
+
 pub fn fits(braille: Code, word: [Item], from: Size, contraction: Contraction) -> Bool {
   claim result
     == (spells(word, from, contraction.letters)
@@ -92,7 +99,9 @@ pub fn choose(braille: Code, word: [Item], needed: [Indicator?], forbidden: [Tex
   require needed.size == word.size
   claim result.size == word.size
   claim every at, first in result {
-    if first is some(id) { is_allowed(braille, word, forbidden, at, id) }
+    if first is some(id) {
+      is_allowed(braille, word, forbidden, at, id) and hides_no_indicator(braille, needed, at, id)
+    }
   }
 
   // A contraction after a digit could be read as part of the number.
@@ -102,14 +111,20 @@ pub fn choose(braille: Code, word: [Item], needed: [Indicator?], forbidden: [Tex
   var ways = List.filled(word.size + 1, Way {})
   for at in reverse 0..word.size {
     invariant every from, way in ways {
-      if way.first is some(id) { is_allowed(braille, word, forbidden, from, id) }
+      if way.first is some(id) {
+        is_allowed(braille, word, forbidden, from, id)
+          and hides_no_indicator(braille, needed, from, id)
+      }
     }
 
     var best = Way { ..ways[at + 1], first: none }
     if word[at].char() is some(char) {
       if braille.character(char) is some(character) { best.cells += character.cells.size }
       for id in braille.starting_with(char) {
-        invariant if best.first is some(first) { is_allowed(braille, word, forbidden, at, first) }
+        invariant if best.first is some(first) {
+          is_allowed(braille, word, forbidden, at, first)
+            and hides_no_indicator(braille, needed, at, first)
+        }
 
         contraction = braille.contractions[id]
         if at > first_digit or not fits(braille, word, at, contraction) { continue }

@@ -110,6 +110,10 @@ spec fn has_sign(signs: [Sign], at: Int) -> Bool {
   }
 }
 
+spec fn has_indicator(signs: [Sign], at: Int, indicator: Indicator) -> Bool {
+  any sign in signs { sign.from == at and sign.origin == :indicator(indicator) }
+}
+
 // `forbidden` names the contractions that are forbidden everywhere.
 pub fn paragraph(braille: Code, items: [Item], forbidden: [Text]) -> List<Cell> {
   // Each sign is written whole, once and in its turn.
@@ -169,10 +173,38 @@ fn signs_for(braille: Code, items: [Item], forbidden: [Text]) -> List<Sign> {
   claim every sign in result { is_sign_traced(braille, items, forbidden, sign) }
   claim every at, item in items { item is :boundary or has_sign(result, at) }
 
+  // No indicator is left out, and the only other one is a letter sign before a letter.
+  claim every at in 0..items.size {
+    if indicators.called_for(braille, items, at) is some(indicator) {
+      has_indicator(result, at, indicator)
+    }
+  }
+
+  claim every sign in result {
+    if sign.origin is :indicator(indicator) {
+      indicators.called_for(braille, items, sign.from) == indicator
+        or (indicator is :letter
+          and sign.from < items.size
+          and print.is_kind(braille, items[sign.from], :letter))
+    }
+  }
+
   needed = indicators.for_paragraph(braille, items)
   var signs = List<Sign>(), at: Size = 0
   while at < items.size {
     invariant every sign in signs { is_sign_traced(braille, items, forbidden, sign) }
+
+    invariant every done in 0..at {
+      if needed[done] is some(indicator) { has_indicator(signs, done, indicator) }
+    }
+
+    invariant every sign in signs {
+      if sign.origin is :indicator(indicator) {
+        sign.from < items.size
+          and (needed[sign.from] == indicator
+            or (indicator is :letter and print.is_kind(braille, items[sign.from], :letter)))
+      }
+    }
 
     // Each round starts at the beginning of a word.
     invariant at == 0
@@ -202,11 +234,23 @@ fn write_word(braille: Code, word: [Item], needed: [Indicator?], forbidden: [Tex
 
   claim all_trace(braille, word, forbidden, result)
   claim every at, item in word { item is :boundary or has_sign(result, at) }
+  claim every at, each in needed {
+    if each is some(indicator) { has_indicator(result, at, indicator) }
+  }
+
+  claim every sign in result {
+    if sign.origin is :indicator(indicator) {
+      sign.from < needed.size and needed[sign.from] == indicator
+    }
+  }
 
   chosen = contractions.choose(braille, word, needed, forbidden)
   var signs = List<Sign>(), at: Size = 0
   while at < word.size {
     invariant every done in 0..at { word[done] is :boundary or has_sign(signs, done) }
+    invariant every done in 0..at {
+      if needed[done] is some(indicator) { has_indicator(signs, done, indicator) }
+    }
 
     size = if chosen[at] is some(id) { braille.contractions[id].letters.size } else { 1 }
     to = at + size
@@ -237,9 +281,12 @@ fn add_letter_sign(edit signs: List<Sign>, braille: Code, word: [Item]) {
   claim every sign in signs {
     (old signs).has(sign)
       or (sign.origin is :indicator(:letter)
+        and sign.from < word.size
+        and print.is_kind(braille, word[sign.from], :letter)
         and any other in old signs { other.from == sign.from and other.to == sign.to })
   }
 
+  claim every sign in old signs { signs.has(sign) }
   claim every at: Int {
     if has_sign(old signs, at) { has_sign(signs, at) }
   }
