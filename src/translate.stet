@@ -114,6 +114,20 @@ spec fn has_indicator(signs: [Sign], at: Int, indicator: Indicator) -> Bool {
   any sign in signs { sign.from == at and sign.origin == :indicator(indicator) }
 }
 
+// An indicator comes straight before its sign, or for the letter sign, before another indicator for
+// it. Any other sign is followed by one for later print.
+spec fn may_follow(first: Sign, second: Sign) -> Bool {
+  :indicator(indicator) = first.origin else return first.to <= second.from
+  first.from == second.from
+    and first.to == second.to
+    and if second.origin is :indicator(other) { indicator is :letter and other is not :letter }
+}
+
+spec fn is_in_order(signs: [Sign]) -> Bool {
+  (signs.is_empty() or signs[signs.size - 1].origin is not :indicator(_))
+    and every at in 1..signs.size { may_follow(signs[at - 1], signs[at]) }
+}
+
 // `forbidden` names the contractions that are forbidden everywhere.
 pub fn paragraph(braille: Code, items: [Item], forbidden: [Text]) -> List<Cell> {
   // Each sign is written whole, once and in its turn.
@@ -172,6 +186,7 @@ fn dots_of(braille: Code, items: [Item], sign: Sign) -> [Dots] {
 fn signs_for(braille: Code, items: [Item], forbidden: [Text]) -> List<Sign> {
   claim every sign in result { is_sign_traced(braille, items, forbidden, sign) }
   claim every at, item in items { item is :boundary or has_sign(result, at) }
+  claim is_in_order(result)
 
   // No indicator is left out, and the only other one is a letter sign before a letter.
   claim every at in 0..items.size {
@@ -206,6 +221,8 @@ fn signs_for(braille: Code, items: [Item], forbidden: [Text]) -> List<Sign> {
       }
     }
 
+    invariant is_in_order(signs) and every sign in signs { sign.to <= at }
+
     // Each round starts at the beginning of a word.
     invariant at == 0
       or at == items.size
@@ -214,6 +231,12 @@ fn signs_for(braille: Code, items: [Item], forbidden: [Text]) -> List<Sign> {
 
     span = print.word_around(braille, items, at)
     word = items[at..span.to]
+    prove every inside in 0..word.size {
+      if needed[at + inside] is some(:letter) and print.is_kind(braille, word[inside], :letter) {
+        any digit in 0..inside { print.is_kind(braille, word[digit], :digit) }
+      }
+    }
+
     var written = write_word(braille, word, needed[at..span.to], forbidden)
     add_letter_sign(edit written, braille, word)
     prove all_trace(braille, word, forbidden, written)
@@ -233,6 +256,7 @@ fn write_word(braille: Code, word: [Item], needed: [Indicator?], forbidden: [Tex
   }
 
   claim all_trace(braille, word, forbidden, result)
+  claim is_in_order(result)
   claim every at, item in word { item is :boundary or has_sign(result, at) }
   claim every at, each in needed {
     if each is some(indicator) { has_indicator(result, at, indicator) }
@@ -248,6 +272,7 @@ fn write_word(braille: Code, word: [Item], needed: [Indicator?], forbidden: [Tex
   var signs = List<Sign>(), at: Size = 0
   while at < word.size {
     invariant every done in 0..at { word[done] is :boundary or has_sign(signs, done) }
+    invariant is_in_order(signs) and every sign in signs { sign.to <= at }
     invariant every done in 0..at {
       if needed[done] is some(indicator) { has_indicator(signs, done, indicator) }
     }
@@ -278,6 +303,18 @@ fn write_word(braille: Code, word: [Item], needed: [Indicator?], forbidden: [Tex
 
 // Marks a word whose cells would be read as another word, as "B" would be as "But".
 fn add_letter_sign(edit signs: List<Sign>, braille: Code, word: [Item]) {
+  proved require is_in_order(signs)
+
+  // So far only a number has called for a letter sign, and a word with one isn't misread.
+  proved require every sign in signs {
+    if sign.origin is :indicator(:letter)
+        and sign.from < word.size
+        and print.is_kind(braille, word[sign.from], :letter) {
+      any digit in 0..sign.from { print.is_kind(braille, word[digit], :digit) }
+    }
+  }
+
+  claim is_in_order(signs)
   claim every sign in signs {
     (old signs).has(sign)
       or (sign.origin is :indicator(:letter)
@@ -304,6 +341,12 @@ fn add_letter_sign(edit signs: List<Sign>, braille: Code, word: [Item]) {
 
 // `signs` begin at the word's first letter, and may go on past its end.
 fn is_misread(braille: Code, word: [Item], signs: [Sign]) -> Bool {
+  claim if result {
+    signs.size > 0
+      and signs[0].from <= word.size
+      and every at in 0..signs[0].from { not print.is_kind(braille, word[at], :digit) }
+  }
+
   end = signs.find_last_where(
     sign => sign.to <= word.size and print.role(braille, word[sign.from]).is_letter()
   ) else return false
