@@ -34,6 +34,13 @@ fn typeset(take items: List<Item>, braille: Code, forbidden: [Text], width: Widt
   claim result.lines.flat_map(line => line.filter(wrap.is_text))
     == translate.paragraph(braille, old items, forbidden).filter(wrap.is_text)
 
+  claim wrap.is_layout(
+    result.lines,
+    translate.paragraph(braille, old items, forbidden),
+    width,
+    braille.indicator(:continuation)[0],
+  )
+
   cells = translate.paragraph(braille, items, forbidden)
   lines = wrap.lines(cells, width, braille.indicator(:continuation)[0])
   missing = cells.filter(cell => cell.origin is :missing).map(cell => cell.from)

@@ -12,6 +12,72 @@ fn is_space(cell: Cell) -> Bool { cell.origin is :space }
 // Whether a cell is one that the layout has no say in.
 pub spec fn is_text(cell: Cell) -> Bool { cell.origin is not :space | :indicator(:continuation) }
 
+// A line holds the paragraph's cells `from..to`, and then the continuation sign if it's divided.
+spec data Stretch { from: Int, to: Int, is_divided: Bool = false }
+
+spec data Layout { stretches: List<Stretch> }
+
+spec fn are_spaces(cells: [Cell], from: Int, to: Int) -> Bool {
+  0 <= from <= to <= cells.size and every at in from..to { cells[at].origin is :space }
+}
+
+spec fn holds(line: Line, cells: [Cell], stretch: Stretch, width: Int, continuation: Dots) -> Bool {
+  (from, to) = (stretch.from, stretch.to)
+  if not (0 <= from <= to <= cells.size) { return false }
+  if not stretch.is_divided { return line == cells[from..to] }
+
+  // What's left of the word is longer than a whole line.
+  from < to < from + width < cells.size
+    and every at in from..from + width + 1 { cells[at].origin is not :space }
+    and line
+      == cells[from..to]
+        + [Cell { ..cells[to - 1], dots: continuation, origin: :indicator(:continuation) }]
+}
+
+// Whether the line after these may start at `next`. A divided word goes straight on. Any other line
+// ends where there was a space, because the next word doesn't fit, and only spaces are dropped.
+spec fn may_start_at(cells: [Cell], earlier: [Stretch], next: Int, width: Int) -> Bool {
+  last = earlier.last() else return are_spaces(cells, 0, next)
+  if last.is_divided { return next == last.to }
+
+  last.from < last.to < next
+    and are_spaces(cells, last.to, next)
+    and last.from + width < cells.size
+    and every at in next..last.from + width + 1 { cells[at].origin is not :space }
+}
+
+spec fn are_first_lines(
+  lines: [Line],
+  cells: [Cell],
+  stretches: [Stretch],
+  width: Int,
+  continuation: Dots,
+) -> Bool {
+  stretches.size == lines.size and every at in 0..lines.size {
+    holds(lines[at], cells, stretches[at], width, continuation)
+      and may_start_at(cells, stretches[..at], stretches[at].from, width)
+  }
+}
+
+spec fn are_all_lines(
+  lines: [Line],
+  cells: [Cell],
+  layout: Layout,
+  width: Int,
+  continuation: Dots,
+) -> Bool {
+  are_first_lines(lines, cells, layout.stretches, width, continuation)
+    and layout.stretches.last() is some(last)
+    and not last.is_divided
+    and (last.from < last.to or lines.size == 1)
+    and are_spaces(cells, last.to, cells.size)
+}
+
+// Whether the lines are the cells, cut only at spaces or inside a word that no line could hold.
+pub spec fn is_layout(lines: [Line], cells: [Cell], width: Int, continuation: Dots) -> Bool {
+  any layout: Layout { are_all_lines(lines, cells, layout, width, continuation) }
+}
+
 // Lines end at spaces, which are dropped there. Only a word that's longer than a whole line is
 // divided, and each part but its last ends in `continuation`. An empty paragraph is a blank line.
 pub fn lines(cells: [Cell], width: Width, continuation: Dots) -> List<Line> {
@@ -23,15 +89,29 @@ pub fn lines(cells: [Cell], width: Width, continuation: Dots) -> List<Line> {
     every cell in line { cells.has(cell) or cell.origin is :indicator(:continuation) }
   }
 
+  // No words run together or come apart, and only a divided word has the continuation sign.
+  claim is_layout(result, cells, width, continuation)
+
   var done = List<Line>(), at: Size = 0
+  spec var stretches = List<Stretch>()
   while cells.size - at > width {
+    invariant are_first_lines(done, cells, stretches, width, continuation)
+      and may_start_at(cells, stretches, at, width)
+    invariant if stretches.last() is some(last) and last.is_divided {
+      at < cells.size and cells[at].origin is not :space
+    }
+
     invariant done.flat_map(line => line.filter(is_text)) == cells[..at].filter(is_text)
 
     if cells[at..at + width + 1].find_last_where(is_space) is some(space) {
       var end = at + space, next = at + space + 1
       while end > at and is_space(cells[end - 1]) { end -= 1 }
       while next < cells.size and is_space(cells[next]) { next += 1 }
-      if end > at { done.push(copy cells[at..end]) }
+      if end > at {
+        done.push(copy cells[at..end])
+        spec stretches += [Stretch { from: at, to: end }]
+      }
+
       at = next
     } else {
       end = at + part_size(cells[at..at + width])
@@ -39,11 +119,17 @@ pub fn lines(cells: [Cell], width: Width, continuation: Dots) -> List<Line> {
       var line = copy cells[at..end]
       line.push(sign)
       done.push(line)
+      spec stretches += [Stretch { from: at, to: end, is_divided: true }]
       at = end
     }
   }
 
-  if at < cells.size or done.is_empty() { done.push(copy cells[at..]) }
+  if at < cells.size or done.is_empty() {
+    done.push(copy cells[at..])
+    spec stretches += [Stretch { from: at, to: cells.size }]
+  }
+
+  prove are_all_lines(done, cells, Layout { stretches }, width, continuation)
   done
 }
 
