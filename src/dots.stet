@@ -49,4 +49,10 @@ pub fn pattern(cell: Dots) -> Char {
 }
 
 // The byte that makes an embosser raise these dots.
-pub fn ascii(cell: Dots) -> u8 { braille_ascii[cell] }
+pub fn ascii(cell: Dots) -> u8 {
+  // No cell can be taken for the end of a line or a page, or for another cell.
+  claim ' ' <= result <= '_'
+  claim every other: Dots { (braille_ascii[other] == result) == (other == cell) }
+
+  braille_ascii[cell]
+}

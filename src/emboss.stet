@@ -8,7 +8,11 @@ pub data MissingCharacters {}
 // One line's cells, a byte for each.
 type Row = List<u8>
 
-fn row_of(line: Line) -> Row { line.map(cell => dots.ascii(cell.dots)) }
+fn row_of(line: Line) -> Row {
+  claim result.size == line.size and every at, cell in line { result[at] == dots.ascii(cell.dots) }
+
+  line.map(cell => dots.ascii(cell.dots))
+}
 
 fn rows(letter: Letter) -> List<Row> {
   claim fails == any paragraph in letter.paragraphs {
@@ -23,6 +27,13 @@ fn rows(letter: Letter) -> List<Row> {
 
   claim if succeeds {
     every row in result { row.size <= letter.page.cells }
+  }
+
+  // Every byte of a row is a cell to the embosser, so none can start a line or a page.
+  claim if succeeds {
+    every row in result {
+      every byte in row { ' ' <= byte <= '_' }
+    }
   }
 
   var all = List<Row>()
@@ -45,7 +56,7 @@ fn pages(letter: Letter) -> List<List<Row>> {
 
   claim if succeeds {
     every page in result {
-      page.size <= letter.page.lines and every row in page { row.size <= letter.page.cells }
+      0 < page.size <= letter.page.lines and every row in page { row.size <= letter.page.cells }
     }
   }
 
@@ -64,8 +75,15 @@ fn pages(letter: Letter) -> List<List<Row>> {
   done
 }
 
+const form_feed = '\x0c'
+
+spec fn page_bytes(page: [Row]) -> [u8] { page.flat_map(row => row + ['\r', '\n']) + [form_feed] }
+
 // Every line ends in CR LF, and every page in a form feed.
 pub fn brf(letter: Letter) -> List<u8> {
+  claim fails == (rows(letter) fails _)
+  claim if succeeds { result == pages(letter).flat_map(page => page_bytes(page)) }
+
   var bytes = List<u8>()
   for page in pages(letter) {
     for row in page {
@@ -73,7 +91,7 @@ pub fn brf(letter: Letter) -> List<u8> {
       bytes.extend("\r\n")
     }
 
-    bytes.push('\x0c')
+    bytes.push(form_feed)
   }
 
   bytes

@@ -24,6 +24,9 @@ Options is cli.Cli {
   letter as "LETTER", table_file as "--table FILE", pages as "--pages FILE", from as "--from FILE"
 }
 
+// The letter and the pages are each written in one place, and nothing else changes a file.
+claim never uses files except [files.read, Storage.save_letter, Storage.save_pages]
+
 // How long the program has to finish after a signal such as SIGTERM.
 const time_to_stop = 5s
 const save_interval = 1s
@@ -39,6 +42,11 @@ fn State.save_letter(edit self) {
 }
 
 fn State.save_pages(edit self) {
+  claim before Storage.save_pages(_, letter) { identical(letter, old @app.editor.letter) }
+
+  // The screen only says that the pages are saved if they were.
+  claim Storage.save_pages returned _ or @app.pages_revision == old @app.pages_revision
+
   // A new letter's file has to exist before the pages' file can be told apart from it.
   @save_letter()
   @storage.save_pages(@app.editor.letter) catch failure {

@@ -63,6 +63,13 @@ pub fn open(take files: Files) -> (Storage, Letter) {
 
 // Refuses to replace what another program, or another copy of this one, has saved meanwhile.
 pub fn Storage.save_letter(edit self, letter: Letter, revision: Int) {
+  claim before io.update(path) { path == old @files.letter }
+  claim never uses files except [io.update]
+
+  // A save that failed is tried again.
+  claim @saved_revision == old @saved_revision
+    or (io.update returned _ and @saved_revision == revision)
+
   if @saved_revision == revision { return }
 
   contents = letter_file.encode(letter)
@@ -89,9 +96,12 @@ fn Files.are_pages_an_input(self) -> Bool {
 }
 
 pub fn Storage.save_pages(self, letter: Letter) {
-  claim before io.save(_, _) {
-    emboss.brf returned _ and Files.are_pages_an_input returned false
+  claim before io.save(path, bytes) {
+    path == @files.pages and bytes == emboss.brf(letter) and Files.are_pages_an_input returned false
   }
+
+  claim if succeeds { io.save returned _ }
+  claim never uses files except [files.read, io.save]
 
   pages = emboss.brf(letter) catch _ {
     fail Failure { message: "some characters aren't in the table. ^N finds them" }
