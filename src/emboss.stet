@@ -8,11 +8,22 @@ pub data MissingCharacters {}
 // One line's cells, a byte for each.
 type Row = List<u8>
 
-fn row_of(line: Line) -> Row {
-  claim result.size == line.size and every at, cell in line { result[at] == dots.ascii(cell.dots) }
-
-  line.map(cell => dots.ascii(cell.dots))
+spec fn is_row_of(row: [u8], line: Line) -> Bool {
+  row.size == line.size and every at, cell in line { row[at] == dots.ascii(cell.dots) }
 }
+
+spec fn are_rows_of(all: [Row], lines: [Line]) -> Bool {
+  all.size == lines.size and every at, line in lines { is_row_of(all[at], line) }
+}
+
+// Every byte of these rows is a cell to the embosser, so none can start a line or a page.
+spec fn are_printable(all: [Row]) -> Bool {
+  every row in all {
+    every byte in row { ' ' <= byte <= '_' }
+  }
+}
+
+fn row_of(line: Line) -> Row { line.map(cell => dots.ascii(cell.dots)) }
 
 fn rows(letter: Letter) -> List<Row> {
   claim fails == any paragraph in letter.paragraphs {
@@ -22,23 +33,22 @@ fn rows(letter: Letter) -> List<Row> {
   }
 
   claim if succeeds {
-    result == letter.paragraphs.flat_map(each => each.lines.map(row_of))
+    are_rows_of(result, letter.lines()) and are_printable(result)
   }
 
   claim if succeeds {
     every row in result { row.size <= letter.page.cells }
   }
 
-  // Every byte of a row is a cell to the embosser, so none can start a line or a page.
-  claim if succeeds {
-    every row in result {
-      every byte in row { ' ' <= byte <= '_' }
-    }
-  }
-
   var all = List<Row>()
-  for paragraph in letter.paragraphs {
-    for line in paragraph.lines {
+  for done, paragraph in letter.paragraphs {
+    spec earlier = letter.paragraphs[..done].flat_map(each => each.lines)
+
+    invariant are_rows_of(all, earlier)
+
+    for at, line in paragraph.lines {
+      invariant are_rows_of(all, earlier + paragraph.lines[..at])
+
       // Whatever stood in for the character would mean something else to the reader.
       if line.any(cell => cell.origin is :missing) { fail MissingCharacters {} }
       all.push(row_of(line))
@@ -60,9 +70,16 @@ fn pages(letter: Letter) -> List<List<Row>> {
     }
   }
 
+  claim if succeeds { result.size == letter.page_count() }
+  claim if succeeds {
+    every page in result { are_printable(page) }
+  }
+
   all = rows(letter)
   var done = List<List<Row>>(), at: Size = 0
   while at < all.size {
+    invariant at == min(done.size * letter.page.lines, all.size)
+      and (done.size - 1) * letter.page.lines < all.size
     invariant if at < all.size {
       every page in done { page.size == letter.page.lines }
     }
@@ -77,16 +94,63 @@ fn pages(letter: Letter) -> List<List<Row>> {
 
 const form_feed = '\x0c'
 
-spec fn page_bytes(page: [Row]) -> [u8] { page.flat_map(row => row + ['\r', '\n']) + [form_feed] }
-
 // Every line ends in CR LF, and every page in a form feed.
+spec fn line_bytes(page: [Row]) -> [u8] { page.flat_map(row => row + ['\r', '\n']) }
+
+spec fn file_bytes(all: [List<Row>]) -> [u8] { all.flat_map(page => line_bytes(page) + ['\x0c']) }
+
+pub spec fn pages_in(file: [u8]) -> Int { file.count(byte => byte == '\x0c') }
+
+pub spec fn cells_in(file: [u8]) -> Int { file.count(byte => byte >= ' ') }
+
+proof fn page_is_counted(page: [Row]) {
+  require are_printable(page)
+  claim pages_in(line_bytes(page)) == 0 and cells_in(line_bytes(page)) == page.sum(row => row.size)
+
+  if page.last() is some(row) {
+    page_is_counted(page[..page.size - 1])
+    prove line_bytes(page) == line_bytes(page[..page.size - 1]) + row + ['\r', '\n']
+    prove pages_in(row) == 0 and cells_in(row) == row.size
+  }
+}
+
+proof fn file_is_counted(all: [List<Row>]) {
+  require every page in all { are_printable(page) }
+  claim pages_in(file_bytes(all)) == all.size
+  claim cells_in(file_bytes(all)) == all.flat_map(page => page).sum(row => row.size)
+
+  if all.last() is some(last) {
+    earlier = all[..all.size - 1]
+    file_is_counted(earlier)
+    page_is_counted(last)
+    prove file_bytes(all) == file_bytes(earlier) + line_bytes(last) + ['\x0c']
+    prove all.flat_map(page => page) == earlier.flat_map(page => page) + last
+  }
+}
+
+proof fn rows_are_counted(all: [Row], lines: [Line]) {
+  require are_rows_of(all, lines)
+  claim all.sum(row => row.size) == lines.sum(line => line.size)
+
+  if not all.is_empty() { rows_are_counted(all[..all.size - 1], lines[..all.size - 1]) }
+}
+
 pub fn brf(letter: Letter) -> List<u8> {
   claim fails == (rows(letter) fails _)
-  claim if succeeds { result == pages(letter).flat_map(page => page_bytes(page)) }
+  claim if succeeds { result == file_bytes(pages(letter)) }
 
+  // The counts on the screen are those of the file.
+  claim if succeeds { pages_in(result) == letter.page_count() }
+  claim if succeeds { cells_in(result) == letter.cell_count() }
+
+  all = pages(letter)
   var bytes = List<u8>()
-  for page in pages(letter) {
-    for row in page {
+  for done, page in all {
+    invariant bytes == file_bytes(all[..done])
+
+    for at, row in page {
+      invariant bytes == file_bytes(all[..done]) + line_bytes(page[..at])
+
       bytes.extend(row)
       bytes.extend("\r\n")
     }
@@ -94,5 +158,7 @@ pub fn brf(letter: Letter) -> List<u8> {
     bytes.push(form_feed)
   }
 
+  proof file_is_counted(all)
+  proof rows_are_counted(rows(letter), letter.lines())
   bytes
 }

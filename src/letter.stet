@@ -20,6 +20,7 @@ pub type Paragraph {
   pub readonly cell_count: Int,
   pub readonly missing: List<Size>,
 }
+  claim @cell_count == @lines.sum(line => line.size)
 
 fn typeset(take items: List<Item>, braille: Code, forbidden: [Text], width: Width) -> Paragraph {
   claim result.items == old items
@@ -91,6 +92,9 @@ fn split_paragraphs(text: Str) -> List<List<Item>> {
   joined = unicode.nfc(text).replace("\r\n", "\n").replace("\r", "\n")
   joined.split('\n').map(line => print.items_of(line))
 }
+
+// All of the letter's lines of braille, in order.
+pub spec fn Letter.lines(self) -> [Line] { @paragraphs.flat_map(each => each.lines) }
 
 pub fn Letter.items(self, paragraph: Size) -> [Item] { @paragraphs[paragraph].items }
 
@@ -180,10 +184,16 @@ pub fn Letter.forbid_in_word(
 }
 
 // The cells of every line, with the blank ones between words.
-pub fn Letter.cell_count(self) -> Int { @paragraphs.sum(paragraph => paragraph.cell_count) }
+pub fn Letter.cell_count(self) -> Int {
+  claim result == @lines().sum(line => line.size)
+
+  @paragraphs.sum(paragraph => paragraph.cell_count)
+}
 
 // How many lines of braille come before a paragraph.
 pub fn Letter.lines_before(self, paragraph: Size) -> Int {
+  claim result == @paragraphs[..paragraph].flat_map(each => each.lines).size
+
   @paragraphs[..paragraph].sum(each => each.lines.size)
 }
 
