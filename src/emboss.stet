@@ -6,9 +6,9 @@ import ./wrap { Line }
 pub data MissingCharacters {}
 
 // One line's cells, a byte for each.
-type Row = List<u8>
+pub type Row = List<u8>
 
-spec fn is_row_of(row: [u8], line: Line) -> Bool {
+pub spec fn is_row_of(row: [u8], line: Line) -> Bool {
   row.size == line.size and every at, cell in line { row[at] == dots.ascii(cell.dots) }
 }
 
@@ -58,7 +58,16 @@ fn rows(letter: Letter) -> List<Row> {
   all
 }
 
-fn pages(letter: Letter) -> List<List<Row>> {
+// Whether each page has its own run of `height` lines, as far as they go.
+spec fn are_pages_of(all: [List<Row>], lines: [Line], height: Int) -> Bool {
+  every number, page in all {
+    page.size == min(height, lines.size - number * height) and every at, row in page {
+      lines.get(number * height + at) is some(line) and is_row_of(row, line)
+    }
+  }
+}
+
+pub fn pages(letter: Letter) -> List<List<Row>> {
   claim if succeeds { result.flat_map(page => page) == rows(letter) }
   claim if succeeds {
     every at in 0..result.size - 1 { result[at].size == letter.page.lines }
@@ -70,16 +79,22 @@ fn pages(letter: Letter) -> List<List<Row>> {
     }
   }
 
-  claim if succeeds { result.size == letter.page_count() }
+  claim if succeeds {
+    (result.size - 1) * letter.page.lines < letter.lines().size <= result.size * letter.page.lines
+  }
+
   claim if succeeds {
     every page in result { are_printable(page) }
   }
+
+  claim if succeeds { are_pages_of(result, letter.lines(), letter.page.lines) }
 
   all = rows(letter)
   var done = List<List<Row>>(), at: Size = 0
   while at < all.size {
     invariant at == min(done.size * letter.page.lines, all.size)
       and (done.size - 1) * letter.page.lines < all.size
+    invariant are_pages_of(done, letter.lines(), letter.page.lines)
     invariant if at < all.size {
       every page in done { page.size == letter.page.lines }
     }

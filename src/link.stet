@@ -1,4 +1,5 @@
 // Links a position in the print to one in the braille, in both directions.
+import ./emboss
 import ./letter { Letter, Position }
 import ./print { Span }
 import ./translate { Cell }
@@ -45,18 +46,91 @@ pub fn span_for(letter: Letter, position: Position) -> Span? {
   cells_for(letter, position).first().map(cell => Span { from: cell.from, to: cell.to })
 }
 
+spec fn is_in(letter: Letter, spot: Spot) -> Bool {
+  letter.paragraphs.get(spot.paragraph) is some(paragraph) and spot.line < paragraph.lines.size
+}
+
+proof fn lines_are_in_order(letter: Letter, paragraph: Size) {
+  require paragraph < letter.paragraphs.size
+
+  spec earlier = letter.paragraphs[..paragraph].flat_map(each => each.lines)
+  claim earlier.size + letter.paragraphs[paragraph].lines.size <= letter.lines().size
+  claim every at, line in letter.paragraphs[paragraph].lines {
+    letter.lines()[earlier.size + at] == line
+  }
+
+  prove letter.lines()
+    == earlier
+      + letter.paragraphs[paragraph].lines
+      + letter.paragraphs[paragraph + 1..].flat_map(each => each.lines)
+}
+
 // Counts from 0 at the first line of the letter.
 pub fn line_number(letter: Letter, spot: Spot) -> Int {
+  claim if is_in(letter, spot) { letter.lines().get(result) == line_at(letter, spot) }
+
+  proof if is_in(letter, spot) { lines_are_in_order(letter, spot.paragraph) }
   letter.lines_before(spot.paragraph) + spot.line
 }
 
 // The start of the line that has this number, or none if there's no such line.
 pub fn line_start(letter: Letter, number: Int) -> Spot? {
-  var line = try Size.of(number)
+  claim if result is some(spot) {
+    is_in(letter, spot) and letter.lines().get(number) == line_at(letter, spot)
+  }
+
+  claim if result is none { letter.lines().get(number) is none }
+
+  if number < 0 { return none }
+
+  var line = number
   for paragraph, each in letter.paragraphs {
+    invariant line
+      == number - letter.paragraphs[..paragraph].flat_map(earlier => earlier.lines).size
+
+    proof lines_are_in_order(letter, paragraph)
     if line < each.lines.size { return Spot { paragraph, line } }
     line -= each.lines.size
   }
 
   none
+}
+
+// A line of the embossed pages. Both numbers count from 0.
+pub data PageLine { page: Int, line: Int }
+
+// Whether the saved pages have the spot's line there.
+spec fn is_saved_at(
+  pages: [List<emboss.Row>],
+  place: PageLine,
+  letter: Letter,
+  spot: Spot,
+) -> Bool {
+  is_in(letter, spot)
+    and pages.get(place.page) is some(page)
+    and page.get(place.line) is some(row)
+    and emboss.is_row_of(row, line_at(letter, spot))
+}
+
+pub fn page_line(letter: Letter, spot: Spot) -> PageLine {
+  claim if is_in(letter, spot) and emboss.pages(letter) returns pages {
+    is_saved_at(pages, result, letter, spot)
+  }
+
+  number = line_number(letter, spot)
+  prove number == number / letter.page.lines * letter.page.lines + number % letter.page.lines
+  PageLine { page: number / letter.page.lines, line: number % letter.page.lines }
+}
+
+// The start of a page's line, or none if there's no such line.
+pub fn start_of(letter: Letter, place: PageLine) -> Spot? {
+  require place.page >= 0 and 0 <= place.line < letter.page.lines
+  claim if emboss.pages(letter) returns pages {
+    match result {
+      some(spot) => is_saved_at(pages, place, letter, spot)
+      none => not (pages.get(place.page) is some(page) and place.line < page.size)
+    }
+  }
+
+  line_start(letter, place.page * letter.page.lines + place.line)
 }

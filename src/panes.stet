@@ -2,7 +2,7 @@
 import extra/tui { Frame, Style }
 import ./dots
 import ./editor { Editor }
-import ./link { Spot }
+import ./link { PageLine, Spot }
 import ./print
 import ./print_rows
 import ./translate { Cell, Origin }
@@ -73,7 +73,7 @@ pub fn draw_braille(edit frame: Frame, editor: Editor) {
     if row == 0 {
       title = "── Page {page + 1} of {letter.page_count()} "
       frame.put(0, y, title + "─".repeat(frame.columns), Style { color: :green })
-    } else if link.line_start(letter, page * height + row - 1) is some(start) {
+    } else if link.start_of(letter, PageLine { page, line: row - 1 }) is some(start) {
       draw_line(edit frame, editor, start, -left, y)
     }
   }
@@ -94,6 +94,6 @@ fn draw_line(edit frame: Frame, editor: Editor, start: Spot, x: Int, y: Int) {
 
   frame.put(x + width, y, "│" + "{line.size}".pad_start("{width}".size), muted)
   if editor.spot() == (Spot { ..start, cell: line.size }) and not editor.is_in_braille() {
-    frame.put(x + line.size, y, " ", Style { reverse: true })
+    frame.put(x + line.size, y, if line.size == width { "│" } else { " " }, Style { reverse: true })
   }
 }

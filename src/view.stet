@@ -4,8 +4,10 @@ import extra/tui { Key, Mods, Style }
 import ./app { App }
 import ./dialogs
 import ./editor { Editor, Move }
+import ./emboss
 import ./inspector
-import ./link
+import ./letter { Letter }
+import ./link { PageLine }
 import ./panes
 
 // With less room than this beside the braille, the print goes above it.
@@ -74,15 +76,24 @@ fn pages_status(app: App) -> Str {
   if saved == app.editor.revision { "pages saved" } else { "saved pages are old" }
 }
 
+fn counts(letter: Letter, place: PageLine) -> Text {
+  // The totals are those of the file that Ctrl-S would save.
+  claim if emboss.brf(letter) returns file {
+    result
+      == "Page {place.page + 1} of {emboss.pages_in(file)}, "
+        + "line {place.line + 1} of {letter.page.lines} · "
+        + "{emboss.cells_in(file).with_noun("cell", "cells")} in all"
+  }
+
+  "Page {place.page + 1} of {letter.page_count()}, "
+    + "line {place.line + 1} of {letter.page.lines} · "
+    + "{letter.cell_count().with_noun("cell", "cells")} in all"
+}
+
 fn status(app: App) {
-  (letter, spot) = (app.editor.letter, app.editor.spot())
-  line = link.line_number(letter, spot)
-  ui.label(
-    "Page {line / letter.page.lines + 1} of {letter.page_count()}, "
-      + "line {line % letter.page.lines + 1} of {letter.page.lines} · "
-      + "{letter.cell_count().with_noun("cell", "cells")} in all · {pages_status(app)}",
-    style: Style { bold: true },
-  )
+  letter = app.editor.letter
+  place = link.page_line(letter, app.editor.spot())
+  ui.label("{counts(letter, place)} · {pages_status(app)}", style: Style { bold: true })
 
   if app.save_failure is some(reason) {
     ui.text("The letter isn't saved: {reason}", style: panes.alarm)

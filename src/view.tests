@@ -1,4 +1,5 @@
 // A Session runs the view with no terminal.
+import ./dots { Dots }
 import ./letter { PageSize }
 import ./samples { letter_of, lines_of, print_of }
 
@@ -47,6 +48,61 @@ test "page breaks are drawn between the right lines" {
   rows = frame_after(edit app, "").text().lines()
   expect rows[1].contains("Page 1 of 2") and rows[3].contains("⠊")
   expect rows[4].contains("Page 2 of 2") and rows[5].contains("⠕")
+}
+
+// The braille pane's rows, without their counts' padding.
+fn braille_rows(screen: Str) -> List<Text> {
+  screen.lines().filter_map(row => {
+    (_, some(pane)) = row.cut_text("││") else return none
+    text = pane.replace(" ", "").replace("─", "")
+    if text == "│" { none } else { text }
+  })
+}
+
+// What the pane should show for a BRF file.
+fn rows_for(file: Str) -> List<Text> {
+  pages = file.trim_suffix("\x0c").split('\x0c').list()
+  var expected = List<Text>()
+  for at, page in pages {
+    expected.push("Page{at + 1}of{pages.size}│")
+    for line in page.lines() {
+      cells = line.bytes.map(byte => {
+        cell = List.filled_by(64, each => Dots(each)).first_where(each => dots.ascii(each) == byte)
+        "{dots.pattern(cell else panic("it's Braille ASCII"))}"
+      })
+
+      expected.push("{cells.join("")}│{line.size}│")
+    }
+  }
+
+  expected
+}
+
+type Small = Int where 1 <= it <= 9
+
+test "the screen shows the lines, page breaks and counts of the saved file" (
+  keys: List<u8>,
+  cells: Small,
+  lines: Small,
+  is_tall: Bool,
+) {
+  parts = keys.first_items(20).map(key => ["aaaaa", "B", "7", " ", "\n", "day", "é", ". "][key % 8])
+  var letter = letter_of(parts.join(""))
+  letter.set_page(PageSize { cells: cells + 13, lines })
+  file = emboss.brf(letter).utf8_lossy()
+  var app = App(letter)
+  screen = frame_after(edit app, "", (80, if is_tall { 60 } else { 16 })).text()
+
+  // The caret is at the end, so a pane that's too short shows the last rows.
+  (shown, expected) = (braille_rows(screen), rows_for(file))
+  expect shown == expected.last_items(if is_tall { 50 } else { 6 })
+
+  pages = file.trim_suffix("\x0c").split('\x0c').list()
+  last_line = pages[pages.size - 1].lines().size
+  expect screen.contains(
+    "Page {pages.size} of {pages.size}, line {last_line} of {lines} · "
+      + "{file.bytes.count(byte => byte >= ' ')} cell"
+  )
 }
 
 test "both panes scroll to the caret, and stack on a narrow screen" {
