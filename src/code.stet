@@ -43,6 +43,12 @@ pub type Code {
   by_first_letter: Map<Char, List<Size>>,
   word_signs: Set<List<Dots>>,
 } where indicators.size == Indicator.all.size
+  // No contraction can hide a character that the table lacks.
+  claim every contraction in @contractions { has_letters(@characters, contraction) }
+
+pub spec fn has_letters(characters: Map<Char, Character>, contraction: Contraction) -> Bool {
+  every letter in contraction.letters { characters.has(letter) }
+}
 
 // `indicators` are in the order of `Indicator.all`.
 pub fn Code.new(
@@ -51,6 +57,7 @@ pub fn Code.new(
   take contractions: List<Contraction>,
 ) -> Code {
   require indicators.size == Indicator.all.size
+  proved require every contraction in contractions { has_letters(characters, contraction) }
 
   var by_first_letter = Map<Char, List<Size>>(), word_signs = Set<List<Dots>>()
   for id, contraction in contractions {

@@ -1,6 +1,7 @@
 // Writes a letter's pages as BRF, the Braille ASCII files that embossers take.
 import ./dots
 import ./letter { Letter }
+import ./print
 import ./wrap { Line }
 
 pub data MissingCharacters {}
@@ -151,7 +152,11 @@ proof fn rows_are_counted(all: [Row], lines: [Line]) {
 }
 
 pub fn brf(letter: Letter) -> List<u8> {
-  claim fails == (rows(letter) fails _)
+  // The pages are refused exactly when the print has a character that the table lacks.
+  claim fails == any paragraph in letter.paragraphs {
+    any item in paragraph.items { print.is_missing(letter.braille.value, item) }
+  }
+
   claim if succeeds { result == file_bytes(pages(letter)) }
 
   // The counts on the screen are those of the file.

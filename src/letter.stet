@@ -2,7 +2,7 @@
 import unicode
 import ./code { Code }
 import ./print { Item, Span }
-import ./translate
+import ./translate { Cell }
 import ./wrap { Line, Width }
 
 pub type Height = Size where it >= 1
@@ -21,6 +21,22 @@ pub type Paragraph {
   pub readonly missing: List<Size>,
 }
   claim @cell_count == @lines.sum(line => line.size)
+
+pub spec fn Paragraph.has_missing_cell(self) -> Bool {
+  any line in @lines {
+    any cell in line { cell.origin is :missing }
+  }
+}
+
+// Whether it lists the characters that the table lacks, and has a cell for one just if there are
+// any.
+spec fn Paragraph.marks_missing(self, braille: Code) -> Bool {
+  every at in @missing { at < @items.size and print.is_missing(braille, @items[at]) }
+    and every at, item in @items {
+      if print.is_missing(braille, item) { @missing.has(at) }
+    }
+    and @has_missing_cell() == (@missing.size > 0)
+}
 
 fn typeset(take items: List<Item>, braille: Code, forbidden: [Text], width: Width) -> Paragraph {
   claim result.items == old items
@@ -42,10 +58,45 @@ fn typeset(take items: List<Item>, braille: Code, forbidden: [Text], width: Widt
     braille.indicator(:continuation)[0],
   )
 
+  claim every line in result.lines { line.size <= width }
+  claim result.marks_missing(braille)
+
   cells = translate.paragraph(braille, items, forbidden)
   lines = wrap.lines(cells, width, braille.indicator(:continuation)[0])
-  missing = cells.filter(cell => cell.origin is :missing).map(cell => cell.from)
-  Paragraph { items, cell_count: lines.sum(line => line.size), lines, missing }
+  missing = missing_in(cells)
+  proof wrap.keeps_text(lines, cells)
+  prove every cell in cells {
+    if cell.origin is :missing {
+      any line in lines {
+        any each in line { each.origin is :missing }
+      }
+    }
+  }
+
+  prove if missing.size > 0 {
+    any cell in cells { cell.origin is :missing and cell.from == missing[0] }
+  }
+
+  var cell_count = 0
+  for line in lines { cell_count += line.size }
+  Paragraph { items, cell_count, lines, missing }
+}
+
+fn missing_in(cells: [Cell]) -> List<Size> {
+  claim every cell in cells {
+    if cell.origin is :missing { result.has(cell.from) }
+  }
+
+  claim every at in result {
+    any cell in cells { cell.origin is :missing and cell.from == at }
+  }
+
+  var missing = List<Size>()
+  for cell in cells {
+    if cell.origin is :missing { missing.push(cell.from) }
+  }
+
+  missing
 }
 
 // `forbidden` names the contractions that are forbidden everywhere. Paragraphs are shared between
@@ -65,6 +116,9 @@ pub type Letter {
   claim every paragraph in @paragraphs {
     paragraph.value == typeset(paragraph.items, @braille.value, @forbidden, @page.cells)
   }
+
+  // No edit hides a character that the table lacks.
+  claim every paragraph in @paragraphs { paragraph.value.marks_missing(@braille.value) }
 
 pub fn Letter.new(
   take braille: Frozen<Code>,
@@ -99,6 +153,9 @@ pub spec fn Letter.lines(self) -> [Line] { @paragraphs.flat_map(each => each.lin
 pub fn Letter.items(self, paragraph: Size) -> [Item] { @paragraphs[paragraph].items }
 
 fn Letter.typeset(self, take items: List<Item>) -> Frozen<Paragraph> {
+  claim result.items == old items and result.value.marks_missing(@braille.value)
+  claim every line in result.lines { line.size <= @page.cells }
+
   Frozen.of(typeset(items, @braille.value, @forbidden, @page.cells))
 }
 
@@ -199,11 +256,38 @@ pub fn Letter.lines_before(self, paragraph: Size) -> Int {
 
 pub fn Letter.page_count(self) -> Int { @lines_before(@paragraphs.size).ceil_div(@page.lines) }
 
+// Whether the letter has this character, and the table doesn't.
+pub spec fn Letter.lacks(self, char: Char) -> Bool {
+  @braille.character(char) is none and any paragraph in @paragraphs {
+    any item in paragraph.items { item.char() == char }
+  }
+}
+
 // Each character that the table lacks, with how often it's used, in order of first use.
 pub fn Letter.missing(self) -> Map<Char, Int> {
+  claim every char: Char { result.has(char) == @lacks(char) }
+
   var counts = Map<Char, Int>()
-  for paragraph in @paragraphs {
-    for at in paragraph.missing {
+  for done, paragraph in @paragraphs {
+    invariant every char, _ in counts { @lacks(char) }
+    invariant every earlier in @paragraphs[..done] {
+      every at in earlier.missing {
+        earlier.items.get(at) is some(:typed(char, _)) and counts.has(char)
+      }
+    }
+
+    for seen, at in paragraph.missing {
+      invariant every char, _ in counts { @lacks(char) }
+      invariant every earlier in @paragraphs[..done] {
+        every each in earlier.missing {
+          earlier.items.get(each) is some(:typed(char, _)) and counts.has(char)
+        }
+      }
+
+      invariant every each in paragraph.missing[..seen] {
+        paragraph.items.get(each) is some(:typed(char, _)) and counts.has(char)
+      }
+
       counts.increment(paragraph.items[at].char() else panic("only a character can be missing"))
     }
   }

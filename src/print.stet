@@ -55,6 +55,10 @@ pub spec fn is_kind(braille: Code, item: Item, kind: Kind) -> Bool {
   item is :typed(char, _) and braille.character(char) is some(character) and character.kind == kind
 }
 
+pub spec fn is_missing(braille: Code, item: Item) -> Bool {
+  item is :typed(char, _) and braille.character(char) is none
+}
+
 // A word is all that lies between two separators, with its punctuation. A separator is a word by
 // itself, so that a paragraph's words cover all of it.
 pub spec fn is_word(braille: Code, items: [Item], from: Int, to: Int) -> Bool {

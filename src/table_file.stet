@@ -132,6 +132,8 @@ fn parse_places(names: [Str]) -> List<Place>? {
 
 // Refuses a contraction that could never be used, since its author would think that it was.
 fn check_letters(contraction: Contraction, characters: Map<Char, Character>) {
+  claim if succeeds { code.has_letters(characters, contraction) }
+
   line = contraction.line
   var uncontracted_size = 0
   for at, char in contraction.letters {

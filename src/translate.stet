@@ -49,7 +49,7 @@ spec fn traces(
   if not (0 <= from < to <= word.size) { return false }
   :typed(char, _) = word[from] else return false
   match origin {
-    :space => to == from + 1 and char == ' '
+    :space => to == from + 1 and char == ' ' and braille.character(char) is not none
     :character => to == from + 1 and braille.character(char) is not none
     :missing => to == from + 1 and braille.character(char) is none
     :indicator(_) => true
@@ -87,6 +87,24 @@ spec fn traces_in(
 
 spec fn is_sign_traced(braille: Code, items: [Item], forbidden: [Text], sign: Sign) -> Bool {
   any start: Size, end: Size { traces_in(braille, items, forbidden, sign, start, end) }
+}
+
+// Nothing else can stand for a character that the table lacks.
+proof fn only_missing_covers_missing(
+  braille: Code,
+  items: [Item],
+  forbidden: [Text],
+  sign: Sign,
+  at: Int,
+) {
+  require is_sign_traced(braille, items, forbidden, sign) and sign.origin is not :indicator(_)
+  require sign.from <= at < sign.to and at < items.size and print.is_missing(braille, items[at])
+  claim sign.origin is :missing and sign.from == at
+
+  if sign.origin is :contraction(id) and braille.contractions.get(id) is some(entry) {
+    prove at - sign.from < entry.letters.size
+      and braille.characters.has(entry.letters[at - sign.from])
+  }
 }
 
 pub spec fn is_traced(braille: Code, items: [Item], forbidden: [Text], cell: Cell) -> Bool {
@@ -138,6 +156,19 @@ pub fn paragraph(braille: Code, items: [Item], forbidden: [Text]) -> List<Cell> 
   // No character is left out.
   claim every at, item in items { item is :boundary or is_written(result, at) }
 
+  // The characters that the table lacks are marked as missing, and no others are.
+  claim every at, item in items {
+    if print.is_missing(braille, item) {
+      any cell in result { cell.origin is :missing and cell.from == at }
+    }
+  }
+
+  claim every cell in result {
+    if cell.origin is :missing {
+      items.get(cell.from) is some(item) and print.is_missing(braille, item)
+    }
+  }
+
   // A contraction never crosses a boundary.
   claim every cell in result {
     if cell.origin is :contraction(_) {
@@ -161,6 +192,20 @@ pub fn paragraph(braille: Code, items: [Item], forbidden: [Text]) -> List<Cell> 
       and cells[size].origin == origin
       and cells[size].from == from
       and cells[size].to == to
+  }
+
+  prove every at, item in items {
+    if print.is_missing(braille, item) {
+      any sign in signs { sign.origin is :missing and sign.from == at }
+    }
+  } by {
+    prove every sign in signs {
+      if sign.from <= at < sign.to and sign.origin is not :indicator(_) {
+        sign.origin is :missing and sign.from == at
+      }
+    } by {
+      only_missing_covers_missing(braille, items, forbidden, sign, at)
+    }
   }
 
   cells
@@ -222,6 +267,7 @@ fn signs_for(braille: Code, items: [Item], forbidden: [Text]) -> List<Sign> {
     }
 
     invariant is_in_order(signs) and every sign in signs { sign.to <= at }
+    invariant every done in 0..at { items[done] is :boundary or has_sign(signs, done) }
 
     // Each round starts at the beginning of a word.
     invariant at == 0

@@ -78,6 +78,19 @@ pub spec fn is_layout(lines: [Line], cells: [Cell], width: Int, continuation: Do
   any layout: Layout { are_all_lines(lines, cells, layout, width, continuation) }
 }
 
+pub proof fn keeps_text(all: [Line], cells: [Cell]) {
+  require all.flat_map(line => line.filter(is_text)) == cells.filter(is_text)
+  claim every cell in cells {
+    if is_text(cell) {
+      any line in all { line.has(cell) }
+    }
+  }
+
+  prove every cell in cells {
+    if is_text(cell) { cells.filter(is_text).has(cell) }
+  }
+}
+
 // Lines end at spaces, which are dropped there. Only a word that's longer than a whole line is
 // divided, and each part but its last ends in `continuation`. An empty paragraph is a blank line.
 pub fn lines(cells: [Cell], width: Width, continuation: Dots) -> List<Line> {
