@@ -107,6 +107,8 @@ pub type Letter {
   pub readonly forbidden: List<Text>,
   pub readonly paragraphs: List<Frozen<Paragraph>>,
 }
+  claim @paragraphs.size > 0
+
   // No edit makes a line wider than the page.
   claim every paragraph in @paragraphs {
     every line in paragraph.lines { line.size <= @page.cells }
@@ -120,12 +122,25 @@ pub type Letter {
   // No edit hides a character that the table lacks.
   claim every paragraph in @paragraphs { paragraph.value.marks_missing(@braille.value) }
 
+// The print and the marks of each paragraph.
+pub spec fn Letter.print(self) -> [List<Item>] { @paragraphs.map(each => each.items) }
+
+spec fn Letter.has_settings_of(self, other: Letter) -> Bool {
+  identical(@braille, other.braille) and @page == other.page and @forbidden == other.forbidden
+}
+
 pub fn Letter.new(
   take braille: Frozen<Code>,
   page: PageSize,
   take forbidden: List<Text>,
   take print_paragraphs: List<List<Item>>,
 ) -> Letter {
+  claim identical(result.braille, old braille)
+    and result.page == page
+    and result.forbidden == old forbidden
+  claim result.print()
+    == if (old print_paragraphs).is_empty() { [[]] } else { old print_paragraphs }
+
   if print_paragraphs.is_empty() { print_paragraphs.push([]) }
 
   var paragraphs = List<Frozen<Paragraph>>()
@@ -159,8 +174,23 @@ fn Letter.typeset(self, take items: List<Item>) -> Frozen<Paragraph> {
   Frozen.of(typeset(items, @braille.value, @forbidden, @page.cells))
 }
 
+// The first part carries on from the position, and the rest of that paragraph follows the last.
+spec fn with_parts(all: [List<Item>], position: Position, parts: [List<Item>]) -> [List<Item>] {
+  items = all.get(position.paragraph) else return []
+  if position.at > items.size or parts.is_empty() { return [] }
+
+  started = parts.with_item_at(0, items[..position.at] + parts[0])
+  last = parts.size - 1
+  all[..position.paragraph]
+    + started.with_item_at(last, started[last] + items[position.at..])
+    + all[position.paragraph + 1..]
+}
+
 // Returns the position after the text.
 pub fn Letter.insert(edit self, position: Position, text: Str) -> Position {
+  claim @has_settings_of(old self)
+  claim @print() == with_parts((old self).print(), position, split_paragraphs(text))
+
   items = @items(position.paragraph)
   var parts = split_paragraphs(text)
   first = items[..position.at] + parts.remove(0)
@@ -175,6 +205,11 @@ pub fn Letter.insert(edit self, position: Position, text: Str) -> Position {
 }
 
 pub fn Letter.insert_boundary(edit self, position: Position) {
+  spec before = (old self).items(position.paragraph)
+  claim @has_settings_of(old self)
+  claim @print() == (old self).print()
+    .with_item_at(position.paragraph, before[..position.at] + [:boundary] + before[position.at..])
+
   var items = copy @items(position.paragraph)
   items.insert(position.at, :boundary)
   @paragraphs[position.paragraph] = @typeset(items)
@@ -182,6 +217,16 @@ pub fn Letter.insert_boundary(edit self, position: Position) {
 
 // Removes the item after the position, or at a paragraph's end joins the next one to it.
 pub fn Letter.remove(edit self, position: Position) {
+  spec before = (old self).print()
+  spec at = position.paragraph
+  claim @has_settings_of(old self)
+  claim @print()
+    == if position.at < before[at].size {
+      before.with_item_at(at, before[at].without(position.at))
+    } else {
+      before.without(at + 1).with_item_at(at, before[at] + before[at + 1])
+    }
+
   var items = copy @items(position.paragraph)
   if position.at < items.size {
     _ = items.remove(position.at)
@@ -214,10 +259,17 @@ pub fn Letter.end(self) -> Position {
 }
 
 pub fn Letter.set_page(edit self, page: PageSize) {
+  claim @page == page and @forbidden == old @forbidden and @print() == (old self).print()
+
   self = Letter(@braille, page, @forbidden, @paragraphs.map(paragraph => copy paragraph.items))
 }
 
 pub fn Letter.forbid_everywhere(edit self, name: Str, is_forbidden: Bool) {
+  claim @page == old @page and @print() == (old self).print()
+  claim every other: Text {
+    @forbidden.has(other) == if other == name { is_forbidden } else { (old @forbidden).has(other) }
+  }
+
   var forbidden = @forbidden.filter(each => each != name)
   if is_forbidden { forbidden.push(name) }
   self = Letter(@braille, @page, forbidden, @paragraphs.map(paragraph => copy paragraph.items))
@@ -230,6 +282,17 @@ pub fn Letter.forbid_in_word(
   name: Str,
   is_forbidden: Bool,
 ) {
+  spec before = (old self).items(paragraph)
+  claim @has_settings_of(old self)
+  claim @print() == (old self).print().with_item_at(paragraph, @items(paragraph))
+  claim @items(paragraph).size == before.size and every at, item in @items(paragraph) {
+    if word.from <= at < word.to {
+      print.is_marked(before[at], item, name, is_forbidden)
+    } else {
+      item == before[at]
+    }
+  }
+
   var items = copy @items(paragraph)
   if is_forbidden {
     print.forbid(edit items[word.from..word.to], name)

@@ -100,13 +100,27 @@ pub fn forbidden_in(word: [Item]) -> List<Text> {
   names
 }
 
+// Whether `after` is `before` with just this contraction forbidden or allowed.
+pub spec fn is_marked(before: Item, after: Item, name: Str, is_forbidden: Bool) -> Bool {
+  :typed(char, had) = before else return after is :boundary
+  after is :typed(same, has)
+    and same == char
+    and has.has(name) == is_forbidden
+    and every other in had { other == name or has.has(other) }
+    and every other in has { other == name or had.has(other) }
+}
+
 pub fn forbid(edit word: [Item], name: Str) {
+  claim every at, item in word { is_marked((old word)[at], item, name, true) }
+
   for edit item in word {
     if edit item is :typed(_, forbidden) { forbidden.push_unique(name) }
   }
 }
 
 pub fn allow(edit word: [Item], name: Str) {
+  claim every at, item in word { is_marked((old word)[at], item, name, false) }
+
   for edit item in word {
     if edit item is :typed(_, forbidden) { forbidden.retain(each => each != name) }
   }
