@@ -18,7 +18,35 @@ data Saved {
 
 Saved is Json { is_saved = true }
 
+// A letter reads back with its print, its marks and its page size.
+pub proof fn reads_back(letter: Letter) {
+  claim if encode(letter) returns file and decode(letter.braille, file) returns again {
+    again.print() == letter.print()
+      and again.page == letter.page
+      and again.forbidden == letter.forbidden
+  }
+
+  claim if encode(letter) returns file { not (decode(letter.braille, file) fails _) }
+}
+
+spec fn items_in(part: Part) -> List<Item> {
+  match part {
+    :text(text) => text.chars.remaining().map(char => :typed(char, []))
+    :forbidding(text, forbidden) => text.chars.remaining().map(char => :typed(char, forbidden))
+    :boundary => [:boundary]
+  }
+}
+
+spec fn holds(saved: Saved, letter: Letter) -> Bool {
+  saved.cells_per_line == letter.page.cells
+    and saved.lines_per_page == letter.page.lines
+    and saved.forbidden_everywhere == letter.forbidden
+    and saved.paragraphs.map(parts => parts.flat_map(part => items_in(part))) == letter.print()
+}
+
 pub fn encode(letter: Letter) -> Text {
+  claim any saved: Saved { json.spells(result, saved) and holds(saved, letter) }
+
   json.encode(Saved {
     cells_per_line: letter.page.cells,
     lines_per_page: letter.page.lines,
@@ -28,6 +56,12 @@ pub fn encode(letter: Letter) -> Text {
 }
 
 pub fn decode(take braille: Frozen<Code>, contents: [u8]) -> Letter {
+  claim every saved: Saved {
+    if json.spells(contents, saved) {
+      succeeds and (saved.paragraphs.is_empty() or holds(saved, result))
+    }
+  }
+
   saved = json.decode_saved<Saved>(contents)
   page = PageSize { cells: saved.cells_per_line, lines: saved.lines_per_page }
   paragraphs = saved.paragraphs.map(parts => parts.flat_map(part => items_of(part)))
@@ -35,8 +69,12 @@ pub fn decode(take braille: Frozen<Code>, contents: [u8]) -> Letter {
 }
 
 fn parts_of(items: [Item]) -> List<Part> {
+  claim result.flat_map(part => items_in(part)) == items
+
   var parts = List<Part>(), at: Size = 0
   while at < items.size {
+    invariant at <= items.size and parts.flat_map(part => items_in(part)) == items[..at]
+
     :typed(_, forbidden) = items[at] else {
       parts.push(:boundary)
       at += 1
@@ -47,6 +85,7 @@ fn parts_of(items: [Item]) -> List<Part> {
     size = rest.find_where(item => not (item is :typed(_, own) and own == forbidden)) else rest.size
     text = print.text_of(rest[..size])
     parts.push(if forbidden.is_empty() { :text(text) } else { :forbidding(text, forbidden) })
+    prove items_in(parts[parts.size - 1]) == rest[..size]
     at += size
   }
 
@@ -54,6 +93,8 @@ fn parts_of(items: [Item]) -> List<Part> {
 }
 
 fn items_of(part: Part) -> List<Item> {
+  claim result == items_in(part)
+
   match part {
     :text(text) => print.items_of(text)
     :forbidding(text, forbidden) => text.char_list().map(char => :typed(char, forbidden))

@@ -14,8 +14,19 @@ pub fn Item.char(self) -> Char? {
 pub fn items_of(text: Str) -> List<Item> { text.char_list().map(char => :typed(char, [])) }
 
 pub fn text_of(items: [Item]) -> Text {
+  claim if every item in items { item is not :boundary } {
+    result.char_list().size == items.size
+      and every at, char in result.char_list() { items[at].char() == char }
+  }
+
   var text = ""
-  for item in items {
+  for done, item in items {
+    invariant if every each in items { each is not :boundary } {
+      utf8_chars(text).size == done and every at in 0..done {
+        items[at] is :typed(char, _) and Int(char) == utf8_chars(text)[at]
+      }
+    }
+
     if item.char() is some(char) { text.push_char(char) }
   }
 
