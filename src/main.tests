@@ -162,6 +162,32 @@ test "pages never replace the letter, the table or the text" with scenarios {
   })
 }
 
+test "pages don't take the name of a new letter that couldn't be saved yet" with scenarios {
+  with_machine(() => {
+    main_host().edit_disk(disk => disk.free_bytes = 20)  // That's room for the pages alone.
+    app = start("letter --table t --pages letter")
+    press(app, "Ann" + save_pages, "The pages weren't saved")
+    main_host().edit_disk(disk => disk.free_bytes = 1 << 20)
+    finish(app)
+    expect read_file("letter") is some(saved) and saved.contains("Ann")
+  })
+}
+
+test "the letter is saved during steady typing, and while a dialog is open" with scenarios {
+  with_machine(() => {
+    app = start()
+    for _ in 0..10 {
+      app.type_text("a")
+      wait(300ms)
+    }
+
+    expect read_file("letter") is some(typed) and typed.contains("aaaaaa")
+    press(app, " other\x06e", "forbidden everywhere")
+    wait(1500ms)
+    expect read_file("letter") is some(saved) and saved.contains(`"forbidden_everywhere":["the"]`)
+  })
+}
+
 test "whatever fails, each file is left whole, old or new" with scenarios {
   with_machine(() => {
     before = start()

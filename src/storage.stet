@@ -100,11 +100,17 @@ pub fn Storage.save_pages(self, letter: Letter) {
     path == @files.pages and bytes == emboss.brf(letter) and Files.are_pages_an_input returned false
   }
 
+  claim if @saved_revision is none { io.save never called }
   claim if succeeds { io.save returned _ }
   claim never uses files except [files.read, io.save]
 
   pages = emboss.brf(letter) catch _ {
     fail Failure { message: "some characters aren't in the table. ^N finds them" }
+  }
+
+  // Until the letter's file exists, the pages' file can't be told apart from it.
+  if @saved_revision is none {
+    fail Failure { message: "a new letter has to be saved first" }
   }
 
   {
