@@ -90,6 +90,8 @@ test "undo takes back a word or a mark at a time, and redo puts it back" {
 
 type Key = u8 where it < 8
 
+const typed: List<Text> = ["t", "he", "A", "1", " ", "\n", "the end", "☃"]
+
 type Step =
   | type_in(Key)
   | move(Move)
@@ -104,7 +106,7 @@ type Step =
 
 fn Editor.take_step(edit self, step: Step) {
   match step {
-    :type_in(key) => @insert(["t", "he", "A", "1", " ", "\n", "the end", "☃"][key])
+    :type_in(key) => @insert(typed[key])
     :move(move) => @move(move, 7)
     :switch => @switch_side()
     :boundary => @mark_boundary()
@@ -115,6 +117,58 @@ fn Editor.take_step(edit self, step: Step) {
     :undo => @undo()
     :redo => @redo()
   }
+}
+
+// The print as one list, with | for a boundary.
+fn flat_print(editor: Editor) -> List<Char> { print_of(editor.letter).char_list() }
+
+fn flat_caret(editor: Editor) -> Int {
+  editor.letter.paragraphs[..editor.caret.paragraph].sum(each => each.items.size + 1)
+    + editor.caret.at
+}
+
+test "each step changes the print as it would a plain list, and is seen as a change to save" (
+  steps: List<Step>,
+) {
+  var editor = editor_after("The other\n\n12 theatres", [])
+  var seen: List<Letter> = [editor.letter]
+  for step in steps {
+    (letter, revision, at) = (editor.letter, editor.revision, flat_caret(editor))
+    var model = flat_print(editor), caret = at
+    match step {
+      :type_in(key) => {
+        model = model[..at] + typed[key].char_list() + model[at..]
+        caret += typed[key].char_count()
+      }
+      :boundary => {
+        model.insert(at, '|')
+        caret += 1
+      }
+      :backward if at > 0 => {
+        caret -= 1
+        _ = model.remove(caret)
+      }
+      :forward if at < model.size => _ = model.remove(at)
+      else => {}
+    }
+
+    editor.take_step(step)
+    if step is :undo | :redo {
+      expect seen.any(earlier => is_same(earlier, editor.letter))
+    } else {
+      expect flat_print(editor) == model
+      expect step is :move(_) or flat_caret(editor) == caret
+    }
+
+    expect is_same(letter, editor.letter) or editor.revision > revision
+    seen.push(editor.letter)
+  }
+}
+
+fn is_same(first: Letter, second: Letter) -> Bool {
+  first.paragraphs == second.paragraphs
+    and first.page == second.page
+    and first.forbidden == second.forbidden
 }
 
 test "after any steps the braille is current and the carets are in it, and all can be undone" (
