@@ -27,11 +27,7 @@ spec fn are_printable(all: [Row]) -> Bool {
 fn row_of(line: Line) -> Row { line.map(cell => dots.ascii(cell.dots)) }
 
 fn rows(letter: Letter) -> List<Row> {
-  claim fails == any paragraph in letter.paragraphs {
-    any line in paragraph.lines {
-      any cell in line { cell.origin is :missing }
-    }
-  }
+  claim fails == any paragraph in letter.paragraphs { paragraph.value.has_missing_cell() }
 
   claim if succeeds {
     are_rows_of(result, letter.lines()) and are_printable(result)
@@ -47,8 +43,13 @@ fn rows(letter: Letter) -> List<Row> {
 
     invariant are_rows_of(all, earlier)
 
+    invariant every each in letter.paragraphs[..done] { not each.value.has_missing_cell() }
+
     for at, line in paragraph.lines {
       invariant are_rows_of(all, earlier + paragraph.lines[..at])
+      invariant every each in paragraph.lines[..at] {
+        every cell in each { cell.origin is not :missing }
+      }
 
       // Whatever stood in for the character would mean something else to the reader.
       if line.any(cell => cell.origin is :missing) { fail MissingCharacters {} }
