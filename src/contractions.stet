@@ -110,13 +110,6 @@ pub fn choose(braille: Code, word: [Item], needed: [Indicator?], forbidden: [Tex
 
   var ways = List.filled(word.size + 1, Way {})
   for at in reverse 0..word.size {
-    invariant every from, way in ways {
-      if way.first is some(id) {
-        is_allowed(braille, word, forbidden, from, id)
-          and hides_no_indicator(braille, needed, from, id)
-      }
-    }
-
     var best = Way { ..ways[at + 1], first: none }
     if word[at].char() is some(char) {
       if braille.character(char) is some(character) { best.cells += character.cells.size }

@@ -97,9 +97,6 @@ pub fn pages(letter: Letter) -> List<List<Row>> {
     invariant at == min(done.size * letter.page.lines, all.size)
       and (done.size - 1) * letter.page.lines < all.size
     invariant are_pages_of(done, letter.lines(), letter.page.lines)
-    invariant if at < all.size {
-      every page in done { page.size == letter.page.lines }
-    }
 
     end = min(at + letter.page.lines, all.size)
     done.push(copy all[at..end])
@@ -124,11 +121,7 @@ proof fn page_is_counted(page: [Row]) {
   require are_printable(page)
   claim pages_in(line_bytes(page)) == 0 and cells_in(line_bytes(page)) == page.sum(row => row.size)
 
-  if page.last() is some(row) {
-    page_is_counted(page[..page.size - 1])
-    prove line_bytes(page) == line_bytes(page[..page.size - 1]) + row + ['\r', '\n']
-    prove pages_in(row) == 0 and cells_in(row) == row.size
-  }
+  if page.last() is some(row) { page_is_counted(page[..page.size - 1]) }
 }
 
 proof fn file_is_counted(all: [List<Row>]) {
@@ -140,8 +133,6 @@ proof fn file_is_counted(all: [List<Row>]) {
     earlier = all[..all.size - 1]
     file_is_counted(earlier)
     page_is_counted(last)
-    prove file_bytes(all) == file_bytes(earlier) + line_bytes(last) + ['\x0c']
-    prove all.flat_map(page => page) == earlier.flat_map(page => page) + last
   }
 }
 

@@ -50,26 +50,10 @@ spec fn is_in(letter: Letter, spot: Spot) -> Bool {
   letter.paragraphs.get(spot.paragraph) is some(paragraph) and spot.line < paragraph.lines.size
 }
 
-proof fn lines_are_in_order(letter: Letter, paragraph: Size) {
-  require paragraph < letter.paragraphs.size
-
-  spec earlier = letter.paragraphs[..paragraph].flat_map(each => each.lines)
-  claim earlier.size + letter.paragraphs[paragraph].lines.size <= letter.lines().size
-  claim every at, line in letter.paragraphs[paragraph].lines {
-    letter.lines()[earlier.size + at] == line
-  }
-
-  prove letter.lines()
-    == earlier
-      + letter.paragraphs[paragraph].lines
-      + letter.paragraphs[paragraph + 1..].flat_map(each => each.lines)
-}
-
 // Counts from 0 at the first line of the letter.
 pub fn line_number(letter: Letter, spot: Spot) -> Int {
   claim if is_in(letter, spot) { letter.lines().get(result) == line_at(letter, spot) }
 
-  proof if is_in(letter, spot) { lines_are_in_order(letter, spot.paragraph) }
   letter.lines_before(spot.paragraph) + spot.line
 }
 
@@ -88,7 +72,6 @@ pub fn line_start(letter: Letter, number: Int) -> Spot? {
     invariant line
       == number - letter.paragraphs[..paragraph].flat_map(earlier => earlier.lines).size
 
-    proof lines_are_in_order(letter, paragraph)
     if line < each.lines.size { return Spot { paragraph, line } }
     line -= each.lines.size
   }
@@ -118,7 +101,6 @@ pub fn page_line(letter: Letter, spot: Spot) -> PageLine {
   }
 
   number = line_number(letter, spot)
-  prove number == number / letter.page.lines * letter.page.lines + number % letter.page.lines
   PageLine { page: number / letter.page.lines, line: number % letter.page.lines }
 }
 

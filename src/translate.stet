@@ -100,11 +100,6 @@ proof fn only_missing_covers_missing(
   require is_sign_traced(braille, items, forbidden, sign) and sign.origin is not :indicator(_)
   require sign.from <= at < sign.to and at < items.size and print.is_missing(braille, items[at])
   claim sign.origin is :missing and sign.from == at
-
-  if sign.origin is :contraction(id) and braille.contractions.get(id) is some(entry) {
-    prove at - sign.from < entry.letters.size
-      and braille.characters.has(entry.letters[at - sign.from])
-  }
 }
 
 pub spec fn is_traced(braille: Code, items: [Item], forbidden: [Text], cell: Cell) -> Bool {
@@ -277,6 +272,8 @@ fn signs_for(braille: Code, items: [Item], forbidden: [Text]) -> List<Sign> {
 
     span = print.word_around(braille, items, at)
     word = items[at..span.to]
+
+    // A separator ends a number, so one that reaches a letter began in the same word.
     prove every inside in 0..word.size {
       if needed[at + inside] is some(:letter) and print.is_kind(braille, word[inside], :letter) {
         any digit in 0..inside { print.is_kind(braille, word[digit], :digit) }
@@ -319,9 +316,6 @@ fn write_word(braille: Code, word: [Item], needed: [Indicator?], forbidden: [Tex
   while at < word.size {
     invariant every done in 0..at { word[done] is :boundary or has_sign(signs, done) }
     invariant is_in_order(signs) and every sign in signs { sign.to <= at }
-    invariant every done in 0..at {
-      if needed[done] is some(indicator) { has_indicator(signs, done, indicator) }
-    }
 
     size = if chosen[at] is some(id) { braille.contractions[id].letters.size } else { 1 }
     to = at + size

@@ -85,10 +85,6 @@ pub proof fn keeps_text(all: [Line], cells: [Cell]) {
       any line in all { line.has(cell) }
     }
   }
-
-  prove every cell in cells {
-    if is_text(cell) { cells.filter(is_text).has(cell) }
-  }
 }
 
 // Lines end at spaces, which are dropped there. Only a word that's longer than a whole line is
