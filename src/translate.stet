@@ -50,7 +50,7 @@ spec fn traces(
   :typed(char, _) = word[from] else return false
   match origin {
     :space => to == from + 1 and char == ' ' and braille.character(char) is not none
-    :character => to == from + 1 and braille.character(char) is not none
+    :character => to == from + 1 and char != ' ' and braille.character(char) is not none
     :missing => to == from + 1 and braille.character(char) is none
     :indicator(_) => true
     :contraction(id) => braille.contractions.get(id) is some(entry)
