@@ -40,13 +40,34 @@ Each line has a kind of entry, its print and its dots, with hyphens between cell
 `word` is a whole word, which may have punctuation around it. `joined` is one that has more attached by punctuation or digits, as in "and/or". Each word is written in the fewest cells that the table allows, and entries that come earlier settle a tie.
 
 ## What's proved
-- Every cell is a space, a continuation sign or the place of a missing character, or else has dots from the table's entry for its print or for a named indicator. Every character has a cell.
-- A contraction never crosses a marked boundary. It's only used for its own letters, in a place that the table allows, and where it isn't forbidden.
-- Breaking cells into lines loses, adds and moves none, apart from spaces and continuation signs.
+These hold for any print and any table. They start from the table as it was read, and cover the calls that return, so they don't rule out a panic.
+
+**Cells**
+- A paragraph's cells are whole signs, each with exactly the table's dots for its print or for a named indicator, or else a space or the place of a missing character. The signs follow the print's order, and every character has exactly one besides its indicators.
+- Capital, end of capitals and number signs are just where the rules in NOTES.md put them, and so is the letter sign that ends a number. Each comes straight before its sign. The only other indicator is a letter sign before a letter, and which words get that one is only tested.
+- A contraction never crosses a marked boundary or hides an indicator. It's only used for its own letters, in a place that the table allows, and where it isn't forbidden. That contractions are used at all, and give the fewest cells, is only tested.
+
+**Lines and pages**
+- The lines are the paragraph's cells, cut at spaces, and nothing but the spaces at a cut is dropped. So words never run together. A line ends only when the next word doesn't fit.
+- Only a word that's longer than a line is divided. Each of its parts but the last ends in the continuation sign, which is added nowhere else. Where in the word the cut falls is only tested.
 - After any edit, no line is wider than the page, and no paragraph's braille is out of date.
-- The pages hold exactly the letter's lines, and each has the set number of lines, or fewer if it's the last. They're refused exactly when a cell holds the place of a missing character.
+- The BRF bytes are exactly the letter's lines, with CR LF after each and a form feed after each page. Each page has the set number of lines, or fewer if it's the last. No cell's byte can be taken for another cell or for the end of a line or page. That it's the byte in the published chart is tested, for all 64.
+- The status line's totals of cells and pages are those of the BRF bytes. The page and line that are worked out for the caret, and the line that's fetched for each page and row of the braille pane, agree with the saved pages. Scrolling and drawing them are only tested.
+- The letter's list of missing characters has just those in the print that the table lacks, and pages are refused if there are any. How often each is used, and showing the list, are only tested.
+
+**The letter and its files**
+- Inserting, deleting, marking a boundary, forbidding, allowing and setting the page size each change just the print, mark or setting that they're meant to. Splitting typed text into characters and paragraphs, and which key makes which edit where, are only tested.
+- What's encoded for the letter's file reads back with the same print, marks and page size. Getting it onto the disk is only tested.
+- Files are changed in only two places. One updates the letter's file. The other saves the BRF bytes of the letter in the editor, to the `--pages` file, and only after the check below has passed.
+
+## What's checked as it runs
+Each save of the pages checks that they won't replace the letter, its table or its text. Each save of the letter checks that no other program has changed its file. That these checks give the right answers is only tested.
 
 ## What's only tested
-Reading the table and looking characters up in it, which indicator goes where, that a sign has all of its cells and that signs come in order, that the fewest cells are used, that words keep a space between them, the Braille ASCII bytes and line endings, editing, undo, the screen with its counts and its list of missing characters, and saving the letter. Indicators are tested against an independent reader, contractions against an exhaustive search, and saving under disk faults and kills.
+Besides what's named above: reading the table, looking characters up in it, telling capitals from small letters, that nothing is contracted after a digit, the caret, undo, the dialogs and when the letter is saved.
 
-Each save checks that the pages won't replace the letter, its table or its text, and that no other program has changed the letter's file.
+- A slow transcriber (src/model.tests) tries every way to write print with capitals, digits, punctuation, boundaries and forbidden contractions, and has to agree cell for cell.
+- A reader (src/reader.tests) has to get the print back from the cells alone. If the table's signs are all different, there has to be no other reading.
+- Both use the sample table and made-up ones, which they read for themselves.
+- The braille pane and the status line are compared with the BRF bytes, and editing with a plain list.
+- Saving is tried under disk faults and kills, and with two copies of the program on one letter.
