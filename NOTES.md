@@ -23,7 +23,7 @@
 - A contraction isn't used if an indicator would have to go inside it.
 - A boundary doesn't end a word, so the "ing" of "s¦ing" is still at the end of one.
 - Forbidding goes by a contraction's letters, so forbidding "the" leaves "there" alone. In one word, it lasts until it's allowed again or all of that word's characters are deleted.
-- Lines end only at spaces, which are dropped there. A word that's longer than a line starts a new one, and is divided with the continuation sign.
+- Lines end only at spaces, which are dropped there, as is an indent that leaves no room for the first word. A word that's longer than a line starts a new one, and is divided with the continuation sign.
 - The count of cells includes the blank ones within lines. A missing character counts as one until it's replaced.
 - A tab is a character like any other, so it's reported unless the table has it.
 - Pages have no numbers, headings or margins of their own. A page has at least 2 cells and 1 line.

@@ -48,17 +48,17 @@ These hold for any print and any table. They start from the table as it was read
 - A contraction never crosses a marked boundary or hides an indicator. It's only used for its own letters, in a place that the table allows, and where it isn't forbidden. That contractions are used at all, and give the fewest cells, is only tested.
 
 **Lines and pages**
-- The lines are the paragraph's cells, cut at spaces, and nothing but the spaces at a cut is dropped. So words never run together. A line ends only when the next word doesn't fit.
+- The lines are the paragraph's cells, cut at spaces, and nothing but the spaces at a cut is dropped. So words never run together. Within a paragraph, a line ends only when what follows doesn't fit.
 - Only a word that's longer than a line is divided. Each of its parts but the last ends in the continuation sign, which is added nowhere else. Where in the word the cut falls is only tested.
 - After any edit, no line is wider than the page, and no paragraph's braille is out of date.
 - The BRF bytes are exactly the letter's lines, with CR LF after each and a form feed after each page. Each page has the set number of lines, or fewer if it's the last. No cell's byte can be taken for another cell or for the end of a line or page. That it's the byte in the published chart is tested, for all 64.
 - The status line's totals of cells and pages are those of the BRF bytes. The page and line that are worked out for the caret, and the line that's fetched for each page and row of the braille pane, agree with the saved pages. Scrolling and drawing them are only tested.
-- The letter's list of missing characters has just those in the print that the table lacks, and pages are refused if there are any. How often each is used, and showing the list, are only tested.
+- The letter's list of missing characters has just those in the print that the table lacks, and pages are refused for missing characters exactly when there are some. How often each is used, and showing the list, are only tested.
 
 **The letter and its files**
 - Inserting, deleting, marking a boundary, forbidding, allowing and setting the page size each change just the print, mark or setting that they're meant to. Splitting typed text into characters and paragraphs, and which key makes which edit where, are only tested.
 - What's encoded for the letter's file reads back with the same print, marks and page size. Getting it onto the disk is only tested.
-- Files are changed in only two places. One updates the letter's file. The other saves the BRF bytes of the letter in the editor, to the `--pages` file, and only after the check below has passed.
+- Files are changed in only two places. One updates the letter's file. The other saves the BRF bytes of the letter in the editor, to the `--pages` file, and only after the check below has passed. That a save goes ahead when it should is only tested.
 
 ## What's checked as it runs
 Each save of the pages checks that they won't replace the letter, its table or its text. Each save of the letter checks that no other program has changed its file. That these checks give the right answers is only tested.

@@ -259,12 +259,14 @@ pub fn Letter.end(self) -> Position {
 }
 
 pub fn Letter.set_page(edit self, page: PageSize) {
+  claim identical(@braille, old @braille)
   claim @page == page and @forbidden == old @forbidden and @print() == (old self).print()
 
   self = Letter(@braille, page, @forbidden, @paragraphs.map(paragraph => copy paragraph.items))
 }
 
 pub fn Letter.forbid_everywhere(edit self, name: Str, is_forbidden: Bool) {
+  claim identical(@braille, old @braille)
   claim @page == old @page and @print() == (old self).print()
   claim every other: Text {
     @forbidden.has(other) == if other == name { is_forbidden } else { (old @forbidden).has(other) }

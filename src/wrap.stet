@@ -34,16 +34,24 @@ spec fn holds(line: Line, cells: [Cell], stretch: Stretch, width: Int, continuat
         + [Cell { ..cells[to - 1], dots: continuation, origin: :indicator(:continuation) }]
 }
 
-// Whether the line after these may start at `next`. A divided word goes straight on. Any other line
-// ends where there was a space, because the next word doesn't fit, and only spaces are dropped.
-spec fn may_start_at(cells: [Cell], earlier: [Stretch], next: Int, width: Int) -> Bool {
-  last = earlier.last() else return are_spaces(cells, 0, next)
-  if last.is_divided { return next == last.to }
+// Whether only spaces lie between a line and `next`, and what follows them wouldn't fit on it.
+spec fn is_break(cells: [Cell], line: Stretch, next: Int, width: Int) -> Bool {
+  line.to < next
+    and are_spaces(cells, line.to, next)
+    and line.from + width < cells.size
+    and every at in next..line.from + width + 1 { cells[at].origin is not :space }
+}
 
-  last.from < last.to < next
-    and are_spaces(cells, last.to, next)
-    and last.from + width < cells.size
-    and every at in next..last.from + width + 1 { cells[at].origin is not :space }
+// Whether the line after these may start at `next`. A divided word goes straight on. A paragraph
+// only loses its indent if that leaves no room for the first word.
+spec fn may_start_at(cells: [Cell], earlier: [Stretch], next: Int, width: Int) -> Bool {
+  last =
+    earlier.last() else return next == 0 or is_break(cells, Stretch { from: 0, to: 0 }, next, width)
+  if last.is_divided {
+    next == last.to
+  } else {
+    last.from < last.to and is_break(cells, last, next, width)
+  }
 }
 
 spec fn are_first_lines(
@@ -70,7 +78,7 @@ spec fn are_all_lines(
     and layout.stretches.last() is some(last)
     and not last.is_divided
     and (last.from < last.to or lines.size == 1)
-    and are_spaces(cells, last.to, cells.size)
+    and (last.to == cells.size or is_break(cells, last, cells.size, width))
 }
 
 // Whether the lines are the cells, cut only at spaces or inside a word that no line could hold.
