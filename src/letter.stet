@@ -64,7 +64,11 @@ fn typeset(take items: List<Item>, braille: Code, forbidden: [Text], width: Widt
   cells = translate.paragraph(braille, items, forbidden)
   lines = wrap.lines(cells, width, braille.indicator(:continuation)[0])
   missing = missing_in(cells)
+
+  // A missing character's cell isn't a space, so it can't be dropped where a line ends.
   proof wrap.keeps_text(lines, cells)
+
+  // It's therefore still in one of the lines.
   prove every cell in cells {
     if cell.origin is :missing {
       any line in lines {

@@ -124,6 +124,9 @@ pub fn lines(cells: [Cell], width: Width, continuation: Dots) -> List<Line> {
       var end = at + space, next = at + space + 1
       while end > at and is_space(cells[end - 1]) { end -= 1 }
       while next < cells.size and is_space(cells[next]) { next += 1 }
+
+      // This was the last space in reach, so the next word wouldn't have fit.
+      prove is_break(cells, Stretch { from: at, to: end }, next, width)
       if end > at {
         done.push(copy cells[at..end])
         spec stretches += [Stretch { from: at, to: end }]
