@@ -98,6 +98,15 @@ test "letters that would be read as another word get the letter sign" {
   expect braille_of("p's Q’s x's it's I'm") == ";p's ;,q's ;x's x's ,i'm"
 }
 
+test "a sign with a blank cell ends a word, as it does for the reader" {
+  own = table_file.parse(english_table + "{each("sign", "numeric", "separator")} U+00A0 0\n")
+  text = each("10 m", "Plan B", "you can", "1 234")
+  expect ascii(paragraph(own, marked(text.replace(" ", "\u{a0}")), [])) == braille_of(text)
+
+  spaced = table_file.parse(english_table + "sign ≡ 0-2356-0\n")
+  expect ascii(paragraph(spaced, marked("x≡y"), [])) == ";x 7 ;y"
+}
+
 test "a contraction can be forbidden everywhere, and shorter ones take over" {
   expect ascii(paragraph(english, marked("The other day"), ["the", "day"])) == ",?e o?] day"
 }
