@@ -164,6 +164,13 @@ pub fn paragraph(braille: Code, items: [Item], forbidden: [Text]) -> List<Cell> 
     }
   }
 
+  // The reader takes any blank cell for the end of a word, so there's none inside one.
+  claim every cell in result {
+    if cell.dots == dots.blank and cell.origin is not :missing {
+      items.get(cell.from) is some(item) and print.is_kind(braille, item, :separator)
+    }
+  }
+
   // A contraction never crosses a boundary.
   claim every cell in result {
     if cell.origin is :contraction(_) {
