@@ -31,9 +31,9 @@ Each line has a kind of entry, its print and its dots, with hyphens between cell
 |-|-|
 | `letter a 1` | A letter, in lower case. Its capital is understood |
 | `digit 1 1` | A digit |
-| `sign ! 235` | Punctuation or a symbol. Write one that can't be seen by its number, as in `sign U+00A0 0` |
+| `sign ! 235` | Punctuation or a symbol |
 | `numeric . 256` | A sign that a number carries on through |
-| `separator - 36` | A sign that ends a word, as a space does |
+| `separator - 36` | A sign that ends a word, as a space does. Write one that can't be seen by its number, as in `separator U+00A0 0` |
 | `indicator capital 6` | One line is needed for each of `capital`, `capital-word`, `capital-end`, `number`, `letter` and `continuation` |
 | `contraction ing 346 middle end` | A contraction, and where it's allowed: `anywhere`, or some of `word`, `start`, `middle`, `end` and `joined` |
 
@@ -44,6 +44,7 @@ These hold for any print and any table. They start from the table as it was read
 
 **Cells**
 - A paragraph's cells are whole signs, each with exactly the table's dots for its print or for a named indicator, or else a space or the place of a missing character. The signs follow the print's order, and every character has exactly one besides its indicators.
+- No word has a blank cell inside it, which the reader would take for a space.
 - Capital, end of capitals and number signs are just where the rules in NOTES.md put them, and so is the letter sign that ends a number. Each comes straight before its sign. The only other indicator is a letter sign before a letter, and which words get that one is only tested.
 - A contraction never crosses a marked boundary or hides an indicator. It's only used for its own letters, in a place that the table allows, and where it isn't forbidden. That contractions are used at all, and give the fewest cells, is only tested.
 

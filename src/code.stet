@@ -4,11 +4,15 @@ import ./dots { Dots }
 
 pub type Cells = List<Dots> where not it.is_empty()
 
+// The reader takes a blank cell for the end of a word, so whatever goes inside one has none.
+pub type WordCells = Cells where not it.has(dots.blank)
+
 // A number carries on through a `numeric` sign, such as a decimal point. A `separator`, such as a
 // hyphen or the space, ends a word.
 pub type Kind = letter | digit | sign | numeric | separator
 
 pub data Character { kind: Kind, cells: Cells }
+  where kind is :separator or not cells.has(dots.blank)
 
 // Each of these is a rule that adds cells which stand for no print character.
 pub table Indicator | keyword: Str   | title: Str             | purpose: Str {
@@ -31,7 +35,7 @@ pub table Place | title: Str {
 }
 
 // `letters` are in lower case, and `line` is the contraction's line in the table.
-pub data Contraction { letters: List<Char>, cells: Cells, places: List<Place>, line: Size }
+pub data Contraction { letters: List<Char>, cells: WordCells, places: List<Place>, line: Size }
   where not letters.is_empty()
 
 pub fn Contraction.name(self) -> Text { @letters.map(letter => "{letter}").join("") }
@@ -39,12 +43,17 @@ pub fn Contraction.name(self) -> Text { @letters.map(letter => "{letter}").join(
 pub type Code {
   pub readonly characters: Map<Char, Character>,
   pub readonly contractions: List<Contraction>,
-  indicators: List<Cells>,
+  indicators: List<WordCells>,
   by_first_letter: Map<Char, List<Size>>,
   word_signs: Set<List<Dots>>,
 } where indicators.size == Indicator.all.size
   // No contraction can hide a character that the table lacks.
   claim every contraction in @contractions { has_letters(@characters, contraction) }
+  claim is_space_a_separator(@characters)
+
+fn is_space_a_separator(characters: Map<Char, Character>) -> Bool {
+  characters.get(small(' ')) is some(space) and space.kind is :separator
+}
 
 pub spec fn has_letters(characters: Map<Char, Character>, contraction: Contraction) -> Bool {
   every letter in contraction.letters { characters.has(letter) }
@@ -53,10 +62,11 @@ pub spec fn has_letters(characters: Map<Char, Character>, contraction: Contracti
 // `indicators` are in the order of `Indicator.all`.
 pub fn Code.new(
   take characters: Map<Char, Character>,
-  take indicators: List<Cells>,
+  take indicators: List<WordCells>,
   take contractions: List<Contraction>,
 ) -> Code {
   require indicators.size == Indicator.all.size
+  require is_space_a_separator(characters)
   proved require every contraction in contractions { has_letters(characters, contraction) }
 
   var by_first_letter = Map<Char, List<Size>>(), word_signs = Set<List<Dots>>()

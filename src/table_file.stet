@@ -1,6 +1,6 @@
 // Reads a transcriber's table. README.md describes the format.
 import unicode
-import ./code { Cells, Character, Code, Contraction, Indicator, Kind, Place }
+import ./code { Cells, Character, Code, Contraction, Indicator, Kind, Place, WordCells }
 import ./dots
 
 pub data Mistake { line: Size?, message: Text }
@@ -11,7 +11,7 @@ pub fn Mistake.describe(self) -> Text {
 
 type Entries {
   characters: Map<Char, Character>,
-  indicators: Map<Indicator, Cells> = Map(),
+  indicators: Map<Indicator, WordCells> = Map(),
   contractions: List<Contraction> = [],
 }
 
@@ -25,7 +25,7 @@ pub fn parse(text: Str) -> Code {
   // A contraction may come before its letters, so these checks wait for the whole table.
   for contraction in entries.contractions { check_letters(contraction, entries.characters) }
 
-  var indicators = List<Cells>()
+  var indicators = List<WordCells>()
   for indicator in Indicator.all {
     indicators.push(entries.indicators.get(indicator) else fail Mistake {
       line: none,
@@ -44,16 +44,30 @@ fn Entries.add(edit self, fields: [Str], line: Size) {
   cells = parse_cells(numbers)
     else fail Mistake { line, message: "\"{numbers}\" isn't dot numbers, such as 2346 or 5-145" }
 
-  if keyword == "contraction" { return @add_contraction(name, cells, fields[3..], line) }
+  if keyword == "contraction" {
+    return @add_contraction(name, word_cells(cells, line), fields[3..], line)
+  }
+
   if fields.size > 3 {
     fail Mistake { line, message: "expected nothing after the dots" }
   }
 
-  if keyword == "indicator" { return @add_indicator(name, cells, line) }
+  if keyword == "indicator" { return @add_indicator(name, word_cells(cells, line), line) }
   kind = Kind.from_name(keyword)
     else fail Mistake { line, message: "\"{keyword}\" isn't a kind of entry" }
 
-  @add_character(name, Character { kind, cells }, line)
+  @add_character(name, character_of(kind, cells, line), line)
+}
+
+// Punctuation that has a blank cell ends a word, whichever kind the table calls it.
+fn character_of(kind: Kind, take cells: Cells, line: Size) -> Character {
+  if kind is :letter | :digit { return Character { kind, cells: word_cells(cells, line) } }
+  Character { kind: if cells.has(dots.blank) { :separator } else { kind }, cells }
+}
+
+fn word_cells(take cells: Cells, line: Size) -> WordCells {
+  WordCells.of(cells)
+    else fail Mistake { line, message: "a blank cell would be read as a space inside a word" }
 }
 
 fn parse_cells(numbers: Str) -> Cells? { Cells.of(try dots.parse(numbers)) }
@@ -82,7 +96,7 @@ fn Entries.add_character(edit self, name: Str, take character: Character, line: 
   @characters[char] = character
 }
 
-fn Entries.add_indicator(edit self, keyword: Str, take cells: Cells, line: Size) {
+fn Entries.add_indicator(edit self, keyword: Str, take cells: WordCells, line: Size) {
   indicator = Indicator.all.first_where(each => each.keyword == keyword) else {
     keywords = Indicator.all.map(each => each.keyword).join(", ")
     fail Mistake { line, message: "\"{keyword}\" isn't one of the indicators: {keywords}" }
@@ -102,7 +116,7 @@ fn Entries.add_indicator(edit self, keyword: Str, take cells: Cells, line: Size)
 fn Entries.add_contraction(
   edit self,
   name: Str,
-  take cells: Cells,
+  take cells: WordCells,
   where_allowed: [Str],
   line: Size,
 ) {

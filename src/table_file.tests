@@ -59,6 +59,10 @@ test "a mistake is reported with its line" {
     ("contraction ab. 2 word\nsign . 256", "made of letters"),
     ("contraction a-b 2 word\nseparator - 36", "made of letters"),
     ("contraction ab 2-3 word", "no shorter"),
+    ("letter c 14-0", "a blank cell"),
+    ("digit 0 0", "a blank cell"),
+    ("indicator capital 0", "a blank cell"),
+    ("contraction ab 0 word", "a blank cell"),
   )
   message = mistake_in(base + entry)
   expect message.starts_with("line 9: ") and message.contains(expected)
