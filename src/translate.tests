@@ -60,6 +60,17 @@ test "a whole word may have punctuation around it, but nothing attached by it" {
   expect braille_of("sea's it's") == "sea's x's"
 }
 
+test "punctuation inside a word doesn't give it another start or end" {
+  expect braille_of("O'Connor www.disney.com") == ",o',connor www4disney4com"
+  expect braille_of("(contact) re-connect") == `"<3tact"> re-3nect`
+
+  // Only what's also allowed in the middle may go there.
+  expect braille_of("O'Shea and/each") == ",o',%ea &_/ea*"
+
+  own = table_file.parse(english_table + "contraction ly 1246 end\n")
+  expect ascii(paragraph(own, marked("family.org family."), [])) == "family4org fami$4"
+}
+
 test "a word is written in the fewest cells, and earlier entries settle a tie" {
   expect braille_of("thence") == "?;e"    // not the-n-c-e
   expect braille_of("dear") == "de>"      // not d-ea-r
