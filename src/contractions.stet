@@ -54,11 +54,23 @@ pub spec fn spells(word: [Item], from: Int, letters: [Char]) -> Bool {
   }
 }
 
+// Whether one of these places leaves room for the word's other letters, however far off they are.
+spec fn suits_whole_word(braille: Code, word: [Item], from: Int, to: Int, places: [Place]) -> Bool {
+  any allowed in places {
+    every at, item in word {
+      if print.is_kind(braille, item, :letter) {
+        (from <= at or allowed is not :word | :start) and (at < to or allowed is not :word | :end)
+      }
+    }
+  }
+}
+
 // Whether the table and the volunteer both allow this contraction at `from`.
 pub spec fn is_allowed(braille: Code, word: [Item], forbidden: [Text], from: Int, id: Int) -> Bool {
   contraction = braille.contractions.get(id) else return false
   spells(word, from, contraction.letters)
     and contraction.places.has(place(braille, word, from, from + contraction.letters.size))
+    and suits_whole_word(braille, word, from, from + contraction.letters.size, contraction.places)
     and not forbidden.has(contraction.name())
     and every item in word {
       not (item is :typed(_, names) and names.has(contraction.name()))
