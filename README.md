@@ -37,7 +37,7 @@ Each line has a kind of entry, its print and its dots, with hyphens between cell
 | `indicator capital 6` | One line is needed for each of `capital`, `capital-word`, `capital-end`, `number`, `letter` and `continuation` |
 | `contraction ing 346 middle end` | A contraction, and where it's allowed: `anywhere`, or some of `word`, `start`, `middle`, `end` and `joined` |
 
-`word` is a whole word, which may have punctuation around it. `joined` is one that has more attached by punctuation or digits, as in "and/or". Each word is written in the fewest cells that the table allows, and entries that come earlier settle a tie.
+`word` is a whole word, which may have punctuation around it. `joined` is one that has more attached by punctuation or digits, as in "and/or". A `start` or an `end` that has more attached in that way, as "Con" does in "O'Connor", needs `middle` too. Each word is written in the fewest cells that the table allows, and entries that come earlier settle a tie.
 
 ## What's proved
 These hold for any print and any table. They start from the table as it was read, and cover the calls that return, so they don't rule out a panic.

@@ -17,7 +17,7 @@ spec fn is_before_letter(braille: Code, word: [Item], at: Int) -> Bool {
   }
 }
 
-// Where the letters `from..to` stand in their word. Boundaries make no difference to that.
+// Where the letters `from..to` stand among those that they touch. Boundaries make no difference.
 pub fn place(braille: Code, word: [Item], from: Size, to: Size) -> Place {
   require from <= to <= word.size
   claim (result is :middle | :end) == is_after_letter(braille, word, from)
@@ -65,6 +65,22 @@ spec fn suits_whole_word(braille: Code, word: [Item], from: Int, to: Int, places
   }
 }
 
+// A start or an end that has more of the word beyond its punctuation, as "Con" does in "O'Connor",
+// is also in the middle. So both places have to be allowed.
+fn is_placed(braille: Code, word: [Item], from: Size, to: Size, places: [Place]) -> Bool {
+  require from <= to <= word.size
+  claim if result {
+    places.has(place(braille, word, from, to)) and suits_whole_word(braille, word, from, to, places)
+  }
+
+  own = place(braille, word, from, to)
+  places.has(own) and match own {
+    :start => places.has(:middle) or is_punctuation(braille, word[..from])
+    :end => places.has(:middle) or is_punctuation(braille, word[to..])
+    else => true
+  }
+}
+
 // Whether the table and the volunteer both allow this contraction at `from`.
 pub spec fn is_allowed(braille: Code, word: [Item], forbidden: [Text], from: Int, id: Int) -> Bool {
   contraction = braille.contractions.get(id) else return false
@@ -87,7 +103,7 @@ spec fn hides_no_indicator(braille: Code, needed: [Indicator?], from: Int, id: I
 pub fn fits(braille: Code, word: [Item], from: Size, contraction: Contraction) -> Bool {
   claim result
     == (spells(word, from, contraction.letters)
-      and contraction.places.has(place(braille, word, from, from + contraction.letters.size)))
+      and is_placed(braille, word, from, from + contraction.letters.size, contraction.places))
 
   if contraction.letters.size > word.size - from { return false }
   for at, letter in contraction.letters {
@@ -95,7 +111,7 @@ pub fn fits(braille: Code, word: [Item], from: Size, contraction: Contraction) -
     if code.small(char) != letter { return false }
   }
 
-  contraction.places.has(place(braille, word, from, from + contraction.letters.size))
+  is_placed(braille, word, from, from + contraction.letters.size, contraction.places)
 }
 
 // The best way to write the rest of a word, which begins with the contraction `first` if it has

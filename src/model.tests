@@ -62,12 +62,22 @@ fn place(word: [Typed], from: Int, to: Int) -> Str {
   }
 }
 
+// Whether these characters of a word are more than its punctuation.
+fn has_more(part: [Typed]) -> Bool { not part.all(each => each.is_one_of(["sign", "numeric"])) }
+
+// The places that a contraction has to be allowed in.
+fn places(word: [Typed], from: Int, to: Int) -> List<Text> {
+  own = place(word, from, to)
+  is_inside = (own == "start" and has_more(word[..from])) or (own == "end" and has_more(word[to..]))
+  if is_inside { [own, "middle"] } else { [own] }
+}
+
 fn may_contract(word: [Typed], from: Int, entry: Entry, forbidden: [Text]) -> Bool {
   to = from + entry.print.char_count()
   to <= word.size
     and word[from..to].map(each => copy each.entry.print).join("") == entry.print
     and word[to - 1].at - word[from].at == to - 1 - from  // There's no boundary among them.
-    and entry.places.has(place(word, from, to))
+    and places(word, from, to).all(each => entry.places.has(each))
     and not forbidden.has(entry.print)
     and not word[..from].any(each => each.is_one_of(["digit"]))
     and word[from + 1..to].all(each => each.indicator is none)

@@ -59,7 +59,10 @@ fn is_in_its_place(word: [Sign], at: Int) -> Bool {
     (false, false) => if is_punctuation(before + after) { "word" } else { "joined" }
   }
 
+  is_inside = (place == "start" and not is_punctuation(before))
+    or (place == "end" and not is_punctuation(after))
   word[at].entry.places.has(place)
+    and (not is_inside or word[at].entry.places.has("middle"))
     and not before.any(each => each.is_one_of(["digit"]))
     and not (place == "word" and word[at].has_letter_sign)
 }
