@@ -188,6 +188,16 @@ test "the letter is saved during steady typing, and while a dialog is open" with
   })
 }
 
+test "Ctrl-Z takes back a choice while its dialog is open, and Ctrl-Y makes it again"
+    with scenarios {
+  with_machine(() => {
+    app = start()
+    press(app, "other\x06w", "forbidden in this word")
+    press(app, "\x1a", "the          ⠮     used")
+    press(app, "\x19", "forbidden in this word")
+  })
+}
+
 test "whatever fails, each file is left whole, old or new" with scenarios {
   with_machine(() => {
     before = start()
