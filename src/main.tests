@@ -198,6 +198,25 @@ test "Ctrl-Z takes back a choice while its dialog is open, and Ctrl-Y makes it a
   })
 }
 
+const leave_full_screen = "\x1b[?1049l"
+
+test "no two keys but Ctrl-C and Ctrl-Q lead out of the editor" with scenarios {
+  with_machine(() => {
+    keys =
+      List.filled_by(26, at => "{Char(u8(at + 1))}").filter(key => key != "\x03" and key != quit)
+    app = start()
+    first = each(keys)
+    for second in keys {
+      app.type_text("other" + first + second + "\x1b")
+      wait(100ms)
+      expect not app.terminal_output().contains(leave_full_screen)
+    }
+
+    finish(app)
+    expect app.terminal_output().contains(leave_full_screen)
+  })
+}
+
 test "whatever fails, each file is left whole, old or new" with scenarios {
   with_machine(() => {
     before = start()
