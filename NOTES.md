@@ -31,4 +31,4 @@
 - A `sign` or a `numeric` that has a blank cell counts as a `separator`, since the reader takes that cell for a space. A table is refused if a letter, a digit, a contraction or an indicator has one.
 - The letter is saved within about a second of a change, and on leaving, even by Ctrl-C or a signal. If that last save fails, the file's contents are printed and the exit code is 1.
 - A new letter's pages are refused until its own file has been saved once, since until then `--pages` could name that file unnoticed.
-- Undo goes back 200 steps, where a typed word is one step. It isn't kept after quitting.
+- Undo goes back 200 steps, where a typed word is one step. It isn't kept after quitting. It works in the list of contractions too, and does nothing while the page size is being set.

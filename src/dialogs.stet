@@ -44,6 +44,8 @@ fn forbidding(edit app: App, selected: Size) {
 
     ui.label("Forbid or allow:  w in this word  e everywhere    Esc close", style: panes.muted)
     if ui.is_pressed(:escape) or ui.is_pressed(:enter) { app.dialog = :closed }
+    if ui.is_pressed(:char('z'), mods: :ctrl) { app.editor.undo() }
+    if ui.is_pressed(:char('y'), mods: :ctrl) { app.editor.redo() }
   })
 }
 
@@ -96,6 +98,9 @@ fn page_size(edit app: App, take form: PageForm) {
     app.dialog = :page_size(form)
     if ui.is_pressed(:escape) { app.dialog = :closed }
     if cells_entered or lines_entered { accept_page(edit app, form) }
+
+    // There's nothing to undo here, but a Ctrl-Z that isn't taken would suspend the program.
+    _ = ui.is_pressed(:char('z'), mods: :ctrl)
   })
 }
 
