@@ -116,6 +116,21 @@ test "two copies on one letter don't overwrite each other" with scenarios {
   })
 }
 
+test "if the last save fails, the letter is printed and the exit code is 1" with scenarios {
+  with_machine(() => {
+    app = start()
+    main_host().edit_disk(disk => disk.free_bytes = 0)
+    press(app, "one", "The letter isn't saved")
+    match each(0..3) {
+      0 => app.type_text(quit)
+      1 => app.type_text("\x03")
+      else => app.signal(each(:term, :hup, :int))
+    }
+
+    expect app.wait_for_exit(5s) == 1 and app.terminal_output().contains(`{"text":"one"}`)
+  })
+}
+
 test "a full disk is reported, and saving resumes when there's room" with scenarios {
   with_machine(() => {
     app = start()
