@@ -66,6 +66,9 @@ fn show(edit state: State) {
 }
 
 fn run(take files: Files) {
+  // Nothing takes the place of a failure's exit code.
+  claim if fails { Signals.exit_with_signal never called }
+
   (opened, letter) = storage.open(files)
   var state = State { app: App(letter), storage: opened }
 
