@@ -82,9 +82,6 @@ fn run(take files: Files) {
     fail Failure { message: "can't use the terminal: {e}" }
   }
 
-  // This takes effect when main returns.
-  if received is some(signal) { Signals.exit_with_signal(signal) }
-
   state.save_letter()
   if state.app.save_failure is some(reason) {
     Console.print(letter_file.encode(state.app.editor.letter))
@@ -92,6 +89,9 @@ fn run(take files: Files) {
       message: "can't save the letter, so its file's contents are printed above: {reason}",
     }
   }
+
+  // This takes effect when main returns.
+  if received is some(signal) { Signals.exit_with_signal(signal) }
 }
 
 fn main() -> u8 {
