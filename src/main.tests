@@ -116,6 +116,20 @@ test "two copies on one letter don't overwrite each other" with scenarios {
   })
 }
 
+test "a letter whose file has gone is saved again, and the pages don't take its name"
+    with scenarios {
+  with_machine(() => {
+    app = start("letter --table t --pages letter")
+    press(app, "Ann", "Ann")
+    wait(2s)
+    main_host().edit_disk(disk => _ = disk.files.swap_remove("letter"))
+    expect read_file("letter") is none
+    if each(false, true) { press(app, save_pages, "--pages names the letter") }
+    finish(app)
+    expect read_file("letter") is some(saved) and saved.contains("Ann")
+  })
+}
+
 test "if the last save fails, the letter is printed and the exit code is 1" with scenarios {
   with_machine(() => {
     app = start()
