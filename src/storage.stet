@@ -66,6 +66,9 @@ pub fn Storage.save_letter(edit self, letter: Letter, revision: Int) {
   claim before io.update(path) { path == old @files.letter }
   claim never uses files except [io.update]
 
+  // It never takes for granted that the file is still there.
+  claim if succeeds { io.update returned _ or io.stat returned some(_) }
+
   // A save that failed is tried again.
   claim @saved_revision == old @saved_revision
     or (io.update returned _ and @saved_revision == revision)
