@@ -30,5 +30,6 @@
 - A table is refused if it repeats an entry, or has a contraction that's no shorter than its letters or isn't made of its own letters and signs. The continuation sign is one cell.
 - A `sign` or a `numeric` that has a blank cell counts as a `separator`, since the reader takes that cell for a space. A table is refused if a letter, a digit, a contraction or an indicator has one.
 - The letter is saved within about a second of a change, and on leaving, even by Ctrl-C or a signal. If that last save fails, the file's contents are printed and the exit code is 1.
-- A new letter's pages are refused until its own file has been saved once, since until then `--pages` could name that file unnoticed.
+- If the letter's file is deleted or moved while it's open, it's made again at the next change, at Ctrl-S or on leaving.
+- Pages are refused while the letter has no file of its own, since until then `--pages` could name that file unnoticed.
 - Undo goes back 200 steps, where a typed word is one step. It isn't kept after quitting. It works in the list of contractions too, and does nothing while the page size is being set.

@@ -17,7 +17,7 @@ pub type Storage {
   // The hashes of what the letter's file may hold, if nothing else has changed it. There can be
   // several, since a save that fails may still have taken effect.
   expected: List<[u8; 32]>,
-  // The editor's revision that the file holds. It's none until a new letter is first saved.
+  // The editor's revision that the file holds. It's none while the letter has no file.
   pub readonly saved_revision: Int?,
 }
 
@@ -64,15 +64,18 @@ pub fn open(take files: Files) -> (Storage, Letter) {
 // Refuses to replace what another program, or another copy of this one, has saved meanwhile.
 pub fn Storage.save_letter(edit self, letter: Letter, revision: Int) {
   claim before io.update(path) { path == old @files.letter }
-  claim never uses files except [io.update]
+  claim never uses files except [io.stat, io.update]
 
   // It never takes for granted that the file is still there.
   claim if succeeds { io.update returned _ or io.stat returned some(_) }
 
   // A save that failed is tried again.
   claim @saved_revision == old @saved_revision
+    or @saved_revision is none
     or (io.update returned _ and @saved_revision == revision)
 
+  found = io.stat(@files.letter) catch e { fail Failure { message: "{e}" } }
+  if found is none { @saved_revision = none }
   if @saved_revision == revision { return }
 
   contents = letter_file.encode(letter)
@@ -112,9 +115,7 @@ pub fn Storage.save_pages(self, letter: Letter) {
   }
 
   // Until the letter's file exists, the pages' file can't be told apart from it.
-  if @saved_revision is none {
-    fail Failure { message: "a new letter has to be saved first" }
-  }
+  if @saved_revision is none { fail Failure { message: "the letter has to be saved first" } }
 
   {
     if @files.are_pages_an_input() {
