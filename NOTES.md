@@ -3,7 +3,10 @@
 ## Open questions about the spec
 - Does "in one word" mean one occurrence, or that spelling throughout the letter? It's taken as the one occurrence at the caret, since "Will" the name and "will" the verb may need different answers.
 - May pages be saved while a character is missing from the table? They may not: any stand-in cell would mean something else to the reader, who can't check it against the print.
-- Should the letter sign also mark punctuation that has a contraction's dots? By the sample table, "s,t" has the same cells as "seat", and ".com" as "discom". It doesn't today: the table's format can't say when a sign needs it, and that's for a transcriber to rule on. Nor does it mark letters that match a contraction in a `joined` place.
+- Should the letter sign also mark punctuation that has a contraction's dots? By the sample table, "s,t" has the same cells as "seat", and ".com" as "discom". It doesn't today: the table's format can't say when a sign needs it, and that's for a transcriber to rule on. Nor does it mark letters that match a contraction in a `joined` place, so a table that allows "but" and "can" there gives "b/c" the cells of "but/can".
+- Does a word end before its "'s"? For a contraction's place it doesn't, so one that's allowed only at the `end` is used in "Emily" and not in "Emily's". That may cost a cell, but can't be misread.
+- Should saving the pages ask before it replaces a file that isn't BRF? It doesn't, so a slip in `--pages` can replace another letter, or the text that this one was started from in an earlier run.
+- Should forbidding "it's" also forbid "it’s", with a curly apostrophe? It doesn't, since the table lists them as two contractions.
 - The spec names no braille code and no file formats. The table's format is this program's own, and pages are BRF, which embossers take.
 
 ## Rules that must always hold

@@ -46,7 +46,7 @@ These hold for any print and any table. They start from the table as it was read
 - A paragraph's cells are whole signs, each with exactly the table's dots for its print or for a named indicator, or else a space or the place of a missing character. The signs follow the print's order, and every character has exactly one besides its indicators.
 - No word has a blank cell inside it, which the reader would take for a space.
 - Capital, end of capitals and number signs are just where the rules in NOTES.md put them, and so is the letter sign that ends a number. Each comes straight before its sign. The only other indicator is a letter sign before a letter, and which words get that one is only tested.
-- A contraction never crosses a marked boundary or hides an indicator. It's only used for its own letters, in a place that the table allows, and where it isn't forbidden. That contractions are used at all, and give the fewest cells, is only tested.
+- A contraction never crosses a marked boundary or hides an indicator. It's only used for its own letters, in a place that the table allows, and where it isn't forbidden. One that's only for the start of a word has no letter anywhere before it in that word, and likewise for the end. That contractions are used at all, and give the fewest cells, is only tested.
 
 **Lines and pages**
 - The lines are the paragraph's cells, cut at spaces, and nothing but the spaces at a cut is dropped. So words never run together. Within a paragraph, a line ends only when what follows doesn't fit.
@@ -62,7 +62,7 @@ These hold for any print and any table. They start from the table as it was read
 - Files are changed in only two places. One updates the letter's file. The other saves the BRF bytes of the letter in the editor, to the `--pages` file, and only after the check below has passed. That a save goes ahead when it should is only tested.
 
 ## What's checked as it runs
-Each save of the pages checks that they won't replace the letter, its table or its text. Each save of the letter checks that no other program has changed its file. That these checks give the right answers is only tested.
+Each save of the pages checks that they won't replace the letter, its table or the text that `--from` names in that run. Any other file that `--pages` names is replaced. Each save of the letter checks that no other program has changed its file. That these checks give the right answers is only tested.
 
 ## What's only tested
 Besides what's named above: reading the table, looking characters up in it, telling capitals from small letters, that nothing is contracted after a digit, the caret, undo, the dialogs and when the letter is saved.
