@@ -1,9 +1,10 @@
 // These tests run the real main on a simulated machine, with a terminal.
+import file_details
 import extra/tui
 import server/scenarios {
   HostProcess, becomes_true, main_host, read_file, run_command, start_command, wait, write_file,
 }
-import ./samples { english_table }
+import ./samples { english_table, letter_of }
 
 const arguments = "letter --table t --pages out"
 const save_pages = "\x13"
@@ -188,6 +189,45 @@ test "pages never replace the letter, the table or the text" with scenarios {
     finish(app)
     expect read_file("t") == english_table and read_file("text") == "Ann"
     expect read_file("letter") is some(saved) and saved.contains("Ann")
+  })
+}
+
+test "pages don't replace a file that holds anything else" with scenarios {
+  with_machine(() => {
+    another_letter = letter_file.encode(letter_of("Dear Ann"))
+    contents: Str = each("Dear Miriam,\n", another_letter, "NOTICE\r\n")
+    write_file("out", contents)
+    app = start()
+    press(app, "hi" + save_pages, "The pages weren't saved: that file isn't braille pages")
+    expect screen(app).contains("pages not saved yet") and read_file("out") == contents
+    finish(app)
+  })
+}
+
+test "pages replace an empty file, or those of an earlier run" with scenarios {
+  with_machine(() => {
+    write_file("out", "")
+    if each(false, true) {
+      earlier = start("earlier --table t --pages out")
+      press(earlier, "Dear Ann" + save_pages, "· pages saved")
+      finish(earlier)
+    }
+
+    app = start()
+    press(app, "hi" + save_pages, "· pages saved")
+    expect read_file("out") == "HI\r\n\x0c"
+    finish(app)
+  })
+}
+
+test "pages don't replace a file that can't be read" with scenarios {
+  with_machine(() => {
+    write_file("out", "A\r\n\x0c")
+    main_host().run_function(() => file_details.chmod("out", 0o200) catch _ { panic("it exists") })
+    app = start()
+    press(app, "hi" + save_pages, "The pages weren't saved")
+    expect read_file("out") == "A\r\n\x0c"
+    finish(app)
   })
 }
 
