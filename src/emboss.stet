@@ -113,6 +113,12 @@ spec fn line_bytes(page: [Row]) -> [u8] { page.flat_map(row => row + ['\r', '\n'
 
 spec fn file_bytes(all: [List<Row>]) -> [u8] { all.flat_map(page => line_bytes(page) + ['\x0c']) }
 
+// Whether a file is empty or looks like saved pages, so that nothing else is lost if it's replaced.
+pub spec fn has_only_pages(file: [u8]) -> Bool {
+  (file.is_empty() or file[file.size - 1] == '\x0c')
+    and every byte in file { byte is ' '..='_' | '\r' | '\n' | '\x0c' }
+}
+
 pub spec fn pages_in(file: [u8]) -> Int { file.count(byte => byte == '\x0c') }
 
 pub spec fn cells_in(file: [u8]) -> Int { file.count(byte => byte >= ' ') }

@@ -106,6 +106,14 @@ pub fn Storage.save_pages(self, letter: Letter) {
     path == @files.pages and bytes == emboss.brf(letter) and Files.are_pages_an_input returned false
   }
 
+  // Nothing but braille pages is ever replaced, unless the file changes after it has been read.
+  claim io.save.calls.size <= 1
+  claim before io.save(path, _) {
+    io.stat(path) returned none or every contents: List<u8> {
+      if io.holds(path.display(), contents) { emboss.has_only_pages(contents) }
+    }
+  }
+
   claim if @saved_revision is none { io.save never called }
   claim if succeeds { io.save returned _ }
   claim never uses files except [files.read, io.save]
