@@ -5,7 +5,6 @@
 - May pages be saved while a character is missing from the table? They may not: any stand-in cell would mean something else to the reader, who can't check it against the print.
 - Should the letter sign also mark punctuation that has a contraction's dots? By the sample table, "s,t" has the same cells as "seat", and ".com" as "discom". It doesn't today: the table's format can't say when a sign needs it, and that's for a transcriber to rule on. Nor does it mark letters that match a contraction in a `joined` place, so a table that allows "but" and "can" there gives "b/c" the cells of "but/can".
 - Does a word end before its "'s"? For a contraction's place it doesn't, so one that's allowed only at the `end` is used in "Emily" and not in "Emily's". That may cost a cell, but can't be misread.
-- Should saving the pages ask before it replaces a file that isn't BRF? It doesn't, so a slip in `--pages` can replace another letter, or the text that this one was started from in an earlier run.
 - Should forbidding "it's" also forbid "it’s", with a curly apostrophe? It doesn't, since the table lists them as two contractions.
 - The spec names no braille code and no file formats. The table's format is this program's own, and pages are BRF, which embossers take.
 
@@ -17,6 +16,7 @@
 5. A character that's missing from my table is reported, and never reaches the embosser as something else.
 6. The cell count and the page breaks on the screen are those of the saved pages.
 7. My letter and its marks aren't lost, and saving pages never overwrites my letter or my table.
+8. Saving the pages never replaces a file that holds anything but braille pages.
 
 ## Other rules
 - One capital gets the capital sign, and two or more in a row get the capital word sign. If small letters follow that directly, the end of capitals sign goes between.
@@ -35,4 +35,5 @@
 - The letter is saved within about a second of a change, and on leaving, even by Ctrl-C or a signal. If that last save fails, the file's contents are printed and the exit code is 1.
 - If the letter's file is deleted or moved while it's open, it's made again at the next change, at Ctrl-S or on leaving.
 - Pages are refused while the letter has no file of its own, since until then `--pages` could name that file unnoticed.
+- Pages are refused if `--pages` names a folder, a pipe or a device.
 - Undo goes back 200 steps, where a typed word is one step. It isn't kept after quitting. It works in the list of contractions too, and does nothing while the page size is being set.

@@ -22,6 +22,8 @@ The letter and its marks are kept in `news.json` as you type. `--from` starts a 
 | Ctrl-Z, Ctrl-Y | Undo and redo |
 | Ctrl-Q | Quit |
 
+Ctrl-S only replaces a file that's empty or looks like saved pages: nothing but BRF's 64 characters, CR, LF and form feeds, with a form feed last. Any other file, or one that can't be read, is left as it was, and the screen says why.
+
 Contractions are cyan, indicators yellow and missing characters red, and a word with a contraction forbidden in it is underlined. Under the panes, the cells at the caret are drawn large, with the print, table line or indicator rule that each came from.
 
 ## The table
@@ -60,9 +62,10 @@ These hold for any print and any table. They start from the table as it was read
 - Inserting, deleting, marking a boundary, forbidding, allowing and setting the page size each change just the print, mark or setting that they're meant to. Splitting typed text into characters and paragraphs, and which key makes which edit where, are only tested.
 - What's encoded for the letter's file reads back with the same print, marks and page size. Getting it onto the disk is only tested.
 - Files are changed in only two places. One updates the letter's file. The other saves the BRF bytes of the letter in the editor, to the `--pages` file, and only after the check below has passed. That a save goes ahead when it should is only tested.
+- The pages only replace a file that was empty or looked like saved pages when it was read, just before the save. What another program writes there in that moment isn't noticed. The pages that are saved always look like saved pages.
 
 ## What's checked as it runs
-Each save of the pages checks that they won't replace the letter, its table or the text that `--from` names in that run. Any other file that `--pages` names is replaced. Each save of the letter checks that no other program has changed its file. That these checks give the right answers is only tested.
+Each save of the pages checks that they won't replace the letter, its table or the text that `--from` names in that run. Each save of the letter checks that no other program has changed its file. That these checks give the right answers is only tested.
 
 ## What's only tested
 Besides what's named above: reading the table, looking characters up in it, telling capitals from small letters, that nothing is contracted after a digit, the caret, undo, the dialogs and when the letter is saved.

@@ -106,7 +106,9 @@ pub fn pages(letter: Letter) -> List<List<Row>> {
   done
 }
 
-const form_feed = '\x0c'
+pub const form_feed = '\x0c'
+
+pub fn is_brf_byte(byte: u8) -> Bool { byte is ' '..='_' | '\r' | '\n' | '\x0c' }
 
 // Every line ends in CR LF, and every page in a form feed.
 spec fn line_bytes(page: [Row]) -> [u8] { page.flat_map(row => row + ['\r', '\n']) }
@@ -156,6 +158,9 @@ pub fn brf(letter: Letter) -> List<u8> {
   }
 
   claim if succeeds { result == file_bytes(pages(letter)) }
+
+  // A later save may replace them.
+  claim if succeeds { has_only_pages(result) }
 
   // The counts on the screen are those of the file.
   claim if succeeds { pages_in(result) == letter.page_count() }

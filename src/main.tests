@@ -220,6 +220,18 @@ test "pages replace an empty file, or those of an earlier run" with scenarios {
   })
 }
 
+test "all of a long file is looked at before it's replaced" with scenarios {
+  with_machine(() => {
+    many_pages = " !09AZ[_\r\n\x0c".repeat(20_000)
+    (end, is_replaced) = each(("", true), ("A", false), ("`\x0c", false), ("\t\x0c", false))
+    write_file("out", many_pages + end)
+    app = start()
+    press(app, "hi" + save_pages, if is_replaced { "· pages saved" } else { "isn't braille pages" })
+    expect read_file("out") == if is_replaced { "HI\r\n\x0c" } else { many_pages + end }
+    finish(app)
+  })
+}
+
 test "pages don't replace a file that can't be read" with scenarios {
   with_machine(() => {
     write_file("out", "A\r\n\x0c")

@@ -1,6 +1,7 @@
 // The files that the editor reads and saves.
 import io
 import sha256 { sha256 }
+import system
 import ./code { Code }
 import ./emboss
 import ./letter { Letter }
@@ -101,6 +102,40 @@ fn Files.are_pages_an_input(self) -> Bool {
     or (@source is some(source) and io.is_same_file(@pages, source))
 }
 
+// Stops at the first sign of anything else, since a slip could name a file of any size.
+fn may_be_replaced(path: Path) -> Bool {
+  claim never uses files except [files.read]
+  claim every contents: List<u8> {
+    if succeeds and result and io.holds(path.display(), contents) {
+      io.stat(path) returned none or emboss.has_only_pages(contents)
+    }
+  }
+
+  found = io.stat(path) else return true
+
+  // Reading a pipe or a device could take forever.
+  if found.kind is not :file { return false }
+
+  var input = io.reader(path), ends_a_page = true
+  while input.fill(1) > 0 {
+    invariant input.name == path.display() and input.end == system.no_limit
+    invariant every contents: List<u8> {
+      if io.holds(path.display(), contents) {
+        input.position() <= contents.size
+          and every at in 0..input.position() { emboss.is_brf_byte(contents[at]) }
+          and ends_a_page
+            == (input.position() == 0 or contents[input.position() - 1] == emboss.form_feed)
+      }
+    }
+
+    if not input.buffered().all(emboss.is_brf_byte) { return false }
+    ends_a_page = input.buffered().last() == emboss.form_feed
+    input.skip(input.buffered().size)
+  }
+
+  ends_a_page
+}
+
 pub fn Storage.save_pages(self, letter: Letter) {
   claim before io.save(path, bytes) {
     path == @files.pages and bytes == emboss.brf(letter) and Files.are_pages_an_input returned false
@@ -128,6 +163,10 @@ pub fn Storage.save_pages(self, letter: Letter) {
   {
     if @files.are_pages_an_input() {
       fail Failure { message: "--pages names the letter, its table or its text" }
+    }
+
+    if not may_be_replaced(@files.pages) {
+      fail Failure { message: "that file isn't braille pages. Check --pages" }
     }
 
     io.save(@files.pages, pages)

@@ -14,8 +14,8 @@ examples = Path(__file__).resolve().parent.parent / "examples"
 SAVE_PAGES, QUIT = b"\x13", b"\x11"
 
 
-def prepare(name, text, keys):
-    """Starts a letter from the text, types the keys at its end, and returns its pages' lines."""
+def run(name, text, keys):
+    """Starts a letter from the text, types the keys at its end, saves the pages and quits."""
     Path(f"{name}.txt").write_text(text, encoding="utf-8")
     keyboard, terminal = pty.openpty()
     fcntl.ioctl(terminal, termios.TIOCSWINSZ, struct.pack("4H", 24, 80, 0, 0))
@@ -48,6 +48,11 @@ def prepare(name, text, keys):
         program.kill()
 
     print(f"{name}: opened in {opened - started:.2f}s, finished in {time.monotonic() - opened:.2f}s")
+
+
+def prepare(name, text, keys):
+    """Returns the lines of each page that a run saves."""
+    run(name, text, keys)
     brf = Path(f"{name}.brf").read_bytes().decode("ascii")
     assert brf.endswith("\r\n\f")
     pages = [page.split("\r\n")[:-1] for page in brf.split("\f")[:-1]]
@@ -74,3 +79,14 @@ assert words(prepare("paragraph", flat * 250, b" the end")) == once * 250 + ["!"
 
 divided = words(prepare("word", "the" * 30000, b"the"))
 assert "".join(divided).replace('"', "") == "!" * 30001
+
+# Neither a pipe nor a huge file holds the editor up, and both are left as they were.
+os.mkfifo("pipe.brf")
+run("pipe", "hi", b"")
+assert Path("pipe.brf").is_fifo()
+
+with open("huge.brf", "wb") as huge:
+    huge.truncate(1 << 33)
+run("huge", "hi", b"")
+assert Path("huge.brf").stat().st_size == 1 << 33
+Path("huge.brf").unlink()
