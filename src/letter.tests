@@ -1,5 +1,7 @@
 import ./samples { letter_of, lines_of, print_of }
 
+const newsletter: Str = embed "../examples/newsletter.txt"
+
 test "a new letter has one empty line on one page" {
   letter = letter_of("")
   expect lines_of(letter) == [""] and letter.cell_count() == 0 and letter.page_count() == 1
@@ -55,6 +57,8 @@ test "forbidding reaches one word or every paragraph, and text that's typed late
   letter.forbid_everywhere("for", false)
   expect lines_of(letter) == ["= for", "= =t"]
 }
+
+test "the sample newsletter has 357 cells" { expect letter_of(newsletter).cell_count() == 357 }
 
 test "missing characters are counted" {
   expect letter_of("5€\n\t☃ €").missing() == Map.of_pairs([('€', 2), ('\t', 1), ('☃', 1)])

@@ -109,6 +109,24 @@ test "letters that would be read as another word get the letter sign" {
   expect braille_of("p's Q’s x's it's I'm") == ";p's ;,q's ;x's x's ,i'm"
 }
 
+test "punctuation that would be read as a contraction gets the letter sign" {
+  expect braille_of("s,t seat") == "s;1t s1t"
+  expect braille_of(".com discom") == ";4com 4com"
+  expect braille_of("tea,cake yes!no") == "tea;1cake yes;6no"
+  expect braille_of("Note:bring A,B") == ",note;3br+ ,a;1,b"
+}
+
+test "the reader can't see bans or boundaries, so they don't spare punctuation its letter sign" {
+  expect ascii(paragraph(english, marked("s,t seat"), ["ea"])) == "s;1t seat"
+  expect braille_of("s|,t s,|t") == "s;1t s;1t"
+}
+
+test "punctuation gets no letter sign where the contraction couldn't be, or after itself" {
+  expect braille_of("Yes, at 10:30.") == ",yes1 at #aj3#cj4"
+  expect braille_of("www.disney.com ...and .|.and") == "www4disney4com 444& 44&"
+  expect braille_of("4b,c b/c") == "#d;b1c b_/c"
+}
+
 test "a sign with a blank cell ends a word, as it does for the reader" {
   own = table_file.parse(english_table + "{each("sign", "numeric", "separator")} U+00A0 0\n")
   text = each("10 m", "Plan B", "you can", "1 234")

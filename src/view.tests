@@ -148,6 +148,14 @@ test "everything that the caret can be on is explained" {
   expect screen_of(keys).contains(expected)
 }
 
+test "a letter sign before punctuation is counted, colored and explained like any other" {
+  expect screen_of("s,t seat").contains("8 cells in all")
+
+  frame = frame_of("s,t" + left.repeat(2))
+  expect frame.text().contains("dots 56      letter sign: ")
+  expect frame.runs()[2].any(run => run.text == "⠰" and run.style.color == :yellow)
+}
+
 fn lines_after(keys: Str) -> List<Text> {
   var app = App(letter_of(""))
   _ = frame_after(edit app, keys)
