@@ -93,6 +93,19 @@ pub spec fn is_allowed(braille: Code, word: [Item], forbidden: [Text], from: Int
     }
 }
 
+// Whether the item at `at` is punctuation that has the cells of a contraction which could stand
+// there. A mark that repeats the one before it is taken for more of the same.
+pub spec fn is_misleading_mark(braille: Code, word: [Item], at: Int) -> Bool {
+  some(:typed(char, _)) = word.get(at) else return false
+  mark = braille.character(char) else return false
+  mark.kind is :sign | :numeric
+    and word[..at].last_where(item => item is not :boundary)?.char() != char
+    and (every item in word[..at] { not print.is_kind(braille, item, :digit) })
+    and any contraction in braille.contractions {
+      contraction.cells == mark.cells and is_placed(braille, word, at, at + 1, contraction.places)
+    }
+}
+
 spec fn hides_no_indicator(braille: Code, needed: [Indicator?], from: Int, id: Int) -> Bool {
   contraction = braille.contractions.get(id) else return false
   every at, indicator in needed {

@@ -116,6 +116,19 @@ fn looks_like_a_word(rules: Table, word: [Typed], way: [Piece], end: Int) -> Boo
     and rules.entries.any(each => each.places.has("word") and each.cells == cells)
 }
 
+// Whether the table allows a contraction with these cells in the place of `word[from..to]`.
+fn could_be_contracted(rules: Table, word: [Typed], from: Int, to: Int, cells: [Text]) -> Bool {
+  not word[..from].any(each => each.is_one_of(["digit"])) and rules.entries.any(entry => {
+    entry.cells == cells and places(word, from, to).all(each => entry.places.has(each))
+  })
+}
+
+fn is_misleading_mark(rules: Table, word: [Typed], piece: Piece) -> Bool {
+  piece.entry.kind is "sign" | "numeric"
+    and word[..piece.from].last()?.char != word[piece.from].char
+    and could_be_contracted(rules, word, piece.from, piece.to, piece.entry.cells)
+}
+
 fn write(rules: Table, word: [Typed], way: [Piece]) -> List<Written> {
   first_letter = word.find_where(each => each.is_one_of(["letter"])) else 0
   apostrophe = word[first_letter..].find_where(each => each.char is '\'' | '’')
@@ -124,7 +137,11 @@ fn write(rules: Table, word: [Typed], way: [Piece]) -> List<Written> {
 
   way.flat_map(piece => {
     var cells = List<Text>()
-    if needs_letter_sign and piece.from == first_letter { cells.append(rules.indicator("letter")) }
+    if (needs_letter_sign and piece.from == first_letter)
+        or is_misleading_mark(rules, word, piece) {
+      cells.append(rules.indicator("letter"))
+    }
+
     if word[piece.from].indicator is some(keyword) { cells.append(rules.indicator(keyword)) }
     cells.extend(piece.entry.cells)
     cells.map(cell => (copy cell, word[piece.from].at, word[piece.to - 1].at + 1))

@@ -49,7 +49,8 @@ fn Reading.with_entry(self, rules: Table, entry: Entry) -> Reading? {
 
 fn is_punctuation(signs: [Sign]) -> Bool { signs.all(each => each.is_one_of(["sign", "numeric"])) }
 
-// A contraction is only recognized where the table allows it, and not after a digit.
+// A contraction is only recognized where the table allows it, and not after a digit. The letter
+// sign rules one out, unless it could be there for the longer spelling that the contraction begins.
 fn is_in_its_place(word: [Sign], at: Int) -> Bool {
   (before, after) = (word[..at], word[at + 1..])
   place = match (before.last()?.has_letters() else false, after.first()?.has_letters() else false) {
@@ -64,7 +65,7 @@ fn is_in_its_place(word: [Sign], at: Int) -> Bool {
   word[at].entry.places.has(place)
     and (not is_inside or word[at].entry.places.has("middle"))
     and not before.any(each => each.is_one_of(["digit"]))
-    and not (place == "word" and word[at].has_letter_sign)
+    and not (word[at].has_letter_sign and place is "word" | "middle" | "end")
 }
 
 // Cells that stand alone and match a whole-word contraction are always taken for one, unless they
@@ -79,9 +80,30 @@ fn overlooks_a_word(rules: Table, word: [Sign]) -> Bool {
     and rules.entries.any(each => each.places.has("word") and each.cells == cells)
 }
 
+// Cells that would make sense as one contraction are taken for it, unless they have the letter
+// sign.
+fn overlooks_a_contraction(rules: Table, word: [Sign], from: Int, to: Int) -> Bool {
+  cells = word[from..to].flat_map(each => each.entry.cells)
+  not word[from].has_letter_sign and rules.entries.any(entry => {
+    entry.kind == "contraction"
+      and entry.cells == cells
+      and is_in_its_place(
+        word[..from] + [Sign { entry, has_letter_sign: false }] + word[to..],
+        from,
+      )
+  })
+}
+
 fn makes_sense(rules: Table, word: [Sign]) -> Bool {
   for at, sign in word {
     if sign.is_one_of(["contraction"]) and not is_in_its_place(word, at) { return false }
+
+    is_repeated = word[..at].last()?.entry == sign.entry
+    if is_punctuation([sign])
+        and not is_repeated
+        and overlooks_a_contraction(rules, word, at, at + 1) {
+      return false
+    }
   }
 
   // What comes before an apostrophe counts as a word too.
@@ -128,6 +150,7 @@ fn sample_readings(cells: Str) -> List<Text> {
 test "the reader is misled by a missing indicator" {
   expect sample_readings("56-12") == ["b"] and sample_readings("12") == ["but"]
   expect sample_readings("3456-14-56-1") == ["3a"] and sample_readings("3456-14-1") == ["31"]
+  expect sample_readings("234-56-2-2345") == ["s,t"] and sample_readings("234-2-2345") == ["seat"]
   expect sample_readings("6-6-136-13-234") == ["UKS"]
 }
 

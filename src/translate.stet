@@ -127,6 +127,13 @@ spec fn has_indicator(signs: [Sign], at: Int, indicator: Indicator) -> Bool {
   any sign in signs { sign.from == at and sign.origin == :indicator(indicator) }
 }
 
+spec fn is_misleading_mark(braille: Code, items: [Item], at: Int) -> Bool {
+  any start: Size, end: Size {
+    print.is_word(braille, items, start, end)
+      and contractions.is_misleading_mark(braille, items[start..end], at - start)
+  }
+}
+
 // An indicator comes straight before its sign, or for the letter sign, before another indicator for
 // it. Any other sign is followed by one for later print.
 spec fn may_follow(first: Sign, second: Sign) -> Bool {
@@ -248,6 +255,13 @@ fn signs_for(braille: Code, items: [Item], forbidden: [Text]) -> List<Sign> {
         or (indicator is :letter
           and sign.from < items.size
           and print.is_kind(braille, items[sign.from], :letter))
+    }
+  }
+
+  // No punctuation is left to be read as a contraction.
+  claim every sign in result {
+    if sign.origin is :character and is_misleading_mark(braille, items, sign.from) {
+      has_indicator(result, sign.from, :letter)
     }
   }
 
