@@ -41,13 +41,22 @@ Each line has a kind of entry, its print and its dots, with hyphens between cell
 
 `word` is a whole word, which may have punctuation around it. `joined` is one that has more attached by punctuation or digits, as in "and/or". A `start` or an `end` that has more attached in that way, as "Con" does in "O'Connor", needs `middle` too. Each word is written in the fewest cells that the table allows, and entries that come earlier settle a tie.
 
+## The letter sign
+Besides ending a number, the letter sign goes before print whose cells would be read as a contraction:
+- Letters that match a whole-word contraction, as in "Plan B" and "p's".
+- A `sign` or `numeric` whose cells are exactly those of a contraction that the table allows in its place, as in "s,t" (seat) and ".com" (discom). It doesn't go directly after the same sign, as in "...and".
+
+That doesn't apply after a digit in the word, where nothing is contracted. Bans and boundaries make no difference, since the reader can't see them. Nothing gets two letter signs, and they never change a word's choice of contractions.
+
+There's a limit: several signs in a row, or a sign together with letters, can still match a contraction.
+
 ## What's proved
 These hold for any print and any table. They start from the table as it was read, and cover the calls that return, so they don't rule out a panic.
 
 **Cells**
 - A paragraph's cells are whole signs, each with exactly the table's dots for its print or for a named indicator, or else a space or the place of a missing character. The signs follow the print's order, and every character has exactly one besides its indicators.
 - No word has a blank cell inside it, which the reader would take for a space.
-- Capital, end of capitals and number signs are just where the rules in NOTES.md put them, and so is the letter sign that ends a number. Each comes straight before its sign. The only other indicator is a letter sign before a letter, and which words get that one is only tested.
+- Capital, end of capitals and number signs are just where the rules in NOTES.md put them, and so is the letter sign that ends a number. Each comes straight before its sign. Punctuation that isn't part of a contraction has the letter sign just where the rule above puts it. The only other indicator is a letter sign before a letter, and which letters get that one is only tested.
 - A contraction never crosses a marked boundary or hides an indicator. It's only used for its own letters, in a place that the table allows, and where it isn't forbidden. One that's only for the start of a word has no letter anywhere before it in that word, and likewise for the end. That contractions are used at all, and give the fewest cells, is only tested.
 
 **Lines and pages**

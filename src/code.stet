@@ -20,7 +20,7 @@ pub table Indicator | keyword: Str   | title: Str             | purpose: Str {
   capital_word      | "capital-word" | "capital word sign"    | "a run of capitals begins"
   capital_end       | "capital-end"  | "end of capitals sign" | "small letters follow capitals"
   number            | "number"       | "number sign"          | "a number begins"
-  letter            | "letter"       | "letter sign"          | "not a digit or a whole-word sign"
+  letter            | "letter"       | "letter sign"          | "not a digit or a contraction"
   continuation      | "continuation" | "continuation sign"    | "the word goes on in the next line"
 }
 
@@ -45,7 +45,7 @@ pub type Code {
   pub readonly contractions: List<Contraction>,
   indicators: List<WordCells>,
   by_first_letter: Map<Char, List<Size>>,
-  word_signs: Set<List<Dots>>,
+  by_cells: Map<List<Dots>, List<Size>>,
 } where indicators.size == Indicator.all.size
   // No contraction can hide a character that the table lacks.
   claim every contraction in @contractions { has_letters(@characters, contraction) }
@@ -69,13 +69,13 @@ pub fn Code.new(
   require is_space_a_separator(characters)
   proved require every contraction in contractions { has_letters(characters, contraction) }
 
-  var by_first_letter = Map<Char, List<Size>>(), word_signs = Set<List<Dots>>()
+  var by_first_letter = Map<Char, List<Size>>(), by_cells = Map<List<Dots>, List<Size>>()
   for id, contraction in contractions {
     by_first_letter.get_or_insert(contraction.letters[0], []).push(id)
-    if contraction.places.has(:word) { word_signs.add(contraction.cells) }
+    by_cells.get_or_insert(contraction.cells, []).push(id)
   }
 
-  Code { characters, contractions, indicators, by_first_letter, word_signs }
+  Code { characters, contractions, indicators, by_first_letter, by_cells }
 }
 
 // Returns the small letter for a capital, and any other character as it is. A capital that isn't
@@ -96,5 +96,10 @@ pub fn Code.starting_with(self, char: Char) -> [Size] {
   @by_first_letter.get(small(char)) else return []
 }
 
+// The positions in `contractions` of those that have exactly these cells.
+pub fn Code.written_as(self, cells: [Dots]) -> [Size] { @by_cells.get(cells) else return [] }
+
 // Whether these cells, standing alone, are read as a contraction.
-pub fn Code.is_word_sign(self, cells: [Dots]) -> Bool { @word_signs.has(cells) }
+pub fn Code.is_word_sign(self, cells: [Dots]) -> Bool {
+  @written_as(cells).any(id => @contractions[id].places.has(:word))
+}

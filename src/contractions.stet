@@ -1,5 +1,6 @@
 // Decides which contractions a word is written with.
 import ./code { Code, Contraction, Indicator, Place }
+import ./dots { Dots }
 import ./print { Item }
 
 // Whether only boundaries lie between a letter and the gap before `at`.
@@ -91,6 +92,15 @@ pub spec fn is_allowed(braille: Code, word: [Item], forbidden: [Text], from: Int
     and every item in word {
       not (item is :typed(_, names) and names.has(contraction.name()))
     }
+}
+
+// Whether the table allows a contraction with these cells in the place of the items `from..to`.
+// The reader can't see what's forbidden, so that makes no difference.
+pub fn could_stand_for(braille: Code, word: [Item], from: Size, to: Size, cells: [Dots]) -> Bool {
+  require from <= to <= word.size
+
+  braille.written_as(cells)
+    .any(id => is_placed(braille, word, from, to, braille.contractions[id].places))
 }
 
 // Whether the item at `at` is punctuation that has the cells of a contraction which could stand

@@ -39,7 +39,7 @@ spec fn begins_like_a_number(braille: Code, char: Char) -> Bool {
 }
 
 // The indicator that the rules in NOTES.md put before the item at `at`, by the print around it.
-// The letter sign that sets letters apart from a whole-word contraction isn't among them.
+// The letter sign that sets print apart from a contraction isn't among them.
 pub spec fn called_for(braille: Code, items: [Item], at: Int) -> Indicator? {
   some(:typed(char, _)) = items.get(at) else return none
   entry = braille.character(char) else return none

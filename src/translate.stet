@@ -242,7 +242,8 @@ fn signs_for(braille: Code, items: [Item], forbidden: [Text]) -> List<Sign> {
   claim every at, item in items { item is :boundary or has_sign(result, at) }
   claim is_in_order(result)
 
-  // No indicator is left out, and the only other one is a letter sign before a letter.
+  // No indicator is left out, and the only other one is a letter sign before a letter or before
+  // punctuation that needs it.
   claim every at in 0..items.size {
     if indicators.called_for(braille, items, at) is some(indicator) {
       has_indicator(result, at, indicator)
@@ -254,7 +255,8 @@ fn signs_for(braille: Code, items: [Item], forbidden: [Text]) -> List<Sign> {
       indicators.called_for(braille, items, sign.from) == indicator
         or (indicator is :letter
           and sign.from < items.size
-          and print.is_kind(braille, items[sign.from], :letter))
+          and (print.is_kind(braille, items[sign.from], :letter)
+            or is_misleading_mark(braille, items, sign.from)))
     }
   }
 
@@ -301,8 +303,8 @@ fn signs_for(braille: Code, items: [Item], forbidden: [Text]) -> List<Sign> {
       }
     }
 
-    var written = write_word(braille, word, needed[at..span.to], forbidden)
-    add_letter_sign(edit written, braille, word)
+    written =
+      with_letter_signs(braille, word, write_word(braille, word, needed[at..span.to], forbidden))
     prove all_trace(braille, word, forbidden, written)
     placed = written.map(sign => Sign { ..sign, from: at + sign.from, to: at + sign.to })
     signs.append(placed)
@@ -362,52 +364,55 @@ fn write_word(braille: Code, word: [Item], needed: [Indicator?], forbidden: [Tex
   signs
 }
 
-// Marks a word whose cells would be read as another word, as "B" would be as "But".
-fn add_letter_sign(edit signs: List<Sign>, braille: Code, word: [Item]) {
-  proved require is_in_order(signs)
+// Adds the letter sign wherever the word's cells would be read as a contraction that they aren't.
+fn with_letter_signs(braille: Code, word: [Item], signs: [Sign]) -> List<Sign> {
+  first_letter = signs.find_where(sign => print.role(braille, word[sign.from]).is_letter())
+  first_digit = word.find_where(item => print.role(braille, item) is :digit) else word.size
 
-  // So far only a number has called for a letter sign, and a word with one isn't misread.
-  proved require every sign in signs {
-    if sign.origin is :indicator(:letter)
-        and sign.from < word.size
-        and print.is_kind(braille, word[sign.from], :letter) {
-      any digit in 0..sign.from { print.is_kind(braille, word[digit], :digit) }
+  var marked = List<Sign>()
+  for at, sign in signs {
+    // The letter sign goes before any other indicator, and after a digit nothing is contracted.
+    if (at == 0 or signs[at - 1].from != sign.from) and sign.from < first_digit {
+      if (first_letter == at and is_misread_word(braille, word, signs[at..]))
+          or is_misread_mark(braille, word, sign) {
+        marked.push(Sign { ..sign, origin: :indicator(:letter) })
+      }
     }
+
+    marked.push(sign)
   }
 
-  claim is_in_order(signs)
-  claim every sign in signs {
-    (old signs).has(sign)
-      or (sign.origin is :indicator(:letter)
-        and sign.from < word.size
-        and print.is_kind(braille, word[sign.from], :letter)
-        and any other in old signs { other.from == sign.from and other.to == sign.to })
-  }
+  marked
+}
 
-  claim every sign in old signs { signs.has(sign) }
-  claim every at: Int {
-    if has_sign(old signs, at) { has_sign(signs, at) }
-  }
+// Whether it's punctuation that would be read as a contraction, as the comma of "s,t" is as "ea".
+fn is_misread_mark(braille: Code, word: [Item], sign: Sign) -> Bool {
+  sign.origin is :character
+    and print.role(braille, word[sign.from]) is :sign | :numeric
+    and word[..sign.from].last_where(item => item is not :boundary)?.char()
+      != word[sign.from].char()
+    and contractions.could_stand_for(
+      braille,
+      word,
+      sign.from,
+      sign.to,
+      dots_of(braille, word, sign),
+    )
+}
 
-  first = signs.find_where(sign => print.role(braille, word[sign.from]).is_letter()) else return
-  (from, to) = (signs[first].from, signs[first].to)
+// Whether the word would be read as another, as "B" would be as "But". `signs` begin at its first
+// letter.
+fn is_misread_word(braille: Code, word: [Item], signs: [Sign]) -> Bool {
+  from = signs[0].from
 
   // A reader takes what comes before an apostrophe for a word too, so "p's" would be "people's".
   apostrophe = word[from..].find_where(item => item.char() is some('\'' | '’'))
-  stem = if apostrophe is some(at) { word[..from + at] } else { word }
-  if is_misread(braille, word, signs[first..]) or is_misread(braille, stem, signs[first..]) {
-    signs.insert(first, Sign { origin: :indicator(:letter), from, to })
-  }
+  is_misread(braille, word, signs)
+    or (apostrophe is some(at) and is_misread(braille, word[..from + at], signs))
 }
 
 // `signs` begin at the word's first letter, and may go on past its end.
 fn is_misread(braille: Code, word: [Item], signs: [Sign]) -> Bool {
-  claim if result {
-    signs.size > 0
-      and signs[0].from <= word.size
-      and every at in 0..signs[0].from { not print.is_kind(braille, word[at], :digit) }
-  }
-
   end = signs.find_last_where(
     sign => sign.to <= word.size and print.role(braille, word[sign.from]).is_letter()
   ) else return false

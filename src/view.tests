@@ -152,7 +152,7 @@ test "a letter sign before punctuation is counted, colored and explained like an
   expect screen_of("s,t seat").contains("8 cells in all")
 
   frame = frame_of("s,t" + left.repeat(2))
-  expect frame.text().contains("dots 56      letter sign: ")
+  expect frame.text().contains("dots 56      letter sign: not a digit or a contraction")
   expect frame.runs()[2].any(run => run.text == "⠰" and run.style.color == :yellow)
 }
 
