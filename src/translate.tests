@@ -127,6 +127,25 @@ test "punctuation gets no letter sign where the contraction couldn't be, or afte
   expect braille_of("4b,c b/c") == "#d;b1c b_/c"
 }
 
+// Translates by the sample table, but with "but" and "can" allowed in a joined word too.
+fn with_joined(text: Str, forbidden: [Text] = []) -> Text {
+  lines = english_table.lines().map(line => {
+    if line.words().get(1) is some("but" | "can") { "{line} joined" } else { "{line}" }
+  })
+
+  ascii(paragraph(table_file.parse(lines.join("\n")), marked(text), forbidden))
+}
+
+test "joined letters that would be read as a contraction get the letter sign" {
+  expect with_joined("b/c but/can B/C b2 2b/c") == ";b_/;c b_/c ;,b_/;,c ;b#b #b;b_/c"
+  expect with_joined("b|/|c but/c", ["but", "can"]) == ";b_/;c but_/;c"
+}
+
+test "only a whole run of letters gets the letter sign, and never twice" {
+  expect with_joined("ab/cb b|a/d") == "ab_/cb ba_/d"
+  expect with_joined("b's b'c") == ";b's ;b';c"
+}
+
 test "a sign with a blank cell ends a word, as it does for the reader" {
   own = table_file.parse(english_table + "{each("sign", "numeric", "separator")} U+00A0 0\n")
   text = each("10 m", "Plan B", "you can", "1 234")
