@@ -129,6 +129,19 @@ fn is_misleading_mark(rules: Table, word: [Typed], piece: Piece) -> Bool {
     and could_be_contracted(rules, word, piece.from, piece.to, piece.entry.cells)
 }
 
+fn Piece.has_letters(self) -> Bool { @entry.kind is "letter" | "contraction" }
+
+// Whether a whole run of letters begins with this piece, and looks like a joined word's
+// contraction.
+fn begins_misleading_run(rules: Table, word: [Typed], way: [Piece], piece: Piece) -> Bool {
+  run = way.split_where(each => not each.has_letters()).first_where(each => each.first() == piece)
+    else return false
+  to = run[run.size - 1].to
+  place(word, piece.from, to) == "joined"
+    and not (run is [only] and only.rank > 0)
+    and could_be_contracted(rules, word, piece.from, to, run.flat_map(each => each.entry.cells))
+}
+
 fn write(rules: Table, word: [Typed], way: [Piece]) -> List<Written> {
   first_letter = word.find_where(each => each.is_one_of(["letter"])) else 0
   apostrophe = word[first_letter..].find_where(each => each.char is '\'' | '’')
@@ -138,7 +151,8 @@ fn write(rules: Table, word: [Typed], way: [Piece]) -> List<Written> {
   way.flat_map(piece => {
     var cells = List<Text>()
     if (needs_letter_sign and piece.from == first_letter)
-        or is_misleading_mark(rules, word, piece) {
+        or is_misleading_mark(rules, word, piece)
+        or begins_misleading_run(rules, word, way, piece) {
       cells.append(rules.indicator("letter"))
     }
 

@@ -106,6 +106,13 @@ fn makes_sense(rules: Table, word: [Sign]) -> Bool {
     }
   }
 
+  var start = 0
+  for run in word.chunks_by(each => each.has_letters()) {
+    is_spelled = run[0].has_letters() and not (run is [only] and only.is_one_of(["contraction"]))
+    if is_spelled and overlooks_a_contraction(rules, word, start, start + run.size) { return false }
+    start += run.size
+  }
+
   // What comes before an apostrophe counts as a word too.
   from = word.find_where(each => each.has_letters()) else 0
   apostrophe = word[from..].find_where(
