@@ -3,7 +3,6 @@
 ## Open questions about the spec
 - Does "in one word" mean one occurrence, or that spelling throughout the letter? It's taken as the one occurrence at the caret, since "Will" the name and "will" the verb may need different answers.
 - May pages be saved while a character is missing from the table? They may not: any stand-in cell would mean something else to the reader, who can't check it against the print.
-- Should the letter sign mark letters that match a contraction in a `joined` place? It doesn't, so a table that allows "but" and "can" there gives "b/c" the cells of "but/can".
 - Does a word end before its "'s"? For a contraction's place it doesn't, so one that's allowed only at the `end` is used in "Emily" and not in "Emily's". That may cost a cell, but can't be misread.
 - Should forbidding "it's" also forbid "it’s", with a curly apostrophe? It doesn't, since the table lists them as two contractions.
 - The spec names no braille code and no file formats. The table's format is this program's own, and pages are BRF, which embossers take.
@@ -17,12 +16,13 @@
 6. The cell count and the page breaks on the screen are those of the saved pages.
 7. My letter and its marks aren't lost, and saving pages never overwrites my letter or my table.
 8. Saving the pages never replaces a file that holds anything but braille pages.
-9. A lone punctuation mark in a word is never saved so that it reads as a contraction that my table allows there.
+9. A lone punctuation mark in a word, or a whole run of letters, is never saved so that it reads as a contraction that my table allows there.
 
 ## Other rules
 - One capital gets the capital sign, and two or more in a row get the capital word sign. If small letters follow that directly, the end of capitals sign goes between.
 - The number sign goes before a number's first digit. After a digit, nothing more in that word is contracted.
 - The letter sign goes before a cell that would be read as more of a number, as in "3a" and "5…", though never before a space.
+- A run of letters that's written as one contraction gets no letter sign, even if the table gives another contraction the same cells there. Punctuation inside a contraction doesn't end a run.
 - Of two ways to write a word in as few cells, the one whose contractions' positions in the table add up to less wins. Indicators aren't counted among those cells.
 - A contraction isn't used if an indicator would have to go inside it.
 - A boundary doesn't end a word, so the "ing" of "s¦ing" is still at the end of one.

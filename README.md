@@ -44,6 +44,7 @@ Each line has a kind of entry, its print and its dots, with hyphens between cell
 ## The letter sign
 Besides ending a number, the letter sign goes before print whose cells would be read as a contraction:
 - Letters that match a whole-word contraction, as in "Plan B" and "p's".
+- A whole run of letters in a `joined` place that matches a contraction which is allowed there, as in "b/c" if "but" and "can" are.
 - A `sign` or `numeric` whose cells are exactly those of a contraction that the table allows in its place, as in "s,t" (seat) and ".com" (discom). It doesn't go directly after the same sign, as in "...and".
 
 That doesn't apply after a digit in the word, where nothing is contracted. Bans and boundaries make no difference, since the reader can't see them. Nothing gets two letter signs, and they never change a word's choice of contractions.

@@ -98,8 +98,3 @@ pub fn Code.starting_with(self, char: Char) -> [Size] {
 
 // The positions in `contractions` of those that have exactly these cells.
 pub fn Code.written_as(self, cells: [Dots]) -> [Size] { @by_cells.get(cells) else return [] }
-
-// Whether these cells, standing alone, are read as a contraction.
-pub fn Code.is_word_sign(self, cells: [Dots]) -> Bool {
-  @written_as(cells).any(id => @contractions[id].places.has(:word))
-}

@@ -1,5 +1,5 @@
 // Turns a paragraph's print into braille cells, each of which says where it came from.
-import ./code { Code, Indicator }
+import ./code { Code, Indicator, Place }
 import ./contractions
 import ./dots { Dots }
 import ./indicators
@@ -366,23 +366,33 @@ fn write_word(braille: Code, word: [Item], needed: [Indicator?], forbidden: [Tex
 
 // Adds the letter sign wherever the word's cells would be read as a contraction that they aren't.
 fn with_letter_signs(braille: Code, word: [Item], signs: [Sign]) -> List<Sign> {
-  first_letter = signs.find_where(sign => print.role(braille, word[sign.from]).is_letter())
+  first_letter = signs.find_where(sign => has_letters(braille, word, sign))
   first_digit = word.find_where(item => print.role(braille, item) is :digit) else word.size
 
   var marked = List<Sign>()
   for at, sign in signs {
     // The letter sign goes before any other indicator, and after a digit nothing is contracted.
     if (at == 0 or signs[at - 1].from != sign.from) and sign.from < first_digit {
-      if (first_letter == at and is_misread_word(braille, word, signs[at..]))
-          or is_misread_mark(braille, word, sign) {
-        marked.push(Sign { ..sign, origin: :indicator(:letter) })
+      is_misread = if has_letters(braille, word, sign) {
+        begins_run = at == 0 or not has_letters(braille, word, signs[at - 1])
+        (first_letter == at and is_misread_word(braille, word, signs[at..]))
+          or (begins_run and is_misread_run(braille, word, signs[at..]))
+      } else {
+        is_misread_mark(braille, word, sign)
       }
+
+      if is_misread { marked.push(Sign { ..sign, origin: :indicator(:letter) }) }
     }
 
     marked.push(sign)
   }
 
   marked
+}
+
+// Whether it's a letter or a contraction, or an indicator for one.
+fn has_letters(braille: Code, word: [Item], sign: Sign) -> Bool {
+  print.role(braille, word[sign.from]).is_letter()
 }
 
 // Whether it's punctuation that would be read as a contraction, as the comma of "s,t" is as "ea".
@@ -400,6 +410,13 @@ fn is_misread_mark(braille: Code, word: [Item], sign: Sign) -> Bool {
     )
 }
 
+// Whether the run of letters that `signs` begin with would be read as a contraction, as the "b" of
+// "b/c" is as "but" if that may be joined.
+fn is_misread_run(braille: Code, word: [Item], signs: [Sign]) -> Bool {
+  end = signs.find_where(sign => not has_letters(braille, word, sign)) else signs.size
+  are_misread(braille, word, signs[..end], :joined)
+}
+
 // Whether the word would be read as another, as "B" would be as "But". `signs` begin at its first
 // letter.
 fn is_misread_word(braille: Code, word: [Item], signs: [Sign]) -> Bool {
@@ -407,23 +424,28 @@ fn is_misread_word(braille: Code, word: [Item], signs: [Sign]) -> Bool {
 
   // A reader takes what comes before an apostrophe for a word too, so "p's" would be "people's".
   apostrophe = word[from..].find_where(item => item.char() is some('\'' | '’'))
-  is_misread(braille, word, signs)
-    or (apostrophe is some(at) and is_misread(braille, word[..from + at], signs))
+  is_misread_alone(braille, word, signs)
+    or (apostrophe is some(at) and is_misread_alone(braille, word[..from + at], signs))
 }
 
 // `signs` begin at the word's first letter, and may go on past its end.
-fn is_misread(braille: Code, word: [Item], signs: [Sign]) -> Bool {
-  end = signs.find_last_where(
-    sign => sign.to <= word.size and print.role(braille, word[sign.from]).is_letter()
-  ) else return false
-  letters = signs[..end + 1]
-  (first, last) = (letters[0], letters[letters.size - 1])
+fn is_misread_alone(braille: Code, word: [Item], signs: [Sign]) -> Bool {
+  last = signs.find_last_where(sign => sign.to <= word.size and has_letters(braille, word, sign))
+    else return false
+  are_misread(braille, word, signs[..last + 1], :word)
+}
+
+// Whether these signs stand in this place, and would be read there as a contraction that they
+// aren't.
+fn are_misread(braille: Code, word: [Item], signs: [Sign], place: Place) -> Bool {
+  (first, last) = (signs[0], signs[signs.size - 1])
   if last.origin is :contraction(_) and last.from == first.from { return false }
+  if contractions.place(braille, word, first.from, last.to) != place { return false }
 
   var shape = List<Dots>()
-  for sign in letters {
+  for sign in signs {
     if sign.origin is not :indicator(_) { shape.extend(dots_of(braille, word, sign)) }
   }
 
-  braille.is_word_sign(shape) and contractions.place(braille, word, first.from, last.to) is :word
+  contractions.could_stand_for(braille, word, first.from, last.to, shape)
 }
