@@ -28,12 +28,13 @@ pub fn at_caret(letter: Letter, caret: Position) -> List<Choice> {
   braille = letter.braille.value
   span = word_at(letter, caret) else Span { from: 0, to: 0 }
   word = letter.items(caret.paragraph)[span.from..span.to]
+  core = contractions.core_of(braille, word)
 
   var candidates = Map<Text, List<Dots>>()
   for at, item in word {
     for id in braille.starting_with(item.char() else continue) {
       contraction = braille.contractions[id]
-      if contractions.fits(braille, word, at, contraction) {
+      if contractions.fits(braille, word, core, at, contraction) {
         _ = candidates.get_or_insert(contraction.name(), contraction.cells)
       }
     }

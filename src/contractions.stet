@@ -1,7 +1,7 @@
 // Decides which contractions a word is written with.
 import ./code { Code, Contraction, Indicator, Place }
 import ./dots { Dots }
-import ./print { Item }
+import ./print { Item, Span }
 
 // Whether only boundaries lie between a letter and the gap before `at`.
 spec fn is_after_letter(braille: Code, word: [Item], at: Int) -> Bool {
@@ -18,9 +18,22 @@ spec fn is_before_letter(braille: Code, word: [Item], at: Int) -> Bool {
   }
 }
 
+// What's left of a word without the punctuation at either end. It's found once for a word, since
+// looking again from each mark would be slow in a long row of them.
+pub fn core_of(braille: Code, word: [Item]) -> Span {
+  first = word.find_where(item => not is_punctuation(braille, item))
+  last = word.find_last_where(item => not is_punctuation(braille, item))
+  Span { from: first else word.size, to: if last is some(at) { at + 1 } else { 0 } }
+}
+
+fn is_punctuation(braille: Code, item: Item) -> Bool {
+  print.role(braille, item) is :sign | :numeric | :boundary
+}
+
 // Where the letters `from..to` stand among those that they touch. Boundaries make no difference.
-pub fn place(braille: Code, word: [Item], from: Size, to: Size) -> Place {
+pub fn place(braille: Code, word: [Item], core: Span, from: Size, to: Size) -> Place {
   require from <= to <= word.size
+  proved require core == core_of(braille, word)
   claim (result is :middle | :end) == is_after_letter(braille, word, from)
   claim (result is :middle | :start) == is_before_letter(braille, word, to)
   claim if result is :word | :joined {
@@ -38,14 +51,9 @@ pub fn place(braille: Code, word: [Item], from: Size, to: Size) -> Place {
     (true, true) => :middle
     (true, false) => :end
     (false, true) => :start
-    (false, false)
-      if is_punctuation(braille, word[..from]) and is_punctuation(braille, word[to..]) => :word
+    (false, false) if from <= core.from and core.to <= to => :word
     (false, false) => :joined
   }
-}
-
-fn is_punctuation(braille: Code, items: [Item]) -> Bool {
-  items.all(item => print.role(braille, item) is :sign | :numeric | :boundary)
 }
 
 // Whether the word has these letters at `from`, in either case, with no boundary among them.
@@ -68,16 +76,25 @@ spec fn suits_whole_word(braille: Code, word: [Item], from: Int, to: Int, places
 
 // A start or an end that has more of the word beyond its punctuation, as "Con" does in "O'Connor",
 // is also in the middle. So both places have to be allowed.
-fn is_placed(braille: Code, word: [Item], from: Size, to: Size, places: [Place]) -> Bool {
+fn is_placed(
+  braille: Code,
+  word: [Item],
+  core: Span,
+  from: Size,
+  to: Size,
+  places: [Place],
+) -> Bool {
   require from <= to <= word.size
+  proved require core == core_of(braille, word)
   claim if result {
-    places.has(place(braille, word, from, to)) and suits_whole_word(braille, word, from, to, places)
+    places.has(place(braille, word, core, from, to))
+      and suits_whole_word(braille, word, from, to, places)
   }
 
-  own = place(braille, word, from, to)
+  own = place(braille, word, core, from, to)
   places.has(own) and match own {
-    :start => places.has(:middle) or is_punctuation(braille, word[..from])
-    :end => places.has(:middle) or is_punctuation(braille, word[to..])
+    :start => places.has(:middle) or from <= core.from
+    :end => places.has(:middle) or core.to <= to
     else => true
   }
 }
@@ -86,7 +103,9 @@ fn is_placed(braille: Code, word: [Item], from: Size, to: Size, places: [Place])
 pub spec fn is_allowed(braille: Code, word: [Item], forbidden: [Text], from: Int, id: Int) -> Bool {
   contraction = braille.contractions.get(id) else return false
   spells(word, from, contraction.letters)
-    and contraction.places.has(place(braille, word, from, from + contraction.letters.size))
+    and contraction.places.has(
+      place(braille, word, core_of(braille, word), from, from + contraction.letters.size)
+    )
     and suits_whole_word(braille, word, from, from + contraction.letters.size, contraction.places)
     and not forbidden.has(contraction.name())
     and every item in word {
@@ -96,11 +115,19 @@ pub spec fn is_allowed(braille: Code, word: [Item], forbidden: [Text], from: Int
 
 // Whether the table allows a contraction with these cells in the place of the items `from..to`.
 // The reader can't see what's forbidden, so that makes no difference.
-pub fn could_stand_for(braille: Code, word: [Item], from: Size, to: Size, cells: [Dots]) -> Bool {
+pub fn could_stand_for(
+  braille: Code,
+  word: [Item],
+  core: Span,
+  from: Size,
+  to: Size,
+  cells: [Dots],
+) -> Bool {
   require from <= to <= word.size
+  proved require core == core_of(braille, word)
 
   braille.written_as(cells)
-    .any(id => is_placed(braille, word, from, to, braille.contractions[id].places))
+    .any(id => is_placed(braille, word, core, from, to, braille.contractions[id].places))
 }
 
 // Whether the item at `at` is punctuation that has the cells of a contraction which could stand
@@ -112,7 +139,8 @@ pub spec fn is_misleading_mark(braille: Code, word: [Item], at: Int) -> Bool {
     and word[..at].last_where(item => item is not :boundary)?.char() != char
     and (every item in word[..at] { not print.is_kind(braille, item, :digit) })
     and any contraction in braille.contractions {
-      contraction.cells == mark.cells and is_placed(braille, word, at, at + 1, contraction.places)
+      contraction.cells == mark.cells
+        and is_placed(braille, word, core_of(braille, word), at, at + 1, contraction.places)
     }
 }
 
@@ -123,10 +151,11 @@ spec fn hides_no_indicator(braille: Code, needed: [Indicator?], from: Int, id: I
   }
 }
 
-pub fn fits(braille: Code, word: [Item], from: Size, contraction: Contraction) -> Bool {
+pub fn fits(braille: Code, word: [Item], core: Span, from: Size, contraction: Contraction) -> Bool {
+  proved require core == core_of(braille, word)
   claim result
     == (spells(word, from, contraction.letters)
-      and is_placed(braille, word, from, from + contraction.letters.size, contraction.places))
+      and is_placed(braille, word, core, from, from + contraction.letters.size, contraction.places))
 
   if contraction.letters.size > word.size - from { return false }
   for at, letter in contraction.letters {
@@ -134,7 +163,7 @@ pub fn fits(braille: Code, word: [Item], from: Size, contraction: Contraction) -
     if code.small(char) != letter { return false }
   }
 
-  is_placed(braille, word, from, from + contraction.letters.size, contraction.places)
+  is_placed(braille, word, core, from, from + contraction.letters.size, contraction.places)
 }
 
 // The best way to write the rest of a word, which begins with the contraction `first` if it has
@@ -157,6 +186,7 @@ pub fn choose(braille: Code, word: [Item], needed: [Indicator?], forbidden: [Tex
 
   // A contraction after a digit could be read as part of the number.
   first_digit = word.find_where(item => print.role(braille, item) is :digit) else word.size
+  core = core_of(braille, word)
   forbidden_here = print.forbidden_in(word)
 
   var ways = List.filled(word.size + 1, Way {})
@@ -171,7 +201,7 @@ pub fn choose(braille: Code, word: [Item], needed: [Indicator?], forbidden: [Tex
         }
 
         contraction = braille.contractions[id]
-        if at > first_digit or not fits(braille, word, at, contraction) { continue }
+        if at > first_digit or not fits(braille, word, core, at, contraction) { continue }
 
         name = contraction.name()
         if forbidden.has(name) or forbidden_here.has(name) { continue }

@@ -29,9 +29,10 @@ fn source(letter: Letter, paragraph: Size, cell: Cell) -> Text {
     :missing => "{describe(text.char_list()[0])} isn't in the table"
     :indicator(indicator) => "{indicator.title}: {indicator.purpose}"
     :contraction(id) => {
-      word = print.word_around(braille, items, cell.from)
-      (from, to) = (cell.from - word.from, cell.to - word.from)
-      place = contractions.place(braille, items[word.from..word.to], from, to)
+      span = print.word_around(braille, items, cell.from)
+      word = items[span.from..span.to]
+      (from, to) = (cell.from - span.from, cell.to - span.from)
+      place = contractions.place(braille, word, contractions.core_of(braille, word), from, to)
       "“{text}” contracted: {place.title}, table line {braille.contractions[id].line}"
     }
   }

@@ -3,7 +3,7 @@ import ./code { Code, Indicator, Place }
 import ./contractions
 import ./dots { Dots }
 import ./indicators
-import ./print { Item }
+import ./print { Item, Span }
 
 // A contraction is named by its position in the code's `contractions`. A `missing` cell only holds
 // the place of a character that the table lacks.
@@ -366,19 +366,25 @@ fn write_word(braille: Code, word: [Item], needed: [Indicator?], forbidden: [Tex
 
 // Adds the letter sign wherever the word's cells would be read as a contraction that they aren't.
 fn with_letter_signs(braille: Code, word: [Item], signs: [Sign]) -> List<Sign> {
-  first_letter = signs.find_where(sign => has_letters(braille, word, sign))
-  first_digit = word.find_where(item => print.role(braille, item) is :digit) else word.size
+  core = contractions.core_of(braille, word)
+  roles = word.map(item => print.role(braille, item))
+  first_letter = roles.find_where(role => role.is_letter())
+  first_digit = roles.find(:digit) else word.size
 
   var marked = List<Sign>()
+  marked.reserve(signs.size)
   for at, sign in signs {
     // The letter sign goes before any other indicator, and after a digit nothing is contracted.
     if (at == 0 or signs[at - 1].from != sign.from) and sign.from < first_digit {
-      is_misread = if has_letters(braille, word, sign) {
-        begins_run = at == 0 or not has_letters(braille, word, signs[at - 1])
-        (first_letter == at and is_misread_word(braille, word, signs[at..]))
-          or (begins_run and is_misread_run(braille, word, signs[at..]))
-      } else {
-        is_misread_mark(braille, word, sign)
+      rest = signs[at..]
+      is_misread = match roles[sign.from] {
+        :sign | :numeric => is_misread_mark(braille, word, core, sign)
+        :small | :capital if at == 0 or not roles[signs[at - 1].from].is_letter() => {
+          run = rest[..rest.find_where(each => not roles[each.from].is_letter()) else rest.size]
+          (first_letter == sign.from and is_misread_word(braille, word, core, rest))
+            or are_misread(braille, word, core, run, :joined)
+        }
+        else => false
       }
 
       if is_misread { marked.push(Sign { ..sign, origin: :indicator(:letter) }) }
@@ -390,62 +396,59 @@ fn with_letter_signs(braille: Code, word: [Item], signs: [Sign]) -> List<Sign> {
   marked
 }
 
-// Whether it's a letter or a contraction, or an indicator for one.
-fn has_letters(braille: Code, word: [Item], sign: Sign) -> Bool {
-  print.role(braille, word[sign.from]).is_letter()
-}
+// Whether this punctuation would be read as a contraction, as the comma of "s,t" is as "ea".
+fn is_misread_mark(braille: Code, word: [Item], core: Span, sign: Sign) -> Bool {
+  proved require core == contractions.core_of(braille, word)
 
-// Whether it's punctuation that would be read as a contraction, as the comma of "s,t" is as "ea".
-fn is_misread_mark(braille: Code, word: [Item], sign: Sign) -> Bool {
-  sign.origin is :character
-    and print.role(braille, word[sign.from]) is :sign | :numeric
-    and word[..sign.from].last_where(item => item is not :boundary)?.char()
-      != word[sign.from].char()
+  previous = word[..sign.from].last_where(item => item is not :boundary)
+  previous?.char() != word[sign.from].char()
     and contractions.could_stand_for(
       braille,
       word,
+      core,
       sign.from,
       sign.to,
       dots_of(braille, word, sign),
     )
 }
 
-// Whether the run of letters that `signs` begin with would be read as a contraction, as the "b" of
-// "b/c" is as "but" if that may be joined.
-fn is_misread_run(braille: Code, word: [Item], signs: [Sign]) -> Bool {
-  end = signs.find_where(sign => not has_letters(braille, word, sign)) else signs.size
-  are_misread(braille, word, signs[..end], :joined)
-}
-
 // Whether the word would be read as another, as "B" would be as "But". `signs` begin at its first
 // letter.
-fn is_misread_word(braille: Code, word: [Item], signs: [Sign]) -> Bool {
-  from = signs[0].from
+fn is_misread_word(braille: Code, word: [Item], core: Span, signs: [Sign]) -> Bool {
+  proved require core == contractions.core_of(braille, word)
+
+  if is_misread_alone(braille, word, core, signs) { return true }
 
   // A reader takes what comes before an apostrophe for a word too, so "p's" would be "people's".
-  apostrophe = word[from..].find_where(item => item.char() is some('\'' | '’'))
-  is_misread_alone(braille, word, signs)
-    or (apostrophe is some(at) and is_misread_alone(braille, word[..from + at], signs))
+  from = signs[0].from
+  apostrophe = word[from..].find_where(item => item.char() is some('\'' | '’')) else return false
+  stem = word[..from + apostrophe]
+  is_misread_alone(braille, stem, contractions.core_of(braille, stem), signs)
 }
 
 // `signs` begin at the word's first letter, and may go on past its end.
-fn is_misread_alone(braille: Code, word: [Item], signs: [Sign]) -> Bool {
-  last = signs.find_last_where(sign => sign.to <= word.size and has_letters(braille, word, sign))
-    else return false
-  are_misread(braille, word, signs[..last + 1], :word)
+fn is_misread_alone(braille: Code, word: [Item], core: Span, signs: [Sign]) -> Bool {
+  proved require core == contractions.core_of(braille, word)
+
+  last = signs.find_last_where(
+    sign => sign.to <= word.size and print.role(braille, word[sign.from]).is_letter()
+  ) else return false
+  are_misread(braille, word, core, signs[..last + 1], :word)
 }
 
 // Whether these signs stand in this place, and would be read there as a contraction that they
 // aren't.
-fn are_misread(braille: Code, word: [Item], signs: [Sign], place: Place) -> Bool {
+fn are_misread(braille: Code, word: [Item], core: Span, signs: [Sign], place: Place) -> Bool {
+  proved require core == contractions.core_of(braille, word)
+
   (first, last) = (signs[0], signs[signs.size - 1])
   if last.origin is :contraction(_) and last.from == first.from { return false }
-  if contractions.place(braille, word, first.from, last.to) != place { return false }
+  if contractions.place(braille, word, core, first.from, last.to) != place { return false }
 
   var shape = List<Dots>()
   for sign in signs {
     if sign.origin is not :indicator(_) { shape.extend(dots_of(braille, word, sign)) }
   }
 
-  contractions.could_stand_for(braille, word, first.from, last.to, shape)
+  contractions.could_stand_for(braille, word, core, first.from, last.to, shape)
 }

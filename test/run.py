@@ -80,6 +80,10 @@ assert words(prepare("paragraph", flat * 250, b" the end")) == once * 250 + ["!"
 divided = words(prepare("word", "the" * 30000, b"the"))
 assert "".join(divided).replace('"', "") == "!" * 30001
 
+# Each mark is checked against the contractions, which mustn't mean going through its word again.
+divided = words(prepare("marks", ",;" * 50000 + "s,t" * 10000, b"s,t"))
+assert "".join(divided).replace('"', "") == "12" * 50000 + "S;1T" * 10001
+
 # Neither a pipe nor a huge file holds the editor up, and both are left as they were.
 os.mkfifo("pipe.brf")
 run("pipe", "hi", b"")
