@@ -50,6 +50,17 @@ pub type Code {
   // No contraction can hide a character that the table lacks.
   claim every contraction in @contractions { has_letters(@characters, contraction) }
   claim is_space_a_separator(@characters)
+  claim is_index_of(@by_cells, @contractions)
+
+// Whether each contraction is listed under its own cells, and under no others.
+spec fn is_index_of(by_cells: Map<List<Dots>, List<Size>>, contractions: [Contraction]) -> Bool {
+  (every id, contraction in contractions {
+    by_cells.get(contraction.cells) is some(ids) and ids.has(id)
+  })
+    and every cells, ids in by_cells {
+      every id in ids { id < contractions.size and contractions[id].cells == cells }
+    }
+}
 
 fn is_space_a_separator(characters: Map<Char, Character>) -> Bool {
   characters.get(small(' ')) is some(space) and space.kind is :separator
@@ -71,6 +82,8 @@ pub fn Code.new(
 
   var by_first_letter = Map<Char, List<Size>>(), by_cells = Map<List<Dots>, List<Size>>()
   for id, contraction in contractions {
+    invariant is_index_of(by_cells, contractions[..id])
+
     by_first_letter.get_or_insert(contraction.letters[0], []).push(id)
     by_cells.get_or_insert(contraction.cells, []).push(id)
   }

@@ -125,6 +125,9 @@ pub fn could_stand_for(
 ) -> Bool {
   require from <= to <= word.size
   proved require core == core_of(braille, word)
+  claim result == any contraction in braille.contractions {
+    contraction.cells == cells and is_placed(braille, word, core, from, to, contraction.places)
+  }
 
   braille.written_as(cells)
     .any(id => is_placed(braille, word, core, from, to, braille.contractions[id].places))

@@ -134,6 +134,13 @@ spec fn is_misleading_mark(braille: Code, items: [Item], at: Int) -> Bool {
   }
 }
 
+// An item is in only one word.
+proof fn mark_is_judged_in_its_word(braille: Code, items: [Item], start: Size, end: Size, at: Int) {
+  require print.is_word(braille, items, start, end) and start <= at < end
+  claim is_misleading_mark(braille, items, at)
+    == contractions.is_misleading_mark(braille, items[start..end], at - start)
+}
+
 // An indicator comes straight before its sign, or for the letter sign, before another indicator for
 // it. Any other sign is followed by one for later print.
 spec fn may_follow(first: Sign, second: Sign) -> Bool {
@@ -280,7 +287,15 @@ fn signs_for(braille: Code, items: [Item], forbidden: [Text]) -> List<Sign> {
       if sign.origin is :indicator(indicator) {
         sign.from < items.size
           and (needed[sign.from] == indicator
-            or (indicator is :letter and print.is_kind(braille, items[sign.from], :letter)))
+            or (indicator is :letter
+              and (print.is_kind(braille, items[sign.from], :letter)
+                or is_misleading_mark(braille, items, sign.from))))
+      }
+    }
+
+    invariant every sign in signs {
+      if sign.origin is :character and is_misleading_mark(braille, items, sign.from) {
+        has_indicator(signs, sign.from, :letter)
       }
     }
 
@@ -307,6 +322,19 @@ fn signs_for(braille: Code, items: [Item], forbidden: [Text]) -> List<Sign> {
       with_letter_signs(braille, word, write_word(braille, word, needed[at..span.to], forbidden))
     prove all_trace(braille, word, forbidden, written)
     placed = written.map(sign => Sign { ..sign, from: at + sign.from, to: at + sign.to })
+    prove every sign in placed {
+      is_misleading_mark(braille, items, sign.from)
+        == contractions.is_misleading_mark(braille, word, sign.from - at)
+    } by {
+      mark_is_judged_in_its_word(braille, items, at, span.to, sign.from)
+    }
+
+    prove every sign in placed {
+      if sign.origin is :character and is_misleading_mark(braille, items, sign.from) {
+        has_indicator(placed, sign.from, :letter)
+      }
+    }
+
     signs.append(placed)
     at = span.to
   }
@@ -364,8 +392,45 @@ fn write_word(braille: Code, word: [Item], needed: [Indicator?], forbidden: [Tex
   signs
 }
 
+// Whether it's a letter sign for one of these signs, before a letter or punctuation that needs it.
+spec fn is_added(braille: Code, word: [Item], signs: [Sign], sign: Sign) -> Bool {
+  sign.origin is :indicator(:letter)
+    and sign.from < word.size
+    and (print.is_kind(braille, word[sign.from], :letter)
+      or contractions.is_misleading_mark(braille, word, sign.from))
+    and any other in signs { other.from == sign.from and other.to == sign.to }
+}
+
 // Adds the letter sign wherever the word's cells would be read as a contraction that they aren't.
 fn with_letter_signs(braille: Code, word: [Item], signs: [Sign]) -> List<Sign> {
+  proved require is_in_order(signs)
+  proved require every sign in signs {
+    sign.from < sign.to <= word.size and if sign.origin is :character { sign.to == sign.from + 1 }
+  }
+
+  // So far only a number has called for a letter sign, and punctuation has no other indicator.
+  proved require every sign in signs {
+    if sign.origin is :indicator(indicator) {
+      if indicator is :letter {
+        if print.is_kind(braille, word[sign.from], :letter) {
+          any digit in 0..sign.from { print.is_kind(braille, word[digit], :digit) }
+        }
+      } else {
+        print.is_kind(braille, word[sign.from], :letter)
+          or print.is_kind(braille, word[sign.from], :digit)
+      }
+    }
+  }
+
+  claim is_in_order(result)
+  claim every sign in signs { result.has(sign) }
+  claim every sign in result { signs.has(sign) or is_added(braille, word, signs, sign) }
+  claim every sign in signs {
+    if sign.origin is :character and contractions.is_misleading_mark(braille, word, sign.from) {
+      has_indicator(result, sign.from, :letter)
+    }
+  }
+
   core = contractions.core_of(braille, word)
   roles = word.map(item => print.role(braille, item))
   first_letter = roles.find_where(role => role.is_letter())
@@ -374,11 +439,21 @@ fn with_letter_signs(braille: Code, word: [Item], signs: [Sign]) -> List<Sign> {
   var marked = List<Sign>()
   marked.reserve(signs.size)
   for at, sign in signs {
+    invariant marked.last() == signs[..at].last()
+    invariant every later in 1..marked.size { may_follow(marked[later - 1], marked[later]) }
+    invariant every done in signs[..at] { marked.has(done) }
+    invariant every each in marked { signs.has(each) or is_added(braille, word, signs, each) }
+    invariant every done in signs[..at] {
+      if done.origin is :character and contractions.is_misleading_mark(braille, word, done.from) {
+        has_indicator(marked, done.from, :letter)
+      }
+    }
+
     // The letter sign goes before any other indicator, and after a digit nothing is contracted.
     if (at == 0 or signs[at - 1].from != sign.from) and sign.from < first_digit {
       rest = signs[at..]
       is_misread = match roles[sign.from] {
-        :sign | :numeric => is_misread_mark(braille, word, core, sign)
+        :sign | :numeric if sign.origin is :character => is_misread_mark(braille, word, core, sign)
         :small | :capital if at == 0 or not roles[signs[at - 1].from].is_letter() => {
           run = rest[..rest.find_where(each => not roles[each.from].is_letter()) else rest.size]
           (first_letter == sign.from and is_misread_word(braille, word, core, rest))
