@@ -10,6 +10,18 @@ test "a saved letter is read with its marks and page size, and written as it was
   expect encode(letter) == sample
 }
 
+test "the bans in a saved letter cover both apostrophes" {
+  var letter = decode(
+    Frozen.of(english),
+    `{"cells_per_line":40,"lines_per_page":25,"forbidden_everywhere":["it’s","can't","can’t"],`
+      + `"paragraphs":[[{"text":"it's can't "},{"forbidding":["that’s",["that's"]]}]]}`,
+  )
+  expect lines_of(letter) == ["it's can't ?at's"]
+
+  letter.forbid_everywhere("can’t", false)
+  expect lines_of(letter) == ["it's c't ?at's"]
+}
+
 test "any letter reads back the same" (
   page: PageSize,
   forbidden: List<Text>,

@@ -5,6 +5,8 @@ import ./samples { letter_of, lines_of, print_of }
 
 const left = "\x1b[D"
 const down = "\x1b[B"
+const home = "\x1b[H"
+const end = "\x1b[F"
 
 fn frame_after(edit app: App, keys: Str, size: (Int, Int) = (80, 24)) -> tui.Frame {
   var session = ui.Session.new(size)
@@ -176,6 +178,24 @@ test "w forbids a contraction in one word, and e everywhere" {
   expect lines_after("other\x06w" + down + "w") == ["oth]"]
   expect lines_after("other\x06wewe") == ["o!r"]
   expect screen_of("other\x06we").contains("forbidden in this word and everywhere")
+}
+
+test "a ban covers both apostrophes, and can be lifted from either" {
+  expect lines_after("it's it’s") == ["x's x's"]
+
+  from_second = "it's it’s" + home + "\x06e\r" + end + "\x06"
+  expect lines_after(from_second) == ["it's it's"]
+  expect screen_of(from_second).contains("it’s         ⠭⠄⠎   forbidden everywhere")
+  expect screen_of(from_second).count("forbidden everywhere") == 1
+  expect lines_after(from_second + "e") == ["x's x's"]
+  expect screen_of(from_second + "e\r").contains("│it's it’s ")
+}
+
+test "a ban in one word outlasts a change of apostrophe" {
+  (first, second) = each(("'", "’"), ("’", "'"))
+  changed = "it{first}s\x06w\r" + left + "\x7f{second}\x06"
+  expect lines_after(changed) == ["it's"] and lines_after(changed + "w") == ["x's"]
+  expect screen_of(changed).count("forbidden in this word") == 1
 }
 
 test "a contraction can be allowed again from outside any word" {
