@@ -40,6 +40,19 @@ pub data Contraction { letters: List<Char>, cells: WordCells, places: List<Place
 
 pub fn Contraction.name(self) -> Text { @letters.map(letter => "{letter}").join("") }
 
+// Whether two names differ in nothing but their kind of apostrophe.
+pub spec fn are_alike(first: Str, second: Str) -> Bool {
+  (these, those) = (first.chars.remaining(), second.chars.remaining())
+  these.size == those.size and every at, char in these {
+    char == those[at] or (char is '\'' | '’' and those[at] is '\'' | '’')
+  }
+}
+
+// Whether one of these bans is on the contraction with this name.
+pub spec fn is_banned(bans: [Text], name: Str) -> Bool {
+  any ban in bans { are_alike(ban, name) }
+}
+
 pub type Code {
   pub readonly characters: Map<Char, Character>,
   pub readonly contractions: List<Contraction>,

@@ -107,9 +107,9 @@ pub spec fn is_allowed(braille: Code, word: [Item], forbidden: [Text], from: Int
       place(braille, word, core_of(braille, word), from, from + contraction.letters.size)
     )
     and suits_whole_word(braille, word, from, from + contraction.letters.size, contraction.places)
-    and not forbidden.has(contraction.name())
+    and not code.is_banned(forbidden, contraction.name())
     and every item in word {
-      not (item is :typed(_, names) and names.has(contraction.name()))
+      not (item is :typed(_, names) and code.is_banned(names, contraction.name()))
     }
 }
 

@@ -273,7 +273,12 @@ pub fn Letter.forbid_everywhere(edit self, name: Str, is_forbidden: Bool) {
   claim identical(@braille, old @braille)
   claim @page == old @page and @print() == (old self).print()
   claim every other: Text {
-    @forbidden.has(other) == if other == name { is_forbidden } else { (old @forbidden).has(other) }
+    code.is_banned(@forbidden, other)
+      == if code.are_alike(name, other) {
+        is_forbidden
+      } else {
+        code.is_banned(old @forbidden, other)
+      }
   }
 
   var forbidden = @forbidden.filter(each => each != name)

@@ -78,7 +78,7 @@ fn may_contract(word: [Typed], from: Int, entry: Entry, forbidden: [Text]) -> Bo
     and word[from..to].map(each => copy each.entry.print).join("") == entry.print
     and word[to - 1].at - word[from].at == to - 1 - from  // There's no boundary among them.
     and places(word, from, to).all(each => entry.places.has(each))
-    and not forbidden.has(entry.print)
+    and not forbidden.any(name => name.replace("’", "'") == entry.print.replace("’", "'"))
     and not word[..from].any(each => each.is_one_of(["digit"]))
     and word[from + 1..to].all(each => each.indicator is none)
 }

@@ -116,8 +116,8 @@ pub spec fn is_marked(before: Item, after: Item, name: Str, is_forbidden: Bool) 
   :typed(char, had) = before else return after is :boundary
   after is :typed(same, has)
     and same == char
-    and has.has(name) == is_forbidden
-    and every other in had { other == name or has.has(other) }
+    and code.is_banned(has, name) == is_forbidden
+    and every other in had { code.are_alike(other, name) or has.has(other) }
     and every other in has { other == name or had.has(other) }
 }
 
