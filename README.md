@@ -22,6 +22,8 @@ The letter and its marks are kept in `news.json` as you type. `--from` starts a 
 | Ctrl-Z, Ctrl-Y | Undo and redo |
 | Ctrl-Q | Quit |
 
+For forbidding and allowing, ' and ’ are the same character, so a ban on "it's" covers "it’s". The print keeps the one that you typed.
+
 Ctrl-S only replaces a file that's empty or looks like saved pages: nothing but BRF's 64 characters, CR, LF and form feeds, with a form feed last. Any other file, or one that can't be read, is left as it was, and the screen says why.
 
 Contractions are cyan, indicators yellow and missing characters red, and a word with a contraction forbidden in it is underlined. Under the panes, the cells at the caret are drawn large, with the print, table line or indicator rule that each came from.
@@ -58,7 +60,7 @@ These hold for any print and any table. They start from the table as it was read
 - A paragraph's cells are whole signs, each with exactly the table's dots for its print or for a named indicator, or else a space or the place of a missing character. The signs follow the print's order, and every character has exactly one besides its indicators.
 - No word has a blank cell inside it, which the reader would take for a space.
 - Capital, end of capitals and number signs are just where the rules in NOTES.md put them, and so is the letter sign that ends a number. Each comes straight before its sign. Punctuation that isn't part of a contraction has the letter sign just where the rule above puts it. The only other indicator is a letter sign before a letter, and which letters get that one is only tested.
-- A contraction never crosses a marked boundary or hides an indicator. It's only used for its own letters, in a place that the table allows, and where it isn't forbidden. One that's only for the start of a word has no letter anywhere before it in that word, and likewise for the end. That contractions are used at all, and give the fewest cells, is only tested.
+- A contraction never crosses a marked boundary or hides an indicator. It's only used for its own letters, in a place that the table allows, and where it isn't forbidden with either apostrophe. One that's only for the start of a word has no letter anywhere before it in that word, and likewise for the end. That contractions are used at all, and give the fewest cells, is only tested.
 
 **Lines and pages**
 - The lines are the paragraph's cells, cut at spaces, and nothing but the spaces at a cut is dropped. So words never run together. Within a paragraph, a line ends only when what follows doesn't fit.

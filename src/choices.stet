@@ -1,4 +1,5 @@
 // The contractions that can be forbidden or allowed from the caret.
+import ./code
 import ./contractions
 import ./dots { Dots }
 import ./letter { Letter, Position }
@@ -30,39 +31,43 @@ pub fn at_caret(letter: Letter, caret: Position) -> List<Choice> {
   word = letter.items(caret.paragraph)[span.from..span.to]
   core = contractions.core_of(braille, word)
 
-  var candidates = Map<Text, List<Dots>>()
+  // Names that differ only in their apostrophes share a row, since they share their bans.
+  var candidates = Map<List<Char>, (Text, List<Dots>)>()
   for at, item in word {
     for id in braille.starting_with(item.char() else continue) {
       contraction = braille.contractions[id]
       if contractions.fits(braille, word, core, at, contraction) {
-        _ = candidates.get_or_insert(contraction.name(), contraction.cells)
+        name = contraction.name()
+        _ = candidates.get_or_insert(code.ban_key(name), (name, contraction.cells))
       }
     }
   }
 
   forbidden_here = print.forbidden_in(word)
-  for name in forbidden_here + letter.forbidden { _ = candidates.get_or_insert(name, []) }
+  for name in forbidden_here + letter.forbidden {
+    _ = candidates.get_or_insert(code.ban_key(name), (name, []))
+  }
 
-  used = names_used(letter, caret.paragraph, span)
-  candidates.map((name, cells) => {
+  used = keys_used(letter, caret.paragraph, span)
+  candidates.map((key, (name, cells)) => {
     forbidden = Scope.all.filter(scope => match scope {
-      :word => forbidden_here.has(name)
-      :everywhere => letter.forbidden.has(name)
+      :word => code.has_ban(forbidden_here, name)
+      :everywhere => code.has_ban(letter.forbidden, name)
     })
 
-    Choice { name, cells, is_used: used.has(name), forbidden }
+    Choice { name, cells, is_used: used.has(key), forbidden }
   })
 }
 
-fn names_used(letter: Letter, paragraph: Size, word: Span) -> Set<Text> {
-  var names = Set<Text>()
+fn keys_used(letter: Letter, paragraph: Size, word: Span) -> Set<List<Char>> {
+  var keys = Set<List<Char>>()
   for line in letter.paragraphs[paragraph].lines {
     for cell in line {
       if cell.origin is :contraction(id) and word.from <= cell.from < word.to {
-        names.add(letter.braille.contractions[id].name())
+        keys.add(code.ban_key(letter.braille.contractions[id].name()))
       }
     }
   }
 
-  names
+  keys
 }

@@ -53,6 +53,21 @@ pub spec fn is_banned(bans: [Text], name: Str) -> Bool {
   any ban in bans { are_alike(ban, name) }
 }
 
+pub fn is_apostrophe(char: Char) -> Bool { char is '\'' | '’' }
+
+// A ban goes by this, which is the same for either apostrophe.
+pub fn ban_key(name: Str) -> List<Char> {
+  name.char_list().map(char => if is_apostrophe(char) { '\'' } else { char })
+}
+
+pub fn has_ban(bans: [Text], name: Str) -> Bool {
+  claim result == is_banned(bans, name)
+
+  // Most names have no apostrophe, and are quicker to compare as they are.
+  if not name.chars.any(is_apostrophe) { return bans.has(name) }
+  bans.any(ban => ban_key(ban) == ban_key(name))
+}
+
 pub type Code {
   pub readonly characters: Map<Char, Character>,
   pub readonly contractions: List<Contraction>,

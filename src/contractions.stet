@@ -207,7 +207,7 @@ pub fn choose(braille: Code, word: [Item], needed: [Indicator?], forbidden: [Tex
         if at > first_digit or not fits(braille, word, core, at, contraction) { continue }
 
         name = contraction.name()
-        if forbidden.has(name) or forbidden_here.has(name) { continue }
+        if code.has_ban(forbidden, name) or code.has_ban(forbidden_here, name) { continue }
 
         // An indicator can't go inside a contraction.
         to = at + contraction.letters.size

@@ -281,7 +281,7 @@ pub fn Letter.forbid_everywhere(edit self, name: Str, is_forbidden: Bool) {
       }
   }
 
-  var forbidden = @forbidden.filter(each => each != name)
+  var forbidden = @forbidden.filter(each => code.ban_key(each) != code.ban_key(name))
   if is_forbidden { forbidden.push(name) }
   self = Letter(@braille, @page, forbidden, @paragraphs.map(paragraph => copy paragraph.items))
 }

@@ -133,6 +133,8 @@ pub fn allow(edit word: [Item], name: Str) {
   claim every at, item in word { is_marked((old word)[at], item, name, false) }
 
   for edit item in word {
-    if edit item is :typed(_, forbidden) { forbidden.retain(each => each != name) }
+    if edit item is :typed(_, forbidden) {
+      forbidden.retain(each => code.ban_key(each) != code.ban_key(name))
+    }
   }
 }

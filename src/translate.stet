@@ -102,6 +102,12 @@ proof fn only_missing_covers_missing(
   claim sign.origin is :missing and sign.from == at
 }
 
+proof fn only_a_separator_is_blank(braille: Code, items: [Item], forbidden: [Text], cell: Cell) {
+  require is_traced(braille, items, forbidden, cell)
+  require cell.dots == dots.blank and cell.origin is not :missing
+  claim items.get(cell.from) is some(item) and print.is_kind(braille, item, :separator)
+}
+
 pub spec fn is_traced(braille: Code, items: [Item], forbidden: [Text], cell: Cell) -> Bool {
   is_sign_traced(braille, items, forbidden, Sign {
     origin: cell.origin,
@@ -183,6 +189,8 @@ pub fn paragraph(braille: Code, items: [Item], forbidden: [Text]) -> List<Cell> 
     if cell.dots == dots.blank and cell.origin is not :missing {
       items.get(cell.from) is some(item) and print.is_kind(braille, item, :separator)
     }
+  } by {
+    only_a_separator_is_blank(braille, items, forbidden, cell)
   }
 
   // A contraction never crosses a boundary.
@@ -496,7 +504,9 @@ fn is_misread_word(braille: Code, word: [Item], core: Span, signs: [Sign]) -> Bo
 
   // A reader takes what comes before an apostrophe for a word too, so "p's" would be "people's".
   from = signs[0].from
-  apostrophe = word[from..].find_where(item => item.char() is some('\'' | '’')) else return false
+  apostrophe = word[from..].find_where(
+    item => item.char() is some(char) and code.is_apostrophe(char)
+  ) else return false
   stem = word[..from + apostrophe]
   is_misread_alone(braille, stem, contractions.core_of(braille, stem), signs)
 }
