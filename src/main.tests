@@ -279,6 +279,43 @@ test "Ctrl-Z takes back a choice while its dialog is open, and Ctrl-Y makes it a
   })
 }
 
+test "Ctrl-S closes the list of contractions, and saves what was chosen there" with scenarios {
+  with_machine(() => {
+    app = start()
+    press(app, "dish\x06w", "forbidden in this word")
+    press(app, save_pages, "· pages saved")
+    expect read_file("out") == "DI%\r\n\x0c" and not screen(app).contains("Contractions in")
+    finish(app)
+  })
+}
+
+// These keys open the page size's dialog and clear its first field.
+const change_width = "\x10\x15"
+
+test "Ctrl-S accepts a page size first, and saves nothing if that's refused" with scenarios {
+  with_machine(() => {
+    app = start()
+    press(app, "a".repeat(35) + change_width + "1" + save_pages, "A page needs at least 2 cells")
+    expect read_file("out") is none and screen(app).contains("Page size")
+
+    press(app, "\x1532" + save_pages, "· pages saved")
+    expect read_file("out") == "A".repeat(31) + "\"\r\nAAAA\r\n\x0c"
+    expect not screen(app).contains("Page size")
+    finish(app)
+  })
+}
+
+test "Ctrl-Q in a dialog saves the letter, without a size that wasn't accepted" with scenarios {
+  with_machine(() => {
+    app = start()
+    app.type_text("dish\x06e" + each("", "\r" + change_width + each("32", "1")))
+    finish(app)
+    expect read_file("letter") is some(saved)
+      and saved.contains(`"cells_per_line":40`)
+      and saved.contains(`["dis"],"paragraphs":[[{"text":"dish"}]]`)
+  })
+}
+
 const leave_full_screen = "\x1b[?1049l"
 
 test "no two keys but Ctrl-C and Ctrl-Q lead out of the editor" with scenarios {
