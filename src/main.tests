@@ -2,9 +2,11 @@
 import file_details
 import extra/tui
 import server/scenarios {
-  HostProcess, becomes_true, main_host, read_file, run_command, start_command, wait, write_file,
+  HostProcess, becomes_true, main_host, read_file, read_file_bytes, run_command, start_command,
+  wait, write_file,
 }
-import ./samples { english_table, letter_of }
+import ./emboss
+import ./samples { english, english_table, letter_of }
 
 const arguments = "letter --table t --pages out"
 const save_pages = "\x13"
@@ -316,12 +318,29 @@ test "Ctrl-Q in a dialog saves the letter, without a size that wasn't accepted" 
   })
 }
 
+// Ctrl with each letter, apart from the two that end the program.
+fn staying_keys() -> List<Text> {
+  List.filled_by(26, at => "{Char(u8(at + 1))}").filter(key => key != "\x03" and key != quit)
+}
+
+test "wherever a key leads, Ctrl-S saves the letter's pages and Ctrl-Q quits" with scenarios {
+  with_machine(() => {
+    app = start()
+    key = each(staying_keys())
+    press(app, "other" + key + save_pages, "· pages saved")
+    saved = read_file_bytes("letter") else panic("it's saved before the pages")
+    expect read_file_bytes("out") == emboss.brf(letter_file.decode(Frozen.of(english), saved))
+
+    app.type_text(key)
+    finish(app)
+  })
+}
+
 const leave_full_screen = "\x1b[?1049l"
 
 test "no two keys but Ctrl-C and Ctrl-Q lead out of the editor" with scenarios {
   with_machine(() => {
-    keys =
-      List.filled_by(26, at => "{Char(u8(at + 1))}").filter(key => key != "\x03" and key != quit)
+    keys = staying_keys()
     app = start()
     first = each(keys)
     for second in keys {
