@@ -22,6 +22,8 @@ The letter and its marks are kept in `news.json` as you type. `--from` starts a 
 | Ctrl-Z, Ctrl-Y | Undo and redo |
 | Ctrl-Q | Quit |
 
+Ctrl-S and Ctrl-Q close any dialog, and then act as usual. Ctrl-S first accepts a page size as Enter does, and saves no pages if it's refused. Ctrl-Q drops one that hasn't been accepted.
+
 For forbidding and allowing, ' and ’ are the same character, so a ban on "it's" covers "it’s". The print keeps the one that you typed.
 
 Ctrl-S only replaces a file that's empty or looks like saved pages: nothing but BRF's 64 characters, CR, LF and form feeds, with a form feed last. Any other file, or one that can't be read, is left as it was, and the screen says why.

@@ -16,6 +16,14 @@ pub fn show(edit app: App) {
   }
 }
 
+// Closes any dialog as Enter does, so one with a page size that's refused stays open.
+pub fn accept(edit app: App) {
+  match app.dialog {
+    :closed | :forbidding(_) => app.dialog = :closed
+    :page_size(form) => accept_page(edit app, form)
+  }
+}
+
 fn forbidding(edit app: App, selected: Size) {
   (letter, caret) = (app.editor.letter, app.editor.caret)
   listed = choices.at_caret(letter, caret)

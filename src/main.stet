@@ -59,7 +59,7 @@ fn State.save_pages(edit self) {
 
 fn show(edit state: State) {
   view.show(edit state.app)
-  if ui.is_pressed(:char('s'), mods: :ctrl) { state.save_pages() }
+  if view.is_save_requested(edit state.app) { state.save_pages() }
 
   has_changes = state.storage.saved_revision != state.app.editor.revision
   if has_changes and ui.every("save", save_interval) { state.save_letter() }

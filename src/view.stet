@@ -41,6 +41,30 @@ pub fn show(edit app: App) {
   ui.label("Tab other pane   ^B boundary   ^F forbid   ^N next missing", style: panes.muted)
   ui.label("^P page size   ^S save pages   ^Z undo   ^Y redo   ^Q quit", style: panes.muted)
   dialogs.show(edit app)
+  if is_pressed_anywhere('q') {
+    app.dialog = :closed
+    ui.quit()
+  }
+}
+
+// Handles Ctrl-S, and returns whether to save the pages. A dialog has to be accepted first.
+pub fn is_save_requested(edit app: App) -> Bool {
+  if not is_pressed_anywhere('s') { return false }
+
+  app.notice = ""
+  dialogs.accept(edit app)
+  app.dialog is :closed
+}
+
+// Whether this letter is pressed with Ctrl. An open dialog would keep it from `ui.is_pressed`.
+fn is_pressed_anywhere(char: Char) -> Bool {
+  var is_pressed = false
+  ui.intercept_keys(event => {
+    is_pressed = event == :key(:char(char), :ctrl)
+    is_pressed
+  })
+
+  is_pressed
 }
 
 fn border(has_caret: Bool) -> Style {
@@ -142,7 +166,6 @@ fn handle(edit app: App, event: tui.Event, print_columns: Int) -> Bool {
     :key(:char('p'), :ctrl) => dialogs.open_page_size(edit app)
     :key(:char('z'), :ctrl) => app.editor.undo()
     :key(:char('y'), :ctrl) => app.editor.redo()
-    :key(:char('q'), :ctrl) => ui.quit()
     :key(key, mods) => app.editor.move(move_for(key, mods) else return false, print_columns)
     else => return false
   }
