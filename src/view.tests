@@ -127,6 +127,25 @@ test "a paste goes in as text" {
   expect print_of(app.editor.letter) == "one\ntwo!"
 }
 
+fn print_after(keys: Str) -> Text {
+  var app = App(letter_of(""))
+  _ = frame_after(edit app, keys)
+  print_of(app.editor.letter)
+}
+
+test "a line feed starts a paragraph, and so does CR LF" {
+  expect print_after("one\ntwo\r\ncats") == "one\ntwo\ncats"
+}
+
+test "a CR LF that closes a dialog starts no paragraph" {
+  expect print_after("other" + each("\x06", "\x10") + "\r\ns") == "others"
+}
+
+test "Ctrl-H does what Backspace does" {
+  expect print_after("one\ntwo\r\ncats\x08") == "one\ntwo\ncat"
+  expect lines_after("aaa aaa\x10\x08\r") == ["aaa", "aaa"]
+}
+
 test "the cells at the caret are traced to their print or their rule" {
   screen = screen_of("Then" + left.repeat(2))
   expect screen.contains(" · ·  · ●        dots 6       capital sign: the next letter is a capital")
