@@ -146,6 +146,18 @@ test "Ctrl-H does what Backspace does" {
   expect lines_after("aaa aaa\x10\x08\r") == ["aaa", "aaa"]
 }
 
+test "any typing gives its print, however the terminal sends Enter and Backspace" (keys: List<u8>) {
+  sent = keys.first_items(40)
+    .map(key => ["a", "b", "\r", "\n", "\r\n", "\x7f", "\x08"][key % 7])
+    .join("")
+  var expected = ""
+  for char in sent.replace("\r\n", "\n").replace("\r", "\n").chars {
+    if char is '\x7f' | '\x08' { _ = expected.pop() } else { expected.push_char(char) }
+  }
+
+  expect print_after(sent) == expected
+}
+
 test "the cells at the caret are traced to their print or their rule" {
   screen = screen_of("Then" + left.repeat(2))
   expect screen.contains(" · ·  · ●        dots 6       capital sign: the next letter is a capital")
