@@ -36,4 +36,5 @@
 - If the letter's file is deleted or moved while it's open, it's made again at the next change, at Ctrl-S or on leaving.
 - Pages are refused while the letter has no file of its own, since until then `--pages` could name that file unnoticed.
 - Pages are refused if `--pages` names a folder, a pipe or a device.
+- In a dialog, a line feed doesn't stand for Enter, and is ignored.
 - Undo goes back 200 steps, where a typed word is one step. It isn't kept after quitting. It works in the list of contractions too, and does nothing while the page size is being set.

@@ -12,6 +12,8 @@ The letter and its marks are kept in `news.json` as you type. `--from` starts a 
 | Key | What it does |
 |-|-|
 | Arrows, Home, End | Move the caret. Ctrl-Home and Ctrl-End go to the ends of the letter |
+| Enter | Start a paragraph. So does a line feed, and CR LF starts just one |
+| Backspace, Ctrl-H | Delete the character before the caret |
 | Page Up, Page Down | Move by a page of braille |
 | Tab | Switch between the print and the braille, where the caret goes cell by cell |
 | Ctrl-B | Mark a boundary that no contraction may cross, as in mis¦hap. Delete it like a character |

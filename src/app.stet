@@ -10,6 +10,7 @@ pub type Dialog = closed | forbidding(Size) | page_size(PageForm)
 pub data App {
   editor: Editor,
   dialog: Dialog = :closed,
+  was_last_key_enter: Bool = false,
   // This is shown until the next key.
   notice: Text = "",
   // Why the letter's last save failed, if it did.

@@ -15,6 +15,7 @@ const min_print_columns = 30
 
 // This runs again after every key or timer, so change the state only inside a handler.
 pub fn show(edit app: App) {
+  ui.intercept_keys(event => is_rest_of_enter(edit app, event))
   ui.with_size((columns, _) => {
     width = app.editor.letter.page.cells
     braille_columns = width + "│{width}".char_count() + 2  // with its counts and its border
@@ -148,14 +149,21 @@ table move_for(key: Key, mods: Mods) -> Move? {
   _          | _      => none
 }
 
+// Enter may arrive as CR LF, whose line feed reads as Ctrl-J. This has to see every key, since the
+// CR may go to a dialog.
+fn is_rest_of_enter(edit app: App, event: tui.Event) -> Bool {
+  follows_enter = replace(edit app.was_last_key_enter, event is :key(:enter, _))
+  follows_enter and event is :key(:char('j'), :ctrl)
+}
+
 // Returns false for an event that means nothing here.
 fn handle(edit app: App, event: tui.Event, print_columns: Int) -> Bool {
   app.notice = ""
   match event {
     :paste(text) => app.editor.insert(text)
     :key(:char(char), :plain) => app.editor.insert("{char}")
-    :key(:enter, _) => app.editor.insert("\n")
-    :key(:backspace, _) => app.editor.delete_backward()
+    :key(:enter, _) | :key(:char('j'), :ctrl) => app.editor.insert("\n")
+    :key(:backspace, _) | :key(:char('h'), :ctrl) => app.editor.delete_backward()
     :key(:delete, _) => app.editor.delete_forward()
     :key(:tab, _) => app.editor.switch_side()
     :key(:char('b'), :ctrl) => app.editor.mark_boundary()
