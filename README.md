@@ -63,7 +63,7 @@ These hold for any print and any table. They start from the table as it was read
 **Cells**
 - A paragraph's cells are whole signs, each with exactly the table's dots for its print or for a named indicator, or else a space or the place of a missing character. The signs follow the print's order, and every character has exactly one besides its indicators.
 - No word has a blank cell inside it, which the reader would take for a space.
-- Capital, end of capitals and number signs are just where the rules in NOTES.md put them, and so is the letter sign that ends a number. Each comes straight before its sign. Punctuation that isn't part of a contraction has the letter sign just where the rule above puts it. The only other indicator is a letter sign before a letter, and which letters get that one is only tested.
+- Capital, end of capitals and number signs are just where the rules in NOTES.md put them, and so is the letter sign that ends a number. Each comes straight before its sign. Otherwise, punctuation that isn't part of a contraction has the letter sign just where it would be read as one, by the rule above. The only other indicator is a letter sign before a letter, and which words and runs of letters get that one is only tested. Nothing has two letter signs.
 - A contraction never crosses a marked boundary or hides an indicator. It's only used for its own letters, in a place that the table allows, and where it isn't forbidden with either apostrophe. One that's only for the start of a word has no letter anywhere before it in that word, and likewise for the end. That contractions are used at all, and give the fewest cells, is only tested.
 
 **Lines and pages**

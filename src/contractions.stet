@@ -91,6 +91,18 @@ fn is_placed(
       and suits_whole_word(braille, word, from, to, places)
   }
 
+  // Nor is it any stricter than the table, or punctuation could go without its letter sign.
+  spec spot = place(braille, word, core, from, to)
+  claim result
+    == (places.has(spot)
+      and (places.has(:middle) or every at, item in word {
+        if (spot is :start and at < from) or (spot is :end and to <= at) {
+          item is :boundary
+            or print.is_kind(braille, item, :sign)
+            or print.is_kind(braille, item, :numeric)
+        }
+      }))
+
   own = place(braille, word, core, from, to)
   places.has(own) and match own {
     :start => places.has(:middle) or from <= core.from
