@@ -1,10 +1,7 @@
 # Notes
 
 ## Open questions about the spec
-- Does "in one word" mean one occurrence, or that spelling throughout the letter? It's taken as the one occurrence at the caret, since "Will" the name and "will" the verb may need different answers.
-- May pages be saved while a character is missing from the table? They may not: any stand-in cell would mean something else to the reader, who can't check it against the print.
-- Does a word end before its "'s"? For a contraction's place it doesn't, so one that's allowed only at the `end` is used in "Emily" and not in "Emily's". That may cost a cell, but can't be misread.
-- The spec names no braille code and no file formats. The table's format is this program's own, and pages are BRF, which embossers take.
+There are none.
 
 ## Rules that must always hold
 1. Every braille cell traces to its print characters or to a named indicator rule, and none of what I typed is left out.
@@ -25,9 +22,11 @@
 - Of two ways to write a word in as few cells, the one whose contractions' positions in the table add up to less wins. Indicators aren't counted among those cells.
 - A contraction isn't used if an indicator would have to go inside it.
 - A boundary doesn't end a word, so the "ing" of "s¦ing" is still at the end of one.
-- Forbidding goes by a contraction's letters, so forbidding "the" leaves "there" alone. In one word, it lasts until it's allowed again or all of that word's characters are deleted.
+- A word doesn't end before its "'s", so a contraction that's allowed only at the `end` is used in "Emily" and not in "Emily's".
+- Forbidding goes by a contraction's letters, so forbidding "the" leaves "there" alone. "In one word" is the one occurrence at the caret, where it lasts until it's allowed again or all of that word's characters are deleted.
 - Lines end only at spaces, which are dropped there, as is an indent that leaves no room for the first word. A word that's longer than a line starts a new one, and is divided with the continuation sign.
 - The count of cells includes the blank ones within lines. A missing character counts as one until it's replaced.
+- Pages are refused while a character is missing from the table, since any stand-in cell would mean something else to the reader.
 - A tab is a character like any other, so it's reported unless the table has it.
 - Pages have no numbers, headings or margins of their own. A page has at least 2 cells and 1 line.
 - A table is refused if it repeats an entry, or has a contraction that's no shorter than its letters or isn't made of its own letters and signs. The continuation sign is one cell.

@@ -55,7 +55,7 @@ Besides ending a number, the letter sign goes before print whose cells would be 
 
 That doesn't apply after a digit in the word, where nothing is contracted. Bans and boundaries make no difference, since the reader can't see them. Nothing gets two letter signs, and they never change a word's choice of contractions.
 
-There's a limit: several signs in a row, or a sign together with letters, can still match a contraction.
+There's a limit: several signs in a row, or a sign together with letters, can still match a contraction. So can a separator, or an indicator together with what follows it.
 
 ## What's proved
 These hold for any print and any table. They start from the table as it was read, and cover the calls that return, so they don't rule out a panic.
@@ -84,10 +84,10 @@ These hold for any print and any table. They start from the table as it was read
 Each save of the pages checks that they won't replace the letter, its table or the text that `--from` names in that run. Each save of the letter checks that no other program has changed its file. That these checks give the right answers is only tested.
 
 ## What's only tested
-Besides what's named above: reading the table, looking characters up in it, telling capitals from small letters, that nothing is contracted after a digit, the caret, undo, the dialogs and when the letter is saved.
+Besides what's named above: reading the table, looking characters up in it, telling capitals from small letters, that nothing is contracted after a digit, the caret, undo, the keys, the dialogs and when the letter is saved.
 
 - A slow transcriber (src/model.tests) tries every way to write print with capitals, digits, punctuation, boundaries and forbidden contractions, and has to agree cell for cell.
-- A reader (src/reader.tests) has to get the print back from the cells alone. If the table's signs are all different, there has to be no other reading.
+- A reader (src/reader.tests) has to get the print back from the cells alone, while taking any lone mark or whole run of letters for a contraction that it matches, unless it has the letter sign. If the table's signs are all different, there has to be no other reading.
 - Both use the sample table and made-up ones, which they read for themselves.
 - The braille pane and the status line are compared with the BRF bytes, and editing with a plain list.
 - Saving is tried under disk faults and kills, and with two copies of the program on one letter.
