@@ -1,7 +1,7 @@
 # Notes
 
 ## Open questions about the spec
-There are none.
+- How should "can't" be written if it's forbidden, while the table allows "can" `joined`? Today "can" is contracted, which gives the cells of the forbidden contraction. So the word gets the letter sign, and reads as "c't". Forbidding "can" too avoids that, and the sample table has no such entries.
 
 ## Rules that must always hold
 1. Every braille cell traces to its print characters or to a named indicator rule, and none of what I typed is left out.
