@@ -1,18 +1,22 @@
 # Notes
 
 ## Open questions about the spec
-- How should "can't" be written if it's forbidden, while the table allows "can" `joined`? Today "can" is contracted, which gives the cells of the forbidden contraction. So the word gets the letter sign, and reads as "c't". Forbidding "can" too avoids that, and the sample table has no such entries.
+- Should a heading stay with its text on a page that's narrower than 10 cells? Every style acts as plain there, so I took it that there are no headings for rule 11 to keep. Marks and page numbers still work.
+- Should Backspace restore a mark after Enter at the very start of a marked paragraph? The empty first part keeps the mark, and joining takes the second's, so the mark goes. That follows the rules as given, and Ctrl-Z brings it back.
 
 ## Rules that must always hold
-1. Every braille cell traces to its print characters or to a named indicator rule, and none of what I typed is left out.
+1. Every braille cell traces to its print characters, to a named indicator rule, to its paragraph's style or to its page's number, and none of what I typed is left out.
 2. A contraction never crosses a boundary that I've marked.
 3. A contraction is only used in a part of the word where my table allows it, and never where I've forbidden it, whichever apostrophe it has.
 4. No line is wider than the page, and no page has too many lines.
 5. A character that's missing from my table is reported, and never reaches the embosser as something else.
-6. The cell count and the page breaks on the screen are those of the saved pages.
+6. The cell count and the pages on the screen are those that are saved.
 7. My letter and its marks aren't lost, and saving pages never overwrites my letter or my table.
 8. Saving the pages never replaces a file that holds anything but braille pages.
 9. A lone punctuation mark in a word, or a whole run of letters, is never saved so that it reads as a contraction that my table allows there.
+10. Layout never loses, changes or reorders a cell of my text.
+11. A heading is never parted from the start of its text when one page could hold both, unless I've marked a new page between them.
+12. Page numbers go up by one.
 
 ## Other rules
 - One capital gets the capital sign, and two or more in a row get the capital word sign. If small letters follow that directly, the end of capitals sign goes between.
@@ -24,11 +28,19 @@
 - A boundary doesn't end a word, so the "ing" of "s¦ing" is still at the end of one.
 - A word doesn't end before its "'s", so a contraction that's allowed only at the `end` is used in "Emily" and not in "Emily's".
 - Forbidding goes by a contraction's letters, so forbidding "the" leaves "there" alone. "In one word" is the one occurrence at the caret, where it lasts until it's allowed again or all of that word's characters are deleted.
-- Lines end only at spaces, which are dropped there, as is an indent that leaves no room for the first word. A word that's longer than a line starts a new one, and is divided with the continuation sign.
-- The count of cells includes the blank ones within lines. A missing character counts as one until it's replaced.
+- Lines end only at spaces, which are dropped there, as is an indent that leaves no room for the first word. A word is divided, with the continuation sign, only if it starts a line and doesn't fit the room that its style leaves there.
+- The count of cells includes the blank ones within and before lines, and a page's number counts as a full line. A missing character counts as one until it's replaced.
 - Pages are refused while a character is missing from the table, since any stand-in cell would mean something else to the reader.
 - A tab is a character like any other, so it's reported unless the table has it.
-- Pages have no numbers, headings or margins of their own. A page has at least 2 cells and 1 line.
+- A page has at least 2 cells and 1 line, or 2 lines if it's numbered.
+- A paragraph is plain, body (first line indented by 2), a list item (later lines indented by 2) or a heading (centred, in the page's width less 6). All but plain drop the spaces at their ends, and all act as plain on pages narrower than 10 cells.
+- Each part of a split paragraph keeps its style, and only the first keeps its mark. Paragraphs added at a heading's very end are plain. Joining two keeps the first's style and mark, or the second's if the first is empty.
+- A marked paragraph starts a new page. So does a heading, if it and what follows up to the next line of text would only fit on a fresh one.
+- Pages may be numbered from 1 to 9999 on, at the right of their top lines. They're refused if a number is wider than the page, or needs a digit that the table lacks.
+- A paragraph is blank if it raises no dot, so a plain one of spaces, or of no-break spaces, doesn't count as a heading's text. It's empty only if it holds nothing at all, not even a space or a boundary.
+- Page Up and Page Down go to the adjacent page's same line, or its nearest line of text. With no such page, they go to that end of the letter.
+- Going up or down in the braille keeps the caret's column on the page, as nearly as the line's text allows.
+- Choosing a style that changes nothing makes no undo step, and doesn't make the saved pages old.
 - A table is refused if it repeats an entry, or has a contraction that's no shorter than its letters or isn't made of its own letters and signs. The continuation sign is one cell.
 - A `sign` or a `numeric` that has a blank cell counts as a `separator`, since the reader takes that cell for a space. A table is refused if a letter, a digit, a contraction or an indicator has one.
 - The letter is saved within about a second of a change, and on leaving, even by Ctrl-C or a signal. If that last save fails, the file's contents are printed and the exit code is 1.
@@ -36,4 +48,4 @@
 - Pages are refused while the letter has no file of its own, since until then `--pages` could name that file unnoticed.
 - Pages are refused if `--pages` names a folder, a pipe or a device.
 - In a dialog, a line feed doesn't stand for Enter, and is ignored.
-- Undo goes back 200 steps, where a typed word is one step. It isn't kept after quitting. It works in the list of contractions too, and does nothing while the page size is being set.
+- Undo goes back 200 steps, where a typed word is one step. It isn't kept after quitting. It works in the list of contractions too, and does nothing while a style or the page size is being set.

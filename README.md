@@ -57,6 +57,8 @@ That doesn't apply after a digit in the word, where nothing is contracted. Bans 
 
 There's a limit: several signs in a row, or a sign together with letters, can still match a contraction. So can a separator, or an indicator together with what follows it.
 
+There's another if your table allows "can" `joined` and you forbid "can't". It should read as "can't", but "can" is still contracted, so the word gets the letter sign and reads as "c't". To get round that, forbid "can" in that word too. The sample table isn't affected.
+
 ## What's proved
 These hold for any print and any table. They start from the table as it was read, and cover the calls that return, so they don't rule out a panic.
 
