@@ -3,7 +3,7 @@ import unicode
 import ./code { Code }
 import ./print { Item, Span }
 import ./translate { Cell }
-import ./wrap { Line, Width }
+import ./wrap { Line, Room, Width }
 
 pub type Height = Size where it >= 1
 
@@ -54,7 +54,7 @@ fn typeset(take items: List<Item>, braille: Code, forbidden: [Text], width: Widt
   claim wrap.is_layout(
     result.lines,
     translate.paragraph(braille, old items, forbidden),
-    width,
+    Room { first: width, later: width },
     braille.indicator(:continuation)[0],
   )
 
@@ -62,7 +62,8 @@ fn typeset(take items: List<Item>, braille: Code, forbidden: [Text], width: Widt
   claim result.marks_missing(braille)
 
   cells = translate.paragraph(braille, items, forbidden)
-  lines = wrap.lines(cells, width, braille.indicator(:continuation)[0])
+  lines =
+    wrap.lines(cells, Room { first: width, later: width }, braille.indicator(:continuation)[0])
   missing = missing_in(cells)
 
   // A missing character's cell isn't a space, so it can't be dropped where a line ends.

@@ -5,6 +5,14 @@ import ./translate { Cell }
 // A line needs room for one cell and the continuation sign.
 pub type Width = Size where it >= 2
 
+// How many cells fit on a paragraph's first line, and on each of the others.
+pub data Room { first: Width, later: Width }
+
+// Lines count from 0.
+pub fn Room.on(self, line: Int) -> Width {
+  if line == 0 { @first } else { @later }
+}
+
 pub type Line = List<Cell>
 
 fn is_space(cell: Cell) -> Bool { cell.origin is :space }
@@ -26,7 +34,7 @@ spec fn holds(line: Line, cells: [Cell], stretch: Stretch, width: Int, continuat
   if not (0 <= from <= to <= cells.size) { return false }
   if not stretch.is_divided { return line == cells[from..to] }
 
-  // What's left of the word is longer than a whole line.
+  // What's left of the word is longer than this whole line.
   from < to < from + width < cells.size
     and every at in from..from + width + 1 { cells[at].origin is not :space }
     and line
@@ -44,7 +52,8 @@ spec fn is_break(cells: [Cell], line: Stretch, next: Int, width: Int) -> Bool {
 
 // Whether the line after these may start at `next`. A divided word goes straight on. A paragraph
 // only loses its indent if that leaves no room for the first word.
-spec fn may_start_at(cells: [Cell], earlier: [Stretch], next: Int, width: Int) -> Bool {
+spec fn may_start_at(cells: [Cell], earlier: [Stretch], next: Int, room: Room) -> Bool {
+  width = if earlier.size <= 1 { room.first } else { room.later }
   last =
     earlier.last() else return next == 0 or is_break(cells, Stretch { from: 0, to: 0 }, next, width)
   if last.is_divided {
@@ -58,12 +67,12 @@ spec fn are_first_lines(
   lines: [Line],
   cells: [Cell],
   stretches: [Stretch],
-  width: Int,
+  room: Room,
   continuation: Dots,
 ) -> Bool {
   stretches.size == lines.size and every at in 0..lines.size {
-    holds(lines[at], cells, stretches[at], width, continuation)
-      and may_start_at(cells, stretches[..at], stretches[at].from, width)
+    holds(lines[at], cells, stretches[at], room.on(at), continuation)
+      and may_start_at(cells, stretches[..at], stretches[at].from, room)
   }
 }
 
@@ -71,19 +80,19 @@ spec fn are_all_lines(
   lines: [Line],
   cells: [Cell],
   layout: Layout,
-  width: Int,
+  room: Room,
   continuation: Dots,
 ) -> Bool {
-  are_first_lines(lines, cells, layout.stretches, width, continuation)
+  are_first_lines(lines, cells, layout.stretches, room, continuation)
     and layout.stretches.last() is some(last)
     and not last.is_divided
     and (last.from < last.to or lines.size == 1)
-    and (last.to == cells.size or is_break(cells, last, cells.size, width))
+    and (last.to == cells.size or is_break(cells, last, cells.size, room.on(lines.size - 1)))
 }
 
-// Whether the lines are the cells, cut only at spaces or inside a word that no line could hold.
-pub spec fn is_layout(lines: [Line], cells: [Cell], width: Int, continuation: Dots) -> Bool {
-  any layout: Layout { are_all_lines(lines, cells, layout, width, continuation) }
+// Whether the lines are the cells, cut only at spaces or inside a word that its line can't hold.
+pub spec fn is_layout(lines: [Line], cells: [Cell], room: Room, continuation: Dots) -> Bool {
+  any layout: Layout { are_all_lines(lines, cells, layout, room, continuation) }
 }
 
 pub proof fn keeps_text(all: [Line], cells: [Cell]) {
@@ -95,10 +104,11 @@ pub proof fn keeps_text(all: [Line], cells: [Cell]) {
   }
 }
 
-// Lines end at spaces, which are dropped there. Only a word that's longer than a whole line is
-// divided, and each part but its last ends in `continuation`. An empty paragraph is a blank line.
-pub fn lines(cells: [Cell], width: Width, continuation: Dots) -> List<Line> {
-  claim result.size > 0 and every line in result { line.size <= width }
+// Lines end at spaces, which are dropped there. A word is only divided if it starts a line and
+// doesn't fit there, and each part but its last ends in `continuation`. An empty paragraph is a
+// blank line.
+pub fn lines(cells: [Cell], room: Room, continuation: Dots) -> List<Line> {
+  claim result.size > 0 and every at, line in result { line.size <= room.on(at) }
 
   // No cell is lost, added or moved, apart from spaces and continuation signs.
   claim result.flat_map(line => line.filter(is_text)) == cells.filter(is_text)
@@ -107,19 +117,20 @@ pub fn lines(cells: [Cell], width: Width, continuation: Dots) -> List<Line> {
   }
 
   // No words run together or come apart, and only a divided word has the continuation sign.
-  claim is_layout(result, cells, width, continuation)
+  claim is_layout(result, cells, room, continuation)
 
   var done = List<Line>(), at: Size = 0
   spec var stretches = List<Stretch>()
-  while cells.size - at > width {
-    invariant are_first_lines(done, cells, stretches, width, continuation)
-      and may_start_at(cells, stretches, at, width)
+  while cells.size - at > room.on(done.size) {
+    invariant are_first_lines(done, cells, stretches, room, continuation)
+      and may_start_at(cells, stretches, at, room)
     invariant if stretches.last() is some(last) and last.is_divided {
       at < cells.size and cells[at].origin is not :space
     }
 
     invariant done.flat_map(line => line.filter(is_text)) == cells[..at].filter(is_text)
 
+    width = room.on(done.size)
     if cells[at..at + width + 1].find_last_where(is_space) is some(space) {
       var end = at + space, next = at + space + 1
       while end > at and is_space(cells[end - 1]) { end -= 1 }
@@ -149,7 +160,7 @@ pub fn lines(cells: [Cell], width: Width, continuation: Dots) -> List<Line> {
     spec stretches += [Stretch { from: at, to: cells.size }]
   }
 
-  prove are_all_lines(done, cells, Layout { stretches }, width, continuation)
+  prove are_all_lines(done, cells, Layout { stretches }, room, continuation)
   done
 }
 

@@ -1,12 +1,13 @@
 import ./samples { ascii, english, marked }
 import ./translate
 
-fn wrapped(text: Str, width: Width) -> List<Line> {
-  lines(translate.paragraph(english, marked(text), []), width, english.indicator(:continuation)[0])
+fn wrapped(text: Str, first: Width, later: Width? = none) -> List<Line> {
+  room = Room { first, later: later else first }
+  lines(translate.paragraph(english, marked(text), []), room, english.indicator(:continuation)[0])
 }
 
-fn shown(text: Str, width: Width) -> Text {
-  wrapped(text, width).map(line => ascii(line)).join("/")
+fn shown(text: Str, first: Width, later: Width? = none) -> Text {
+  wrapped(text, first, later).map(line => ascii(line)).join("/")
 }
 
 test "a line is filled by cells, and not by print characters" {
@@ -38,16 +39,28 @@ test "a sign isn't parted from its indicator or its other cells, if there's any 
   expect shown("é", 2) == `^"//e`
 }
 
+test "the first line has room of its own" {
+  expect shown("aa aa aa aa", 3, 5) == "aa/aa aa/aa"
+  expect shown("aa aa aa aa", 5, 3) == "aa aa/aa/aa"
+}
+
+test "a word is divided by the room on the line that it starts" {
+  expect shown("aaaaa", 3, 5) == `aa"/aaa`
+  expect shown("a aaaaa", 3, 5) == "a/aaaaa"
+  expect shown("a aaaaa", 5, 3) == `a/aa"/aaa`
+}
+
 type Narrow = Int where 2 <= it <= 12
 
 test "no cell is lost, no words run together, and no line is too wide" (
   keys: List<u8>,
-  width: Narrow,
+  first: Narrow,
+  later: Narrow,
 ) {
   text = keys.map(key => ["a", "B", "7", " ", " ", "day", "é", "|"][key % 8]).join("")
   var joined = ""
-  for line in wrapped(text, width) {
-    expect line.size <= width
+  for at, line in wrapped(text, first, later) {
+    expect line.size <= if at == 0 { first } else { later }
     is_continued = line.last()?.origin == :indicator(:continuation)
     joined.add(if is_continued { ascii(line[..line.size - 1]) } else { ascii(line) + " " })
   }
