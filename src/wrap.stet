@@ -15,7 +15,7 @@ pub fn Room.on(self, line: Int) -> Width {
 
 pub type Line = List<Cell>
 
-fn is_space(cell: Cell) -> Bool { cell.origin is :space }
+pub fn is_space(cell: Cell) -> Bool { cell.origin is :space }
 
 // Whether a cell is one that the layout has no say in.
 pub spec fn is_text(cell: Cell) -> Bool { cell.origin is not :space | :indicator(:continuation) }
