@@ -62,7 +62,7 @@ pub fn at_caret(letter: Letter, caret: Position) -> List<Choice> {
 fn keys_used(letter: Letter, paragraph: Size, word: Span) -> Set<List<Char>> {
   var keys = Set<List<Char>>()
   for line in letter.paragraphs[paragraph].lines {
-    for cell in line {
+    for cell in line.cells {
       if cell.origin is :contraction(id) and word.from <= cell.from < word.to {
         keys.add(code.ban_key(letter.braille.contractions[id].name()))
       }

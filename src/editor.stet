@@ -81,7 +81,7 @@ fn Editor.move_in_print(edit self, move: Move, columns: Int) {
 
 fn Editor.move_in_braille(edit self, move: Move) {
   spot = @spot()
-  size = link.line_at(@letter, spot).size
+  size = link.line_at(@letter, spot).cells.size
   match move {
     :left if spot.cell > 0 => @go_to_spot(Spot { ..spot, cell: spot.cell - 1 })
     :left => if @move_lines(-1) { @move_in_braille(:end) }
@@ -90,7 +90,7 @@ fn Editor.move_in_braille(edit self, move: Move) {
     :home => @go_to_spot(Spot { ..spot, cell: 0 })
     :end => @go_to_spot(Spot { ..spot, cell: size })
     else => {
-      @goal_column = @goal_column else spot.cell
+      @goal_column = @goal_column else link.column_of(@letter, spot)
       _ = @move_lines(if move is :up { -1 } else { 1 })
     }
   }
@@ -101,8 +101,7 @@ fn Editor.move_in_braille(edit self, move: Move) {
 fn Editor.move_lines(edit self, count: Int) -> Bool {
   spot = @spot()
   start = link.line_start(@letter, link.line_number(@letter, spot) + count) else return false
-  cell = min(@goal_column else spot.cell, link.line_at(@letter, start).size)
-  @go_to_spot(Spot { ..start, cell })
+  @go_to_spot(link.nearest_to(@letter, start, @goal_column else link.column_of(@letter, spot)))
   true
 }
 

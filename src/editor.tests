@@ -1,4 +1,5 @@
-import ./samples { letter_of, lines_of, print_of }
+import ./letter { Draft }
+import ./samples { letter_of, lines_of, print_of, styled }
 
 fn editor_after(text: Str, moves: [Move]) -> Editor {
   var editor = Editor(letter_of(text))
@@ -46,6 +47,27 @@ test "in the braille, the caret stops at each cell and the print follows" {
 
   editor.insert("!")
   expect print_of(editor.letter) == "The day!\nis" and not editor.is_in_braille()
+}
+
+test "in the braille, the caret skips an indent, and keeps its column on the page" {
+  var editor = Editor(styled(["aaaaaaaaa", "h: aaaaaa", "b:aaaaaaaa"]))
+  editor.switch_side()
+  editor.move(:home, 10)
+  editor.move(:left, 10)
+  expect editor.caret == Position { paragraph: 1, at: 7 }
+
+  editor.move(:home, 10)
+  expect editor.caret == Position { paragraph: 1, at: 1 }
+
+  editor.move(:down, 10)
+  expect editor.caret == Position { paragraph: 2, at: 5 }
+
+  editor.move(:home, 10)
+  editor.move(:up, 10)
+  expect editor.caret == Position { paragraph: 1, at: 1 }
+
+  editor.move(:up, 10)
+  expect editor.caret == Position { at: 2 }
 }
 
 test "page up and down go by pages of braille" {
@@ -179,11 +201,11 @@ test "after any steps the braille is current and the carets are in it, and all c
   for step in steps.first_items(undo_steps) {
     editor.take_step(step)
     letter = editor.letter
-    print_paragraphs = letter.paragraphs.map(each => copy each.items)
+    drafts = letter.paragraphs.map(each => Draft { items: each.items, format: each.format })
     expect letter.paragraphs
-      == Letter(letter.braille, letter.page, letter.forbidden, print_paragraphs).paragraphs
+      == Letter(letter.braille, letter.page, letter.forbidden, drafts).paragraphs
     expect editor.caret.at <= letter.items(editor.caret.paragraph).size
-    expect editor.spot().cell <= link.line_at(letter, editor.spot()).size
+    expect editor.spot().cell <= link.line_at(letter, editor.spot()).cells.size
   }
 
   for _ in steps { editor.undo() }

@@ -2,7 +2,7 @@
 import ./dots
 import ./letter { Letter }
 import ./print
-import ./wrap { Line }
+import ./styles { Line }
 
 pub data MissingCharacters {}
 
@@ -10,7 +10,9 @@ pub data MissingCharacters {}
 pub type Row = List<u8>
 
 pub spec fn is_row_of(row: [u8], line: Line) -> Bool {
-  row.size == line.size and every at, cell in line { row[at] == dots.ascii(cell.dots) }
+  row.size == line.width()
+    and every at in 0..line.indent { row[at] == ' ' }
+    and every at, cell in line.cells { row[line.indent + at] == dots.ascii(cell.dots) }
 }
 
 spec fn are_rows_of(all: [Row], lines: [Line]) -> Bool {
@@ -24,7 +26,11 @@ spec fn are_printable(all: [Row]) -> Bool {
   }
 }
 
-fn row_of(line: Line) -> Row { line.map(cell => dots.ascii(cell.dots)) }
+fn row_of(line: Line) -> Row {
+  var row = List.filled(line.indent, dots.ascii(dots.blank))
+  for cell in line.cells { row.push(dots.ascii(cell.dots)) }
+  row
+}
 
 fn rows(letter: Letter) -> List<Row> {
   claim fails == any paragraph in letter.paragraphs { paragraph.value.has_missing_cell() }
@@ -48,11 +54,11 @@ fn rows(letter: Letter) -> List<Row> {
     for at, line in paragraph.lines {
       invariant are_rows_of(all, earlier + paragraph.lines[..at])
       invariant every each in paragraph.lines[..at] {
-        every cell in each { cell.origin is not :missing }
+        every cell in each.cells { cell.origin is not :missing }
       }
 
       // Whatever stood in for the character would mean something else to the reader.
-      if line.any(cell => cell.origin is :missing) { fail MissingCharacters {} }
+      if line.cells.any(cell => cell.origin is :missing) { fail MissingCharacters {} }
       all.push(row_of(line))
     }
   }
@@ -146,7 +152,7 @@ proof fn file_is_counted(all: [List<Row>]) {
 
 proof fn rows_are_counted(all: [Row], lines: [Line]) {
   require are_rows_of(all, lines)
-  claim all.sum(row => row.size) == lines.sum(line => line.size)
+  claim all.sum(row => row.size) == lines.sum(line => line.width())
 
   if not all.is_empty() { rows_are_counted(all[..all.size - 1], lines[..all.size - 1]) }
 }

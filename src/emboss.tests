@@ -1,10 +1,34 @@
 import ./letter { PageSize }
-import ./samples { letter_of }
+import ./samples { letter_of, styled }
 
 test "lines and pages end where the page size says" {
   var letter = letter_of("Dear Ann,\n\nThe 2 of us")
   letter.set_page(PageSize { cells: 10, lines: 2 })
   expect brf(letter) == ",DE> ,ANN1\r\n\r\n\x0c,! #B ( U\r\n\x0c"
+}
+
+// The saved lines of each page, with · for a blank cell.
+fn saved(letter: Letter) -> List<List<Text>> {
+  file = brf(letter).utf8_lossy().replace(" ", "·")
+  file.trim_suffix("\x0c").split('\x0c').map(page => page.lines().map(line => Text(line)))
+}
+
+test "indents are saved and counted, and the blanks after a heading aren't" {
+  letter = styled([
+    "h:Club news",
+    "b:The roses by the gate have come out at last.",
+    "l:- Bring a jar of jam and a dish of mint.",
+  ])
+  expect letter.cell_count() == 83
+  expect saved(letter) == [
+    [
+      "·····,CLUB·NEWS",
+      "··,!·ROSES·BY·!·GATE",
+      `H·COME·\·AT·LA/4`,
+      "-·,BR+·A·J>·(·JAM·&",
+      "··A·4H·(·M9T4",
+    ],
+  ]
 }
 
 test "there are no pages while a character is missing" {

@@ -49,6 +49,11 @@ fn subject(editor: Editor) -> Position {
   }
 }
 
+fn is_before_text(letter: Letter, position: Position) -> Bool {
+  letter.paragraphs[position.paragraph].lines[0].cells.first() is some(cell)
+    and position.at < cell.from
+}
+
 pub fn draw(edit frame: Frame, editor: Editor) {
   (letter, position) = (editor.letter, subject(editor))
   cells = link.cells_for(letter, position)
@@ -59,6 +64,8 @@ pub fn draw(edit frame: Frame, editor: Editor) {
       match letter.items(position.paragraph).get(position.at) {
         none => "The end of a paragraph."
         some(:boundary) => "A boundary, which no contraction crosses."
+        some(_) if is_before_text(letter, position) =>
+          "A space that's dropped where the paragraph starts."
         some(_) => "A space that's dropped where the line ends."
       },
       panes.muted,

@@ -2,8 +2,9 @@
 import unicode
 import ./code { Code }
 import ./print { Item, Span }
+import ./styles { Line, Style }
 import ./translate { Cell }
-import ./wrap { Line, Room, Width }
+import ./wrap { Width }
 
 pub type Height = Size where it >= 1
 
@@ -13,18 +14,25 @@ pub data PageSize { cells: Width = 40, lines: Height = 25 }
 // The gap before an item of a paragraph, or at the paragraph's end.
 pub data Position { paragraph: Size = 0, at: Size = 0 }
 
+// How a paragraph is laid out.
+pub data Format { style: Style = :plain }
+
+// All of a paragraph but its braille.
+pub data Draft { items: List<Item>, format: Format = Format {} }
+
 // `missing` has the position of each item that the table lacks.
 pub type Paragraph {
   pub readonly items: List<Item>,
+  pub readonly format: Format,
   pub readonly lines: List<Line>,
   pub readonly cell_count: Int,
   pub readonly missing: List<Size>,
 }
-  claim @cell_count == @lines.sum(line => line.size)
+  claim @cell_count == @lines.sum(line => line.width())
 
 pub spec fn Paragraph.has_missing_cell(self) -> Bool {
   any line in @lines {
-    any cell in line { cell.origin is :missing }
+    any cell in line.cells { cell.origin is :missing }
   }
 }
 
@@ -38,42 +46,47 @@ spec fn Paragraph.marks_missing(self, braille: Code) -> Bool {
     and @has_missing_cell() == (@missing.size > 0)
 }
 
-fn typeset(take items: List<Item>, braille: Code, forbidden: [Text], width: Width) -> Paragraph {
-  claim result.items == old items
+fn typeset(
+  take items: List<Item>,
+  format: Format,
+  braille: Code,
+  forbidden: [Text],
+  width: Width,
+) -> Paragraph {
+  claim result.items == old items and result.format == format
   claim every line in result.lines {
-    every cell in line {
+    every cell in line.cells {
       cell.origin is :indicator(:continuation)
         or translate.is_traced(braille, old items, forbidden, cell)
     }
   }
 
   // The lines hold all of the translation.
-  claim result.lines.flat_map(line => line.filter(wrap.is_text))
+  claim result.lines.flat_map(line => line.cells.filter(wrap.is_text))
     == translate.paragraph(braille, old items, forbidden).filter(wrap.is_text)
 
-  claim wrap.is_layout(
-    result.lines,
+  claim result.lines == styles.lines(
     translate.paragraph(braille, old items, forbidden),
-    Room { first: width, later: width },
+    format.style,
+    width,
     braille.indicator(:continuation)[0],
   )
 
-  claim every line in result.lines { line.size <= width }
+  claim every line in result.lines { line.width() <= width }
   claim result.marks_missing(braille)
 
   cells = translate.paragraph(braille, items, forbidden)
-  lines =
-    wrap.lines(cells, Room { first: width, later: width }, braille.indicator(:continuation)[0])
+  lines = styles.lines(cells, format.style, width, braille.indicator(:continuation)[0])
   missing = missing_in(cells)
 
   // A missing character's cell isn't a space, so it can't be dropped where a line ends.
-  proof wrap.keeps_text(lines, cells)
+  proof wrap.keeps_text(lines.map(line => line.cells), cells)
 
   // It's therefore still in one of the lines.
   prove every cell in cells {
     if cell.origin is :missing {
       any line in lines {
-        any each in line { each.origin is :missing }
+        any each in line.cells { each.origin is :missing }
       }
     }
   }
@@ -83,8 +96,8 @@ fn typeset(take items: List<Item>, braille: Code, forbidden: [Text], width: Widt
   }
 
   var cell_count = 0
-  for line in lines { cell_count += line.size }
-  Paragraph { items, cell_count, lines, missing }
+  for line in lines { cell_count += line.width() }
+  Paragraph { items, format, cell_count, lines, missing }
 }
 
 fn missing_in(cells: [Cell]) -> List<Size> {
@@ -116,12 +129,13 @@ pub type Letter {
 
   // No edit makes a line wider than the page.
   claim every paragraph in @paragraphs {
-    every line in paragraph.lines { line.size <= @page.cells }
+    every line in paragraph.lines { line.width() <= @page.cells }
   }
 
   // No edit leaves a paragraph's braille out of date.
   claim every paragraph in @paragraphs {
-    paragraph.value == typeset(paragraph.items, @braille.value, @forbidden, @page.cells)
+    paragraph.value
+      == typeset(paragraph.items, paragraph.format, @braille.value, @forbidden, @page.cells)
   }
 
   // No edit hides a character that the table lacks.
@@ -129,6 +143,12 @@ pub type Letter {
 
 // The print and the marks of each paragraph.
 pub spec fn Letter.print(self) -> [List<Item>] { @paragraphs.map(each => each.items) }
+
+pub spec fn Letter.formats(self) -> [Format] { @paragraphs.map(each => each.format) }
+
+fn Letter.drafts(self) -> List<Draft> {
+  @paragraphs.map(each => Draft { items: each.items, format: each.format })
+}
 
 spec fn Letter.has_settings_of(self, other: Letter) -> Bool {
   identical(@braille, other.braille) and @page == other.page and @forbidden == other.forbidden
@@ -138,19 +158,22 @@ pub fn Letter.new(
   take braille: Frozen<Code>,
   page: PageSize,
   take forbidden: List<Text>,
-  take print_paragraphs: List<List<Item>>,
+  take drafts: List<Draft>,
 ) -> Letter {
   claim identical(result.braille, old braille)
     and result.page == page
     and result.forbidden == old forbidden
-  claim result.print()
-    == if (old print_paragraphs).is_empty() { [[]] } else { old print_paragraphs }
+  spec given = if (old drafts).is_empty() { [Draft { items: [] }] } else { old drafts }
+  claim result.print() == given.map(draft => draft.items)
+  claim result.formats() == given.map(draft => draft.format)
 
-  if print_paragraphs.is_empty() { print_paragraphs.push([]) }
+  if drafts.is_empty() { drafts.push(Draft { items: [] }) }
 
   var paragraphs = List<Frozen<Paragraph>>()
-  for items in take print_paragraphs {
-    paragraphs.push(Frozen.of(typeset(items, braille.value, forbidden, page.cells)))
+  for draft in take drafts {
+    paragraphs.push(
+      Frozen.of(typeset(draft.items, draft.format, braille.value, forbidden, page.cells))
+    )
   }
 
   Letter { braille, page, forbidden, paragraphs }
@@ -158,7 +181,8 @@ pub fn Letter.new(
 
 // Each line of the text is a paragraph.
 pub fn Letter.of_text(take braille: Frozen<Code>, text: Str) -> Letter {
-  Letter(braille, PageSize {}, [], split_paragraphs(text.trim_prefix("\u{feff}").trim_end()))
+  parts = split_paragraphs(text.trim_prefix("\u{feff}").trim_end())
+  Letter(braille, PageSize {}, [], parts.map(items => Draft { items }))
 }
 
 // An accent is joined to its letter, as a table lists it. A terminal pastes a line's end as CR.
@@ -172,11 +196,14 @@ pub spec fn Letter.lines(self) -> [Line] { @paragraphs.flat_map(each => each.lin
 
 pub fn Letter.items(self, paragraph: Size) -> [Item] { @paragraphs[paragraph].items }
 
-fn Letter.typeset(self, take items: List<Item>) -> Frozen<Paragraph> {
-  claim result.items == old items and result.value.marks_missing(@braille.value)
-  claim every line in result.lines { line.size <= @page.cells }
+pub fn Letter.format(self, paragraph: Size) -> Format { @paragraphs[paragraph].format }
 
-  Frozen.of(typeset(items, @braille.value, @forbidden, @page.cells))
+fn Letter.typeset(self, take items: List<Item>, format: Format) -> Frozen<Paragraph> {
+  claim result.items == old items and result.format == format
+  claim result.value.marks_missing(@braille.value)
+  claim every line in result.lines { line.width() <= @page.cells }
+
+  Frozen.of(typeset(items, format, @braille.value, @forbidden, @page.cells))
 }
 
 // The first part carries on from the position, and the rest of that paragraph follows the last.
@@ -204,20 +231,20 @@ pub fn Letter.insert(edit self, position: Position, text: Str) -> Position {
   end = Position { paragraph: position.paragraph + last, at: parts[last].size }
   parts[last].extend(items[position.at..])
 
-  typed = parts.map(part => @typeset(part))
+  typed = parts.map(part => @typeset(part, @format(position.paragraph)))
   @paragraphs = @paragraphs[..position.paragraph] + typed + @paragraphs[position.paragraph + 1..]
   end
 }
 
 pub fn Letter.insert_boundary(edit self, position: Position) {
   spec before = (old self).items(position.paragraph)
-  claim @has_settings_of(old self)
+  claim @has_settings_of(old self) and @formats() == (old self).formats()
   claim @print() == (old self).print()
     .with_item_at(position.paragraph, before[..position.at] + [:boundary] + before[position.at..])
 
   var items = copy @items(position.paragraph)
   items.insert(position.at, :boundary)
-  @paragraphs[position.paragraph] = @typeset(items)
+  @paragraphs[position.paragraph] = @typeset(items, @format(position.paragraph))
 }
 
 // Removes the item after the position, or at a paragraph's end joins the next one to it.
@@ -239,7 +266,14 @@ pub fn Letter.remove(edit self, position: Position) {
     items.extend(@paragraphs.remove(position.paragraph + 1).items)
   }
 
-  @paragraphs[position.paragraph] = @typeset(items)
+  @paragraphs[position.paragraph] = @typeset(items, @format(position.paragraph))
+}
+
+pub fn Letter.set_format(edit self, paragraph: Size, format: Format) {
+  claim @has_settings_of(old self) and @print() == (old self).print()
+  claim @formats() == (old self).formats().with_item_at(paragraph, format)
+
+  @paragraphs[paragraph] = @typeset(@items(paragraph), format)
 }
 
 // The position one step back, or none at the start of the letter.
@@ -264,14 +298,14 @@ pub fn Letter.end(self) -> Position {
 }
 
 pub fn Letter.set_page(edit self, page: PageSize) {
-  claim identical(@braille, old @braille)
+  claim identical(@braille, old @braille) and @formats() == (old self).formats()
   claim @page == page and @forbidden == old @forbidden and @print() == (old self).print()
 
-  self = Letter(@braille, page, @forbidden, @paragraphs.map(paragraph => copy paragraph.items))
+  self = Letter(@braille, page, @forbidden, @drafts())
 }
 
 pub fn Letter.forbid_everywhere(edit self, name: Str, is_forbidden: Bool) {
-  claim identical(@braille, old @braille)
+  claim identical(@braille, old @braille) and @formats() == (old self).formats()
   claim @page == old @page and @print() == (old self).print()
   claim every other: Text {
     code.is_banned(@forbidden, other)
@@ -284,7 +318,7 @@ pub fn Letter.forbid_everywhere(edit self, name: Str, is_forbidden: Bool) {
 
   var forbidden = @forbidden.filter(each => code.ban_key(each) != code.ban_key(name))
   if is_forbidden { forbidden.push(name) }
-  self = Letter(@braille, @page, forbidden, @paragraphs.map(paragraph => copy paragraph.items))
+  self = Letter(@braille, @page, forbidden, @drafts())
 }
 
 pub fn Letter.forbid_in_word(
@@ -295,7 +329,7 @@ pub fn Letter.forbid_in_word(
   is_forbidden: Bool,
 ) {
   spec before = (old self).items(paragraph)
-  claim @has_settings_of(old self)
+  claim @has_settings_of(old self) and @formats() == (old self).formats()
   claim @print() == (old self).print().with_item_at(paragraph, @items(paragraph))
   claim @items(paragraph).size == before.size and every at, item in @items(paragraph) {
     if word.from <= at < word.to {
@@ -312,12 +346,12 @@ pub fn Letter.forbid_in_word(
     print.allow(edit items[word.from..word.to], name)
   }
 
-  @paragraphs[paragraph] = @typeset(items)
+  @paragraphs[paragraph] = @typeset(items, @format(paragraph))
 }
 
-// The cells of every line, with the blank ones between words.
+// The cells of every line, with the blank ones before and between words.
 pub fn Letter.cell_count(self) -> Int {
-  claim result == @lines().sum(line => line.size)
+  claim result == @lines().sum(line => line.width())
 
   @paragraphs.sum(paragraph => paragraph.cell_count)
 }

@@ -1,4 +1,4 @@
-import ./samples { letter_of, lines_of, print_of }
+import ./samples { letter_of, lines_of, print_of, styled }
 
 const newsletter: Str = embed "../examples/newsletter.txt"
 
@@ -43,6 +43,16 @@ test "the counts follow the page size" {
 
   letter.set_page(PageSize { cells: 3, lines: 3 })
   expect letter.page_count() == 2
+}
+
+test "a style is remembered while the page is too narrow for it" {
+  var letter = styled(["Club news"])
+  letter.set_format(0, Format { style: :heading })
+  letter.set_page(PageSize { cells: 9 })
+  expect lines_of(letter) == [",club", "news"]
+
+  letter.set_page(PageSize { cells: 20 })
+  expect lines_of(letter) == ["     ,club news"] and letter.cell_count() == 15
 }
 
 test "forbidding reaches one word or every paragraph, and text that's typed later" {

@@ -2,7 +2,7 @@
 // corrected table takes effect when the letter is next opened.
 import json { Json }
 import ./code { Code }
-import ./letter { Height, Letter, PageSize }
+import ./letter { Draft, Height, Letter, PageSize }
 import ./print { Item }
 import ./wrap { Width }
 
@@ -64,7 +64,8 @@ pub fn decode(take braille: Frozen<Code>, contents: [u8]) -> Letter {
 
   saved = json.decode_saved<Saved>(contents)
   page = PageSize { cells: saved.cells_per_line, lines: saved.lines_per_page }
-  paragraphs = saved.paragraphs.map(parts => parts.flat_map(part => items_of(part)))
+  paragraphs =
+    saved.paragraphs.map(parts => Draft { items: parts.flat_map(part => items_of(part)) })
   Letter(braille, page, saved.forbidden_everywhere, paragraphs)
 }
 

@@ -27,7 +27,7 @@ test "any letter reads back the same" (
   forbidden: List<Text>,
   paragraphs: List<List<Item>>,
 ) {
-  letter = Letter(Frozen.of(english), page, forbidden, paragraphs)
+  letter = Letter(Frozen.of(english), page, forbidden, paragraphs.map(items => Draft { items }))
   read = decode(letter.braille, encode(letter))
   expect read.paragraphs == letter.paragraphs and read.page == page and read.forbidden == forbidden
 }

@@ -2,14 +2,24 @@
 import ./emboss
 import ./letter { Letter, Position }
 import ./print { Span }
+import ./styles { Line }
 import ./translate { Cell }
-import ./wrap { Line }
 
-// A cell in one of a paragraph's lines, or the gap after that line's last cell.
+// A cell in one of a paragraph's lines, or the gap after that line's last cell. An indent's
+// cells aren't counted, so a spot is never in one.
 pub data Spot { paragraph: Size = 0, line: Size = 0, cell: Size = 0 }
 
 pub fn line_at(letter: Letter, spot: Spot) -> read Line {
   letter.paragraphs[spot.paragraph].lines[spot.line]
+}
+
+// Where a spot is across the page, counting from 0.
+pub fn column_of(letter: Letter, spot: Spot) -> Int { line_at(letter, spot).indent + spot.cell }
+
+// The spot in this one's line that's nearest to a column of the page.
+pub fn nearest_to(letter: Letter, spot: Spot, column: Int) -> Spot {
+  line = line_at(letter, spot)
+  Spot { ..spot, cell: (column - line.indent).clamp(0, line.cells.size) }
 }
 
 // The first cell for the print at this position. A space that was dropped at the end of a line
@@ -17,28 +27,28 @@ pub fn line_at(letter: Letter, spot: Spot) -> read Line {
 pub fn spot_for(letter: Letter, position: Position) -> Spot {
   paragraph = position.paragraph
   lines = letter.paragraphs[paragraph].lines
-  for line, cells in lines {
-    cell = cells.find_where(each => each.to > position.at) else continue
+  for line, placed in lines {
+    cell = placed.cells.find_where(each => each.to > position.at) else continue
     if cell == 0 and line > 0 and letter.items(paragraph)[position.at].char() == ' ' {
-      return Spot { paragraph, line: line - 1, cell: lines[line - 1].size }
+      return Spot { paragraph, line: line - 1, cell: lines[line - 1].cells.size }
     }
 
     return Spot { paragraph, line, cell }
   }
 
-  Spot { paragraph, line: lines.size - 1, cell: lines[lines.size - 1].size }
+  Spot { paragraph, line: lines.size - 1, cell: lines[lines.size - 1].cells.size }
 }
 
 pub fn position_for(letter: Letter, spot: Spot) -> Position {
-  line = line_at(letter, spot)
-  at = if spot.cell < line.size { line[spot.cell].from } else { line.last()?.to else 0 }
+  cells = line_at(letter, spot).cells
+  at = if spot.cell < cells.size { cells[spot.cell].from } else { cells.last()?.to else 0 }
   Position { paragraph: spot.paragraph, at }
 }
 
 // The cells that come from the print at this position, with their indicators.
 pub fn cells_for(letter: Letter, position: Position) -> List<Cell> {
   lines = letter.paragraphs[position.paragraph].lines
-  lines.flat_map(line => line.filter(cell => cell.from <= position.at < cell.to))
+  lines.flat_map(line => line.cells.filter(cell => cell.from <= position.at < cell.to))
 }
 
 // All of the print that shares its cells with the item at this position.

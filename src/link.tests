@@ -34,12 +34,12 @@ test "every cell links to print that links back to it" (keys: List<u8>) {
   letter = narrow(keys.map(key => ["a", "B", "7", " ", "\n", "day", "é", "☃"][key % 8]).join(""))
   for number in 0..letter.lines_before(letter.paragraphs.size) {
     start = line_start(letter, number) else panic("the line was counted")
-    for at, cell in line_at(letter, start) {
+    for at, cell in line_at(letter, start).cells {
       position = position_for(letter, Spot { ..start, cell: at })
       expect cells_for(letter, position).has(cell)
 
       back = spot_for(letter, position)
-      expect line_at(letter, back)[back.cell].from == cell.from
+      expect line_at(letter, back).cells[back.cell].from == cell.from
     }
   }
 }

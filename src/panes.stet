@@ -65,7 +65,8 @@ pub fn draw_braille(edit frame: Frame, editor: Editor) {
   top = top_row(current, line_count + letter.page_count(), frame.rows)
 
   // A page that's wider than the pane scrolls sideways.
-  left = max(spot.cell + 1 - frame.columns, 0)
+  column = link.column_of(letter, spot)
+  left = max(column + 1 - frame.columns, 0)
   rows_per_page = min(height, line_count) + 1
   for y in 0..frame.rows {
     (page, row) = ((top + y) / rows_per_page, (top + y) % rows_per_page)
@@ -78,22 +79,32 @@ pub fn draw_braille(edit frame: Frame, editor: Editor) {
     }
   }
 
-  if editor.is_in_braille() { frame.cursor = (spot.cell - left, current - top) }
+  if editor.is_in_braille() { frame.cursor = (column - left, current - top) }
+}
+
+// A page may be far wider than the pane, so this only visits the columns that are in view.
+fn draw_blanks(edit frame: Frame, from: Int, to: Int, y: Int) {
+  for x in max(from, 0)..min(to, frame.columns) {
+    frame.put(x, y, "{dots.pattern(dots.blank)}", Style {})
+  }
 }
 
 fn draw_line(edit frame: Frame, editor: Editor, start: Spot, x: Int, y: Int) {
   (caret, width) = (editor.caret, editor.letter.page.cells)
   line = link.line_at(editor.letter, start)
-  for at, cell in line {
+  draw_blanks(edit frame, x, x + line.indent, y)
+  for at, cell in line.cells {
     is_linked = start.paragraph == caret.paragraph and cell.from <= caret.at < cell.to
-    frame.put(x + at, y, cell_glyph(cell), Style {
+    frame.put(x + line.indent + at, y, cell_glyph(cell), Style {
       ..origin_style(cell.origin),
       reverse: is_linked,
     })
   }
 
-  frame.put(x + width, y, "│" + "{line.size}".pad_start("{width}".size), muted)
-  if editor.spot() == (Spot { ..start, cell: line.size }) and not editor.is_in_braille() {
-    frame.put(x + line.size, y, if line.size == width { "│" } else { " " }, Style { reverse: true })
+  frame.put(x + width, y, "│" + "{line.width()}".pad_start("{width}".size), muted)
+  if editor.spot() == (Spot { ..start, cell: line.cells.size }) and not editor.is_in_braille() {
+    frame.put(x + line.width(), y, if line.width() == width { "│" } else { " " }, Style {
+      reverse: true,
+    })
   }
 }

@@ -1,8 +1,9 @@
 // What several modules' tests share.
 import ./code { Code }
 import ./dots
-import ./letter { Letter }
+import ./letter { Format, Letter, PageSize }
 import ./print { Item }
+import ./styles { Style }
 import ./table_file
 import ./translate { Cell }
 
@@ -22,6 +23,15 @@ pub fn ascii(cells: [Cell]) -> Text {
 
 pub fn letter_of(text: Str) -> Letter { Letter.of_text(Frozen.of(english), text) }
 
+// A letter on pages of 20 cells by 5 lines. A paragraph that begins like "h:" has that key's style.
+pub fn styled(paragraphs: [Str], page: PageSize = PageSize { cells: 20, lines: 5 }) -> Letter {
+  Letter(Frozen.of(english), page, [], paragraphs.map(text => {
+    (keys, some(rest)) = text.cut(':') else return letter.Draft { items: marked(text) }
+    style = Style.all.first_where(each => keys.chars.has(each.key)) else :plain
+    letter.Draft { items: marked(rest), format: Format { style } }
+  }))
+}
+
 // The letter's print, with | for a boundary and a line for each paragraph.
 pub fn print_of(letter: Letter) -> Text {
   letter.paragraphs
@@ -31,5 +41,7 @@ pub fn print_of(letter: Letter) -> Text {
 
 // The letter's lines, in Braille ASCII.
 pub fn lines_of(letter: Letter) -> List<Text> {
-  letter.paragraphs.flat_map(paragraph => paragraph.lines.map(line => ascii(line)))
+  letter.paragraphs.flat_map(
+    paragraph => paragraph.lines.map(line => " ".repeat(line.indent) + ascii(line.cells))
+  )
 }

@@ -1,7 +1,7 @@
 // A Session runs the view with no terminal.
 import ./dots { Dots }
 import ./letter { PageSize }
-import ./samples { letter_of, lines_of, print_of }
+import ./samples { letter_of, lines_of, print_of, styled }
 
 const left = "\x1b[D"
 const down = "\x1b[B"
@@ -41,6 +41,15 @@ test "Tab takes the cursor to the linked cell" {
 test "a boundary is shown in the print, and undoes the contraction" {
   screen = screen_of("mishap" + left.repeat(3) + "\x02")
   expect screen.contains("mis¦hap") and screen.contains("⠍⠊⠎⠓⠁⠏")
+}
+
+test "an indent is drawn and counted, and the cursor and the light skip it" {
+  var app = App(styled(["h: aa"]))
+  frame = frame_after(edit app, home + "\t")
+  expect frame.text().contains("│" + "\u{2800}".repeat(9) + "⠁⠁         │11│")
+  expect frame.cursor == (65, 2)
+  expect frame.text().contains("A space that's dropped where the paragraph starts.")
+  expect ui.highlighted_text(frame_after(edit app, "\x1b[C")).lines() == ["a", "⠁"]
 }
 
 test "page breaks are drawn between the right lines" {

@@ -13,7 +13,7 @@ pub fn Room.on(self, line: Int) -> Width {
   if line == 0 { @first } else { @later }
 }
 
-pub type Line = List<Cell>
+type Line = List<Cell>
 
 pub fn is_space(cell: Cell) -> Bool { cell.origin is :space }
 
