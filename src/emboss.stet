@@ -1,6 +1,7 @@
 // Writes a letter's pages as BRF, the Braille ASCII files that embossers take.
 import ./dots
 import ./letter { Letter }
+import ./paging { Page }
 import ./print
 import ./styles { Line }
 
@@ -66,20 +67,17 @@ fn rows(letter: Letter) -> List<Row> {
   all
 }
 
-// Whether each page has its own run of `height` lines, as far as they go.
-spec fn are_pages_of(all: [List<Row>], lines: [Line], height: Int) -> Bool {
-  every number, page in all {
-    page.size == min(height, lines.size - number * height) and every at, row in page {
-      lines.get(number * height + at) is some(line) and is_row_of(row, line)
+// Whether each page has its own run of lines.
+spec fn are_pages_of(all: [List<Row>], lines: [Line], breaks: [Page]) -> Bool {
+  all.size == breaks.size and every number, page in all {
+    page.size == breaks[number].to - breaks[number].from and every at, row in page {
+      lines.get(breaks[number].from + at) is some(line) and is_row_of(row, line)
     }
   }
 }
 
 pub fn pages(letter: Letter) -> List<List<Row>> {
   claim if succeeds { result.flat_map(page => page) == rows(letter) }
-  claim if succeeds {
-    every at in 0..result.size - 1 { result[at].size == letter.page.lines }
-  }
 
   claim if succeeds {
     every page in result {
@@ -88,28 +86,13 @@ pub fn pages(letter: Letter) -> List<List<Row>> {
   }
 
   claim if succeeds {
-    (result.size - 1) * letter.page.lines < letter.lines().size <= result.size * letter.page.lines
-  }
-
-  claim if succeeds {
     every page in result { are_printable(page) }
   }
 
-  claim if succeeds { are_pages_of(result, letter.lines(), letter.page.lines) }
+  claim if succeeds { are_pages_of(result, letter.lines(), letter.pages) }
 
   all = rows(letter)
-  var done = List<List<Row>>(), at: Size = 0
-  while at < all.size {
-    invariant at == min(done.size * letter.page.lines, all.size)
-      and (done.size - 1) * letter.page.lines < all.size
-    invariant are_pages_of(done, letter.lines(), letter.page.lines)
-
-    end = min(at + letter.page.lines, all.size)
-    done.push(copy all[at..end])
-    at = end
-  }
-
-  done
+  letter.pages.map(page => copy all[page.from..page.to])
 }
 
 pub const form_feed = '\x0c'

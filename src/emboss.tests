@@ -31,6 +31,12 @@ test "indents are saved and counted, and the blanks after a heading aren't" {
   ]
 }
 
+test "a page that ends early isn't padded" {
+  letter = styled(["one", "two", "six", "h:Club news", "", "ten"])
+  expect saved(letter) == [[`"O`, "TWO", "SIX"], ["·····,CLUB·NEWS", "", "T5"]]
+  expect saved(styled(["n:one", "n:two", "six"])) == [[`"O`], ["TWO", "SIX"]]
+}
+
 test "there are no pages while a character is missing" {
   expect brf(letter_of(each("☃", "fine\nand a\ttab"))) fails MissingCharacters {}
 }

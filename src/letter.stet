@@ -1,6 +1,8 @@
 // A letter: its print, the choices made about it, and its braille, which every edit keeps current.
 import unicode
 import ./code { Code }
+import ./dots
+import ./paging { Page }
 import ./print { Item, Span }
 import ./styles { Line, Style }
 import ./translate { Cell }
@@ -14,19 +16,20 @@ pub data PageSize { cells: Width = 40, lines: Height = 25 }
 // The gap before an item of a paragraph, or at the paragraph's end.
 pub data Position { paragraph: Size = 0, at: Size = 0 }
 
-// How a paragraph is laid out.
-pub data Format { style: Style = :plain }
+// How a paragraph is laid out. One that's marked starts a new page.
+pub data Format { style: Style = :plain, is_marked: Bool = false }
 
 // All of a paragraph but its braille.
 pub data Draft { items: List<Item>, format: Format = Format {} }
 
-// `missing` has the position of each item that the table lacks.
+// `missing` has the position of each item that the table lacks. A blank paragraph raises no dot.
 pub type Paragraph {
   pub readonly items: List<Item>,
   pub readonly format: Format,
   pub readonly lines: List<Line>,
   pub readonly cell_count: Int,
   pub readonly missing: List<Size>,
+  pub readonly is_blank: Bool,
 }
   claim @cell_count == @lines.sum(line => line.width())
 
@@ -97,7 +100,8 @@ fn typeset(
 
   var cell_count = 0
   for line in lines { cell_count += line.width() }
-  Paragraph { items, format, cell_count, lines, missing }
+  is_blank = missing.is_empty() and cells.all(cell => cell.dots == dots.blank)
+  Paragraph { items, format, cell_count, lines, missing, is_blank }
 }
 
 fn missing_in(cells: [Cell]) -> List<Size> {
@@ -124,6 +128,7 @@ pub type Letter {
   pub readonly page: PageSize,
   pub readonly forbidden: List<Text>,
   pub readonly paragraphs: List<Frozen<Paragraph>>,
+  pub readonly pages: List<Page>,
 }
   claim @paragraphs.size > 0
 
@@ -138,8 +143,15 @@ pub type Letter {
       == typeset(paragraph.items, paragraph.format, @braille.value, @forbidden, @page.cells)
   }
 
+  // No edit leaves the page breaks out of date.
+  claim @pages == paginate(@paragraphs, @page)
+
   // No edit hides a character that the table lacks.
   claim every paragraph in @paragraphs { paragraph.value.marks_missing(@braille.value) }
+
+fn paginate(paragraphs: [Frozen<Paragraph>], page: PageSize) -> List<Page> {
+  paging.pages(paragraphs, page.cells, page.lines)
+}
 
 // The print and the marks of each paragraph.
 pub spec fn Letter.print(self) -> [List<Item>] { @paragraphs.map(each => each.items) }
@@ -176,7 +188,7 @@ pub fn Letter.new(
     )
   }
 
-  Letter { braille, page, forbidden, paragraphs }
+  Letter { braille, page, forbidden, pages: paginate(paragraphs, page), paragraphs }
 }
 
 // Each line of the text is a paragraph.
@@ -206,6 +218,11 @@ fn Letter.typeset(self, take items: List<Item>, format: Format) -> Frozen<Paragr
   Frozen.of(typeset(items, format, @braille.value, @forbidden, @page.cells))
 }
 
+fn Letter.set_paragraph(edit self, paragraph: Size, take items: List<Item>, format: Format) {
+  @paragraphs[paragraph] = @typeset(items, format)
+  @pages = paginate(@paragraphs, @page)
+}
+
 // The first part carries on from the position, and the rest of that paragraph follows the last.
 spec fn with_parts(all: [List<Item>], position: Position, parts: [List<Item>]) -> [List<Item>] {
   items = all.get(position.paragraph) else return []
@@ -233,6 +250,7 @@ pub fn Letter.insert(edit self, position: Position, text: Str) -> Position {
 
   typed = parts.map(part => @typeset(part, @format(position.paragraph)))
   @paragraphs = @paragraphs[..position.paragraph] + typed + @paragraphs[position.paragraph + 1..]
+  @pages = paginate(@paragraphs, @page)
   end
 }
 
@@ -244,7 +262,7 @@ pub fn Letter.insert_boundary(edit self, position: Position) {
 
   var items = copy @items(position.paragraph)
   items.insert(position.at, :boundary)
-  @paragraphs[position.paragraph] = @typeset(items, @format(position.paragraph))
+  @set_paragraph(position.paragraph, items, @format(position.paragraph))
 }
 
 // Removes the item after the position, or at a paragraph's end joins the next one to it.
@@ -264,16 +282,17 @@ pub fn Letter.remove(edit self, position: Position) {
     _ = items.remove(position.at)
   } else {
     items.extend(@paragraphs.remove(position.paragraph + 1).items)
+    @pages = paginate(@paragraphs, @page)
   }
 
-  @paragraphs[position.paragraph] = @typeset(items, @format(position.paragraph))
+  @set_paragraph(position.paragraph, items, @format(position.paragraph))
 }
 
 pub fn Letter.set_format(edit self, paragraph: Size, format: Format) {
   claim @has_settings_of(old self) and @print() == (old self).print()
   claim @formats() == (old self).formats().with_item_at(paragraph, format)
 
-  @paragraphs[paragraph] = @typeset(@items(paragraph), format)
+  @set_paragraph(paragraph, @items(paragraph), format)
 }
 
 // The position one step back, or none at the start of the letter.
@@ -346,7 +365,7 @@ pub fn Letter.forbid_in_word(
     print.allow(edit items[word.from..word.to], name)
   }
 
-  @paragraphs[paragraph] = @typeset(items, @format(paragraph))
+  @set_paragraph(paragraph, items, @format(paragraph))
 }
 
 // The cells of every line, with the blank ones before and between words.
@@ -363,7 +382,7 @@ pub fn Letter.lines_before(self, paragraph: Size) -> Int {
   @paragraphs[..paragraph].sum(each => each.lines.size)
 }
 
-pub fn Letter.page_count(self) -> Int { @lines_before(@paragraphs.size).ceil_div(@page.lines) }
+pub fn Letter.page_count(self) -> Int { @pages.size }
 
 // Whether the letter has this character, and the table doesn't.
 pub spec fn Letter.lacks(self, char: Char) -> Bool {

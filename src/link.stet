@@ -111,12 +111,13 @@ pub fn page_line(letter: Letter, spot: Spot) -> PageLine {
   }
 
   number = line_number(letter, spot)
-  PageLine { page: number / letter.page.lines, line: number % letter.page.lines }
+  page = letter.pages.find_where(each => number < each.to) else panic("every line is on a page")
+  PageLine { page, line: number - letter.pages[page].from }
 }
 
 // The start of a page's line, or none if there's no such line.
 pub fn start_of(letter: Letter, place: PageLine) -> Spot? {
-  require place.page >= 0 and 0 <= place.line < letter.page.lines
+  require place.page >= 0 and place.line >= 0
   claim if emboss.pages(letter) returns pages {
     match result {
       some(spot) => is_saved_at(pages, place, letter, spot)
@@ -124,5 +125,7 @@ pub fn start_of(letter: Letter, place: PageLine) -> Spot? {
     }
   }
 
-  line_start(letter, place.page * letter.page.lines + place.line)
+  page = try letter.pages.get(place.page)
+  if place.line >= page.size() { return none }
+  line_start(letter, page.from + place.line)
 }

@@ -2,6 +2,7 @@
 import extra/tui { Frame, Style }
 import ./dots
 import ./editor { Editor }
+import ./letter { Letter }
 import ./link { PageLine, Spot }
 import ./print
 import ./print_rows
@@ -55,26 +56,34 @@ pub fn draw_print(edit frame: Frame, editor: Editor) {
   }
 }
 
+// The row of the braille pane that names this page.
+fn title_row(letter: Letter, page: Size) -> Int { letter.pages[page].from + page }
+
 // Each page begins with a row that names it, and each line ends with its count of cells.
 pub fn draw_braille(edit frame: Frame, editor: Editor) {
   (letter, spot) = (editor.letter, editor.spot())
-  height = letter.page.lines
-  line = link.line_number(letter, spot)
-  current = line + line / height + 1
-  line_count = letter.lines_before(letter.paragraphs.size)
-  top = top_row(current, line_count + letter.page_count(), frame.rows)
+  place = link.page_line(letter, spot)
+  current = title_row(letter, place.page) + 1 + place.line
+  top = top_row(
+    current,
+    letter.lines_before(letter.paragraphs.size) + letter.page_count(),
+    frame.rows,
+  )
 
   // A page that's wider than the pane scrolls sideways.
   column = link.column_of(letter, spot)
   left = max(column + 1 - frame.columns, 0)
-  rows_per_page = min(height, line_count) + 1
+
+  var page = place.page
+  while title_row(letter, page) > top { page -= 1 }
   for y in 0..frame.rows {
-    (page, row) = ((top + y) / rows_per_page, (top + y) % rows_per_page)
-    if page == letter.page_count() { break }
+    if page + 1 < letter.page_count() and title_row(letter, page + 1) == top + y { page += 1 }
+    row = top + y - title_row(letter, page)
     if row == 0 {
       title = "── Page {page + 1} of {letter.page_count()} "
       frame.put(0, y, title + "─".repeat(frame.columns), Style { color: :green })
-    } else if link.start_of(letter, PageLine { page, line: row - 1 }) is some(start) {
+    } else {
+      start = link.start_of(letter, PageLine { page, line: row - 1 }) else break
       draw_line(edit frame, editor, start, -left, y)
     }
   }

@@ -23,12 +23,13 @@ pub fn ascii(cells: [Cell]) -> Text {
 
 pub fn letter_of(text: Str) -> Letter { Letter.of_text(Frozen.of(english), text) }
 
-// A letter on pages of 20 cells by 5 lines. A paragraph that begins like "h:" has that key's style.
+// A letter on pages of 20 cells by 5 lines. A paragraph that begins like "h:" has that key's style,
+// and one that begins like "n:" or "nh:" is marked.
 pub fn styled(paragraphs: [Str], page: PageSize = PageSize { cells: 20, lines: 5 }) -> Letter {
   Letter(Frozen.of(english), page, [], paragraphs.map(text => {
     (keys, some(rest)) = text.cut(':') else return letter.Draft { items: marked(text) }
     style = Style.all.first_where(each => keys.chars.has(each.key)) else :plain
-    letter.Draft { items: marked(rest), format: Format { style } }
+    letter.Draft { items: marked(rest), format: Format { style, is_marked: keys.has('n') } }
   }))
 }
 

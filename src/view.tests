@@ -89,6 +89,13 @@ fn rows_for(file: Str) -> List<Text> {
   expected
 }
 
+test "the screen shows pages that end early" {
+  var app = App(styled(["a", "n:", "n:i", "o"]))
+  screen = frame_after(edit app, "").text()
+  expect braille_rows(screen) == rows_for("A\r\n\x0c\r\n\x0cI\r\nO\r\n\x0c")
+  expect screen.contains("Page 3 of 3, line 2 of 5")
+}
+
 type Small = Int where 1 <= it <= 9
 
 test "the screen shows the lines, page breaks and counts of the saved file" (
