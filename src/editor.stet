@@ -55,8 +55,8 @@ pub fn Editor.move(edit self, move: Move, columns: Int) {
   match move {
     :first => @go_to(Position {})
     :last => @go_to(@letter.end())
-    :page_up => if not @move_lines(-@letter.page.lines) { @go_to(Position {}) }
-    :page_down => if not @move_lines(@letter.page.lines) { @go_to(@letter.end()) }
+    :page_up => if not @move_pages(-1) { @go_to(Position {}) }
+    :page_down => if not @move_pages(1) { @go_to(@letter.end()) }
     _ if @is_in_braille() => @move_in_braille(move)
     _ => @move_in_print(move, columns)
   }
@@ -103,6 +103,15 @@ fn Editor.move_lines(edit self, count: Int) -> Bool {
   start = link.line_start(@letter, link.line_number(@letter, spot) + count) else return false
   @go_to_spot(link.nearest_to(@letter, start, @goal_column else link.column_of(@letter, spot)))
   true
+}
+
+// Goes to the same line of a later or earlier page, or to its last if it's shorter. Returns false
+// if there's no such page.
+fn Editor.move_pages(edit self, count: Int) -> Bool {
+  place = link.page_line(@letter, @spot())
+  page = @letter.pages.get(place.page + count) else return false
+  line = page.from + min(place.line, page.size() - 1)
+  @move_lines(line - link.line_number(@letter, @spot()))
 }
 
 // Goes to the next character that the table lacks, starting again from the top if need be.

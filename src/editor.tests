@@ -80,6 +80,21 @@ test "page up and down go by pages of braille" {
   expect editor.caret == editor.letter.end()
 }
 
+test "they go to the adjacent page's same line, or its nearest" {
+  var editor = Editor(styled(["one", "two", "six", "h:Club news", "", "ten", "n:aa", "n:a", "a"]))
+  for move in [Move.first, :down, :page_down] { editor.move(move, 10) }
+  expect editor.caret == Position { paragraph: 4 }
+
+  editor.move(:page_down, 10)
+  expect editor.caret == Position { paragraph: 6 }
+
+  for move in [Move.last, :page_up] { editor.move(move, 10) }
+  expect editor.caret == Position { paragraph: 6, at: 1 }
+
+  editor.move(:page_up, 10)
+  expect editor.caret == Position { paragraph: 3 }
+}
+
 test "the missing characters are visited in turn" {
   var editor = editor_after("a☃\n€", [])
   expect editor.find_missing() and editor.caret == Position { at: 1 }
