@@ -1,6 +1,6 @@
 // A letter with a caret in it. This module knows nothing about keys or drawing.
 import ./choices { Scope }
-import ./letter { Letter, PageSize, Position }
+import ./letter { Format, Letter, PageSize, Position }
 import ./link { Spot }
 import ./print_rows
 
@@ -194,6 +194,27 @@ pub fn Editor.set_page(edit self, page: PageSize) {
   caret = @caret
   @apply((edit letter) => {
     letter.set_page(page)
+    caret
+  })
+}
+
+// Sets the format of the caret's paragraph.
+pub fn Editor.set_format(edit self, format: Format) {
+  caret = @caret
+  if format == @letter.format(caret.paragraph) { return }
+
+  @apply((edit letter) => {
+    letter.set_format(caret.paragraph, format)
+    caret
+  })
+}
+
+pub fn Editor.make_plain_body(edit self) {
+  caret = @caret
+  if not @letter.paragraphs.any(each => each.format.style is :plain) { return }
+
+  @apply((edit letter) => {
+    letter.make_plain_body()
     caret
   })
 }

@@ -125,7 +125,22 @@ test "undo takes back a word or a mark at a time, and redo puts it back" {
   expect lines_of(editor.letter) == ["an !n"]
 }
 
+test "a change of format is one undo step, and a choice that changes nothing is none" {
+  var editor = editor_after("a\ni", [])
+  for _ in 0..2 { editor.set_format(Format { style: :heading }) }
+  for _ in 0..2 { editor.make_plain_body() }
+  expect editor.revision == 2 and lines_of(editor.letter).map(line => line.size) == [3, 20]
+
+  editor.undo()
+  expect lines_of(editor.letter).map(line => line.size) == [1, 20]
+
+  editor.undo()
+  expect lines_of(editor.letter) == ["a", "i"]
+}
+
 type Key = u8 where it < 8
+
+type Extra = u8 where it < 16
 
 const typed: List<Text> = ["t", "he", "A", "1", " ", "\n", "the end", "☃"]
 
@@ -137,7 +152,9 @@ type Step =
   | backward
   | forward
   | forbid(Scope, Bool)
-  | page(Key, Key)
+  | page(Extra, Key)
+  | format(Format)
+  | all_body
   | undo
   | redo
 
@@ -151,6 +168,8 @@ fn Editor.take_step(edit self, step: Step) {
     :forward => @delete_forward()
     :forbid(scope, is_forbidden) => @set_forbidden("the", scope, is_forbidden)
     :page(cells, lines) => @set_page(PageSize { cells: cells + 2, lines: lines + 1 })
+    :format(format) => @set_format(format)
+    :all_body => @make_plain_body()
     :undo => @undo()
     :redo => @redo()
   }
@@ -217,8 +236,8 @@ test "after any steps the braille is current and the carets are in it, and all c
     editor.take_step(step)
     letter = editor.letter
     drafts = letter.paragraphs.map(each => Draft { items: each.items, format: each.format })
-    expect letter.paragraphs
-      == Letter(letter.braille, letter.page, letter.forbidden, drafts).paragraphs
+    fresh = Letter(letter.braille, letter.page, letter.forbidden, drafts)
+    expect letter.paragraphs == fresh.paragraphs and letter.pages == fresh.pages
     expect editor.caret.at <= letter.items(editor.caret.paragraph).size
     expect editor.spot().cell <= link.line_at(letter, editor.spot()).cells.size
   }

@@ -235,6 +235,13 @@ spec fn with_parts(all: [List<Item>], position: Position, parts: [List<Item>]) -
     + all[position.paragraph + 1..]
 }
 
+// The format of the paragraphs that are split off at this position.
+fn Letter.format_after(self, position: Position) -> Format {
+  style = @format(position.paragraph).style
+  ends_heading = style is :heading and position.at == @items(position.paragraph).size
+  Format { style: if ends_heading { :plain } else { style } }
+}
+
 // Returns the position after the text.
 pub fn Letter.insert(edit self, position: Position, text: Str) -> Position {
   claim @has_settings_of(old self)
@@ -248,7 +255,9 @@ pub fn Letter.insert(edit self, position: Position, text: Str) -> Position {
   end = Position { paragraph: position.paragraph + last, at: parts[last].size }
   parts[last].extend(items[position.at..])
 
-  typed = parts.map(part => @typeset(part, @format(position.paragraph)))
+  (format, later) = (@format(position.paragraph), @format_after(position))
+  typed =
+    List.filled_by(parts.size, at => @typeset(parts[at], if at == 0 { format } else { later }))
   @paragraphs = @paragraphs[..position.paragraph] + typed + @paragraphs[position.paragraph + 1..]
   @pages = paginate(@paragraphs, @page)
   end
@@ -277,15 +286,17 @@ pub fn Letter.remove(edit self, position: Position) {
       before.without(at + 1).with_item_at(at, before[at] + before[at + 1])
     }
 
-  var items = copy @items(position.paragraph)
+  var items = copy @items(position.paragraph), format = @format(position.paragraph)
   if position.at < items.size {
     _ = items.remove(position.at)
-  } else {
-    items.extend(@paragraphs.remove(position.paragraph + 1).items)
-    @pages = paginate(@paragraphs, @page)
+    return @set_paragraph(position.paragraph, items, format)
   }
 
-  @set_paragraph(position.paragraph, items, @format(position.paragraph))
+  if items.is_empty() { format = @format(position.paragraph + 1) }
+  items.extend(@items(position.paragraph + 1))
+  @paragraphs[position.paragraph] = @typeset(items, format)
+  _ = @paragraphs.remove(position.paragraph + 1)
+  @pages = paginate(@paragraphs, @page)
 }
 
 pub fn Letter.set_format(edit self, paragraph: Size, format: Format) {
@@ -293,6 +304,15 @@ pub fn Letter.set_format(edit self, paragraph: Size, format: Format) {
   claim @formats() == (old self).formats().with_item_at(paragraph, format)
 
   @set_paragraph(paragraph, @items(paragraph), format)
+}
+
+pub fn Letter.make_plain_body(edit self) {
+  var drafts = @drafts()
+  for edit draft in drafts {
+    if draft.format.style is :plain { draft.format.style = :body }
+  }
+
+  self = Letter(@braille, @page, @forbidden, drafts)
 }
 
 // The position one step back, or none at the start of the letter.

@@ -55,6 +55,46 @@ test "a style is remembered while the page is too narrow for it" {
   expect lines_of(letter) == ["     ,club news"] and letter.cell_count() == 15
 }
 
+// Each paragraph's style by its key, with n if it's marked.
+fn formats_of(letter: Letter) -> Text {
+  letter.paragraphs
+    .map(each => "{each.format.style.key}{if each.format.is_marked { "n" } else { "" }}")
+    .join(" ")
+}
+
+test "every part of a split paragraph keeps its style, and only the first keeps the mark" {
+  (key, at) = (each("p", "b", "l", "h"), each(0, 1, 2))
+  var letter = styled(["{key}n:ab "])
+  _ = letter.insert(Position { at }, "x\n\ny")
+  expect formats_of(letter) == "{key}n {key} {key}"
+}
+
+test "paragraphs added at a heading's very end are plain" {
+  var letter = styled([each("hn:ab", "hn:"), "l:ab"], PageSize { cells: each(9, 20) })
+  _ = letter.insert(letter.end(), "\n")
+  _ = letter.insert(Position { at: letter.items(0).size }, "x\n\ny")
+  expect formats_of(letter) == "hn p p l l"
+}
+
+test "a join keeps the first's style and mark, or the second's if the first is empty" {
+  (first, second, expected) = each(
+    ("b:a", "hn:a", "b"),
+    ("bn: ", "h:a", "bn"),
+    ("b:|", "h:a", "b"),
+    ("", "hn:a", "hn"),
+    ("bn:", "l:", "l"),
+  )
+  var letter = styled([first, second])
+  letter.remove(Position { at: letter.items(0).size })
+  expect formats_of(letter) == expected
+}
+
+test "all the plain paragraphs can be made body" {
+  var letter = styled(["a", "h:a", "n:", "ln:a", "b:a"])
+  letter.make_plain_body()
+  expect formats_of(letter) == "b h bn ln b"
+}
+
 test "forbidding reaches one word or every paragraph, and text that's typed later" {
   var letter = letter_of("for for\nfor")
   letter.forbid_in_word(0, Span { from: 4, to: 7 }, "for", true)
