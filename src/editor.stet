@@ -110,7 +110,7 @@ fn Editor.move_lines(edit self, count: Int) -> Bool {
 fn Editor.move_pages(edit self, count: Int) -> Bool {
   place = link.page_line(@letter, @spot())
   page = @letter.pages.get(place.page + count) else return false
-  line = page.from + min(place.line, page.size() - 1)
+  line = page.from + min(place.line - @letter.page.number_lines(), page.size() - 1)
   @move_lines(line - link.line_number(@letter, @spot()))
 }
 

@@ -82,6 +82,10 @@ test "page up and down go by pages of braille" {
 
 test "they go to the adjacent page's same line, or its nearest" {
   var editor = Editor(styled(["one", "two", "six", "h:Club news", "", "ten", "n:aa", "n:a", "a"]))
+  if each(false, true) {
+    editor.set_page(PageSize { cells: 20, lines: 6, first_number: 1 })
+  }
+
   for move in [Move.first, :down, :page_down] { editor.move(move, 10) }
   expect editor.caret == Position { paragraph: 4 }
 
@@ -153,6 +157,7 @@ type Step =
   | forward
   | forbid(Scope, Bool)
   | page(Extra, Key)
+  | number(Key)
   | format(Format)
   | all_body
   | undo
@@ -168,6 +173,8 @@ fn Editor.take_step(edit self, step: Step) {
     :forward => @delete_forward()
     :forbid(scope, is_forbidden) => @set_forbidden("the", scope, is_forbidden)
     :page(cells, lines) => @set_page(PageSize { cells: cells + 2, lines: lines + 1 })
+    :number(first) =>
+      @set_page(PageSize { cells: @letter.page.cells, lines: 3, first_number: first + 1 })
     :format(format) => @set_format(format)
     :all_body => @make_plain_body()
     :undo => @undo()

@@ -1,6 +1,7 @@
 // Writes a letter's pages as BRF, the Braille ASCII files that embossers take.
 import ./dots
 import ./letter { Letter }
+import ./numbering
 import ./paging { Page }
 import ./print
 import ./styles { Line }
@@ -67,17 +68,27 @@ fn rows(letter: Letter) -> List<Row> {
   all
 }
 
-// Whether each page has its own run of lines.
-spec fn are_pages_of(all: [List<Row>], lines: [Line], breaks: [Page]) -> Bool {
+// The number ends in the line's last cell.
+fn number_row(letter: Letter, number: Int) -> Row {
+  cells = numbering.cells(letter.braille.value, number, letter.page.cells)
+  var row = List.filled(letter.page.cells - cells.size, dots.ascii(dots.blank))
+  for cell in cells { row.push(dots.ascii(cell)) }
+  row
+}
+
+// Whether each page has its own run of lines, below the `top` that its number takes.
+spec fn are_pages_of(all: [List<Row>], lines: [Line], breaks: [Page], top: Size) -> Bool {
   all.size == breaks.size and every number, page in all {
-    page.size == breaks[number].to - breaks[number].from and every at, row in page {
+    page.size == top + breaks[number].to - breaks[number].from and every at, row in page[top..] {
       lines.get(breaks[number].from + at) is some(line) and is_row_of(row, line)
     }
   }
 }
 
 pub fn pages(letter: Letter) -> List<List<Row>> {
-  claim if succeeds { result.flat_map(page => page) == rows(letter) }
+  claim if succeeds {
+    result.flat_map(page => page[letter.page.number_lines()..]) == rows(letter)
+  }
 
   claim if succeeds {
     every page in result {
@@ -89,10 +100,20 @@ pub fn pages(letter: Letter) -> List<List<Row>> {
     every page in result { are_printable(page) }
   }
 
-  claim if succeeds { are_pages_of(result, letter.lines(), letter.pages) }
+  claim if succeeds {
+    are_pages_of(result, letter.lines(), letter.pages, letter.page.number_lines())
+  }
 
   all = rows(letter)
-  letter.pages.map(page => copy all[page.from..page.to])
+  var done = List<List<Row>>()
+  for at, page in letter.pages {
+    var sheet = List<Row>()
+    if letter.page.number_of(at) is some(number) { sheet.push(number_row(letter, number)) }
+    sheet.extend(all[page.from..page.to])
+    done.push(sheet)
+  }
+
+  done
 }
 
 pub const form_feed = '\x0c'
@@ -141,10 +162,12 @@ proof fn rows_are_counted(all: [Row], lines: [Line]) {
 }
 
 pub fn brf(letter: Letter) -> List<u8> {
-  // The pages are refused exactly when the print has a character that the table lacks.
-  claim fails == any paragraph in letter.paragraphs {
-    any item in paragraph.items { print.is_missing(letter.braille.value, item) }
-  }
+  // The pages are refused exactly when the print has a character that the table lacks, or a
+  // page's number can't be written.
+  claim fails
+    == (letter.number_problem() is not none or any paragraph in letter.paragraphs {
+      any item in paragraph.items { print.is_missing(letter.braille.value, item) }
+    })
 
   claim if succeeds { result == file_bytes(pages(letter)) }
 

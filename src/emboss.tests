@@ -37,6 +37,33 @@ test "a page that ends early isn't padded" {
   expect saved(styled(["n:one", "n:two", "six"])) == [[`"O`], ["TWO", "SIX"]]
 }
 
+test "a page's top line holds its number, which counts among its lines and cells" {
+  letter = styled(["one", "two", "h:Club news", "", "ten"], PageSize {
+    cells: 20,
+    lines: 5,
+    first_number: 9,
+  })
+
+  expect letter.cell_count() == 62
+  expect saved(letter) == [
+    ["··················#I", `"O`, "TWO"],
+    ["·················#AJ", "·····,CLUB·NEWS", "", "T5"],
+  ]
+}
+
+test "there are no pages if a number can't be written" {
+  var letter = styled(["one", "two"], PageSize { cells: 3, lines: 2, first_number: 98 })
+  expect saved(letter) == [["#IH", `"O`], ["#II", "TWO"]]
+
+  letter.set_page(PageSize { ..letter.page, first_number: 99 })
+  expect brf(letter) fails numbering.Problem.too_wide(100)
+}
+
+test "numbers go on past 9999" {
+  letter = styled(["a", "a"], PageSize { cells: 6, lines: 2, first_number: 9999 })
+  expect saved(letter) == [["·#IIII", "A"], ["#AJJJJ", "A"]]
+}
+
 test "there are no pages while a character is missing" {
   expect brf(letter_of(each("☃", "fine\nand a\ttab"))) fails MissingCharacters {}
 }

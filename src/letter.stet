@@ -2,6 +2,7 @@
 import unicode
 import ./code { Code }
 import ./dots
+import ./numbering { FirstNumber }
 import ./paging { Page }
 import ./print { Item, Span }
 import ./styles { Line, Style }
@@ -10,8 +11,18 @@ import ./wrap { Width }
 
 pub type Height = Size where it >= 1
 
-// The usual size is that of 11 by 11½ inch braille paper.
-pub data PageSize { cells: Width = 40, lines: Height = 25 }
+// The usual size is that of 11 by 11½ inch braille paper. Without a first number, the pages have
+// no numbers.
+pub data PageSize { cells: Width = 40, lines: Height = 25, first_number: FirstNumber? = none }
+  where first_number is none or lines >= 2
+
+// How many of a page's lines its number takes, at the top.
+pub fn PageSize.number_lines(self) -> Size {
+  if @first_number is none { 0 } else { 1 }
+}
+
+// The number of a page, which is counted from 0.
+pub fn PageSize.number_of(self, page: Size) -> Int? { (try @first_number) + page }
 
 // The gap before an item of a paragraph, or at the paragraph's end.
 pub data Position { paragraph: Size = 0, at: Size = 0 }
@@ -150,7 +161,7 @@ pub type Letter {
   claim every paragraph in @paragraphs { paragraph.value.marks_missing(@braille.value) }
 
 fn paginate(paragraphs: [Frozen<Paragraph>], page: PageSize) -> List<Page> {
-  paging.pages(paragraphs, page.cells, page.lines)
+  paging.pages(paragraphs, page.cells, page.lines - page.number_lines())
 }
 
 // The print and the marks of each paragraph.
@@ -388,11 +399,14 @@ pub fn Letter.forbid_in_word(
   @set_paragraph(paragraph, items, @format(paragraph))
 }
 
-// The cells of every line, with the blank ones before and between words.
+// The cells of every line, with the blank ones before and between words. A page's number fills
+// its line.
 pub fn Letter.cell_count(self) -> Int {
-  claim result == @lines().sum(line => line.width())
+  claim result
+    == @lines().sum(line => line.width()) + @pages.size * @page.number_lines() * @page.cells
 
   @paragraphs.sum(paragraph => paragraph.cell_count)
+    + @pages.size * @page.number_lines() * @page.cells
 }
 
 // How many lines of braille come before a paragraph.
@@ -403,6 +417,16 @@ pub fn Letter.lines_before(self, paragraph: Size) -> Int {
 }
 
 pub fn Letter.page_count(self) -> Int { @pages.size }
+
+// What's wrong with the first of the pages' numbers that can't be written.
+pub fn Letter.number_problem(self) -> numbering.Problem? {
+  first = try @page.first_number
+  for number in first..first + @pages.size {
+    _ = numbering.cells(@braille.value, number, @page.cells) catch problem { return problem }
+  }
+
+  none
+}
 
 // Whether the letter has this character, and the table doesn't.
 pub spec fn Letter.lacks(self, char: Char) -> Bool {

@@ -23,10 +23,12 @@ test "the bans in a saved letter cover both apostrophes" {
 }
 
 test "any letter reads back the same" (
-  page: PageSize,
+  cells: Width,
+  lines: Height,
   forbidden: List<Text>,
   paragraphs: List<List<Item>>,
 ) {
+  page = PageSize { cells, lines }
   letter = Letter(Frozen.of(english), page, forbidden, paragraphs.map(items => Draft { items }))
   read = decode(letter.braille, encode(letter))
   expect read.paragraphs == letter.paragraphs and read.page == page and read.forbidden == forbidden

@@ -89,7 +89,8 @@ pub fn line_start(letter: Letter, number: Int) -> Spot? {
   none
 }
 
-// A line of the embossed pages. Both numbers count from 0.
+// A line of the embossed pages. Both numbers count from 0, and a page's own number is on its
+// line 0.
 pub data PageLine { page: Int, line: Int }
 
 // Whether the saved pages have the spot's line there.
@@ -112,20 +113,22 @@ pub fn page_line(letter: Letter, spot: Spot) -> PageLine {
 
   number = line_number(letter, spot)
   page = letter.pages.find_where(each => number < each.to) else panic("every line is on a page")
-  PageLine { page, line: number - letter.pages[page].from }
+  PageLine { page, line: letter.page.number_lines() + number - letter.pages[page].from }
 }
 
-// The start of a page's line, or none if there's no such line.
+// The start of a page's line, or none if there's no such line of text.
 pub fn start_of(letter: Letter, place: PageLine) -> Spot? {
   require place.page >= 0 and place.line >= 0
   claim if emboss.pages(letter) returns pages {
     match result {
       some(spot) => is_saved_at(pages, place, letter, spot)
-      none => not (pages.get(place.page) is some(page) and place.line < page.size)
+      none => not (pages.get(place.page) is some(page)
+        and letter.page.number_lines() <= place.line < page.size)
     }
   }
 
   page = try letter.pages.get(place.page)
-  if place.line >= page.size() { return none }
-  line_start(letter, page.from + place.line)
+  line = place.line - letter.page.number_lines()
+  if line < 0 or line >= page.size() { return none }
+  line_start(letter, page.from + line)
 }

@@ -4,6 +4,7 @@ import ./dots
 import ./editor { Editor }
 import ./letter { Letter }
 import ./link { PageLine, Spot }
+import ./numbering
 import ./print
 import ./print_rows
 import ./translate { Cell, Origin }
@@ -56,19 +57,18 @@ pub fn draw_print(edit frame: Frame, editor: Editor) {
   }
 }
 
-// The row of the braille pane that names this page.
-fn title_row(letter: Letter, page: Size) -> Int { letter.pages[page].from + page }
+// The row of the braille pane that names this page, or the end of the rows if it's past the last.
+fn title_row(letter: Letter, page: Size) -> Int {
+  text_above = if page == 0 { 0 } else { letter.pages[page - 1].to }
+  text_above + page * (1 + letter.page.number_lines())
+}
 
 // Each page begins with a row that names it, and each line ends with its count of cells.
 pub fn draw_braille(edit frame: Frame, editor: Editor) {
   (letter, spot) = (editor.letter, editor.spot())
   place = link.page_line(letter, spot)
   current = title_row(letter, place.page) + 1 + place.line
-  top = top_row(
-    current,
-    letter.lines_before(letter.paragraphs.size) + letter.page_count(),
-    frame.rows,
-  )
+  top = top_row(current, title_row(letter, letter.page_count()), frame.rows)
 
   // A page that's wider than the pane scrolls sideways.
   column = link.column_of(letter, spot)
@@ -82,6 +82,8 @@ pub fn draw_braille(edit frame: Frame, editor: Editor) {
     if row == 0 {
       title = "── Page {page + 1} of {letter.page_count()} "
       frame.put(0, y, title + "─".repeat(frame.columns), Style { color: :green })
+    } else if row == 1 and letter.page.number_of(page) is some(number) {
+      draw_number(edit frame, letter, number, -left, y)
     } else {
       start = link.start_of(letter, PageLine { page, line: row - 1 }) else break
       draw_line(edit frame, editor, start, -left, y)
@@ -98,6 +100,22 @@ fn draw_blanks(edit frame: Frame, from: Int, to: Int, y: Int) {
   }
 }
 
+fn draw_count(edit frame: Frame, count: Int, width: Int, x: Int, y: Int) {
+  frame.put(x + width, y, "│" + "{count}".pad_start("{width}".size), muted)
+}
+
+fn draw_number(edit frame: Frame, letter: Letter, number: Int, x: Int, y: Int) {
+  width = letter.page.cells
+  draw_blanks(edit frame, x, x + width, y)
+  draw_count(edit frame, width, width, x, y)
+  cells = numbering.cells(letter.braille.value, number, width) catch _ {
+    return frame.put(x + width - 1, y, "?", alarm)
+  }
+
+  patterns = cells.map(cell => "{dots.pattern(cell)}").join("")
+  frame.put(x + width - cells.size, y, patterns, origin_style(:indicator(:number)))
+}
+
 fn draw_line(edit frame: Frame, editor: Editor, start: Spot, x: Int, y: Int) {
   (caret, width) = (editor.caret, editor.letter.page.cells)
   line = link.line_at(editor.letter, start)
@@ -110,7 +128,7 @@ fn draw_line(edit frame: Frame, editor: Editor, start: Spot, x: Int, y: Int) {
     })
   }
 
-  frame.put(x + width, y, "│" + "{line.width()}".pad_start("{width}".size), muted)
+  draw_count(edit frame, line.width(), width, x, y)
   if editor.spot() == (Spot { ..start, cell: line.cells.size }) and not editor.is_in_braille() {
     frame.put(x + line.width(), y, if line.width() == width { "│" } else { " " }, Style {
       reverse: true,

@@ -6,6 +6,7 @@ import ./code { Code }
 import ./emboss
 import ./letter { Letter }
 import ./letter_file
+import ./numbering
 import ./table_file
 
 pub data Failure { message: Text }
@@ -153,8 +154,13 @@ pub fn Storage.save_pages(self, letter: Letter) {
   claim if succeeds { io.save returned _ }
   claim never uses files except [files.read, io.save]
 
-  pages = emboss.brf(letter) catch _ {
-    fail Failure { message: "some characters aren't in the table. ^N finds them" }
+  pages = emboss.brf(letter) catch e {
+    fail Failure {
+      message: match e {
+        emboss.MissingCharacters(_) => "some characters aren't in the table. ^N finds them"
+        numbering.Problem(problem) => problem.describe()
+      },
+    }
   }
 
   // Until the letter's file exists, the pages' file can't be told apart from it.

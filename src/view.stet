@@ -124,6 +124,10 @@ fn status(app: App) {
     ui.text("The letter isn't saved: {reason}", style: panes.alarm)
   }
 
+  if letter.number_problem() is some(problem) {
+    ui.text("The pages can't be saved: {problem.describe()}.", style: panes.alarm)
+  }
+
   missing = letter.missing().map((char, count) => "{inspector.describe(char)} ×{count}").join(", ")
   if not app.notice.is_empty() {
     ui.text(app.notice, style: Style { color: :yellow })

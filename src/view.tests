@@ -96,6 +96,20 @@ test "the screen shows pages that end early" {
   expect screen.contains("Page 3 of 3, line 2 of 5")
 }
 
+test "a page's number is drawn and counted, in the indicators' colour" {
+  var app = App(styled(["one", "two"], PageSize { cells: 3, lines: 2, first_number: 98 }))
+  frame = frame_after(edit app, "")
+  expect braille_rows(frame.text()) == ["Pa│", "⠼⠊⠓│3│", "⠐⠕│2│", "Pa│", "⠼⠊⠊│3│", "⠞⠺⠕│3│"]
+  expect frame.runs()[2].any(run => run.text == "⠼⠊⠓" and run.style.color == :yellow)
+  expect frame.text().contains("Page 2 of 2, line 2 of 2 · 11 cells")
+}
+
+test "the screen says so if a number can't be written" {
+  var app = App(styled(["one", "two"], PageSize { cells: 3, lines: 2, first_number: 99 }))
+  screen = frame_after(edit app, "").text()
+  expect screen.contains("page number 100 is wider than the page") and screen.contains("?│3│")
+}
+
 type Small = Int where 1 <= it <= 9
 
 test "the screen shows the lines, page breaks and counts of the saved file" (
