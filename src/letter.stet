@@ -221,6 +221,9 @@ pub fn Letter.items(self, paragraph: Size) -> [Item] { @paragraphs[paragraph].it
 
 pub fn Letter.format(self, paragraph: Size) -> Format { @paragraphs[paragraph].format }
 
+// Whether any paragraph has a style other than plain, or a mark.
+pub fn Letter.has_formats(self) -> Bool { @paragraphs.any(each => each.format != (Format {})) }
+
 fn Letter.typeset(self, take items: List<Item>, format: Format) -> Frozen<Paragraph> {
   claim result.items == old items and result.format == format
   claim result.value.marks_missing(@braille.value)

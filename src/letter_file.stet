@@ -1,27 +1,34 @@
-// The JSON file that holds a letter's print, marks and page size. Its braille isn't saved, so a
-// corrected table takes effect when the letter is next opened.
+// The JSON file that holds a letter's print, marks, styles and page size. Its braille isn't saved,
+// so a corrected table takes effect when the letter is next opened.
 import json { Json }
 import ./code { Code }
-import ./letter { Draft, Height, Letter, PageSize }
+import ./letter { Draft, Format, Height, Letter, PageSize }
+import ./numbering { FirstNumber }
 import ./print { Item }
 import ./wrap { Width }
 
 // `forbidding` is text in which the listed contractions are forbidden.
 type Part = text(Text) | forbidding(Text, List<Text>) | boundary
 
+// There's a format for each paragraph, or none at all if they're all plain and unmarked.
 data Saved {
   cells_per_line: Width,
   lines_per_page: Height,
   forbidden_everywhere: List<Text>,
   paragraphs: List<List<Part>>,
+  formats: List<Format>? = none,
+  first_page_number: FirstNumber? = none,
 }
+  where first_page_number is none or lines_per_page >= 2, "a numbered page needs 2 lines",
+    formats is not some(each) or each.size == paragraphs.size, "each paragraph needs a format"
 
 Saved is Json { is_saved = true }
 
-// A letter reads back with its print, its marks and its page size.
+// A letter reads back with its print, its marks, its styles and its page size.
 pub proof fn reads_back(letter: Letter) {
   claim if encode(letter) returns file and decode(letter.braille, file) returns again {
     again.print() == letter.print()
+      and again.formats() == letter.formats()
       and again.page == letter.page
       and again.forbidden == letter.forbidden
   }
@@ -37,21 +44,30 @@ spec fn items_in(part: Part) -> List<Item> {
   }
 }
 
+fn Saved.format(self, paragraph: Size) -> Format {
+  if @formats is some(formats) { formats[paragraph] } else { Format {} }
+}
+
 spec fn holds(saved: Saved, letter: Letter) -> Bool {
   saved.cells_per_line == letter.page.cells
     and saved.lines_per_page == letter.page.lines
+    and saved.first_page_number == letter.page.first_number
     and saved.forbidden_everywhere == letter.forbidden
     and saved.paragraphs.map(parts => parts.flat_map(part => items_in(part))) == letter.print()
+    and every at, paragraph in letter.paragraphs { saved.format(at) == paragraph.format }
 }
 
 pub fn encode(letter: Letter) -> Text {
   claim any saved: Saved { json.spells(result, saved) and holds(saved, letter) }
 
+  formats = letter.paragraphs.map(paragraph => paragraph.format)
   json.encode(Saved {
     cells_per_line: letter.page.cells,
     lines_per_page: letter.page.lines,
     forbidden_everywhere: letter.forbidden,
     paragraphs: letter.paragraphs.map(paragraph => parts_of(paragraph.items)),
+    formats: if letter.has_formats() { formats } else { none },
+    first_page_number: letter.page.first_number,
   })
 }
 
@@ -63,10 +79,18 @@ pub fn decode(take braille: Frozen<Code>, contents: [u8]) -> Letter {
   }
 
   saved = json.decode_saved<Saved>(contents)
-  page = PageSize { cells: saved.cells_per_line, lines: saved.lines_per_page }
-  paragraphs =
-    saved.paragraphs.map(parts => Draft { items: parts.flat_map(part => items_of(part)) })
-  Letter(braille, page, saved.forbidden_everywhere, paragraphs)
+  page = PageSize {
+    cells: saved.cells_per_line,
+    lines: saved.lines_per_page,
+    first_number: saved.first_page_number,
+  }
+
+  drafts = List.filled_by(saved.paragraphs.size, at => Draft {
+    items: saved.paragraphs[at].flat_map(part => items_of(part)),
+    format: saved.format(at),
+  })
+
+  Letter(braille, page, saved.forbidden_everywhere, drafts)
 }
 
 fn parts_of(items: [Item]) -> List<Part> {

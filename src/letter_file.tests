@@ -10,6 +10,22 @@ test "a saved letter is read with its marks and page size, and written as it was
   expect encode(letter) == sample
 }
 
+const laid_out = `{"cells_per_line":10,"lines_per_page":3,"forbidden_everywhere":[],`
+  + `"paragraphs":[[{"text":"a"}],[{"text":"i"}]],`
+  + `"formats":[{"style":"heading","is_marked":false},{"style":"body","is_marked":true}],`
+  + `"first_page_number":7}`
+
+test "so is one with styles, a new page and numbers" {
+  letter = decode(Frozen.of(english), laid_out)
+  expect lines_of(letter) == ["    a", "  i"] and letter.page_count() == 2
+  expect encode(letter) == laid_out
+}
+
+test "a layout that can't be is refused" {
+  (right, wrong) = each((":3", ":1"), (":7", ":0"), ("body", "verse"), (`,[{"text":"i"}]`, ""))
+  expect decode(Frozen.of(english), laid_out.replace(right, wrong)) fails json.Error { .. }
+}
+
 test "the bans in a saved letter cover both apostrophes" {
   var letter = decode(
     Frozen.of(english),
@@ -22,14 +38,8 @@ test "the bans in a saved letter cover both apostrophes" {
   expect lines_of(letter) == ["it's c't ?at's"]
 }
 
-test "any letter reads back the same" (
-  cells: Width,
-  lines: Height,
-  forbidden: List<Text>,
-  paragraphs: List<List<Item>>,
-) {
-  page = PageSize { cells, lines }
-  letter = Letter(Frozen.of(english), page, forbidden, paragraphs.map(items => Draft { items }))
+test "any letter reads back the same" (page: PageSize, forbidden: List<Text>, drafts: List<Draft>) {
+  letter = Letter(Frozen.of(english), page, forbidden, drafts)
   read = decode(letter.braille, encode(letter))
   expect read.paragraphs == letter.paragraphs and read.page == page and read.forbidden == forbidden
 }
