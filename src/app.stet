@@ -5,7 +5,7 @@ import ./letter { Letter }
 pub data PageForm { cells: Text, lines: Text, complaint: Text = "" }
 
 // `forbidding` holds the selected row.
-pub type Dialog = closed | forbidding(Size) | page_size(PageForm)
+pub type Dialog = closed | forbidding(Size) | page_size(PageForm) | style
 
 pub data App {
   editor: Editor,

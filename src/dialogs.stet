@@ -3,9 +3,10 @@ import extra/term_ui as ui
 import ./app { App, PageForm }
 import ./choices { Choice, Scope }
 import ./dots
-import ./letter { Height, PageSize }
+import ./letter { Format, Height, PageSize }
 import ./panes
 import ./print
+import ./styles { Style }
 import ./wrap { Width }
 
 pub fn show(edit app: App) {
@@ -13,13 +14,14 @@ pub fn show(edit app: App) {
     :closed => {}
     :forbidding(selected) => forbidding(edit app, selected)
     :page_size(form) => page_size(edit app, form)
+    :style => style(edit app)
   }
 }
 
-// Closes any dialog as Enter does, so one with a page size that's refused stays open.
+// Closes any dialog, but first accepts a page size as Enter does. One that's refused stays open.
 pub fn accept(edit app: App) {
   match app.dialog {
-    :closed | :forbidding(_) => app.dialog = :closed
+    :closed | :forbidding(_) | :style => app.dialog = :closed
     :page_size(form) => accept_page(edit app, form)
   }
 }
@@ -74,6 +76,42 @@ fn describe(choice: Choice) -> Text {
   "{choice.name.pad_end(12)} {patterns.pad_end(5)} {state}"
 }
 
+// There's nothing to undo in this dialog, but a Ctrl-Z that isn't taken would suspend the program.
+fn ignore_undo() { _ = ui.is_pressed(:char('z'), mods: :ctrl) }
+
+// Lists a key of the styles' dialog. Returns true if it's pressed, which closes the dialog.
+fn is_chosen(edit app: App, key: Char, title: Str) -> Bool {
+  ui.label("{key}  {title}")
+  is_pressed = ui.is_pressed(:char(key))
+  if is_pressed { app.dialog = :closed }
+  is_pressed
+}
+
+fn style(edit app: App) {
+  format = app.editor.letter.format(app.editor.caret.paragraph)
+  ui.dialog("style", "Style of this paragraph", () => {
+    for each in Style.all {
+      title = each.title + if each == format.style { " (as it is now)" } else { "" }
+      if is_chosen(edit app, each.key, title) {
+        app.editor.set_format(Format { ..format, style: each })
+      }
+    }
+
+    if is_chosen(edit app, 'a', "make all plain paragraphs body") { app.editor.make_plain_body() }
+    if is_chosen(
+      edit app,
+      'n',
+      if format.is_marked { "don't start a new page" } else { "start a new page" },
+    ) {
+      app.editor.set_format(Format { ..format, is_marked: not format.is_marked })
+    }
+
+    ui.label("Esc cancel", style: panes.muted)
+    if ui.is_pressed(:escape) { app.dialog = :closed }
+    ignore_undo()
+  })
+}
+
 pub fn open_page_size(edit app: App) {
   page = app.editor.letter.page
   app.dialog = :page_size(PageForm { cells: "{page.cells}", lines: "{page.lines}" })
@@ -107,8 +145,7 @@ fn page_size(edit app: App, take form: PageForm) {
     if ui.is_pressed(:escape) { app.dialog = :closed }
     if cells_entered or lines_entered { accept_page(edit app, form) }
 
-    // There's nothing to undo here, but a Ctrl-Z that isn't taken would suspend the program.
-    _ = ui.is_pressed(:char('z'), mods: :ctrl)
+    ignore_undo()
   })
 }
 

@@ -291,6 +291,25 @@ test "Ctrl-S closes the list of contractions, and saves what was chosen there" w
   })
 }
 
+test "a style makes the saved pages old, and Ctrl-S and Ctrl-Q work in its dialog" with scenarios {
+  with_machine(() => {
+    first = start()
+    press(first, "hi\rho" + save_pages, "· pages saved")
+    press(first, "\x14" + each("b", "l", "h", "a", "n"), "saved pages are old")
+    press(first, "\x14" + save_pages, "· pages saved")
+    expect not screen(first).contains("Style of")
+    pages = read_file("out")
+    first.type_text("\x14")
+    finish(first)
+
+    write_file("out", "")
+    second = start()
+    press(second, save_pages, "· pages saved")
+    expect read_file("out") == pages
+    finish(second)
+  })
+}
+
 // These keys open the page size's dialog and clear its first field.
 const change_width = "\x10\x15"
 

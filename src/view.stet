@@ -39,7 +39,10 @@ pub fn show(edit app: App) {
     (edit frame) => inspector.draw(edit frame, app.editor),
   )
   status(app)
-  ui.label("Tab other pane   ^B boundary   ^F forbid   ^N next missing", style: panes.muted)
+  ui.label(
+    "Tab other pane   ^B boundary   ^F forbid   ^N next missing   ^T style",
+    style: panes.muted,
+  )
   ui.label("^P page size   ^S save pages   ^Z undo   ^Y redo   ^Q quit", style: panes.muted)
   dialogs.show(edit app)
   if is_pressed_anywhere('q') {
@@ -176,6 +179,7 @@ fn handle(edit app: App, event: tui.Event, print_columns: Int) -> Bool {
       app.notice = "Every character is in the table."
     }
     :key(:char('p'), :ctrl) => dialogs.open_page_size(edit app)
+    :key(:char('t'), :ctrl) => app.dialog = :style
     :key(:char('z'), :ctrl) => app.editor.undo()
     :key(:char('y'), :ctrl) => app.editor.redo()
     :key(key, mods) => app.editor.move(move_for(key, mods) else return false, print_columns)

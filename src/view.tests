@@ -264,6 +264,47 @@ test "a contraction can be allowed again from outside any word" {
   expect lines_after("other\x06e\r \x06we") == ["o!r "]
 }
 
+const style_key = "\x14"
+const undo = "\x1a"
+
+fn lines_at_20_cells(keys: Str) -> List<Text> {
+  var app = App(styled([""]))
+  _ = frame_after(edit app, keys)
+  lines_of(app.editor.letter)
+}
+
+test "Ctrl-T and one key set a style, which lasts through Enter and Backspace" {
+  typed = "Club news{style_key}h\rHello"
+  expect lines_at_20_cells(typed) == ["     ,club news", ",hello"]
+  expect lines_at_20_cells(typed + "{style_key}a") == ["     ,club news", "  ,hello"]
+
+  split = typed + left.repeat(11) + "\r"
+  expect lines_at_20_cells(split) == ["       ,club", "        news", ",hello"]
+  expect lines_at_20_cells(split + "\x7f") == ["     ,club news", ",hello"]
+  expect lines_at_20_cells("\rClub{style_key}h{home}\x7f") == ["       ,club"]
+}
+
+test "each key of the styles' dialog acts once and closes it, and can be undone" {
+  word = "a".repeat(12)
+  (key, first, second) = each(("p", 0, 0), ("b", 2, 0), ("l", 0, 2), ("h", 4, 4), ("a", 2, 0))
+  keys = "{word} {word}{style_key}{key}"
+  expect lines_at_20_cells(keys) == [" ".repeat(first) + word, " ".repeat(second) + word]
+  expect not screen_of(keys).contains("Style of")
+  expect lines_at_20_cells(keys + "{style_key}h{style_key}p" + undo) == ["    {word}", "    {word}"]
+}
+
+test "n sets or clears the mark, and a style leaves it alone" {
+  expect screen_of("a\ri{style_key}n{style_key}b").contains("Page 2 of 2, line 1 of 25 · 4 cells")
+  expect screen_of("a\ri{style_key}b{style_key}n{style_key}n")
+    .contains("Page 1 of 1, line 2 of 25 · 4 cells")
+}
+
+test "other keys do nothing in the styles' dialog, and Esc cancels it" {
+  keys = "a" + style_key + each("x", "\r", "\x7f", undo, "\x1b[200~hb\x1b[201~")
+  expect screen_of(keys).contains("p  plain (as it is now)") and lines_after(keys) == ["a"]
+  expect not screen_of(keys + "\x1b").contains("Style of") and lines_after(keys + "\x1b") == ["a"]
+}
+
 // The keys that open the page's dialog and fill it in. Ctrl-U clears a field.
 fn page_keys(cells: Str, lines: Str) -> Text { "\x10\x15{cells}\t\x15{lines}\r" }
 
@@ -311,6 +352,11 @@ const some_keys: List<Text> = [
   "\x19",
   "\x1a",
   "\x10\x152\r",
+  "\x14",
+  "\x14h",
+  "\x14l",
+  "\x14a",
+  "\x14n",
 ]
 
 type Extent = Int where 0 <= it <= 100
