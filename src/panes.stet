@@ -2,7 +2,7 @@
 import extra/tui { Frame, Style }
 import ./dots
 import ./editor { Editor }
-import ./letter { Letter }
+import ./letter { Format, Letter }
 import ./link { PageLine, Spot }
 import ./numbering
 import ./print
@@ -28,14 +28,30 @@ fn top_row(current: Int, total: Int, visible: Int) -> Int {
   max(min(current - visible / 2, total - visible), 0)
 }
 
+// The print has a margin for its paragraphs' tags, once any of them has one.
+pub fn print_margin(letter: Letter) -> Int {
+  if letter.has_formats() { 3 } else { 0 }
+}
+
+// A tag is the keys that give a paragraph its style and its mark.
+fn tag(format: Format) -> Text {
+  style = if format.style is :plain { ' ' } else { format.style.key }
+  "{style}{if format.is_marked { 'n' } else { ' ' }}".upper_ascii()
+}
+
 // Underlining marks a word in which a contraction is forbidden.
 pub fn draw_print(edit frame: Frame, editor: Editor) {
   (letter, caret) = (editor.letter, editor.caret)
-  window = print_rows.around(letter, caret, frame.columns, frame.rows)
+  margin = print_margin(letter)
+  window = print_rows.around(letter, caret, frame.columns - margin, frame.rows)
   top = top_row(window.current, window.rows.size, frame.rows)
   linked = link.span_for(letter, caret)
   for y, row in window.rows[top..].first_items(frame.rows) {
-    var x = 0
+    if margin > 0 and (row.from == 0 or y == 0) {
+      frame.put(0, y, tag(letter.format(row.paragraph)), Style { color: :green, dim: row.from > 0 })
+    }
+
+    var x = margin
     for at in row.from..row.to {
       item = letter.items(row.paragraph)[at]
       var style = match print.role(letter.braille.value, item) {
@@ -53,7 +69,8 @@ pub fn draw_print(edit frame: Frame, editor: Editor) {
   }
 
   if not editor.is_in_braille() {
-    frame.cursor = (window.rows[window.current].column_of(letter, caret), window.current - top)
+    frame.cursor =
+      (margin + window.rows[window.current].column_of(letter, caret), window.current - top)
   }
 }
 

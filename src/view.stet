@@ -30,7 +30,10 @@ pub fn show(edit app: App) {
       braille_pane(app.editor, :fill)
     }
 
-    print_columns = columns - 2 - if is_beside { braille_columns } else { 0 }
+    print_columns = columns
+      - 2
+      - panes.print_margin(app.editor.letter)
+      - if is_beside { braille_columns } else { 0 }
     ui.on_event(event => handle(edit app, event, print_columns))
   })
 
@@ -75,9 +78,18 @@ fn border(has_caret: Bool) -> Style {
   if has_caret { ui.theme().focus } else { panes.muted }
 }
 
+// This spells out the tag of the caret's paragraph.
+fn print_title(editor: Editor) -> Text {
+  format = editor.letter.format(editor.caret.paragraph)
+  var title = "Print"
+  if format.style is not :plain { title.add(" · {format.style.title}") }
+  if format.is_marked { title.add(" · new page") }
+  title
+}
+
 fn print_pane(editor: Editor) {
   ui.panel(
-    "Print",
+    print_title(editor),
     width: :fill,
     height: :fill,
     border_style: border(not editor.is_in_braille()),

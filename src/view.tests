@@ -299,6 +299,22 @@ test "n sets or clears the mark, and a style leaves it alone" {
     .contains("Page 1 of 1, line 2 of 25 · 4 cells")
 }
 
+test "the print shows each paragraph's style and mark" {
+  var app = App(styled(["h:one", "two", "n:six", "b:", "ln:ten"]))
+  frame = frame_after(edit app, "")
+  rows = frame.text().lines()
+  expect rows[0].contains("Print · list item · new page") and frame.cursor == (7, 5)
+  for at, start in ["│H  one ", "│   two ", "│ N six ", "│B   ", "│LN ten "] {
+    expect rows[at + 1].starts_with(start)
+  }
+}
+
+test "the caret moves by the rows that are drawn beside the tags" {
+  var app = App(styled(["b:" + "a".repeat(60)]))
+  expect frame_after(edit app, "").cursor == (15, 2)
+  expect frame_after(edit app, "\x1b[A").cursor == (15, 1)
+}
+
 test "other keys do nothing in the styles' dialog, and Esc cancels it" {
   keys = "a" + style_key + each("x", "\r", "\x7f", undo, "\x1b[200~hb\x1b[201~")
   expect screen_of(keys).contains("p  plain (as it is now)") and lines_after(keys) == ["a"]
