@@ -4,6 +4,7 @@ import ./app { App, PageForm }
 import ./choices { Choice, Scope }
 import ./dots
 import ./letter { Format, Height, PageSize }
+import ./numbering { FirstNumber }
 import ./panes
 import ./print
 import ./styles { Style }
@@ -114,21 +115,34 @@ fn style(edit app: App) {
 
 pub fn open_page_size(edit app: App) {
   page = app.editor.letter.page
-  app.dialog = :page_size(PageForm { cells: "{page.cells}", lines: "{page.lines}" })
+  first_number = if page.first_number is some(number) { "{number}" } else { "" }
+  app.dialog = :page_size(PageForm { cells: "{page.cells}", lines: "{page.lines}", first_number })
 }
 
-fn parse_page(form: PageForm) -> PageSize? {
-  PageSize {
-    cells: try Width.of(try form.cells.trim().to_int()),
-    lines: try Height.of(try form.lines.trim().to_int()),
-  }
+table Refusal        | message: Str {
+  too_small          | "A page needs at least 2 cells and 1 line."
+  bad_number         | "The number has to be 1 to 9999, or empty."
+  no_room_for_number | "A numbered page needs at least 2 lines."
+}
+
+fn parse_page(form: PageForm) -> PageSize {
+  cells =
+    Width.of(form.cells.trim().to_int() else fail Refusal.too_small) else fail Refusal.too_small
+  lines =
+    Height.of(form.lines.trim().to_int() else fail Refusal.too_small) else fail Refusal.too_small
+  if form.first_number.is_blank() { return PageSize { cells, lines } }
+
+  number = form.first_number.trim().to_int() else fail Refusal.bad_number
+  first_number = FirstNumber.of(number) else fail Refusal.bad_number
+  if lines < 2 { fail Refusal.no_room_for_number }
+  PageSize { cells, lines, first_number }
 }
 
 // Returns true at Enter.
 fn field(title: Str, edit value: Text) -> Bool {
   var is_entered = false
   ui.row(() => {
-    ui.label(title, width: :fixed(17))
+    ui.label(title, width: :fixed(19))
     is_entered = ui.text_input(title, edit value)
   })
 
@@ -139,22 +153,23 @@ fn page_size(edit app: App, take form: PageForm) {
   ui.dialog("page size", "Page size", () => {
     cells_entered = field("Cells in a line", edit form.cells)
     lines_entered = field("Lines on a page", edit form.lines)
+    number_entered = field("First page number", edit form.first_number)
     ui.label(form.complaint, style: panes.alarm)
     ui.label("Tab next  Enter accept  Esc cancel", style: panes.muted)
     app.dialog = :page_size(form)
     if ui.is_pressed(:escape) { app.dialog = :closed }
-    if cells_entered or lines_entered { accept_page(edit app, form) }
+    if cells_entered or lines_entered or number_entered { accept_page(edit app, form) }
 
     ignore_undo()
   })
 }
 
 fn accept_page(edit app: App, form: PageForm) {
-  if parse_page(form) is some(page) {
-    app.editor.set_page(page)
-    app.dialog = :closed
-  } else {
-    app.dialog =
-      :page_size(PageForm { ..form, complaint: "A page needs at least 2 cells and 1 line." })
+  page = parse_page(form) catch refusal {
+    app.dialog = :page_size(PageForm { ..form, complaint: refusal.message })
+    return
   }
+
+  app.editor.set_page(page)
+  app.dialog = :closed
 }

@@ -326,6 +326,24 @@ test "Ctrl-S accepts a page size first, and saves nothing if that's refused" wit
   })
 }
 
+test "pages aren't saved while a number can't be written" with scenarios {
+  with_machine(() => {
+    (first, eight, reason) = each(
+      ("99", "digit 8", "page number 100 is wider than the page"),
+      ("98", "#", "page number 98 needs the digit 8"),
+    )
+    write_file("t", english_table.replace("digit 8", eight))
+    app = start()
+    press(app, "one\rtwo{change_width}3\t\x152\t{first}\r", "can't be saved: {reason}")
+    press(app, save_pages, "weren't saved: {reason}")
+    expect read_file("out") is none
+
+    press(app, "\x10\t\t\x1596" + save_pages, "· pages saved")
+    expect read_file("out") == "#IF\r\n\"O\r\n\x0c#IG\r\nTWO\r\n\x0c"
+    finish(app)
+  })
+}
+
 test "Ctrl-Q in a dialog saves the letter, without a size that wasn't accepted" with scenarios {
   with_machine(() => {
     app = start()

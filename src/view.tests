@@ -336,9 +336,36 @@ test "a page size that can't be is refused" {
   expect screen.contains("at least 2 cells") and screen.contains("line 1 of 25")
 }
 
+// The keys that open the page's dialog and fill in its third field.
+fn number_keys(first: Str) -> Text { "\x10\t\t\x15{first}\r" }
+
+test "the first page number is set in the same dialog, as one undo step" {
+  var app = App(styled(["one", "two", "h:Club news", "", "ten"]))
+  numbered = frame_after(edit app, "\x1b[A\x1b[A" + number_keys("9")).text()
+  expect numbered.contains("Page 2 of 2, line 2 of 5 · 62 cells")
+  expect frame_after(edit app, undo).text().contains("Page 1 of 1, line 3 of 5 · 22 cells")
+}
+
+test "the number is kept when the size changes, until it's cleared" {
+  keys = number_keys(each("1", " 9999 ")) + page_keys("10", "2")
+  expect screen_of(keys).contains("line 2 of 2 · 10 cells")
+  expect screen_of(keys + number_keys(each("", " "))).contains("line 1 of 2 · 0 cells")
+}
+
+test "a first number that can't be is refused" {
+  screen = screen_of(number_keys(each("0", "10000", "x", "-1", "1.5", "9".repeat(20))))
+  expect screen.contains("has to be 1 to 9999, or empty.") and screen.contains("line 1 of 25")
+}
+
+test "so is any number with 1 line to a page" {
+  keys = each(page_keys("40", "1") + number_keys("1"), number_keys("1") + page_keys("40", "1"))
+  expect screen_of(keys).contains("A numbered page needs at least 2 lines.")
+}
+
 test "a page that's wider than the screen scrolls to the caret" {
   huge = "{1 << 56}"
   expect screen_of(page_keys(huge, huge) + "a".repeat(100) + "z").contains("⠁⠁⠁⠁⠵")
+  expect screen_of(page_keys(huge, huge) + number_keys("1") + "az{style_key}h").contains("⠁⠵")
 }
 
 const some_keys: List<Text> = [
@@ -368,6 +395,7 @@ const some_keys: List<Text> = [
   "\x19",
   "\x1a",
   "\x10\x152\r",
+  "\x10\t\t98\r",
   "\x14",
   "\x14h",
   "\x14l",
