@@ -2,6 +2,7 @@
 import ./code { Code }
 import ./dots
 import ./letter { Format, Letter, PageSize }
+import ./numbering { FirstNumber }
 import ./print { Item }
 import ./styles { Style }
 import ./table_file
@@ -31,6 +32,26 @@ pub fn styled(paragraphs: [Str], page: PageSize = PageSize { cells: 20, lines: 5
     style = Style.all.first_where(each => keys.chars.has(each.key)) else :plain
     letter.Draft { items: marked(rest), format: Format { style, is_marked: keys.has('n') } }
   }))
+}
+
+// The makings of a small letter, for a test to generate.
+pub data Sketch { paragraphs: List<(Format, [u8; 4])>, cells: u8, lines: u8, first_number: u8? }
+
+// Its print has only spaces and letters that are never contracted, and so have one cell each.
+pub fn any_letter(sketch: Sketch) -> Letter {
+  pieces = ["", "", " ", "   ", "aa ", "ii", "oo aa", "aiaiaiaia"]
+  drafts = sketch.paragraphs.first_items(16).map(((format, keys)) => letter.Draft {
+    items: marked(keys[1..=keys[0] % 4].map(key => pieces[key % 8]).join("")),
+    format: Format { ..format, is_marked: format.is_marked and keys[0] % 3 == 0 },
+  })
+
+  page = PageSize {
+    cells: 2 + (Int(sketch.cells) + 8) % 20,
+    lines: (if sketch.first_number is none { 1 } else { 2 }) + (Int(sketch.lines) + 2) % 7,
+    first_number: sketch.first_number.map(key => FirstNumber([1, 8, 97, 9998][key % 4])),
+  }
+
+  Letter(Frozen.of(english), page, [], drafts)
 }
 
 // The letter's print, with | for a boundary and a line for each paragraph.

@@ -1,7 +1,7 @@
 // A Session runs the view with no terminal.
 import ./dots { Dots }
 import ./letter { PageSize }
-import ./samples { letter_of, lines_of, print_of, styled }
+import ./samples { Sketch, any_letter, letter_of, lines_of, print_of, styled }
 
 const left = "\x1b[D"
 const down = "\x1b[B"
@@ -135,6 +135,28 @@ test "the screen shows the lines, page breaks and counts of the saved file" (
     "Page {pages.size} of {pages.size}, line {last_line} of {lines} · "
       + "{file.bytes.count(byte => byte >= ' ')} cell"
   )
+}
+
+test "wherever the caret is in a styled letter, the screen shows the saved pages around it" (
+  sketch: Sketch,
+  ups: u8,
+) {
+  // A narrower pane would cut its pages' titles short.
+  var letter = any_letter(sketch)
+  letter.set_page(PageSize { ..letter.page, cells: letter.page.cells + 12 })
+  all = rows_for(emboss.brf(letter).utf8_lossy())
+  var app = App(letter)
+  keys = "\t" + "\x1b[A".repeat(ups % 16)
+  frame = frame_after(edit app, keys, (80, 16))
+  (_, y) = frame.cursor else panic("the caret is in view")
+
+  // The status line names the row that the cursor is on.
+  place = link.page_line(letter, app.editor.spot())
+  expect frame.text()
+    .contains("Page {place.page + 1} of {letter.page_count()}, line {place.line + 1} ")
+  title = all.find("Page{place.page + 1}of{letter.page_count()}│") else panic("it's a page")
+  top = title + 1 + place.line - (y - 1)
+  expect braille_rows(frame.text()) == all[top..].first_items(6)
 }
 
 test "both panes scroll to the caret, and stack on a narrow screen" {
