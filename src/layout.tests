@@ -1,11 +1,11 @@
 // Lays out made-up letters by hand, from the rules' words, and compares the saved pages.
 import ./emboss
 import ./letter { Letter, PageSize }
-import ./samples { any_letter, Sketch }
+import ./samples { any_letter }
 import ./styles { Style }
 import ./print
 
-// Goes word by word. Each character of a sketch's print is one cell, and is its own BRF byte.
+// Goes word by word. Each character of the print is one cell, and is its own BRF byte.
 fn model_lines(text: Str, chosen: Style, width: Int) -> List<Text> {
   style: Style = if width < 10 { :plain } else { chosen }
   var rest = Text(if style is :plain { text } else { text.trim() }), lines = List<Text>()
@@ -101,8 +101,11 @@ fn model_file(letter: Letter) -> Text? {
   file
 }
 
-test "the saved pages and their counts are the model's" (sketch: Sketch) {
-  letter = any_letter(sketch)
+test "the saved pages and their counts are the model's" (seed: u64) {
+  for more in 0..10 { check(any_letter(seed +% u64(more))) }
+}
+
+fn check(letter: Letter) {
   expected = model_file(letter) else {
     expect emboss.brf(letter) fails _
     expect letter.number_problem() is not none

@@ -1,8 +1,8 @@
 // What several modules' tests share.
+import random
 import ./code { Code }
 import ./dots
 import ./letter { Format, Letter, PageSize }
-import ./numbering { FirstNumber }
 import ./print { Item }
 import ./styles { Style }
 import ./table_file
@@ -34,23 +34,20 @@ pub fn styled(paragraphs: [Str], page: PageSize = PageSize { cells: 20, lines: 5
   }))
 }
 
-// The makings of a small letter, for a test to generate.
-pub data Sketch { paragraphs: List<(Format, [u8; 4])>, cells: u8, lines: u8, first_number: u8? }
-
-// Its print has only spaces and letters that are never contracted, and so have one cell each.
-pub fn any_letter(sketch: Sketch) -> Letter {
-  pieces = ["", "", " ", "   ", "aa ", "ii", "oo aa", "aiaiaiaia"]
-  drafts = sketch.paragraphs.first_items(16).map(((format, keys)) => letter.Draft {
-    items: marked(keys[1..=keys[0] % 4].map(key => pieces[key % 8]).join("")),
-    format: Format { ..format, is_marked: format.is_marked and keys[0] % 3 == 0 },
-  })
-
-  page = PageSize {
-    cells: 2 + (Int(sketch.cells) + 8) % 20,
-    lines: (if sketch.first_number is none { 1 } else { 2 }) + (Int(sketch.lines) + 2) % 7,
-    first_number: sketch.first_number.map(key => FirstNumber([1, 8, 97, 9998][key % 4])),
+// A small letter, with every kind of paragraph and page. Its print has only spaces and letters that
+// are never contracted, and so have one cell each.
+pub fn any_letter(seed: u64) -> Letter {
+  var rng = random.new(seed), drafts = List<letter.Draft>()
+  pieces = [" ", "   ", "aa ", "ii", "oo aa", "aiaiaiaia"]
+  for _ in 0..rng.below(17) {
+    var text = ""
+    for _ in 0..rng.below(5) { text.add(pieces[rng.below(pieces.size)]) }
+    format = Format { style: Style.all[rng.below(Style.all.size)], is_marked: rng.below(8) == 0 }
+    drafts.push(letter.Draft { items: marked(text), format })
   }
 
+  var page = PageSize { cells: 2 + rng.below(24), lines: 1 + rng.below(8) }
+  if page.lines > 1 and rng.below(2) == 0 { page.first_number = [1, 8, 97, 9998][rng.below(4)] }
   Letter(Frozen.of(english), page, [], drafts)
 }
 

@@ -1,7 +1,7 @@
 // A Session runs the view with no terminal.
 import ./dots { Dots }
 import ./letter { PageSize }
-import ./samples { Sketch, any_letter, letter_of, lines_of, print_of, styled }
+import ./samples { any_letter, letter_of, lines_of, print_of, styled }
 
 const left = "\x1b[D"
 const down = "\x1b[B"
@@ -138,11 +138,11 @@ test "the screen shows the lines, page breaks and counts of the saved file" (
 }
 
 test "wherever the caret is in a styled letter, the screen shows the saved pages around it" (
-  sketch: Sketch,
+  seed: u64,
   ups: u8,
 ) {
   // A narrower pane would cut its pages' titles short.
-  var letter = any_letter(sketch)
+  var letter = any_letter(seed)
   letter.set_page(PageSize { ..letter.page, cells: letter.page.cells + 12 })
   all = rows_for(emboss.brf(letter).utf8_lossy())
   var app = App(letter)
