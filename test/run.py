@@ -50,13 +50,14 @@ def run(name, text, keys):
     print(f"{name}: opened in {opened - started:.2f}s, finished in {time.monotonic() - opened:.2f}s")
 
 
-def prepare(name, text, keys):
+def prepare(name, text, keys, short_pages=0):
     """Returns the lines of each page that a run saves."""
     run(name, text, keys)
     brf = Path(f"{name}.brf").read_bytes().decode("ascii")
     assert brf.endswith("\r\n\f")
     pages = [page.split("\r\n")[:-1] for page in brf.split("\f")[:-1]]
-    assert all(len(page) == 25 for page in pages[:-1]) and len(pages[-1]) <= 25
+    assert sum(len(page) < 25 for page in pages[:-1]) == short_pages
+    assert all(len(page) <= 25 for page in pages)
     assert all(len(line) <= 40 for page in pages for line in page)
     return pages
 
@@ -72,6 +73,19 @@ once = words(pages)[:-2]
 
 # A megabyte, which is over a thousand pages.
 assert words(prepare("book", newsletter * 2500, b" the end")) == once * 2500 + ["!", "5D"]
+
+# The same as body, with numbers that go on past 9999.
+pages = prepare("numbered", newsletter * 2500, b"\x14a\x10\t\t9999\r the end")
+assert words(page[1:] for page in pages) == once * 2500 + ["!", "5D"]
+assert pages[0][1].startswith("  ,,G>D5")
+for number, page in enumerate(pages, 9999):
+    assert page[0] == ("#" + "".join("JABCDEFGHI"[int(digit)] for digit in str(number))).rjust(40)
+
+# Each heading looks ahead for its text, which mustn't mean going through all the others again.
+# Here, pasting splits one heading into very many, of which the last 24 go with the text.
+paste = b"\x1b[200~" + b"a\r" * 100_000 + b"\x1b[201~"
+pages = prepare("headings", "aa", b"\x14h\x1b[H" + paste + b"\x1b[F\ri", short_pages=1)
+assert pages[-1][-2:] == [" " * 19 + "AA", "I"] and len(words(pages)) == 100_002
 
 # Each key translates its whole paragraph again, so one huge paragraph is the slowest case.
 flat = newsletter.replace("\n", " ")
