@@ -38,7 +38,7 @@ pub type Paragraph {
   pub readonly items: List<Item>,
   pub readonly format: Format,
   pub readonly lines: List<Line>,
-  pub readonly cell_count: Int,
+  pub readonly cell_count: i128,
   pub readonly missing: List<Size>,
   pub readonly is_blank: Bool,
 }
@@ -109,7 +109,7 @@ fn typeset(
     any cell in cells { cell.origin is :missing and cell.from == missing[0] }
   }
 
-  var cell_count = 0
+  var cell_count: i128 = 0
   for line in lines { cell_count += line.width() }
   is_blank = missing.is_empty() and cells.all(cell => cell.dots == dots.blank)
   Paragraph { items, format, cell_count, lines, missing, is_blank }
@@ -403,13 +403,13 @@ pub fn Letter.forbid_in_word(
 }
 
 // The cells of every line, with the blank ones before and between words. A page's number fills
-// its line.
-pub fn Letter.cell_count(self) -> Int {
+// its line, so on very wide pages there can be more than an Int holds.
+pub fn Letter.cell_count(self) -> i128 {
   claim result
     == @lines().sum(line => line.width()) + @pages.size * @page.number_lines() * @page.cells
 
   @paragraphs.sum(paragraph => paragraph.cell_count)
-    + @pages.size * @page.number_lines() * @page.cells
+    + i128(@pages.size) * @page.number_lines() * @page.cells
 }
 
 // How many lines of braille come before a paragraph.

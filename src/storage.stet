@@ -2,6 +2,7 @@
 import io
 import sha256 { sha256 }
 import system
+import tasks
 import ./code { Code }
 import ./emboss
 import ./letter { Letter }
@@ -154,11 +155,15 @@ pub fn Storage.save_pages(self, letter: Letter) {
   claim if succeeds { io.save returned _ }
   claim never uses files except [files.read, io.save]
 
-  pages = emboss.brf(letter) catch e {
+  // On a page of a mistyped width, one centred line may not fit in memory. If that stopped the
+  // whole event, it would also undo the record of the letter's save, and later saves would be
+  // refused.
+  pages = tasks.isolated(() => emboss.brf(letter)) catch e {
     fail Failure {
       message: match e {
         emboss.MissingCharacters(_) => "some characters aren't in the table. ^N finds them"
         numbering.Problem(problem) => problem.describe()
+        tasks.StopReport(_) => "they couldn't be made. Check the page size"
       },
     }
   }

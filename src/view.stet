@@ -125,9 +125,16 @@ fn counts(letter: Letter, place: PageLine) -> Text {
         + "{emboss.cells_in(file).with_noun("cell", "cells")} in all"
   }
 
+  total = letter.cell_count()
+  cells = if Int.of(total) is some(count) {
+    count.with_noun("cell", "cells")
+  } else {
+    "{total} cells"
+  }
+
   "Page {place.page + 1} of {letter.page_count()}, "
     + "line {place.line + 1} of {letter.page.lines} · "
-    + "{letter.cell_count().with_noun("cell", "cells")} in all"
+    + "{cells} in all"
 }
 
 fn status(app: App) {

@@ -390,6 +390,12 @@ test "a page that's wider than the screen scrolls to the caret" {
   expect screen_of(page_keys(huge, huge) + number_keys("1") + "az{style_key}h").contains("⠁⠵")
 }
 
+test "the cells of very wide numbered pages are still counted" {
+  var app =
+    App(styled(List.filled(128, "n:"), PageSize { cells: 1 << 56, lines: 2, first_number: 1 }))
+  expect frame_after(edit app, "").text().contains("9223372036854775808 cells in all")
+}
+
 const some_keys: List<Text> = [
   "the",
   "B",

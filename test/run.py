@@ -98,6 +98,10 @@ assert "".join(divided).replace('"', "") == "!" * 30001
 divided = words(prepare("marks", ",;" * 50000 + "s,t" * 10000, b"s,t"))
 assert "".join(divided).replace('"', "") == "12" * 50000 + "S;1T" * 10001
 
+# Pages that are too wide to make aren't saved, and the letter still is.
+run("wide", "hi", b"\x10\x15%d\r\x14h" % (1 << 56) + SAVE_PAGES + b"gh")
+assert not Path("wide.brf").exists() and '"high"' in Path("wide.json").read_text()
+
 # Neither a pipe nor a huge file holds the editor up, and both are left as they were.
 os.mkfifo("pipe.brf")
 run("pipe", "hi", b"")
