@@ -2,7 +2,6 @@
 import ./dots
 import ./letter { Letter }
 import ./numbering
-import ./paging { Page }
 import ./print
 import ./styles { Line }
 
@@ -29,9 +28,9 @@ spec fn are_printable(all: [Row]) -> Bool {
 }
 
 fn row_of(line: Line) -> Row {
-  var row = List.filled(line.indent, dots.ascii(dots.blank))
-  for cell in line.cells { row.push(dots.ascii(cell.dots)) }
-  row
+  claim is_row_of(result, line) and are_printable([result])
+
+  List.filled(line.indent, dots.ascii(dots.blank)) + line.cells.map(cell => dots.ascii(cell.dots))
 }
 
 fn rows(letter: Letter) -> List<Row> {
@@ -68,31 +67,57 @@ fn rows(letter: Letter) -> List<Row> {
   all
 }
 
-// The number ends in the line's last cell.
-fn number_row(letter: Letter, number: Int) -> Row {
-  cells = numbering.cells(letter.braille.value, number, letter.page.cells)
-  var row = List.filled(letter.page.cells - cells.size, dots.ascii(dots.blank))
-  for cell in cells { row.push(dots.ascii(cell)) }
-  row
+// Whether a row holds only this number, ending in the last cell.
+spec fn is_number_row(row: [u8], letter: Letter, number: Int) -> Bool {
+  cells = numbering.spelled(letter.braille.value, number)
+  indent = letter.page.cells - cells.size
+  indent >= 0
+    and row.size == letter.page.cells
+    and every at in 0..indent { row[at] == ' ' }
+    and every at, cell in cells { row[indent + at] == dots.ascii(cell) }
 }
 
-// Whether each page has its own run of lines, below the `top` that its number takes.
-spec fn are_pages_of(all: [List<Row>], lines: [Line], breaks: [Page], top: Size) -> Bool {
-  all.size == breaks.size and every number, page in all {
-    page.size == top + breaks[number].to - breaks[number].from and every at, row in page[top..] {
-      lines.get(breaks[number].from + at) is some(line) and is_row_of(row, line)
-    }
+fn number_row(letter: Letter, number: Int) -> Row {
+  claim succeeds == numbering.is_writable(letter.braille.value, number, letter.page.cells)
+  claim if succeeds {
+    is_number_row(result, letter, number) and are_printable([result])
   }
+
+  cells = numbering.cells(letter.braille.value, number, letter.page.cells)
+  List.filled(letter.page.cells - cells.size, dots.ascii(dots.blank))
+    + cells.map(cell => dots.ascii(cell))
+}
+
+// Whether it's this page of the letter: its number, if there are numbers, and then its own run of
+// lines.
+pub spec fn is_page_of(page: [Row], letter: Letter, at: Int) -> Bool {
+  span = letter.pages.get(at) else return false
+  top = letter.page.number_lines()
+  page.size == top + span.to - span.from
+    and span.from < span.to
+    and (if letter.page.first_number is some(first) { is_number_row(page[0], letter, first + at) })
+    and every row in top..page.size {
+      letter.lines().get(span.from + row - top) is some(line) and is_row_of(page[row], line)
+    }
 }
 
 pub fn pages(letter: Letter) -> List<List<Row>> {
+  claim fails
+    == (letter.has_unwritable_number()
+      or any paragraph in letter.paragraphs { paragraph.value.has_missing_cell() })
   claim if succeeds {
-    result.flat_map(page => page[letter.page.number_lines()..]) == rows(letter)
+    result.size == letter.pages.size and every at, page in result { is_page_of(page, letter, at) }
+  }
+
+  // Below their numbers, the pages have every line once and in order.
+  claim if succeeds {
+    result.flat_map(page => page.last_items(page.size - letter.page.number_lines())) == rows(letter)
   }
 
   claim if succeeds {
     every page in result {
-      0 < page.size <= letter.page.lines and every row in page { row.size <= letter.page.cells }
+      letter.page.number_lines() < page.size <= letter.page.lines
+        and every row in page { row.size <= letter.page.cells }
     }
   }
 
@@ -101,18 +126,42 @@ pub fn pages(letter: Letter) -> List<List<Row>> {
   }
 
   claim if succeeds {
-    are_pages_of(result, letter.lines(), letter.pages, letter.page.number_lines())
+    result.flat_map(page => page).sum(row => row.size)
+      == letter.lines().sum(line => line.width())
+        + result.size * letter.page.number_lines() * letter.page.cells
   }
 
   all = rows(letter)
   var done = List<List<Row>>()
   for at, page in letter.pages {
+    spec reached = if at == 0 { 0 } else { letter.pages[at - 1].to }
+
+    invariant done.size == at and reached <= all.size
+    invariant every earlier, each in done { is_page_of(each, letter, earlier) }
+    invariant every each in done { are_printable(each) }
+    invariant every each in done {
+      letter.page.number_lines() < each.size <= letter.page.lines
+        and every row in each { row.size <= letter.page.cells }
+    }
+
+    invariant done.flat_map(each => each.last_items(each.size - letter.page.number_lines()))
+      == all[..reached]
+    invariant done.flat_map(each => each).sum(row => row.size)
+      == all[..reached].sum(row => row.size) + at * letter.page.number_lines() * letter.page.cells
+    invariant if letter.page.first_number is some(first) {
+      every number in first..first + at {
+        numbering.is_writable(letter.braille.value, number, letter.page.cells)
+      }
+    }
+
     var sheet = List<Row>()
     if letter.page.number_of(at) is some(number) { sheet.push(number_row(letter, number)) }
     sheet.extend(all[page.from..page.to])
+    prove is_page_of(sheet, letter, at)
     done.push(sheet)
   }
 
+  proof rows_are_counted(all, letter.lines())
   done
 }
 
@@ -165,7 +214,7 @@ pub fn brf(letter: Letter) -> List<u8> {
   // The pages are refused exactly when the print has a character that the table lacks, or a
   // page's number can't be written.
   claim fails
-    == (letter.number_problem() is not none or any paragraph in letter.paragraphs {
+    == (letter.has_unwritable_number() or any paragraph in letter.paragraphs {
       any item in paragraph.items { print.is_missing(letter.braille.value, item) }
     })
 
@@ -177,6 +226,11 @@ pub fn brf(letter: Letter) -> List<u8> {
   // The counts on the screen are those of the file.
   claim if succeeds { pages_in(result) == letter.page_count() }
   claim if succeeds { cells_in(result) == letter.cell_count() }
+
+  prove every paragraph in letter.paragraphs {
+    paragraph.value.has_missing_cell()
+      == any item in paragraph.items { print.is_missing(letter.braille.value, item) }
+  }
 
   all = pages(letter)
   var bytes = List<u8>()
@@ -194,6 +248,5 @@ pub fn brf(letter: Letter) -> List<u8> {
   }
 
   proof file_is_counted(all)
-  proof rows_are_counted(rows(letter), letter.lines())
   bytes
 }

@@ -42,6 +42,7 @@ pub type Paragraph {
   pub readonly missing: List<Size>,
   pub readonly is_blank: Bool,
 }
+  claim @lines.size > 0
   claim @cell_count == @lines.sum(line => line.width())
 
 pub spec fn Paragraph.has_missing_cell(self) -> Bool {
@@ -92,9 +93,21 @@ fn typeset(
   cells = translate.paragraph(braille, items, forbidden)
   lines = styles.lines(cells, format.style, width, braille.indicator(:continuation)[0])
   missing = missing_in(cells)
+  prove every line in lines {
+    every cell in line.cells {
+      cell.origin is :indicator(:continuation)
+        or translate.is_traced(braille, items, forbidden, cell)
+    }
+  }
+
+  prove every line in lines {
+    every cell in line.cells {
+      if cell.origin is :missing { missing.has(cell.from) }
+    }
+  }
 
   // A missing character's cell isn't a space, so it can't be dropped where a line ends.
-  proof wrap.keeps_text(lines.map(line => line.cells), cells)
+  proof styles.keeps_text(lines, cells)
 
   // It's therefore still in one of the lines.
   prove every cell in cells {
@@ -156,6 +169,13 @@ pub type Letter {
 
   // No edit leaves the page breaks out of date.
   claim @pages == paginate(@paragraphs, @page)
+
+  // No edit leaves a line off the pages, or overfills one.
+  claim paging.are_pages(
+    @pages,
+    @paragraphs.flat_map(each => each.lines).size,
+    @page.lines - @page.number_lines(),
+  )
 
   // No edit hides a character that the table lacks.
   claim every paragraph in @paragraphs { paragraph.value.marks_missing(@braille.value) }
@@ -261,6 +281,27 @@ pub fn Letter.insert(edit self, position: Position, text: Str) -> Position {
   claim @has_settings_of(old self)
   claim @print() == with_parts((old self).print(), position, split_paragraphs(text))
 
+  // The added paragraphs are unmarked, and have the style of the one that they come from, unless
+  // they're added at a heading's very end.
+  spec before = (old self).formats()
+  spec style = before[position.paragraph].style
+  spec is_at_end = position.at == (old self).items(position.paragraph).size
+  spec added = Format {
+    style: if style is :heading and is_at_end { :plain } else { style },
+    is_marked: false,
+  }
+
+  claim @paragraphs.size >= before.size and every at, paragraph in @paragraphs {
+    paragraph.format
+      == if at <= position.paragraph {
+        before[at]
+      } else if at <= position.paragraph + @paragraphs.size - before.size {
+        added
+      } else {
+        before[at - (@paragraphs.size - before.size)]
+      }
+  }
+
   items = @items(position.paragraph)
   var parts = split_paragraphs(text)
   first = items[..position.at] + parts.remove(0)
@@ -300,6 +341,14 @@ pub fn Letter.remove(edit self, position: Position) {
       before.without(at + 1).with_item_at(at, before[at] + before[at + 1])
     }
 
+  // A join loses the second paragraph's format, or the first's if that's empty.
+  claim @formats()
+    == if position.at < before[at].size {
+      (old self).formats()
+    } else {
+      (old self).formats().without(if before[at].is_empty() { at } else { at + 1 })
+    }
+
   var items = copy @items(position.paragraph), format = @format(position.paragraph)
   if position.at < items.size {
     _ = items.remove(position.at)
@@ -321,6 +370,10 @@ pub fn Letter.set_format(edit self, paragraph: Size, format: Format) {
 }
 
 pub fn Letter.make_plain_body(edit self) {
+  claim @has_settings_of(old self) and @print() == (old self).print()
+  claim @formats() == (old self).formats()
+    .map(each => if each.style is :plain { Format { ..each, style: :body } } else { each })
+
   var drafts = @drafts()
   for edit draft in drafts {
     if draft.format.style is :plain { draft.format.style = :body }
@@ -421,8 +474,16 @@ pub fn Letter.lines_before(self, paragraph: Size) -> Int {
 
 pub fn Letter.page_count(self) -> Int { @pages.size }
 
+pub spec fn Letter.has_unwritable_number(self) -> Bool {
+  @page.first_number is some(first) and any number in first..first + @pages.size {
+    not numbering.is_writable(@braille.value, number, @page.cells)
+  }
+}
+
 // What's wrong with the first of the pages' numbers that can't be written.
 pub fn Letter.number_problem(self) -> numbering.Problem? {
+  claim (result is not none) == @has_unwritable_number()
+
   first = try @page.first_number
   for number in first..first + @pages.size {
     _ = numbering.cells(@braille.value, number, @page.cells) catch problem { return problem }

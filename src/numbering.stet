@@ -16,10 +16,38 @@ pub fn Problem.describe(self) -> Text {
   }
 }
 
+// The table's cells for a digit, or nothing if it lacks that digit.
+spec fn digit_cells(braille: Code, digit: Char) -> [Dots] {
+  character = braille.character(digit) else return []
+  if character.kind is :digit { character.cells } else { [] }
+}
+
 // The table's number sign, and then its cells for each digit.
+pub spec fn spelled(braille: Code, number: Int) -> [Dots] {
+  braille.indicator(:number)
+    + signed_decimal(number).flat_map(digit => digit_cells(braille, Char(digit)))
+}
+
+pub spec fn is_writable(braille: Code, number: Int, width: Int) -> Bool {
+  spelled(braille, number).size <= width
+    and every digit in signed_decimal(number) { not digit_cells(braille, Char(digit)).is_empty() }
+}
+
 pub fn cells(braille: Code, number: Int, width: Width) -> List<Dots> {
+  claim succeeds == is_writable(braille, number, width)
+  claim if succeeds { result == spelled(braille, number) }
+
   var written = copy braille.indicator(:number)
-  for digit in "{number}".char_list() {
+  decimal = "{number}"
+  for done, byte in decimal.bytes {
+    invariant written
+      == braille.indicator(:number)
+        + decimal.bytes[..done].flat_map(each => digit_cells(braille, Char(each)))
+    invariant every each in decimal.bytes[..done] {
+      not digit_cells(braille, Char(each)).is_empty()
+    }
+
+    digit = Char(byte)
     character = braille.character(digit) else fail Problem.missing_digit(number, digit)
     if character.kind is not :digit { fail Problem.missing_digit(number, digit) }
     written.extend(character.cells)

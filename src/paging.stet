@@ -1,5 +1,6 @@
 // Breaks a letter's lines into pages.
 import ./letter { Paragraph }
+import ./styles
 import ./wrap { Width }
 
 // A page has the lines `from..to`, which are counted through the whole letter.
@@ -7,19 +8,73 @@ pub data Page { from: Size, to: Size }
 
 pub fn Page.size(self) -> Int { @to - @from }
 
+// Whether the pages have each of `count` lines once and in order, and none is empty or overfull.
+pub spec fn are_pages(all: [Page], count: Int, room: Int) -> Bool {
+  (if all.last() is some(last) { last.to } else { 0 }) == count and every at, page in all {
+    page.from == (if at == 0 { 0 } else { all[at - 1].to })
+      and page.from < page.to <= min(page.from + room, count)
+  }
+}
+
+// The number of a paragraph's first line.
+spec fn first_line(paragraphs: [Frozen<Paragraph>], paragraph: Int) -> Int {
+  paragraphs.first_items(paragraph).flat_map(each => each.lines).size
+}
+
+spec fn is_heading(paragraph: Paragraph, width: Int) -> Bool {
+  styles.acts_as(paragraph.format.style, width) is :heading and not paragraph.is_blank
+}
+
 // What a line has to do with page breaks. Only a paragraph's first line is marked or opens a
 // heading. Every line of a heading or a blank paragraph leads on to the next.
 data Slot { is_marked: Bool, opens_heading: Bool, leads_on: Bool }
 
+// Whether the slots from `from` on are those of a paragraph's first `count` lines.
+spec fn are_slots_of(
+  slots: [Slot],
+  from: Int,
+  count: Int,
+  paragraph: Paragraph,
+  width: Int,
+) -> Bool {
+  0 <= from <= from + count <= slots.size and every at in from..from + count {
+    slots[at].is_marked == (at == from and paragraph.format.is_marked)
+      and slots[at].opens_heading == (at == from and is_heading(paragraph, width))
+      and slots[at].leads_on == (is_heading(paragraph, width) or paragraph.is_blank)
+  }
+}
+
+spec fn are_slots(slots: [Slot], paragraphs: [Frozen<Paragraph>], count: Int, width: Int) -> Bool {
+  count <= paragraphs.size and every at in 0..count {
+    are_slots_of(
+      slots,
+      first_line(paragraphs, at),
+      paragraphs[at].lines.size,
+      paragraphs[at].value,
+      width,
+    )
+  }
+}
+
 fn slots_of(paragraphs: [Frozen<Paragraph>], width: Width) -> List<Slot> {
+  claim result.size == paragraphs.flat_map(each => each.lines).size
+  claim are_slots(result, paragraphs, paragraphs.size, width)
+
   var slots = List<Slot>()
-  for paragraph in paragraphs {
-    is_heading = paragraph.format.style.at_width(width) is :heading and not paragraph.is_blank
+  for done, paragraph in paragraphs {
+    invariant slots.size == first_line(paragraphs, done)
+      and are_slots(slots, paragraphs, done, width)
+
+    acts_as_heading = paragraph.format.style.at_width(width) is :heading and not paragraph.is_blank
     for at in 0..paragraph.lines.size {
+      invariant slots.size == first_line(paragraphs, done) + at
+        and are_slots(slots, paragraphs, done, width)
+      invariant are_slots_of(slots, first_line(paragraphs, done), at, paragraph.value, width)
+
       slots.push(Slot {
         is_marked: at == 0 and paragraph.format.is_marked,
-        opens_heading: at == 0 and is_heading,
-        leads_on: is_heading or paragraph.is_blank,
+        opens_heading: at == 0 and acts_as_heading,
+        leads_on: acts_as_heading or paragraph.is_blank,
       })
     }
   }
@@ -27,19 +82,56 @@ fn slots_of(paragraphs: [Frozen<Paragraph>], width: Width) -> List<Slot> {
   slots
 }
 
-// For each line, the end of the lines that it leads on to. A mark stops them.
+spec fn is_joined(slots: [Slot], at: Int) -> Bool {
+  0 <= at < slots.size - 1 and slots[at].leads_on and not slots[at + 1].is_marked
+}
+
+// Whether the lines `from..to` are one line and all that it leads on to. A mark stops them.
+spec fn is_group(slots: [Slot], from: Int, to: Int) -> Bool {
+  from < to <= slots.size
+    and not is_joined(slots, to - 1)
+    and every at in from..to - 1 { is_joined(slots, at) }
+}
+
+spec fn are_group_ends(ends: [Size], slots: [Slot]) -> Bool {
+  ends.size == slots.size and every at, end in ends { is_group(slots, at, end) }
+}
+
+// The end of the group that starts with each line.
 fn group_ends(slots: [Slot]) -> List<Size> {
+  claim are_group_ends(result, slots)
+
   var ends = List<Size>.filled(slots.size, 0)
   for at in reverse 0..slots.size {
-    is_joined = slots[at].leads_on and at + 1 < slots.size and not slots[at + 1].is_marked
-    ends[at] = if is_joined { ends[at + 1] } else { at + 1 }
+    invariant ends.size == slots.size
+      and every later in at..slots.size { is_group(slots, later, ends[later]) }
+
+    goes_on = slots[at].leads_on and at + 1 < slots.size and not slots[at + 1].is_marked
+    ends[at] = if goes_on { ends[at + 1] } else { at + 1 }
   }
 
   ends
 }
 
+// Whether the line `at` has to leave the page that starts with the line `from`.
+spec fn must_turn(slots: [Slot], ends: [Size], from: Int, at: Int, room: Int) -> Bool {
+  slot = slots.get(at) else return true
+  end = ends.get(at) else return true
+  (rest, needed) = (room - (at - from), end - at)
+  rest == 0 or slot.is_marked or (slot.opens_heading and needed > rest and needed <= room)
+}
+
+// Whether a page ends just where it first has to.
+spec fn is_filled(slots: [Slot], ends: [Size], from: Int, to: Int, room: Int) -> Bool {
+  must_turn(slots, ends, from, to, room)
+    and every at in from + 1..to { not must_turn(slots, ends, from, at, room) }
+}
+
 // The end of the page that starts with the line `from`.
 fn page_end(slots: [Slot], ends: [Size], from: Size, room: Size) -> Size {
+  require from < slots.size and ends.size == slots.size and room >= 1
+  claim from < result <= min(from + room, slots.size) and is_filled(slots, ends, from, result, room)
+
   limit = min(from + room, slots.size)
   for at in from + 1..limit {
     needs_fresh_page = slots[at].opens_heading and from + room < ends[at] <= at + room
@@ -49,17 +141,170 @@ fn page_end(slots: [Slot], ends: [Size], from: Size, room: Size) -> Size {
   limit
 }
 
+// Whether only blank paragraphs and headings, and no mark, lie between a heading and its text.
+spec fn is_text_of(paragraphs: [Frozen<Paragraph>], heading: Int, text: Int, width: Int) -> Bool {
+  0 <= heading < text < paragraphs.size
+    and is_heading(paragraphs[heading].value, width)
+    and not (paragraphs[text].is_blank or is_heading(paragraphs[text].value, width))
+    and every at in heading..text {
+      (paragraphs[at].is_blank or is_heading(paragraphs[at].value, width))
+        and not paragraphs[at + 1].format.is_marked
+    }
+}
+
+spec fn are_on_one_page(all: [Page], first: Int, last: Int) -> Bool {
+  any page in all { page.from <= first and last < page.to }
+}
+
+pub proof fn line_is_on_a_page(all: [Page], count: Int, room: Int, line: Int) {
+  require are_pages(all, count, room) and 0 <= line < count
+  claim any page in all { page.from <= line < page.to }
+
+  if all.last() is some(last) and line < last.from {
+    line_is_on_a_page(all[..all.size - 1], last.from, room, line)
+  }
+}
+
+proof fn heading_leads_to_text(
+  slots: [Slot],
+  paragraphs: [Frozen<Paragraph>],
+  heading: Int,
+  text: Int,
+  width: Int,
+  reached: Int,
+) {
+  require are_slots(slots, paragraphs, paragraphs.size, width)
+    and is_text_of(paragraphs, heading, text, width)
+  require heading <= reached <= text
+  claim first_line(paragraphs, heading) <= first_line(paragraphs, reached)
+  claim every at in first_line(paragraphs, heading)..first_line(paragraphs, reached) {
+    is_joined(slots, at)
+  }
+
+  decreases reached - heading
+
+  if heading < reached {
+    heading_leads_to_text(slots, paragraphs, heading, text, width, reached - 1)
+    prove first_line(paragraphs, reached)
+      == first_line(paragraphs, reached - 1) + paragraphs[reached - 1].lines.size
+    prove are_slots_of(
+      slots,
+      first_line(paragraphs, reached),
+      paragraphs[reached].lines.size,
+      paragraphs[reached].value,
+      width,
+    )
+    prove are_slots_of(
+      slots,
+      first_line(paragraphs, reached - 1),
+      paragraphs[reached - 1].lines.size,
+      paragraphs[reached - 1].value,
+      width,
+    )
+  }
+}
+
+proof fn group_is_on_one_page(
+  all: [Page],
+  slots: [Slot],
+  ends: [Size],
+  room: Int,
+  first: Int,
+  last: Int,
+) {
+  require are_pages(all, slots.size, room) and are_group_ends(ends, slots)
+  require every page in all { is_filled(slots, ends, page.from, page.to, room) }
+  require 0 <= first
+    and is_group(slots, first, last + 1)
+    and slots[first].opens_heading
+    and last - first < room
+  claim are_on_one_page(all, first, last)
+
+  line_is_on_a_page(all, slots.size, room, first)
+  prove is_group(slots, first, ends[first]) and ends[first] == last + 1
+  prove every page in all {
+    if page.from <= first < page.to { last < page.to }
+  } by {
+    prove last < page.from + room
+    prove if page.to <= last {
+      is_joined(slots, page.to - 1)
+        and is_group(slots, page.to, ends[page.to])
+        and ends[page.to] == last + 1
+    }
+  }
+}
+
 // A page has `room` for that many lines of text.
 pub fn pages(paragraphs: [Frozen<Paragraph>], width: Width, room: Size) -> List<Page> {
   require room >= 1
+  claim are_pages(result, paragraphs.flat_map(each => each.lines).size, room)
+  claim every page in result {
+    is_filled(
+      slots_of(paragraphs, width),
+      group_ends(slots_of(paragraphs, width)),
+      page.from,
+      page.to,
+      room,
+    )
+  }
+
+  // A marked paragraph is first on its page.
+  claim every at, paragraph in paragraphs {
+    if paragraph.format.is_marked {
+      any page in result { page.from == first_line(paragraphs, at) }
+    }
+  }
+
+  // A heading is never parted from the start of its text when one page could hold both.
+  claim every heading: Size, text: Size {
+    if is_text_of(paragraphs, heading, text, width)
+        and first_line(paragraphs, text) - first_line(paragraphs, heading) < room {
+      are_on_one_page(result, first_line(paragraphs, heading), first_line(paragraphs, text))
+    }
+  }
 
   slots = slots_of(paragraphs, width)
   ends = group_ends(slots)
   var done = List<Page>(), from: Size = 0
   while from < slots.size {
+    invariant from <= slots.size and are_pages(done, from, room)
+    invariant every page in done { is_filled(slots, ends, page.from, page.to, room) }
+
     to = page_end(slots, ends, from, room)
     done.push(Page { from, to })
     from = to
+  }
+
+  prove every at, paragraph in paragraphs {
+    if paragraph.format.is_marked {
+      any page in done { page.from == first_line(paragraphs, at) }
+    }
+  } by {
+    prove are_slots_of(
+      slots,
+      first_line(paragraphs, at),
+      paragraph.lines.size,
+      paragraph.value,
+      width,
+    )
+    line_is_on_a_page(done, slots.size, room, first_line(paragraphs, at))
+  }
+
+  prove every heading: Size, text: Size {
+    if is_text_of(paragraphs, heading, text, width)
+        and first_line(paragraphs, text) - first_line(paragraphs, heading) < room {
+      are_on_one_page(done, first_line(paragraphs, heading), first_line(paragraphs, text))
+    }
+  } by {
+    heading_leads_to_text(slots, paragraphs, heading, text, width, text)
+    group_is_on_one_page(
+      done,
+      slots,
+      ends,
+      room,
+      first_line(paragraphs, heading),
+      first_line(paragraphs, text),
+    )
   }
 
   done

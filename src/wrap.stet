@@ -95,15 +95,6 @@ pub spec fn is_layout(lines: [Line], cells: [Cell], room: Room, continuation: Do
   any layout: Layout { are_all_lines(lines, cells, layout, room, continuation) }
 }
 
-pub proof fn keeps_text(all: [Line], cells: [Cell]) {
-  require all.flat_map(line => line.filter(is_text)) == cells.filter(is_text)
-  claim every cell in cells {
-    if is_text(cell) {
-      any line in all { line.has(cell) }
-    }
-  }
-}
-
 // Lines end at spaces, which are dropped there. A word is only divided if it starts a line and
 // doesn't fit there, and each part but its last ends in `continuation`. An empty paragraph is a
 // blank line.
