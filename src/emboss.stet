@@ -48,10 +48,6 @@ fn rows(letter: Letter) -> List<Row> {
   for done, paragraph in letter.paragraphs {
     spec earlier = letter.paragraphs[..done].flat_map(each => each.lines)
 
-    invariant are_rows_of(all, earlier)
-
-    invariant every each in letter.paragraphs[..done] { not each.value.has_missing_cell() }
-
     for at, line in paragraph.lines {
       invariant are_rows_of(all, earlier + paragraph.lines[..at])
       invariant every each in paragraph.lines[..at] {

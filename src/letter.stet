@@ -100,6 +100,7 @@ fn typeset(
     }
   }
 
+  // The layout adds no missing cell of its own.
   prove every line in lines {
     every cell in line.cells {
       if cell.origin is :missing { missing.has(cell.from) }

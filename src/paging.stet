@@ -1,4 +1,6 @@
 // Breaks a letter's lines into pages.
+part proofs/paging
+
 import ./letter { Paragraph }
 import ./styles
 import ./wrap { Width }
@@ -103,9 +105,6 @@ fn group_ends(slots: [Slot]) -> List<Size> {
 
   var ends = List<Size>.filled(slots.size, 0)
   for at in reverse 0..slots.size {
-    invariant ends.size == slots.size
-      and every later in at..slots.size { is_group(slots, later, ends[later]) }
-
     goes_on = slots[at].leads_on and at + 1 < slots.size and not slots[at + 1].is_marked
     ends[at] = if goes_on { ends[at + 1] } else { at + 1 }
   }
@@ -156,84 +155,6 @@ spec fn are_on_one_page(all: [Page], first: Int, last: Int) -> Bool {
   any page in all { page.from <= first and last < page.to }
 }
 
-pub proof fn line_is_on_a_page(all: [Page], count: Int, room: Int, line: Int) {
-  require are_pages(all, count, room) and 0 <= line < count
-  claim any page in all { page.from <= line < page.to }
-
-  if all.last() is some(last) and line < last.from {
-    line_is_on_a_page(all[..all.size - 1], last.from, room, line)
-  }
-}
-
-proof fn heading_leads_to_text(
-  slots: [Slot],
-  paragraphs: [Frozen<Paragraph>],
-  heading: Int,
-  text: Int,
-  width: Int,
-  reached: Int,
-) {
-  require are_slots(slots, paragraphs, paragraphs.size, width)
-    and is_text_of(paragraphs, heading, text, width)
-  require heading <= reached <= text
-  claim first_line(paragraphs, heading) <= first_line(paragraphs, reached)
-  claim every at in first_line(paragraphs, heading)..first_line(paragraphs, reached) {
-    is_joined(slots, at)
-  }
-
-  decreases reached - heading
-
-  if heading < reached {
-    heading_leads_to_text(slots, paragraphs, heading, text, width, reached - 1)
-    prove first_line(paragraphs, reached)
-      == first_line(paragraphs, reached - 1) + paragraphs[reached - 1].lines.size
-    prove are_slots_of(
-      slots,
-      first_line(paragraphs, reached),
-      paragraphs[reached].lines.size,
-      paragraphs[reached].value,
-      width,
-    )
-    prove are_slots_of(
-      slots,
-      first_line(paragraphs, reached - 1),
-      paragraphs[reached - 1].lines.size,
-      paragraphs[reached - 1].value,
-      width,
-    )
-  }
-}
-
-proof fn group_is_on_one_page(
-  all: [Page],
-  slots: [Slot],
-  ends: [Size],
-  room: Int,
-  first: Int,
-  last: Int,
-) {
-  require are_pages(all, slots.size, room) and are_group_ends(ends, slots)
-  require every page in all { is_filled(slots, ends, page.from, page.to, room) }
-  require 0 <= first
-    and is_group(slots, first, last + 1)
-    and slots[first].opens_heading
-    and last - first < room
-  claim are_on_one_page(all, first, last)
-
-  line_is_on_a_page(all, slots.size, room, first)
-  prove is_group(slots, first, ends[first]) and ends[first] == last + 1
-  prove every page in all {
-    if page.from <= first < page.to { last < page.to }
-  } by {
-    prove last < page.from + room
-    prove if page.to <= last {
-      is_joined(slots, page.to - 1)
-        and is_group(slots, page.to, ends[page.to])
-        and ends[page.to] == last + 1
-    }
-  }
-}
-
 // A page has `room` for that many lines of text.
 pub fn pages(paragraphs: [Frozen<Paragraph>], width: Width, room: Size) -> List<Page> {
   require room >= 1
@@ -267,7 +188,6 @@ pub fn pages(paragraphs: [Frozen<Paragraph>], width: Width, room: Size) -> List<
   ends = group_ends(slots)
   var done = List<Page>(), from: Size = 0
   while from < slots.size {
-    invariant from <= slots.size and are_pages(done, from, room)
     invariant every page in done { is_filled(slots, ends, page.from, page.to, room) }
 
     to = page_end(slots, ends, from, room)
@@ -280,13 +200,6 @@ pub fn pages(paragraphs: [Frozen<Paragraph>], width: Width, room: Size) -> List<
       any page in done { page.from == first_line(paragraphs, at) }
     }
   } by {
-    prove are_slots_of(
-      slots,
-      first_line(paragraphs, at),
-      paragraph.lines.size,
-      paragraph.value,
-      width,
-    )
     line_is_on_a_page(done, slots.size, room, first_line(paragraphs, at))
   }
 

@@ -118,15 +118,8 @@ pub fn lines(cells: [Cell], style: Style, width: Width, continuation: Dots) -> L
   )
 
   room = room_for(style, width)
-  wrapped = wrap.lines(text_of(cells, style, width), room, continuation)
-  spec all = wrapped
   var placed = List<Line>()
-  for at, line in take wrapped {
-    invariant placed.map(each => each.cells) == all[..at]
-    invariant every done, each in placed {
-      is_indented(each, done, style, width) and each.indent + each.cells.size <= width
-    }
-
+  for at, line in take wrap.lines(text_of(cells, style, width), room, continuation) {
     indent = if line.is_empty() {
       0
     } else if style.at_width(width) is :heading {
