@@ -33,13 +33,12 @@
 - Pages are refused while a character is missing from the table, since any stand-in cell would mean something else to the reader.
 - A tab is a character like any other, so it's reported unless the table has it.
 - A page has at least 2 cells and 1 line, or 2 lines if it's numbered.
-- A paragraph is plain, body (first line indented by 2), a list item (later lines indented by 2) or a heading (centred, in the page's width less 6). All but plain drop the spaces at their ends, and all act as plain on pages narrower than 10 cells.
-- Each part of a split paragraph keeps its style, and only the first keeps its mark. Paragraphs added at a heading's very end are plain. Joining two keeps the first's style and mark, or the second's if the first is empty.
-- A marked paragraph starts a new page. So does a heading, if it and what follows up to the next line of text would only fit on a fresh one.
-- Pages may be numbered from 1 to 9999 on, at the right of their top lines. They're refused if a number is wider than the page, or needs a digit that the table lacks.
 - A paragraph is blank if it raises no dot, so a plain one of spaces, or of no-break spaces, doesn't count as a heading's text. It's empty only if it holds nothing at all, not even a space or a boundary.
-- Page Up and Page Down go to the adjacent page's same line, or its nearest line of text. With no such page, they go to that end of the letter.
+- Page Up on the first page goes to the start of the letter, and Page Down on the last to its end.
 - Going up or down in the braille keeps the caret's column on the page, as nearly as the line's text allows.
+- A page's number that can't be written is drawn as a red ?. Only a `digit` entry counts as a digit for it.
+- Pages are refused if they're so wide that an indent or a number's line can't be held in memory.
+- The styles' dialog ignores the keys that it doesn't list, including Enter.
 - Choosing a style that changes nothing makes no undo step, and doesn't make the saved pages old.
 - A table is refused if it repeats an entry, or has a contraction that's no shorter than its letters or isn't made of its own letters and signs. The continuation sign is one cell.
 - A `sign` or a `numeric` that has a blank cell counts as a `separator`, since the reader takes that cell for a space. A table is refused if a letter, a digit, a contraction or an indicator has one.

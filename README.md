@@ -5,7 +5,7 @@ A terminal editor that turns print into contracted braille as you type, by a tra
     stet build
     tmp/main news.json --table examples/english.table --pages news.brf --from examples/newsletter.txt
 
-The letter and its marks are kept in `news.json` as you type. `--from` starts a new letter from plain text, with a paragraph for each line. Leave it out to start from nothing, or to come back to a letter:
+The letter, its marks and its layout are kept in `news.json` as you type. `--from` starts a new letter from plain text, with a paragraph for each line. Leave it out to start from nothing, or to come back to a letter:
 
     tmp/main news.json --table examples/english.table --pages news.brf
 
@@ -14,12 +14,13 @@ The letter and its marks are kept in `news.json` as you type. `--from` starts a 
 | Arrows, Home, End | Move the caret. Ctrl-Home and Ctrl-End go to the ends of the letter |
 | Enter | Start a paragraph. So does a line feed, and CR LF starts just one |
 | Backspace, Ctrl-H | Delete the character before the caret |
-| Page Up, Page Down | Move by a page of braille |
+| Page Up, Page Down | Go to the same line of the adjacent page of braille, or its nearest line of text |
 | Tab | Switch between the print and the braille, where the caret goes cell by cell |
 | Ctrl-B | Mark a boundary that no contraction may cross, as in mis¦hap. Delete it like a character |
 | Ctrl-F | List the word's contractions. `w` forbids or allows one in this word, and `e` everywhere |
 | Ctrl-N | Go to the next character that's missing from the table |
-| Ctrl-P | Set the page size, which starts as 40 cells by 25 lines |
+| Ctrl-T | Set the paragraph's style, or mark it to start a new page |
+| Ctrl-P | Set the page size, which starts as 40 cells by 25 lines, and the first page number |
 | Ctrl-S | Save the pages, as BRF (Braille ASCII) |
 | Ctrl-Z, Ctrl-Y | Undo and redo |
 | Ctrl-Q | Quit |
@@ -31,6 +32,26 @@ For forbidding and allowing, ' and ’ are the same character, so a ban on "it's
 Ctrl-S only replaces a file that's empty or looks like saved pages: nothing but BRF's 64 characters, CR, LF and form feeds, with a form feed last. Any other file, or one that can't be read, is left as it was, and the screen says why.
 
 Contractions are cyan, indicators yellow and missing characters red, and a word with a contraction forbidden in it is underlined. Under the panes, the cells at the caret are drawn large, with the print, table line or indicator rule that each came from.
+
+## Styles and pages
+After Ctrl-T, one key acts on the caret's paragraph, and Esc cancels.
+
+| Key | What it does |
+|-|-|
+| `p` | Plain, which is how paragraphs begin |
+| `b` | Body: the first line is indented by 2 cells |
+| `l` | List item: every line but the first is indented by 2 |
+| `h` | Heading: each line has room for the page's width less 6, and is centred, with any odd cell on the right |
+| `a` | Make all of the letter's plain paragraphs body |
+| `n` | Set or clear the mark that starts a new page |
+
+The print's margin shows B, L or H for a paragraph's style and N for its mark, and the pane's title spells them out for the caret's paragraph. In every style but plain, spaces at a paragraph's ends make no cells. On pages narrower than 10 cells, every style is remembered but acts as plain.
+
+When a paragraph is split, each part keeps its style, and only the first keeps its mark. Paragraphs added at a heading's very end are plain. Joining two keeps the first's style and mark, or the second's if the first is empty.
+
+A marked paragraph starts a new page, unless it's first on one already. A heading goes with any blank paragraphs and headings after it, and the next paragraph's first line, stopping before a mark. If those don't fit the rest of the page but would fit a fresh one, it starts a new page. A blank heading is just a blank paragraph, and a page that ends early isn't padded.
+
+With a first page number, from 1 to 9999, each page's top line holds only its number, ending in the last cell. That line counts among the page's lines. If a number is wider than the page, or needs a digit that the table lacks, the screen says so and the pages are refused.
 
 ## The table
 Each line has a kind of entry, its print and its dots, with hyphens between cells. A line that starts with `#` is a comment. [examples/english.table](examples/english.table) is a sample with the commoner signs of Unified English Braille, which no transcriber has checked.
@@ -69,16 +90,18 @@ These hold for any print and any table. They start from the table as it was read
 - A contraction never crosses a marked boundary or hides an indicator. It's only used for its own letters, in a place that the table allows, and where it isn't forbidden with either apostrophe. One that's only for the start of a word has no letter anywhere before it in that word, and likewise for the end. That contractions are used at all, and give the fewest cells, is only tested.
 
 **Lines and pages**
-- The lines are the paragraph's cells, cut at spaces, and nothing but the spaces at a cut is dropped. So words never run together. Within a paragraph, a line ends only when what follows doesn't fit.
-- Only a word that's longer than a line is divided. Each of its parts but the last ends in the continuation sign, which is added nowhere else. Where in the word the cut falls is only tested.
-- After any edit, no line is wider than the page, and no paragraph's braille is out of date.
-- The BRF bytes are exactly the letter's lines, with CR LF after each and a form feed after each page. Each page has the set number of lines, or fewer if it's the last. No cell's byte can be taken for another cell or for the end of a line or page. That it's the byte in the published chart is tested, for all 64.
-- The status line's totals of cells and pages are those of the BRF bytes. The page and line that are worked out for the caret, and the line that's fetched for each page and row of the braille pane, agree with the saved pages. Scrolling and drawing them are only tested.
-- The letter's list of missing characters has just those in the print that the table lacks, and pages are refused for missing characters exactly when there are some. How often each is used, and showing the list, are only tested.
+- The lines are the paragraph's cells, cut at spaces, and nothing is dropped but the spaces at a cut, or at the ends of a paragraph that isn't plain. So no style loses, changes or reorders a cell of the text, and words never run together. Within a paragraph, a line ends only when what follows doesn't fit the room that its style leaves.
+- Each line is indented or centred as its style says, and an empty line has no indent.
+- A word is only divided if it starts a line and doesn't fit that line's room. Each of its parts but the last ends in the continuation sign, which is added nowhere else. Where in the word the cut falls is only tested.
+- After any edit, no line is wider than the page, no page has too many lines, and no paragraph's braille or page break is out of date.
+- A marked paragraph is first on its page. A heading is on the same page as the first line of its text whenever one page could hold both, unless there's a mark between them or the page is too narrow for headings. No page ends early but for a mark or by the rule for headings. Which paragraphs count as blank is only tested.
+- The BRF bytes are exactly the letter's lines, each once and in order, with CR LF after each and a form feed after each page. If there are numbers, each page begins with its own, in the table's number sign and digits and ending in the last cell, and they go up by one from the first. No cell's byte can be taken for another cell or for the end of a line or page. That it's the byte in the published chart is tested, for all 64.
+- The status line's totals of cells and pages are those of the BRF bytes. The page and line that are worked out for the caret, and the line of text that's fetched for each page and row of the braille pane, agree with the saved pages. Scrolling, and drawing those lines and the pages' numbers, are only tested.
+- The letter's list of missing characters has just those in the print that the table lacks, and a problem with the pages' numbers is found just when one can't be written. Making the BRF bytes is refused exactly when there's either. How often each character is used, and what the screen says of them, are only tested.
 
 **The letter and its files**
-- Inserting, deleting, marking a boundary, forbidding, allowing and setting the page size each change just the print, mark or setting that they're meant to. Splitting typed text into characters and paragraphs, and which key makes which edit where, are only tested.
-- What's encoded for the letter's file reads back with the same print, marks and page size. Getting it onto the disk is only tested.
+- Inserting, deleting, marking a boundary, forbidding, allowing, setting a style and setting the page size each change just the print, mark, style or setting that they're meant to. Splits and joins pass on styles and marks by the rules above. Splitting typed text into characters and paragraphs, and which key makes which edit where, are only tested.
+- What's encoded for the letter's file reads back with the same print, marks, styles, page size and first number. Getting it onto the disk is only tested.
 - Files are changed in only two places. One updates the letter's file. The other saves the BRF bytes of the letter in the editor, to the `--pages` file, and only after the check below has passed. That a save goes ahead when it should is only tested.
 - The pages only replace a file that was empty or looked like saved pages when it was read, just before the save. What another program writes there in that moment isn't noticed. The pages that are saved always look like saved pages.
 
@@ -91,5 +114,6 @@ Besides what's named above: reading the table, looking characters up in it, tell
 - A slow transcriber (src/model.tests) tries every way to write print with capitals, digits, punctuation, boundaries and forbidden contractions, and has to agree cell for cell.
 - A reader (src/reader.tests) has to get the print back from the cells alone, while taking any lone mark or whole run of letters for a contraction that it matches, unless it has the letter sign. If the table's signs are all different, there has to be no other reading.
 - Both use the sample table and made-up ones, which they read for themselves.
+- A slow layout (src/layout.tests) sets made-up letters in every style, with marks and numbers, and has to agree with the BRF bytes.
 - The braille pane and the status line are compared with the BRF bytes, and editing with a plain list.
 - Saving is tried under disk faults and kills, and with two copies of the program on one letter.
