@@ -97,7 +97,7 @@ These hold for any print and any table. They start from the table as it was read
 - A marked paragraph is first on its page. A heading is on the same page as the first line of its text whenever one page could hold both, unless there's a mark between them or the page is too narrow for headings. No page ends early but for a mark or by the rule for headings. Which paragraphs count as blank is only tested.
 - The BRF bytes are exactly the letter's lines, each once and in order, with CR LF after each and a form feed after each page. If there are numbers, each page begins with its own, in the table's number sign and digits and ending in the last cell, and they go up by one from the first. No cell's byte can be taken for another cell or for the end of a line or page. That it's the byte in the published chart is tested, for all 64.
 - The status line's totals of cells and pages are those of the BRF bytes. The page and line that are worked out for the caret, and the line of text that's fetched for each page and row of the braille pane, agree with the saved pages. Scrolling, and drawing those lines and the pages' numbers, are only tested.
-- The letter's list of missing characters has just those in the print that the table lacks, and a problem with the pages' numbers is found just when one can't be written. Making the BRF bytes is refused exactly when there's either. How often each character is used, and what the screen says of them, are only tested.
+- The letter's list of missing characters has just those in the print that the table lacks, and a problem with the pages' numbers is found just when one can't be written. Pages are refused for those two reasons exactly when one of them holds. How often each character is used, and what the screen says of them, are only tested.
 
 **The letter and its files**
 - Inserting, deleting, marking a boundary, forbidding, allowing, setting a style and setting the page size each change just the print, mark, style or setting that they're meant to. Splits and joins pass on styles and marks by the rules above. Splitting typed text into characters and paragraphs, and which key makes which edit where, are only tested.

@@ -108,10 +108,17 @@ fn Editor.move_lines(edit self, count: Int) -> Bool {
 // Goes to the same line of a later or earlier page, or to its last if it's shorter. Returns false
 // if there's no such page.
 fn Editor.move_pages(edit self, count: Int) -> Bool {
-  place = link.page_line(@letter, @spot())
+  spot = @spot()
+  place = link.page_line(@letter, spot)
   page = @letter.pages.get(place.page + count) else return false
   line = page.from + min(place.line - @letter.page.number_lines(), page.size() - 1)
-  @move_lines(line - link.line_number(@letter, @spot()))
+  start = link.line_start(@letter, line) else panic("a page's lines are in the letter")
+  target = link.nearest_to(@letter, start, link.column_of(@letter, spot))
+  @go_to_spot(target)
+
+  // In the print, the end of a divided word's line is the start of the next one.
+  if @spot().line > target.line { @go_to_spot(Spot { ..target, cell: target.cell - 1 }) }
+  true
 }
 
 // Goes to the next character that the table lacks, starting again from the top if need be.

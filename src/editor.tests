@@ -1,5 +1,5 @@
 import ./letter { Draft }
-import ./samples { letter_of, lines_of, print_of, styled }
+import ./samples { any_letter, letter_of, lines_of, print_of, styled }
 
 fn editor_after(text: Str, moves: [Move]) -> Editor {
   var editor = Editor(letter_of(text))
@@ -97,6 +97,35 @@ test "they go to the adjacent page's same line, or its nearest" {
 
   editor.move(:page_up, 10)
   expect editor.caret == Position { paragraph: 3 }
+}
+
+test "they stay on a line that ends inside a word, when the caret's column is past its end" {
+  word = "a".repeat(20)
+  var editor = Editor(styled(["h:{word}", "n:{word}"]))
+  editor.move(:page_up, 10)
+  expect editor.spot().line == 0 and editor.caret == Position { at: 12 }
+}
+
+test "from anywhere, in either pane, they reach the adjacent page's nearest line" (
+  seed: u64,
+  steps_back: u8,
+  is_in_braille: Bool,
+  is_up: Bool,
+) {
+  var editor = Editor(any_letter(seed))
+  if is_in_braille { editor.switch_side() }
+  for _ in 0..steps_back { editor.move(:left, 10) }
+  letter = editor.letter
+  from = link.page_line(letter, editor.spot())
+  editor.move(if is_up { :page_up } else { :page_down }, 10)
+
+  page = from.page + if is_up { -1 } else { 1 }
+  if letter.pages.get(page) is some(lines) {
+    line = min(from.line, letter.page.number_lines() + lines.size() - 1)
+    expect link.page_line(letter, editor.spot()) == link.PageLine { page, line }
+  } else {
+    expect editor.caret == if is_up { Position {} } else { letter.end() }
+  }
 }
 
 test "the missing characters are visited in turn" {
