@@ -1,8 +1,8 @@
 # Notes
 
 ## Open questions about the spec
-- Should a heading stay with its text on a page that's narrower than 10 cells? Every style acts as plain there, so I took it that there are no headings for rule 11 to keep. Marks and page numbers still work.
-- Should Backspace restore a mark after Enter at the very start of a marked paragraph? The empty first part keeps the mark, and joining takes the second's, so the mark goes. That follows the rules as given, and Ctrl-Z brings it back.
+- What should happen to a running title that's too long for its line? Cutting it short would break rule 1, and a second line would break rule 13. So the screen says how much too long it is, and the pages are refused, as they are for a number that's too wide. I took one blank cell to be enough between the title and the number.
+- Does a contraction that's forbidden everywhere stay out of the running title? Ctrl-F isn't to reach the title, but a paragraph with that print would obey the ban, and rule 3 asks for it. So the title obeys it too.
 
 ## Rules that must always hold
 1. Every braille cell traces to its print characters, to a named indicator rule, to its paragraph's style or to its page's number, and none of what I typed is left out.
@@ -15,8 +15,10 @@
 8. Saving the pages never replaces a file that holds anything but braille pages.
 9. A lone punctuation mark in a word, or a whole run of letters, is never saved so that it reads as a contraction that my table allows there.
 10. Layout never loses, changes or reorders a cell of my text.
-11. A heading is never parted from the start of its text when one page could hold both, unless I've marked a new page between them.
+11. A heading is never parted from the start of its text when one page could hold both, unless I've marked a new page between them or the page is narrower than 10 cells.
 12. Page numbers go up by one.
+13. A running title never moves a line of my text, or changes a page's number.
+14. A letter without a running title has nothing but the number on a numbered page's top line, which the number may fill.
 
 ## Other rules
 - One capital gets the capital sign, and two or more in a row get the capital word sign. If small letters follow that directly, the end of capitals sign goes between.
@@ -29,14 +31,17 @@
 - A word doesn't end before its "'s", so a contraction that's allowed only at the `end` is used in "Emily" and not in "Emily's".
 - Forbidding goes by a contraction's letters, so forbidding "the" leaves "there" alone. "In one word" is the one occurrence at the caret, where it lasts until it's allowed again or all of that word's characters are deleted.
 - Lines end only at spaces, which are dropped there, as is an indent that leaves no room for the first word. A word is divided, with the continuation sign, only if it starts a line and doesn't fit the room that its style leaves there.
-- The count of cells includes the blank ones within and before lines, and a page's number counts as a full line. A missing character counts as one until it's replaced.
+- The count of cells includes the blank ones within and before lines, and a page's number counts as a full line, with or without a running title. A missing character counts as one until it's replaced.
 - Pages are refused while a character is missing from the table, since any stand-in cell would mean something else to the reader.
+- A running title's missing characters are reported, and stop the pages, only while the pages are numbered. Each counts once, however many pages there are. Ctrl-N can't go to them, so it says where they are once the text has none.
 - A tab is a character like any other, so it's reported unless the table has it.
 - A page has at least 2 cells and 1 line, or 2 lines if it's numbered.
 - A paragraph is blank if it raises no dot, so a plain one of spaces, or of no-break spaces, doesn't count as a heading's text. It's empty only if it holds nothing at all, not even a space or a boundary.
 - Page Up on the first page goes to the start of the letter, and Page Down on the last to its end.
 - Going up or down in the braille keeps the caret's column on the page, as nearly as the line's text allows.
 - A page's number that can't be written is drawn as a red ?. Only a `digit` entry counts as a digit for it.
+- A running title that's too long for a page is drawn there as far as it fits, and then a red …. The dialog still accepts it, since the room depends on each page's number.
+- Line breaks that are pasted into the running title become spaces.
 - Pages are refused if they're so wide that an indent or a number's line can't be held in memory.
 - The styles' dialog ignores the keys that it doesn't list, including Enter.
 - Choosing a style that changes nothing makes no undo step, and doesn't make the saved pages old.
