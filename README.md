@@ -47,7 +47,7 @@ After Ctrl-T, one key acts on the caret's paragraph, and Esc cancels.
 
 The print's margin shows B, L or H for a paragraph's style and N for its mark, and the pane's title spells them out for the caret's paragraph. In every style but plain, spaces at a paragraph's ends make no cells. On pages narrower than 10 cells, every style is remembered but acts as plain.
 
-When a paragraph is split, each part keeps its style, and only the first keeps its mark. Paragraphs added at a heading's very end are plain. Joining two keeps the first's style and mark, or the second's if the first is empty.
+When a paragraph is split, each part keeps its style, and only the first keeps its mark. Paragraphs added at a heading's very end are plain. Joining two keeps the first's style and mark. If the first is empty, the result has the second's style, and is marked if either was.
 
 A marked paragraph starts a new page, unless it's first on one already. A heading goes with any blank paragraphs and headings after it, and the next paragraph's first line, stopping before a mark. If those don't fit the rest of the page but would fit a fresh one, it starts a new page. A blank heading is just a blank paragraph, and a page that ends early isn't padded.
 

@@ -342,12 +342,19 @@ pub fn Letter.remove(edit self, position: Position) {
       before.without(at + 1).with_item_at(at, before[at] + before[at + 1])
     }
 
-  // A join loses the second paragraph's format, or the first's if that's empty.
+  // A join keeps the first paragraph's format. If that paragraph is empty, the result has the
+  // second's style, and is marked if either was.
+  spec formats = (old self).formats()
   claim @formats()
     == if position.at < before[at].size {
-      (old self).formats()
+      formats
+    } else if before[at].is_empty() {
+      formats.without(at + 1).with_item_at(at, Format {
+        style: formats[at + 1].style,
+        is_marked: formats[at].is_marked or formats[at + 1].is_marked,
+      })
     } else {
-      (old self).formats().without(if before[at].is_empty() { at } else { at + 1 })
+      formats.without(at + 1)
     }
 
   var items = copy @items(position.paragraph), format = @format(position.paragraph)
@@ -356,7 +363,11 @@ pub fn Letter.remove(edit self, position: Position) {
     return @set_paragraph(position.paragraph, items, format)
   }
 
-  if items.is_empty() { format = @format(position.paragraph + 1) }
+  if items.is_empty() {
+    second = @format(position.paragraph + 1)
+    format = Format { ..second, is_marked: format.is_marked or second.is_marked }
+  }
+
   items.extend(@items(position.paragraph + 1))
   @paragraphs[position.paragraph] = @typeset(items, format)
   _ = @paragraphs.remove(position.paragraph + 1)

@@ -76,13 +76,15 @@ test "paragraphs added at a heading's very end are plain" {
   expect formats_of(letter) == "hn p p l l"
 }
 
-test "a join keeps the first's style and mark, or the second's if the first is empty" {
+test "a join keeps the first's format, or if that's empty, the second's style and either's mark" {
   (first, second, expected) = each(
     ("b:a", "hn:a", "b"),
     ("bn: ", "h:a", "bn"),
     ("b:|", "h:a", "b"),
     ("", "hn:a", "hn"),
-    ("bn:", "l:", "l"),
+    ("bn:", "l:", "ln"),
+    ("bn:", "n:a", "pn"),
+    ("b:", "l:a", "l"),
   )
   var letter = styled([first, second])
   letter.remove(Position { at: letter.items(0).size })

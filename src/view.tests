@@ -321,6 +321,12 @@ test "n sets or clears the mark, and a style leaves it alone" {
     .contains("Page 1 of 1, line 2 of 25 · 4 cells")
 }
 
+test "Enter and then Backspace at the start of a marked paragraph keep its mark" {
+  var app = App(styled(["one", "two"], PageSize { cells: 20, lines: 3 }))
+  _ = frame_after(edit app, "{style_key}n{home}\r\x7f")
+  expect emboss.brf(app.editor.letter) == "\"O\r\n\x0cTWO\r\n\x0c"
+}
+
 test "the print shows each paragraph's style and mark" {
   var app = App(styled(["h:one", "two", "n:six", "b:", "ln:ten"]))
   frame = frame_after(edit app, "")
