@@ -63,35 +63,41 @@ fn rows(letter: Letter) -> List<Row> {
   all
 }
 
-// Whether a row holds only this number, ending in the last cell.
-spec fn is_number_row(row: [u8], letter: Letter, number: Int) -> Bool {
-  cells = numbering.spelled(letter.braille.value, number)
-  indent = letter.page.cells - cells.size
-  indent >= 0
+// Whether a row holds only the running title, from the first cell, and this number, ending in the
+// last. The two never touch.
+spec fn is_top_row(row: [u8], letter: Letter, number: Int) -> Bool {
+  (title, cells) = (letter.title_cells.value, numbering.spelled(letter.braille.value, number))
+  start = letter.page.cells - cells.size
+  (if title.is_empty() { start >= 0 } else { start > title.size })
     and row.size == letter.page.cells
-    and every at in 0..indent { row[at] == ' ' }
-    and every at, cell in cells { row[indent + at] == dots.ascii(cell) }
+    and every at, cell in title { row[at] == dots.ascii(cell.dots) }
+    and every at in title.size..start { row[at] == ' ' }
+    and every at, cell in cells { row[start + at] == dots.ascii(cell) }
 }
 
-fn number_row(letter: Letter, number: Int) -> Row {
-  claim succeeds == numbering.is_writable(letter.braille.value, number, letter.page.cells)
+fn top_row(letter: Letter, number: Int) -> Row {
+  claim succeeds == numbering.is_writable(
+    letter.braille.value, number, letter.page.cells, letter.title_cells.size,
+  )
   claim if succeeds {
-    is_number_row(result, letter, number) and are_printable([result])
+    is_top_row(result, letter, number) and are_printable([result])
   }
 
-  cells = numbering.cells(letter.braille.value, number, letter.page.cells)
-  List.filled(letter.page.cells - cells.size, dots.ascii(dots.blank))
+  title = letter.title_cells.value
+  cells = numbering.cells(letter.braille.value, number, letter.page.cells, title.size)
+  title.map(cell => dots.ascii(cell.dots))
+    + List.filled(letter.page.cells - title.size - cells.size, dots.ascii(dots.blank))
     + cells.map(cell => dots.ascii(cell))
 }
 
-// Whether it's this page of the letter: its number, if there are numbers, and then its own run of
-// lines.
+// Whether it's this page of the letter: its title and number, if there are numbers, and then its
+// own run of lines.
 pub spec fn is_page_of(page: [Row], letter: Letter, at: Int) -> Bool {
   span = letter.pages.get(at) else return false
   top = letter.page.number_lines()
   page.size == top + span.to - span.from
     and span.from < span.to
-    and (if letter.page.first_number is some(first) { is_number_row(page[0], letter, first + at) })
+    and (if letter.page.first_number is some(first) { is_top_row(page[0], letter, first + at) })
     and every row in top..page.size {
       letter.lines().get(span.from + row - top) is some(line) and is_row_of(page[row], line)
     }
@@ -100,6 +106,7 @@ pub spec fn is_page_of(page: [Row], letter: Letter, at: Int) -> Bool {
 pub fn pages(letter: Letter) -> List<List<Row>> {
   claim fails
     == (letter.has_unwritable_number()
+      or letter.has_missing_in_title()
       or any paragraph in letter.paragraphs { paragraph.value.has_missing_cell() })
   claim if succeeds {
     result.size == letter.pages.size and every at, page in result { is_page_of(page, letter, at) }
@@ -127,6 +134,8 @@ pub fn pages(letter: Letter) -> List<List<Row>> {
         + result.size * letter.page.number_lines() * letter.page.cells
   }
 
+  if letter.has_missing_in_title() { fail MissingCharacters {} }
+
   all = rows(letter)
   var done = List<List<Row>>()
   for at, page in letter.pages {
@@ -146,12 +155,14 @@ pub fn pages(letter: Letter) -> List<List<Row>> {
       == all[..reached].sum(row => row.size) + at * letter.page.number_lines() * letter.page.cells
     invariant if letter.page.first_number is some(first) {
       every number in first..first + at {
-        numbering.is_writable(letter.braille.value, number, letter.page.cells)
+        numbering.is_writable(
+          letter.braille.value, number, letter.page.cells, letter.title_cells.size,
+        )
       }
     }
 
     var sheet = List<Row>()
-    if letter.page.number_of(at) is some(number) { sheet.push(number_row(letter, number)) }
+    if letter.page.number_of(at) is some(number) { sheet.push(top_row(letter, number)) }
     sheet.extend(all[page.from..page.to])
     prove is_page_of(sheet, letter, at)
     done.push(sheet)
@@ -207,12 +218,14 @@ proof fn rows_are_counted(all: [Row], lines: [Line]) {
 }
 
 pub fn brf(letter: Letter) -> List<u8> {
-  // The pages are refused exactly when the print has a character that the table lacks, or a
-  // page's number can't be written.
+  // The pages are refused exactly when their text or their title has a character that the table
+  // lacks, or a page's number can't be written beside the title.
   claim fails
-    == (letter.has_unwritable_number() or any paragraph in letter.paragraphs {
-      any item in paragraph.items { print.is_missing(letter.braille.value, item) }
-    })
+    == (letter.has_unwritable_number()
+      or letter.has_missing_in_title()
+      or any paragraph in letter.paragraphs {
+        any item in paragraph.items { print.is_missing(letter.braille.value, item) }
+      })
 
   claim if succeeds { result == file_bytes(pages(letter)) }
 

@@ -1,5 +1,5 @@
 import ./letter { PageSize }
-import ./samples { letter_of, styled }
+import ./samples { letter_of, styled, titled }
 
 test "lines and pages end where the page size says" {
   var letter = letter_of("Dear Ann,\n\nThe 2 of us")
@@ -62,6 +62,41 @@ test "there are no pages if a number can't be written" {
 test "numbers go on past 9999" {
   letter = styled(["a", "a"], PageSize { cells: 6, lines: 2, first_number: 9999 })
   expect saved(letter) == [["·#IIII", "A"], ["#AJJJJ", "A"]]
+}
+
+test "a running title starts each numbered page, and adds nothing to the count" {
+  letter = titled("Club news")
+  expect saved(letter) == [[",CLUB·NEWS········#I", `"O`, "TWO"], [",CLUB·NEWS·······#AJ", "SIX"]]
+  expect letter.cell_count() == 48 and titled("").cell_count() == 48
+}
+
+test "a title obeys the bans that a paragraph would, and not those on one word" {
+  var letter = titled("The end", ["the"])
+  letter.forbid_in_word(0, print.Span { from: 0, to: 3 }, "the", true)
+  expect saved(letter) == [[",!·5D·············#I", "?E"]]
+
+  letter.forbid_everywhere("the", true)
+  expect saved(letter) == [[",?E·5D············#I", "?E"]]
+
+  letter.forbid_everywhere("the", false)
+  expect saved(letter)[0][0] == ",!·5D·············#I"
+}
+
+test "there are no pages if the title would touch any page's number" {
+  title = "a".repeat(17)
+  expect saved(titled(title, ["one"])) == [["AAAAAAAAAAAAAAAAA·#I", `"O`]]
+  expect brf(titled(title)) fails numbering.Problem.long_title(10, 1)
+  expect brf(titled(title + " aaa aaa")) fails numbering.Problem.long_title(9, 8)
+}
+
+test "nor if the title has a character that the table lacks" {
+  expect brf(titled(each("5€", "a\ttab", "two\nlines"))) fails MissingCharacters {}
+}
+
+test "without numbers, no title is written or stops the pages" {
+  var letter = titled(each("Club news", "5€", "a".repeat(30)))
+  letter.set_page(PageSize { ..letter.page, first_number: none })
+  expect saved(letter) == [[`"O`, "TWO", "SIX"]] and letter.cell_count() == 8
 }
 
 test "there are no pages while a character is missing" {

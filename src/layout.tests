@@ -83,7 +83,7 @@ fn model_pages(blocks: [Block], room: Int) -> List<List<Text>> {
 
 // Returns none if the pages are refused.
 fn model_file(letter: Letter) -> Text? {
-  PageSize { cells, lines, first_number } = letter.page
+  PageSize { cells, lines, first_number, title } = letter.page
   var file = ""
   for at, page in model_pages(
     blocks_of(letter),
@@ -91,8 +91,9 @@ fn model_file(letter: Letter) -> Text? {
   ) {
     if first_number is some(first) {
       number = "#" + "{first + at}".bytes.map(digit => "JABCDEFGHI"[digit - '0']).utf8_lossy()
-      if number.size > cells { return none }
-      file.add(number.pad_start(cells) + "\r\n")
+      start = if title.is_empty() { "" } else { title.upper_ascii() + " " }
+      if start.size + number.size > cells { return none }
+      file.add(start + number.pad_start(cells - start.size) + "\r\n")
     }
 
     file.add(page.join("\r\n") + "\r\n\x0c")

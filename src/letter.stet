@@ -11,10 +11,17 @@ import ./wrap { Width }
 
 pub type Height = Size where it >= 1
 
+// The print of a running title, which is empty if there's none.
+pub type Title = Text where not it.starts_with(" ") and not it.ends_with(" ")
+
 // The usual size is that of 11 by 11½ inch braille paper. Without a first number, the pages have
 // no numbers.
-pub data PageSize { cells: Width = 40, lines: Height = 25, first_number: FirstNumber? = none }
-  where first_number is none or lines >= 2
+pub data PageSize {
+  cells: Width = 40,
+  lines: Height = 25,
+  first_number: FirstNumber? = none,
+  title: Title = "",
+} where first_number is none or lines >= 2
 
 // How many of a page's lines its number takes, at the top.
 pub fn PageSize.number_lines(self) -> Size {
@@ -23,6 +30,11 @@ pub fn PageSize.number_lines(self) -> Size {
 
 // The number of a page, which is counted from 0.
 pub fn PageSize.number_of(self, page: Size) -> Int? { (try @first_number) + page }
+
+// The print that goes beside each page's number. Pages without numbers have none.
+pub fn PageSize.title_items(self) -> List<Item> {
+  if @first_number is none { [] } else { print.items_of(@title) }
+}
 
 // The gap before an item of a paragraph, or at the paragraph's end.
 pub data Position { paragraph: Size = 0, at: Size = 0 }
@@ -154,6 +166,7 @@ pub type Letter {
   pub readonly forbidden: List<Text>,
   pub readonly paragraphs: List<Frozen<Paragraph>>,
   pub readonly pages: List<Page>,
+  pub readonly title_cells: Frozen<List<Cell>>,
 }
   claim @paragraphs.size > 0
 
@@ -167,6 +180,9 @@ pub type Letter {
     paragraph.value
       == typeset(paragraph.items, paragraph.format, @braille.value, @forbidden, @page.cells)
   }
+
+  // The running title has the cells that a paragraph with its print would have now.
+  claim @title_cells.value == translate.paragraph(@braille.value, @page.title_items(), @forbidden)
 
   // No edit leaves the page breaks out of date.
   claim @pages == paginate(@paragraphs, @page)
@@ -220,7 +236,8 @@ pub fn Letter.new(
     )
   }
 
-  Letter { braille, page, forbidden, pages: paginate(paragraphs, page), paragraphs }
+  title_cells = Frozen.of(translate.paragraph(braille.value, page.title_items(), forbidden))
+  Letter { braille, page, forbidden, pages: paginate(paragraphs, page), paragraphs, title_cells }
 }
 
 // Each line of the text is a paragraph.
@@ -488,20 +505,29 @@ pub fn Letter.page_count(self) -> Int { @pages.size }
 
 pub spec fn Letter.has_unwritable_number(self) -> Bool {
   @page.first_number is some(first) and any number in first..first + @pages.size {
-    not numbering.is_writable(@braille.value, number, @page.cells)
+    not numbering.is_writable(@braille.value, number, @page.cells, @title_cells.size)
   }
 }
 
-// What's wrong with the first of the pages' numbers that can't be written.
+// What's wrong with the first of the pages' numbers that can't be written beside the title.
 pub fn Letter.number_problem(self) -> numbering.Problem? {
   claim (result is not none) == @has_unwritable_number()
 
   first = try @page.first_number
   for number in first..first + @pages.size {
-    _ = numbering.cells(@braille.value, number, @page.cells) catch problem { return problem }
+    _ = numbering.cells(@braille.value, number, @page.cells, @title_cells.size) catch problem {
+      return problem
+    }
   }
 
   none
+}
+
+// Whether the pages' running title has a character that the table lacks.
+pub fn Letter.has_missing_in_title(self) -> Bool {
+  claim result == any item in @page.title_items() { print.is_missing(@braille.value, item) }
+
+  @title_cells.any(cell => cell.origin is :missing)
 }
 
 // Whether the letter has this character, and the table doesn't.

@@ -1,8 +1,8 @@
-// The JSON file that holds a letter's print, marks, styles and page size. Its braille isn't saved,
-// so a corrected table takes effect when the letter is next opened.
+// The JSON file that holds a letter's print, marks, styles, page size and running title. Its
+// braille isn't saved, so a corrected table takes effect when the letter is next opened.
 import json { Json }
 import ./code { Code }
-import ./letter { Draft, Format, Height, Letter, PageSize }
+import ./letter { Draft, Format, Height, Letter, PageSize, Title }
 import ./numbering { FirstNumber }
 import ./print { Item }
 import ./wrap { Width }
@@ -18,13 +18,14 @@ data Saved {
   paragraphs: List<List<Part>>,
   formats: List<Format>? = none,
   first_page_number: FirstNumber? = none,
+  running_title: Title? = none,
 }
   where first_page_number is none or lines_per_page >= 2, "a numbered page needs 2 lines",
     formats is not some(each) or each.size == paragraphs.size, "each paragraph needs a format"
 
 Saved is Json { is_saved = true }
 
-// A letter reads back with its print, its marks, its styles and its page size.
+// A letter reads back with its print, its marks, its styles, its page size and its running title.
 pub proof fn reads_back(letter: Letter) {
   claim if encode(letter) returns file and decode(letter.braille, file) returns again {
     again.print() == letter.print()
@@ -52,6 +53,7 @@ spec fn holds(saved: Saved, letter: Letter) -> Bool {
   saved.cells_per_line == letter.page.cells
     and saved.lines_per_page == letter.page.lines
     and saved.first_page_number == letter.page.first_number
+    and (saved.running_title else "") == letter.page.title
     and saved.forbidden_everywhere == letter.forbidden
     and saved.paragraphs.map(parts => parts.flat_map(part => items_in(part))) == letter.print()
     and every at, paragraph in letter.paragraphs { saved.format(at) == paragraph.format }
@@ -68,6 +70,7 @@ pub fn encode(letter: Letter) -> Text {
     paragraphs: letter.paragraphs.map(paragraph => parts_of(paragraph.items)),
     formats: if letter.has_formats() { formats } else { none },
     first_page_number: letter.page.first_number,
+    running_title: if letter.page.title.is_empty() { none } else { letter.page.title },
   })
 }
 
@@ -83,6 +86,7 @@ pub fn decode(take braille: Frozen<Code>, contents: [u8]) -> Letter {
     cells: saved.cells_per_line,
     lines: saved.lines_per_page,
     first_number: saved.first_page_number,
+    title: saved.running_title else "",
   }
 
   drafts = List.filled_by(saved.paragraphs.size, at => Draft {

@@ -21,6 +21,13 @@ test "so is one with styles, a new page and numbers" {
   expect encode(letter) == laid_out
 }
 
+test "so is one with a running title, whether or not it has numbers" {
+  contents = each(sample, laid_out).trim_suffix("}") + `,"running_title":"Club news"}`
+  letter = decode(Frozen.of(english), contents)
+  expect letter.page.title == "Club news" and encode(letter) == contents
+  expect decode(Frozen.of(english), contents.replace("Club", " Club")) fails json.Error { .. }
+}
+
 test "a layout that can't be is refused" {
   (right, wrong) = each((":3", ":1"), (":7", ":0"), ("body", "verse"), (`,[{"text":"i"}]`, ""))
   expect decode(Frozen.of(english), laid_out.replace(right, wrong)) fails json.Error { .. }

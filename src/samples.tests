@@ -34,6 +34,12 @@ pub fn styled(paragraphs: [Str], page: PageSize = PageSize { cells: 20, lines: 5
   }))
 }
 
+// Numbered from 9 with a running title, on pages of 20 cells by 3 lines. Unless it's given other
+// paragraphs, it has two pages.
+pub fn titled(title: Str, paragraphs: [Str] = ["one", "two", "six"]) -> Letter {
+  styled(paragraphs, PageSize { cells: 20, lines: 3, first_number: 9, title })
+}
+
 // A small letter, with every kind of paragraph and page. Its print has only spaces and letters that
 // are never contracted, and so have one cell each.
 pub fn any_letter(seed: u64) -> Letter {
