@@ -100,7 +100,7 @@ pub fn draw_braille(edit frame: Frame, editor: Editor) {
       title = "── Page {page + 1} of {letter.page_count()} "
       frame.put(0, y, title + "─".repeat(frame.columns), Style { color: :green })
     } else if row == 1 and letter.page.number_of(page) is some(number) {
-      draw_number(edit frame, letter, number, -left, y)
+      draw_top_line(edit frame, letter, number, -left, y)
     } else {
       start = link.start_of(letter, PageLine { page, line: row - 1 }) else break
       draw_line(edit frame, editor, start, -left, y)
@@ -121,16 +121,28 @@ fn draw_count(edit frame: Frame, count: Int, width: Int, x: Int, y: Int) {
   frame.put(x + width, y, "│" + "{count}".pad_start("{width}".size), muted)
 }
 
-fn draw_number(edit frame: Frame, letter: Letter, number: Int, x: Int, y: Int) {
+fn draw_top_line(edit frame: Frame, letter: Letter, number: Int, x: Int, y: Int) {
   width = letter.page.cells
   draw_blanks(edit frame, x, x + width, y)
   draw_count(edit frame, width, width, x, y)
   cells = numbering.cells(letter.braille.value, number, width) catch _ {
+    draw_running_title(edit frame, letter, numbering.title_room(1, width), x, y)
     return frame.put(x + width - 1, y, "?", alarm)
   }
 
+  // The number is drawn last, since it may fill the line.
+  draw_running_title(edit frame, letter, numbering.title_room(cells.size, width), x, y)
   patterns = cells.map(cell => "{dots.pattern(cell)}").join("")
   frame.put(x + width - cells.size, y, patterns, origin_style(:indicator(:number)))
+}
+
+// One that's too long is drawn as far as it fits, to show how much of it has to go.
+fn draw_running_title(edit frame: Frame, letter: Letter, room: Size, x: Int, y: Int) {
+  for at, cell in letter.title_cells.first_items(room) {
+    frame.put(x + at, y, cell_glyph(cell), origin_style(cell.origin))
+  }
+
+  if letter.title_cells.size > room { frame.put(x + room, y, "…", alarm) }
 }
 
 fn draw_line(edit frame: Frame, editor: Editor, start: Spot, x: Int, y: Int) {

@@ -54,6 +54,7 @@ pub fn any_letter(seed: u64) -> Letter {
 
   var page = PageSize { cells: 2 + rng.below(24), lines: 1 + rng.below(8) }
   if page.lines > 1 and rng.below(2) == 0 { page.first_number = [1, 8, 97, 9998][rng.below(4)] }
+  if rng.below(2) == 0 { page.title = ["aa", "ii  oo", "aiaiaia"][rng.below(3)] }
   Letter(Frozen.of(english), page, [], drafts)
 }
 

@@ -1,7 +1,7 @@
 // A Session runs the view with no terminal.
 import ./dots { Dots }
 import ./letter { PageSize }
-import ./samples { any_letter, letter_of, lines_of, print_of, styled }
+import ./samples { any_letter, letter_of, lines_of, print_of, styled, titled }
 
 const left = "\x1b[D"
 const down = "\x1b[B"
@@ -108,6 +108,41 @@ test "the screen says so if a number can't be written" {
   var app = App(styled(["one", "two"], PageSize { cells: 3, lines: 2, first_number: 99 }))
   screen = frame_after(edit app, "").text()
   expect screen.contains("page number 100 is wider than the page") and screen.contains("?│3│")
+}
+
+test "a running title is drawn on each page in its cells' colours, and is never lit up" {
+  var app = App(titled("The €", ["the", "two", "six"]))
+  frame = frame_after(edit app, "\x1b[1;5H")
+  for y in [2, 6] {
+    runs = frame.runs()[y]
+    expect runs.any(run => run.text == "⠠" and run.style.color == :yellow)
+    expect runs.any(run => run.text == "⠮" and run.style.color == :cyan)
+    expect runs.any(run => run.text == "?" and run.style == panes.alarm)
+  }
+
+  expect ui.highlighted_text(frame).lines() == ["the", "⠮"]
+}
+
+test "the caret skips the title" {
+  var app = App(titled("Club news"))
+  expect frame_after(edit app, "\t" + home).cursor == (56, 7)
+  expect frame_after(edit app, each("\x1b[A", left + home)).cursor == (56, 4)
+  expect app.editor.caret == letter.Position { paragraph: 1 }
+}
+
+test "the screen says so if the title is too long for a page, and shows where" {
+  var app = App(titled("a".repeat(17)))
+  screen = frame_after(edit app, "", (100, 24)).text()
+  expect screen.contains("the running title is 1 cell too long for page number 10.")
+  expect screen.contains("│" + "⠁".repeat(17) + "\u{2800}⠼⠊│20│")
+  expect screen.contains("│" + "⠁".repeat(16) + "…⠼⠁⠚│20│")
+}
+
+test "a title never hides a number, or the mark for one that can't be written" {
+  page = PageSize { cells: 3, lines: 2, first_number: 99, title: "aa" }
+  var app = App(styled(["one", "two"], page))
+  rows = braille_rows(frame_after(edit app, "").text())
+  expect rows[1] == "⠼⠊⠊│3│" and rows[4] == "⠁…?│3│"
 }
 
 type Small = Int where 1 <= it <= 9
