@@ -530,14 +530,16 @@ pub fn Letter.has_missing_in_title(self) -> Bool {
   @title_cells.any(cell => cell.origin is :missing)
 }
 
-// Whether the letter has this character, and the table doesn't.
+// Whether the letter's text or its pages' title has this character, and the table doesn't.
 pub spec fn Letter.lacks(self, char: Char) -> Bool {
-  @braille.character(char) is none and any paragraph in @paragraphs {
-    any item in paragraph.items { item.char() == char }
-  }
+  @braille.character(char) is none
+    and (@page.title_items().any(item => item.char() == char) or any paragraph in @paragraphs {
+      any item in paragraph.items { item.char() == char }
+    })
 }
 
-// Each character that the table lacks, with how often it's used, in order of first use.
+// Each character that the table lacks, with how often it's used, in order of first use. The running
+// title counts once, after the text.
 pub fn Letter.missing(self) -> Map<Char, Int> {
   claim every char: Char { result.has(char) == @lacks(char) }
 
@@ -564,6 +566,10 @@ pub fn Letter.missing(self) -> Map<Char, Int> {
 
       counts.increment(paragraph.items[at].char() else panic("only a character can be missing"))
     }
+  }
+
+  for item in @page.title_items() {
+    if item.char() is some(char) and @braille.character(char) is none { counts.increment(char) }
   }
 
   counts

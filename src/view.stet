@@ -195,7 +195,11 @@ fn handle(edit app: App, event: tui.Event, print_columns: Int) -> Bool {
     :key(:char('b'), :ctrl) => app.editor.mark_boundary()
     :key(:char('f'), :ctrl) => app.dialog = :forbidding(0)
     :key(:char('n'), :ctrl) => if not app.editor.find_missing() {
-      app.notice = "Every character is in the table."
+      app.notice = if app.editor.letter.has_missing_in_title() {
+        "The running title has a character that isn't in the table. ^P changes it."
+      } else {
+        "Every character is in the table."
+      }
     }
     :key(:char('p'), :ctrl) => dialogs.open_page_size(edit app)
     :key(:char('t'), :ctrl) => app.dialog = :style

@@ -208,6 +208,20 @@ test "missing characters are reported" {
   expect screen_of("a\x0e").contains("Every character is in the table.")
 }
 
+test "so are a title's, and Ctrl-N says where they are once the text has none" {
+  var app = App(titled("5€ ☃", ["€", "two", "six"]))
+  expect frame_after(edit app, "").text().contains("table: € (U+20AC) ×2, ☃ (U+2603) ×1")
+  expect frame_after(edit app, "\x0e").text().contains("€ (U+20AC) isn't in the table")
+  expect frame_after(edit app, "\x1b[3~\x0e").text().contains("The running title has a character")
+}
+
+test "a title that isn't written has nothing to report" {
+  var app = App(styled(["one"], PageSize { cells: 20, title: "€".repeat(30) }))
+  screen = frame_after(edit app, "").text()
+  expect not screen.contains("Not in the table") and not screen.contains("can't be saved")
+  expect frame_after(edit app, "\x0e").text().contains("Every character is in the table.")
+}
+
 test "a paste goes in as text" {
   var app = App(letter_of(""))
   _ = frame_after(edit app, "\x1b[200~one\rtwo\x1b[201~!")
