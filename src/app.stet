@@ -2,7 +2,13 @@
 import ./editor { Editor }
 import ./letter { Letter }
 
-pub data PageForm { cells: Text, lines: Text, first_number: Text, complaint: Text = "" }
+pub data PageForm {
+  cells: Text,
+  lines: Text,
+  first_number: Text,
+  title: Text,
+  complaint: Text = "",
+}
 
 // `forbidding` holds the selected row.
 pub type Dialog = closed | forbidding(Size) | page_size(PageForm) | style

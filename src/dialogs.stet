@@ -1,4 +1,5 @@
 // The dialogs that open over the editor.
+import unicode
 import extra/term_ui as ui
 import ./app { App, PageForm }
 import ./choices { Choice, Scope }
@@ -116,7 +117,12 @@ fn style(edit app: App) {
 pub fn open_page_size(edit app: App) {
   page = app.editor.letter.page
   first_number = if page.first_number is some(number) { "{number}" } else { "" }
-  app.dialog = :page_size(PageForm { cells: "{page.cells}", lines: "{page.lines}", first_number })
+  app.dialog = :page_size(PageForm {
+    cells: "{page.cells}",
+    lines: "{page.lines}",
+    first_number,
+    title: page.title,
+  })
 }
 
 table Refusal        | message: Str {
@@ -130,12 +136,15 @@ fn parse_page(form: PageForm) -> PageSize {
     Width.of(form.cells.trim().to_int() else fail Refusal.too_small) else fail Refusal.too_small
   lines =
     Height.of(form.lines.trim().to_int() else fail Refusal.too_small) else fail Refusal.too_small
-  if form.first_number.is_blank() { return PageSize { cells, lines } }
+
+  // An accent is joined to its letter, as it is in a paragraph.
+  title = unicode.nfc(form.title).trim_chars(" ")
+  if form.first_number.is_blank() { return PageSize { cells, lines, title } }
 
   number = form.first_number.trim().to_int() else fail Refusal.bad_number
   first_number = FirstNumber.of(number) else fail Refusal.bad_number
   if lines < 2 { fail Refusal.no_room_for_number }
-  PageSize { cells, lines, first_number }
+  PageSize { cells, lines, first_number, title }
 }
 
 // Returns true at Enter.
@@ -154,11 +163,14 @@ fn page_size(edit app: App, take form: PageForm) {
     cells_entered = field("Cells in a line", edit form.cells)
     lines_entered = field("Lines on a page", edit form.lines)
     number_entered = field("First page number", edit form.first_number)
+    title_entered = field("Running title", edit form.title)
     ui.label(form.complaint, style: panes.alarm)
     ui.label("Tab next  Enter accept  Esc cancel", style: panes.muted)
     app.dialog = :page_size(form)
     if ui.is_pressed(:escape) { app.dialog = :closed }
-    if cells_entered or lines_entered or number_entered { accept_page(edit app, form) }
+    if cells_entered or lines_entered or number_entered or title_entered {
+      accept_page(edit app, form)
+    }
 
     ignore_undo()
   })

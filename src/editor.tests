@@ -187,6 +187,7 @@ type Step =
   | forbid(Scope, Bool)
   | page(Extra, Key)
   | number(Key)
+  | title(Key)
   | format(Format)
   | all_body
   | undo
@@ -204,6 +205,7 @@ fn Editor.take_step(edit self, step: Step) {
     :page(cells, lines) => @set_page(PageSize { cells: cells + 2, lines: lines + 1 })
     :number(first) =>
       @set_page(PageSize { cells: @letter.page.cells, lines: 3, first_number: first + 1 })
+    :title(key) => @set_page(PageSize { ..@letter.page, title: typed[key].trim() })
     :format(format) => @set_format(format)
     :all_body => @make_plain_body()
     :undo => @undo()
@@ -274,6 +276,7 @@ test "after any steps the braille is current and the carets are in it, and all c
     drafts = letter.paragraphs.map(each => Draft { items: each.items, format: each.format })
     fresh = Letter(letter.braille, letter.page, letter.forbidden, drafts)
     expect letter.paragraphs == fresh.paragraphs and letter.pages == fresh.pages
+    expect letter.title_cells == fresh.title_cells
     expect editor.caret.at <= letter.items(editor.caret.paragraph).size
     expect editor.spot().cell <= link.line_at(letter, editor.spot()).cells.size
   }

@@ -344,6 +344,82 @@ test "pages aren't saved while a number can't be written" with scenarios {
   })
 }
 
+// These keys type three paragraphs, on pages of 20 cells by 3 lines with numbers and a title.
+const club_news = "one\rtwo\rsix{change_width}20\t\x153\t9\tClub news\r"
+
+const club_news_pages =
+  ",CLUB NEWS        #I\r\n\"O\r\nTWO\r\n\x0c,CLUB NEWS       #AJ\r\nSIX\r\n\x0c"
+
+// These open the page size's dialog, and clear the first page number or the title.
+const change_number = "\x10\t\t\x15"
+const change_title = "\x10\t\t\t\x15"
+
+test "a running title is on the saved pages, and is kept with the letter" with scenarios {
+  with_machine(() => {
+    first = start()
+    press(first, club_news + save_pages, "48 cells in all · pages saved")
+    expect read_file("out") == club_news_pages
+    finish(first)
+
+    write_file("out", "")
+    second = start()
+    press(second, "\x10", "Running title      Club news")
+    press(second, save_pages, "48 cells in all · pages saved")
+    expect read_file("out") == club_news_pages
+    finish(second)
+  })
+}
+
+test "a title is remembered while the pages have no numbers" with scenarios {
+  with_machine(() => {
+    first = start()
+    press(first, club_news + change_number + "\r" + save_pages, " 8 cells in all · pages saved")
+    expect read_file("out") == "\"O\r\nTWO\r\nSIX\r\n\x0c"
+    finish(first)
+
+    second = start()
+    press(second, change_number + "9\r" + save_pages, "48 cells in all · pages saved")
+    expect read_file("out") == club_news_pages
+    finish(second)
+  })
+}
+
+test "a new title makes the saved pages old and can be undone, and Esc drops one" with scenarios {
+  with_machine(() => {
+    (club, plan) = ("⠠⠉⠇⠥⠃\u{2800}⠝⠑⠺⠎", "⠠⠏⠇⠁⠝\u{2800}⠰⠠⠃")
+    app = start()
+    press(app, club_news + save_pages, "· pages saved")
+    press(app, change_title + "Plan B\r", "saved pages are old")
+    press(app, "\x1a", club)
+    expect screen(app).count(club) == 2
+
+    press(app, "\x19", plan)
+    expect screen(app).count(plan) == 2
+
+    press(app, save_pages, "· pages saved")
+    before = screen(app)
+    press(app, change_title + "Another", "Another")
+    app.type_text("\x1b")
+    expect becomes_true(5s, () => screen(app) == before)
+    finish(app)
+  })
+}
+
+test "pages aren't saved while their title can't be written" with scenarios {
+  with_machine(() => {
+    (title, reason) = each(
+      ("a".repeat(17), "the running title is 1 cell too long"),
+      ("5€", "some characters aren't in the table"),
+    )
+    app = start()
+    press(app, club_news + save_pages, "· pages saved")
+    press(app, change_title + title + save_pages, "weren't saved: {reason}")
+    expect read_file("out") == club_news_pages and screen(app).contains("saved pages are old")
+    finish(app)
+    expect read_file("letter") is some(saved) and saved.contains(title)
+  })
+}
+
 test "Ctrl-Q in a dialog saves the letter, without a size that wasn't accepted" with scenarios {
   with_machine(() => {
     app = start()

@@ -439,6 +439,62 @@ test "so is any number with 1 line to a page" {
   expect screen_of(keys).contains("A numbered page needs at least 2 lines.")
 }
 
+// The keys that open the page's dialog and fill in its fourth field, without accepting it.
+fn title_keys(title: Str) -> Text { "\x10\t\t\t\x15{title}" }
+
+fn paste(text: Str) -> Text { "\x1b[200~{text}\x1b[201~" }
+
+// The saved pages' top lines, with · for a blank cell.
+fn top_lines(app: App) -> List<Text> {
+  file = emboss.brf(app.editor.letter).utf8_lossy().replace(" ", "·")
+  file.trim_suffix("\x0c").split('\x0c').map(page => Text(page.lines()[0]))
+}
+
+test "a title is put into braille as a paragraph is, without the spaces at its ends" {
+  (cells, title, expected) = each(
+    (30, "  The garden, 3 July ", ",!·G>D51·#C·,JULY···········#A"),
+    (20, "Plan B", ",PLAN·;,B·········#A"),
+    (20, "   ", "··················#A"),
+    (20, "cafe\u{301}", "CAF^/E············#A"),
+    (20, paste("one\r\ntwo\n"), `"O·TWO············#A`),
+    (20, "on\ne", `"O················#A`),
+  )
+  var app = App(styled(["one"], PageSize { cells, lines: 3, first_number: 1 }))
+  _ = frame_after(edit app, title_keys(title) + "\r")
+  expect top_lines(app) == [expected]
+}
+
+test "Ctrl-B and Ctrl-F mark nothing in the title's field" {
+  var app = App(titled(""))
+  _ = frame_after(edit app, title_keys("dish\x02\x06") + "\r")
+  expect app.editor.letter.page.title == "dish" and print_of(app.editor.letter) == "one\ntwo\nsix"
+}
+
+test "a title is one undo step with the rest of its dialog" {
+  var app = App(titled("Club news"))
+  _ = frame_after(edit app, "\x10\x1510\t\t\x151\t\x15Plan\r")
+  expect top_lines(app) == [",PLAN···#A", ",PLAN···#B"]
+
+  _ = frame_after(edit app, undo)
+  expect top_lines(app) == [",CLUB·NEWS········#I", ",CLUB·NEWS·······#AJ"]
+}
+
+test "a title stays in the dialog while another field is refused" {
+  screen = screen_of("\x10\t\t0\tClub news\r")
+  expect screen.contains("has to be 1 to 9999") and screen.contains("Running title      Club news")
+}
+
+test "any title is accepted, and moves no line" (title: Text, seed: u64) {
+  before = any_letter(seed)
+  var app = App(before)
+  _ = frame_after(edit app, title_keys(paste(title.replace("\x1b", ""))) + "\r")
+  after = app.editor.letter
+  expect app.dialog is :closed
+    and after.pages == before.pages
+    and lines_of(after) == lines_of(before)
+  expect after.page == PageSize { ..before.page, title: after.page.title }
+}
+
 test "a page that's wider than the screen scrolls to the caret" {
   huge = "{1 << 56}"
   expect screen_of(page_keys(huge, huge) + "a".repeat(100) + "z").contains("⠁⠁⠁⠁⠵")
@@ -479,6 +535,7 @@ const some_keys: List<Text> = [
   "\x1a",
   "\x10\x152\r",
   "\x10\t\t98\r",
+  "\x10\t\t\x151\tThe 日\r",
   "\x14",
   "\x14h",
   "\x14l",
