@@ -81,6 +81,17 @@ assert pages[0][1].startswith("  ,,G>D5")
 for number, page in enumerate(pages, 9999):
     assert page[0] == ("#" + "".join("JABCDEFGHI"[int(digit)] for digit in str(number))).rjust(40)
 
+# A running title changes nothing but the start of each top line, even where it only just fits.
+title = b"Club news Club news aaaaaaaaaaa"
+titled = prepare("titled", newsletter * 2500, b"\x14a\x10\t\t9999\t%s\r the end" % title)
+start = ",CLUB NEWS " * 2 + "A" * 11
+assert titled == [[start + page[0][len(start) :], *page[1:]] for page in pages]
+
+# A whole book that's pasted into the title by mistake stops the pages, and the letter is kept.
+paste = b"\x1b[200~" + newsletter.encode() * 500 + b"\x1b[201~"
+run("pasted", "hi", b"\x10\t\t1\t" + paste + b"\rgh")
+assert not Path("pasted.brf").exists() and '"high"' in Path("pasted.json").read_text()
+
 # Each heading looks ahead for its text, which mustn't mean going through all the others again.
 # Here, pasting splits one heading into very many, of which the last 24 go with the text.
 paste = b"\x1b[200~" + b"a\r" * 100_000 + b"\x1b[201~"
