@@ -184,6 +184,9 @@ pub type Letter {
   // The running title has the cells that a paragraph with its print would have now.
   claim @title_cells.value == translate.paragraph(@braille.value, @page.title_items(), @forbidden)
 
+  // Without a title, nothing goes beside the numbers.
+  claim if @page.title.is_empty() { @title_cells.is_empty() }
+
   // No edit leaves the page breaks out of date.
   claim @pages == paginate(@paragraphs, @page)
 
@@ -196,6 +199,8 @@ pub type Letter {
 
   // No edit hides a character that the table lacks.
   claim every paragraph in @paragraphs { paragraph.value.marks_missing(@braille.value) }
+  claim @title_cells.any(cell => cell.origin is :missing)
+    == any item in @page.title_items() { print.is_missing(@braille.value, item) }
 
 fn paginate(paragraphs: [Frozen<Paragraph>], page: PageSize) -> List<Page> {
   paging.pages(paragraphs, page.cells, page.lines - page.number_lines())
@@ -436,6 +441,13 @@ pub fn Letter.set_page(edit self, page: PageSize) {
   claim identical(@braille, old @braille) and @formats() == (old self).formats()
   claim @page == page and @forbidden == old @forbidden and @print() == (old self).print()
 
+  // A title never moves a line of the text, or changes a page's number.
+  claim if page == (PageSize { ..old @page, title: page.title }) {
+    @lines() == (old self).lines()
+      and @pages == old @pages
+      and every at in 0..@pages.size { @page.number_of(at) == (old @page).number_of(at) }
+  }
+
   self = Letter(@braille, page, @forbidden, @drafts())
 }
 
@@ -568,7 +580,19 @@ pub fn Letter.missing(self) -> Map<Char, Int> {
     }
   }
 
-  for item in @page.title_items() {
+  title = @page.title_items()
+  for done, item in title {
+    invariant every char, _ in counts { @lacks(char) }
+    invariant every paragraph in @paragraphs {
+      every at in paragraph.missing {
+        paragraph.items.get(at) is some(:typed(char, _)) and counts.has(char)
+      }
+    }
+
+    invariant every earlier in title[..done] {
+      if earlier is :typed(char, _) and @braille.character(char) is none { counts.has(char) }
+    }
+
     if item.char() is some(char) and @braille.character(char) is none { counts.increment(char) }
   }
 
