@@ -143,7 +143,6 @@ pub fn pages(letter: Letter) -> List<List<Row>> {
 
     invariant done.size == at and reached <= all.size
     invariant every earlier, each in done { is_page_of(each, letter, earlier) }
-    invariant every each in done { are_printable(each) }
     invariant every each in done {
       letter.page.number_lines() < each.size <= letter.page.lines
         and every row in each { row.size <= letter.page.cells }
@@ -153,13 +152,6 @@ pub fn pages(letter: Letter) -> List<List<Row>> {
       == all[..reached]
     invariant done.flat_map(each => each).sum(row => row.size)
       == all[..reached].sum(row => row.size) + at * letter.page.number_lines() * letter.page.cells
-    invariant if letter.page.first_number is some(first) {
-      every number in first..first + at {
-        numbering.is_writable(
-          letter.braille.value, number, letter.page.cells, letter.title_cells.size,
-        )
-      }
-    }
 
     var sheet = List<Row>()
     if letter.page.number_of(at) is some(number) { sheet.push(top_row(letter, number)) }

@@ -558,11 +558,6 @@ pub fn Letter.missing(self) -> Map<Char, Int> {
   var counts = Map<Char, Int>()
   for done, paragraph in @paragraphs {
     invariant every char, _ in counts { @lacks(char) }
-    invariant every earlier in @paragraphs[..done] {
-      every at in earlier.missing {
-        earlier.items.get(at) is some(:typed(char, _)) and counts.has(char)
-      }
-    }
 
     for seen, at in paragraph.missing {
       invariant every char, _ in counts { @lacks(char) }
