@@ -20,7 +20,7 @@ The letter, its marks and its layout are kept in `news.json` as you type. `--fro
 | Ctrl-F | List the word's contractions. `w` forbids or allows one in this word, and `e` everywhere |
 | Ctrl-N | Go to the next character that's missing from the table |
 | Ctrl-T | Set the paragraph's style, or mark it to start a new page |
-| Ctrl-P | Set the page size, which starts as 40 cells by 25 lines, and the first page number |
+| Ctrl-P | Set the page size, which starts as 40 cells by 25 lines, the first page number and the running title |
 | Ctrl-S | Save the pages, as BRF (Braille ASCII) |
 | Ctrl-Z, Ctrl-Y | Undo and redo |
 | Ctrl-Q | Quit |
@@ -51,7 +51,9 @@ When a paragraph is split, each part keeps its style, and only the first keeps i
 
 A marked paragraph starts a new page, unless it's first on one already. A heading goes with any blank paragraphs and headings after it, and the next paragraph's first line, stopping before a mark. If those don't fit the rest of the page but would fit a fresh one, it starts a new page. A blank heading is just a blank paragraph, and a page that ends early isn't padded.
 
-With a first page number, from 1 to 9999, each page's top line holds only its number, ending in the last cell. That line counts among the page's lines. If a number is wider than the page, or needs a digit that the table lacks, the screen says so and the pages are refused.
+With a first page number, from 1 to 9999, each page's top line holds its number, ending in the last cell. That line counts among the page's lines. If a number is wider than the page, or needs a digit that the table lacks, the screen says so and the pages are refused.
+
+A running title is one line of print, without the spaces at its ends. It starts in the first cell of each numbered page's top line, and on pages without numbers it's remembered but not written. It's put into braille as a paragraph would be, so it obeys what you've forbidden everywhere, but it's only edited in the dialog and the caret skips it. If it doesn't leave a blank cell before some page's number, or has a character that the table lacks, the screen says so and the pages are refused.
 
 ## The table
 Each line has a kind of entry, its print and its dots, with hyphens between cells. A line that starts with `#` is a comment. [examples/english.table](examples/english.table) is a sample with the commoner signs of Unified English Braille, which no transcriber has checked.
@@ -93,15 +95,16 @@ These hold for any print and any table. They start from the table as it was read
 - The lines are the paragraph's cells, cut at spaces, and nothing is dropped but the spaces at a cut, or at the ends of a paragraph that isn't plain. So no style loses, changes or reorders a cell of the text, and words never run together. Within a paragraph, a line ends only when what follows doesn't fit the room that its style leaves.
 - Each line is indented or centred as its style says, and an empty line has no indent.
 - A word is only divided if it starts a line and doesn't fit that line's room. Each of its parts but the last ends in the continuation sign, which is added nowhere else. Where in the word the cut falls is only tested.
-- After any edit, no line is wider than the page, no page has too many lines, and no paragraph's braille or page break is out of date.
+- After any edit, no line is wider than the page, no page has too many lines, and no paragraph's braille or page break is out of date. The running title has the cells that a paragraph with its print would have.
 - A marked paragraph is first on its page. A heading is on the same page as the first line of its text whenever one page could hold both, unless there's a mark between them or the page is too narrow for headings. No page ends early but for a mark or by the rule for headings. Which paragraphs count as blank is only tested.
-- The BRF bytes are exactly the letter's lines, each once and in order, with CR LF after each and a form feed after each page. If there are numbers, each page begins with its own, in the table's number sign and digits and ending in the last cell, and they go up by one from the first. No cell's byte can be taken for another cell or for the end of a line or page. That it's the byte in the published chart is tested, for all 64.
-- The status line's totals of cells and pages are those of the BRF bytes. The page and line that are worked out for the caret, and the line of text that's fetched for each page and row of the braille pane, agree with the saved pages. Scrolling, and drawing those lines and the pages' numbers, are only tested.
-- The letter's list of missing characters has just those in the print that the table lacks, and a problem with the pages' numbers is found just when one can't be written. Pages are refused for those two reasons exactly when one of them holds. How often each character is used, and what the screen says of them, are only tested.
+- The BRF bytes are exactly the letter's lines, each once and in order, with CR LF after each and a form feed after each page. If there are numbers, each page's top line has its own, in the table's number sign and digits and ending in the last cell, and they go up by one from the first. The rest of that line is blank, but for the whole of any running title, which starts in the first cell and never touches the number. No cell's byte can be taken for another cell or for the end of a line or page. That it's the byte in the published chart is tested, for all 64.
+- Setting, changing or clearing the running title leaves every line, page break and page number as it was.
+- The status line's totals of cells and pages are those of the BRF bytes. The page and line that are worked out for the caret, and the line of text that's fetched for each page and row of the braille pane, agree with the saved pages. Scrolling, and drawing those lines and the pages' numbers and title, are only tested.
+- The letter's list of missing characters has just those that the table lacks in the print, or in the title of numbered pages. A problem with the pages' numbers is found just when one can't be written, or the title leaves it no room. Pages are refused for those two reasons exactly when one of them holds. How often each character is used, and what the screen says of them, are only tested.
 
 **The letter and its files**
-- Inserting, deleting, marking a boundary, forbidding, allowing, setting a style and setting the page size each change just the print, mark, style or setting that they're meant to. Splits and joins pass on styles and marks by the rules above. Splitting typed text into characters and paragraphs, and which key makes which edit where, are only tested.
-- What's encoded for the letter's file reads back with the same print, marks, styles, page size and first number. Getting it onto the disk is only tested.
+- Inserting, deleting, marking a boundary, forbidding, allowing, setting a style and setting the page size each change just the print, mark, style or setting that they're meant to. Splits and joins pass on styles and marks by the rules above. Splitting typed text into characters and paragraphs, taking a title's characters from the dialog, and which key makes which edit where, are only tested.
+- What's encoded for the letter's file reads back with the same print, marks, styles, page size, first number and running title. Getting it onto the disk is only tested.
 - Files are changed in only two places. One updates the letter's file. The other saves the BRF bytes of the letter in the editor, to the `--pages` file, and only after the check below has passed. That a save goes ahead when it should is only tested.
 - The pages only replace a file that was empty or looked like saved pages when it was read, just before the save. What another program writes there in that moment isn't noticed. The pages that are saved always look like saved pages.
 
@@ -114,6 +117,6 @@ Besides what's named above: reading the table, looking characters up in it, tell
 - A slow transcriber (src/model.tests) tries every way to write print with capitals, digits, punctuation, boundaries and forbidden contractions, and has to agree cell for cell.
 - A reader (src/reader.tests) has to get the print back from the cells alone, while taking any lone mark or whole run of letters for a contraction that it matches, unless it has the letter sign. If the table's signs are all different, there has to be no other reading.
 - Both use the sample table and made-up ones, which they read for themselves.
-- A slow layout (src/layout.tests) sets made-up letters in every style, with marks and numbers, and has to agree with the BRF bytes.
+- A slow layout (src/layout.tests) sets made-up letters in every style, with marks, numbers and titles, and has to agree with the BRF bytes.
 - The braille pane and the status line are compared with the BRF bytes, and editing with a plain list.
 - Saving is tried under disk faults and kills, and with two copies of the program on one letter.
