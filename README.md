@@ -83,33 +83,42 @@ There's a limit: several signs in a row, or a sign together with letters, can st
 There's another if your table allows "can" `joined` and you forbid "can't". It should read as "can't", but "can" is still contracted, so the word gets the letter sign and reads as "c't". To get round that, forbid "can" in that word too. The sample table isn't affected.
 
 ## What's proved
-These hold for any print and any table. They start from the table as it was read, and cover the calls that return, so they don't rule out a panic.
+These hold for any print and any table. They start from the table as it was read, and they don't rule out a panic.
+
+Some also rely on two small steps that are only tested. One turns the running title's print into characters, when the pages are numbered. The other works out how many lines of text a page has room for.
 
 **Cells**
-- A paragraph's cells are whole signs, each with exactly the table's dots for its print or for a named indicator, or else a space or the place of a missing character. The signs follow the print's order, and every character has exactly one besides its indicators.
+- Every character is written exactly once and in order, with the table's dots, by itself or in a contraction. The only other cells in a paragraph are named indicators, spaces and the places of missing characters.
 - No word has a blank cell inside it, which the reader would take for a space.
-- Capital, end of capitals and number signs are just where the rules in NOTES.md put them, and so is the letter sign that ends a number. Each comes straight before its sign. Otherwise, punctuation that isn't part of a contraction has the letter sign just where it would be read as one, by the rule above. The only other indicator is a letter sign before a letter, and which words and runs of letters get that one is only tested. Nothing has two letter signs.
+- Capital, end of capitals and number signs are just where the rules in NOTES.md put them, and so is the letter sign that ends a number.
+- Punctuation gets any other letter sign just where it would be read as a contraction, by the rule above. Nothing has two letter signs. Which words and runs of letters get one is only tested, so it isn't proved that a word reads back as it was typed.
 - A contraction never crosses a marked boundary or hides an indicator. It's only used for its own letters, in a place that the table allows, and where it isn't forbidden with either apostrophe. One that's only for the start of a word has no letter anywhere before it in that word, and likewise for the end. That contractions are used at all, and give the fewest cells, is only tested.
 
 **Lines and pages**
-- The lines are the paragraph's cells, cut at spaces, and nothing is dropped but the spaces at a cut, or at the ends of a paragraph that isn't plain. So no style loses, changes or reorders a cell of the text, and words never run together. Within a paragraph, a line ends only when what follows doesn't fit the room that its style leaves.
+- No style loses, changes or reorders a cell of the text, and words never run together. Spaces are only dropped where a line ends, or at the ends of a paragraph that isn't plain. Within a paragraph, a line ends only when what follows doesn't fit the room that its style leaves.
 - Each line is indented or centred as its style says, and an empty line has no indent.
 - A word is only divided if it starts a line and doesn't fit that line's room. Each of its parts but the last ends in the continuation sign, which is added nowhere else. Where in the word the cut falls is only tested.
-- After any edit, no line is wider than the page, no page has too many lines, and no paragraph's braille or page break is out of date. The running title has the cells that a paragraph with its print would have.
-- A marked paragraph is first on its page. A heading is on the same page as the first line of its text whenever one page could hold both, unless there's a mark between them or the page is too narrow for headings. No page ends early but for a mark or by the rule for headings. Which paragraphs count as blank is only tested.
-- The BRF bytes are exactly the letter's lines, each once and in order, with CR LF after each and a form feed after each page. If there are numbers, each page's top line has its own, in the table's number sign and digits and ending in the last cell, and they go up by one from the first. The rest of that line is blank, but for the whole of any running title, which starts in the first cell and never touches the number. No cell's byte can be taken for another cell or for the end of a line or page. That it's the byte in the published chart is tested, for all 64.
+- After any edit, no line is wider than the page, no page has too many lines, and no paragraph's braille or page break is out of date.
+- A marked paragraph is first on its page. A heading is on the same page as the first line of its text whenever a page has room for both, unless there's a mark between them or the page is narrower than 10 cells. No page ends early but for a mark or by the rule for headings. Which paragraphs count as blank is only tested.
+- The saved pages have each of the letter's lines once and in order, with CR LF after each line and a form feed after each page. No cell's byte can be taken for another cell or for the end of a line or page. That it's the byte in the published BRF chart is tested, for all 64.
+- Page numbers go up by one from the first. Each is written with the table's number sign and digits, and ends in the last cell of its page's top line.
+- The running title's characters are put into braille as a paragraph's are. All of those cells are on each numbered page's top line, from its first cell, and never touch the number. The rest of that line is blank.
 - Setting, changing or clearing the running title leaves every line, page break and page number as it was.
-- The status line's totals of cells and pages are those of the BRF bytes. The page and line that are worked out for the caret, and the line of text that's fetched for each page and row of the braille pane, agree with the saved pages. Scrolling, and drawing those lines and the pages' numbers and title, are only tested.
-- The letter's list of missing characters has just those that the table lacks in the print, or in the title of numbered pages. A problem with the pages' numbers is found just when one can't be written, or the title leaves it no room. Pages are refused for those two reasons exactly when one of them holds. How often each character is used, and what the screen says of them, are only tested.
+- The status line's totals of cells and pages are those of the saved pages. The caret's page and line, and the lines of text that the braille pane is given, agree with them too. Scrolling and drawing are only tested.
+- The list of missing characters has just those that the table lacks, in the text or in the title of numbered pages. Pages are refused if there are any, or if a page's number can't be written or doesn't fit beside the title. They're never refused for those reasons otherwise. How often each character is used, and what the screen says, are only tested.
 
 **The letter and its files**
-- Inserting, deleting, marking a boundary, forbidding, allowing, setting a style and setting the page size each change just the print, mark, style or setting that they're meant to. Splits and joins pass on styles and marks by the rules above. Splitting typed text into characters and paragraphs, taking a title's characters from the dialog, and which key makes which edit where, are only tested.
-- What's encoded for the letter's file reads back with the same print, marks, styles, page size, first number and running title. Getting it onto the disk is only tested.
-- Files are changed in only two places. One updates the letter's file. The other saves the BRF bytes of the letter in the editor, to the `--pages` file, and only after the check below has passed. That a save goes ahead when it should is only tested.
+- Inserting, deleting, marking a boundary, forbidding, allowing, setting a style and setting the page size each change just the print, mark, style or setting that they're meant to. Splits and joins pass on styles and marks by the rules above. Splitting typed text into characters and paragraphs, and which key makes which edit where, are only tested. It isn't proved that a ban in one word stays in just that word as you edit around it.
+- What's written for the letter's file reads back with the same print, marks, bans, styles, page size, first number and running title. Getting it onto the disk is only tested.
+- The program writes only the letter's file and the `--pages` file. The pages are those of the letter in the editor, and are only saved once the check on `--pages`, under the next heading, has passed. That a save goes ahead when it should is only tested.
 - The pages only replace a file that was empty or looked like saved pages when it was read, just before the save. What another program writes there in that moment isn't noticed. The pages that are saved always look like saved pages.
 
 ## What's checked as it runs
-Each save of the pages checks that they won't replace the letter, its table or the text that `--from` names in that run. Each save of the letter checks that no other program has changed its file. That these checks give the right answers is only tested.
+Each save of the pages checks that `--pages` isn't the letter, its table or the text that `--from` names in that run.
+
+Each time that an edit is saved, the program checks that no other program has changed the letter's file. If there's no new edit to save, Ctrl-S and quitting only check that the file is still there, so they don't notice if it was emptied or replaced.
+
+That these checks give the right answers is only tested.
 
 ## What's only tested
 Besides what's named above: reading the table, looking characters up in it, telling capitals from small letters, that nothing is contracted after a digit, the caret, undo, the keys, the dialogs and when the letter is saved.
