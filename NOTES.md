@@ -1,8 +1,7 @@
 # Notes
 
 ## Open questions about the spec
-- What should happen to a running title that's too long for its line? Cutting it short would break rule 1, and a second line would break rule 13. So the screen says how much too long it is, and the pages are refused, as they are for a number that's too wide. I took one blank cell to be enough between the title and the number.
-- Does a contraction that's forbidden everywhere stay out of the running title? Ctrl-F isn't to reach the title, but a paragraph with that print would obey the ban, and rule 3 asks for it. So the title obeys it too.
+None.
 
 ## Rules that must always hold
 1. Every braille cell traces to its print characters, to a named indicator rule, to its paragraph's style or to its page's number, and none of what I typed is left out.
@@ -40,7 +39,7 @@
 - Page Up on the first page goes to the start of the letter, and Page Down on the last to its end.
 - Going up or down in the braille keeps the caret's column on the page, as nearly as the line's text allows.
 - A page's number that can't be written is drawn as a red ?. Only a `digit` entry counts as a digit for it.
-- A running title that's too long for a page is drawn there as far as it fits, and then a red …. The dialog still accepts it, since the room depends on each page's number.
+- A running title that's too long for a page is drawn there as far as it fits, and then a red …, and the screen says by how much. The dialog still accepts it, since the room depends on each page's number.
 - Line breaks that are pasted into the running title become spaces.
 - Pages are refused if they're so wide that an indent or a number's line can't be held in memory.
 - The styles' dialog ignores the keys that it doesn't list, including Enter.
