@@ -119,6 +119,38 @@ test "two copies on one letter don't overwrite each other" with scenarios {
   })
 }
 
+const changed_warning = "another program has changed its file"
+
+test "a file that's emptied after the last edit is reported, and the letter is printed"
+    with scenarios {
+  with_machine(() => {
+    app = start()
+    app.type_text("my whole letter")
+    wait(2s)
+    write_file("letter", "")
+    if each(false, true) {
+      press(app, save_pages, changed_warning)
+      expect read_file("out") == "MY :OLE LR\r\n\x0c"
+    }
+
+    app.type_text(quit)
+    expect app.wait_for_exit(5s) == 1 and read_file("letter") == ""
+    expect app.terminal_output().contains(`{"text":"my whole letter"}`)
+  })
+}
+
+test "Ctrl-S in a copy with no edits says that another copy has changed the letter" with scenarios {
+  with_machine(() => {
+    write_file("letter", letter_file.encode(letter_of("Meet on 3 July")))
+    (first, second) = (start(), start())
+    press(first, "\x7f".repeat(6) + "4 July", "Meet on 4 July")
+    finish(first)
+
+    press(second, save_pages, changed_warning)
+    expect read_file("letter") is some(saved) and saved.contains("Meet on 4 July")
+  })
+}
+
 test "a letter whose file has gone is saved again, and the pages don't take its name"
     with scenarios {
   with_machine(() => {
