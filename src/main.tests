@@ -151,6 +151,51 @@ test "Ctrl-S in a copy with no edits says that another copy has changed the lett
   })
 }
 
+type FileEvent = typing | saving | emptied | replaced | written_again | deleted
+
+test "Ctrl-S and leaving warn just when the file isn't as the program left it" with scenarios {
+  with_machine(() => {
+    // A letter may be spelled otherwise than the program would write it.
+    var own = letter_file.encode(letter_of("Ann")) + "\n"
+    write_file("letter", own)
+    app = start()
+    var foreign: Text? = none
+    for event in [each(FileEvent.all), each(FileEvent.all), each(FileEvent.all)] {
+      match event {
+        :typing => app.type_text("a")
+        :saving => app.type_text(save_pages)
+        :emptied => foreign = ""
+        :replaced => foreign = own.replace("Ann", "Tom")
+        :written_again | :deleted => foreign = none
+      }
+
+      if event is :emptied | :replaced | :written_again { write_file("letter", foreign else own) }
+      if event is :deleted {
+        main_host().edit_disk(disk => _ = disk.files.swap_remove("letter"))
+      }
+
+      wait(1500ms)
+
+      is_warned = screen(app).contains(changed_warning)
+      if foreign is none {
+        expect not is_warned
+        own = read_file("letter") else own
+      } else if event is :typing | :saving {
+        expect is_warned
+      }
+    }
+
+    if foreign is some(contents) {
+      if each(false, true) { app.signal(:term) } else { app.type_text(quit) }
+      expect app.wait_for_exit(5s) == 1 and app.terminal_output().contains(`{"text":"Ann`)
+      expect read_file("letter") == contents
+    } else {
+      finish(app)
+      expect read_file("letter") == own or read_file("letter") == own.trim_end()
+    }
+  })
+}
+
 test "a letter whose file has gone is saved again, and the pages don't take its name"
     with scenarios {
   with_machine(() => {

@@ -67,10 +67,14 @@ pub fn open(take files: Files) -> (Storage, Letter) {
 // Refuses to replace what another program, or another copy of this one, has saved meanwhile.
 pub fn Storage.save_letter(edit self, letter: Letter, revision: Int) {
   claim before io.update(path) { path == old @files.letter }
-  claim never uses files except [io.stat, io.update]
+  claim never uses files except [io.stat, io.read, io.update]
 
-  // It never takes for granted that the file is still there.
-  claim if succeeds { io.update returned _ or io.stat returned some(_) }
+  // It never takes for granted that the file still holds the letter.
+  claim if succeeds {
+    io.update returned _ or any io.read(path, _) returned contents {
+      path == @files.letter and @expected.has(sha256(contents))
+    }
+  }
 
   // A save that failed is tried again.
   claim @saved_revision == old @saved_revision
