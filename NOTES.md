@@ -18,6 +18,7 @@ None.
 12. Page numbers go up by one.
 13. A running title never moves a line of my text, or changes a page's number.
 14. A letter without a running title has nothing but the number on a numbered page's top line, which the number may fill.
+15. Saving and quitting always tell me if another program has changed my letter's file.
 
 ## Other rules
 - One capital gets the capital sign, and two or more in a row get the capital word sign. If small letters follow that directly, the end of capitals sign goes between.
@@ -47,6 +48,7 @@ None.
 - A table is refused if it repeats an entry, or has a contraction that's no shorter than its letters or isn't made of its own letters and signs. The continuation sign is one cell.
 - A `sign` or a `numeric` that has a blank cell counts as a `separator`, since the reader takes that cell for a space. A table is refused if a letter, a digit, a contraction or an indicator has one.
 - The letter is saved within about a second of a change, and on leaving, even by Ctrl-C or a signal. If that last save fails, the file's contents are printed and the exit code is 1.
+- If another program has changed the letter's file, it's left alone, and a save of the letter fails, with or without a new edit. Ctrl-S still saves the pages. The warning goes when the file has its old contents again, or is deleted.
 - If the letter's file is deleted or moved while it's open, it's made again at the next change, at Ctrl-S or on leaving.
 - Pages are refused while the letter has no file of its own, since until then `--pages` could name that file unnoticed.
 - Pages are refused if `--pages` names a folder, a pipe or a device.

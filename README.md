@@ -116,7 +116,7 @@ Some also rely on two small steps that are only tested. One turns the running ti
 ## What's checked as it runs
 Each save of the pages checks that `--pages` isn't the letter, its table or the text that `--from` names in that run.
 
-Each time that an edit is saved, the program checks that no other program has changed the letter's file. If there's no new edit to save, Ctrl-S and quitting only check that the file is still there, so they don't notice if it was emptied or replaced.
+Each time that an edit is saved, and at Ctrl-S and on leaving even if there's no new edit, the program checks that no other program has changed the contents of the letter's file.
 
 That these checks give the right answers is only tested.
 

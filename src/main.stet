@@ -61,8 +61,9 @@ fn show(edit state: State) {
   view.show(edit state.app)
   if view.is_save_requested(edit state.app) { state.save_pages() }
 
-  has_changes = state.storage.saved_revision != state.app.editor.revision
-  if has_changes and ui.every("save", save_interval) { state.save_letter() }
+  is_unsaved =
+    state.storage.saved_revision != state.app.editor.revision or state.app.save_failure is not none
+  if is_unsaved and ui.every("save", save_interval) { state.save_letter() }
 }
 
 fn run(take files: Files) {

@@ -64,7 +64,14 @@ pub fn open(take files: Files) -> (Storage, Letter) {
   (Storage { files, expected: [sha256(contents)], saved_revision: 0 }, letter)
 }
 
-// Refuses to replace what another program, or another copy of this one, has saved meanwhile.
+fn Storage.check_unchanged(self, contents: [u8]) {
+  if not @expected.has(sha256(contents)) {
+    fail Failure { message: "another program has changed its file" }
+  }
+}
+
+// Fails if another program, or another copy of this one, has changed the file, even when there's
+// nothing new to save. A changed file is never replaced.
 pub fn Storage.save_letter(edit self, letter: Letter, revision: Int) {
   claim before io.update(path) { path == old @files.letter }
   claim never uses files except [io.stat, io.read, io.update]
@@ -83,16 +90,15 @@ pub fn Storage.save_letter(edit self, letter: Letter, revision: Int) {
 
   found = io.stat(@files.letter) catch e { fail Failure { message: "{e}" } }
   if found is none { @saved_revision = none }
-  if @saved_revision == revision { return }
+  if @saved_revision == revision {
+    return @check_unchanged(io.read(@files.letter) catch e { fail Failure { message: "{e}" } })
+  }
 
   contents = letter_file.encode(letter)
   hash = sha256(contents)
   @expected.push_unique(hash)
   io.update(@files.letter, wait: 2s, current => {
-    if current is some(bytes) and not @expected.has(sha256(bytes)) {
-      fail Failure { message: "another program has changed its file" }
-    }
-
+    if current is some(bytes) { @check_unchanged(bytes) }
     copy contents.bytes
   }) catch io.Error(e) {
     fail Failure { message: "{e}" }
