@@ -1,6 +1,7 @@
 // A Session runs the view with no terminal.
 import ./dots { Dots }
 import ./letter { PageSize }
+import ./letter_file
 import ./samples { any_letter, letter_of, lines_of, print_of, styled, titled }
 
 const left = "\x1b[D"
@@ -328,6 +329,49 @@ test "a ban in one word outlasts a change of apostrophe" {
   changed = "it{first}s\x06w\r" + left + "\x7f{second}\x06"
   expect lines_after(changed) == ["it's"] and lines_after(changed + "w") == ["x's"]
   expect screen_of(changed).count("forbidden in this word") == 1
+}
+
+const delete = "\x1b[3~"
+
+// These keys forbid the first contraction that's listed, in the caret's word.
+const forbid_here = "\x06w\r"
+
+// Types each run of keys after opening the letter again.
+fn lines_after_sittings(sittings: [Str]) -> List<Text> {
+  var letter = letter_of("")
+  for keys in sittings {
+    var app = App(letter)
+    _ = frame_after(edit app, keys)
+    letter = letter_file.decode(letter.braille, letter_file.encode(app.editor.letter))
+  }
+
+  lines_of(letter)
+}
+
+fn underlined(frame: tui.Frame) -> Text {
+  frame.runs()
+    .flat_map(row => row.filter(run => run.style.underline).map(run => copy run.text))
+    .join("")
+}
+
+test "punctuation doesn't carry a ban to another word" {
+  (first, second) = ("Bring a dish." + forbid_here, left + " to display")
+  expect lines_after(first + second) == [",br+ a di% to 4play4"]
+  expect lines_after_sittings([first, second]) == [",br+ a di% to 4play4"]
+  expect lines_after("dish." + forbid_here + home + delete.repeat(4) + "display") == ["4play4"]
+}
+
+test "a ban covers the letters that are added to its word, and lasts while they do" {
+  (first, second) = ("dish" + forbid_here + "es", home + delete.repeat(4) + "Dish")
+  expect underlined(frame_of(first + " and")) == "dishes"
+  expect lines_after(first + second) == [",di%es"]
+  expect lines_after_sittings([first, second]) == [",di%es"]
+}
+
+test "a word that's typed before or after a banned one doesn't get its ban" {
+  expect lines_after("dish" + forbid_here + home + "display ") == ["4play di%"]
+  expect lines_after("dish" + forbid_here + " display") == ["di% 4play"]
+  expect lines_after("dish" + forbid_here + "display" + left.repeat(7) + " ") == ["di% 4play"]
 }
 
 test "a contraction can be allowed again from outside any word" {
