@@ -19,6 +19,7 @@ None.
 13. A running title never moves a line of my text, or changes a page's number.
 14. A letter without a running title has nothing but the number on a numbered page's top line, which the number may fill.
 15. Saving and quitting always tell me if another program has changed my letter's file.
+16. A ban in one word stays with that word, and reaches no other.
 
 ## Other rules
 - One capital gets the capital sign, and two or more in a row get the capital word sign. If small letters follow that directly, the end of capitals sign goes between.
@@ -29,7 +30,9 @@ None.
 - A contraction isn't used if an indicator would have to go inside it.
 - A boundary doesn't end a word, so the "ing" of "s¦ing" is still at the end of one.
 - A word doesn't end before its "'s", so a contraction that's allowed only at the `end` is used in "Emily" and not in "Emily's".
-- Forbidding goes by a contraction's letters, so forbidding "the" leaves "there" alone. "In one word" is the one occurrence at the caret, where it lasts until it's allowed again or all of that word's characters are deleted.
+- Forbidding goes by a contraction's letters, so forbidding "the" leaves "there" alone. "In one word" is the one occurrence at the caret.
+- For a ban, digits aren't letters, but a letter that the table lacks is. Nothing can be forbidden in a word that has no letters.
+- A ban that an older letter has on punctuation goes to that word's letters when it's opened, or is dropped if there are none.
 - Lines end only at spaces, which are dropped there, as is an indent that leaves no room for the first word. A word is divided, with the continuation sign, only if it starts a line and doesn't fit the room that its style leaves there.
 - The count of cells includes the blank ones within and before lines, and a page's number counts as a full line, with or without a running title. A missing character counts as one until it's replaced.
 - Pages are refused while a character is missing from the table, since any stand-in cell would mean something else to the reader.

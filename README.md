@@ -27,6 +27,8 @@ The letter, its marks and its layout are kept in `news.json` as you type. `--fro
 
 Ctrl-S and Ctrl-Q close any dialog, and then act as usual. Ctrl-S first accepts a page size as Enter does, and saves no pages if it's refused. Ctrl-Q drops one that hasn't been accepted.
 
+A ban in one word lasts until you allow it again or none of the word's letters is left, counting those that you add later. If you split the word, the ban stays with each part that has letters from when you made it. Once those are all deleted, the letters that were left take their place. Two words that you join become one, with the bans of both, but if you carry straight on deleting one of them, its bans go with it.
+
 For forbidding and allowing, ' and ’ are the same character, so a ban on "it's" covers "it’s". The print keeps the one that you typed.
 
 Ctrl-S only replaces a file that's empty or looks like saved pages: nothing but BRF's 64 characters, CR, LF and form feeds, with a form feed last. Any other file, or one that can't be read, is left as it was, and the screen says why.
@@ -108,7 +110,8 @@ Some also rely on two small steps that are only tested. One turns the running ti
 - The list of missing characters has just those that the table lacks, in the text or in the title of numbered pages. Pages are refused if there are any, or if a page's number can't be written or doesn't fit beside the title. They're never refused for those reasons otherwise. How often each character is used, and what the screen says, are only tested.
 
 **The letter and its files**
-- Inserting, deleting, marking a boundary, forbidding, allowing, setting a style and setting the page size each change just the print, mark, style or setting that they're meant to. Splits and joins pass on styles and marks by the rules above. Splitting typed text into characters and paragraphs, and which key makes which edit where, are only tested. It isn't proved that a ban in one word stays in just that word as you edit around it.
+- Inserting, deleting, marking a boundary, forbidding, allowing, setting a style and setting the page size each change just the print, mark, style or setting that they're meant to. Splits and joins pass on styles and marks by the rules above. Splitting typed text into characters and paragraphs, and which key makes which edit where, are only tested.
+- A ban in one word is only ever kept on letters, so punctuation can't carry it. Deleting a letter leaves its bans with the other letters of its word, and gives them to no other word. When two words count as only just joined, the underlining, and moving an older letter's bans off its punctuation are only tested.
 - What's written for the letter's file reads back with the same print, marks, bans, styles, page size, first number and running title. Getting it onto the disk is only tested.
 - The program writes only the letter's file and the `--pages` file. The pages are those of the letter in the editor, and are only saved once the check on `--pages`, under the next heading, has passed. That a save goes ahead when it should is only tested.
 - The pages only replace a file that was empty or looked like saved pages when it was read, just before the save. What another program writes there in that moment isn't noticed. The pages that are saved always look like saved pages.
@@ -127,5 +130,5 @@ Besides what's named above: reading the table, looking characters up in it, tell
 - A reader (src/reader.tests) has to get the print back from the cells alone, while taking any lone mark or whole run of letters for a contraction that it matches, unless it has the letter sign. If the table's signs are all different, there has to be no other reading.
 - Both use the sample table and made-up ones, which they read for themselves.
 - A slow layout (src/layout.tests) sets made-up letters in every style, with marks, numbers and titles, and has to agree with the BRF bytes.
-- The braille pane and the status line are compared with the BRF bytes, and editing with a plain list.
+- The braille pane and the status line are compared with the BRF bytes, editing with a plain list, and bans with a list of words (src/bans.tests).
 - Saving is tried under disk faults and kills, and with two copies of the program on one letter.

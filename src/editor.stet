@@ -2,13 +2,14 @@
 import ./choices { Scope }
 import ./letter { Format, Letter, PageSize, Position }
 import ./link { Spot }
+import ./print
 import ./print_rows
 
 pub type Move = left | right | up | down | home | end | page_up | page_down | first | last
 
 const undo_steps = 200
 
-type Version { letter: Letter, caret: Position }
+type Version { letter: Letter, caret: Position, seam: Position? }
 
 pub type Editor {
   pub readonly letter: Letter,
@@ -25,6 +26,9 @@ pub type Editor {
   // Where the last change left the caret, if it was a typed letter. More letters there join its
   // undo step.
   typing_at: Position? = none,
+  // Where the last change left the caret, if it was one of a run of deletions that joined two
+  // words. Deleting the rest of either from there mustn't leave its bans to the other.
+  seam: Position? = none,
 }
 
 pub fn Editor.new(take letter: Letter) -> Editor { Editor { letter, caret: letter.end() } }
@@ -135,7 +139,9 @@ pub fn Editor.find_missing(edit self) -> Bool {
   true
 }
 
-fn Editor.version(self) -> Frozen<Version> { Frozen.of(Version { letter: @letter, caret: @caret }) }
+fn Editor.version(self) -> Frozen<Version> {
+  Frozen.of(Version { letter: @letter, caret: @caret, seam: @seam })
+}
 
 // Every new change to the letter goes through here. `change` returns where the caret is to be.
 fn Editor.apply(edit self, is_typing: Bool = false, change: fn(edit Letter) -> Position) {
@@ -146,6 +152,7 @@ fn Editor.apply(edit self, is_typing: Bool = false, change: fn(edit Letter) -> P
   caret = change(edit @letter)
   @revision += 1
   @typing_at = if is_typing { caret } else { none }
+  @seam = none
   @go_to(caret)
 }
 
@@ -153,6 +160,7 @@ fn Editor.restore(edit self, version: Version) {
   @letter = version.letter
   @revision += 1
   @typing_at = none
+  @seam = version.seam
   @go_to(version.caret)
 }
 
@@ -191,10 +199,16 @@ pub fn Editor.delete_forward(edit self) {
 
 fn Editor.remove(edit self, position: Position) {
   @braille_caret = none
+  seam = if @seam == @caret { @caret.at } else { none }
+  items = @letter.items(position.paragraph)
+  joins_words =
+    position.at == items.size or print.role(@letter.braille.value, items[position.at]) is :separator
   @apply((edit letter) => {
-    letter.remove(position)
+    letter.remove(position, seam)
     position
   })
+
+  if joins_words or seam is not none { @seam = position }
 }
 
 pub fn Editor.set_page(edit self, page: PageSize) {
@@ -226,11 +240,14 @@ pub fn Editor.make_plain_body(edit self) {
   })
 }
 
-// The scope `word` is the word at the caret, and means nothing if there isn't one.
+// The scope `word` is the word at the caret, and means nothing if there isn't one that has letters.
 pub fn Editor.set_forbidden(edit self, name: Str, scope: Scope, is_forbidden: Bool) {
   caret = @caret
   word = choices.word_at(@letter, caret)
-  if scope is :word and word is none { return }
+  items = @letter.items(caret.paragraph)
+  has_letters = word is some(span)
+    and items[span.from..span.to].any(item => print.can_hold_ban(@letter.braille.value, item))
+  if scope is :word and not has_letters { return }
 
   @apply((edit letter) => {
     if scope is :word and word is some(span) {

@@ -181,6 +181,11 @@ pub type Letter {
       == typeset(paragraph.items, paragraph.format, @braille.value, @forbidden, @page.cells)
   }
 
+  // No edit leaves a ban on punctuation, which could carry it to another word.
+  claim every paragraph in @paragraphs {
+    print.are_bans_on_letters(@braille.value, paragraph.items)
+  }
+
   // The running title has the cells that a paragraph with its print would have now.
   claim @title_cells.value == translate.paragraph(@braille.value, @page.title_items(), @forbidden)
 
@@ -229,16 +234,18 @@ pub fn Letter.new(
     and result.page == page
     and result.forbidden == old forbidden
   spec given = if (old drafts).is_empty() { [Draft { items: [] }] } else { old drafts }
-  claim result.print() == given.map(draft => draft.items)
+  claim if every draft in given { print.are_bans_on_letters(result.braille.value, draft.items) } {
+    result.print() == given.map(draft => draft.items)
+  }
+
   claim result.formats() == given.map(draft => draft.format)
 
   if drafts.is_empty() { drafts.push(Draft { items: [] }) }
 
   var paragraphs = List<Frozen<Paragraph>>()
   for draft in take drafts {
-    paragraphs.push(
-      Frozen.of(typeset(draft.items, draft.format, braille.value, forbidden, page.cells))
-    )
+    items = print.with_bans_on_letters(braille.value, draft.items)
+    paragraphs.push(Frozen.of(typeset(items, draft.format, braille.value, forbidden, page.cells)))
   }
 
   title_cells = Frozen.of(translate.paragraph(braille.value, page.title_items(), forbidden))
@@ -276,6 +283,8 @@ fn Letter.typeset(self, take items: List<Item>, format: Format) -> Frozen<Paragr
 }
 
 fn Letter.set_paragraph(edit self, paragraph: Size, take items: List<Item>, format: Format) {
+  proved require print.are_bans_on_letters(@braille.value, items)
+
   @paragraphs[paragraph] = @typeset(items, format)
   @pages = paginate(@paragraphs, @page)
 }
@@ -352,14 +361,15 @@ pub fn Letter.insert_boundary(edit self, position: Position) {
   @set_paragraph(position.paragraph, items, @format(position.paragraph))
 }
 
-// Removes the item after the position, or at a paragraph's end joins the next one to it.
-pub fn Letter.remove(edit self, position: Position) {
+// Removes the item after the position, or at a paragraph's end joins the next one to it. No ban
+// passes to the letters beyond `seam`, which is a gap in that paragraph.
+pub fn Letter.remove(edit self, position: Position, seam: Size? = none) {
   spec before = (old self).print()
   spec at = position.paragraph
   claim @has_settings_of(old self)
   claim @print()
     == if position.at < before[at].size {
-      before.with_item_at(at, before[at].without(position.at))
+      before.with_item_at(at, print.without(@braille.value, before[at], position.at, seam))
     } else {
       before.without(at + 1).with_item_at(at, before[at] + before[at + 1])
     }
@@ -381,7 +391,7 @@ pub fn Letter.remove(edit self, position: Position) {
 
   var items = copy @items(position.paragraph), format = @format(position.paragraph)
   if position.at < items.size {
-    _ = items.remove(position.at)
+    items = print.without(@braille.value, items, position.at, seam)
     return @set_paragraph(position.paragraph, items, format)
   }
 
@@ -479,7 +489,7 @@ pub fn Letter.forbid_in_word(
   claim @has_settings_of(old self) and @formats() == (old self).formats()
   claim @print() == (old self).print().with_item_at(paragraph, @items(paragraph))
   claim @items(paragraph).size == before.size and every at, item in @items(paragraph) {
-    if word.from <= at < word.to {
+    if word.from <= at < word.to and print.can_hold_ban(@braille.value, before[at]) {
       print.is_marked(before[at], item, name, is_forbidden)
     } else {
       item == before[at]
@@ -488,7 +498,7 @@ pub fn Letter.forbid_in_word(
 
   var items = copy @items(paragraph)
   if is_forbidden {
-    print.forbid(edit items[word.from..word.to], name)
+    print.forbid(@braille.value, edit items[word.from..word.to], name)
   } else {
     print.allow(edit items[word.from..word.to], name)
   }

@@ -59,6 +59,13 @@ spec fn holds(saved: Saved, letter: Letter) -> Bool {
     and every at, paragraph in letter.paragraphs { saved.format(at) == paragraph.format }
 }
 
+// A ban on anything but a letter is moved as the letter is opened.
+spec fn has_stray_ban(saved: Saved, braille: Code) -> Bool {
+  any parts in saved.paragraphs {
+    not print.are_bans_on_letters(braille, parts.flat_map(part => items_in(part)))
+  }
+}
+
 pub fn encode(letter: Letter) -> Text {
   claim any saved: Saved { json.spells(result, saved) and holds(saved, letter) }
 
@@ -77,7 +84,10 @@ pub fn encode(letter: Letter) -> Text {
 pub fn decode(take braille: Frozen<Code>, contents: [u8]) -> Letter {
   claim every saved: Saved {
     if json.spells(contents, saved) {
-      succeeds and (saved.paragraphs.is_empty() or holds(saved, result))
+      succeeds
+        and (saved.paragraphs.is_empty()
+          or has_stray_ban(saved, result.braille.value)
+          or holds(saved, result))
     }
   }
 

@@ -1,3 +1,4 @@
+import ./letter { Position }
 import ./samples { english, lines_of }
 
 const sample =
@@ -43,6 +44,22 @@ test "the bans in a saved letter cover both apostrophes" {
 
   letter.forbid_everywhere("can’t", false)
   expect lines_of(letter) == ["it's c't ?at's"]
+}
+
+test "a ban that was saved on punctuation goes to its word's letters, if it has any" {
+  var letter = decode(
+    Frozen.of(english),
+    `{"cells_per_line":40,"lines_per_page":25,"forbidden_everywhere":[],"paragraphs":[`
+      + `[{"forbidding":["dish.",["dis"]]}],[{"text":"Dish"},{"forbidding":[".",["dis"]]}],`
+      + `[{"text":"dish "},{"forbidding":[".",["dis"]]}]]}`,
+  )
+  expect lines_of(letter) == ["di%4", ",di%4", "4h 4"]
+
+  for paragraph in 0..3 {
+    _ = letter.insert(Position { paragraph, at: letter.items(paragraph).size - 1 }, " display")
+  }
+
+  expect lines_of(letter) == ["di% 4play4", ",di% 4play4", "4h  4play4"]
 }
 
 test "any letter reads back the same" (page: PageSize, forbidden: List<Text>, drafts: List<Draft>) {

@@ -5,7 +5,7 @@ import ./editor { Editor }
 import ./letter { Format, Letter }
 import ./link { PageLine, Spot }
 import ./numbering
-import ./print
+import ./print { Span }
 import ./print_rows
 import ./translate { Cell, Origin }
 
@@ -51,16 +51,22 @@ pub fn draw_print(edit frame: Frame, editor: Editor) {
       frame.put(0, y, tag(letter.format(row.paragraph)), Style { color: :green, dim: row.from > 0 })
     }
 
-    var x = margin
+    items = letter.items(row.paragraph)
+    var x = margin, word = Span { from: 0, to: 0 }, has_ban = false
     for at in row.from..row.to {
-      item = letter.items(row.paragraph)[at]
+      if at >= word.to {
+        word = print.word_around(letter.braille.value, items, at)
+        has_ban = not print.forbidden_in(items[word.from..word.to]).is_empty()
+      }
+
+      item = items[at]
       var style = match print.role(letter.braille.value, item) {
         :missing => alarm
         :boundary => Style { color: :magenta, bold: true }
         else => Style {}
       }
 
-      style.underline = item is :typed(_, forbidden) and not forbidden.is_empty()
+      style.underline = has_ban
       style.reverse =
         row.paragraph == caret.paragraph and linked is some(span) and span.from <= at < span.to
       frame.put(x, y, "{print_rows.glyph(item)}", style)

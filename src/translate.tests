@@ -161,8 +161,8 @@ test "a contraction can be forbidden everywhere, and shorter ones take over" {
 
 test "a contraction can be forbidden in one word, and allowed again" {
   var items = marked("cone cone")
-  print.forbid(edit items[..4], "con")
-  print.forbid(edit items[..4], "one")
+  print.forbid(english, edit items[..4], "con")
+  print.forbid(english, edit items[..4], "one")
   expect ascii(paragraph(english, items, [])) == "cone 3e"
 
   print.allow(edit items[..4], "one")
@@ -171,6 +171,6 @@ test "a contraction can be forbidden in one word, and allowed again" {
 
 test "a word's choice covers letters that are typed into it later" {
   var items = marked("s")
-  print.forbid(edit items, "ing")
+  print.forbid(english, edit items, "ing")
   expect ascii(paragraph(english, items + marked("ing sing"), [])) == "s9g s+"
 }

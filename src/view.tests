@@ -374,6 +374,27 @@ test "a word that's typed before or after a banned one doesn't get its ban" {
   expect lines_after("dish" + forbid_here + "display" + left.repeat(7) + " ") == ["di% 4play"]
 }
 
+test "in a word that's split, a ban stays with the letters that it was made on" {
+  expect underlined(frame_of("dishes" + forbid_here + left.repeat(2) + " ")) == "dishes"
+  expect underlined(frame_of("dish" + forbid_here + "es" + left.repeat(2) + " ")) == "dish"
+}
+
+test "a word that's deleted along with its space leaves no ban to the next, even after an undo" {
+  joined = "dish" + forbid_here + " display" + left.repeat(7) + "\x7f"
+  expect lines_after(joined + each("", "\x7f" + undo) + "\x7f".repeat(4)) == ["4play"]
+}
+
+test "two words that are joined and then corrected are one word" {
+  joined = "dish" + forbid_here + " es" + left.repeat(2) + "\x7f"
+  expect lines_after(joined + home + delete.repeat(4) + "Dish") == [",di%es"]
+}
+
+test "a letter that the table lacks keeps its word's ban, and a sign that it lacks doesn't" {
+  (added, expected) = each(("ï", "di%"), ("»", "4h"))
+  retyped = "dish" + forbid_here + added + home + delete.repeat(4) + "dish" + delete
+  expect lines_after(retyped) == [expected]
+}
+
 test "a contraction can be allowed again from outside any word" {
   expect screen_of("other\x06e\r \x06").contains("Forbidden contractions")
   expect lines_after("other\x06e\r \x06we") == ["o!r "]
