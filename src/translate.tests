@@ -127,13 +127,17 @@ test "punctuation gets no letter sign where the contraction couldn't be, or afte
   expect braille_of("4b,c b/c") == "#d;b1c b_/c"
 }
 
-// Translates by the sample table, but with "but" and "can" allowed in a joined word too.
-fn with_joined(text: Str, forbidden: [Text] = []) -> Text {
+// Translates by the sample table, but with these words allowed in another place too.
+fn also_allowed(place: Str, words: [Str], text: Str, forbidden: [Text] = []) -> Text {
   lines = english_table.lines().map(line => {
-    if line.words().get(1) is some("but" | "can") { "{line} joined" } else { "{line}" }
+    if line.words().get(1) is some(word) and words.has(word) { "{line} {place}" } else { "{line}" }
   })
 
   ascii(paragraph(table_file.parse(lines.join("\n")), marked(text), forbidden))
+}
+
+fn with_joined(text: Str, forbidden: [Text] = []) -> Text {
+  also_allowed("joined", ["but", "can", "it", "you"], text, forbidden)
 }
 
 test "joined letters that would be read as a contraction get the letter sign" {
@@ -145,6 +149,26 @@ test "only a whole run of letters gets the letter sign, and never twice" {
   expect with_joined("ab/cb b|a/d") == "ab_/cb ba_/d"
   expect with_joined("b's b'c") == ";b's ;b';c"
 }
+
+test "a word that begins with a joined contraction keeps its own" {
+  apostrophe: Str = each("'", "’")
+  expect with_joined("I can{apostrophe}t come") == ",i c't come"
+  expect with_joined("it{apostrophe}s you{apostrophe}ll") == "x's y'll"
+  expect with_joined("I c't come") == ",i ;c't come" and with_joined("can/can you'd") == "c_/c y'd"
+}
+
+test "if it can't have its own, it's spelled out" {
+  expect with_joined("I can't come", [each("can't", "can’t")]) == ",i can't come"
+  expect with_joined("can|'t CAN'T") == "can't ,,can',t"
+}
+
+test "the same goes for a word that begins with a contraction for its start" {
+  expect also_allowed("start", ["friend"], "friends frs friendly") == "frs ;frs frly"
+  expect also_allowed("start", ["friend"], "friends", ["friends"]) == "fri5ds"
+  expect also_allowed("start", ["friend"], "friend|s") == "fri5ds"
+}
+
+test "a letter group may follow the letter sign" { expect braille_of("chn shd") == ";*n ;%d" }
 
 test "a sign with a blank cell ends a word, as it does for the reader" {
   own = table_file.parse(english_table + "{each("sign", "numeric", "separator")} U+00A0 0\n")

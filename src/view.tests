@@ -2,7 +2,8 @@
 import ./dots { Dots }
 import ./letter { PageSize }
 import ./letter_file
-import ./samples { any_letter, letter_of, lines_of, print_of, styled, titled }
+import ./table_file
+import ./samples { any_letter, english_table, letter_of, lines_of, print_of, styled, titled }
 
 const left = "\x1b[D"
 const down = "\x1b[B"
@@ -322,6 +323,17 @@ test "a ban covers both apostrophes, and can be lifted from either" {
   expect screen_of(from_second).count("forbidden everywhere") == 1
   expect lines_after(from_second + "e") == ["x's x's"]
   expect screen_of(from_second + "e\r").contains("│it's it’s ")
+}
+
+test "a word whose start could be contracted alone is listed as used, and can be forbidden" {
+  own = table_file.parse(
+    english_table.replace("can         14                  word", "can 14 word joined")
+  )
+  var app = App(Letter.of_text(Frozen.of(own), "I can't"))
+  expect frame_after(edit app, "\x06").text().contains("can't        ⠉⠄⠞   used")
+
+  _ = frame_after(edit app, down + each("w", "e") + "\r come")
+  expect lines_of(app.editor.letter) == [",i can't come"]
 }
 
 test "a ban in one word outlasts a change of apostrophe" {
