@@ -4,6 +4,7 @@ import random
 import unicode
 import ./dots
 import ./print { Item }
+import ./samples
 import ./tables { Entry, Style, Table }
 import ./translate
 
@@ -65,7 +66,7 @@ fn is_in_its_place(word: [Sign], at: Int) -> Bool {
   word[at].entry.places.has(place)
     and (not is_inside or word[at].entry.places.has("middle"))
     and not before.any(each => each.is_one_of(["digit"]))
-    and not (word[at].has_letter_sign and place is "word" | "middle" | "end")
+    and not (word[at].has_letter_sign and place != "start")
 }
 
 // Cells that stand alone and match a whole-word contraction are always taken for one, unless they
@@ -191,4 +192,35 @@ test "by a table whose signs share cells, the cells can still be read as the pri
   var rng = random.new(seed)
   rules = if is_sample { tables.sample() } else { tables.made_up(edit rng, :crowded) }
   read_back(rules, edit rng, is_clear: false)
+}
+
+test "a word is never embossed as the letters that its short form is written with" (seed: u64) {
+  var rng = random.new(seed)
+  var rules = tables.made_up(edit rng, :clear)
+  rules.entries.retain(each => each.kind != "contraction")
+  short_form = ["a", "b", "ab"][rng.below(3)]
+  stem = Entry {
+    kind: "contraction",
+    print: "aжжbж",
+    cells: tables.spelled_out(rules, short_form),
+    places: ["word", "joined", "start"].filter(_ => rng.below(3) > 0).map(place => Text(place))
+      + ["end"],
+  }
+
+  whole = rules.with_ending(edit rng, stem)
+  rules.entries += [stem, whole]
+  rng.shuffle(edit rules.entries)
+  braille = rules.code()
+
+  // The word may be kept from its own contraction by a ban, a boundary or its capitals.
+  (typed, ending) = (rng.below(4), whole.print.trim_prefix(stem.print))
+  forbidden: List<Text> = if typed == 1 { [whole.print] } else { [] }
+  [word, letters] = [stem.print[..], short_form].map(start => {
+    text = "{start}{if typed == 2 { "|" } else { "" }}{ending}"
+    items = samples.marked(if typed == 3 { unicode.upper(text) } else { text })
+    translate.paragraph(braille, items, forbidden).map(cell => dots.numbers(cell.dots))
+  }) else panic("there are two")
+
+  expect word != letters
+  if typed == 0 { expect word == whole.cells }
 }

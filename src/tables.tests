@@ -129,7 +129,9 @@ fn contraction(edit dealer: Dealer, made: Table) -> Entry? {
 
   size = dealer.size()
   var entry = Entry { kind: "contraction", print: parts.join(""), cells: dealer.sign(size) }
-  if dealer.rng.below(3) == 0 {
+  if dealer.style is :crowded and dealer.rng.below(3) == 0 {
+    entry = made.with_ending(edit dealer.rng, try dealer.rng.choice(made.of_kind("contraction")))
+  } else if dealer.rng.below(3) == 0 {
     short_form = List.filled_by(size, _ => pick(edit dealer.rng, letters)).join("")
     entry.cells = spelled_out(made, short_form)
     entry.places = ["word"]
@@ -146,7 +148,14 @@ fn contraction(edit dealer: Dealer, made: Table) -> Entry? {
   if is_shorter and not competes and not entry.places.is_empty() { entry } else { none }
 }
 
-fn spelled_out(made: Table, print: Str) -> List<Text> {
+// A whole word that's written as this contraction and an ending, as "can't" and "friends" are.
+pub fn Table.with_ending(self, edit rng: Rng, stem: Entry) -> Entry {
+  ending = pick(edit rng, ["", "'", "."]) + pick(edit rng, letters)
+  cells = stem.cells + spelled_out(self, ending)
+  Entry { kind: "contraction", print: stem.print + ending, cells, places: ["word"] }
+}
+
+pub fn spelled_out(made: Table, print: Str) -> List<Text> {
   print.char_list().flat_map(char => made.character(char).cells)
 }
 
