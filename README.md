@@ -78,11 +78,11 @@ Besides ending a number, the letter sign goes before print whose cells would be 
 - A whole run of letters in a `joined` place that matches a contraction which is allowed there, as in "b/c" if "but" and "can" are.
 - A `sign` or `numeric` whose cells are exactly those of a contraction that the table allows in its place, as in "s,t" (seat) and ".com" (discom). It doesn't go directly after the same sign, as in "...and".
 
-That doesn't apply after a digit in the word, where nothing is contracted. Bans and boundaries make no difference, since the reader can't see them. Nothing gets two letter signs, and they never change a word's choice of contractions.
+That doesn't apply after a digit in the word, where nothing is contracted. Bans and boundaries make no difference, since the reader can't see them. Nothing gets two letter signs.
+
+A word is written without any contraction that its letter sign would turn into letters. That's one that is the whole run of letters after the sign, or one that helps to make the cells of the table's own contraction for the print there. So if "can" is allowed `joined`, "can't" still gets its own contraction, and is spelled out if a ban, a boundary or its capitals rule that out. The same goes for "friends", if "friend" may `start` a word.
 
 There's a limit: several signs in a row, or a sign together with letters, can still match a contraction. So can a separator, or an indicator together with what follows it.
-
-There's another if your table allows "can" `joined` and you forbid "can't". It should read as "can't", but "can" is still contracted, so the word gets the letter sign and reads as "c't". To get round that, forbid "can" in that word too. The sample table isn't affected.
 
 ## What's proved
 These hold for any print and any table. They start from the table as it was read, and they don't rule out a panic.
@@ -93,7 +93,7 @@ Some also rely on two small steps that are only tested. One turns the running ti
 - Every character is written exactly once and in order, with the table's dots, by itself or in a contraction. The only other cells in a paragraph are named indicators, spaces and the places of missing characters.
 - No word has a blank cell inside it, which the reader would take for a space.
 - Capital, end of capitals and number signs are just where the rules in NOTES.md put them, and so is the letter sign that ends a number.
-- Punctuation gets any other letter sign just where it would be read as a contraction, by the rule above. Nothing has two letter signs. Which words and runs of letters get one is only tested, so it isn't proved that a word reads back as it was typed.
+- Punctuation gets any other letter sign just where it would be read as a contraction, by the rule above. Nothing has two letter signs. Which words and runs of letters get one, and which contractions give way to it, is only tested, so it isn't proved that a word reads back as it was typed.
 - A contraction never crosses a marked boundary or hides an indicator. It's only used for its own letters, in a place that the table allows, and where it isn't forbidden with either apostrophe. One that's only for the start of a word has no letter anywhere before it in that word, and likewise for the end. That contractions are used at all, and give the fewest cells, is only tested.
 
 **Lines and pages**

@@ -142,23 +142,58 @@ fn begins_misleading_run(rules: Table, word: [Typed], way: [Piece], piece: Piece
     and could_be_contracted(rules, word, piece.from, to, run.flat_map(each => each.entry.cells))
 }
 
-fn write(rules: Table, word: [Typed], way: [Piece]) -> List<Written> {
+fn gets_letter_sign(rules: Table, word: [Typed], way: [Piece], piece: Piece) -> Bool {
   first_letter = word.find_where(each => each.is_one_of(["letter"])) else 0
   apostrophe = word[first_letter..].find_where(each => each.char is '\'' | '’')
-  needs_letter_sign = looks_like_a_word(rules, word, way, word.size)
-    or (apostrophe is some(at) and looks_like_a_word(rules, word, way, first_letter + at))
+  (piece.from == first_letter
+      and (looks_like_a_word(rules, word, way, word.size)
+        or (apostrophe is some(at) and looks_like_a_word(rules, word, way, first_letter + at))))
+    or is_misleading_mark(rules, word, piece)
+    or begins_misleading_run(rules, word, way, piece)
+}
 
+// Whether these pieces have the print and the cells of one of the table's contractions.
+fn add_up(rules: Table, pieces: [Piece]) -> Bool {
+  print = pieces.map(piece => piece.entry.print.replace("’", "'")).join("")
+  cells = pieces.flat_map(piece => piece.entry.cells)
+  rules.of_kind("contraction")
+    .any(each => each.print.replace("’", "'") == print and each.cells == cells)
+}
+
+// The contractions that give way to a letter sign.
+fn giving_way(rules: Table, word: [Typed], way: [Piece]) -> List<Text> {
+  var pieces = List<Piece>()
+  for from, piece in way {
+    if not gets_letter_sign(rules, word, way, piece) { continue }
+    if not (way.get(from + 1)?.has_letters() else false) { pieces.push(piece) }
+    for to in from + 2..=way.size {
+      if add_up(rules, way[from..to]) { pieces.extend(way[from..to]) }
+    }
+  }
+
+  pieces.filter(piece => piece.rank > 0).map(piece => copy piece.entry.print)
+}
+
+fn write(rules: Table, word: [Typed], way: [Piece]) -> List<Written> {
   way.flat_map(piece => {
     var cells = List<Text>()
-    if (needs_letter_sign and piece.from == first_letter)
-        or is_misleading_mark(rules, word, piece)
-        or begins_misleading_run(rules, word, way, piece) {
-      cells.append(rules.indicator("letter"))
-    }
-
+    if gets_letter_sign(rules, word, way, piece) { cells.append(rules.indicator("letter")) }
     if word[piece.from].indicator is some(keyword) { cells.append(rules.indicator(keyword)) }
     cells.extend(piece.entry.cells)
     cells.map(cell => (copy cell, word[piece.from].at, word[piece.to - 1].at + 1))
+  })
+}
+
+fn best_ways(rules: Table, word: [Typed], forbidden: [Text]) -> List<List<Written>> {
+  all = ways(rules.of_kind("contraction"), word, 0, forbidden)
+  least = all.map(way => cost(way)).min()
+  all.filter(way => cost(way) == least).flat_map(way => {
+    names = giving_way(rules, word, way)
+    if names.is_empty() {
+      [write(rules, word, way)]
+    } else {
+      best_ways(rules, word, forbidden + names)
+    }
   })
 }
 
@@ -178,10 +213,7 @@ fn transcribe(rules: Table, items: [Item], forbidden: [Text]) -> List<List<Writt
     size =
       max(text[from..].find_where(each => each.is_one_of(["separator"])) else (text.size - from), 1)
     word = text[from..from + size]
-    names = forbidden + word.flat_map(each => each.forbidden)
-    all = ways(rules.of_kind("contraction"), word, 0, names)
-    least = all.map(way => cost(way)).min()
-    best = all.filter(way => cost(way) == least).map(way => write(rules, word, way))
+    best = best_ways(rules, word, forbidden + word.flat_map(each => each.forbidden))
     done = done.flat_map(before => best.map(cells => before + cells))
     from += size
   }

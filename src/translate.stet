@@ -1,5 +1,5 @@
 // Turns a paragraph's print into braille cells, each of which says where it came from.
-import ./code { Code, Indicator, Place }
+import ./code { Code, Contraction, Indicator, Place }
 import ./contractions
 import ./dots { Dots }
 import ./indicators
@@ -326,8 +326,7 @@ fn signs_for(braille: Code, items: [Item], forbidden: [Text]) -> List<Sign> {
       }
     }
 
-    written =
-      with_letter_signs(braille, word, write_word(braille, word, needed[at..span.to], forbidden))
+    written = write_legibly(braille, word, needed[at..span.to], forbidden)
     prove all_trace(braille, word, forbidden, written)
     placed = written.map(sign => Sign { ..sign, from: at + sign.from, to: at + sign.to })
     prove every sign in placed {
@@ -350,7 +349,60 @@ fn signs_for(braille: Code, items: [Item], forbidden: [Text]) -> List<Sign> {
   signs
 }
 
-// Here a sign's `from` and `to` count from the start of the word.
+// Writes a word with its letter signs, and again without any contraction that one of them spoils.
+// Here and below, a sign's `from` and `to` count from the start of the word.
+fn write_legibly(
+  braille: Code,
+  word: [Item],
+  needed: [Indicator?],
+  forbidden: [Text],
+) -> List<Sign> {
+  require needed.size == word.size
+  proved require every at, each in needed {
+    if each is some(indicator) { may_precede(braille, word, indicator, at) }
+  }
+
+  claim all_trace(braille, word, forbidden, result)
+  claim is_in_order(result)
+  claim every at, item in word { item is :boundary or has_sign(result, at) }
+  claim every at, each in needed {
+    if each is some(indicator) { has_indicator(result, at, indicator) }
+  }
+
+  claim every sign in result {
+    if sign.origin is :indicator(indicator) {
+      sign.from < needed.size
+        and (needed[sign.from] == indicator
+          or (indicator is :letter
+            and (print.is_kind(braille, word[sign.from], :letter)
+              or contractions.is_misleading_mark(braille, word, sign.from))))
+    }
+  }
+
+  claim every sign in result {
+    if sign.origin is :character and contractions.is_misleading_mark(braille, word, sign.from) {
+      has_indicator(result, sign.from, :letter)
+    }
+  }
+
+  signs = with_letter_signs(braille, word, write_word(braille, word, needed, forbidden))
+  spoiled = spoiled_in(braille, word, signs)
+  if spoiled.is_empty() { signs } else { write_legibly(braille, word, needed, forbidden + spoiled) }
+}
+
+// So far only a number has called for a letter sign, and punctuation has no other indicator.
+spec fn may_precede(braille: Code, word: [Item], indicator: Indicator, at: Int) -> Bool {
+  item = word.get(at) else return false
+  if indicator is :letter {
+    item is not :boundary
+      and if print.is_kind(braille, item, :letter) {
+        any digit in 0..at { print.is_kind(braille, word[digit], :digit) }
+      }
+  } else {
+    print.is_kind(braille, item, :letter) or print.is_kind(braille, item, :digit)
+  }
+}
+
 fn write_word(braille: Code, word: [Item], needed: [Indicator?], forbidden: [Text]) -> List<Sign> {
   require needed.size == word.size
   proved require every at, item in word {
@@ -416,18 +468,8 @@ fn with_letter_signs(braille: Code, word: [Item], signs: [Sign]) -> List<Sign> {
     sign.from < sign.to <= word.size and if sign.origin is :character { sign.to == sign.from + 1 }
   }
 
-  // So far only a number has called for a letter sign, and punctuation has no other indicator.
   proved require every sign in signs {
-    if sign.origin is :indicator(indicator) {
-      if indicator is :letter {
-        if print.is_kind(braille, word[sign.from], :letter) {
-          any digit in 0..sign.from { print.is_kind(braille, word[digit], :digit) }
-        }
-      } else {
-        print.is_kind(braille, word[sign.from], :letter)
-          or print.is_kind(braille, word[sign.from], :digit)
-      }
-    }
+    if sign.origin is :indicator(indicator) { may_precede(braille, word, indicator, sign.from) }
   }
 
   claim is_in_order(result)
@@ -536,4 +578,49 @@ fn are_misread(braille: Code, word: [Item], core: Span, signs: [Sign], place: Pl
   }
 
   contractions.could_stand_for(braille, word, core, first.from, last.to, shape)
+}
+
+// Names the contractions that a letter sign would have the reader take for letters. Those are a
+// whole run of letters straight after it, and any that help to make the table's own contraction for
+// the print there, as "can" does in "can't" and "friend" in "friends".
+fn spoiled_in(braille: Code, word: [Item], signs: [Sign]) -> List<Text> {
+  var spoiled = List<Sign>()
+  for at, sign in signs {
+    if sign.origin is not :indicator(:letter) { continue }
+
+    rest = signs[at + 1..]
+    if print.first_role(braille, word[sign.to..]) is not some(:small | :capital) {
+      spoiled.push(
+        rest.first_where(each => each.origin is not :indicator(_)) else panic("it's for a sign")
+      )
+    }
+
+    for id in braille.starting_with(word[sign.from].char() else panic("a boundary has no sign")) {
+      spoiled.extend(parts_of(braille, word, rest, braille.contractions[id]))
+    }
+  }
+
+  var names = List<Text>()
+  for sign in spoiled {
+    if sign.origin is :contraction(id) { names.push_unique(braille.contractions[id].name()) }
+  }
+
+  names
+}
+
+// Returns the first few signs, if together they have this contraction's print and its cells.
+fn parts_of(braille: Code, word: [Item], signs: [Sign], whole: Contraction) -> [Sign] {
+  from = signs[0].from
+  var shape = List<Dots>()
+  for at, sign in signs {
+    if sign.origin is :indicator(_) { continue }
+    shape.extend(dots_of(braille, word, sign))
+    if shape.size < whole.cells.size { continue }
+    if shape != whole.cells or sign.from == from { break }
+
+    letters = code.ban_key(print.text_of(word[from..sign.to])).map(code.small)
+    return if letters == code.ban_key(whole.name()) { signs[..at + 1] } else { [] }
+  }
+
+  []
 }
