@@ -37,6 +37,25 @@ test "a page that ends early isn't padded" {
   expect saved(styled(["n:one", "n:two", "six"])) == [[`"O`], ["TWO", "SIX"]]
 }
 
+test "blank paragraphs at the end, or before a mark, make no sheet of their own" {
+  page = PageSize { cells: 20, lines: 3, first_number: 1 }
+  first: List<Text> = ["··················#A", `"O`, "TWO"]
+  blank: Str = each("", "   ")
+  ended = styled(["one", "two", blank], page)
+  expect saved(ended) == [first] and ended.cell_count() == 25
+
+  marked = styled(["one", "two", blank, "n:six"], page)
+  expect saved(marked) == [first, ["··················#B", "SIX"]] and marked.cell_count() == 48
+}
+
+test "other blank lines are saved" {
+  page = PageSize { cells: 20, lines: 2 }
+  expect saved(styled(["one", "", "", "n:six"], page)) == [[`"O`, ""], ["SIX"]]
+  expect saved(styled(["one", "two", "", "six"], page)) == [[`"O`, "TWO"], ["", "SIX"]]
+  expect saved(styled(["one", "two", "n:", "n:six"], page)) == [[`"O`, "TWO"], [""], ["SIX"]]
+  expect saved(styled(["", "", ""], page)) == [["", ""]]
+}
+
 test "a page's top line holds its number, which counts among its lines and cells" {
   letter = styled(["one", "two", "h:Club news", "", "ten"], PageSize {
     cells: 20,

@@ -98,6 +98,21 @@ test "the screen shows pages that end early" {
   expect screen.contains("Page 3 of 3, line 2 of 5")
 }
 
+test "in a blank paragraph that's left out, the caret is at the end of the page before" {
+  page = PageSize { cells: 20, lines: 3, first_number: 1 }
+  var ended = App(styled(["one", "two", ""], page))
+  frame = frame_after(edit ended, "")
+  expect frame.text().contains("Page 1 of 1, line 3 of 3 · 25 cells") and frame.cursor == (1, 3)
+  expect frame.runs()[4].any(run => run.style.reverse)
+  expect frame_after(edit ended, "\t").cursor == (59, 4)
+  expect frame_after(edit ended, "a").text().contains("Page 2 of 2, line 2 of 3 · 46 cells")
+
+  var marked = App(styled(["one", "two", "", "n:six"], page))
+  screen = frame_after(edit marked, "\x1b[A").text()
+  expect screen.contains("Page 1 of 2, line 3 of 3 · 48 cells")
+  expect braille_rows(screen) == rows_for(emboss.brf(marked.editor.letter).utf8_lossy())
+}
+
 test "a page's number is drawn and counted, in the indicators' colour" {
   var app = App(styled(["one", "two"], PageSize { cells: 3, lines: 2, first_number: 98 }))
   frame = frame_after(edit app, "")
