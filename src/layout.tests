@@ -1,6 +1,7 @@
 // Lays out made-up letters by hand, from the rules' words, and compares the saved pages.
 import ./emboss
 import ./letter { Letter, PageSize }
+import ./link
 import ./samples { any_letter }
 import ./styles { Style }
 import ./print
@@ -72,7 +73,12 @@ fn model_pages(blocks: [Block], room: Int) -> List<List<Text>> {
   for at, block in blocks {
     is_moved = block.is_heading and room - page.size < kept_lines(blocks[at..]) <= room
     if (block.is_marked or is_moved) and not page.is_empty() { pages.push(replace(edit page, [])) }
+
+    is_spare = not block.is_marked
+      and (blocks[at..].first_where(each => each.is_marked or not each.is_blank)?.is_marked
+        else true)
     for line in block.lines {
+      if page.size == room and is_spare { break }
       if page.size == room { pages.push(replace(edit page, [])) }
       page.push(line)
     }
@@ -116,4 +122,26 @@ fn check(letter: Letter) {
   expect emboss.brf(letter).utf8_lossy() == expected and letter.number_problem() is none
   expect letter.page_count() == expected.count("\x0c")
   expect letter.cell_count() == expected.bytes.count(byte => byte >= ' ')
+}
+
+test "a sheet is only blank if it's the first, or she marked it, or text follows it" (seed: u64) {
+  for more in 0..10 {
+    var letter = any_letter(seed +% u64(more))
+    letter.set_page(PageSize { cells: letter.page.cells, lines: min(letter.page.lines, 3) })
+    sheets =
+      emboss.brf(letter).utf8_lossy().trim_suffix("\x0c").split('\x0c').map(sheet => Text(sheet))
+
+    // Each mark begins a section, and only a section's first sheet may be both blank and its last.
+    var starts = List<Int>()
+    for paragraph, each in letter.paragraphs {
+      if paragraph == 0 or each.format.is_marked {
+        starts.push(link.page_line(letter, link.Spot { paragraph }).page)
+      }
+    }
+
+    for at, sheet in sheets {
+      is_last = at + 1 == sheets.size or starts.has(at + 1)
+      expect not (sheet.is_blank() and is_last) or starts.has(at)
+    }
+  }
 }
