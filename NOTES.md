@@ -4,7 +4,7 @@
 None.
 
 ## Rules that must always hold
-1. Every braille cell traces to its print characters, to a named indicator rule, to its paragraph's style or to its page's number, and none of what I typed is left out.
+1. Every braille cell traces to its print characters, to a named indicator rule, to its paragraph's style or to its page's number, and none of what I typed is left out, but for blank lines that would waste a sheet.
 2. A contraction never crosses a boundary that I've marked.
 3. A contraction is only used in a part of the word where my table allows it, and never where I've forbidden it, whichever apostrophe it has.
 4. No line is wider than the page, and no page has too many lines.
@@ -40,6 +40,9 @@ None.
 - A tab is a character like any other, so it's reported unless the table has it.
 - A page has at least 2 cells and 1 line, or 2 lines if it's numbered.
 - A paragraph is blank if it raises no dot, so a plain one of spaces, or of no-break spaces, doesn't count as a heading's text. It's empty only if it holds nothing at all, not even a space or a boundary.
+- A letter always has a first page, even if there are only blank paragraphs before its first mark or its end.
+- Blank paragraphs that end up left out of the pages still count among the lines that go with a heading.
+- In the braille, the caret skips the lines that are left out of the pages.
 - Page Up on the first page goes to the start of the letter, and Page Down on the last to its end.
 - Going up or down in the braille keeps the caret's column on the page, as nearly as the line's text allows.
 - A page's number that can't be written is drawn as a red ?. Only a `digit` entry counts as a digit for it.

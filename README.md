@@ -53,6 +53,8 @@ When a paragraph is split, each part keeps its style, and only the first keeps i
 
 A marked paragraph starts a new page, unless it's first on one already. A heading goes with any blank paragraphs and headings after it, and the next paragraph's first line, stopping before a mark. If those don't fit the rest of the page but would fit a fresh one, it starts a new page. A blank heading is just a blank paragraph, and a page that ends early isn't padded.
 
+A run of unmarked blank paragraphs that ends at a marked paragraph, or at the letter's end, never starts a new page. Its lines that don't fit are left out of the pages and the counts. They stay in the print, and while the caret is in one, the braille pane and the status line put it at the end of the page before.
+
 With a first page number, from 1 to 9999, each page's top line holds its number, ending in the last cell. That line counts among the page's lines. If a number is wider than the page, or needs a digit that the table lacks, the screen says so and the pages are refused.
 
 A running title is one line of print, without the spaces at its ends. It starts in the first cell of each numbered page's top line, and on pages without numbers it's remembered but not written. It's put into braille as a paragraph would be, so it obeys what you've forbidden everywhere, but it's only edited in the dialog and the caret skips it. If it doesn't leave a blank cell before some page's number, or has a character that the table lacks, the screen says so and the pages are refused.
@@ -102,11 +104,12 @@ Some also rely on two small steps that are only tested. One turns the running ti
 - A word is only divided if it starts a line and doesn't fit that line's room. Each of its parts but the last ends in the continuation sign, which is added nowhere else. Where in the word the cut falls is only tested.
 - After any edit, no line is wider than the page, no page has too many lines, and no paragraph's braille or page break is out of date.
 - A marked paragraph is first on its page. A heading is on the same page as the first line of its text whenever a page has room for both, unless there's a mark between them or the page is narrower than 10 cells. No page ends early but for a mark or by the rule for headings. Which paragraphs count as blank is only tested.
-- The saved pages have each of the letter's lines once and in order, with CR LF after each line and a form feed after each page. No cell's byte can be taken for another cell or for the end of a line or page. That it's the byte in the published BRF chart is tested, for all 64.
+- The only lines that are left out of the pages are those of unmarked blank paragraphs before a mark or the letter's end, and only when their page is full. No such line starts a page but the first.
+- The saved pages have each of the letter's other lines once and in order, with CR LF after each line and a form feed after each page. No cell's byte can be taken for another cell or for the end of a line or page. That it's the byte in the published BRF chart is tested, for all 64.
 - Page numbers go up by one from the first. Each is written with the table's number sign and digits, and ends in the last cell of its page's top line.
 - The running title's characters are put into braille as a paragraph's are. All of those cells are on each numbered page's top line, from its first cell, and never touch the number. The rest of that line is blank.
 - Setting, changing or clearing the running title leaves every line, page break and page number as it was.
-- The status line's totals of cells and pages are those of the saved pages. The caret's page and line, and the lines of text that the braille pane is given, agree with them too. Scrolling and drawing are only tested.
+- The status line's totals of cells and pages are those of the saved pages. The caret's page and line, and the lines of text that the braille pane is given, agree with them too. A caret in a line that's left out is put on the last line of the page before. Scrolling and drawing are only tested.
 - The list of missing characters has just those that the table lacks, in the text or in the title of numbered pages. Pages are refused if there are any, or if a page's number can't be written or doesn't fit beside the title. They're never refused for those reasons otherwise. How often each character is used, and what the screen says, are only tested.
 
 **The letter and its files**

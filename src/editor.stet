@@ -35,7 +35,10 @@ pub fn Editor.new(take letter: Letter) -> Editor { Editor { letter, caret: lette
 
 pub fn Editor.is_in_braille(self) -> Bool { @braille_caret is not none }
 
-pub fn Editor.spot(self) -> Spot { @braille_caret else link.spot_for(@letter, @caret) }
+// Where the caret is in the braille, which is always on a page.
+pub fn Editor.spot(self) -> Spot { @braille_caret else @linked_spot() }
+
+fn Editor.linked_spot(self) -> Spot { link.on_page(@letter, link.spot_for(@letter, @caret)) }
 
 pub fn Editor.switch_side(edit self) {
   @braille_caret = if @is_in_braille() { none } else { @spot() }
@@ -45,7 +48,7 @@ pub fn Editor.switch_side(edit self) {
 fn Editor.go_to(edit self, position: Position) {
   @caret = position
   @goal_column = none
-  if @is_in_braille() { @braille_caret = link.spot_for(@letter, position) }
+  if @is_in_braille() { @braille_caret = @linked_spot() }
 }
 
 fn Editor.go_to_spot(edit self, spot: Spot) {
@@ -88,23 +91,22 @@ fn Editor.move_in_braille(edit self, move: Move) {
   size = link.line_at(@letter, spot).cells.size
   match move {
     :left if spot.cell > 0 => @go_to_spot(Spot { ..spot, cell: spot.cell - 1 })
-    :left => if @move_lines(-1) { @move_in_braille(:end) }
+    :left => if @move_line(is_up: true) { @move_in_braille(:end) }
     :right if spot.cell < size => @go_to_spot(Spot { ..spot, cell: spot.cell + 1 })
-    :right => if @move_lines(1) { @move_in_braille(:home) }
+    :right => if @move_line(is_up: false) { @move_in_braille(:home) }
     :home => @go_to_spot(Spot { ..spot, cell: 0 })
     :end => @go_to_spot(Spot { ..spot, cell: size })
     else => {
       @goal_column = @goal_column else link.column_of(@letter, spot)
-      _ = @move_lines(if move is :up { -1 } else { 1 })
+      _ = @move_line(is_up: move is :up)
     }
   }
 }
 
-// Goes down by lines of braille, or up if the count is negative. Returns false if there's no such
-// line.
-fn Editor.move_lines(edit self, count: Int) -> Bool {
+// Goes up or down a line of braille. Returns false if there's no such line.
+fn Editor.move_line(edit self, is_up: Bool) -> Bool {
   spot = @spot()
-  start = link.line_start(@letter, link.line_number(@letter, spot) + count) else return false
+  start = link.adjacent_line(@letter, spot, is_up) else return false
   @go_to_spot(link.nearest_to(@letter, start, @goal_column else link.column_of(@letter, spot)))
   true
 }

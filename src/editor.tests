@@ -128,6 +128,42 @@ test "from anywhere, in either pane, they reach the adjacent page's nearest line
   }
 }
 
+test "the caret goes through left-out paragraphs in the print, and past them in the braille" {
+  var editor = Editor(styled(["aa", "", "", "n:ii", ""], PageSize { cells: 20, lines: 1 }))
+  for _ in 0..2 { editor.move(:up, 10) }
+  expect editor.caret == Position { paragraph: 2 } and editor.spot() == Spot { cell: 2 }
+
+  editor.switch_side()
+  editor.move(each(:down, :right, :page_down), 10)
+  expect editor.caret.paragraph == 3
+
+  editor.move(:down, 10)
+  expect editor.caret.paragraph == 3
+
+  editor.move(:home, 10)
+  editor.move(each(:up, :left, :page_up), 10)
+  expect editor.caret.paragraph == 0
+}
+
+test "in the braille, Up and Down go through each line of the pages in turn" (
+  seed: u64,
+  is_up: Bool,
+) {
+  var editor = Editor(any_letter(seed))
+  editor.switch_side()
+  editor.move(if is_up { :last } else { :first }, 10)
+
+  var numbers =
+    editor.letter.pages.flat_map(page => List.filled_by(page.size(), at => page.from + at))
+  if is_up { numbers.reverse() }
+  for number in numbers {
+    expect link.line_number(editor.letter, editor.spot()) == number
+    editor.move(if is_up { :up } else { :down }, 10)
+  }
+
+  expect link.line_number(editor.letter, editor.spot()) == numbers.last()
+}
+
 test "the missing characters are visited in turn" {
   var editor = editor_after("a☃\n€", [])
   expect editor.find_missing() and editor.caret == Position { at: 1 }

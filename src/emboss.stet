@@ -2,6 +2,7 @@
 import ./dots
 import ./letter { Letter }
 import ./numbering
+import ./paging { Page }
 import ./print
 import ./styles { Line }
 
@@ -103,6 +104,14 @@ pub spec fn is_page_of(page: [Row], letter: Letter, at: Int) -> Bool {
     }
 }
 
+spec fn rows_on(spans: [Page], all: [Row]) -> [Row] {
+  spans.flat_map(span => if span.from <= span.to <= all.size {
+    all[span.from..span.to]
+  } else {
+    []
+  })
+}
+
 pub fn pages(letter: Letter) -> List<List<Row>> {
   claim fails
     == (letter.has_unwritable_number()
@@ -112,9 +121,10 @@ pub fn pages(letter: Letter) -> List<List<Row>> {
     result.size == letter.pages.size and every at, page in result { is_page_of(page, letter, at) }
   }
 
-  // Below their numbers, the pages have every line once and in order.
+  // Below their numbers, the pages have every line that isn't left out, once and in order.
   claim if succeeds {
-    result.flat_map(page => page.last_items(page.size - letter.page.number_lines())) == rows(letter)
+    result.flat_map(page => page.last_items(page.size - letter.page.number_lines()))
+      == rows_on(letter.pages, rows(letter))
   }
 
   claim if succeeds {
@@ -130,7 +140,7 @@ pub fn pages(letter: Letter) -> List<List<Row>> {
 
   claim if succeeds {
     result.flat_map(page => page).sum(row => row.size)
-      == letter.lines().sum(line => line.width())
+      == letter.pages.sum(page => letter.cells_on(page))
         + result.size * letter.page.number_lines() * letter.page.cells
   }
 
@@ -139,9 +149,7 @@ pub fn pages(letter: Letter) -> List<List<Row>> {
   all = rows(letter)
   var done = List<List<Row>>()
   for at, page in letter.pages {
-    spec reached = if at == 0 { 0 } else { letter.pages[at - 1].to }
-
-    invariant done.size == at and reached <= all.size
+    invariant done.size == at
     invariant every earlier, each in done { is_page_of(each, letter, earlier) }
     invariant every each in done {
       letter.page.number_lines() < each.size <= letter.page.lines
@@ -149,18 +157,19 @@ pub fn pages(letter: Letter) -> List<List<Row>> {
     }
 
     invariant done.flat_map(each => each.last_items(each.size - letter.page.number_lines()))
-      == all[..reached]
+      == rows_on(letter.pages[..at], all)
     invariant done.flat_map(each => each).sum(row => row.size)
-      == all[..reached].sum(row => row.size) + at * letter.page.number_lines() * letter.page.cells
+      == letter.pages[..at].sum(each => letter.cells_on(each))
+        + at * letter.page.number_lines() * letter.page.cells
 
     var sheet = List<Row>()
     if letter.page.number_of(at) is some(number) { sheet.push(top_row(letter, number)) }
     sheet.extend(all[page.from..page.to])
     prove is_page_of(sheet, letter, at)
+    proof rows_are_counted(all[page.from..page.to], letter.lines()[page.from..page.to])
     done.push(sheet)
   }
 
-  proof rows_are_counted(all, letter.lines())
   done
 }
 

@@ -50,12 +50,10 @@ pub type Paragraph {
   pub readonly items: List<Item>,
   pub readonly format: Format,
   pub readonly lines: List<Line>,
-  pub readonly cell_count: i128,
   pub readonly missing: List<Size>,
   pub readonly is_blank: Bool,
 }
   claim @lines.size > 0
-  claim @cell_count == @lines.sum(line => line.width())
 
 pub spec fn Paragraph.has_missing_cell(self) -> Bool {
   any line in @lines {
@@ -135,10 +133,8 @@ fn typeset(
     any cell in cells { cell.origin is :missing and cell.from == missing[0] }
   }
 
-  var cell_count: i128 = 0
-  for line in lines { cell_count += line.width() }
   is_blank = missing.is_empty() and cells.all(cell => cell.dots == dots.blank)
-  Paragraph { items, format, cell_count, lines, missing, is_blank }
+  Paragraph { items, format, lines, missing, is_blank }
 }
 
 fn missing_in(cells: [Cell]) -> List<Size> {
@@ -195,7 +191,7 @@ pub type Letter {
   // No edit leaves the page breaks out of date.
   claim @pages == paginate(@paragraphs, @page)
 
-  // No edit leaves a line off the pages, or overfills one.
+  // No edit leaves a line unaccounted for, or overfills a page.
   claim paging.are_pages(
     @pages,
     @paragraphs.flat_map(each => each.lines).size,
@@ -266,6 +262,12 @@ fn split_paragraphs(text: Str) -> List<List<Item>> {
 
 // All of the letter's lines of braille, in order.
 pub spec fn Letter.lines(self) -> [Line] { @paragraphs.flat_map(each => each.lines) }
+
+// The cells of a page's lines of text.
+pub spec fn Letter.cells_on(self, page: Page) -> Int {
+  if not (page.from <= page.to <= @lines().size) { return 0 }
+  @lines()[page.from..page.to].sum(line => line.width())
+}
 
 pub fn Letter.items(self, paragraph: Size) -> [Item] { @paragraphs[paragraph].items }
 
@@ -506,13 +508,30 @@ pub fn Letter.forbid_in_word(
   @set_paragraph(paragraph, items, @format(paragraph))
 }
 
-// The cells of every line, with the blank ones before and between words. A page's number fills
-// its line, so on very wide pages there can be more than an Int holds.
+spec fn are_widths_of(widths: [i128], lines: [Line]) -> Bool {
+  widths.size == lines.size and every at, line in lines { widths[at] == line.width() }
+}
+
+// The cells of every line that's on a page, with the blank ones before and between words. A page's
+// number fills its line, so on very wide pages there can be more than an Int holds.
 pub fn Letter.cell_count(self) -> i128 {
   claim result
-    == @lines().sum(line => line.width()) + @pages.size * @page.number_lines() * @page.cells
+    == @pages.sum(page => @cells_on(page)) + @pages.size * @page.number_lines() * @page.cells
 
-  @paragraphs.sum(paragraph => paragraph.cell_count)
+  var widths = List<i128>()
+  for done, paragraph in @paragraphs {
+    spec earlier = @paragraphs[..done].flat_map(each => each.lines)
+
+    invariant are_widths_of(widths, earlier)
+
+    for at, line in paragraph.lines {
+      invariant are_widths_of(widths, earlier + paragraph.lines[..at])
+
+      widths.push(line.width())
+    }
+  }
+
+  @pages.sum(page => widths[page.from..page.to].sum())
     + i128(@pages.size) * @page.number_lines() * @page.cells
 }
 

@@ -60,8 +60,13 @@ spec fn is_in(letter: Letter, spot: Spot) -> Bool {
   letter.paragraphs.get(spot.paragraph) is some(paragraph) and spot.line < paragraph.lines.size
 }
 
+spec fn number_of(letter: Letter, spot: Spot) -> Int {
+  letter.paragraphs.first_items(spot.paragraph).flat_map(each => each.lines).size + spot.line
+}
+
 // Counts from 0 at the first line of the letter.
 pub fn line_number(letter: Letter, spot: Spot) -> Int {
+  claim result == number_of(letter, spot)
   claim if is_in(letter, spot) { letter.lines().get(result) == line_at(letter, spot) }
 
   letter.lines_before(spot.paragraph) + spot.line
@@ -70,7 +75,9 @@ pub fn line_number(letter: Letter, spot: Spot) -> Int {
 // The start of the line that has this number, or none if there's no such line.
 pub fn line_start(letter: Letter, number: Int) -> Spot? {
   claim if result is some(spot) {
-    is_in(letter, spot) and letter.lines().get(number) == line_at(letter, spot)
+    is_in(letter, spot)
+      and letter.lines().get(number) == line_at(letter, spot)
+      and number_of(letter, spot) == number
   }
 
   claim if result is none { letter.lines().get(number) is none }
@@ -106,14 +113,48 @@ spec fn is_saved_at(
     and emboss.is_row_of(row, line_at(letter, spot))
 }
 
-pub fn page_line(letter: Letter, spot: Spot) -> PageLine {
-  claim if is_in(letter, spot) and emboss.pages(letter) returns pages {
-    is_saved_at(pages, result, letter, spot)
+// The page that has the line with this number, or leaves it out.
+fn page_of(letter: Letter, number: Int) -> Size {
+  letter.pages.find_where(each => number < each.next) else panic("the pages account for every line")
+}
+
+// The spot itself, or if its line is left out of the pages, the end of the page before.
+pub fn on_page(letter: Letter, spot: Spot) -> Spot {
+  spec own = number_of(letter, spot)
+  claim if is_in(letter, spot) {
+    is_in(letter, result) and any page in letter.pages {
+      page.from <= own < page.next
+        and if own < page.to { result == spot } else { number_of(letter, result) == page.to - 1 }
+    }
   }
 
   number = line_number(letter, spot)
-  page = letter.pages.find_where(each => number < each.to) else panic("every line is on a page")
-  PageLine { page, line: letter.page.number_lines() + number - letter.pages[page].from }
+  page = letter.pages[page_of(letter, number)]
+  if number < page.to { return spot }
+
+  last = line_start(letter, page.to - 1) else panic("a page's lines are in the letter")
+  Spot { ..last, cell: line_at(letter, last).cells.size }
+}
+
+// The start of the line that's above or below the spot's on the pages, or none if there's none.
+pub fn adjacent_line(letter: Letter, spot: Spot, is_above: Bool) -> Spot? {
+  number = line_number(letter, spot) + if is_above { -1 } else { 1 }
+  page = try letter.pages.first_where(each => number < each.next)
+  line_start(
+    letter,
+    if number < page.to { number } else if is_above { page.to - 1 } else { page.next },
+  )
+}
+
+pub fn page_line(letter: Letter, spot: Spot) -> PageLine {
+  claim if is_in(letter, spot) and emboss.pages(letter) returns pages {
+    is_saved_at(pages, result, letter, on_page(letter, spot))
+  }
+
+  number = line_number(letter, spot)
+  page = page_of(letter, number)
+  lines = letter.pages[page]
+  PageLine { page, line: letter.page.number_lines() + min(number, lines.to - 1) - lines.from }
 }
 
 // The start of a page's line, or none if there's no such line of text.

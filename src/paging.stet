@@ -5,16 +5,20 @@ import ./letter { Paragraph }
 import ./styles
 import ./wrap { Width }
 
-// A page has the lines `from..to`, which are counted through the whole letter.
-pub data Page { from: Size, to: Size }
+// A page has the lines `from..to`, which are counted through the whole letter. The lines `to..next`
+// are blank ones that don't fit it, and are left out.
+pub data Page { from: Size, to: Size, next: Size }
 
 pub fn Page.size(self) -> Int { @to - @from }
 
-// Whether the pages have each of `count` lines once and in order, and none is empty or overfull.
+// Whether the pages account for each of `count` lines once and in order, and none is empty or
+// overfull. Only a full one leaves any out.
 pub spec fn are_pages(all: [Page], count: Int, room: Int) -> Bool {
-  (if all.last() is some(last) { last.to } else { 0 }) == count and every at, page in all {
-    page.from == (if at == 0 { 0 } else { all[at - 1].to })
-      and page.from < page.to <= min(page.from + room, count)
+  (if all.last() is some(last) { last.next } else { 0 }) == count and every at, page in all {
+    page.from == (if at == 0 { 0 } else { all[at - 1].next })
+      and page.from < page.to <= page.from + room
+      and page.to <= page.next <= count
+      and (page.to == page.next or page.to == page.from + room)
   }
 }
 
@@ -28,8 +32,10 @@ spec fn is_heading(paragraph: Paragraph, width: Int) -> Bool {
 }
 
 // What a line has to do with page breaks. Only a paragraph's first line is marked or opens a
-// heading. Every line of a heading or a blank paragraph leads on to the next.
-data Slot { is_marked: Bool, opens_heading: Bool, leads_on: Bool }
+// heading. Every line of a heading or a blank paragraph leads on to the next. A gap is a line of
+// an unmarked blank paragraph.
+data Slot { is_marked: Bool, opens_heading: Bool, leads_on: Bool, is_gap: Bool }
+  where not (is_gap and (is_marked or opens_heading))
 
 // Whether the slots from `from` on are those of a paragraph's first `count` lines.
 spec fn are_slots_of(
@@ -43,6 +49,7 @@ spec fn are_slots_of(
     slots[at].is_marked == (at == from and paragraph.format.is_marked)
       and slots[at].opens_heading == (at == from and is_heading(paragraph, width))
       and slots[at].leads_on == (is_heading(paragraph, width) or paragraph.is_blank)
+      and slots[at].is_gap == (paragraph.is_blank and not paragraph.format.is_marked)
   }
 }
 
@@ -77,6 +84,7 @@ fn slots_of(paragraphs: [Frozen<Paragraph>], width: Width) -> List<Slot> {
         is_marked: at == 0 and paragraph.format.is_marked,
         opens_heading: at == 0 and acts_as_heading,
         leads_on: acts_as_heading or paragraph.is_blank,
+        is_gap: paragraph.is_blank and not paragraph.format.is_marked,
       })
     }
   }
@@ -140,6 +148,37 @@ fn page_end(slots: [Slot], ends: [Size], from: Size, room: Size) -> Size {
   limit
 }
 
+// Whether the lines `from..to` are gaps that end at a mark, or at the letter's end.
+spec fn are_spare(slots: [Slot], from: Int, to: Int) -> Bool {
+  0 <= from <= to <= slots.size
+    and (to == slots.size or slots[to].is_marked)
+    and every at in from..to { slots[at].is_gap }
+}
+
+// Whether only spare lines lie between `to` and `next`, and the line `next` isn't one.
+spec fn skips_spare_lines(slots: [Slot], to: Int, next: Int) -> Bool {
+  (to == next or are_spare(slots, to, next))
+    and every end in next + 1..slots.size + 1 { not are_spare(slots, next, end) }
+}
+
+// For each place where a page could end, the line that the next would start with.
+fn page_starts(slots: [Slot]) -> List<Size> {
+  claim result.size == slots.size + 1
+    and every to, next in result { skips_spare_lines(slots, to, next) }
+
+  var starts = List<Size>.filled(slots.size + 1, slots.size)
+  for at in reverse 0..slots.size {
+    invariant starts.size == slots.size + 1
+      and every to in at..starts.size { skips_spare_lines(slots, to, starts[to]) }
+
+    next = starts[at + 1]
+    is_spare = slots[at].is_gap and (next == slots.size or slots[next].is_marked)
+    starts[at] = if is_spare { next } else { at }
+  }
+
+  starts
+}
+
 // Whether only blank paragraphs and headings, and no mark, lie between a heading and its text.
 spec fn is_text_of(paragraphs: [Frozen<Paragraph>], heading: Int, text: Int, width: Int) -> Bool {
   0 <= heading < text < paragraphs.size
@@ -155,6 +194,11 @@ spec fn are_on_one_page(all: [Page], first: Int, last: Int) -> Bool {
   any page in all { page.from <= first and last < page.to }
 }
 
+// Whether none of the `count` lines from `first` on is left out.
+spec fn are_kept(all: [Page], first: Int, count: Int) -> Bool {
+  every page in all { max(page.to, first) >= min(page.next, first + count) }
+}
+
 // A page has `room` for that many lines of text.
 pub fn pages(paragraphs: [Frozen<Paragraph>], width: Width, room: Size) -> List<Page> {
   require room >= 1
@@ -167,6 +211,18 @@ pub fn pages(paragraphs: [Frozen<Paragraph>], width: Width, room: Size) -> List<
       page.to,
       room,
     )
+  }
+
+  // Just the spare lines that would start a page are left out.
+  claim every page in result {
+    skips_spare_lines(slots_of(paragraphs, width), page.to, page.next)
+  }
+
+  // No line of text is left out, nor any of a marked paragraph.
+  claim every at, paragraph in paragraphs {
+    if paragraph.format.is_marked or not paragraph.is_blank {
+      are_kept(result, first_line(paragraphs, at), paragraph.lines.size)
+    }
   }
 
   // A marked paragraph is first on its page.
@@ -186,13 +242,22 @@ pub fn pages(paragraphs: [Frozen<Paragraph>], width: Width, room: Size) -> List<
 
   slots = slots_of(paragraphs, width)
   ends = group_ends(slots)
+  starts = page_starts(slots)
   var done = List<Page>(), from: Size = 0
   while from < slots.size {
+    invariant are_pages(done, from, room) and from <= slots.size
     invariant every page in done { is_filled(slots, ends, page.from, page.to, room) }
+    invariant every page in done { skips_spare_lines(slots, page.to, page.next) }
 
     to = page_end(slots, ends, from, room)
-    done.push(Page { from, to })
-    from = to
+    done.push(Page { from, to, next: starts[to] })
+    from = starts[to]
+  }
+
+  prove every at, paragraph in paragraphs {
+    if paragraph.format.is_marked or not paragraph.is_blank {
+      are_kept(done, first_line(paragraphs, at), paragraph.lines.size)
+    }
   }
 
   prove every at, paragraph in paragraphs {
@@ -200,6 +265,8 @@ pub fn pages(paragraphs: [Frozen<Paragraph>], width: Width, room: Size) -> List<
       any page in done { page.from == first_line(paragraphs, at) }
     }
   } by {
+    prove slots[first_line(paragraphs, at)].is_marked
+    prove are_kept(done, first_line(paragraphs, at), 1)
     line_is_on_a_page(done, slots.size, room, first_line(paragraphs, at))
   }
 

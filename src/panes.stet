@@ -5,6 +5,7 @@ import ./editor { Editor }
 import ./letter { Format, Letter }
 import ./link { PageLine, Spot }
 import ./numbering
+import ./paging { Page }
 import ./print { Span }
 import ./print_rows
 import ./translate { Cell, Origin }
@@ -82,9 +83,10 @@ pub fn draw_print(edit frame: Frame, editor: Editor) {
 
 // The row of the braille pane that names this page, or the end of the rows if it's past the last.
 fn title_row(letter: Letter, page: Size) -> Int {
-  text_above = if page == 0 { 0 } else { letter.pages[page - 1].to }
-  text_above + page * (1 + letter.page.number_lines())
+  letter.pages[..page].sum(each => rows_for(letter, each))
 }
+
+fn rows_for(letter: Letter, page: Page) -> Int { 1 + letter.page.number_lines() + page.size() }
 
 // Each page begins with a row that names it, and each line ends with its count of cells.
 pub fn draw_braille(edit frame: Frame, editor: Editor) {
@@ -97,11 +99,18 @@ pub fn draw_braille(edit frame: Frame, editor: Editor) {
   column = link.column_of(letter, spot)
   left = max(column + 1 - frame.columns, 0)
 
-  var page = place.page
-  while title_row(letter, page) > top { page -= 1 }
+  // `row` counts from the one that names the page.
+  var page = place.page, row = top - title_row(letter, page)
+  while row < 0 {
+    page -= 1
+    row += rows_for(letter, letter.pages[page])
+  }
+
   for y in 0..frame.rows {
-    if page + 1 < letter.page_count() and title_row(letter, page + 1) == top + y { page += 1 }
-    row = top + y - title_row(letter, page)
+    if page + 1 < letter.page_count() and row == rows_for(letter, letter.pages[page]) {
+      (page, row) = (page + 1, 0)
+    }
+
     if row == 0 {
       title = "── Page {page + 1} of {letter.page_count()} "
       frame.put(0, y, title + "─".repeat(frame.columns), Style { color: :green })
@@ -109,8 +118,10 @@ pub fn draw_braille(edit frame: Frame, editor: Editor) {
       draw_top_line(edit frame, letter, number, -left, y)
     } else {
       start = link.start_of(letter, PageLine { page, line: row - 1 }) else break
-      draw_line(edit frame, editor, start, -left, y)
+      draw_line(edit frame, editor, spot, start, -left, y)
     }
+
+    row += 1
   }
 
   if editor.is_in_braille() { frame.cursor = (column - left, current - top) }
@@ -151,7 +162,8 @@ fn draw_running_title(edit frame: Frame, letter: Letter, room: Size, x: Int, y: 
   if letter.title_cells.size > room { frame.put(x + room, y, "…", alarm) }
 }
 
-fn draw_line(edit frame: Frame, editor: Editor, start: Spot, x: Int, y: Int) {
+// `spot` is the caret's.
+fn draw_line(edit frame: Frame, editor: Editor, spot: Spot, start: Spot, x: Int, y: Int) {
   (caret, width) = (editor.caret, editor.letter.page.cells)
   line = link.line_at(editor.letter, start)
   draw_blanks(edit frame, x, x + line.indent, y)
@@ -164,7 +176,7 @@ fn draw_line(edit frame: Frame, editor: Editor, start: Spot, x: Int, y: Int) {
   }
 
   draw_count(edit frame, line.width(), width, x, y)
-  if editor.spot() == (Spot { ..start, cell: line.cells.size }) and not editor.is_in_braille() {
+  if spot == (Spot { ..start, cell: line.cells.size }) and not editor.is_in_braille() {
     frame.put(x + line.width(), y, if line.width() == width { "│" } else { " " }, Style {
       reverse: true,
     })

@@ -3,7 +3,7 @@ part of paging
 
 proof fn line_is_on_a_page(all: [Page], count: Int, room: Int, line: Int) {
   require are_pages(all, count, room) and 0 <= line < count
-  claim any page in all { page.from <= line < page.to }
+  claim any page in all { page.from <= line < page.next }
 
   if all.last() is some(last) and line < last.from {
     line_is_on_a_page(all[..all.size - 1], last.from, room, line)
@@ -45,6 +45,7 @@ proof fn group_is_on_one_page(
 ) {
   require are_pages(all, slots.size, room) and are_group_ends(ends, slots)
   require every page in all { is_filled(slots, ends, page.from, page.to, room) }
+  require are_kept(all, first, 1)
   require 0 <= first
     and is_group(slots, first, last + 1)
     and slots[first].opens_heading
@@ -56,6 +57,6 @@ proof fn group_is_on_one_page(
   // The heading was only left on its page because its group fits there. No later line of the group
   // is marked, and any heading among them has a group that ends in the same place.
   prove every page in all {
-    if page.from <= first < page.to { last < page.to }
+    if page.from <= first < page.next { last < page.to }
   }
 }
