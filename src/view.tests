@@ -285,6 +285,11 @@ test "the cells at the caret are traced to their print or their rule" {
   expect screen.contains(" · ●  ● ●")
 }
 
+test "at 80 columns, a long word is traced to its whole line number" {
+  (word, line) = each(("braille", 208), ("Together", 227))
+  expect screen_of(word).contains("table line {line}")
+}
+
 test "everything that the caret can be on is explained" {
   (keys, expected) = each(
     ("", "The end of a paragraph."),
