@@ -290,6 +290,49 @@ test "at 80 columns, a long word is traced to its whole line number" {
   expect screen_of(word).contains("table line {line}")
 }
 
+test "at 80 columns, each of the sample's whole words shows its line, with or without a capital" {
+  for at, line in english_table.lines() {
+    ["contraction", word, _, "word"] = line.words().list() else continue
+    for typed in [Text(word), word[..1].upper_ascii() + word[1..]] {
+      expect numbers_in(screen_of(typed).cut_text("table line ").1 else "").first() == "{at + 1}"
+    }
+  }
+}
+
+// Each run of digits, with the letters that follow it, as in "20AC".
+fn numbers_in(text: Str) -> List<Text> {
+  text.split_in(ascii_set_where(c => c is not '0'..='9' | 'A'..='F'))
+    .filter(run => run.bytes.any(byte => byte.is_digit()))
+    .map(run => Text(run))
+}
+
+fn rows_at_width(app: App, columns: Int) -> List<Text> {
+  var shown = app
+  frame_after(edit shown, "", (columns, 24)).text().lines().map(row => Text(row.trim_end()))
+}
+
+test "at any width, a number is whole or isn't shown, and an explanation that's cut ends in …" {
+  last: Str = each("braille", "You’ll", "Together", "1234", "€", "a|", "")
+  page = PageSize { cells: each(12, 40), lines: 1 }
+  app = App(styled(List<Str>.filled(233, "aaaaaaaaaaa") + [last], page))
+  wide = rows_at_width(app, 200)
+  whole = numbers_in(wide.join("\n"))
+  for columns in 1..100 {
+    rows = rows_at_width(app, columns)
+
+    // The panes may show other pages, whose numbers have three digits too.
+    for y, row in rows {
+      expect numbers_in(row).all(number => whole.has(number) or (y < 16 and number.size == 3))
+    }
+
+    for y in 16..20 {
+      if rows[y].chars.any(char => char is 'a'..='z') and rows[y] != wide[y] {
+        expect rows[y].ends_with("…")
+      }
+    }
+  }
+}
+
 test "everything that the caret can be on is explained" {
   (keys, expected) = each(
     ("", "The end of a paragraph."),
