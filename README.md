@@ -33,7 +33,7 @@ For forbidding and allowing, ' and ’ are the same character, so a ban on "it's
 
 Ctrl-S only replaces a file that's empty or looks like saved pages: nothing but BRF's 64 characters, CR, LF and form feeds, with a form feed last. Any other file, or one that can't be read, is left as it was, and the screen says why.
 
-Contractions are cyan, indicators yellow and missing characters red, and a word with a contraction forbidden in it is underlined. Under the panes, the cells at the caret are drawn large, with the print, table line or indicator rule that each came from.
+Contractions are cyan, indicators yellow and missing characters red, and a word with a contraction forbidden in it is underlined. Under the panes, the cells at the caret are drawn large, with the print, table line or indicator rule that each came from. An explanation that doesn't fit ends in …, and gives its table line first. There, in the braille pane and on the status line, a number is shown whole or not at all.
 
 ## Styles and pages
 After Ctrl-T, one key acts on the caret's paragraph, and Esc cancels.

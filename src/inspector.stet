@@ -1,5 +1,6 @@
 // Shows the cells at the caret as large dots, and says where each came from.
 import extra/tui { Frame, Style }
+import ./clip
 import ./contractions
 import ./dots
 import ./editor { Editor }
@@ -19,8 +20,9 @@ pub fn describe(char: Char) -> Text {
   "{print_rows.glyph(:typed(char, []))} (U+{Int(char).hex(4).upper_ascii()})"
 }
 
-// Names the print or the rule that a cell came from.
-fn source(letter: Letter, paragraph: Size, cell: Cell) -> Text {
+// Names the print or the rule that a cell came from. If that's going to be cut short to fit
+// `columns`, the table's line comes first.
+fn source(letter: Letter, paragraph: Size, cell: Cell, columns: Int) -> Text {
   (braille, items) = (letter.braille.value, letter.items(paragraph))
   text = print.text_of(items[cell.from..cell.to])
   match cell.origin {
@@ -33,7 +35,9 @@ fn source(letter: Letter, paragraph: Size, cell: Cell) -> Text {
       word = items[span.from..span.to]
       (from, to) = (cell.from - span.from, cell.to - span.from)
       place = contractions.place(braille, word, contractions.core_of(braille, word), from, to)
-      "“{text}” contracted: {place.title}, table line {braille.contractions[id].line}"
+      (rule, line) = ("contracted: {place.title}", "table line {braille.contractions[id].line}")
+      usual = "“{text}” {rule}, {line}"
+      if clip.fits(usual, columns) { usual } else { "“{text}”, {line}, {rule}" }
     }
   }
 }
@@ -58,18 +62,15 @@ pub fn draw(edit frame: Frame, editor: Editor) {
   (letter, position) = (editor.letter, subject(editor))
   cells = link.cells_for(letter, position)
   if cells.is_empty() {
-    frame.put(
-      1,
-      0,
-      match letter.items(position.paragraph).get(position.at) {
-        none => "The end of a paragraph."
-        some(:boundary) => "A boundary, which no contraction crosses."
-        some(_) if is_before_text(letter, position) =>
-          "A space that's dropped where the paragraph starts."
-        some(_) => "A space that's dropped where the line ends."
-      },
-      panes.muted,
-    )
+    text: Str = match letter.items(position.paragraph).get(position.at) {
+      none => "The end of a paragraph."
+      some(:boundary) => "A boundary, which no contraction crosses."
+      some(_) if is_before_text(letter, position) =>
+        "A space that's dropped where the paragraph starts."
+      some(_) => "A space that's dropped where the line ends."
+    }
+
+    frame.put(1, 0, clip.shorten(text, frame.columns - 1), panes.muted)
     return
   }
 
@@ -79,8 +80,9 @@ pub fn draw(edit frame: Frame, editor: Editor) {
   for y, sign in cells.chunks_by(cell => cell.origin).list() {
     numbers = sign.map(cell => dots.numbers(cell.dots)).join("-")
     label = if sign[0].origin is :missing { "no dots" } else { "dots {numbers}" }
-    text = "{label.pad_end(12)} {source(letter, position.paragraph, sign[0])}"
-    frame.put(x, y, text, panes.origin_style(sign[0].origin))
+    (start, room) = ("{label.pad_end(12)} ", frame.columns - x)
+    text = start + source(letter, position.paragraph, sign[0], room - start.size)
+    frame.put(x, y, clip.shorten(text, room), panes.origin_style(sign[0].origin))
   }
 }
 

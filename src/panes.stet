@@ -1,5 +1,6 @@
 // Draws the print and the braille, with what's at the caret lit up in both.
 import extra/tui { Frame, Style }
+import ./clip
 import ./dots
 import ./editor { Editor }
 import ./letter { Format, Letter }
@@ -112,7 +113,7 @@ pub fn draw_braille(edit frame: Frame, editor: Editor) {
     }
 
     if row == 0 {
-      title = "── Page {page + 1} of {letter.page_count()} "
+      title = clip.cut("── Page {page + 1} of {letter.page_count()} ", frame.columns)
       frame.put(0, y, title + "─".repeat(frame.columns), Style { color: :green })
     } else if row == 1 and letter.page.number_of(page) is some(number) {
       draw_top_line(edit frame, letter, number, -left, y)
@@ -135,7 +136,8 @@ fn draw_blanks(edit frame: Frame, from: Int, to: Int, y: Int) {
 }
 
 fn draw_count(edit frame: Frame, count: Int, width: Int, x: Int, y: Int) {
-  frame.put(x + width, y, "│" + "{count}".pad_start("{width}".size), muted)
+  digits = "{count}".pad_start("{width}".size)
+  frame.put(x + width, y, "│" + clip.cut(digits, frame.columns - (x + width + 1)), muted)
 }
 
 fn draw_top_line(edit frame: Frame, letter: Letter, number: Int, x: Int, y: Int) {

@@ -2,6 +2,7 @@
 import extra/term_ui as ui
 import extra/tui { Key, Mods, Style }
 import ./app { App }
+import ./clip
 import ./dialogs
 import ./editor { Editor, Move }
 import ./emboss
@@ -137,10 +138,14 @@ fn counts(letter: Letter, place: PageLine) -> Text {
     + "{cells} in all"
 }
 
+fn label_with_numbers(text: Str, style: Style) {
+  ui.with_size(height: :auto, (columns, _) => ui.label(clip.shorten(text, columns), style: style))
+}
+
 fn status(app: App) {
   letter = app.editor.letter
   place = link.page_line(letter, app.editor.spot())
-  ui.label("{counts(letter, place)} · {pages_status(app)}", style: Style { bold: true })
+  label_with_numbers("{counts(letter, place)} · {pages_status(app)}", Style { bold: true })
 
   if app.save_failure is some(reason) {
     ui.text("The letter isn't saved: {reason}", style: panes.alarm)
@@ -154,9 +159,9 @@ fn status(app: App) {
   if not app.notice.is_empty() {
     ui.text(app.notice, style: Style { color: :yellow })
   } else {
-    ui.label(
+    label_with_numbers(
       if missing.is_empty() { "" } else { "Not in the table: {missing}" },
-      style: panes.alarm,
+      panes.alarm,
     )
   }
 }

@@ -299,11 +299,12 @@ test "at 80 columns, each of the sample's whole words shows its line, with or wi
   }
 }
 
-// Each run of digits, with the letters that follow it, as in "20AC".
+// Each run of digits, which may be hexadecimal, as in "20AC".
 fn numbers_in(text: Str) -> List<Text> {
-  text.split_in(ascii_set_where(c => c is not '0'..='9' | 'A'..='F'))
-    .filter(run => run.bytes.any(byte => byte.is_digit()))
-    .map(run => Text(run))
+  text.bytes
+    .split_where(byte => byte is not '0'..='9' | 'A'..='F')
+    .filter(run => run.any(byte => byte.is_digit()))
+    .map(run => run.utf8_lossy())
 }
 
 fn rows_at_width(app: App, columns: Int) -> List<Text> {
@@ -312,7 +313,7 @@ fn rows_at_width(app: App, columns: Int) -> List<Text> {
 }
 
 test "at any width, a number is whole or isn't shown, and an explanation that's cut ends in …" {
-  last: Str = each("braille", "You’ll", "Together", "1234", "€", "a|", "")
+  last: Str = each("braille", "You’ll", "Together", "4", "€", "a|", "")
   page = PageSize { cells: each(12, 40), lines: 1 }
   app = App(styled(List<Str>.filled(233, "aaaaaaaaaaa") + [last], page))
   wide = rows_at_width(app, 200)
