@@ -48,17 +48,20 @@ pub fn draw_print(edit frame: Frame, editor: Editor) {
   window = print_rows.around(letter, caret, frame.columns - margin, frame.rows)
   top = top_row(window.current, window.rows.size, frame.rows)
   linked = link.span_for(letter, caret)
+
+  // A long word may fill every row, and is only gone through once.
+  var word = Span { from: 0, to: 0 }, has_ban = false
   for y, row in window.rows[top..].first_items(frame.rows) {
     if margin > 0 and (row.from == 0 or y == 0) {
       frame.put(0, y, tag(letter.format(row.paragraph)), Style { color: :green, dim: row.from > 0 })
     }
 
     items = letter.items(row.paragraph)
-    var x = margin, word = Span { from: 0, to: 0 }, has_ban = false
+    var x = margin
     for at in row.from..row.to {
-      if at >= word.to {
+      if at == 0 or at >= word.to {
         word = print.word_around(letter.braille.value, items, at)
-        has_ban = not print.forbidden_in(items[word.from..word.to]).is_empty()
+        has_ban = items[word.from..word.to].any(item => not item.bans().is_empty())
       }
 
       item = items[at]
