@@ -90,7 +90,9 @@ pub fn Storage.save_letter(edit self, letter: Letter, revision: Int) {
 
   found = io.stat(@files.letter) catch e { fail Failure { message: "{e}" } }
   if found is none { @saved_revision = none }
-  if @saved_revision == revision {
+
+  // Reading a pipe could take forever, so anything but a file is left for `update` to refuse.
+  if @saved_revision == revision and found?.kind == :file {
     return @check_unchanged(io.read(@files.letter) catch e { fail Failure { message: "{e}" } })
   }
 

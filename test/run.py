@@ -14,7 +14,7 @@ examples = Path(__file__).resolve().parent.parent / "examples"
 SAVE_PAGES, QUIT = b"\x13", b"\x11"
 
 
-def run(name, text, keys):
+def run(name, text, keys, meanwhile=lambda: None, exit_code=0):
     """Starts a letter from the text, types the keys at its end, saves the pages and quits."""
     Path(f"{name}.txt").write_text(text, encoding="utf-8")
     keyboard, terminal = pty.openpty()
@@ -40,10 +40,11 @@ def run(name, text, keys):
             screen += output
 
         opened = time.monotonic()
+        meanwhile()
         os.write(keyboard, keys + SAVE_PAGES + QUIT)
         while read():
             pass
-        assert program.wait() == 0
+        assert program.wait() == exit_code
     finally:
         program.kill()
 
@@ -98,12 +99,23 @@ paste = b"\x1b[200~" + b"a\r" * 100_000 + b"\x1b[201~"
 pages = prepare("headings", "aa", b"\x14h\x1b[H" + paste + b"\x1b[F\ri", short_pages=1)
 assert pages[-1][-2:] == [" " * 19 + "AA", "I"] and len(words(pages)) == 100_002
 
+# A page that ends among blank lines looks ahead for a mark, which mustn't mean going through the
+# rest of them again. They're left out once no text follows.
+blanks = "a" + "\n" * 100_000 + "i"
+assert len(prepare("blanks", blanks, b"")) == 4001
+assert prepare("spare", blanks, b"\x7f") == [["A"] + [""] * 24]
+
 # Each key translates its whole paragraph again, so one huge paragraph is the slowest case.
 flat = newsletter.replace("\n", " ")
 assert words(prepare("paragraph", flat * 250, b" the end")) == once * 250 + ["!", "5D"]
 
 divided = words(prepare("word", "the" * 30000, b"the"))
 assert "".join(divided).replace('"', "") == "!" * 30001
+
+# A ban is passed on through a very long word.
+paste = b"\x1b[200~" + b"the" * 30000 + b"\x1b[201~"
+divided = words(prepare("banned", "thethe", b"\x06w\r" + paste + b"\x1b[1;5H" + b"\x1b[3~" * 6))
+assert "".join(divided).replace('"', "") == "?E" * 30000
 
 # Each mark is checked against the contractions, which mustn't mean going through its word again.
 divided = words(prepare("marks", ",;" * 50000 + "s,t" * 10000, b"s,t"))
@@ -123,3 +135,17 @@ with open("huge.brf", "wb") as huge:
 run("huge", "hi", b"")
 assert Path("huge.brf").stat().st_size == 1 << 33
 Path("huge.brf").unlink()
+
+
+def replace_with_pipe():
+    letter, deadline = Path("piped.json"), time.monotonic() + 50
+    while not letter.exists():
+        assert time.monotonic() < deadline, "the letter wasn't saved"
+        time.sleep(0.1)
+    os.mkfifo("new_pipe")
+    os.replace("new_pipe", letter)
+
+
+# Nor does a pipe that takes the place of the letter's file after its last save.
+run("piped", "hi", b"", replace_with_pipe, exit_code=1)
+assert Path("piped.json").is_fifo()
