@@ -524,11 +524,7 @@ pub fn Letter.cell_count(self) -> i128 {
 
     invariant are_widths_of(widths, earlier)
 
-    for at, line in paragraph.lines {
-      invariant are_widths_of(widths, earlier + paragraph.lines[..at])
-
-      widths.push(line.width())
-    }
+    for line in paragraph.lines { widths.push(line.width()) }
   }
 
   @pages.sum(page => widths[page.from..page.to].sum())

@@ -76,8 +76,6 @@ fn slots_of(paragraphs: [Frozen<Paragraph>], width: Width) -> List<Slot> {
 
     acts_as_heading = paragraph.format.style.at_width(width) is :heading and not paragraph.is_blank
     for at in 0..paragraph.lines.size {
-      invariant slots.size == first_line(paragraphs, done) + at
-        and are_slots(slots, paragraphs, done, width)
       invariant are_slots_of(slots, first_line(paragraphs, done), at, paragraph.value, width)
 
       slots.push(Slot {
@@ -168,9 +166,6 @@ fn page_starts(slots: [Slot]) -> List<Size> {
 
   var starts = List<Size>.filled(slots.size + 1, slots.size)
   for at in reverse 0..slots.size {
-    invariant starts.size == slots.size + 1
-      and every to in at..starts.size { skips_spare_lines(slots, to, starts[to]) }
-
     next = starts[at + 1]
     is_spare = slots[at].is_gap and (next == slots.size or slots[next].is_marked)
     starts[at] = if is_spare { next } else { at }
@@ -266,7 +261,6 @@ pub fn pages(paragraphs: [Frozen<Paragraph>], width: Width, room: Size) -> List<
     }
   } by {
     prove slots[first_line(paragraphs, at)].is_marked
-    prove are_kept(done, first_line(paragraphs, at), 1)
     line_is_on_a_page(done, slots.size, room, first_line(paragraphs, at))
   }
 

@@ -184,11 +184,8 @@ fn pass_on(braille: Code, edit word: [Item], names: [Text]) {
     every name in names { has_ban(word, name) }
   }
 
-  for done, name in names {
+  for name in names {
     invariant every at, item in word { has_inherited(braille, (old word)[at], item, names) }
-    invariant if (old word).any(item => can_hold_ban(braille, item)) {
-      every earlier in names[..done] { has_ban(word, earlier) }
-    }
 
     if not word.any(item => item.bans().has(name)) { forbid(braille, edit word, name) }
   }
@@ -255,9 +252,6 @@ pub fn with_bans_on_letters(braille: Code, take items: List<Item>) -> List<Item>
     invariant from <= items.size and every at in 0..from {
       items[at].bans().is_empty() or can_hold_ban(braille, items[at])
     }
-
-    invariant items.size == (old items).size
-      and every at, item in items { item.char() == (old items)[at].char() }
 
     to = word_around(braille, items, from).to
     names = forbidden_in(items[from..to])

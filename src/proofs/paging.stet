@@ -52,8 +52,6 @@ proof fn group_is_on_one_page(
     and last - first < room
   claim are_on_one_page(all, first, last)
 
-  line_is_on_a_page(all, slots.size, room, first)
-
   // The heading was only left on its page because its group fits there. No later line of the group
   // is marked, and any heading among them has a group that ends in the same place.
   prove every page in all {
