@@ -1,7 +1,8 @@
 # Notes
 
 ## Open questions about the spec
-None.
+- Should blank paragraphs at the very start of a letter, before a marked one, make a blank first sheet? They fit the first page, and there's no page before it for the caret, so they still do.
+- Should "CAN'T" use a table's joined "can"? A capital sign inside it rules out the contraction for "can't", so it's spelled out, as it is when that's forbidden.
 
 ## Rules that must always hold
 1. Every braille cell traces to its print characters, to a named indicator rule, to its paragraph's style or to its page's number, and none of what I typed is left out, but for blank lines that would waste a sheet.
@@ -26,7 +27,7 @@ None.
 - The number sign goes before a number's first digit. After a digit, nothing more in that word is contracted.
 - The letter sign goes before a cell that would be read as more of a number, as in "3a" and "5…", though never before a space.
 - A run of letters that's written as one contraction gets no letter sign, even if the table gives another contraction the same cells there. Punctuation inside a contraction doesn't end a run.
-- Of two ways to write a word in as few cells, the one whose contractions' positions in the table add up to less wins. Indicators aren't counted among those cells.
+- Of two ways to write a word in as few cells, the one whose contractions' positions in the table add up to less wins, unless a letter sign would spoil it. Indicators aren't counted among those cells.
 - A contraction isn't used if an indicator would have to go inside it.
 - A boundary doesn't end a word, so the "ing" of "s¦ing" is still at the end of one.
 - A word doesn't end before its "'s", so a contraction that's allowed only at the `end` is used in "Emily" and not in "Emily's".
@@ -40,7 +41,7 @@ None.
 - A tab is a character like any other, so it's reported unless the table has it.
 - A page has at least 2 cells and 1 line, or 2 lines if it's numbered.
 - A paragraph is blank if it raises no dot, so a plain one of spaces, or of no-break spaces, doesn't count as a heading's text. It's empty only if it holds nothing at all, not even a space or a boundary.
-- A letter always has a first page, even if there are only blank paragraphs before its first mark or its end.
+- A letter always has a first page, even if all of it is blank.
 - Blank paragraphs that end up left out of the pages still count among the lines that go with a heading.
 - In the braille, the caret skips the lines that are left out of the pages.
 - Page Up on the first page goes to the start of the letter, and Page Down on the last to its end.

@@ -72,7 +72,7 @@ Each line has a kind of entry, its print and its dots, with hyphens between cell
 | `indicator capital 6` | One line is needed for each of `capital`, `capital-word`, `capital-end`, `number`, `letter` and `continuation` |
 | `contraction ing 346 middle end` | A contraction, and where it's allowed: `anywhere`, or some of `word`, `start`, `middle`, `end` and `joined` |
 
-`word` is a whole word, which may have punctuation around it. `joined` is one that has more attached by punctuation or digits, as in "and/or". A `start` or an `end` that has more attached in that way, as "Con" does in "O'Connor", needs `middle` too. Each word is written in the fewest cells that the table allows, and entries that come earlier settle a tie.
+`word` is a whole word, which may have punctuation around it. `joined` is one that has more attached by punctuation or digits, as in "and/or". A `start` or an `end` that has more attached in that way, as "Con" does in "O'Connor", needs `middle` too. Each word is written in the fewest cells that the table and the letter sign allow, and entries that come earlier settle a tie.
 
 ## The letter sign
 Besides ending a number, the letter sign goes before print whose cells would be read as a contraction:
@@ -114,7 +114,7 @@ Some also rely on two small steps that are only tested. One turns the running ti
 
 **The letter and its files**
 - Inserting, deleting, marking a boundary, forbidding, allowing, setting a style and setting the page size each change just the print, mark, style or setting that they're meant to. Splits and joins pass on styles and marks by the rules above. Splitting typed text into characters and paragraphs, and which key makes which edit where, are only tested.
-- A ban in one word is only ever kept on letters, so punctuation can't carry it. Deleting a letter leaves its bans with the other letters of its word, and gives them to no other word. When two words count as only just joined, the underlining, and moving an older letter's bans off its punctuation are only tested.
+- A ban in one word is only ever kept on letters, so punctuation can't carry it. Deleting a letter leaves its bans with the rest of its word, if that has a letter, and gives them to no other word. Telling when a deletion carries straight on from joining two words is only tested, as are the underlining and moving an older letter's bans off its punctuation.
 - What's written for the letter's file reads back with the same print, marks, bans, styles, page size, first number and running title. Getting it onto the disk is only tested.
 - The program writes only the letter's file and the `--pages` file. The pages are those of the letter in the editor, and are only saved once the check on `--pages`, under the next heading, has passed. That a save goes ahead when it should is only tested.
 - The pages only replace a file that was empty or looked like saved pages when it was read, just before the save. What another program writes there in that moment isn't noticed. The pages that are saved always look like saved pages.
