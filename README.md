@@ -55,7 +55,7 @@ A marked paragraph starts a new page, unless it's first on one already. A headin
 
 A run of unmarked blank paragraphs that ends at a marked paragraph, or at the letter's end, never starts a new page. Its lines that don't fit are left out of the pages and the counts. They stay in the print, and while the caret is in one, the braille pane and the status line put it at the end of the page before.
 
-With a first page number, from 1 to 9999, each page's top line holds its number, ending in the last cell. That line counts among the page's lines. If a number is wider than the page, or needs a digit that the table lacks, the screen says so and the pages are refused.
+With a first page number, from 1 to 9999, each page's top line holds its number, ending in the last cell. That line counts among the page's lines, and without a running title the number may fill it. If a number is wider than the page, or needs a digit that the table lacks, the screen says so and the pages are refused.
 
 A running title is one line of print, without the spaces at its ends. It starts in the first cell of each numbered page's top line, and on pages without numbers it's remembered but not written. It's put into braille as a paragraph would be, so it obeys what you've forbidden everywhere, but it's only edited in the dialog and the caret skips it. If it doesn't leave a blank cell before some page's number, or has a character that the table lacks, the screen says so and the pages are refused.
 
@@ -84,7 +84,20 @@ That doesn't apply after a digit in the word, where nothing is contracted. Bans 
 
 A word is written without any contraction that its letter sign would turn into letters. That's one that is the whole run of letters after the sign, or one that helps to make the cells of the table's own contraction for the print there. So if "can" is allowed `joined`, "can't" still gets its own contraction, and is spelled out if a ban, a boundary or its capitals rule that out. The same goes for "friends", if "friend" may `start` a word.
 
-There's a limit: several signs in a row, or a sign together with letters, can still match a contraction. So can a separator, or an indicator together with what follows it.
+## Limits
+These are known, and have been left as they are.
+
+**In the braille**
+- Several signs in a row, or a sign together with letters, can still match a contraction. So can a separator, or an indicator together with what follows it.
+- With other tables than the sample, two contractions that have the same cells can be misread. If "st" is allowed `anywhere`, "St." and "Still." are embossed alike. Letters inside a longer word can be misread too: if "friend" may `start` a word, "fry" has the cells of "friendy".
+- "CAN'T" in capitals is spelled out, even if the table allows "can" `joined`, since a capital sign would have to go inside the contraction for "can't".
+- A running title can't have a ban of its own. It only obeys what you've forbidden everywhere.
+- Blank paragraphs at the very start of a letter, before one that's marked to start a new page, make a blank first sheet.
+
+**In saving your work**
+- Ctrl-Q doesn't say that the pages are old or were refused, so look for "pages saved" on the status line before you quit.
+- After another program changes the letter's file, your new work isn't saved. It's only printed when you leave, so closing the terminal loses it.
+- Most terminals bracket a paste, which tells the program that it isn't typing. If yours doesn't, a signal during a long paste, such as from closing the terminal, can lose the paste and the typing just before it. Such a paste also drops its tabs, and its line feeds in the running title.
 
 ## What's proved
 These hold for any print and any table. They start from the table as it was read, and they don't rule out a panic.
