@@ -194,6 +194,13 @@ test "undo takes back a word or a mark at a time, and redo puts it back" {
   expect lines_of(editor.letter) == ["an !n"]
 }
 
+test "undo goes back only 200 steps" {
+  var editor = editor_after("", [])
+  for char in "a ".repeat(105).chars { editor.insert("{char}") }
+  for _ in 0..210 { editor.undo() }
+  expect print_of(editor.letter) == "a a a a a "
+}
+
 test "a change of format is one undo step, and a choice that changes nothing is none" {
   var editor = editor_after("a\ni", [])
   for _ in 0..2 { editor.set_format(Format { style: :heading }) }

@@ -1,5 +1,6 @@
 import ./letter { PageSize }
-import ./samples { letter_of, styled, titled }
+import ./samples { english_table, letter_of, styled, titled }
+import ./table_file
 
 test "lines and pages end where the page size says" {
   var letter = letter_of("Dear Ann,\n\nThe 2 of us")
@@ -54,6 +55,31 @@ test "other blank lines are saved" {
   expect saved(styled(["one", "two", "", "six"], page)) == [[`"O`, "TWO"], ["", "SIX"]]
   expect saved(styled(["one", "two", "n:", "n:six"], page)) == [[`"O`, "TWO"], [""], ["SIX"]]
   expect saved(styled(["", "", ""], page)) == [["", ""]]
+}
+
+test "blank paragraphs at the very start, before a mark, make a blank first sheet" {
+  expect saved(styled(["", "", "", "n:six"], PageSize { lines: 2 })) == [["", ""], ["SIX"]]
+}
+
+// On pages of 2 lines, by the sample table with the no-break space added.
+fn with_no_break_spaces(text: Str) -> Letter {
+  own = table_file.parse(english_table + "separator U+00A0 0\n")
+  var letter = Letter.of_text(Frozen.of(own), text)
+  letter.set_page(PageSize { lines: 2 })
+  letter
+}
+
+test "a last paragraph of no-break spaces is left out, but not if the table lacks them" {
+  spaces = "\u{a0}\u{a0}"
+  expect saved(with_no_break_spaces("one\ntwo\n{spaces}")) == [[`"O`, "TWO"]]
+
+  lacking = styled(["one", "two", spaces], PageSize { lines: 2 })
+  expect lacking.missing() == Map.of_pairs([('\u{a0}', 2)])
+  expect brf(lacking) fails MissingCharacters {}
+}
+
+test "a last paragraph of a single dot gets its own sheet" {
+  expect saved(styled(["one", "two", "a"], PageSize { lines: 2 })) == [[`"O`, "TWO"], ["A"]]
 }
 
 test "a page's top line holds its number, which counts among its lines and cells" {

@@ -1,3 +1,4 @@
+import ./emboss
 import ./letter { Position }
 import ./samples { english, lines_of }
 
@@ -60,6 +61,18 @@ test "a ban that was saved on punctuation goes to its word's letters, if it has 
   }
 
   expect lines_of(letter) == ["di% 4play4", ",di% 4play4", "4h  4play4"]
+}
+
+test "a letter with a ban on punctuation keeps its print and all of its settings" {
+  letter = decode(
+    Frozen.of(english),
+    `{"cells_per_line":20,"lines_per_page":3,"forbidden_everywhere":["the"],`
+      + `"paragraphs":[[{"text":"the Dish"},{"forbidding":[".",["dis"]]}]],`
+      + `"formats":[{"style":"body","is_marked":false}],`
+      + `"first_page_number":7,"running_title":"Club news"}`,
+  )
+  expect emboss.brf(letter) == ",CLUB NEWS        #G\r\n  ?E ,DI%4\r\n\x0c"
+  expect letter.cell_count() == 30
 }
 
 test "any letter reads back the same" (page: PageSize, forbidden: List<Text>, drafts: List<Draft>) {

@@ -283,6 +283,20 @@ test "pages don't replace a file that holds anything else" with scenarios {
   })
 }
 
+test "pages don't replace a folder, and the letter is still saved" with scenarios {
+  with_machine(() => {
+    main_host().run_function(() => io.make_folders("out") catch _ { panic("there's room") })
+    app = start()
+    press(
+      app,
+      "hi" + save_pages,
+      "The pages weren't saved: that file isn't braille pages. Check --pages.",
+    )
+    finish(app)
+    expect read_file("letter") is some(saved) and saved.contains(`{"text":"hi"}`)
+  })
+}
+
 test "pages replace an empty file, or those of an earlier run" with scenarios {
   with_machine(() => {
     write_file("out", "")

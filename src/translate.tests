@@ -71,6 +71,11 @@ test "punctuation inside a word doesn't give it another start or end" {
   expect ascii(paragraph(own, marked("family.org family."), [])) == "family4org fami$4"
 }
 
+test "a word doesn't end before its 's" {
+  own = table_file.parse(english_table + "contraction ly 1246 end\n")
+  expect ascii(paragraph(own, marked("Emily Emily's"), [])) == ",emi$ ,emily's"
+}
+
 test "a word is written in the fewest cells, and earlier entries settle a tie" {
   expect braille_of("thence") == "?;e"    // not the-n-c-e
   expect braille_of("dear") == "de>"      // not d-ea-r

@@ -465,6 +465,12 @@ test "two words that are joined and then corrected are one word" {
   expect lines_after(joined + home + delete.repeat(4) + "Dish") == [",di%es"]
 }
 
+test "two words that are joined have the bans of both" {
+  joined = "dish" + forbid_here + " thing" + forbid_here + left.repeat(5) + "\x7f"
+  expect lines_after(joined) == ["di%th+"] and lines_after_sittings([joined]) == ["di%th+"]
+  expect lines_after("dishthing") == ["4h?+"]
+}
+
 test "a letter that the table lacks keeps its word's ban, and a sign that it lacks doesn't" {
   (added, expected) = each(("ï", "di%"), ("»", "4h"))
   retyped = "dish" + forbid_here + added + home + delete.repeat(4) + "dish" + delete

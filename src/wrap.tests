@@ -20,6 +20,8 @@ test "a word that just fits stays on its line" {
   expect shown("aa aa aa", 4) == "aa/aa/aa"
 }
 
+test "a line doesn't end at a hyphen" { expect shown("No jam-making", 10) == ",no/jam-mak+" }
+
 test "spaces are dropped only where a line ends" {
   expect shown("  aa  a     aa", 8) == "  aa  a/aa"
   expect shown("aaaa      ", 4) == "aaaa"
