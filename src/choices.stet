@@ -1,14 +1,10 @@
 // The contractions that can be forbidden or allowed from the caret.
+import ./bans { Scope }
 import ./code
 import ./contractions
 import ./dots { Dots }
 import ./letter { Letter, Position }
 import ./print { Span }
-
-pub table Scope | title: Str {
-  word          | "in this word"
-  everywhere    | "everywhere"
-}
 
 // `cells` is empty for one that's listed only so that it can be allowed again.
 pub data Choice { name: Text, cells: List<Dots>, is_used: Bool, forbidden: List<Scope> }
@@ -38,21 +34,21 @@ pub fn at_caret(letter: Letter, caret: Position) -> List<Choice> {
       contraction = braille.contractions[id]
       if contractions.fits(braille, word, core, at, contraction) {
         name = contraction.name()
-        _ = candidates.get_or_insert(code.ban_key(name), (name, contraction.cells))
+        _ = candidates.get_or_insert(code.name_key(name), (name, contraction.cells))
       }
     }
   }
 
-  forbidden_here = print.forbidden_in(word)
+  forbidden_here = bans.in_word(word)
   for name in forbidden_here + letter.forbidden {
-    _ = candidates.get_or_insert(code.ban_key(name), (name, []))
+    _ = candidates.get_or_insert(code.name_key(name), (name, []))
   }
 
   used = keys_used(letter, caret.paragraph, span)
   candidates.map((key, (name, cells)) => {
     forbidden = Scope.all.filter(scope => match scope {
-      :word => code.has_ban(forbidden_here, name)
-      :everywhere => code.has_ban(letter.forbidden, name)
+      :word => bans.covers(forbidden_here, name)
+      :everywhere => bans.covers(letter.forbidden, name)
     })
 
     Choice { name, cells, is_used: used.has(key), forbidden }
@@ -64,7 +60,7 @@ fn keys_used(letter: Letter, paragraph: Size, word: Span) -> Set<List<Char>> {
   for line in letter.paragraphs[paragraph].lines {
     for cell in line.cells {
       if cell.origin is :contraction(id) and word.from <= cell.from < word.to {
-        keys.add(code.ban_key(letter.braille.contractions[id].name()))
+        keys.add(code.name_key(letter.braille.contractions[id].name()))
       }
     }
   }

@@ -48,24 +48,11 @@ pub spec fn are_alike(first: Str, second: Str) -> Bool {
   }
 }
 
-// Whether one of these bans is on the contraction with this name.
-pub spec fn is_banned(bans: [Text], name: Str) -> Bool {
-  any ban in bans { are_alike(ban, name) }
-}
-
 pub fn is_apostrophe(char: Char) -> Bool { char is '\'' | '’' }
 
-// A ban goes by this, which is the same for either apostrophe.
-pub fn ban_key(name: Str) -> List<Char> {
+// Two names have the same key if they differ in nothing but their kind of apostrophe.
+pub fn name_key(name: Str) -> List<Char> {
   name.char_list().map(char => if is_apostrophe(char) { '\'' } else { char })
-}
-
-pub fn has_ban(bans: [Text], name: Str) -> Bool {
-  claim result == is_banned(bans, name)
-
-  // Most names have no apostrophe, and are quicker to compare as they are.
-  if not name.chars.any(is_apostrophe) { return bans.has(name) }
-  bans.any(ban => ban_key(ban) == ban_key(name))
 }
 
 pub type Code {

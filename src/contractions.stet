@@ -1,4 +1,5 @@
 // Decides which contractions a word is written with.
+import ./bans
 import ./code { Code, Contraction, Indicator, Place }
 import ./dots { Dots }
 import ./print { Item, Span }
@@ -119,9 +120,9 @@ pub spec fn is_allowed(braille: Code, word: [Item], forbidden: [Text], from: Int
       place(braille, word, core_of(braille, word), from, from + contraction.letters.size)
     )
     and suits_whole_word(braille, word, from, from + contraction.letters.size, contraction.places)
-    and not code.is_banned(forbidden, contraction.name())
+    and not bans.is_banned(forbidden, contraction.name())
     and every item in word {
-      not (item is :typed(_, names) and code.is_banned(names, contraction.name()))
+      not (item is :typed(_, names) and bans.is_banned(names, contraction.name()))
     }
 }
 
@@ -202,7 +203,7 @@ pub fn choose(braille: Code, word: [Item], needed: [Indicator?], forbidden: [Tex
   // A contraction after a digit could be read as part of the number.
   first_digit = word.find_where(item => print.role(braille, item) is :digit) else word.size
   core = core_of(braille, word)
-  forbidden_here = print.forbidden_in(word)
+  forbidden_here = bans.in_word(word)
 
   var ways = List.filled(word.size + 1, Way {})
   for at in reverse 0..word.size {
@@ -219,7 +220,7 @@ pub fn choose(braille: Code, word: [Item], needed: [Indicator?], forbidden: [Tex
         if at > first_digit or not fits(braille, word, core, at, contraction) { continue }
 
         name = contraction.name()
-        if code.has_ban(forbidden, name) or code.has_ban(forbidden_here, name) { continue }
+        if bans.covers(forbidden, name) or bans.covers(forbidden_here, name) { continue }
 
         // An indicator can't go inside a contraction.
         to = at + contraction.letters.size

@@ -2,7 +2,8 @@
 import unicode
 import extra/term_ui as ui
 import ./app { App, PageForm }
-import ./choices { Choice, Scope }
+import ./bans { Scope }
+import ./choices { Choice }
 import ./dots
 import ./letter { Format, Height, PageSize }
 import ./numbering { FirstNumber }

@@ -1,5 +1,6 @@
 // A letter with a caret in it. This module knows nothing about keys or drawing.
-import ./choices { Scope }
+import ./bans { Scope }
+import ./choices
 import ./letter { Format, Letter, PageSize, Position }
 import ./link { Spot }
 import ./print
@@ -9,7 +10,7 @@ pub type Move = left | right | up | down | home | end | page_up | page_down | fi
 
 const undo_steps = 200
 
-type Version { letter: Letter, caret: Position, seam: Position? }
+type Version { letter: Letter, caret: Position, joining_at: Position? }
 
 pub type Editor {
   pub readonly letter: Letter,
@@ -28,7 +29,7 @@ pub type Editor {
   typing_at: Position? = none,
   // Where the last change left the caret, if it was one of a run of deletions that joined two
   // words. Deleting the rest of either from there mustn't leave its bans to the other.
-  seam: Position? = none,
+  joining_at: Position? = none,
 }
 
 pub fn Editor.new(take letter: Letter) -> Editor { Editor { letter, caret: letter.end() } }
@@ -142,7 +143,7 @@ pub fn Editor.find_missing(edit self) -> Bool {
 }
 
 fn Editor.version(self) -> Frozen<Version> {
-  Frozen.of(Version { letter: @letter, caret: @caret, seam: @seam })
+  Frozen.of(Version { letter: @letter, caret: @caret, joining_at: @joining_at })
 }
 
 // Every new change to the letter goes through here. `change` returns where the caret is to be.
@@ -154,7 +155,7 @@ fn Editor.apply(edit self, is_typing: Bool = false, change: fn(edit Letter) -> P
   caret = change(edit @letter)
   @revision += 1
   @typing_at = if is_typing { caret } else { none }
-  @seam = none
+  @joining_at = none
   @go_to(caret)
 }
 
@@ -162,7 +163,7 @@ fn Editor.restore(edit self, version: Version) {
   @letter = version.letter
   @revision += 1
   @typing_at = none
-  @seam = version.seam
+  @joining_at = version.joining_at
   @go_to(version.caret)
 }
 
@@ -201,7 +202,7 @@ pub fn Editor.delete_forward(edit self) {
 
 fn Editor.remove(edit self, position: Position) {
   @braille_caret = none
-  seam = if @seam == @caret { @caret.at } else { none }
+  seam = if @joining_at == @caret { @caret.at } else { none }
   items = @letter.items(position.paragraph)
   joins_words =
     position.at == items.size or print.role(@letter.braille.value, items[position.at]) is :separator
@@ -210,7 +211,7 @@ fn Editor.remove(edit self, position: Position) {
     position
   })
 
-  if joins_words or seam is not none { @seam = position }
+  if joins_words or seam is not none { @joining_at = position }
 }
 
 pub fn Editor.set_page(edit self, page: PageSize) {
@@ -242,22 +243,30 @@ pub fn Editor.make_plain_body(edit self) {
   })
 }
 
-// The scope `word` is the word at the caret, and means nothing if there isn't one that has letters.
 pub fn Editor.set_forbidden(edit self, name: Str, scope: Scope, is_forbidden: Bool) {
+  match scope {
+    :word => @forbid_in_word(name, is_forbidden)
+    :everywhere => @forbid_everywhere(name, is_forbidden)
+  }
+}
+
+// Does nothing unless the caret is at a word that has letters.
+fn Editor.forbid_in_word(edit self, name: Str, is_forbidden: Bool) {
   caret = @caret
-  word = choices.word_at(@letter, caret)
-  items = @letter.items(caret.paragraph)
-  has_letters = word is some(span)
-    and items[span.from..span.to].any(item => print.can_hold_ban(@letter.braille.value, item))
-  if scope is :word and not has_letters { return }
+  word = choices.word_at(@letter, caret) else return
+  items = @letter.items(caret.paragraph)[word.from..word.to]
+  if not items.any(item => bans.can_hold_ban(@letter.braille.value, item)) { return }
 
   @apply((edit letter) => {
-    if scope is :word and word is some(span) {
-      letter.forbid_in_word(caret.paragraph, span, name, is_forbidden)
-    } else {
-      letter.forbid_everywhere(name, is_forbidden)
-    }
+    letter.forbid_in_word(caret.paragraph, word, name, is_forbidden)
+    caret
+  })
+}
 
+fn Editor.forbid_everywhere(edit self, name: Str, is_forbidden: Bool) {
+  caret = @caret
+  @apply((edit letter) => {
+    letter.forbid_everywhere(name, is_forbidden)
     caret
   })
 }

@@ -2,9 +2,9 @@
 import ./emboss
 import ./letter { Letter, PageSize }
 import ./link
+import ./print
 import ./samples { any_letter }
 import ./styles { Style }
-import ./print
 
 // Goes word by word. Each character of the print is one cell, and is its own BRF byte.
 fn model_lines(text: Str, chosen: Style, width: Int) -> List<Text> {

@@ -1,5 +1,6 @@
 // A letter: its print, the choices made about it, and its braille, which every edit keeps current.
 import unicode
+import ./bans
 import ./code { Code }
 import ./dots
 import ./numbering { FirstNumber }
@@ -178,9 +179,7 @@ pub type Letter {
   }
 
   // No edit leaves a ban on punctuation, which could carry it to another word.
-  claim every paragraph in @paragraphs {
-    print.are_bans_on_letters(@braille.value, paragraph.items)
-  }
+  claim every paragraph in @paragraphs { bans.are_on_letters(@braille.value, paragraph.items) }
 
   // The running title has the cells that a paragraph with its print would have now.
   claim @title_cells.value == translate.paragraph(@braille.value, @page.title_items(), @forbidden)
@@ -230,7 +229,7 @@ pub fn Letter.new(
     and result.page == page
     and result.forbidden == old forbidden
   spec given = if (old drafts).is_empty() { [Draft { items: [] }] } else { old drafts }
-  claim if every draft in given { print.are_bans_on_letters(result.braille.value, draft.items) } {
+  claim if every draft in given { bans.are_on_letters(result.braille.value, draft.items) } {
     result.print() == given.map(draft => draft.items)
   }
 
@@ -240,7 +239,7 @@ pub fn Letter.new(
 
   var paragraphs = List<Frozen<Paragraph>>()
   for draft in take drafts {
-    items = print.with_bans_on_letters(braille.value, draft.items)
+    items = bans.moved_to_letters(braille.value, draft.items)
     paragraphs.push(Frozen.of(typeset(items, draft.format, braille.value, forbidden, page.cells)))
   }
 
@@ -285,7 +284,7 @@ fn Letter.typeset(self, take items: List<Item>, format: Format) -> Frozen<Paragr
 }
 
 fn Letter.set_paragraph(edit self, paragraph: Size, take items: List<Item>, format: Format) {
-  proved require print.are_bans_on_letters(@braille.value, items)
+  proved require bans.are_on_letters(@braille.value, items)
 
   @paragraphs[paragraph] = @typeset(items, format)
   @pages = paginate(@paragraphs, @page)
@@ -363,15 +362,16 @@ pub fn Letter.insert_boundary(edit self, position: Position) {
   @set_paragraph(position.paragraph, items, @format(position.paragraph))
 }
 
-// Removes the item after the position, or at a paragraph's end joins the next one to it. No ban
-// passes to the letters beyond `seam`, which is a gap in that paragraph.
+// Removes the item after the position, or at a paragraph's end joins the next one to it. If two
+// words have only just been joined, `seam` is the index in that paragraph where they meet, and no
+// ban passes across it.
 pub fn Letter.remove(edit self, position: Position, seam: Size? = none) {
   spec before = (old self).print()
   spec at = position.paragraph
   claim @has_settings_of(old self)
   claim @print()
     == if position.at < before[at].size {
-      before.with_item_at(at, print.without(@braille.value, before[at], position.at, seam))
+      before.with_item_at(at, bans.after_deleting(@braille.value, before[at], position.at, seam))
     } else {
       before.without(at + 1).with_item_at(at, before[at] + before[at + 1])
     }
@@ -393,7 +393,7 @@ pub fn Letter.remove(edit self, position: Position, seam: Size? = none) {
 
   var items = copy @items(position.paragraph), format = @format(position.paragraph)
   if position.at < items.size {
-    items = print.without(@braille.value, items, position.at, seam)
+    items = bans.after_deleting(@braille.value, items, position.at, seam)
     return @set_paragraph(position.paragraph, items, format)
   }
 
@@ -467,15 +467,15 @@ pub fn Letter.forbid_everywhere(edit self, name: Str, is_forbidden: Bool) {
   claim identical(@braille, old @braille) and @formats() == (old self).formats()
   claim @page == old @page and @print() == (old self).print()
   claim every other: Text {
-    code.is_banned(@forbidden, other)
+    bans.is_banned(@forbidden, other)
       == if code.are_alike(name, other) {
         is_forbidden
       } else {
-        code.is_banned(old @forbidden, other)
+        bans.is_banned(old @forbidden, other)
       }
   }
 
-  var forbidden = @forbidden.filter(each => code.ban_key(each) != code.ban_key(name))
+  var forbidden = @forbidden.filter(each => code.name_key(each) != code.name_key(name))
   if is_forbidden { forbidden.push(name) }
   self = Letter(@braille, @page, forbidden, @drafts())
 }
@@ -491,8 +491,8 @@ pub fn Letter.forbid_in_word(
   claim @has_settings_of(old self) and @formats() == (old self).formats()
   claim @print() == (old self).print().with_item_at(paragraph, @items(paragraph))
   claim @items(paragraph).size == before.size and every at, item in @items(paragraph) {
-    if word.from <= at < word.to and print.can_hold_ban(@braille.value, before[at]) {
-      print.is_marked(before[at], item, name, is_forbidden)
+    if word.from <= at < word.to and bans.can_hold_ban(@braille.value, before[at]) {
+      bans.has_ban_set(before[at], item, name, is_forbidden)
     } else {
       item == before[at]
     }
@@ -500,9 +500,9 @@ pub fn Letter.forbid_in_word(
 
   var items = copy @items(paragraph)
   if is_forbidden {
-    print.forbid(@braille.value, edit items[word.from..word.to], name)
+    bans.forbid(@braille.value, edit items[word.from..word.to], name)
   } else {
-    print.allow(edit items[word.from..word.to], name)
+    bans.allow(edit items[word.from..word.to], name)
   }
 
   @set_paragraph(paragraph, items, @format(paragraph))

@@ -1,6 +1,7 @@
 // The JSON file that holds a letter's print, marks, styles, page size and running title. Its
 // braille isn't saved, so a corrected table takes effect when the letter is next opened.
 import json { Json }
+import ./bans
 import ./code { Code }
 import ./letter { Draft, Format, Height, Letter, PageSize, Title }
 import ./numbering { FirstNumber }
@@ -62,7 +63,7 @@ spec fn holds(saved: Saved, letter: Letter) -> Bool {
 // A ban on anything but a letter is moved as the letter is opened.
 spec fn has_stray_ban(saved: Saved, braille: Code) -> Bool {
   any parts in saved.paragraphs {
-    not print.are_bans_on_letters(braille, parts.flat_map(part => items_in(part)))
+    not bans.are_on_letters(braille, parts.flat_map(part => items_in(part)))
   }
 }
 

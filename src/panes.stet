@@ -1,5 +1,6 @@
 // Draws the print and the braille, with what's at the caret lit up in both.
 import extra/tui { Frame, Style }
+import ./bans
 import ./clip
 import ./dots
 import ./editor { Editor }
@@ -50,7 +51,7 @@ pub fn draw_print(edit frame: Frame, editor: Editor) {
   linked = link.span_for(letter, caret)
 
   // A long word may fill every row, and is only gone through once.
-  var word = Span { from: 0, to: 0 }, has_ban = false
+  var word = Span { from: 0, to: 0 }, is_underlined = false
   for y, row in window.rows[top..].first_items(frame.rows) {
     if margin > 0 and (row.from == 0 or y == 0) {
       frame.put(0, y, tag(letter.format(row.paragraph)), Style { color: :green, dim: row.from > 0 })
@@ -61,7 +62,7 @@ pub fn draw_print(edit frame: Frame, editor: Editor) {
     for at in row.from..row.to {
       if at == 0 or at >= word.to {
         word = print.word_around(letter.braille.value, items, at)
-        has_ban = items[word.from..word.to].any(item => not item.bans().is_empty())
+        is_underlined = bans.is_any_in(items[word.from..word.to])
       }
 
       item = items[at]
@@ -71,7 +72,7 @@ pub fn draw_print(edit frame: Frame, editor: Editor) {
         else => Style {}
       }
 
-      style.underline = has_ban
+      style.underline = is_underlined
       style.reverse =
         row.paragraph == caret.paragraph and linked is some(span) and span.from <= at < span.to
       frame.put(x, y, "{print_rows.glyph(item)}", style)

@@ -618,8 +618,8 @@ fn parts_of(braille: Code, word: [Item], signs: [Sign], whole: Contraction) -> [
     if shape.size < whole.cells.size { continue }
     if shape != whole.cells or sign.from == from { break }
 
-    letters = code.ban_key(print.text_of(word[from..sign.to])).map(code.small)
-    return if letters == code.ban_key(whole.name()) { signs[..at + 1] } else { [] }
+    letters = code.name_key(print.text_of(word[from..sign.to])).map(code.small)
+    return if letters == code.name_key(whole.name()) { signs[..at + 1] } else { [] }
   }
 
   []

@@ -1,3 +1,4 @@
+import ./bans
 import ./samples { ascii, english, english_table, marked }
 import ./table_file
 
@@ -190,16 +191,16 @@ test "a contraction can be forbidden everywhere, and shorter ones take over" {
 
 test "a contraction can be forbidden in one word, and allowed again" {
   var items = marked("cone cone")
-  print.forbid(english, edit items[..4], "con")
-  print.forbid(english, edit items[..4], "one")
+  bans.forbid(english, edit items[..4], "con")
+  bans.forbid(english, edit items[..4], "one")
   expect ascii(paragraph(english, items, [])) == "cone 3e"
 
-  print.allow(edit items[..4], "one")
+  bans.allow(edit items[..4], "one")
   expect ascii(paragraph(english, items, [])) == `c"o 3e`
 }
 
 test "a word's choice covers letters that are typed into it later" {
   var items = marked("s")
-  print.forbid(english, edit items, "ing")
+  bans.forbid(english, edit items, "ing")
   expect ascii(paragraph(english, items + marked("ing sing"), [])) == "s9g s+"
 }

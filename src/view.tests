@@ -2,8 +2,8 @@
 import ./dots { Dots }
 import ./letter { PageSize }
 import ./letter_file
-import ./table_file
 import ./samples { any_letter, english_table, letter_of, lines_of, print_of, styled, titled }
+import ./table_file
 
 const left = "\x1b[D"
 const down = "\x1b[B"
