@@ -10,7 +10,8 @@ import ./numbering
 import ./paging { Page }
 import ./print { Span }
 import ./print_rows
-import ./translate { Cell, Origin }
+import ./tracing { Origin }
+import ./translate { Cell }
 
 pub const muted = Style { dim: true }
 pub const alarm = Style { color: :red, bold: true }

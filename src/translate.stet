@@ -1,119 +1,27 @@
 // Turns a paragraph's print into braille cells, each of which says where it came from.
+part proofs/translate
+
 import ./code { Code, Contraction, Indicator, Place }
 import ./contractions
 import ./dots { Dots }
 import ./indicators
 import ./print { Item, Span }
-
-// A contraction is named by its position in the code's `contractions`. A `missing` cell only holds
-// the place of a character that the table lacks.
-pub type Origin = space | character | contraction(Size) | indicator(Indicator) | missing
+import ./tracing { Origin, Sign }
 
 // The cell stands for the items `from..to` of its paragraph, or is an indicator that precedes them.
 pub data Cell { dots: Dots, origin: Origin, from: Size, to: Size }
 
-// One use of an entry in the table, which may have several cells.
-data Sign { origin: Origin, from: Size, to: Size }
-
-// The dots that the table gives a sign.
-spec fn entry_for(braille: Code, items: [Item], origin: Origin, from: Int) -> [Dots] {
-  match origin {
-    :space | :missing => [dots.blank]
-    :character => {
-      some(:typed(char, _)) = items.get(from) else return []
-      entry = braille.character(char) else return []
-      entry.cells
-    }
-    :indicator(indicator) => braille.indicator(indicator)
-    :contraction(id) => {
-      entry = braille.contractions.get(id) else return []
-      entry.cells
-    }
-  }
-}
-
 spec fn cells_of(braille: Code, items: [Item], sign: Sign) -> List<Cell> {
-  entry_for(braille, items, sign.origin, sign.from)
+  tracing.entry_for(braille, items, sign.origin, sign.from)
     .map(each => Cell { dots: each, origin: sign.origin, from: sign.from, to: sign.to })
 }
 
-// Whether a sign is rightly there for the items `from..to` of a word.
-spec fn traces(
-  braille: Code,
-  word: [Item],
-  forbidden: [Text],
-  origin: Origin,
-  from: Int,
-  to: Int,
-) -> Bool {
-  if not (0 <= from < to <= word.size) { return false }
-  :typed(char, _) = word[from] else return false
-  match origin {
-    :space => to == from + 1 and char == ' ' and braille.character(char) is not none
-    :character => to == from + 1 and char != ' ' and braille.character(char) is not none
-    :missing => to == from + 1 and braille.character(char) is none
-    :indicator(_) => true
-    :contraction(id) => braille.contractions.get(id) is some(entry)
-      and to == from + entry.letters.size
-      and contractions.is_allowed(braille, word, forbidden, from, id)
-  }
-}
-
-spec fn all_trace(braille: Code, word: [Item], forbidden: [Text], signs: [Sign]) -> Bool {
-  every sign in signs {
-    traces(braille, word, forbidden, sign.origin, sign.from, sign.to)
-  }
-}
-
-// Whether a sign traces to the print of the paragraph's word that's at `start..end`.
-spec fn traces_in(
-  braille: Code,
-  items: [Item],
-  forbidden: [Text],
-  sign: Sign,
-  start: Int,
-  end: Int,
-) -> Bool {
-  print.is_word(braille, items, start, end)
-    and traces(
-      braille,
-      items[start..end],
-      forbidden,
-      sign.origin,
-      sign.from - start,
-      sign.to - start,
-    )
-}
-
-spec fn is_sign_traced(braille: Code, items: [Item], forbidden: [Text], sign: Sign) -> Bool {
-  any start: Size, end: Size { traces_in(braille, items, forbidden, sign, start, end) }
-}
-
-// Nothing else can stand for a character that the table lacks.
-proof fn only_missing_covers_missing(
-  braille: Code,
-  items: [Item],
-  forbidden: [Text],
-  sign: Sign,
-  at: Int,
-) {
-  require is_sign_traced(braille, items, forbidden, sign) and sign.origin is not :indicator(_)
-  require sign.from <= at < sign.to and at < items.size and print.is_missing(braille, items[at])
-  claim sign.origin is :missing and sign.from == at
-}
-
-proof fn only_a_separator_is_blank(braille: Code, items: [Item], forbidden: [Text], cell: Cell) {
-  require is_traced(braille, items, forbidden, cell)
-  require cell.dots == dots.blank and cell.origin is not :missing
-  claim items.get(cell.from) is some(item) and print.is_kind(braille, item, :separator)
-}
-
 pub spec fn is_traced(braille: Code, items: [Item], forbidden: [Text], cell: Cell) -> Bool {
-  is_sign_traced(braille, items, forbidden, Sign {
+  tracing.is_sign_traced(braille, items, forbidden, Sign {
     origin: cell.origin,
     from: cell.from,
     to: cell.to,
-  }) and entry_for(braille, items, cell.origin, cell.from).has(cell.dots)
+  }) and tracing.entry_for(braille, items, cell.origin, cell.from).has(cell.dots)
 }
 
 // Whether some cell, other than an indicator, stands for the item at `at`.
@@ -123,42 +31,11 @@ spec fn is_written(cells: [Cell], at: Int) -> Bool {
   }
 }
 
-spec fn has_sign(signs: [Sign], at: Int) -> Bool {
-  any sign in signs {
-    sign.from <= at < sign.to and sign.origin is not :indicator(_)
-  }
-}
-
-spec fn has_indicator(signs: [Sign], at: Int, indicator: Indicator) -> Bool {
-  any sign in signs { sign.from == at and sign.origin == :indicator(indicator) }
-}
-
 spec fn is_misleading_mark(braille: Code, items: [Item], at: Int) -> Bool {
   any start: Size, end: Size {
     print.is_word(braille, items, start, end)
       and contractions.is_misleading_mark(braille, items[start..end], at - start)
   }
-}
-
-// An item is in only one word.
-proof fn mark_is_judged_in_its_word(braille: Code, items: [Item], start: Size, end: Size, at: Int) {
-  require print.is_word(braille, items, start, end) and start <= at < end
-  claim is_misleading_mark(braille, items, at)
-    == contractions.is_misleading_mark(braille, items[start..end], at - start)
-}
-
-// An indicator comes straight before its sign, or for the letter sign, before another indicator for
-// it. Any other sign is followed by one for later print.
-spec fn may_follow(first: Sign, second: Sign) -> Bool {
-  :indicator(indicator) = first.origin else return first.to <= second.from
-  first.from == second.from
-    and first.to == second.to
-    and if second.origin is :indicator(other) { indicator is :letter and other is not :letter }
-}
-
-spec fn is_in_order(signs: [Sign]) -> Bool {
-  (signs.is_empty() or signs[signs.size - 1].origin is not :indicator(_))
-    and every at in 1..signs.size { may_follow(signs[at - 1], signs[at]) }
 }
 
 // `forbidden` names the contractions that are forbidden everywhere.
@@ -211,7 +88,8 @@ pub fn paragraph(braille: Code, items: [Item], forbidden: [Text]) -> List<Cell> 
 
     Sign { origin, from, to } = sign
     spec size = cells.size
-    cells.append(dots_of(braille, items, sign).map(each => Cell { dots: each, origin, from, to }))
+    cells.append(tracing.dots_of(braille, items, sign)
+      .map(each => Cell { dots: each, origin, from, to }))
     prove cells.size > size
       and cells[size].origin == origin
       and cells[size].from == from
@@ -235,33 +113,16 @@ pub fn paragraph(braille: Code, items: [Item], forbidden: [Text]) -> List<Cell> 
   cells
 }
 
-const blank_sign: List<Dots> = [dots.blank]
-
-fn dots_of(braille: Code, items: [Item], sign: Sign) -> [Dots] {
-  claim result == entry_for(braille, items, sign.origin, sign.from)
-
-  match sign.origin {
-    :space | :missing => blank_sign
-    :character => {
-      char = items[sign.from].char() else panic("a boundary has no sign")
-      character = braille.character(char) else panic("it would be marked as missing")
-      character.cells
-    }
-    :indicator(indicator) => braille.indicator(indicator)
-    :contraction(id) => braille.contractions[id].cells
-  }
-}
-
 fn signs_for(braille: Code, items: [Item], forbidden: [Text]) -> List<Sign> {
-  claim every sign in result { is_sign_traced(braille, items, forbidden, sign) }
-  claim every at, item in items { item is :boundary or has_sign(result, at) }
-  claim is_in_order(result)
+  claim every sign in result { tracing.is_sign_traced(braille, items, forbidden, sign) }
+  claim every at, item in items { item is :boundary or tracing.has_sign(result, at) }
+  claim tracing.is_in_order(result)
 
   // No indicator is left out, and the only other one is a letter sign before a letter or before
   // punctuation that needs it.
   claim every at in 0..items.size {
     if indicators.called_for(braille, items, at) is some(indicator) {
-      has_indicator(result, at, indicator)
+      tracing.has_indicator(result, at, indicator)
     }
   }
 
@@ -278,17 +139,17 @@ fn signs_for(braille: Code, items: [Item], forbidden: [Text]) -> List<Sign> {
   // No punctuation is left to be read as a contraction.
   claim every sign in result {
     if sign.origin is :character and is_misleading_mark(braille, items, sign.from) {
-      has_indicator(result, sign.from, :letter)
+      tracing.has_indicator(result, sign.from, :letter)
     }
   }
 
   needed = indicators.for_paragraph(braille, items)
   var signs = List<Sign>(), at: Size = 0
   while at < items.size {
-    invariant every sign in signs { is_sign_traced(braille, items, forbidden, sign) }
+    invariant every sign in signs { tracing.is_sign_traced(braille, items, forbidden, sign) }
 
     invariant every done in 0..at {
-      if needed[done] is some(indicator) { has_indicator(signs, done, indicator) }
+      if needed[done] is some(indicator) { tracing.has_indicator(signs, done, indicator) }
     }
 
     invariant every sign in signs {
@@ -303,12 +164,12 @@ fn signs_for(braille: Code, items: [Item], forbidden: [Text]) -> List<Sign> {
 
     invariant every sign in signs {
       if sign.origin is :character and is_misleading_mark(braille, items, sign.from) {
-        has_indicator(signs, sign.from, :letter)
+        tracing.has_indicator(signs, sign.from, :letter)
       }
     }
 
-    invariant is_in_order(signs) and every sign in signs { sign.to <= at }
-    invariant every done in 0..at { items[done] is :boundary or has_sign(signs, done) }
+    invariant tracing.is_in_order(signs) and every sign in signs { sign.to <= at }
+    invariant every done in 0..at { items[done] is :boundary or tracing.has_sign(signs, done) }
 
     // Each round starts at the beginning of a word.
     invariant at == 0
@@ -327,7 +188,7 @@ fn signs_for(braille: Code, items: [Item], forbidden: [Text]) -> List<Sign> {
     }
 
     written = write_legibly(braille, word, needed[at..span.to], forbidden)
-    prove all_trace(braille, word, forbidden, written)
+    prove tracing.all_trace(braille, word, forbidden, written)
     placed = written.map(sign => Sign { ..sign, from: at + sign.from, to: at + sign.to })
     prove every sign in placed {
       is_misleading_mark(braille, items, sign.from)
@@ -338,7 +199,7 @@ fn signs_for(braille: Code, items: [Item], forbidden: [Text]) -> List<Sign> {
 
     prove every sign in placed {
       if sign.origin is :character and is_misleading_mark(braille, items, sign.from) {
-        has_indicator(placed, sign.from, :letter)
+        tracing.has_indicator(placed, sign.from, :letter)
       }
     }
 
@@ -362,11 +223,11 @@ fn write_legibly(
     if each is some(indicator) { may_precede(braille, word, indicator, at) }
   }
 
-  claim all_trace(braille, word, forbidden, result)
-  claim is_in_order(result)
-  claim every at, item in word { item is :boundary or has_sign(result, at) }
+  claim tracing.all_trace(braille, word, forbidden, result)
+  claim tracing.is_in_order(result)
+  claim every at, item in word { item is :boundary or tracing.has_sign(result, at) }
   claim every at, each in needed {
-    if each is some(indicator) { has_indicator(result, at, indicator) }
+    if each is some(indicator) { tracing.has_indicator(result, at, indicator) }
   }
 
   claim every sign in result {
@@ -381,7 +242,7 @@ fn write_legibly(
 
   claim every sign in result {
     if sign.origin is :character and contractions.is_misleading_mark(braille, word, sign.from) {
-      has_indicator(result, sign.from, :letter)
+      tracing.has_indicator(result, sign.from, :letter)
     }
   }
 
@@ -409,11 +270,11 @@ fn write_word(braille: Code, word: [Item], needed: [Indicator?], forbidden: [Tex
     if item is :boundary { needed[at] is none }
   }
 
-  claim all_trace(braille, word, forbidden, result)
-  claim is_in_order(result)
-  claim every at, item in word { item is :boundary or has_sign(result, at) }
+  claim tracing.all_trace(braille, word, forbidden, result)
+  claim tracing.is_in_order(result)
+  claim every at, item in word { item is :boundary or tracing.has_sign(result, at) }
   claim every at, each in needed {
-    if each is some(indicator) { has_indicator(result, at, indicator) }
+    if each is some(indicator) { tracing.has_indicator(result, at, indicator) }
   }
 
   claim every sign in result {
@@ -425,8 +286,8 @@ fn write_word(braille: Code, word: [Item], needed: [Indicator?], forbidden: [Tex
   chosen = contractions.choose(braille, word, needed, forbidden)
   var signs = List<Sign>(), at: Size = 0
   while at < word.size {
-    invariant every done in 0..at { word[done] is :boundary or has_sign(signs, done) }
-    invariant is_in_order(signs) and every sign in signs { sign.to <= at }
+    invariant every done in 0..at { word[done] is :boundary or tracing.has_sign(signs, done) }
+    invariant tracing.is_in_order(signs) and every sign in signs { sign.to <= at }
 
     size = if chosen[at] is some(id) { braille.contractions[id].letters.size } else { 1 }
     to = at + size
@@ -463,7 +324,7 @@ spec fn is_added(braille: Code, word: [Item], signs: [Sign], sign: Sign) -> Bool
 
 // Adds the letter sign wherever the word's cells would be read as a contraction that they aren't.
 fn with_letter_signs(braille: Code, word: [Item], signs: [Sign]) -> List<Sign> {
-  proved require is_in_order(signs)
+  proved require tracing.is_in_order(signs)
   proved require every sign in signs {
     sign.from < sign.to <= word.size and if sign.origin is :character { sign.to == sign.from + 1 }
   }
@@ -472,12 +333,12 @@ fn with_letter_signs(braille: Code, word: [Item], signs: [Sign]) -> List<Sign> {
     if sign.origin is :indicator(indicator) { may_precede(braille, word, indicator, sign.from) }
   }
 
-  claim is_in_order(result)
+  claim tracing.is_in_order(result)
   claim every sign in signs { result.has(sign) }
   claim every sign in result { signs.has(sign) or is_added(braille, word, signs, sign) }
   claim every sign in signs {
     if sign.origin is :character and contractions.is_misleading_mark(braille, word, sign.from) {
-      has_indicator(result, sign.from, :letter)
+      tracing.has_indicator(result, sign.from, :letter)
     }
   }
 
@@ -490,12 +351,12 @@ fn with_letter_signs(braille: Code, word: [Item], signs: [Sign]) -> List<Sign> {
   marked.reserve(signs.size)
   for at, sign in signs {
     invariant marked.last() == signs[..at].last()
-    invariant every later in 1..marked.size { may_follow(marked[later - 1], marked[later]) }
+    invariant every later in 1..marked.size { tracing.may_follow(marked[later - 1], marked[later]) }
     invariant every done in signs[..at] { marked.has(done) }
     invariant every each in marked { signs.has(each) or is_added(braille, word, signs, each) }
     invariant every done in signs[..at] {
       if done.origin is :character and contractions.is_misleading_mark(braille, word, done.from) {
-        has_indicator(marked, done.from, :letter)
+        tracing.has_indicator(marked, done.from, :letter)
       }
     }
 
@@ -533,7 +394,7 @@ fn is_misread_mark(braille: Code, word: [Item], core: Span, sign: Sign) -> Bool 
       core,
       sign.from,
       sign.to,
-      dots_of(braille, word, sign),
+      tracing.dots_of(braille, word, sign),
     )
 }
 
@@ -574,7 +435,7 @@ fn are_misread(braille: Code, word: [Item], core: Span, signs: [Sign], place: Pl
 
   var shape = List<Dots>()
   for sign in signs {
-    if sign.origin is not :indicator(_) { shape.extend(dots_of(braille, word, sign)) }
+    if sign.origin is not :indicator(_) { shape.extend(tracing.dots_of(braille, word, sign)) }
   }
 
   contractions.could_stand_for(braille, word, core, first.from, last.to, shape)
@@ -614,7 +475,7 @@ fn parts_of(braille: Code, word: [Item], signs: [Sign], whole: Contraction) -> [
   var shape = List<Dots>()
   for at, sign in signs {
     if sign.origin is :indicator(_) { continue }
-    shape.extend(dots_of(braille, word, sign))
+    shape.extend(tracing.dots_of(braille, word, sign))
     if shape.size < whole.cells.size { continue }
     if shape != whole.cells or sign.from == from { break }
 
