@@ -1,7 +1,6 @@
 // Decides which contractions a word is written with.
 import ./bans
 import ./code { Code, Contraction, Indicator, Place }
-import ./dots { Dots }
 import ./print { Item, Span }
 
 // Whether only boundaries lie between a letter and the gap before `at`.
@@ -77,7 +76,7 @@ spec fn suits_whole_word(braille: Code, word: [Item], from: Int, to: Int, places
 
 // A start or an end that has more of the word beyond its punctuation, as "Con" does in "O'Connor",
 // is also in the middle. So both places have to be allowed.
-fn is_placed(
+pub fn is_placed(
   braille: Code,
   word: [Item],
   core: Span,
@@ -123,40 +122,6 @@ pub spec fn is_allowed(braille: Code, word: [Item], forbidden: [Text], from: Int
     and not bans.is_banned(forbidden, contraction.name())
     and every item in word {
       not (item is :typed(_, names) and bans.is_banned(names, contraction.name()))
-    }
-}
-
-// Whether the table allows a contraction with these cells in the place of the items `from..to`.
-// The reader can't see what's forbidden, so that makes no difference.
-pub fn could_stand_for(
-  braille: Code,
-  word: [Item],
-  core: Span,
-  from: Size,
-  to: Size,
-  cells: [Dots],
-) -> Bool {
-  require from <= to <= word.size
-  proved require core == core_of(braille, word)
-  claim result == any contraction in braille.contractions {
-    contraction.cells == cells and is_placed(braille, word, core, from, to, contraction.places)
-  }
-
-  braille.written_as(cells)
-    .any(id => is_placed(braille, word, core, from, to, braille.contractions[id].places))
-}
-
-// Whether the item at `at` is punctuation that has the cells of a contraction which could stand
-// there. A mark that repeats the one before it is taken for more of the same.
-pub spec fn is_misleading_mark(braille: Code, word: [Item], at: Int) -> Bool {
-  some(:typed(char, _)) = word.get(at) else return false
-  mark = braille.character(char) else return false
-  mark.kind is :sign | :numeric
-    and word[..at].last_where(item => item is not :boundary)?.char() != char
-    and (every item in word[..at] { not print.is_kind(braille, item, :digit) })
-    and any contraction in braille.contractions {
-      contraction.cells == mark.cells
-        and is_placed(braille, word, core_of(braille, word), at, at + 1, contraction.places)
     }
 }
 

@@ -5,6 +5,7 @@ import ./code { Code, Contraction, Indicator, Place }
 import ./contractions
 import ./dots { Dots }
 import ./indicators
+import ./letter_signs
 import ./print { Item, Span }
 import ./tracing { Origin, Sign }
 
@@ -28,13 +29,6 @@ pub spec fn is_traced(braille: Code, items: [Item], forbidden: [Text], cell: Cel
 spec fn is_written(cells: [Cell], at: Int) -> Bool {
   any cell in cells {
     cell.from <= at < cell.to and cell.origin is not :indicator(_)
-  }
-}
-
-spec fn is_misleading_mark(braille: Code, items: [Item], at: Int) -> Bool {
-  any start: Size, end: Size {
-    print.is_word(braille, items, start, end)
-      and contractions.is_misleading_mark(braille, items[start..end], at - start)
   }
 }
 
@@ -132,13 +126,14 @@ fn signs_for(braille: Code, items: [Item], forbidden: [Text]) -> List<Sign> {
         or (indicator is :letter
           and sign.from < items.size
           and (print.is_kind(braille, items[sign.from], :letter)
-            or is_misleading_mark(braille, items, sign.from)))
+            or letter_signs.is_misleading_in_paragraph(braille, items, sign.from)))
     }
   }
 
   // No punctuation is left to be read as a contraction.
   claim every sign in result {
-    if sign.origin is :character and is_misleading_mark(braille, items, sign.from) {
+    if sign.origin is :character
+        and letter_signs.is_misleading_in_paragraph(braille, items, sign.from) {
       tracing.has_indicator(result, sign.from, :letter)
     }
   }
@@ -158,12 +153,13 @@ fn signs_for(braille: Code, items: [Item], forbidden: [Text]) -> List<Sign> {
           and (needed[sign.from] == indicator
             or (indicator is :letter
               and (print.is_kind(braille, items[sign.from], :letter)
-                or is_misleading_mark(braille, items, sign.from))))
+                or letter_signs.is_misleading_in_paragraph(braille, items, sign.from))))
       }
     }
 
     invariant every sign in signs {
-      if sign.origin is :character and is_misleading_mark(braille, items, sign.from) {
+      if sign.origin is :character
+          and letter_signs.is_misleading_in_paragraph(braille, items, sign.from) {
         tracing.has_indicator(signs, sign.from, :letter)
       }
     }
@@ -191,14 +187,15 @@ fn signs_for(braille: Code, items: [Item], forbidden: [Text]) -> List<Sign> {
     prove tracing.all_trace(braille, word, forbidden, written)
     placed = written.map(sign => Sign { ..sign, from: at + sign.from, to: at + sign.to })
     prove every sign in placed {
-      is_misleading_mark(braille, items, sign.from)
-        == contractions.is_misleading_mark(braille, word, sign.from - at)
+      letter_signs.is_misleading_in_paragraph(braille, items, sign.from)
+        == letter_signs.is_misleading_in_word(braille, word, sign.from - at)
     } by {
       mark_is_judged_in_its_word(braille, items, at, span.to, sign.from)
     }
 
     prove every sign in placed {
-      if sign.origin is :character and is_misleading_mark(braille, items, sign.from) {
+      if sign.origin is :character
+          and letter_signs.is_misleading_in_paragraph(braille, items, sign.from) {
         tracing.has_indicator(placed, sign.from, :letter)
       }
     }
@@ -220,7 +217,7 @@ fn write_legibly(
 ) -> List<Sign> {
   require needed.size == word.size
   proved require every at, each in needed {
-    if each is some(indicator) { may_precede(braille, word, indicator, at) }
+    if each is some(indicator) { letter_signs.may_precede(braille, word, indicator, at) }
   }
 
   claim tracing.all_trace(braille, word, forbidden, result)
@@ -236,32 +233,19 @@ fn write_legibly(
         and (needed[sign.from] == indicator
           or (indicator is :letter
             and (print.is_kind(braille, word[sign.from], :letter)
-              or contractions.is_misleading_mark(braille, word, sign.from))))
+              or letter_signs.is_misleading_in_word(braille, word, sign.from))))
     }
   }
 
   claim every sign in result {
-    if sign.origin is :character and contractions.is_misleading_mark(braille, word, sign.from) {
+    if sign.origin is :character and letter_signs.is_misleading_in_word(braille, word, sign.from) {
       tracing.has_indicator(result, sign.from, :letter)
     }
   }
 
-  signs = with_letter_signs(braille, word, write_word(braille, word, needed, forbidden))
-  spoiled = spoiled_in(braille, word, signs)
+  signs = letter_signs.added_to(braille, word, write_word(braille, word, needed, forbidden))
+  spoiled = letter_signs.contractions_spoiled(braille, word, signs)
   if spoiled.is_empty() { signs } else { write_legibly(braille, word, needed, forbidden + spoiled) }
-}
-
-// So far only a number has called for a letter sign, and punctuation has no other indicator.
-spec fn may_precede(braille: Code, word: [Item], indicator: Indicator, at: Int) -> Bool {
-  item = word.get(at) else return false
-  if indicator is :letter {
-    item is not :boundary
-      and if print.is_kind(braille, item, :letter) {
-        any digit in 0..at { print.is_kind(braille, word[digit], :digit) }
-      }
-  } else {
-    print.is_kind(braille, item, :letter) or print.is_kind(braille, item, :digit)
-  }
 }
 
 fn write_word(braille: Code, word: [Item], needed: [Indicator?], forbidden: [Text]) -> List<Sign> {
@@ -311,177 +295,4 @@ fn write_word(braille: Code, word: [Item], needed: [Indicator?], forbidden: [Tex
   }
 
   signs
-}
-
-// Whether it's a letter sign for one of these signs, before a letter or punctuation that needs it.
-spec fn is_added(braille: Code, word: [Item], signs: [Sign], sign: Sign) -> Bool {
-  sign.origin is :indicator(:letter)
-    and sign.from < word.size
-    and (print.is_kind(braille, word[sign.from], :letter)
-      or contractions.is_misleading_mark(braille, word, sign.from))
-    and any other in signs { other.from == sign.from and other.to == sign.to }
-}
-
-// Adds the letter sign wherever the word's cells would be read as a contraction that they aren't.
-fn with_letter_signs(braille: Code, word: [Item], signs: [Sign]) -> List<Sign> {
-  proved require tracing.is_in_order(signs)
-  proved require every sign in signs {
-    sign.from < sign.to <= word.size and if sign.origin is :character { sign.to == sign.from + 1 }
-  }
-
-  proved require every sign in signs {
-    if sign.origin is :indicator(indicator) { may_precede(braille, word, indicator, sign.from) }
-  }
-
-  claim tracing.is_in_order(result)
-  claim every sign in signs { result.has(sign) }
-  claim every sign in result { signs.has(sign) or is_added(braille, word, signs, sign) }
-  claim every sign in signs {
-    if sign.origin is :character and contractions.is_misleading_mark(braille, word, sign.from) {
-      tracing.has_indicator(result, sign.from, :letter)
-    }
-  }
-
-  core = contractions.core_of(braille, word)
-  roles = word.map(item => print.role(braille, item))
-  first_letter = roles.find_where(role => role.is_letter())
-  first_digit = roles.find(:digit) else word.size
-
-  var marked = List<Sign>()
-  marked.reserve(signs.size)
-  for at, sign in signs {
-    invariant marked.last() == signs[..at].last()
-    invariant every later in 1..marked.size { tracing.may_follow(marked[later - 1], marked[later]) }
-    invariant every done in signs[..at] { marked.has(done) }
-    invariant every each in marked { signs.has(each) or is_added(braille, word, signs, each) }
-    invariant every done in signs[..at] {
-      if done.origin is :character and contractions.is_misleading_mark(braille, word, done.from) {
-        tracing.has_indicator(marked, done.from, :letter)
-      }
-    }
-
-    // The letter sign goes before any other indicator, and after a digit nothing is contracted.
-    if (at == 0 or signs[at - 1].from != sign.from) and sign.from < first_digit {
-      rest = signs[at..]
-      is_misread = match roles[sign.from] {
-        :sign | :numeric if sign.origin is :character => is_misread_mark(braille, word, core, sign)
-        :small | :capital if at == 0 or not roles[signs[at - 1].from].is_letter() => {
-          run = rest[..rest.find_where(each => not roles[each.from].is_letter()) else rest.size]
-          (first_letter == sign.from and is_misread_word(braille, word, core, rest))
-            or are_misread(braille, word, core, run, :joined)
-        }
-        else => false
-      }
-
-      if is_misread { marked.push(Sign { ..sign, origin: :indicator(:letter) }) }
-    }
-
-    marked.push(sign)
-  }
-
-  marked
-}
-
-// Whether this punctuation would be read as a contraction, as the comma of "s,t" is as "ea".
-fn is_misread_mark(braille: Code, word: [Item], core: Span, sign: Sign) -> Bool {
-  proved require core == contractions.core_of(braille, word)
-
-  previous = word[..sign.from].last_where(item => item is not :boundary)
-  previous?.char() != word[sign.from].char()
-    and contractions.could_stand_for(
-      braille,
-      word,
-      core,
-      sign.from,
-      sign.to,
-      tracing.dots_of(braille, word, sign),
-    )
-}
-
-// Whether the word would be read as another, as "B" would be as "But". `signs` begin at its first
-// letter.
-fn is_misread_word(braille: Code, word: [Item], core: Span, signs: [Sign]) -> Bool {
-  proved require core == contractions.core_of(braille, word)
-
-  if is_misread_alone(braille, word, core, signs) { return true }
-
-  // A reader takes what comes before an apostrophe for a word too, so "p's" would be "people's".
-  from = signs[0].from
-  apostrophe = word[from..].find_where(
-    item => item.char() is some(char) and code.is_apostrophe(char)
-  ) else return false
-  stem = word[..from + apostrophe]
-  is_misread_alone(braille, stem, contractions.core_of(braille, stem), signs)
-}
-
-// `signs` begin at the word's first letter, and may go on past its end.
-fn is_misread_alone(braille: Code, word: [Item], core: Span, signs: [Sign]) -> Bool {
-  proved require core == contractions.core_of(braille, word)
-
-  last = signs.find_last_where(
-    sign => sign.to <= word.size and print.role(braille, word[sign.from]).is_letter()
-  ) else return false
-  are_misread(braille, word, core, signs[..last + 1], :word)
-}
-
-// Whether these signs stand in this place, and would be read there as a contraction that they
-// aren't.
-fn are_misread(braille: Code, word: [Item], core: Span, signs: [Sign], place: Place) -> Bool {
-  proved require core == contractions.core_of(braille, word)
-
-  (first, last) = (signs[0], signs[signs.size - 1])
-  if last.origin is :contraction(_) and last.from == first.from { return false }
-  if contractions.place(braille, word, core, first.from, last.to) != place { return false }
-
-  var shape = List<Dots>()
-  for sign in signs {
-    if sign.origin is not :indicator(_) { shape.extend(tracing.dots_of(braille, word, sign)) }
-  }
-
-  contractions.could_stand_for(braille, word, core, first.from, last.to, shape)
-}
-
-// Names the contractions that a letter sign would have the reader take for letters. Those are a
-// whole run of letters straight after it, and any that help to make the table's own contraction for
-// the print there, as "can" does in "can't" and "friend" in "friends".
-fn spoiled_in(braille: Code, word: [Item], signs: [Sign]) -> List<Text> {
-  var spoiled = List<Sign>()
-  for at, sign in signs {
-    if sign.origin is not :indicator(:letter) { continue }
-
-    rest = signs[at + 1..]
-    if print.first_role(braille, word[sign.to..]) is not some(:small | :capital) {
-      spoiled.push(
-        rest.first_where(each => each.origin is not :indicator(_)) else panic("it's for a sign")
-      )
-    }
-
-    for id in braille.starting_with(word[sign.from].char() else panic("a boundary has no sign")) {
-      spoiled.extend(parts_of(braille, word, rest, braille.contractions[id]))
-    }
-  }
-
-  var names = List<Text>()
-  for sign in spoiled {
-    if sign.origin is :contraction(id) { names.push_unique(braille.contractions[id].name()) }
-  }
-
-  names
-}
-
-// Returns the first few signs, if together they have this contraction's print and its cells.
-fn parts_of(braille: Code, word: [Item], signs: [Sign], whole: Contraction) -> [Sign] {
-  from = signs[0].from
-  var shape = List<Dots>()
-  for at, sign in signs {
-    if sign.origin is :indicator(_) { continue }
-    shape.extend(tracing.dots_of(braille, word, sign))
-    if shape.size < whole.cells.size { continue }
-    if shape != whole.cells or sign.from == from { break }
-
-    letters = code.name_key(print.text_of(word[from..sign.to])).map(code.small)
-    return if letters == code.name_key(whole.name()) { signs[..at + 1] } else { [] }
-  }
-
-  []
 }

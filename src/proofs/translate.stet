@@ -1,6 +1,8 @@
 // Lemmas for the claims about a paragraph's cells.
 part of translate
 
+import ../letter_signs
+
 // Nothing else can stand for a character that the table lacks.
 proof fn only_missing_covers_missing(
   braille: Code,
@@ -24,6 +26,6 @@ proof fn only_a_separator_is_blank(braille: Code, items: [Item], forbidden: [Tex
 // An item is in only one word.
 proof fn mark_is_judged_in_its_word(braille: Code, items: [Item], start: Size, end: Size, at: Int) {
   require print.is_word(braille, items, start, end) and start <= at < end
-  claim is_misleading_mark(braille, items, at)
-    == contractions.is_misleading_mark(braille, items[start..end], at - start)
+  claim letter_signs.is_misleading_in_paragraph(braille, items, at)
+    == letter_signs.is_misleading_in_word(braille, items[start..end], at - start)
 }
