@@ -209,12 +209,25 @@ fn could_stand_for(
   )
 }
 
+// Whether one of the signs is the contraction with this name.
+spec fn is_used(braille: Code, signs: [Sign], name: Str) -> Bool {
+  any sign in signs {
+    sign.origin is :contraction(id)
+      and braille.contractions.get(id) is some(contraction)
+      and contraction.name() == name
+  }
+}
+
 // Names the contractions that a letter sign would have the reader take for letters. Those are a
 // whole run of letters straight after it, and any that help to make the table's own contraction for
 // the print there, as "can" does in "can't" and "friend" in "friends".
 pub fn contractions_spoiled(braille: Code, word: [Item], signs: [Sign]) -> List<Text> {
+  claim every name in result { is_used(braille, signs, name) }
+
   var spoiled = List<Sign>()
   for at, sign in signs {
+    invariant every each in spoiled { signs.has(each) }
+
     if sign.origin is not :indicator(:letter) { continue }
 
     rest = signs[at + 1..]
@@ -225,12 +238,16 @@ pub fn contractions_spoiled(braille: Code, word: [Item], signs: [Sign]) -> List<
     }
 
     for id in braille.starting_with(word[sign.from].char() else panic("a boundary has no sign")) {
+      invariant every each in spoiled { signs.has(each) }
+
       spoiled.extend(signs_that_add_up_to(braille, word, rest, braille.contractions[id]))
     }
   }
 
   var names = List<Text>()
   for sign in spoiled {
+    invariant every name in names { is_used(braille, signs, name) }
+
     if sign.origin is :contraction(id) { names.push_unique(braille.contractions[id].name()) }
   }
 
@@ -240,6 +257,8 @@ pub fn contractions_spoiled(braille: Code, word: [Item], signs: [Sign]) -> List<
 // Returns the first few signs, if together they have this contraction's print and its cells, as
 // those for "can", "'" and "t" have those of "can't". Otherwise it returns no signs.
 fn signs_that_add_up_to(braille: Code, word: [Item], signs: [Sign], whole: Contraction) -> [Sign] {
+  claim every sign in result { signs.has(sign) }
+
   from = signs[0].from
   var shape = List<Dots>()
   for at, sign in signs {

@@ -2,12 +2,12 @@
 part proofs/translate
 
 import ./code { Code, Contraction, Indicator, Place }
-import ./contractions
 import ./dots { Dots }
 import ./indicators
 import ./letter_signs
 import ./print { Item, Span }
 import ./tracing { Origin, Sign }
+import ./words
 
 // The cell stands for the items `from..to` of its paragraph, or is an indicator that precedes them.
 pub data Cell { dots: Dots, origin: Origin, from: Size, to: Size }
@@ -107,6 +107,7 @@ pub fn paragraph(braille: Code, items: [Item], forbidden: [Text]) -> List<Cell> 
   cells
 }
 
+// Writes the paragraph a word at a time.
 fn signs_for(braille: Code, items: [Item], forbidden: [Text]) -> List<Sign> {
   claim every sign in result { tracing.is_sign_traced(braille, items, forbidden, sign) }
   claim every at, item in items { item is :boundary or tracing.has_sign(result, at) }
@@ -183,7 +184,7 @@ fn signs_for(braille: Code, items: [Item], forbidden: [Text]) -> List<Sign> {
       }
     }
 
-    written = write_legibly(braille, word, needed[at..span.to], forbidden)
+    written = words.write(braille, word, needed[at..span.to], forbidden)
     prove tracing.all_trace(braille, word, forbidden, written)
     placed = written.map(sign => Sign { ..sign, from: at + sign.from, to: at + sign.to })
     prove every sign in placed {
@@ -202,96 +203,6 @@ fn signs_for(braille: Code, items: [Item], forbidden: [Text]) -> List<Sign> {
 
     signs.append(placed)
     at = span.to
-  }
-
-  signs
-}
-
-// Writes a word with its letter signs, and again without any contraction that one of them spoils.
-// Here and below, a sign's `from` and `to` count from the start of the word.
-fn write_legibly(
-  braille: Code,
-  word: [Item],
-  needed: [Indicator?],
-  forbidden: [Text],
-) -> List<Sign> {
-  require needed.size == word.size
-  proved require every at, each in needed {
-    if each is some(indicator) { letter_signs.may_precede(braille, word, indicator, at) }
-  }
-
-  claim tracing.all_trace(braille, word, forbidden, result)
-  claim tracing.is_in_order(result)
-  claim every at, item in word { item is :boundary or tracing.has_sign(result, at) }
-  claim every at, each in needed {
-    if each is some(indicator) { tracing.has_indicator(result, at, indicator) }
-  }
-
-  claim every sign in result {
-    if sign.origin is :indicator(indicator) {
-      sign.from < needed.size
-        and (needed[sign.from] == indicator
-          or (indicator is :letter
-            and (print.is_kind(braille, word[sign.from], :letter)
-              or letter_signs.is_misleading_in_word(braille, word, sign.from))))
-    }
-  }
-
-  claim every sign in result {
-    if sign.origin is :character and letter_signs.is_misleading_in_word(braille, word, sign.from) {
-      tracing.has_indicator(result, sign.from, :letter)
-    }
-  }
-
-  signs = letter_signs.added_to(braille, word, write_word(braille, word, needed, forbidden))
-  spoiled = letter_signs.contractions_spoiled(braille, word, signs)
-  if spoiled.is_empty() { signs } else { write_legibly(braille, word, needed, forbidden + spoiled) }
-}
-
-fn write_word(braille: Code, word: [Item], needed: [Indicator?], forbidden: [Text]) -> List<Sign> {
-  require needed.size == word.size
-  proved require every at, item in word {
-    if item is :boundary { needed[at] is none }
-  }
-
-  claim tracing.all_trace(braille, word, forbidden, result)
-  claim tracing.is_in_order(result)
-  claim every at, item in word { item is :boundary or tracing.has_sign(result, at) }
-  claim every at, each in needed {
-    if each is some(indicator) { tracing.has_indicator(result, at, indicator) }
-  }
-
-  claim every sign in result {
-    if sign.origin is :indicator(indicator) {
-      sign.from < needed.size and needed[sign.from] == indicator
-    }
-  }
-
-  chosen = contractions.choose(braille, word, needed, forbidden)
-  var signs = List<Sign>(), at: Size = 0
-  while at < word.size {
-    invariant every done in 0..at { word[done] is :boundary or tracing.has_sign(signs, done) }
-    invariant tracing.is_in_order(signs) and every sign in signs { sign.to <= at }
-
-    size = if chosen[at] is some(id) { braille.contractions[id].letters.size } else { 1 }
-    to = at + size
-    if needed[at] is some(indicator) {
-      signs.push(Sign { origin: :indicator(indicator), from: at, to })
-    }
-
-    if chosen[at] is some(id) {
-      signs.push(Sign { origin: :contraction(id), from: at, to })
-    } else if word[at].char() is some(char) {
-      origin: Origin = match braille.character(char) {
-        some(_) if char == ' ' => :space
-        some(_) => :character
-        none => :missing
-      }
-
-      signs.push(Sign { origin, from: at, to })
-    }
-
-    at = to
   }
 
   signs
