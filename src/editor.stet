@@ -2,7 +2,7 @@
 import ./bans { Scope }
 import ./choices
 import ./letter { Format, Letter, PageSize, Position }
-import ./link { Spot }
+import ./link { PageLine, Spot }
 import ./print
 import ./print_rows
 
@@ -117,9 +117,8 @@ fn Editor.move_line(edit self, is_up: Bool) -> Bool {
 fn Editor.move_pages(edit self, count: Int) -> Bool {
   spot = @spot()
   place = link.page_line(@letter, spot)
-  page = @letter.pages.get(place.page + count) else return false
-  line = page.from + min(place.line - @letter.page.number_lines(), page.size() - 1)
-  start = link.line_start(@letter, line) else panic("a page's lines are in the letter")
+  start =
+    link.nearest_line(@letter, PageLine { ..place, page: place.page + count }) else return false
   target = link.nearest_to(@letter, start, link.column_of(@letter, spot))
   @go_to_spot(target)
 

@@ -122,7 +122,7 @@ test "from anywhere, in either pane, they reach the adjacent page's nearest line
   page = from.page + if is_up { -1 } else { 1 }
   if letter.pages.get(page) is some(lines) {
     line = min(from.line, letter.page.number_lines() + lines.size() - 1)
-    expect link.page_line(letter, editor.spot()) == link.PageLine { page, line }
+    expect link.page_line(letter, editor.spot()) == PageLine { page, line }
   } else {
     expect editor.caret == if is_up { Position {} } else { letter.end() }
   }

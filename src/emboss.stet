@@ -163,7 +163,7 @@ pub fn pages(letter: Letter) -> List<List<Row>> {
         + at * letter.page.number_lines() * letter.page.cells
 
     var sheet = List<Row>()
-    if letter.page.number_of(at) is some(number) { sheet.push(top_row(letter, number)) }
+    if letter.page.page_number(at) is some(number) { sheet.push(top_row(letter, number)) }
     sheet.extend(all[page.from..page.to])
     prove is_page_of(sheet, letter, at)
     proof rows_are_counted(all[page.from..page.to], letter.lines()[page.from..page.to])

@@ -30,7 +30,7 @@ pub fn PageSize.number_lines(self) -> Size {
 }
 
 // The number of a page, which is counted from 0.
-pub fn PageSize.number_of(self, page: Size) -> Int? { (try @first_number) + page }
+pub fn PageSize.page_number(self, page: Size) -> Int? { (try @first_number) + page }
 
 // The print that goes beside each page's number. Pages without numbers have none.
 pub fn PageSize.title_items(self) -> List<Item> {
@@ -457,7 +457,7 @@ pub fn Letter.set_page(edit self, page: PageSize) {
   claim if page == (PageSize { ..old @page, title: page.title }) {
     @lines() == (old self).lines()
       and @pages == old @pages
-      and every at in 0..@pages.size { @page.number_of(at) == (old @page).number_of(at) }
+      and every at in 0..@pages.size { @page.page_number(at) == (old @page).page_number(at) }
   }
 
   self = Letter(@braille, page, @forbidden, @drafts())

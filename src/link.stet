@@ -60,13 +60,14 @@ spec fn is_in(letter: Letter, spot: Spot) -> Bool {
   letter.paragraphs.get(spot.paragraph) is some(paragraph) and spot.line < paragraph.lines.size
 }
 
-spec fn number_of(letter: Letter, spot: Spot) -> Int {
+// How many of the letter's lines come before the spot's.
+spec fn lines_above(letter: Letter, spot: Spot) -> Int {
   letter.paragraphs.first_items(spot.paragraph).flat_map(each => each.lines).size + spot.line
 }
 
 // Counts from 0 at the first line of the letter.
 pub fn line_number(letter: Letter, spot: Spot) -> Int {
-  claim result == number_of(letter, spot)
+  claim result == lines_above(letter, spot)
   claim if is_in(letter, spot) { letter.lines().get(result) == line_at(letter, spot) }
 
   letter.lines_before(spot.paragraph) + spot.line
@@ -77,7 +78,7 @@ pub fn line_start(letter: Letter, number: Int) -> Spot? {
   claim if result is some(spot) {
     is_in(letter, spot)
       and letter.lines().get(number) == line_at(letter, spot)
-      and number_of(letter, spot) == number
+      and lines_above(letter, spot) == number
   }
 
   claim if result is none { letter.lines().get(number) is none }
@@ -113,53 +114,21 @@ spec fn is_saved_at(
     and emboss.is_row_of(row, line_at(letter, spot))
 }
 
-// The page that has the line with this number, or leaves it out.
-fn page_of(letter: Letter, number: Int) -> Size {
-  letter.pages.find_where(each => number < each.next) else panic("the pages account for every line")
-}
+// A line that's left out of the pages is given the place of the last line of the page before.
+data Location { place: PageLine, is_left_out: Bool }
 
-// The spot itself, or if its line is left out of the pages, the end of the page before.
-pub fn on_page(letter: Letter, spot: Spot) -> Spot {
-  spec own = number_of(letter, spot)
-  claim if is_in(letter, spot) {
-    is_in(letter, result) and any page in letter.pages {
-      page.from <= own < page.next
-        and if own < page.to { result == spot } else { number_of(letter, result) == page.to - 1 }
-    }
-  }
-
+// This is the only way from a line to its page, and `start_of` is the only way back.
+fn locate(letter: Letter, spot: Spot) -> Location {
   number = line_number(letter, spot)
-  page = letter.pages[page_of(letter, number)]
-  if number < page.to { return spot }
-
-  last = line_start(letter, page.to - 1) else panic("a page's lines are in the letter")
-  Spot { ..last, cell: line_at(letter, last).cells.size }
-}
-
-// The start of the line that's above or below the spot's on the pages, or none if there's none.
-pub fn adjacent_line(letter: Letter, spot: Spot, is_above: Bool) -> Spot? {
-  number = line_number(letter, spot) + if is_above { -1 } else { 1 }
-  page = try letter.pages.first_where(each => number < each.next)
-  line_start(
-    letter,
-    if number < page.to { number } else if is_above { page.to - 1 } else { page.next },
-  )
-}
-
-pub fn page_line(letter: Letter, spot: Spot) -> PageLine {
-  claim if is_in(letter, spot) and emboss.pages(letter) returns pages {
-    is_saved_at(pages, result, letter, on_page(letter, spot))
-  }
-
-  number = line_number(letter, spot)
-  page = page_of(letter, number)
-  lines = letter.pages[page]
-  PageLine { page, line: letter.page.number_lines() + min(number, lines.to - 1) - lines.from }
+  at = letter.pages.find_where(each => number < each.next)
+    else panic("the pages account for every line")
+  page = letter.pages[at]
+  line = letter.page.number_lines() + min(number, page.to - 1) - page.from
+  Location { place: PageLine { page: at, line }, is_left_out: number >= page.to }
 }
 
 // The start of a page's line, or none if there's no such line of text.
 pub fn start_of(letter: Letter, place: PageLine) -> Spot? {
-  require place.page >= 0 and place.line >= 0
   claim if emboss.pages(letter) returns pages {
     match result {
       some(spot) => is_saved_at(pages, place, letter, spot)
@@ -172,4 +141,44 @@ pub fn start_of(letter: Letter, place: PageLine) -> Spot? {
   line = place.line - letter.page.number_lines()
   if line < 0 or line >= page.size() { return none }
   line_start(letter, page.from + line)
+}
+
+// The spot itself, or if its line is left out of the pages, the end of the page before.
+pub fn on_page(letter: Letter, spot: Spot) -> Spot {
+  spec own = lines_above(letter, spot)
+  claim if is_in(letter, spot) {
+    is_in(letter, result) and any page in letter.pages {
+      page.from <= own < page.next
+        and if own < page.to { result == spot } else { lines_above(letter, result) == page.to - 1 }
+    }
+  }
+
+  location = locate(letter, spot)
+  if not location.is_left_out { return spot }
+
+  last = start_of(letter, location.place) else panic("a page's lines are in the letter")
+  Spot { ..last, cell: line_at(letter, last).cells.size }
+}
+
+pub fn page_line(letter: Letter, spot: Spot) -> PageLine {
+  claim if is_in(letter, spot) and emboss.pages(letter) returns pages {
+    is_saved_at(pages, result, letter, on_page(letter, spot))
+  }
+
+  locate(letter, spot).place
+}
+
+// The start of the page's line of text that's nearest to this one, or none if there's no such page.
+pub fn nearest_line(letter: Letter, place: PageLine) -> Spot? {
+  page = try letter.pages.get(place.page)
+  first = letter.page.number_lines()
+  start_of(letter, PageLine { ..place, line: place.line.clamp(first, first + page.size() - 1) })
+}
+
+// The start of the line that's above or below the spot's on the pages, or none if there's none.
+pub fn adjacent_line(letter: Letter, spot: Spot, is_above: Bool) -> Spot? {
+  PageLine { page, line } = page_line(letter, spot)
+  (step, edge) = if is_above { (-1, letter.page.lines - 1) } else { (1, 0) }
+  start_of(letter, PageLine { page, line: line + step })
+    else nearest_line(letter, PageLine { page: page + step, line: edge })
 }

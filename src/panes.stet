@@ -28,7 +28,7 @@ pub fn cell_glyph(cell: Cell) -> Text {
 }
 
 // The first row to show, so that the caret's is in the middle unless it's near either end.
-fn top_row(current: Int, total: Int, visible: Int) -> Int {
+fn first_row_in_view(current: Int, total: Int, visible: Int) -> Int {
   max(min(current - visible / 2, total - visible), 0)
 }
 
@@ -48,7 +48,7 @@ pub fn draw_print(edit frame: Frame, editor: Editor) {
   (letter, caret) = (editor.letter, editor.caret)
   margin = print_margin(letter)
   window = print_rows.around(letter, caret, frame.columns - margin, frame.rows)
-  top = top_row(window.current, window.rows.size, frame.rows)
+  top = first_row_in_view(window.current, window.rows.size, frame.rows)
   linked = link.span_for(letter, caret)
 
   // A long word may fill every row, and is only gone through once.
@@ -87,26 +87,27 @@ pub fn draw_print(edit frame: Frame, editor: Editor) {
   }
 }
 
-// The row of the braille pane that names this page, or the end of the rows if it's past the last.
-fn title_row(letter: Letter, page: Size) -> Int {
+// The row of the braille pane that has this page's banner, or the end of the rows if it's past the
+// last page.
+fn banner_row(letter: Letter, page: Size) -> Int {
   letter.pages[..page].sum(each => rows_for(letter, each))
 }
 
 fn rows_for(letter: Letter, page: Page) -> Int { 1 + letter.page.number_lines() + page.size() }
 
-// Each page begins with a row that names it, and each line ends with its count of cells.
+// Each page begins with a banner that names it, and each line ends with its count of cells.
 pub fn draw_braille(edit frame: Frame, editor: Editor) {
   (letter, spot) = (editor.letter, editor.spot())
   place = link.page_line(letter, spot)
-  current = title_row(letter, place.page) + 1 + place.line
-  top = top_row(current, title_row(letter, letter.page_count()), frame.rows)
+  current = banner_row(letter, place.page) + 1 + place.line
+  top = first_row_in_view(current, banner_row(letter, letter.page_count()), frame.rows)
 
   // A page that's wider than the pane scrolls sideways.
   column = link.column_of(letter, spot)
   left = max(column + 1 - frame.columns, 0)
 
-  // `row` counts from the one that names the page.
-  var page = place.page, row = top - title_row(letter, page)
+  // `row` counts from the page's banner.
+  var page = place.page, row = top - banner_row(letter, page)
   while row < 0 {
     page -= 1
     row += rows_for(letter, letter.pages[page])
@@ -118,9 +119,9 @@ pub fn draw_braille(edit frame: Frame, editor: Editor) {
     }
 
     if row == 0 {
-      title = clip.cut("── Page {page + 1} of {letter.page_count()} ", frame.columns)
-      frame.put(0, y, title + "─".repeat(frame.columns), Style { color: :green })
-    } else if row == 1 and letter.page.number_of(page) is some(number) {
+      banner = clip.cut("── Page {page + 1} of {letter.page_count()} ", frame.columns)
+      frame.put(0, y, banner + "─".repeat(frame.columns), Style { color: :green })
+    } else if row == 1 and letter.page.page_number(page) is some(number) {
       draw_top_line(edit frame, letter, number, -left, y)
     } else {
       start = link.start_of(letter, PageLine { page, line: row - 1 }) else break

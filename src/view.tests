@@ -193,7 +193,7 @@ test "wherever the caret is in a styled letter, the screen shows the saved pages
   seed: u64,
   ups: u8,
 ) {
-  // A narrower pane would cut its pages' titles short.
+  // A narrower pane would cut its pages' banners short.
   var letter = any_letter(seed)
   letter.set_page(PageSize { ..letter.page, cells: letter.page.cells + 12 })
   all = rows_for(emboss.brf(letter).utf8_lossy())
@@ -206,8 +206,8 @@ test "wherever the caret is in a styled letter, the screen shows the saved pages
   place = link.page_line(letter, app.editor.spot())
   expect frame.text()
     .contains("Page {place.page + 1} of {letter.page_count()}, line {place.line + 1} ")
-  title = all.find("Page{place.page + 1}of{letter.page_count()}│") else panic("it's a page")
-  top = title + 1 + place.line - (y - 1)
+  banner = all.find("Page{place.page + 1}of{letter.page_count()}│") else panic("it's a page")
+  top = banner + 1 + place.line - (y - 1)
   expect braille_rows(frame.text()) == all[top..].first_items(6)
 }
 
