@@ -5,8 +5,9 @@ import ./app { App, PageForm }
 import ./bans { Scope }
 import ./choices { Choice }
 import ./dots
-import ./letter { Format, Height, PageSize }
+import ./letter { Format }
 import ./numbering { FirstNumber }
+import ./page_setup { Height, PageSetup }
 import ./panes
 import ./print
 import ./styles { Style }
@@ -25,7 +26,7 @@ pub fn show(edit app: App) {
 pub fn accept(edit app: App) {
   match app.dialog {
     :closed | :forbidding(_) | :style => app.dialog = :closed
-    :page_size(form) => accept_page(edit app, form)
+    :page_size(form) => accept_setup(edit app, form)
   }
 }
 
@@ -116,13 +117,13 @@ fn style(edit app: App) {
 }
 
 pub fn open_page_size(edit app: App) {
-  page = app.editor.letter.page
-  first_number = if page.first_number is some(number) { "{number}" } else { "" }
+  setup = app.editor.letter.setup
+  first_number = if setup.first_number is some(number) { "{number}" } else { "" }
   app.dialog = :page_size(PageForm {
-    cells: "{page.cells}",
-    lines: "{page.lines}",
+    cells: "{setup.cells}",
+    lines: "{setup.lines}",
     first_number,
-    title: page.title,
+    title: setup.title,
   })
 }
 
@@ -132,7 +133,7 @@ table Refusal        | message: Str {
   no_room_for_number | "A numbered page needs at least 2 lines."
 }
 
-fn parse_page(form: PageForm) -> PageSize {
+fn parse_setup(form: PageForm) -> PageSetup {
   cells =
     Width.of(form.cells.trim().to_int() else fail Refusal.too_small) else fail Refusal.too_small
   lines =
@@ -140,12 +141,12 @@ fn parse_page(form: PageForm) -> PageSize {
 
   // An accent is joined to its letter, as it is in a paragraph.
   title = unicode.nfc(form.title).trim_chars(" ")
-  if form.first_number.is_blank() { return PageSize { cells, lines, title } }
+  if form.first_number.is_blank() { return PageSetup { cells, lines, title } }
 
   number = form.first_number.trim().to_int() else fail Refusal.bad_number
   first_number = FirstNumber.of(number) else fail Refusal.bad_number
   if lines < 2 { fail Refusal.no_room_for_number }
-  PageSize { cells, lines, first_number, title }
+  PageSetup { cells, lines, first_number, title }
 }
 
 // Returns true at Enter.
@@ -170,19 +171,19 @@ fn page_size(edit app: App, take form: PageForm) {
     app.dialog = :page_size(form)
     if ui.is_pressed(:escape) { app.dialog = :closed }
     if cells_entered or lines_entered or number_entered or title_entered {
-      accept_page(edit app, form)
+      accept_setup(edit app, form)
     }
 
     ignore_undo()
   })
 }
 
-fn accept_page(edit app: App, form: PageForm) {
-  page = parse_page(form) catch refusal {
+fn accept_setup(edit app: App, form: PageForm) {
+  setup = parse_setup(form) catch refusal {
     app.dialog = :page_size(PageForm { ..form, complaint: refusal.message })
     return
   }
 
-  app.editor.set_page(page)
+  app.editor.set_up_pages(setup)
   app.dialog = :closed
 }

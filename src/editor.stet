@@ -1,8 +1,9 @@
 // A letter with a caret in it. This module knows nothing about keys or drawing.
 import ./bans { Scope }
 import ./choices
-import ./letter { Format, Letter, PageSize, Position }
+import ./letter { Format, Letter, Position }
 import ./link { PageLine, Spot }
+import ./page_setup { PageSetup }
 import ./print
 import ./print_rows
 
@@ -213,10 +214,10 @@ fn Editor.remove(edit self, position: Position) {
   if joins_words or seam is not none { @joining_at = position }
 }
 
-pub fn Editor.set_page(edit self, page: PageSize) {
+pub fn Editor.set_up_pages(edit self, setup: PageSetup) {
   caret = @caret
   @apply((edit letter) => {
-    letter.set_page(page)
+    letter.set_up_pages(setup)
     caret
   })
 }

@@ -72,7 +72,7 @@ test "in the braille, the caret skips an indent, and keeps its column on the pag
 
 test "page up and down go by pages of braille" {
   var editor = editor_after("a\na\na\na\na\na", [:first])
-  editor.set_page(PageSize { lines: 3 })
+  editor.set_up_pages(PageSetup { lines: 3 })
   editor.move(:page_down, 10)
   expect editor.caret == Position { paragraph: 3 }
 
@@ -83,7 +83,7 @@ test "page up and down go by pages of braille" {
 test "they go to the adjacent page's same line, or its nearest" {
   var editor = Editor(styled(["one", "two", "six", "h:Club news", "", "ten", "n:aa", "n:a", "a"]))
   if each(false, true) {
-    editor.set_page(PageSize { cells: 20, lines: 6, first_number: 1 })
+    editor.set_up_pages(PageSetup { cells: 20, lines: 6, first_number: 1 })
   }
 
   for move in [Move.first, :down, :page_down] { editor.move(move, 10) }
@@ -121,7 +121,7 @@ test "from anywhere, in either pane, they reach the adjacent page's nearest line
 
   page = from.page + if is_up { -1 } else { 1 }
   if letter.pages.get(page) is some(lines) {
-    line = min(from.line, letter.page.number_lines() + lines.size() - 1)
+    line = min(from.line, letter.setup.number_lines() + lines.size() - 1)
     expect link.page_line(letter, editor.spot()) == PageLine { page, line }
   } else {
     expect editor.caret == if is_up { Position {} } else { letter.end() }
@@ -129,7 +129,7 @@ test "from anywhere, in either pane, they reach the adjacent page's nearest line
 }
 
 test "the caret goes through left-out paragraphs in the print, and past them in the braille" {
-  var editor = Editor(styled(["aa", "", "", "n:ii", ""], PageSize { cells: 20, lines: 1 }))
+  var editor = Editor(styled(["aa", "", "", "n:ii", ""], PageSetup { cells: 20, lines: 1 }))
   for _ in 0..2 { editor.move(:up, 10) }
   expect editor.caret == Position { paragraph: 2 } and editor.spot() == Spot { cell: 2 }
 
@@ -245,10 +245,10 @@ fn Editor.take_step(edit self, step: Step) {
     :backward => @delete_backward()
     :forward => @delete_forward()
     :forbid(scope, is_forbidden) => @set_forbidden("the", scope, is_forbidden)
-    :page(cells, lines) => @set_page(PageSize { cells: cells + 2, lines: lines + 1 })
+    :page(cells, lines) => @set_up_pages(PageSetup { cells: cells + 2, lines: lines + 1 })
     :number(first) =>
-      @set_page(PageSize { cells: @letter.page.cells, lines: 3, first_number: first + 1 })
-    :title(key) => @set_page(PageSize { ..@letter.page, title: typed[key].trim() })
+      @set_up_pages(PageSetup { cells: @letter.setup.cells, lines: 3, first_number: first + 1 })
+    :title(key) => @set_up_pages(PageSetup { ..@letter.setup, title: typed[key].trim() })
     :format(format) => @set_format(format)
     :all_body => @make_plain_body()
     :undo => @undo()
@@ -304,7 +304,7 @@ test "each step changes the print as it would a plain list, and is seen as a cha
 
 fn is_same(first: Letter, second: Letter) -> Bool {
   first.paragraphs == second.paragraphs
-    and first.page == second.page
+    and first.setup == second.setup
     and first.forbidden == second.forbidden
 }
 
@@ -317,7 +317,7 @@ test "after any steps the braille is current and the carets are in it, and all c
     editor.take_step(step)
     letter = editor.letter
     drafts = letter.paragraphs.map(each => Draft { items: each.items, format: each.format })
-    fresh = Letter(letter.braille, letter.page, letter.forbidden, drafts)
+    fresh = Letter(letter.braille, letter.setup, letter.forbidden, drafts)
     expect letter.paragraphs == fresh.paragraphs and letter.pages == fresh.pages
     expect letter.title_cells == fresh.title_cells
     expect editor.caret.at <= letter.items(editor.caret.paragraph).size

@@ -42,7 +42,7 @@ fn rows(letter: Letter) -> List<Row> {
   }
 
   claim if succeeds {
-    every row in result { row.size <= letter.page.cells }
+    every row in result { row.size <= letter.setup.cells }
   }
 
   var all = List<Row>()
@@ -68,9 +68,9 @@ fn rows(letter: Letter) -> List<Row> {
 // last. The two never touch.
 spec fn is_top_row(row: [u8], letter: Letter, number: Int) -> Bool {
   (title, cells) = (letter.title_cells.value, numbering.spelled(letter.braille.value, number))
-  start = letter.page.cells - cells.size
+  start = letter.setup.cells - cells.size
   (if title.is_empty() { start >= 0 } else { start > title.size })
-    and row.size == letter.page.cells
+    and row.size == letter.setup.cells
     and every at, cell in title { row[at] == dots.ascii(cell.dots) }
     and every at in title.size..start { row[at] == ' ' }
     and every at, cell in cells { row[start + at] == dots.ascii(cell) }
@@ -78,16 +78,16 @@ spec fn is_top_row(row: [u8], letter: Letter, number: Int) -> Bool {
 
 fn top_row(letter: Letter, number: Int) -> Row {
   claim succeeds == numbering.is_writable(
-    letter.braille.value, number, letter.page.cells, letter.title_cells.size,
+    letter.braille.value, number, letter.setup.cells, letter.title_cells.size,
   )
   claim if succeeds {
     is_top_row(result, letter, number) and are_printable([result])
   }
 
   title = letter.title_cells.value
-  cells = numbering.cells(letter.braille.value, number, letter.page.cells, title.size)
+  cells = numbering.cells(letter.braille.value, number, letter.setup.cells, title.size)
   title.map(cell => dots.ascii(cell.dots))
-    + List.filled(letter.page.cells - title.size - cells.size, dots.ascii(dots.blank))
+    + List.filled(letter.setup.cells - title.size - cells.size, dots.ascii(dots.blank))
     + cells.map(cell => dots.ascii(cell))
 }
 
@@ -95,10 +95,10 @@ fn top_row(letter: Letter, number: Int) -> Row {
 // own run of lines.
 pub spec fn is_page_of(page: [Row], letter: Letter, at: Int) -> Bool {
   span = letter.pages.get(at) else return false
-  top = letter.page.number_lines()
+  top = letter.setup.number_lines()
   page.size == top + span.to - span.from
     and span.from < span.to
-    and (if letter.page.first_number is some(first) { is_top_row(page[0], letter, first + at) })
+    and (if letter.setup.first_number is some(first) { is_top_row(page[0], letter, first + at) })
     and every row in top..page.size {
       letter.lines().get(span.from + row - top) is some(line) and is_row_of(page[row], line)
     }
@@ -123,14 +123,14 @@ pub fn pages(letter: Letter) -> List<List<Row>> {
 
   // Below their numbers, the pages have every line that isn't left out, once and in order.
   claim if succeeds {
-    result.flat_map(page => page.last_items(page.size - letter.page.number_lines()))
+    result.flat_map(page => page.last_items(page.size - letter.setup.number_lines()))
       == rows_on(letter.pages, rows(letter))
   }
 
   claim if succeeds {
     every page in result {
-      letter.page.number_lines() < page.size <= letter.page.lines
-        and every row in page { row.size <= letter.page.cells }
+      letter.setup.number_lines() < page.size <= letter.setup.lines
+        and every row in page { row.size <= letter.setup.cells }
     }
   }
 
@@ -141,7 +141,7 @@ pub fn pages(letter: Letter) -> List<List<Row>> {
   claim if succeeds {
     result.flat_map(page => page).sum(row => row.size)
       == letter.pages.sum(page => letter.cells_on(page))
-        + result.size * letter.page.number_lines() * letter.page.cells
+        + result.size * letter.setup.number_lines() * letter.setup.cells
   }
 
   if letter.has_missing_in_title() { fail MissingCharacters {} }
@@ -152,18 +152,18 @@ pub fn pages(letter: Letter) -> List<List<Row>> {
     invariant done.size == at
     invariant every earlier, each in done { is_page_of(each, letter, earlier) }
     invariant every each in done {
-      letter.page.number_lines() < each.size <= letter.page.lines
-        and every row in each { row.size <= letter.page.cells }
+      letter.setup.number_lines() < each.size <= letter.setup.lines
+        and every row in each { row.size <= letter.setup.cells }
     }
 
-    invariant done.flat_map(each => each.last_items(each.size - letter.page.number_lines()))
+    invariant done.flat_map(each => each.last_items(each.size - letter.setup.number_lines()))
       == rows_on(letter.pages[..at], all)
     invariant done.flat_map(each => each).sum(row => row.size)
       == letter.pages[..at].sum(each => letter.cells_on(each))
-        + at * letter.page.number_lines() * letter.page.cells
+        + at * letter.setup.number_lines() * letter.setup.cells
 
     var sheet = List<Row>()
-    if letter.page.page_number(at) is some(number) { sheet.push(top_row(letter, number)) }
+    if letter.setup.page_number(at) is some(number) { sheet.push(top_row(letter, number)) }
     sheet.extend(all[page.from..page.to])
     prove is_page_of(sheet, letter, at)
     proof rows_are_counted(all[page.from..page.to], letter.lines()[page.from..page.to])

@@ -1,10 +1,11 @@
-import ./letter { PageSize }
+import ./letter
+import ./page_setup { PageSetup }
 import ./samples { english_table, letter_of, styled, titled }
 import ./table_file
 
 test "lines and pages end where the page size says" {
   var letter = letter_of("Dear Ann,\n\nThe 2 of us")
-  letter.set_page(PageSize { cells: 10, lines: 2 })
+  letter.set_up_pages(PageSetup { cells: 10, lines: 2 })
   expect brf(letter) == ",DE> ,ANN1\r\n\r\n\x0c,! #B ( U\r\n\x0c"
 }
 
@@ -39,33 +40,33 @@ test "a page that ends early isn't padded" {
 }
 
 test "blank paragraphs at the end, or before a mark, make no sheet of their own" {
-  page = PageSize { cells: 20, lines: 3, first_number: 1 }
+  setup = PageSetup { cells: 20, lines: 3, first_number: 1 }
   first: List<Text> = ["··················#A", `"O`, "TWO"]
   blank: Str = each("", "   ")
-  ended = styled(["one", "two", blank], page)
+  ended = styled(["one", "two", blank], setup)
   expect saved(ended) == [first] and ended.cell_count() == 25
 
-  marked = styled(["one", "two", blank, "n:six"], page)
+  marked = styled(["one", "two", blank, "n:six"], setup)
   expect saved(marked) == [first, ["··················#B", "SIX"]] and marked.cell_count() == 48
 }
 
 test "other blank lines are saved" {
-  page = PageSize { cells: 20, lines: 2 }
-  expect saved(styled(["one", "", "", "n:six"], page)) == [[`"O`, ""], ["SIX"]]
-  expect saved(styled(["one", "two", "", "six"], page)) == [[`"O`, "TWO"], ["", "SIX"]]
-  expect saved(styled(["one", "two", "n:", "n:six"], page)) == [[`"O`, "TWO"], [""], ["SIX"]]
-  expect saved(styled(["", "", ""], page)) == [["", ""]]
+  setup = PageSetup { cells: 20, lines: 2 }
+  expect saved(styled(["one", "", "", "n:six"], setup)) == [[`"O`, ""], ["SIX"]]
+  expect saved(styled(["one", "two", "", "six"], setup)) == [[`"O`, "TWO"], ["", "SIX"]]
+  expect saved(styled(["one", "two", "n:", "n:six"], setup)) == [[`"O`, "TWO"], [""], ["SIX"]]
+  expect saved(styled(["", "", ""], setup)) == [["", ""]]
 }
 
 test "blank paragraphs at the very start, before a mark, make a blank first sheet" {
-  expect saved(styled(["", "", "", "n:six"], PageSize { lines: 2 })) == [["", ""], ["SIX"]]
+  expect saved(styled(["", "", "", "n:six"], PageSetup { lines: 2 })) == [["", ""], ["SIX"]]
 }
 
 // On pages of 2 lines, by the sample table with the no-break space added.
 fn with_no_break_spaces(text: Str) -> Letter {
   own = table_file.parse(english_table + "separator U+00A0 0\n")
   var letter = Letter.of_text(Frozen.of(own), text)
-  letter.set_page(PageSize { lines: 2 })
+  letter.set_up_pages(PageSetup { lines: 2 })
   letter
 }
 
@@ -73,17 +74,17 @@ test "a last paragraph of no-break spaces is left out, but not if the table lack
   spaces = "\u{a0}\u{a0}"
   expect saved(with_no_break_spaces("one\ntwo\n{spaces}")) == [[`"O`, "TWO"]]
 
-  lacking = styled(["one", "two", spaces], PageSize { lines: 2 })
+  lacking = styled(["one", "two", spaces], PageSetup { lines: 2 })
   expect lacking.missing() == Map.of_pairs([('\u{a0}', 2)])
   expect brf(lacking) fails MissingCharacters {}
 }
 
 test "a last paragraph of a single dot gets its own sheet" {
-  expect saved(styled(["one", "two", "a"], PageSize { lines: 2 })) == [[`"O`, "TWO"], ["A"]]
+  expect saved(styled(["one", "two", "a"], PageSetup { lines: 2 })) == [[`"O`, "TWO"], ["A"]]
 }
 
 test "a page's top line holds its number, which counts among its lines and cells" {
-  letter = styled(["one", "two", "h:Club news", "", "ten"], PageSize {
+  letter = styled(["one", "two", "h:Club news", "", "ten"], PageSetup {
     cells: 20,
     lines: 5,
     first_number: 9,
@@ -97,15 +98,15 @@ test "a page's top line holds its number, which counts among its lines and cells
 }
 
 test "there are no pages if a number can't be written" {
-  var letter = styled(["one", "two"], PageSize { cells: 3, lines: 2, first_number: 98 })
+  var letter = styled(["one", "two"], PageSetup { cells: 3, lines: 2, first_number: 98 })
   expect saved(letter) == [["#IH", `"O`], ["#II", "TWO"]]
 
-  letter.set_page(PageSize { ..letter.page, first_number: 99 })
+  letter.set_up_pages(PageSetup { ..letter.setup, first_number: 99 })
   expect brf(letter) fails numbering.Problem.too_wide(100)
 }
 
 test "numbers go on past 9999" {
-  letter = styled(["a", "a"], PageSize { cells: 6, lines: 2, first_number: 9999 })
+  letter = styled(["a", "a"], PageSetup { cells: 6, lines: 2, first_number: 9999 })
   expect saved(letter) == [["·#IIII", "A"], ["#AJJJJ", "A"]]
 }
 
@@ -140,7 +141,7 @@ test "nor if the title has a character that the table lacks" {
 
 test "without numbers, no title is written or stops the pages" {
   var letter = titled(each("Club news", "5€", "a".repeat(30)))
-  letter.set_page(PageSize { ..letter.page, first_number: none })
+  letter.set_up_pages(PageSetup { ..letter.setup, first_number: none })
   expect saved(letter) == [[`"O`, "TWO", "SIX"]] and letter.cell_count() == 8
 }
 
@@ -157,7 +158,7 @@ test "the file fits the page, and has the cells and pages that were counted" (
 ) {
   var letter =
     letter_of(keys.map(key => ["a", "B", "7", " ", "\n", "day", "é", "."][key % 8]).join(""))
-  letter.set_page(PageSize { cells, lines: lines - 1 })
+  letter.set_up_pages(PageSetup { cells, lines: lines - 1 })
   text = brf(letter).utf8_lossy()
   pages = text.trim_suffix("\x0c").split('\x0c').map(page => page.lines())
   expect pages.size == letter.page_count()

@@ -1,7 +1,8 @@
 // Lays out made-up letters by hand, from the rules' words, and compares the saved pages.
 import ./emboss
-import ./letter { Letter, PageSize }
+import ./letter { Letter }
 import ./link
+import ./page_setup { PageSetup }
 import ./print
 import ./samples { any_letter }
 import ./styles { Style }
@@ -48,9 +49,9 @@ fn blocks_of(letter: Letter) -> List<Block> {
   letter.paragraphs.map(paragraph => {
     (text, format) = (print.text_of(paragraph.items).upper_ascii(), paragraph.format)
     Block {
-      lines: model_lines(text, format.style, letter.page.cells),
+      lines: model_lines(text, format.style, letter.setup.cells),
       is_blank: text.is_blank(),
-      is_heading: format.style is :heading and letter.page.cells >= 10 and not text.is_blank(),
+      is_heading: format.style is :heading and letter.setup.cells >= 10 and not text.is_blank(),
       is_marked: format.is_marked,
     }
   })
@@ -89,7 +90,7 @@ fn model_pages(blocks: [Block], room: Int) -> List<List<Text>> {
 
 // Returns none if the pages are refused.
 fn model_file(letter: Letter) -> Text? {
-  PageSize { cells, lines, first_number, title } = letter.page
+  PageSetup { cells, lines, first_number, title } = letter.setup
   var file = ""
   for at, page in model_pages(
     blocks_of(letter),
@@ -127,7 +128,8 @@ fn check(letter: Letter) {
 test "a sheet is only blank if it's the first, or she marked it, or text follows it" (seed: u64) {
   for more in 0..10 {
     var letter = any_letter(seed +% u64(more))
-    letter.set_page(PageSize { cells: letter.page.cells, lines: min(letter.page.lines, 3) })
+    letter.set_up_pages(PageSetup { cells: letter.setup.cells, lines: min(letter.setup.lines, 3) })
+
     sheets =
       emboss.brf(letter).utf8_lossy().trim_suffix("\x0c").split('\x0c').map(sheet => Text(sheet))
 

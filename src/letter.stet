@@ -3,39 +3,13 @@ import unicode
 import ./bans
 import ./code { Code }
 import ./dots
-import ./numbering { FirstNumber }
+import ./numbering
+import ./page_setup { PageSetup }
 import ./paging { Page }
 import ./print { Item, Span }
 import ./styles { Line, Style }
 import ./translate { Cell }
 import ./wrap { Width }
-
-pub type Height = Size where it >= 1
-
-// The print of a running title, which is empty if there's none.
-pub type Title = Text where not it.starts_with(" ") and not it.ends_with(" ")
-
-// The usual size is that of 11 by 11½ inch braille paper. Without a first number, the pages have
-// no numbers.
-pub data PageSize {
-  cells: Width = 40,
-  lines: Height = 25,
-  first_number: FirstNumber? = none,
-  title: Title = "",
-} where first_number is none or lines >= 2
-
-// How many of a page's lines its number takes, at the top.
-pub fn PageSize.number_lines(self) -> Size {
-  if @first_number is none { 0 } else { 1 }
-}
-
-// The number of a page, which is counted from 0.
-pub fn PageSize.page_number(self, page: Size) -> Int? { (try @first_number) + page }
-
-// The print that goes beside each page's number. Pages without numbers have none.
-pub fn PageSize.title_items(self) -> List<Item> {
-  if @first_number is none { [] } else { print.items_of(@title) }
-}
 
 // The gap before an item of a paragraph, or at the paragraph's end.
 pub data Position { paragraph: Size = 0, at: Size = 0 }
@@ -159,7 +133,7 @@ fn missing_in(cells: [Cell]) -> List<Size> {
 // copies of a letter, since the screen copies it for every key and undo keeps earlier ones.
 pub type Letter {
   pub readonly braille: Frozen<Code>,
-  pub readonly page: PageSize,
+  pub readonly setup: PageSetup,
   pub readonly forbidden: List<Text>,
   pub readonly paragraphs: List<Frozen<Paragraph>>,
   pub readonly pages: List<Page>,
@@ -169,41 +143,41 @@ pub type Letter {
 
   // No edit makes a line wider than the page.
   claim every paragraph in @paragraphs {
-    every line in paragraph.lines { line.width() <= @page.cells }
+    every line in paragraph.lines { line.width() <= @setup.cells }
   }
 
   // No edit leaves a paragraph's braille out of date.
   claim every paragraph in @paragraphs {
     paragraph.value
-      == typeset(paragraph.items, paragraph.format, @braille.value, @forbidden, @page.cells)
+      == typeset(paragraph.items, paragraph.format, @braille.value, @forbidden, @setup.cells)
   }
 
   // No edit leaves a ban on punctuation, which could carry it to another word.
   claim every paragraph in @paragraphs { bans.are_on_letters(@braille.value, paragraph.items) }
 
   // The running title has the cells that a paragraph with its print would have now.
-  claim @title_cells.value == translate.paragraph(@braille.value, @page.title_items(), @forbidden)
+  claim @title_cells.value == translate.paragraph(@braille.value, @setup.title_items(), @forbidden)
 
   // Without a title, nothing goes beside the numbers.
-  claim if @page.title.is_empty() { @title_cells.is_empty() }
+  claim if @setup.title.is_empty() { @title_cells.is_empty() }
 
   // No edit leaves the page breaks out of date.
-  claim @pages == paginate(@paragraphs, @page)
+  claim @pages == paginate(@paragraphs, @setup)
 
   // No edit leaves a line unaccounted for, or overfills a page.
   claim paging.are_pages(
     @pages,
     @paragraphs.flat_map(each => each.lines).size,
-    @page.lines - @page.number_lines(),
+    @setup.lines - @setup.number_lines(),
   )
 
   // No edit hides a character that the table lacks.
   claim every paragraph in @paragraphs { paragraph.value.marks_missing(@braille.value) }
   claim @title_cells.any(cell => cell.origin is :missing)
-    == any item in @page.title_items() { print.is_missing(@braille.value, item) }
+    == any item in @setup.title_items() { print.is_missing(@braille.value, item) }
 
-fn paginate(paragraphs: [Frozen<Paragraph>], page: PageSize) -> List<Page> {
-  paging.pages(paragraphs, page.cells, page.lines - page.number_lines())
+fn paginate(paragraphs: [Frozen<Paragraph>], setup: PageSetup) -> List<Page> {
+  paging.pages(paragraphs, setup.cells, setup.lines - setup.number_lines())
 }
 
 // The print and the marks of each paragraph.
@@ -216,17 +190,17 @@ fn Letter.drafts(self) -> List<Draft> {
 }
 
 spec fn Letter.has_settings_of(self, other: Letter) -> Bool {
-  identical(@braille, other.braille) and @page == other.page and @forbidden == other.forbidden
+  identical(@braille, other.braille) and @setup == other.setup and @forbidden == other.forbidden
 }
 
 pub fn Letter.new(
   take braille: Frozen<Code>,
-  page: PageSize,
+  setup: PageSetup,
   take forbidden: List<Text>,
   take drafts: List<Draft>,
 ) -> Letter {
   claim identical(result.braille, old braille)
-    and result.page == page
+    and result.setup == setup
     and result.forbidden == old forbidden
   spec given = if (old drafts).is_empty() { [Draft { items: [] }] } else { old drafts }
   claim if every draft in given { bans.are_on_letters(result.braille.value, draft.items) } {
@@ -240,17 +214,17 @@ pub fn Letter.new(
   var paragraphs = List<Frozen<Paragraph>>()
   for draft in take drafts {
     items = bans.moved_to_letters(braille.value, draft.items)
-    paragraphs.push(Frozen.of(typeset(items, draft.format, braille.value, forbidden, page.cells)))
+    paragraphs.push(Frozen.of(typeset(items, draft.format, braille.value, forbidden, setup.cells)))
   }
 
-  title_cells = Frozen.of(translate.paragraph(braille.value, page.title_items(), forbidden))
-  Letter { braille, page, forbidden, pages: paginate(paragraphs, page), paragraphs, title_cells }
+  title_cells = Frozen.of(translate.paragraph(braille.value, setup.title_items(), forbidden))
+  Letter { braille, setup, forbidden, pages: paginate(paragraphs, setup), paragraphs, title_cells }
 }
 
 // Each line of the text is a paragraph.
 pub fn Letter.of_text(take braille: Frozen<Code>, text: Str) -> Letter {
   parts = split_paragraphs(text.trim_prefix("\u{feff}").trim_end())
-  Letter(braille, PageSize {}, [], parts.map(items => Draft { items }))
+  Letter(braille, PageSetup {}, [], parts.map(items => Draft { items }))
 }
 
 // An accent is joined to its letter, as a table lists it. A terminal pastes a line's end as CR.
@@ -278,16 +252,16 @@ pub fn Letter.has_formats(self) -> Bool { @paragraphs.any(each => each.format !=
 fn Letter.typeset(self, take items: List<Item>, format: Format) -> Frozen<Paragraph> {
   claim result.items == old items and result.format == format
   claim result.value.marks_missing(@braille.value)
-  claim every line in result.lines { line.width() <= @page.cells }
+  claim every line in result.lines { line.width() <= @setup.cells }
 
-  Frozen.of(typeset(items, format, @braille.value, @forbidden, @page.cells))
+  Frozen.of(typeset(items, format, @braille.value, @forbidden, @setup.cells))
 }
 
 fn Letter.set_paragraph(edit self, paragraph: Size, take items: List<Item>, format: Format) {
   proved require bans.are_on_letters(@braille.value, items)
 
   @paragraphs[paragraph] = @typeset(items, format)
-  @pages = paginate(@paragraphs, @page)
+  @pages = paginate(@paragraphs, @setup)
 }
 
 // The first part carries on from the position, and the rest of that paragraph follows the last.
@@ -347,7 +321,7 @@ pub fn Letter.insert(edit self, position: Position, text: Str) -> Position {
   typed =
     List.filled_by(parts.size, at => @typeset(parts[at], if at == 0 { format } else { later }))
   @paragraphs = @paragraphs[..position.paragraph] + typed + @paragraphs[position.paragraph + 1..]
-  @pages = paginate(@paragraphs, @page)
+  @pages = paginate(@paragraphs, @setup)
   end
 }
 
@@ -405,7 +379,7 @@ pub fn Letter.remove(edit self, position: Position, seam: Size? = none) {
   items.extend(@items(position.paragraph + 1))
   @paragraphs[position.paragraph] = @typeset(items, format)
   _ = @paragraphs.remove(position.paragraph + 1)
-  @pages = paginate(@paragraphs, @page)
+  @pages = paginate(@paragraphs, @setup)
 }
 
 pub fn Letter.set_format(edit self, paragraph: Size, format: Format) {
@@ -425,7 +399,7 @@ pub fn Letter.make_plain_body(edit self) {
     if draft.format.style is :plain { draft.format.style = :body }
   }
 
-  self = Letter(@braille, @page, @forbidden, drafts)
+  self = Letter(@braille, @setup, @forbidden, drafts)
 }
 
 // The position one step back, or none at the start of the letter.
@@ -449,23 +423,23 @@ pub fn Letter.end(self) -> Position {
   Position { paragraph: @paragraphs.size - 1, at: @items(@paragraphs.size - 1).size }
 }
 
-pub fn Letter.set_page(edit self, page: PageSize) {
+pub fn Letter.set_up_pages(edit self, setup: PageSetup) {
   claim identical(@braille, old @braille) and @formats() == (old self).formats()
-  claim @page == page and @forbidden == old @forbidden and @print() == (old self).print()
+  claim @setup == setup and @forbidden == old @forbidden and @print() == (old self).print()
 
   // A title never moves a line of the text, or changes a page's number.
-  claim if page == (PageSize { ..old @page, title: page.title }) {
+  claim if setup == (PageSetup { ..old @setup, title: setup.title }) {
     @lines() == (old self).lines()
       and @pages == old @pages
-      and every at in 0..@pages.size { @page.page_number(at) == (old @page).page_number(at) }
+      and every at in 0..@pages.size { @setup.page_number(at) == (old @setup).page_number(at) }
   }
 
-  self = Letter(@braille, page, @forbidden, @drafts())
+  self = Letter(@braille, setup, @forbidden, @drafts())
 }
 
 pub fn Letter.forbid_everywhere(edit self, name: Str, is_forbidden: Bool) {
   claim identical(@braille, old @braille) and @formats() == (old self).formats()
-  claim @page == old @page and @print() == (old self).print()
+  claim @setup == old @setup and @print() == (old self).print()
   claim every other: Text {
     bans.is_banned(@forbidden, other)
       == if code.are_alike(name, other) {
@@ -477,7 +451,7 @@ pub fn Letter.forbid_everywhere(edit self, name: Str, is_forbidden: Bool) {
 
   var forbidden = @forbidden.filter(each => code.name_key(each) != code.name_key(name))
   if is_forbidden { forbidden.push(name) }
-  self = Letter(@braille, @page, forbidden, @drafts())
+  self = Letter(@braille, @setup, forbidden, @drafts())
 }
 
 pub fn Letter.forbid_in_word(
@@ -516,7 +490,7 @@ spec fn are_widths_of(widths: [i128], lines: [Line]) -> Bool {
 // number fills its line, so on very wide pages there can be more than an Int holds.
 pub fn Letter.cell_count(self) -> i128 {
   claim result
-    == @pages.sum(page => @cells_on(page)) + @pages.size * @page.number_lines() * @page.cells
+    == @pages.sum(page => @cells_on(page)) + @pages.size * @setup.number_lines() * @setup.cells
 
   var widths = List<i128>()
   for done, paragraph in @paragraphs {
@@ -528,7 +502,7 @@ pub fn Letter.cell_count(self) -> i128 {
   }
 
   @pages.sum(page => widths[page.from..page.to].sum())
-    + i128(@pages.size) * @page.number_lines() * @page.cells
+    + i128(@pages.size) * @setup.number_lines() * @setup.cells
 }
 
 // How many lines of braille come before a paragraph.
@@ -541,8 +515,8 @@ pub fn Letter.lines_before(self, paragraph: Size) -> Int {
 pub fn Letter.page_count(self) -> Int { @pages.size }
 
 pub spec fn Letter.has_unwritable_number(self) -> Bool {
-  @page.first_number is some(first) and any number in first..first + @pages.size {
-    not numbering.is_writable(@braille.value, number, @page.cells, @title_cells.size)
+  @setup.first_number is some(first) and any number in first..first + @pages.size {
+    not numbering.is_writable(@braille.value, number, @setup.cells, @title_cells.size)
   }
 }
 
@@ -550,9 +524,9 @@ pub spec fn Letter.has_unwritable_number(self) -> Bool {
 pub fn Letter.number_problem(self) -> numbering.Problem? {
   claim (result is not none) == @has_unwritable_number()
 
-  first = try @page.first_number
+  first = try @setup.first_number
   for number in first..first + @pages.size {
-    _ = numbering.cells(@braille.value, number, @page.cells, @title_cells.size) catch problem {
+    _ = numbering.cells(@braille.value, number, @setup.cells, @title_cells.size) catch problem {
       return problem
     }
   }
@@ -562,7 +536,7 @@ pub fn Letter.number_problem(self) -> numbering.Problem? {
 
 // Whether the pages' running title has a character that the table lacks.
 pub fn Letter.has_missing_in_title(self) -> Bool {
-  claim result == any item in @page.title_items() { print.is_missing(@braille.value, item) }
+  claim result == any item in @setup.title_items() { print.is_missing(@braille.value, item) }
 
   @title_cells.any(cell => cell.origin is :missing)
 }
@@ -570,7 +544,7 @@ pub fn Letter.has_missing_in_title(self) -> Bool {
 // Whether the letter's text or its pages' title has this character, and the table doesn't.
 pub spec fn Letter.lacks(self, char: Char) -> Bool {
   @braille.character(char) is none
-    and (@page.title_items().any(item => item.char() == char) or any paragraph in @paragraphs {
+    and (@setup.title_items().any(item => item.char() == char) or any paragraph in @paragraphs {
       any item in paragraph.items { item.char() == char }
     })
 }
@@ -600,7 +574,7 @@ pub fn Letter.missing(self) -> Map<Char, Int> {
     }
   }
 
-  title = @page.title_items()
+  title = @setup.title_items()
   for done, item in title {
     invariant every char, _ in counts { @lacks(char) }
     invariant every paragraph in @paragraphs {

@@ -37,21 +37,21 @@ test "the counts follow the page size" {
   var letter = letter_of("and the people\n\nfor you")
   expect letter.cell_count() == 8 and letter.page_count() == 1
 
-  letter.set_page(PageSize { cells: 3, lines: 2 })
+  letter.set_up_pages(PageSetup { cells: 3, lines: 2 })
   expect lines_of(letter) == ["& !", "p", "", "= y"]
   expect letter.cell_count() == 7 and letter.page_count() == 2
 
-  letter.set_page(PageSize { cells: 3, lines: 3 })
+  letter.set_up_pages(PageSetup { cells: 3, lines: 3 })
   expect letter.page_count() == 2
 }
 
 test "a style is remembered while the page is too narrow for it" {
   var letter = styled(["Club news"])
   letter.set_format(0, Format { style: :heading })
-  letter.set_page(PageSize { cells: 9 })
+  letter.set_up_pages(PageSetup { cells: 9 })
   expect lines_of(letter) == [",club", "news"]
 
-  letter.set_page(PageSize { cells: 20 })
+  letter.set_up_pages(PageSetup { cells: 20 })
   expect lines_of(letter) == ["     ,club news"] and letter.cell_count() == 15
 }
 
@@ -70,7 +70,7 @@ test "every part of a split paragraph keeps its style, and only the first keeps 
 }
 
 test "paragraphs added at a heading's very end are plain" {
-  var letter = styled([each("hn:ab", "hn:"), "l:ab"], PageSize { cells: each(9, 20) })
+  var letter = styled([each("hn:ab", "hn:"), "l:ab"], PageSetup { cells: each(9, 20) })
   _ = letter.insert(letter.end(), "\n")
   _ = letter.insert(Position { at: letter.items(0).size }, "x\n\ny")
   expect formats_of(letter) == "hn p p l l"

@@ -3,8 +3,9 @@
 import json { Json }
 import ./bans
 import ./code { Code }
-import ./letter { Draft, Format, Height, Letter, PageSize, Title }
+import ./letter { Draft, Format, Letter }
 import ./numbering { FirstNumber }
+import ./page_setup { Height, PageSetup, Title }
 import ./print { Item }
 import ./wrap { Width }
 
@@ -31,7 +32,7 @@ pub proof fn reads_back(letter: Letter) {
   claim if encode(letter) returns file and decode(letter.braille, file) returns again {
     again.print() == letter.print()
       and again.formats() == letter.formats()
-      and again.page == letter.page
+      and again.setup == letter.setup
       and again.forbidden == letter.forbidden
   }
 
@@ -51,10 +52,10 @@ fn Saved.format(self, paragraph: Size) -> Format {
 }
 
 spec fn holds(saved: Saved, letter: Letter) -> Bool {
-  saved.cells_per_line == letter.page.cells
-    and saved.lines_per_page == letter.page.lines
-    and saved.first_page_number == letter.page.first_number
-    and (saved.running_title else "") == letter.page.title
+  saved.cells_per_line == letter.setup.cells
+    and saved.lines_per_page == letter.setup.lines
+    and saved.first_page_number == letter.setup.first_number
+    and (saved.running_title else "") == letter.setup.title
     and saved.forbidden_everywhere == letter.forbidden
     and saved.paragraphs.map(parts => parts.flat_map(part => items_in(part))) == letter.print()
     and every at, paragraph in letter.paragraphs { saved.format(at) == paragraph.format }
@@ -72,13 +73,13 @@ pub fn encode(letter: Letter) -> Text {
 
   formats = letter.paragraphs.map(paragraph => paragraph.format)
   json.encode(Saved {
-    cells_per_line: letter.page.cells,
-    lines_per_page: letter.page.lines,
+    cells_per_line: letter.setup.cells,
+    lines_per_page: letter.setup.lines,
     forbidden_everywhere: letter.forbidden,
     paragraphs: letter.paragraphs.map(paragraph => parts_of(paragraph.items)),
     formats: if letter.has_formats() { formats } else { none },
-    first_page_number: letter.page.first_number,
-    running_title: if letter.page.title.is_empty() { none } else { letter.page.title },
+    first_page_number: letter.setup.first_number,
+    running_title: if letter.setup.title.is_empty() { none } else { letter.setup.title },
   })
 }
 
@@ -93,7 +94,7 @@ pub fn decode(take braille: Frozen<Code>, contents: [u8]) -> Letter {
   }
 
   saved = json.decode_saved<Saved>(contents)
-  page = PageSize {
+  setup = PageSetup {
     cells: saved.cells_per_line,
     lines: saved.lines_per_page,
     first_number: saved.first_page_number,
@@ -105,7 +106,7 @@ pub fn decode(take braille: Frozen<Code>, contents: [u8]) -> Letter {
     format: saved.format(at),
   })
 
-  Letter(braille, page, saved.forbidden_everywhere, drafts)
+  Letter(braille, setup, saved.forbidden_everywhere, drafts)
 }
 
 fn parts_of(items: [Item]) -> List<Part> {

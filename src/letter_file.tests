@@ -26,7 +26,7 @@ test "so is one with styles, a new page and numbers" {
 test "so is one with a running title, whether or not it has numbers" {
   contents = each(sample, laid_out).trim_suffix("}") + `,"running_title":"Club news"}`
   letter = decode(Frozen.of(english), contents)
-  expect letter.page.title == "Club news" and encode(letter) == contents
+  expect letter.setup.title == "Club news" and encode(letter) == contents
   expect decode(Frozen.of(english), contents.replace("Club", " Club")) fails json.Error { .. }
 }
 
@@ -75,10 +75,16 @@ test "a letter with a ban on punctuation keeps its print and all of its settings
   expect letter.cell_count() == 30
 }
 
-test "any letter reads back the same" (page: PageSize, forbidden: List<Text>, drafts: List<Draft>) {
-  letter = Letter(Frozen.of(english), page, forbidden, drafts)
+test "any letter reads back the same" (
+  setup: PageSetup,
+  forbidden: List<Text>,
+  drafts: List<Draft>,
+) {
+  letter = Letter(Frozen.of(english), setup, forbidden, drafts)
   read = decode(letter.braille, encode(letter))
-  expect read.paragraphs == letter.paragraphs and read.page == page and read.forbidden == forbidden
+  expect read.paragraphs == letter.paragraphs
+    and read.setup == setup
+    and read.forbidden == forbidden
 }
 
 test "anything else is refused" {

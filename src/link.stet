@@ -123,7 +123,7 @@ fn locate(letter: Letter, spot: Spot) -> Location {
   at = letter.pages.find_where(each => number < each.next)
     else panic("the pages account for every line")
   page = letter.pages[at]
-  line = letter.page.number_lines() + min(number, page.to - 1) - page.from
+  line = letter.setup.number_lines() + min(number, page.to - 1) - page.from
   Location { place: PageLine { page: at, line }, is_left_out: number >= page.to }
 }
 
@@ -133,12 +133,12 @@ pub fn start_of(letter: Letter, place: PageLine) -> Spot? {
     match result {
       some(spot) => is_saved_at(pages, place, letter, spot)
       none => not (pages.get(place.page) is some(page)
-        and letter.page.number_lines() <= place.line < page.size)
+        and letter.setup.number_lines() <= place.line < page.size)
     }
   }
 
   page = try letter.pages.get(place.page)
-  line = place.line - letter.page.number_lines()
+  line = place.line - letter.setup.number_lines()
   if line < 0 or line >= page.size() { return none }
   line_start(letter, page.from + line)
 }
@@ -171,14 +171,14 @@ pub fn page_line(letter: Letter, spot: Spot) -> PageLine {
 // The start of the page's line of text that's nearest to this one, or none if there's no such page.
 pub fn nearest_line(letter: Letter, place: PageLine) -> Spot? {
   page = try letter.pages.get(place.page)
-  first = letter.page.number_lines()
+  first = letter.setup.number_lines()
   start_of(letter, PageLine { ..place, line: place.line.clamp(first, first + page.size() - 1) })
 }
 
 // The start of the line that's above or below the spot's on the pages, or none if there's none.
 pub fn adjacent_line(letter: Letter, spot: Spot, is_above: Bool) -> Spot? {
   PageLine { page, line } = page_line(letter, spot)
-  (step, edge) = if is_above { (-1, letter.page.lines - 1) } else { (1, 0) }
+  (step, edge) = if is_above { (-1, letter.setup.lines - 1) } else { (1, 0) }
   start_of(letter, PageLine { page, line: line + step })
     else nearest_line(letter, PageLine { page: page + step, line: edge })
 }

@@ -1,9 +1,10 @@
-import ./letter { PageSize }
+import ./letter
+import ./page_setup { PageSetup }
 import ./samples { letter_of }
 
 fn narrow(text: Str) -> Letter {
   var letter = letter_of(text)
-  letter.set_page(PageSize { cells: 5 })
+  letter.set_up_pages(PageSetup { cells: 5 })
   letter
 }
 

@@ -1,9 +1,9 @@
-import ./letter { Height, PageSize }
+import ./page_setup { Height, PageSetup }
 import ./samples { lines_of, styled }
 
 // Shows the pages with | between them, and / between their lines, which aren't indented.
 fn shown(paragraphs: [Str], lines: Height = 5, cells: Width = 20) -> Text {
-  letter = styled(paragraphs, PageSize { cells, lines })
+  letter = styled(paragraphs, PageSetup { cells, lines })
   all = lines_of(letter).map(line => Text(line.trim()))
   letter.pages.map(page => all[page.from..page.to].join("/")).join("|")
 }

@@ -93,7 +93,7 @@ fn banner_row(letter: Letter, page: Size) -> Int {
   letter.pages[..page].sum(each => rows_for(letter, each))
 }
 
-fn rows_for(letter: Letter, page: Page) -> Int { 1 + letter.page.number_lines() + page.size() }
+fn rows_for(letter: Letter, page: Page) -> Int { 1 + letter.setup.number_lines() + page.size() }
 
 // Each page begins with a banner that names it, and each line ends with its count of cells.
 pub fn draw_braille(edit frame: Frame, editor: Editor) {
@@ -121,7 +121,7 @@ pub fn draw_braille(edit frame: Frame, editor: Editor) {
     if row == 0 {
       banner = clip.cut("── Page {page + 1} of {letter.page_count()} ", frame.columns)
       frame.put(0, y, banner + "─".repeat(frame.columns), Style { color: :green })
-    } else if row == 1 and letter.page.page_number(page) is some(number) {
+    } else if row == 1 and letter.setup.page_number(page) is some(number) {
       draw_top_line(edit frame, letter, number, -left, y)
     } else {
       start = link.start_of(letter, PageLine { page, line: row - 1 }) else break
@@ -147,7 +147,7 @@ fn draw_count(edit frame: Frame, count: Int, width: Int, x: Int, y: Int) {
 }
 
 fn draw_top_line(edit frame: Frame, letter: Letter, number: Int, x: Int, y: Int) {
-  width = letter.page.cells
+  width = letter.setup.cells
   draw_blanks(edit frame, x, x + width, y)
   draw_count(edit frame, width, width, x, y)
   cells = numbering.cells(letter.braille.value, number, width) catch _ {
@@ -172,7 +172,7 @@ fn draw_running_title(edit frame: Frame, letter: Letter, room: Size, x: Int, y: 
 
 // `spot` is the caret's.
 fn draw_line(edit frame: Frame, editor: Editor, spot: Spot, start: Spot, x: Int, y: Int) {
-  (caret, width) = (editor.caret, editor.letter.page.cells)
+  (caret, width) = (editor.caret, editor.letter.setup.cells)
   line = link.line_at(editor.letter, start)
   draw_blanks(edit frame, x, x + line.indent, y)
   for at, cell in line.cells {

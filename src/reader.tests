@@ -3,9 +3,9 @@
 import random
 import unicode
 import ./dots
-import ./print { Item }
+import ./print
 import ./samples
-import ./tables { Entry, Style, Table }
+import ./tables { Entry, Table }
 import ./translate
 
 // One way to read the cells before `at`. `signs` leaves out the indicators.

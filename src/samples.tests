@@ -2,7 +2,8 @@
 import random
 import ./code { Code }
 import ./dots
-import ./letter { Format, Letter, PageSize }
+import ./letter { Format, Letter }
+import ./page_setup { PageSetup }
 import ./print { Item }
 import ./styles { Style }
 import ./table_file
@@ -26,8 +27,8 @@ pub fn letter_of(text: Str) -> Letter { Letter.of_text(Frozen.of(english), text)
 
 // A letter on pages of 20 cells by 5 lines. A paragraph that begins like "h:" has that key's style,
 // and one that begins like "n:" or "nh:" is marked.
-pub fn styled(paragraphs: [Str], page: PageSize = PageSize { cells: 20, lines: 5 }) -> Letter {
-  Letter(Frozen.of(english), page, [], paragraphs.map(text => {
+pub fn styled(paragraphs: [Str], setup: PageSetup = PageSetup { cells: 20, lines: 5 }) -> Letter {
+  Letter(Frozen.of(english), setup, [], paragraphs.map(text => {
     (keys, some(rest)) = text.cut(':') else return letter.Draft { items: marked(text) }
     style = Style.all.first_where(each => keys.chars.has(each.key)) else :plain
     letter.Draft { items: marked(rest), format: Format { style, is_marked: keys.has('n') } }
@@ -37,7 +38,7 @@ pub fn styled(paragraphs: [Str], page: PageSize = PageSize { cells: 20, lines: 5
 // Numbered from 9 with a running title, on pages of 20 cells by 3 lines. Unless it's given other
 // paragraphs, it has two pages.
 pub fn titled(title: Str, paragraphs: [Str] = ["one", "two", "six"]) -> Letter {
-  styled(paragraphs, PageSize { cells: 20, lines: 3, first_number: 9, title })
+  styled(paragraphs, PageSetup { cells: 20, lines: 3, first_number: 9, title })
 }
 
 // A small letter, with every kind of paragraph and page. Its print has only spaces and letters that
@@ -52,10 +53,10 @@ pub fn any_letter(seed: u64) -> Letter {
     drafts.push(letter.Draft { items: marked(text), format })
   }
 
-  var page = PageSize { cells: 2 + rng.below(24), lines: 1 + rng.below(8) }
-  if page.lines > 1 and rng.below(2) == 0 { page.first_number = [1, 8, 97, 9998][rng.below(4)] }
-  if rng.below(2) == 0 { page.title = ["aa", "ii  oo", "aiaiaia"][rng.below(3)] }
-  Letter(Frozen.of(english), page, [], drafts)
+  var setup = PageSetup { cells: 2 + rng.below(24), lines: 1 + rng.below(8) }
+  if setup.lines > 1 and rng.below(2) == 0 { setup.first_number = [1, 8, 97, 9998][rng.below(4)] }
+  if rng.below(2) == 0 { setup.title = ["aa", "ii  oo", "aiaiaia"][rng.below(3)] }
+  Letter(Frozen.of(english), setup, [], drafts)
 }
 
 // The letter's print, with | for a boundary and a line for each paragraph.

@@ -1,11 +1,11 @@
 // Turns a paragraph's print into braille cells, each of which says where it came from.
 part proofs/translate
 
-import ./code { Code, Contraction, Indicator, Place }
+import ./code { Code }
 import ./dots { Dots }
 import ./indicators
 import ./letter_signs
-import ./print { Item, Span }
+import ./print { Item }
 import ./tracing { Origin, Sign }
 import ./words
 

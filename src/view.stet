@@ -18,7 +18,7 @@ const min_print_columns = 30
 pub fn show(edit app: App) {
   ui.intercept_keys(event => is_rest_of_enter(edit app, event))
   ui.with_size((columns, _) => {
-    width = app.editor.letter.page.cells
+    width = app.editor.letter.setup.cells
     braille_columns = width + "│{width}".char_count() + 2  // with its counts and its border
     is_beside = columns - braille_columns >= min_print_columns
     if is_beside {
@@ -122,7 +122,7 @@ fn counts(letter: Letter, place: PageLine) -> Text {
   claim if emboss.brf(letter) returns file {
     result
       == "Page {place.page + 1} of {emboss.pages_in(file)}, "
-        + "line {place.line + 1} of {letter.page.lines} · "
+        + "line {place.line + 1} of {letter.setup.lines} · "
         + "{emboss.cells_in(file).with_noun("cell", "cells")} in all"
   }
 
@@ -134,7 +134,7 @@ fn counts(letter: Letter, place: PageLine) -> Text {
   }
 
   "Page {place.page + 1} of {letter.page_count()}, "
-    + "line {place.line + 1} of {letter.page.lines} · "
+    + "line {place.line + 1} of {letter.setup.lines} · "
     + "{cells} in all"
 }
 

@@ -1,7 +1,8 @@
 // A Session runs the view with no terminal.
 import ./dots { Dots }
-import ./letter { PageSize }
+import ./letter
 import ./letter_file
+import ./page_setup { PageSetup }
 import ./samples { any_letter, english_table, letter_of, lines_of, print_of, styled, titled }
 import ./table_file
 
@@ -56,7 +57,7 @@ test "an indent is drawn and counted, and the cursor and the light skip it" {
 
 test "page breaks are drawn between the right lines" {
   var letter = letter_of("a\ni\no")
-  letter.set_page(PageSize { cells: 20, lines: 2 })
+  letter.set_up_pages(PageSetup { cells: 20, lines: 2 })
   var app = App(letter)
   rows = frame_after(edit app, "").text().lines()
   expect rows[1].contains("Page 1 of 2") and rows[3].contains("⠊")
@@ -99,22 +100,22 @@ test "the screen shows pages that end early" {
 }
 
 test "in a blank paragraph that's left out, the caret is at the end of the page before" {
-  page = PageSize { cells: 20, lines: 3, first_number: 1 }
-  var ended = App(styled(["one", "two", ""], page))
+  setup = PageSetup { cells: 20, lines: 3, first_number: 1 }
+  var ended = App(styled(["one", "two", ""], setup))
   frame = frame_after(edit ended, "")
   expect frame.text().contains("Page 1 of 1, line 3 of 3 · 25 cells") and frame.cursor == (1, 3)
   expect frame.runs()[4].any(run => run.style.reverse)
   expect frame_after(edit ended, "\t").cursor == (59, 4)
   expect frame_after(edit ended, "a").text().contains("Page 2 of 2, line 2 of 3 · 46 cells")
 
-  var marked = App(styled(["one", "two", "", "n:six"], page))
+  var marked = App(styled(["one", "two", "", "n:six"], setup))
   screen = frame_after(edit marked, "\x1b[A").text()
   expect screen.contains("Page 1 of 2, line 3 of 3 · 48 cells")
   expect braille_rows(screen) == rows_for(emboss.brf(marked.editor.letter).utf8_lossy())
 }
 
 test "a page's number is drawn and counted, in the indicators' colour" {
-  var app = App(styled(["one", "two"], PageSize { cells: 3, lines: 2, first_number: 98 }))
+  var app = App(styled(["one", "two"], PageSetup { cells: 3, lines: 2, first_number: 98 }))
   frame = frame_after(edit app, "")
   expect braille_rows(frame.text()) == ["Pa│", "⠼⠊⠓│3│", "⠐⠕│2│", "Pa│", "⠼⠊⠊│3│", "⠞⠺⠕│3│"]
   expect frame.runs()[2].any(run => run.text == "⠼⠊⠓" and run.style.color == :yellow)
@@ -122,7 +123,7 @@ test "a page's number is drawn and counted, in the indicators' colour" {
 }
 
 test "the screen says so if a number can't be written" {
-  var app = App(styled(["one", "two"], PageSize { cells: 3, lines: 2, first_number: 99 }))
+  var app = App(styled(["one", "two"], PageSetup { cells: 3, lines: 2, first_number: 99 }))
   screen = frame_after(edit app, "").text()
   expect screen.contains("page number 100 is wider than the page") and screen.contains("?│3│")
 }
@@ -156,8 +157,8 @@ test "the screen says so if the title is too long for a page, and shows where" {
 }
 
 test "a title never hides a number, or the mark for one that can't be written" {
-  page = PageSize { cells: 3, lines: 2, first_number: 99, title: "aa" }
-  var app = App(styled(["one", "two"], page))
+  setup = PageSetup { cells: 3, lines: 2, first_number: 99, title: "aa" }
+  var app = App(styled(["one", "two"], setup))
   rows = braille_rows(frame_after(edit app, "").text())
   expect rows[1] == "⠼⠊⠊│3│" and rows[4] == "⠁…?│3│"
 }
@@ -172,7 +173,7 @@ test "the screen shows the lines, page breaks and counts of the saved file" (
 ) {
   parts = keys.first_items(20).map(key => ["aaaaa", "B", "7", " ", "\n", "day", "é", ". "][key % 8])
   var letter = letter_of(parts.join(""))
-  letter.set_page(PageSize { cells: cells + 13, lines })
+  letter.set_up_pages(PageSetup { cells: cells + 13, lines })
   file = emboss.brf(letter).utf8_lossy()
   var app = App(letter)
   screen = frame_after(edit app, "", (80, if is_tall { 60 } else { 16 })).text()
@@ -195,7 +196,7 @@ test "wherever the caret is in a styled letter, the screen shows the saved pages
 ) {
   // A narrower pane would cut its pages' banners short.
   var letter = any_letter(seed)
-  letter.set_page(PageSize { ..letter.page, cells: letter.page.cells + 12 })
+  letter.set_up_pages(PageSetup { ..letter.setup, cells: letter.setup.cells + 12 })
   all = rows_for(emboss.brf(letter).utf8_lossy())
   var app = App(letter)
   keys = "\t" + "\x1b[A".repeat(ups % 16)
@@ -233,7 +234,7 @@ test "so are a title's, and Ctrl-N says where they are once the text has none" {
 }
 
 test "a title that isn't written has nothing to report" {
-  var app = App(styled(["one"], PageSize { cells: 20, title: "€".repeat(30) }))
+  var app = App(styled(["one"], PageSetup { cells: 20, title: "€".repeat(30) }))
   screen = frame_after(edit app, "").text()
   expect not screen.contains("Not in the table") and not screen.contains("can't be saved")
   expect frame_after(edit app, "\x0e").text().contains("Every character is in the table.")
@@ -314,8 +315,8 @@ fn rows_at_width(app: App, columns: Int) -> List<Text> {
 
 test "at any width, a number is whole or isn't shown, and an explanation that's cut ends in …" {
   last: Str = each("braille", "You’ll", "Together", "4", "€", "a|", "")
-  page = PageSize { cells: each(12, 40), lines: 1 }
-  app = App(styled(List<Str>.filled(233, "aaaaaaaaaaa") + [last], page))
+  setup = PageSetup { cells: each(12, 40), lines: 1 }
+  app = App(styled(List<Str>.filled(233, "aaaaaaaaaaa") + [last], setup))
   wide = rows_at_width(app, 200)
   whole = numbers_in(wide.join("\n"))
   for columns in 1..100 {
@@ -518,7 +519,7 @@ test "n sets or clears the mark, and a style leaves it alone" {
 }
 
 test "Enter and then Backspace at the start of a marked paragraph keep its mark" {
-  var app = App(styled(["one", "two"], PageSize { cells: 20, lines: 3 }))
+  var app = App(styled(["one", "two"], PageSetup { cells: 20, lines: 3 }))
   _ = frame_after(edit app, "{style_key}n{home}\r\x7f")
   expect emboss.brf(app.editor.letter) == "\"O\r\n\x0cTWO\r\n\x0c"
 }
@@ -606,7 +607,7 @@ test "a title is put into braille as a paragraph is, without the spaces at its e
     (20, paste("one\r\ntwo\n"), `"O·TWO············#A`),
     (20, "on\ne", `"O················#A`),
   )
-  var app = App(styled(["one"], PageSize { cells, lines: 3, first_number: 1 }))
+  var app = App(styled(["one"], PageSetup { cells, lines: 3, first_number: 1 }))
   _ = frame_after(edit app, title_keys(title) + "\r")
   expect top_lines(app) == [expected]
 }
@@ -614,7 +615,7 @@ test "a title is put into braille as a paragraph is, without the spaces at its e
 test "Ctrl-B and Ctrl-F mark nothing in the title's field" {
   var app = App(titled(""))
   _ = frame_after(edit app, title_keys("dish\x02\x06") + "\r")
-  expect app.editor.letter.page.title == "dish" and print_of(app.editor.letter) == "one\ntwo\nsix"
+  expect app.editor.letter.setup.title == "dish" and print_of(app.editor.letter) == "one\ntwo\nsix"
 }
 
 test "a title is one undo step with the rest of its dialog" {
@@ -639,7 +640,7 @@ test "any title is accepted, and moves no line" (title: Text, seed: u64) {
   expect app.dialog is :closed
     and after.pages == before.pages
     and lines_of(after) == lines_of(before)
-  expect after.page == PageSize { ..before.page, title: after.page.title }
+  expect after.setup == PageSetup { ..before.setup, title: after.setup.title }
 }
 
 test "a page that's wider than the screen scrolls to the caret" {
@@ -650,7 +651,8 @@ test "a page that's wider than the screen scrolls to the caret" {
 
 test "the cells of very wide numbered pages are still counted" {
   var app =
-    App(styled(List.filled(128, "n:"), PageSize { cells: 1 << 56, lines: 2, first_number: 1 }))
+    App(styled(List.filled(128, "n:"), PageSetup { cells: 1 << 56, lines: 2, first_number: 1 }))
+
   expect frame_after(edit app, "").text().contains("9223372036854775808 cells in all")
 }
 
