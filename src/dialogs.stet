@@ -5,12 +5,12 @@ import ./app { App, PageForm }
 import ./bans { Scope }
 import ./choices { Choice }
 import ./dots
-import ./letter { Format }
 import ./numbering { FirstNumber }
 import ./page_setup { Height, PageSetup }
 import ./panes
 import ./print
 import ./styles { Style }
+import ./typesetting { Format }
 import ./wrap { Width }
 
 pub fn show(edit app: App) {

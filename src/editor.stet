@@ -1,11 +1,12 @@
 // A letter with a caret in it. This module knows nothing about keys or drawing.
 import ./bans { Scope }
 import ./choices
-import ./letter { Format, Letter, Position }
+import ./letter { Letter, Position }
 import ./link { PageLine, Spot }
 import ./page_setup { PageSetup }
 import ./print
 import ./print_rows
+import ./typesetting { Format }
 
 pub type Move = left | right | up | down | home | end | page_up | page_down | first | last
 

@@ -1,5 +1,5 @@
-import ./letter { Draft }
 import ./samples { any_letter, letter_of, lines_of, print_of, styled }
+import ./typesetting { Draft }
 
 fn editor_after(text: Str, moves: [Move]) -> Editor {
   var editor = Editor(letter_of(text))

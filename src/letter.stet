@@ -2,132 +2,16 @@
 import unicode
 import ./bans
 import ./code { Code }
-import ./dots
 import ./numbering
 import ./page_setup { PageSetup }
 import ./paging { Page }
 import ./print { Item, Span }
-import ./styles { Line, Style }
+import ./styles { Line }
 import ./translate { Cell }
-import ./wrap { Width }
+import ./typesetting { Draft, Format, Paragraph }
 
 // The gap before an item of a paragraph, or at the paragraph's end.
 pub data Position { paragraph: Size = 0, at: Size = 0 }
-
-// How a paragraph is laid out. One that's marked starts a new page.
-pub data Format { style: Style = :plain, is_marked: Bool = false }
-
-// All of a paragraph but its braille.
-pub data Draft { items: List<Item>, format: Format = Format {} }
-
-// `missing` has the position of each item that the table lacks. A blank paragraph raises no dot.
-pub type Paragraph {
-  pub readonly items: List<Item>,
-  pub readonly format: Format,
-  pub readonly lines: List<Line>,
-  pub readonly missing: List<Size>,
-  pub readonly is_blank: Bool,
-}
-  claim @lines.size > 0
-
-pub spec fn Paragraph.has_missing_cell(self) -> Bool {
-  any line in @lines {
-    any cell in line.cells { cell.origin is :missing }
-  }
-}
-
-// Whether it lists the characters that the table lacks, and has a cell for one just if there are
-// any.
-spec fn Paragraph.marks_missing(self, braille: Code) -> Bool {
-  every at in @missing { at < @items.size and print.is_missing(braille, @items[at]) }
-    and every at, item in @items {
-      if print.is_missing(braille, item) { @missing.has(at) }
-    }
-    and @has_missing_cell() == (@missing.size > 0)
-}
-
-fn typeset(
-  take items: List<Item>,
-  format: Format,
-  braille: Code,
-  forbidden: [Text],
-  width: Width,
-) -> Paragraph {
-  claim result.items == old items and result.format == format
-  claim every line in result.lines {
-    every cell in line.cells {
-      cell.origin is :indicator(:continuation)
-        or translate.is_traced(braille, old items, forbidden, cell)
-    }
-  }
-
-  // The lines hold all of the translation.
-  claim result.lines.flat_map(line => line.cells.filter(wrap.is_text))
-    == translate.paragraph(braille, old items, forbidden).filter(wrap.is_text)
-
-  claim result.lines == styles.lines(
-    translate.paragraph(braille, old items, forbidden),
-    format.style,
-    width,
-    braille.indicator(:continuation)[0],
-  )
-
-  claim every line in result.lines { line.width() <= width }
-  claim result.marks_missing(braille)
-
-  cells = translate.paragraph(braille, items, forbidden)
-  lines = styles.lines(cells, format.style, width, braille.indicator(:continuation)[0])
-  missing = missing_in(cells)
-  prove every line in lines {
-    every cell in line.cells {
-      cell.origin is :indicator(:continuation)
-        or translate.is_traced(braille, items, forbidden, cell)
-    }
-  }
-
-  // The layout adds no missing cell of its own.
-  prove every line in lines {
-    every cell in line.cells {
-      if cell.origin is :missing { missing.has(cell.from) }
-    }
-  }
-
-  // A missing character's cell isn't a space, so it can't be dropped where a line ends.
-  proof styles.keeps_text(lines, cells)
-
-  // It's therefore still in one of the lines.
-  prove every cell in cells {
-    if cell.origin is :missing {
-      any line in lines {
-        any each in line.cells { each.origin is :missing }
-      }
-    }
-  }
-
-  prove if missing.size > 0 {
-    any cell in cells { cell.origin is :missing and cell.from == missing[0] }
-  }
-
-  is_blank = missing.is_empty() and cells.all(cell => cell.dots == dots.blank)
-  Paragraph { items, format, lines, missing, is_blank }
-}
-
-fn missing_in(cells: [Cell]) -> List<Size> {
-  claim every cell in cells {
-    if cell.origin is :missing { result.has(cell.from) }
-  }
-
-  claim every at in result {
-    any cell in cells { cell.origin is :missing and cell.from == at }
-  }
-
-  var missing = List<Size>()
-  for cell in cells {
-    if cell.origin is :missing { missing.push(cell.from) }
-  }
-
-  missing
-}
 
 // `forbidden` names the contractions that are forbidden everywhere. Paragraphs are shared between
 // copies of a letter, since the screen copies it for every key and undo keeps earlier ones.
@@ -148,8 +32,9 @@ pub type Letter {
 
   // No edit leaves a paragraph's braille out of date.
   claim every paragraph in @paragraphs {
-    paragraph.value
-      == typeset(paragraph.items, paragraph.format, @braille.value, @forbidden, @setup.cells)
+    paragraph.value == typesetting.typeset(
+      paragraph.items, paragraph.format, @braille.value, @forbidden, @setup.cells,
+    )
   }
 
   // No edit leaves a ban on punctuation, which could carry it to another word.
@@ -214,7 +99,9 @@ pub fn Letter.new(
   var paragraphs = List<Frozen<Paragraph>>()
   for draft in take drafts {
     items = bans.moved_to_letters(braille.value, draft.items)
-    paragraphs.push(Frozen.of(typeset(items, draft.format, braille.value, forbidden, setup.cells)))
+    paragraphs.push(
+      Frozen.of(typesetting.typeset(items, draft.format, braille.value, forbidden, setup.cells))
+    )
   }
 
   title_cells = Frozen.of(translate.paragraph(braille.value, setup.title_items(), forbidden))
@@ -254,7 +141,7 @@ fn Letter.typeset(self, take items: List<Item>, format: Format) -> Frozen<Paragr
   claim result.value.marks_missing(@braille.value)
   claim every line in result.lines { line.width() <= @setup.cells }
 
-  Frozen.of(typeset(items, format, @braille.value, @forbidden, @setup.cells))
+  Frozen.of(typesetting.typeset(items, format, @braille.value, @forbidden, @setup.cells))
 }
 
 fn Letter.set_paragraph(edit self, paragraph: Size, take items: List<Item>, format: Format) {

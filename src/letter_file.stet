@@ -3,10 +3,11 @@
 import json { Json }
 import ./bans
 import ./code { Code }
-import ./letter { Draft, Format, Letter }
+import ./letter { Letter }
 import ./numbering { FirstNumber }
 import ./page_setup { Height, PageSetup, Title }
 import ./print { Item }
+import ./typesetting { Draft, Format }
 import ./wrap { Width }
 
 // `forbidding` is text in which the listed contractions are forbidden.

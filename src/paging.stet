@@ -1,8 +1,8 @@
 // Breaks a letter's lines into pages.
 part proofs/paging
 
-import ./letter { Paragraph }
 import ./styles
+import ./typesetting { Paragraph }
 import ./wrap { Width }
 
 // A page has the lines `from..to`, which are counted through the whole letter. The lines `to..next`

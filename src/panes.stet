@@ -4,7 +4,7 @@ import ./bans
 import ./clip
 import ./dots
 import ./editor { Editor }
-import ./letter { Format, Letter }
+import ./letter { Letter }
 import ./link { PageLine, Spot }
 import ./numbering
 import ./paging { Page }
@@ -12,6 +12,7 @@ import ./print { Span }
 import ./print_rows
 import ./tracing { Origin }
 import ./translate { Cell }
+import ./typesetting { Format }
 
 pub const muted = Style { dim: true }
 pub const alarm = Style { color: :red, bold: true }

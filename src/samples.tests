@@ -2,12 +2,13 @@
 import random
 import ./code { Code }
 import ./dots
-import ./letter { Format, Letter }
+import ./letter { Letter }
 import ./page_setup { PageSetup }
 import ./print { Item }
 import ./styles { Style }
 import ./table_file
 import ./translate { Cell }
+import ./typesetting { Draft, Format }
 
 pub const english_table: Str = embed "../examples/english.table"
 
@@ -29,9 +30,9 @@ pub fn letter_of(text: Str) -> Letter { Letter.of_text(Frozen.of(english), text)
 // and one that begins like "n:" or "nh:" is marked.
 pub fn styled(paragraphs: [Str], setup: PageSetup = PageSetup { cells: 20, lines: 5 }) -> Letter {
   Letter(Frozen.of(english), setup, [], paragraphs.map(text => {
-    (keys, some(rest)) = text.cut(':') else return letter.Draft { items: marked(text) }
+    (keys, some(rest)) = text.cut(':') else return Draft { items: marked(text) }
     style = Style.all.first_where(each => keys.chars.has(each.key)) else :plain
-    letter.Draft { items: marked(rest), format: Format { style, is_marked: keys.has('n') } }
+    Draft { items: marked(rest), format: Format { style, is_marked: keys.has('n') } }
   }))
 }
 
@@ -44,13 +45,14 @@ pub fn titled(title: Str, paragraphs: [Str] = ["one", "two", "six"]) -> Letter {
 // A small letter, with every kind of paragraph and page. Its print has only spaces and letters that
 // are never contracted, and so have one cell each.
 pub fn any_letter(seed: u64) -> Letter {
-  var rng = random.new(seed), drafts = List<letter.Draft>()
+  var rng = random.new(seed), drafts = List<Draft>()
   pieces = [" ", "   ", "aa ", "ii", "oo aa", "aiaiaiaia"]
   for _ in 0..rng.below(17) {
     var text = ""
     for _ in 0..rng.below(5) { text.add(pieces[rng.below(pieces.size)]) }
     format = Format { style: Style.all[rng.below(Style.all.size)], is_marked: rng.below(8) == 0 }
-    drafts.push(letter.Draft { items: marked(text), format })
+
+    drafts.push(Draft { items: marked(text), format })
   }
 
   var setup = PageSetup { cells: 2 + rng.below(24), lines: 1 + rng.below(8) }
