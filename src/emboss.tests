@@ -1,4 +1,3 @@
-import ./letter
 import ./page_setup { PageSetup }
 import ./samples { english_table, letter_of, styled, titled }
 import ./table_file

@@ -1,4 +1,3 @@
-import ./letter
 import ./page_setup { PageSetup }
 import ./samples { letter_of }
 

@@ -1,6 +1,6 @@
 // A Session runs the view with no terminal.
 import ./dots { Dots }
-import ./letter
+import ./letter { Position }
 import ./letter_file
 import ./page_setup { PageSetup }
 import ./samples { any_letter, english_table, letter_of, lines_of, print_of, styled, titled }
@@ -145,7 +145,7 @@ test "the caret skips the title" {
   var app = App(titled("Club news"))
   expect frame_after(edit app, "\t" + home).cursor == (56, 7)
   expect frame_after(edit app, each("\x1b[A", left + home)).cursor == (56, 4)
-  expect app.editor.caret == letter.Position { paragraph: 1 }
+  expect app.editor.caret == Position { paragraph: 1 }
 }
 
 test "the screen says so if the title is too long for a page, and shows where" {
