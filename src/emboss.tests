@@ -1,5 +1,5 @@
 import ./page_setup { PageSetup }
-import ./samples { english_table, letter_of, styled, titled }
+import ./samples { english_table, letter_of, lines_of, styled, titled }
 import ./table_file
 
 test "lines and pages end where the page size says" {
@@ -76,6 +76,11 @@ test "a last paragraph of no-break spaces is left out, but not if the table lack
   lacking = styled(["one", "two", spaces], PageSetup { lines: 2 })
   expect lacking.missing() == Map.of_pairs([('\u{a0}', 2)])
   expect brf(lacking) fails MissingCharacters {}
+}
+
+test "no-break spaces that are too many for a line are left out with their continuation sign" {
+  letter = with_no_break_spaces("one\ntwo\n" + "\u{a0}".repeat(41))
+  expect lines_of(letter)[2] == " ".repeat(39) + `"` and saved(letter) == [[`"O`, "TWO"]]
 }
 
 test "a last paragraph of a single dot gets its own sheet" {

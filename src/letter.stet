@@ -58,6 +58,9 @@ pub type Letter {
     @setup.lines - @setup.number_lines(),
   )
 
+  // No edit leaves a dot or a missing character out of the pages.
+  claim paging.leave_out_only_blanks(@pages, @paragraphs.flat_map(each => each.lines))
+
   // No edit hides a character that the table lacks.
   claim every paragraph in @paragraphs { paragraph.value.marks_missing(@braille.value) }
   claim @title_cells.any(cell => cell.origin is :missing)

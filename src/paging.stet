@@ -1,7 +1,7 @@
 // Breaks a letter's lines into pages.
 part proofs/paging
 
-import ./styles
+import ./styles { Line }
 import ./typesetting { Paragraph }
 import ./wrap { Width }
 
@@ -37,6 +37,12 @@ spec fn is_heading(paragraph: Paragraph, width: Int) -> Bool {
 data Slot { is_marked: Bool, opens_heading: Bool, leads_on: Bool, is_gap: Bool }
   where not (is_gap and (is_marked or opens_heading))
 
+spec fn are_gaps_blank(slots: [Slot], lines: [Line]) -> Bool {
+  slots.size == lines.size and every at, slot in slots {
+    if slot.is_gap { typesetting.is_blank_line(lines[at]) }
+  }
+}
+
 // Whether the slots from `from` on are those of a paragraph's first `count` lines.
 spec fn are_slots_of(
   slots: [Slot],
@@ -68,15 +74,21 @@ spec fn are_slots(slots: [Slot], paragraphs: [Frozen<Paragraph>], count: Int, wi
 fn slots_of(paragraphs: [Frozen<Paragraph>], width: Width) -> List<Slot> {
   claim result.size == paragraphs.flat_map(each => each.lines).size
   claim are_slots(result, paragraphs, paragraphs.size, width)
+  claim are_gaps_blank(result, paragraphs.flat_map(each => each.lines))
 
   var slots = List<Slot>()
   for done, paragraph in paragraphs {
     invariant slots.size == first_line(paragraphs, done)
       and are_slots(slots, paragraphs, done, width)
+    invariant are_gaps_blank(slots, paragraphs[..done].flat_map(each => each.lines))
 
     acts_as_heading = paragraph.format.style.at_width(width) is :heading and not paragraph.is_blank
     for at in 0..paragraph.lines.size {
       invariant are_slots_of(slots, first_line(paragraphs, done), at, paragraph.value, width)
+      invariant are_gaps_blank(
+        slots,
+        paragraphs[..done].flat_map(each => each.lines) + paragraph.lines[..at],
+      )
 
       slots.push(Slot {
         is_marked: at == 0 and paragraph.format.is_marked,
@@ -194,6 +206,15 @@ spec fn are_kept(all: [Page], first: Int, count: Int) -> Bool {
   every page in all { max(page.to, first) >= min(page.next, first + count) }
 }
 
+// Whether every line that's left out has no dot and no missing character.
+pub spec fn leave_out_only_blanks(all: [Page], lines: [Line]) -> Bool {
+  every page in all {
+    every at in page.to..page.next {
+      lines.get(at) is some(line) and typesetting.is_blank_line(line)
+    }
+  }
+}
+
 // A page has `room` for that many lines of text.
 pub fn pages(paragraphs: [Frozen<Paragraph>], width: Width, room: Size) -> List<Page> {
   require room >= 1
@@ -219,6 +240,9 @@ pub fn pages(paragraphs: [Frozen<Paragraph>], width: Width, room: Size) -> List<
       are_kept(result, first_line(paragraphs, at), paragraph.lines.size)
     }
   }
+
+  // Whatever a paragraph is taken for, the reader misses nothing in a line that's left out.
+  claim leave_out_only_blanks(result, paragraphs.flat_map(each => each.lines))
 
   // A marked paragraph is first on its page.
   claim every at, paragraph in paragraphs {

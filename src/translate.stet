@@ -64,6 +64,9 @@ pub fn paragraph(braille: Code, items: [Item], forbidden: [Text]) -> List<Cell> 
     only_a_separator_is_blank(braille, items, forbidden, cell)
   }
 
+  // Only the layout adds a continuation sign.
+  claim every cell in result { cell.origin is not :indicator(:continuation) }
+
   // A contraction never crosses a boundary.
   claim every cell in result {
     if cell.origin is :contraction(_) {

@@ -12,7 +12,20 @@ pub data Format { style: Style = :plain, is_marked: Bool = false }
 // All of a paragraph but its braille.
 pub data Draft { items: List<Item>, format: Format = Format {} }
 
-// `missing` has the position of each item that the table lacks. A blank paragraph raises no dot.
+// Whether a cell has no dot, and doesn't hold the place of a missing character.
+spec fn is_blank_cell(cell: Cell) -> Bool {
+  cell.dots == dots.blank and cell.origin is not :missing
+}
+
+// Whether a line has no dot and no missing character. A continuation sign doesn't count, since a
+// run of no-break spaces that's longer than a line is divided like any word.
+pub spec fn is_blank_line(line: Line) -> Bool {
+  every cell in line.cells {
+    is_blank_cell(cell) or cell.origin is :indicator(:continuation)
+  }
+}
+
+// `missing` has the position of each item that the table lacks.
 pub type Paragraph {
   pub readonly items: List<Item>,
   pub readonly format: Format,
@@ -21,6 +34,7 @@ pub type Paragraph {
   pub readonly is_blank: Bool,
 }
   claim @lines.size > 0
+  claim @is_blank == every line in @lines { is_blank_line(line) }
 
 pub spec fn Paragraph.has_missing_cell(self) -> Bool {
   any line in @lines {
@@ -66,6 +80,10 @@ pub fn typeset(
 
   claim every line in result.lines { line.width() <= width }
   claim result.marks_missing(braille)
+
+  // It's blank just if its print raises no dot and has no missing character.
+  claim result.is_blank
+    == every cell in translate.paragraph(braille, old items, forbidden) { is_blank_cell(cell) }
 
   cells = translate.paragraph(braille, items, forbidden)
   lines = styles.lines(cells, format.style, width, braille.indicator(:continuation)[0])
