@@ -166,13 +166,17 @@ pub fn after_deleting(braille: Code, items: [Item], at: Size, seam: Size?) -> Li
   rest
 }
 
+// Whether these have the same characters and boundaries, whatever bans they hold.
+pub spec fn is_same_print(first: [Item], second: [Item]) -> Bool {
+  first.size == second.size and every at, item in first { item.char() == second[at].char() }
+}
+
 // An older letter, or one that was saved with another table, may have bans on other characters than
 // letters. This moves each to its word's letters, or drops it if there are none.
 pub fn moved_to_letters(braille: Code, take items: List<Item>) -> List<Item> {
   claim are_on_letters(braille, result)
   claim if are_on_letters(braille, old items) { result == old items }
-  claim result.size == (old items).size
-    and every at, item in result { item.char() == (old items)[at].char() }
+  claim is_same_print(result, old items)
 
   if items.all(item => item.bans().is_empty() or can_hold_ban(braille, item)) { return items }
 

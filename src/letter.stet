@@ -89,6 +89,9 @@ pub fn Letter.new(
     result.print() == given.map(draft => draft.items)
   }
 
+  // Even if some bans have to be moved, nothing else differs.
+  claim result.paragraphs.size == given.size
+    and every at, draft in given { bans.is_same_print(result.items(at), draft.items) }
   claim result.formats() == given.map(draft => draft.format)
 
   if drafts.is_empty() { drafts.push(Draft { items: [] }) }

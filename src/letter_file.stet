@@ -52,14 +52,30 @@ fn Saved.format(self, paragraph: Size) -> Format {
   if @formats is some(formats) { formats[paragraph] } else { Format {} }
 }
 
-spec fn holds(saved: Saved, letter: Letter) -> Bool {
+spec fn Saved.print(self) -> [List<Item>] {
+  @paragraphs.map(parts => parts.flat_map(part => items_in(part)))
+}
+
+spec fn holds_settings(saved: Saved, letter: Letter) -> Bool {
   saved.cells_per_line == letter.setup.cells
     and saved.lines_per_page == letter.setup.lines
     and saved.first_page_number == letter.setup.first_number
     and (saved.running_title else "") == letter.setup.title
     and saved.forbidden_everywhere == letter.forbidden
-    and saved.paragraphs.map(parts => parts.flat_map(part => items_in(part))) == letter.print()
-    and every at, paragraph in letter.paragraphs { saved.format(at) == paragraph.format }
+}
+
+// Whether the two differ in nothing but the bans in their words.
+spec fn holds_but_for_bans(saved: Saved, letter: Letter) -> Bool {
+  holds_settings(saved, letter)
+    and saved.paragraphs.size == letter.paragraphs.size
+    and every at, paragraph in letter.paragraphs {
+      bans.is_same_print(paragraph.items, saved.print()[at])
+        and saved.format(at) == paragraph.format
+    }
+}
+
+spec fn holds(saved: Saved, letter: Letter) -> Bool {
+  holds_but_for_bans(saved, letter) and saved.print() == letter.print()
 }
 
 // A ban on anything but a letter is moved as the letter is opened.
@@ -86,11 +102,15 @@ pub fn encode(letter: Letter) -> Text {
 
 pub fn decode(take braille: Frozen<Code>, contents: [u8]) -> Letter {
   claim every saved: Saved {
-    if json.spells(contents, saved) {
+    if json.spells(contents, saved) { succeeds and holds_settings(saved, result) }
+  }
+
+  // Only its bans may differ from the file's, and only if one of those isn't on a letter.
+  claim every saved: Saved {
+    if json.spells(contents, saved) and not saved.paragraphs.is_empty() {
       succeeds
-        and (saved.paragraphs.is_empty()
-          or has_stray_ban(saved, result.braille.value)
-          or holds(saved, result))
+        and holds_but_for_bans(saved, result)
+        and (has_stray_ban(saved, result.braille.value) or holds(saved, result))
     }
   }
 
@@ -107,7 +127,19 @@ pub fn decode(take braille: Frozen<Code>, contents: [u8]) -> Letter {
     format: saved.format(at),
   })
 
-  Letter(braille, setup, saved.forbidden_everywhere, drafts)
+  spec read = saved
+  prove drafts.map(draft => draft.items) == read.print()
+  letter = Letter(braille, setup, saved.forbidden_everywhere, drafts)
+  prove if not read.paragraphs.is_empty() {
+    every at, paragraph in letter.paragraphs { read.format(at) == paragraph.format }
+  }
+
+  prove if not read.paragraphs.is_empty() { holds_but_for_bans(read, letter) }
+  prove if not read.paragraphs.is_empty() and not has_stray_ban(read, letter.braille.value) {
+    read.print() == letter.print()
+  }
+
+  letter
 }
 
 fn parts_of(items: [Item]) -> List<Part> {
