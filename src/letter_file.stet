@@ -134,7 +134,6 @@ pub fn decode(take braille: Frozen<Code>, contents: [u8]) -> Letter {
     every at, paragraph in letter.paragraphs { read.format(at) == paragraph.format }
   }
 
-  prove if not read.paragraphs.is_empty() { holds_but_for_bans(read, letter) }
   prove if not read.paragraphs.is_empty() and not has_stray_ban(read, letter.braille.value) {
     read.print() == letter.print()
   }

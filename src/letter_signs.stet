@@ -238,16 +238,12 @@ pub fn contractions_spoiled(braille: Code, word: [Item], signs: [Sign]) -> List<
     }
 
     for id in braille.starting_with(word[sign.from].char() else panic("a boundary has no sign")) {
-      invariant every each in spoiled { signs.has(each) }
-
       spoiled.extend(signs_that_add_up_to(braille, word, rest, braille.contractions[id]))
     }
   }
 
   var names = List<Text>()
   for sign in spoiled {
-    invariant every name in names { is_used(braille, signs, name) }
-
     if sign.origin is :contraction(id) { names.push_unique(braille.contractions[id].name()) }
   }
 

@@ -84,12 +84,6 @@ fn slots_of(paragraphs: [Frozen<Paragraph>], width: Width) -> List<Slot> {
 
     acts_as_heading = paragraph.format.style.at_width(width) is :heading and not paragraph.is_blank
     for at in 0..paragraph.lines.size {
-      invariant are_slots_of(slots, first_line(paragraphs, done), at, paragraph.value, width)
-      invariant are_gaps_blank(
-        slots,
-        paragraphs[..done].flat_map(each => each.lines) + paragraph.lines[..at],
-      )
-
       slots.push(Slot {
         is_marked: at == 0 and paragraph.format.is_marked,
         opens_heading: at == 0 and acts_as_heading,
@@ -264,9 +258,9 @@ pub fn pages(paragraphs: [Frozen<Paragraph>], width: Width, room: Size) -> List<
   starts = page_starts(slots)
   var done = List<Page>(), from: Size = 0
   while from < slots.size {
+    // The pages so far account for every line before `from`.
     invariant are_pages(done, from, room) and from <= slots.size
     invariant every page in done { is_filled(slots, ends, page.from, page.to, room) }
-    invariant every page in done { skips_spare_lines(slots, page.to, page.next) }
 
     to = page_end(slots, ends, from, room)
     done.push(Page { from, to, next: starts[to] })

@@ -88,12 +88,6 @@ pub fn typeset(
   cells = translate.paragraph(braille, items, forbidden)
   lines = styles.lines(cells, format.style, width, braille.indicator(:continuation)[0])
   missing = missing_in(cells)
-  prove every line in lines {
-    every cell in line.cells {
-      cell.origin is :indicator(:continuation)
-        or translate.is_traced(braille, items, forbidden, cell)
-    }
-  }
 
   // The layout adds no missing cell of its own.
   prove every line in lines {

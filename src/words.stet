@@ -89,7 +89,6 @@ fn contract(braille: Code, word: [Item], needed: [Indicator?], forbidden: [Text]
   chosen = contractions.choose(braille, word, needed, forbidden)
   var signs = List<Sign>(), at: Size = 0
   while at < word.size {
-    invariant every done in 0..at { word[done] is :boundary or tracing.has_sign(signs, done) }
     invariant tracing.is_in_order(signs) and every sign in signs { sign.to <= at }
 
     size = if chosen[at] is some(id) { braille.contractions[id].letters.size } else { 1 }

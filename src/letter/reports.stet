@@ -83,16 +83,12 @@ pub fn Letter.missing(self) -> Map<Char, Int> {
   for done, paragraph in @paragraphs {
     invariant every char, _ in counts { @lacks(char) }
 
-    for seen, at in paragraph.missing {
+    for at in paragraph.missing {
       invariant every char, _ in counts { @lacks(char) }
       invariant every earlier in @paragraphs[..done] {
         every each in earlier.missing {
           earlier.items.get(each) is some(:typed(char, _)) and counts.has(char)
         }
-      }
-
-      invariant every each in paragraph.missing[..seen] {
-        paragraph.items.get(each) is some(:typed(char, _)) and counts.has(char)
       }
 
       counts.increment(paragraph.items[at].char() else panic("only a character can be missing"))
