@@ -6,11 +6,13 @@ import server/scenarios {
   wait, write_file,
 }
 import ./emboss
+import ./keyboard {
+  backspace, clear_field, ctrl_c, delete, enter_setup, escape, fill_page_dialog, mark_boundary,
+  next_missing, open_contractions, open_page_dialog, open_styles, quit, redo, save_pages, undo,
+}
 import ./samples { english, english_table, letter_of }
 
 const arguments = "letter --table t --pages out"
-const save_pages = "\x13"
-const quit = "\x11"
 
 fn with_machine(story: fn()) {
   scenarios.run(main, autostart: false, files: [("t", english_table)], story)
@@ -70,10 +72,10 @@ test "it says so if there's no terminal" with scenarios {
 test "a letter is kept with its marks, however the program is left" with scenarios {
   with_machine(() => {
     first = start()
-    press(first, "mis\x02hap other\x06e\r", "mis¦hap other")
+    press(first, "mis{mark_boundary}hap other{open_contractions}e\r", "mis¦hap other")
     match each(0..4) {
       0 => first.type_text(quit)
-      1 => first.type_text("\x03")
+      1 => first.type_text(ctrl_c)
       2 => first.signal(:term)
       else => {
         wait(2s)
@@ -143,7 +145,7 @@ test "Ctrl-S in a copy with no edits says that another copy has changed the lett
   with_machine(() => {
     write_file("letter", letter_file.encode(letter_of("Meet on 3 July")))
     (first, second) = (start(), start())
-    press(first, "\x7f".repeat(6) + "4 July", "Meet on 4 July")
+    press(first, backspace.repeat(6) + "4 July", "Meet on 4 July")
     finish(first)
 
     press(second, save_pages, changed_warning)
@@ -217,7 +219,7 @@ test "if the last save fails, the letter is printed and the exit code is 1" with
     press(app, "one", "The letter isn't saved")
     match each(0..3) {
       0 => app.type_text(quit)
-      1 => app.type_text("\x03")
+      1 => app.type_text(ctrl_c)
       else => app.signal(each(:term, :hup, :int))
     }
 
@@ -254,8 +256,8 @@ test "pages aren't saved while a character is missing" with scenarios {
     app = start()
     press(app, "5€" + save_pages, "The pages weren't saved: some characters aren't in the table")
     expect read_file("out") is none
-    press(app, "\x0e", "€ (U+20AC) isn't in the table")
-    press(app, "\x1b[3~" + save_pages, "· pages saved")
+    press(app, next_missing, "€ (U+20AC) isn't in the table")
+    press(app, delete + save_pages, "· pages saved")
     finish(app)
   })
 }
@@ -356,7 +358,7 @@ test "the letter is saved during steady typing, and while a dialog is open" with
     }
 
     expect read_file("letter") is some(typed) and typed.contains("aaaaaa")
-    press(app, " other\x06e", "forbidden everywhere")
+    press(app, " other{open_contractions}e", "forbidden everywhere")
     wait(1500ms)
     expect read_file("letter") is some(saved) and saved.contains(`"forbidden_everywhere":["the"]`)
   })
@@ -366,16 +368,16 @@ test "Ctrl-Z takes back a choice while its dialog is open, and Ctrl-Y makes it a
     with scenarios {
   with_machine(() => {
     app = start()
-    press(app, "other\x06w", "forbidden in this word")
-    press(app, "\x1a", "the          ⠮     used")
-    press(app, "\x19", "forbidden in this word")
+    press(app, "other{open_contractions}w", "forbidden in this word")
+    press(app, undo, "the          ⠮     used")
+    press(app, redo, "forbidden in this word")
   })
 }
 
 test "Ctrl-S closes the list of contractions, and saves what was chosen there" with scenarios {
   with_machine(() => {
     app = start()
-    press(app, "dish\x06w", "forbidden in this word")
+    press(app, "dish{open_contractions}w", "forbidden in this word")
     press(app, save_pages, "· pages saved")
     expect read_file("out") == "DI%\r\n\x0c" and not screen(app).contains("Contractions in")
     finish(app)
@@ -386,11 +388,11 @@ test "a style makes the saved pages old, and Ctrl-S and Ctrl-Q work in its dialo
   with_machine(() => {
     first = start()
     press(first, "hi\rho" + save_pages, "· pages saved")
-    press(first, "\x14" + each("b", "l", "h", "a", "n"), "saved pages are old")
-    press(first, "\x14" + save_pages, "· pages saved")
+    press(first, open_styles + each("b", "l", "h", "a", "n"), "saved pages are old")
+    press(first, open_styles + save_pages, "· pages saved")
     expect not screen(first).contains("Style of")
     pages = read_file("out")
-    first.type_text("\x14")
+    first.type_text(open_styles)
     finish(first)
 
     write_file("out", "")
@@ -401,16 +403,17 @@ test "a style makes the saved pages old, and Ctrl-S and Ctrl-Q work in its dialo
   })
 }
 
-// These keys open the page size's dialog and clear its first field.
-const change_width = "\x10\x15"
-
 test "Ctrl-S accepts a page size first, and saves nothing if that's refused" with scenarios {
   with_machine(() => {
     app = start()
-    press(app, "a".repeat(35) + change_width + "1" + save_pages, "A page needs at least 2 cells")
+    press(
+      app,
+      "a".repeat(35) + fill_page_dialog(cells: "1") + save_pages,
+      "A page needs at least 2 cells",
+    )
     expect read_file("out") is none and screen(app).contains("Page size")
 
-    press(app, "\x1532" + save_pages, "· pages saved")
+    press(app, "{clear_field}32" + save_pages, "· pages saved")
     expect read_file("out") == "A".repeat(31) + "\"\r\nAAAA\r\n\x0c"
     expect not screen(app).contains("Page size")
     finish(app)
@@ -425,25 +428,21 @@ test "pages aren't saved while a number can't be written" with scenarios {
     )
     write_file("t", english_table.replace("digit 8", eight))
     app = start()
-    press(app, "one\rtwo{change_width}3\t\x152\t{first}\r", "can't be saved: {reason}")
+    press(app, "one\rtwo" + enter_setup("3", "2", first), "can't be saved: {reason}")
     press(app, save_pages, "weren't saved: {reason}")
     expect read_file("out") is none
 
-    press(app, "\x10\t\t\x1596" + save_pages, "· pages saved")
+    press(app, fill_page_dialog(first_number: "96") + save_pages, "· pages saved")
     expect read_file("out") == "#IF\r\n\"O\r\n\x0c#IG\r\nTWO\r\n\x0c"
     finish(app)
   })
 }
 
 // These keys type three paragraphs, on pages of 20 cells by 3 lines with numbers and a title.
-const club_news = "one\rtwo\rsix{change_width}20\t\x153\t9\tClub news\r"
+const club_news: Text = "one\rtwo\rsix" + enter_setup("20", "3", "9", "Club news")
 
 const club_news_pages =
   ",CLUB NEWS        #I\r\n\"O\r\nTWO\r\n\x0c,CLUB NEWS       #AJ\r\nSIX\r\n\x0c"
-
-// These open the page size's dialog, and clear the first page number or the title.
-const change_number = "\x10\t\t\x15"
-const change_title = "\x10\t\t\t\x15"
 
 test "a running title is on the saved pages, and is kept with the letter" with scenarios {
   with_machine(() => {
@@ -454,7 +453,7 @@ test "a running title is on the saved pages, and is kept with the letter" with s
 
     write_file("out", "")
     second = start()
-    press(second, "\x10", "Running title      Club news")
+    press(second, open_page_dialog, "Running title      Club news")
     press(second, save_pages, "48 cells in all · pages saved")
     expect read_file("out") == club_news_pages
     finish(second)
@@ -464,12 +463,16 @@ test "a running title is on the saved pages, and is kept with the letter" with s
 test "a title is remembered while the pages have no numbers" with scenarios {
   with_machine(() => {
     first = start()
-    press(first, club_news + change_number + "\r" + save_pages, " 8 cells in all · pages saved")
+    press(
+      first,
+      club_news + enter_setup(first_number: "") + save_pages,
+      " 8 cells in all · pages saved",
+    )
     expect read_file("out") == "\"O\r\nTWO\r\nSIX\r\n\x0c"
     finish(first)
 
     second = start()
-    press(second, change_number + "9\r" + save_pages, "48 cells in all · pages saved")
+    press(second, enter_setup(first_number: "9") + save_pages, "48 cells in all · pages saved")
     expect read_file("out") == club_news_pages
     finish(second)
   })
@@ -480,17 +483,17 @@ test "a new title makes the saved pages old and can be undone, and Esc drops one
     (club, plan) = ("⠠⠉⠇⠥⠃\u{2800}⠝⠑⠺⠎", "⠠⠏⠇⠁⠝\u{2800}⠰⠠⠃")
     app = start()
     press(app, club_news + save_pages, "· pages saved")
-    press(app, change_title + "Plan B\r", "saved pages are old")
-    press(app, "\x1a", club)
+    press(app, enter_setup(title: "Plan B"), "saved pages are old")
+    press(app, undo, club)
     expect screen(app).count(club) == 2
 
-    press(app, "\x19", plan)
+    press(app, redo, plan)
     expect screen(app).count(plan) == 2
 
     press(app, save_pages, "· pages saved")
     before = screen(app)
-    press(app, change_title + "Another", "Another")
-    app.type_text("\x1b")
+    press(app, fill_page_dialog(title: "Another"), "Another")
+    app.type_text(escape)
     expect becomes_true(5s, () => screen(app) == before)
     finish(app)
   })
@@ -504,7 +507,7 @@ test "pages aren't saved while their title can't be written" with scenarios {
     )
     app = start()
     press(app, club_news + save_pages, "· pages saved")
-    press(app, change_title + title + save_pages, "weren't saved: {reason}")
+    press(app, fill_page_dialog(title: title) + save_pages, "weren't saved: {reason}")
     expect read_file("out") == club_news_pages and screen(app).contains("saved pages are old")
     finish(app)
     expect read_file("letter") is some(saved) and saved.contains(title)
@@ -514,7 +517,9 @@ test "pages aren't saved while their title can't be written" with scenarios {
 test "Ctrl-Q in a dialog saves the letter, without a size that wasn't accepted" with scenarios {
   with_machine(() => {
     app = start()
-    app.type_text("dish\x06e" + each("", "\r" + change_width + each("32", "1")))
+    app.type_text(
+      "dish{open_contractions}e" + each("", "\r" + fill_page_dialog(cells: each("32", "1")))
+    )
     finish(app)
     expect read_file("letter") is some(saved)
       and saved.contains(`"cells_per_line":40`)
@@ -524,7 +529,7 @@ test "Ctrl-Q in a dialog saves the letter, without a size that wasn't accepted" 
 
 // Ctrl with each letter, apart from the two that end the program.
 fn staying_keys() -> List<Text> {
-  List.filled_by(26, at => "{Char(u8(at + 1))}").filter(key => key != "\x03" and key != quit)
+  List.filled_by(26, at => "{Char(u8(at + 1))}").filter(key => key != ctrl_c and key != quit)
 }
 
 test "wherever a key leads, Ctrl-S saves the letter's pages and Ctrl-Q quits" with scenarios {
@@ -548,7 +553,7 @@ test "no two keys but Ctrl-C and Ctrl-Q lead out of the editor" with scenarios {
     app = start()
     first = each(keys)
     for second in keys {
-      app.type_text("other" + first + second + "\x1b")
+      app.type_text("other" + first + second + escape)
       wait(100ms)
       expect not app.terminal_output().contains(leave_full_screen)
     }

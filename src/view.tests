@@ -1,15 +1,15 @@
 // A Session runs the view with no terminal.
 import ./dots { Dots }
+import ./keyboard {
+  backspace, ctrl_h, ctrl_home, delete, down, end, enter_setup, escape, fill_page_dialog,
+  forbid_here, home, left, mark_boundary, next_missing, open_contractions, open_page_dialog,
+  open_styles, page_down, page_up, paste, redo, right, undo, up,
+}
 import ./letter { Position }
 import ./letter_file
 import ./page_setup { PageSetup }
 import ./samples { any_letter, english_table, letter_of, lines_of, print_of, styled, titled }
 import ./table_file
-
-const left = "\x1b[D"
-const down = "\x1b[B"
-const home = "\x1b[H"
-const end = "\x1b[F"
 
 fn frame_after(edit app: App, keys: Str, size: (Int, Int) = (80, 24)) -> tui.Frame {
   var session = ui.Session.new(size)
@@ -42,7 +42,7 @@ test "Tab takes the cursor to the linked cell" {
 }
 
 test "a boundary is shown in the print, and undoes the contraction" {
-  screen = screen_of("mishap" + left.repeat(3) + "\x02")
+  screen = screen_of("mishap" + left.repeat(3) + mark_boundary)
   expect screen.contains("mis¦hap") and screen.contains("⠍⠊⠎⠓⠁⠏")
 }
 
@@ -52,7 +52,7 @@ test "an indent is drawn and counted, and the cursor and the light skip it" {
   expect frame.text().contains("│" + "\u{2800}".repeat(9) + "⠁⠁         │11│")
   expect frame.cursor == (65, 2)
   expect frame.text().contains("A space that's dropped where the paragraph starts.")
-  expect ui.highlighted_text(frame_after(edit app, "\x1b[C")).lines() == ["a", "⠁"]
+  expect ui.highlighted_text(frame_after(edit app, right)).lines() == ["a", "⠁"]
 }
 
 test "page breaks are drawn between the right lines" {
@@ -109,7 +109,7 @@ test "in a blank paragraph that's left out, the caret is at the end of the page 
   expect frame_after(edit ended, "a").text().contains("Page 2 of 2, line 2 of 3 · 46 cells")
 
   var marked = App(styled(["one", "two", "", "n:six"], setup))
-  screen = frame_after(edit marked, "\x1b[A").text()
+  screen = frame_after(edit marked, up).text()
   expect screen.contains("Page 1 of 2, line 3 of 3 · 48 cells")
   expect braille_rows(screen) == rows_for(emboss.brf(marked.editor.letter).utf8_lossy())
 }
@@ -130,7 +130,7 @@ test "the screen says so if a number can't be written" {
 
 test "a running title is drawn on each page in its cells' colours, and is never lit up" {
   var app = App(titled("The €", ["the", "two", "six"]))
-  frame = frame_after(edit app, "\x1b[1;5H")
+  frame = frame_after(edit app, ctrl_home)
   for y in [2, 6] {
     runs = frame.runs()[y]
     expect runs.any(run => run.text == "⠠" and run.style.color == :yellow)
@@ -144,7 +144,7 @@ test "a running title is drawn on each page in its cells' colours, and is never 
 test "the caret skips the title" {
   var app = App(titled("Club news"))
   expect frame_after(edit app, "\t" + home).cursor == (56, 7)
-  expect frame_after(edit app, each("\x1b[A", left + home)).cursor == (56, 4)
+  expect frame_after(edit app, each(up, left + home)).cursor == (56, 4)
   expect app.editor.caret == Position { paragraph: 1 }
 }
 
@@ -199,7 +199,7 @@ test "wherever the caret is in a styled letter, the screen shows the saved pages
   letter.set_up_pages(PageSetup { ..letter.setup, cells: letter.setup.cells + 12 })
   all = rows_for(emboss.brf(letter).utf8_lossy())
   var app = App(letter)
-  keys = "\t" + "\x1b[A".repeat(ups % 16)
+  keys = "\t" + up.repeat(ups % 16)
   frame = frame_after(edit app, keys, (80, 16))
   (_, y) = frame.cursor else panic("the caret is in view")
 
@@ -220,29 +220,31 @@ test "both panes scroll to the caret, and stack on a narrow screen" {
 }
 
 test "missing characters are reported" {
-  screen = screen_of("a€€ \x1b[200~\t\x1b[201~")
+  screen = screen_of("a€€ " + paste("\t"))
   expect screen.contains("Not in the table: € (U+20AC) ×2, □ (U+0009) ×1")
     and screen.contains("⠁??")
-  expect screen_of("a\x0e").contains("Every character is in the table.")
+  expect screen_of("a{next_missing}").contains("Every character is in the table.")
 }
 
 test "so are a title's, and Ctrl-N says where they are once the text has none" {
   var app = App(titled("5€ ☃", ["€", "two", "six"]))
   expect frame_after(edit app, "").text().contains("table: € (U+20AC) ×2, ☃ (U+2603) ×1")
-  expect frame_after(edit app, "\x0e").text().contains("€ (U+20AC) isn't in the table")
-  expect frame_after(edit app, "\x1b[3~\x0e").text().contains("The running title has a character")
+  expect frame_after(edit app, next_missing).text().contains("€ (U+20AC) isn't in the table")
+  expect frame_after(edit app, "{delete}{next_missing}")
+    .text()
+    .contains("The running title has a character")
 }
 
 test "a title that isn't written has nothing to report" {
   var app = App(styled(["one"], PageSetup { cells: 20, title: "€".repeat(30) }))
   screen = frame_after(edit app, "").text()
   expect not screen.contains("Not in the table") and not screen.contains("can't be saved")
-  expect frame_after(edit app, "\x0e").text().contains("Every character is in the table.")
+  expect frame_after(edit app, next_missing).text().contains("Every character is in the table.")
 }
 
 test "a paste goes in as text" {
   var app = App(letter_of(""))
-  _ = frame_after(edit app, "\x1b[200~one\rtwo\x1b[201~!")
+  _ = frame_after(edit app, paste("one\rtwo") + "!")
   expect print_of(app.editor.letter) == "one\ntwo!"
 }
 
@@ -257,17 +259,17 @@ test "a line feed starts a paragraph, and so does CR LF" {
 }
 
 test "a CR LF that closes a dialog starts no paragraph" {
-  expect print_after("other" + each("\x06", "\x10") + "\r\ns") == "others"
+  expect print_after("other" + each(open_contractions, open_page_dialog) + "\r\ns") == "others"
 }
 
 test "Ctrl-H does what Backspace does" {
-  expect print_after("one\ntwo\r\ncats\x08") == "one\ntwo\ncat"
-  expect lines_after("aaa aaa\x10\x08\r") == ["aaa", "aaa"]
+  expect print_after("one\ntwo\r\ncats{ctrl_h}") == "one\ntwo\ncat"
+  expect lines_after("aaa aaa{open_page_dialog}{ctrl_h}\r") == ["aaa", "aaa"]
 }
 
 test "any typing gives its print, however the terminal sends Enter and Backspace" (keys: List<u8>) {
   sent = keys.first_items(40)
-    .map(key => ["a", "b", "\r", "\n", "\r\n", "\x7f", "\x08"][key % 7])
+    .map(key => ["a", "b", "\r", "\n", "\r\n", backspace, ctrl_h][key % 7])
     .join("")
   var expected = ""
   for char in sent.replace("\r\n", "\n").replace("\r", "\n").chars {
@@ -342,7 +344,7 @@ test "everything that the caret can be on is explained" {
     ("é", "dots 45-34-15 “é”"),
     ("a ", "dots 0       a space"),
     ("☃", "☃ (U+2603) isn't in the table"),
-    ("a\x02", "A boundary"),
+    ("a{mark_boundary}", "A boundary"),
     ("a".repeat(40) + " ", "A space that's dropped"),
     ("a".repeat(41) + left.repeat(3), "continuation sign"),
   )
@@ -364,25 +366,25 @@ fn lines_after(keys: Str) -> List<Text> {
 }
 
 test "Ctrl-F lists a word's contractions, and whether each is used" {
-  screen = screen_of("other\x06")
+  screen = screen_of("other{open_contractions}")
   expect screen.contains("Contractions in “other”")
   expect screen.contains("the          ⠮     used")
     and screen.contains("th           ⠹     not used")
-  expect screen_of("a\x06").contains("There are none here.")
+  expect screen_of("a{open_contractions}").contains("There are none here.")
 }
 
 test "w forbids a contraction in one word, and e everywhere" {
-  expect lines_after("other other\x06w\r other") == ["o!r o?] o!r"]
-  expect lines_after("other other\x06e\r other") == ["o?] o?] o?]"]
-  expect lines_after("other\x06w" + down + "w") == ["oth]"]
-  expect lines_after("other\x06wewe") == ["o!r"]
-  expect screen_of("other\x06we").contains("forbidden in this word and everywhere")
+  expect lines_after("other other{forbid_here} other") == ["o!r o?] o!r"]
+  expect lines_after("other other{open_contractions}e\r other") == ["o?] o?] o?]"]
+  expect lines_after("other{open_contractions}w" + down + "w") == ["oth]"]
+  expect lines_after("other{open_contractions}wewe") == ["o!r"]
+  expect screen_of("other{open_contractions}we").contains("forbidden in this word and everywhere")
 }
 
 test "a ban covers both apostrophes, and can be lifted from either" {
   expect lines_after("it's it’s") == ["x's x's"]
 
-  from_second = "it's it’s" + home + "\x06e\r" + end + "\x06"
+  from_second = "it's it’s" + home + "{open_contractions}e\r" + end + open_contractions
   expect lines_after(from_second) == ["it's it's"]
   expect screen_of(from_second).contains("it’s         ⠭⠄⠎   forbidden everywhere")
   expect screen_of(from_second).count("forbidden everywhere") == 1
@@ -395,7 +397,7 @@ test "a word whose start could be contracted alone is listed as used, and can be
     english_table.replace("can         14                  word", "can 14 word joined")
   )
   var app = App(Letter.of_text(Frozen.of(own), "I can't"))
-  expect frame_after(edit app, "\x06").text().contains("can't        ⠉⠄⠞   used")
+  expect frame_after(edit app, open_contractions).text().contains("can't        ⠉⠄⠞   used")
 
   _ = frame_after(edit app, down + each("w", "e") + "\r come")
   expect lines_of(app.editor.letter) == [",i can't come"]
@@ -403,15 +405,10 @@ test "a word whose start could be contracted alone is listed as used, and can be
 
 test "a ban in one word outlasts a change of apostrophe" {
   (first, second) = each(("'", "’"), ("’", "'"))
-  changed = "it{first}s\x06w\r" + left + "\x7f{second}\x06"
+  changed = "it{first}s{forbid_here}" + left + "{backspace}{second}{open_contractions}"
   expect lines_after(changed) == ["it's"] and lines_after(changed + "w") == ["x's"]
   expect screen_of(changed).count("forbidden in this word") == 1
 }
-
-const delete = "\x1b[3~"
-
-// These keys forbid the first contraction that's listed, in the caret's word.
-const forbid_here = "\x06w\r"
 
 // Types each run of keys after opening the letter again.
 fn lines_after_sittings(sittings: [Str]) -> List<Text> {
@@ -457,17 +454,17 @@ test "in a word that's split, a ban stays with the letters that it was made on" 
 }
 
 test "a word that's deleted along with its space leaves no ban to the next, even after an undo" {
-  joined = "dish" + forbid_here + " display" + left.repeat(7) + "\x7f"
-  expect lines_after(joined + each("", "\x7f" + undo) + "\x7f".repeat(4)) == ["4play"]
+  joined = "dish" + forbid_here + " display" + left.repeat(7) + backspace
+  expect lines_after(joined + each("", backspace + undo) + backspace.repeat(4)) == ["4play"]
 }
 
 test "two words that are joined and then corrected are one word" {
-  joined = "dish" + forbid_here + " es" + left.repeat(2) + "\x7f"
+  joined = "dish" + forbid_here + " es" + left.repeat(2) + backspace
   expect lines_after(joined + home + delete.repeat(4) + "Dish") == [",di%es"]
 }
 
 test "two words that are joined have the bans of both" {
-  joined = "dish" + forbid_here + " thing" + forbid_here + left.repeat(5) + "\x7f"
+  joined = "dish" + forbid_here + " thing" + forbid_here + left.repeat(5) + backspace
   expect lines_after(joined) == ["di%th+"] and lines_after_sittings([joined]) == ["di%th+"]
   expect lines_after("dishthing") == ["4h?+"]
 }
@@ -479,12 +476,10 @@ test "a letter that the table lacks keeps its word's ban, and a sign that it lac
 }
 
 test "a contraction can be allowed again from outside any word" {
-  expect screen_of("other\x06e\r \x06").contains("Forbidden contractions")
-  expect lines_after("other\x06e\r \x06we") == ["o!r "]
+  expect screen_of("other{open_contractions}e\r {open_contractions}")
+    .contains("Forbidden contractions")
+  expect lines_after("other{open_contractions}e\r {open_contractions}we") == ["o!r "]
 }
-
-const style_key = "\x14"
-const undo = "\x1a"
 
 fn lines_at_20_cells(keys: Str) -> List<Text> {
   var app = App(styled([""]))
@@ -493,34 +488,36 @@ fn lines_at_20_cells(keys: Str) -> List<Text> {
 }
 
 test "Ctrl-T and one key set a style, which lasts through Enter and Backspace" {
-  typed = "Club news{style_key}h\rHello"
+  typed = "Club news{open_styles}h\rHello"
   expect lines_at_20_cells(typed) == ["     ,club news", ",hello"]
-  expect lines_at_20_cells(typed + "{style_key}a") == ["     ,club news", "  ,hello"]
+  expect lines_at_20_cells(typed + "{open_styles}a") == ["     ,club news", "  ,hello"]
 
   split = typed + left.repeat(11) + "\r"
   expect lines_at_20_cells(split) == ["       ,club", "        news", ",hello"]
-  expect lines_at_20_cells(split + "\x7f") == ["     ,club news", ",hello"]
-  expect lines_at_20_cells("\rClub{style_key}h{home}\x7f") == ["       ,club"]
+  expect lines_at_20_cells(split + backspace) == ["     ,club news", ",hello"]
+  expect lines_at_20_cells("\rClub{open_styles}h{home}{backspace}") == ["       ,club"]
 }
 
 test "each key of the styles' dialog acts once and closes it, and can be undone" {
   word = "a".repeat(12)
   (key, first, second) = each(("p", 0, 0), ("b", 2, 0), ("l", 0, 2), ("h", 4, 4), ("a", 2, 0))
-  keys = "{word} {word}{style_key}{key}"
+  keys = "{word} {word}{open_styles}{key}"
   expect lines_at_20_cells(keys) == [" ".repeat(first) + word, " ".repeat(second) + word]
   expect not screen_of(keys).contains("Style of")
-  expect lines_at_20_cells(keys + "{style_key}h{style_key}p" + undo) == ["    {word}", "    {word}"]
+  expect lines_at_20_cells(keys + "{open_styles}h{open_styles}p" + undo)
+    == ["    {word}", "    {word}"]
 }
 
 test "n sets or clears the mark, and a style leaves it alone" {
-  expect screen_of("a\ri{style_key}n{style_key}b").contains("Page 2 of 2, line 1 of 25 · 4 cells")
-  expect screen_of("a\ri{style_key}b{style_key}n{style_key}n")
+  expect screen_of("a\ri{open_styles}n{open_styles}b")
+    .contains("Page 2 of 2, line 1 of 25 · 4 cells")
+  expect screen_of("a\ri{open_styles}b{open_styles}n{open_styles}n")
     .contains("Page 1 of 1, line 2 of 25 · 4 cells")
 }
 
 test "Enter and then Backspace at the start of a marked paragraph keep its mark" {
   var app = App(styled(["one", "two"], PageSetup { cells: 20, lines: 3 }))
-  _ = frame_after(edit app, "{style_key}n{home}\r\x7f")
+  _ = frame_after(edit app, "{open_styles}n{home}\r{backspace}")
   expect emboss.brf(app.editor.letter) == "\"O\r\n\x0cTWO\r\n\x0c"
 }
 
@@ -537,60 +534,54 @@ test "the print shows each paragraph's style and mark" {
 test "the caret moves by the rows that are drawn beside the tags" {
   var app = App(styled(["b:" + "a".repeat(60)]))
   expect frame_after(edit app, "").cursor == (15, 2)
-  expect frame_after(edit app, "\x1b[A").cursor == (15, 1)
+  expect frame_after(edit app, up).cursor == (15, 1)
 }
 
 test "other keys do nothing in the styles' dialog, and Esc cancels it" {
-  keys = "a" + style_key + each("x", "\r", "\x7f", undo, "\x1b[200~hb\x1b[201~")
+  keys = "a" + open_styles + each("x", "\r", backspace, undo, paste("hb"))
   expect screen_of(keys).contains("p  plain (as it is now)") and lines_after(keys) == ["a"]
-  expect not screen_of(keys + "\x1b").contains("Style of") and lines_after(keys + "\x1b") == ["a"]
+  expect not screen_of(keys + escape).contains("Style of") and lines_after(keys + escape) == ["a"]
 }
 
-// The keys that open the page's dialog and fill it in. Ctrl-U clears a field.
-fn page_keys(cells: Str, lines: Str) -> Text { "\x10\x15{cells}\t\x15{lines}\r" }
-
 test "Ctrl-P changes the page size" {
-  screen = screen_of("aaa aaa aaa" + page_keys("4", "2"))
+  screen = screen_of("aaa aaa aaa" + enter_setup("4", "2"))
   expect screen.contains("Page 2 of 2, line 1 of 2 · 9 cells") and not screen.contains("Page size")
-  expect lines_after("aaa aaa\x10\x154\x1b") == ["aaa aaa"]
+  expect lines_after("aaa aaa" + fill_page_dialog(cells: "4") + escape) == ["aaa aaa"]
 }
 
 test "a page size that can't be is refused" {
   (cells, lines) = each(("1", "25"), ("40", "0"), ("", "25"), ("-4", "x"), ("9".repeat(19), "1"))
-  screen = screen_of(page_keys(cells, lines))
+  screen = screen_of(enter_setup(cells, lines))
   expect screen.contains("at least 2 cells") and screen.contains("line 1 of 25")
 }
 
-// The keys that open the page's dialog and fill in its third field.
-fn number_keys(first: Str) -> Text { "\x10\t\t\x15{first}\r" }
-
 test "the first page number is set in the same dialog, as one undo step" {
   var app = App(styled(["one", "two", "h:Club news", "", "ten"]))
-  numbered = frame_after(edit app, "\x1b[A\x1b[A" + number_keys("9")).text()
+  numbered = frame_after(edit app, "{up}{up}" + enter_setup(first_number: "9")).text()
   expect numbered.contains("Page 2 of 2, line 2 of 5 · 62 cells")
   expect frame_after(edit app, undo).text().contains("Page 1 of 1, line 3 of 5 · 22 cells")
 }
 
 test "the number is kept when the size changes, until it's cleared" {
-  keys = number_keys(each("1", " 9999 ")) + page_keys("10", "2")
+  keys = enter_setup(first_number: each("1", " 9999 ")) + enter_setup("10", "2")
   expect screen_of(keys).contains("line 2 of 2 · 10 cells")
-  expect screen_of(keys + number_keys(each("", " "))).contains("line 1 of 2 · 0 cells")
+  expect screen_of(keys + enter_setup(first_number: each("", " ")))
+    .contains("line 1 of 2 · 0 cells")
 }
 
 test "a first number that can't be is refused" {
-  screen = screen_of(number_keys(each("0", "10000", "x", "-1", "1.5", "9".repeat(20))))
+  screen =
+    screen_of(enter_setup(first_number: each("0", "10000", "x", "-1", "1.5", "9".repeat(20))))
   expect screen.contains("has to be 1 to 9999, or empty.") and screen.contains("line 1 of 25")
 }
 
 test "so is any number with 1 line to a page" {
-  keys = each(page_keys("40", "1") + number_keys("1"), number_keys("1") + page_keys("40", "1"))
+  keys = each(
+    enter_setup("40", "1") + enter_setup(first_number: "1"),
+    enter_setup(first_number: "1") + enter_setup("40", "1"),
+  )
   expect screen_of(keys).contains("A numbered page needs at least 2 lines.")
 }
-
-// The keys that open the page's dialog and fill in its fourth field, without accepting it.
-fn title_keys(title: Str) -> Text { "\x10\t\t\t\x15{title}" }
-
-fn paste(text: Str) -> Text { "\x1b[200~{text}\x1b[201~" }
 
 // The saved pages' top lines, with · for a blank cell.
 fn top_lines(app: App) -> List<Text> {
@@ -608,19 +599,19 @@ test "a title is put into braille as a paragraph is, without the spaces at its e
     (20, "on\ne", `"O················#A`),
   )
   var app = App(styled(["one"], PageSetup { cells, lines: 3, first_number: 1 }))
-  _ = frame_after(edit app, title_keys(title) + "\r")
+  _ = frame_after(edit app, enter_setup(title: title))
   expect top_lines(app) == [expected]
 }
 
 test "Ctrl-B and Ctrl-F mark nothing in the title's field" {
   var app = App(titled(""))
-  _ = frame_after(edit app, title_keys("dish\x02\x06") + "\r")
+  _ = frame_after(edit app, enter_setup(title: "dish{mark_boundary}{open_contractions}"))
   expect app.editor.letter.setup.title == "dish" and print_of(app.editor.letter) == "one\ntwo\nsix"
 }
 
 test "a title is one undo step with the rest of its dialog" {
   var app = App(titled("Club news"))
-  _ = frame_after(edit app, "\x10\x1510\t\t\x151\t\x15Plan\r")
+  _ = frame_after(edit app, enter_setup(cells: "10", first_number: "1", title: "Plan"))
   expect top_lines(app) == [",PLAN···#A", ",PLAN···#B"]
 
   _ = frame_after(edit app, undo)
@@ -628,14 +619,14 @@ test "a title is one undo step with the rest of its dialog" {
 }
 
 test "a title stays in the dialog while another field is refused" {
-  screen = screen_of("\x10\t\t0\tClub news\r")
+  screen = screen_of(enter_setup(first_number: "0", title: "Club news"))
   expect screen.contains("has to be 1 to 9999") and screen.contains("Running title      Club news")
 }
 
 test "any title is accepted, and moves no line" (title: Text, seed: u64) {
   before = any_letter(seed)
   var app = App(before)
-  _ = frame_after(edit app, title_keys(paste(title.replace("\x1b", ""))) + "\r")
+  _ = frame_after(edit app, enter_setup(title: paste(title.replace(escape, ""))))
   after = app.editor.letter
   expect app.dialog is :closed
     and after.pages == before.pages
@@ -645,8 +636,9 @@ test "any title is accepted, and moves no line" (title: Text, seed: u64) {
 
 test "a page that's wider than the screen scrolls to the caret" {
   huge = "{1 << 56}"
-  expect screen_of(page_keys(huge, huge) + "a".repeat(100) + "z").contains("⠁⠁⠁⠁⠵")
-  expect screen_of(page_keys(huge, huge) + number_keys("1") + "az{style_key}h").contains("⠁⠵")
+  expect screen_of(enter_setup(huge, huge) + "a".repeat(100) + "z").contains("⠁⠁⠁⠁⠵")
+  expect screen_of(enter_setup(huge, huge) + enter_setup(first_number: "1") + "az{open_styles}h")
+    .contains("⠁⠵")
 }
 
 test "the cells of very wide numbered pages are still counted" {
@@ -666,30 +658,30 @@ const some_keys: List<Text> = [
   "w",
   "e",
   "\t",
-  "\x7f",
-  "\x1b[3~",
-  "\x1b[A",
+  backspace,
+  delete,
+  up,
   down,
-  "\x1b[C",
+  right,
   left,
-  "\x1b[H",
-  "\x1b[F",
-  "\x1b[5~",
-  "\x1b[6~",
-  "\x02",
-  "\x06",
-  "\x0e",
-  "\x10",
-  "\x19",
-  "\x1a",
-  "\x10\x152\r",
-  "\x10\t\t98\r",
-  "\x10\t\t\x151\tThe 日\r",
-  "\x14",
-  "\x14h",
-  "\x14l",
-  "\x14a",
-  "\x14n",
+  home,
+  end,
+  page_up,
+  page_down,
+  mark_boundary,
+  open_contractions,
+  next_missing,
+  open_page_dialog,
+  redo,
+  undo,
+  enter_setup(cells: "2"),
+  "{open_page_dialog}\t\t98\r",
+  fill_page_dialog(first_number: "1") + "\tThe 日\r",
+  open_styles,
+  "{open_styles}h",
+  "{open_styles}l",
+  "{open_styles}a",
+  "{open_styles}n",
 ]
 
 type Extent = Int where 0 <= it <= 100
