@@ -1,5 +1,5 @@
 import ./page_setup { PageSetup }
-import ./samples { english_table, letter_of, lines_of, styled, titled }
+import ./samples { english_table, letter_of, lines_of, saved_pages, styled, titled }
 import ./table_file
 
 test "lines and pages end where the page size says" {
@@ -10,8 +10,7 @@ test "lines and pages end where the page size says" {
 
 // The saved lines of each page, with · for a blank cell.
 fn saved(letter: Letter) -> List<List<Text>> {
-  file = brf(letter).utf8_lossy().replace(" ", "·")
-  file.trim_suffix("\x0c").split('\x0c').map(page => page.lines().map(line => Text(line)))
+  saved_pages(letter).map(page => page.map(line => line.replace(" ", "·")))
 }
 
 test "indents are saved and counted, and the blanks after a heading aren't" {
@@ -163,10 +162,9 @@ test "the file fits the page, and has the cells and pages that were counted" (
   var letter =
     letter_of(keys.map(key => ["a", "B", "7", " ", "\n", "day", "é", "."][key % 8]).join(""))
   letter.set_up_pages(PageSetup { cells, lines: lines - 1 })
-  text = brf(letter).utf8_lossy()
-  pages = text.trim_suffix("\x0c").split('\x0c').map(page => page.lines())
+  pages = saved_pages(letter)
   expect pages.size == letter.page_count()
   expect pages.all(page => page.size < lines and page.all(line => line.size <= cells))
   expect pages[..pages.size - 1].all(page => page.size == lines - 1)
-  expect text.bytes.count(byte => byte >= ' ') == letter.cell_count()
+  expect brf(letter).count(byte => byte >= ' ') == letter.cell_count()
 }

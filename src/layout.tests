@@ -4,7 +4,7 @@ import ./letter { Letter }
 import ./link
 import ./page_setup { PageSetup }
 import ./print
-import ./samples { any_letter }
+import ./samples { any_letter, saved_pages }
 import ./styles { Style }
 
 // Goes word by word. Each character of the print is one cell, and is its own BRF byte.
@@ -130,8 +130,7 @@ test "a sheet is only blank if it's the first, or she marked it, or text follows
     var letter = any_letter(seed +% u64(more))
     letter.set_up_pages(PageSetup { cells: letter.setup.cells, lines: min(letter.setup.lines, 3) })
 
-    sheets =
-      emboss.brf(letter).utf8_lossy().trim_suffix("\x0c").split('\x0c').map(sheet => Text(sheet))
+    sheets = saved_pages(letter)
 
     // Each mark begins a section, and only a section's first sheet may be both blank and its last.
     var starts = List<Int>()
@@ -143,7 +142,7 @@ test "a sheet is only blank if it's the first, or she marked it, or text follows
 
     for at, sheet in sheets {
       is_last = at + 1 == sheets.size or starts.has(at + 1)
-      expect not (sheet.is_blank() and is_last) or starts.has(at)
+      expect not (sheet.all(line => line.is_blank()) and is_last) or starts.has(at)
     }
   }
 }

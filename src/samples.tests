@@ -2,6 +2,7 @@
 import random
 import ./code { Code }
 import ./dots
+import ./emboss
 import ./letter { Letter }
 import ./page_setup { PageSetup }
 import ./print { Item }
@@ -73,4 +74,10 @@ pub fn lines_of(letter: Letter) -> List<Text> {
   letter.paragraphs.flat_map(
     paragraph => paragraph.lines.map(line => " ".repeat(line.indent) + ascii(line.cells))
   )
+}
+
+// The lines of each page of the letter's BRF file, as they're read from its bytes.
+pub fn saved_pages(letter: Letter) -> List<List<Text>> {
+  file = emboss.brf(letter).utf8_lossy()
+  file.trim_suffix("\x0c").split('\x0c').map(page => page.lines().map(line => Text(line)))
 }

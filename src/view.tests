@@ -8,7 +8,9 @@ import ./keyboard {
 import ./letter { Position }
 import ./letter_file
 import ./page_setup { PageSetup }
-import ./samples { any_letter, english_table, letter_of, lines_of, print_of, styled, titled }
+import ./samples {
+  any_letter, english_table, letter_of, lines_of, print_of, saved_pages, styled, titled,
+}
 import ./table_file
 
 fn frame_after(edit app: App, keys: Str, size: (Int, Int) = (80, 24)) -> tui.Frame {
@@ -23,6 +25,16 @@ fn frame_of(keys: Str) -> tui.Frame {
 }
 
 fn screen_of(keys: Str) -> Text { frame_of(keys).text() }
+
+fn letter_after(keys: Str, letter: Letter = letter_of("")) -> Letter {
+  var app = App(letter)
+  _ = frame_after(edit app, keys)
+  app.editor.letter
+}
+
+fn lines_after(keys: Str, letter: Letter = letter_of("")) -> List<Text> {
+  lines_of(letter_after(keys, letter))
+}
 
 test "typing shows the print, its dots and the count of cells" {
   screen = screen_of("The day\r2")
@@ -73,13 +85,12 @@ fn braille_rows(screen: Str) -> List<Text> {
   })
 }
 
-// What the pane should show for a BRF file.
-fn rows_for(file: Str) -> List<Text> {
-  pages = file.trim_suffix("\x0c").split('\x0c').list()
+// What the pane should show for these pages of BRF.
+fn rows_for(pages: [List<Text>]) -> List<Text> {
   var expected = List<Text>()
   for at, page in pages {
     expected.push("Page{at + 1}of{pages.size}│")
-    for line in page.lines() {
+    for line in page {
       cells = line.bytes.map(byte => {
         cell = List.filled_by(64, each => Dots(each)).first_where(each => dots.ascii(each) == byte)
         "{dots.pattern(cell else panic("it's Braille ASCII"))}"
@@ -95,7 +106,7 @@ fn rows_for(file: Str) -> List<Text> {
 test "the screen shows pages that end early" {
   var app = App(styled(["a", "n:", "n:i", "o"]))
   screen = frame_after(edit app, "").text()
-  expect braille_rows(screen) == rows_for("A\r\n\x0c\r\n\x0cI\r\nO\r\n\x0c")
+  expect braille_rows(screen) == rows_for([["A"], [""], ["I", "O"]])
   expect screen.contains("Page 3 of 3, line 2 of 5")
 }
 
@@ -111,7 +122,7 @@ test "in a blank paragraph that's left out, the caret is at the end of the page 
   var marked = App(styled(["one", "two", "", "n:six"], setup))
   screen = frame_after(edit marked, up).text()
   expect screen.contains("Page 1 of 2, line 3 of 3 · 48 cells")
-  expect braille_rows(screen) == rows_for(emboss.brf(marked.editor.letter).utf8_lossy())
+  expect braille_rows(screen) == rows_for(saved_pages(marked.editor.letter))
 }
 
 test "a page's number is drawn and counted, in the indicators' colour" {
@@ -174,19 +185,18 @@ test "the screen shows the lines, page breaks and counts of the saved file" (
   parts = keys.first_items(20).map(key => ["aaaaa", "B", "7", " ", "\n", "day", "é", ". "][key % 8])
   var letter = letter_of(parts.join(""))
   letter.set_up_pages(PageSetup { cells: cells + 13, lines })
-  file = emboss.brf(letter).utf8_lossy()
+  pages = saved_pages(letter)
   var app = App(letter)
   screen = frame_after(edit app, "", (80, if is_tall { 60 } else { 16 })).text()
 
   // The caret is at the end, so a pane that's too short shows the last rows.
-  (shown, expected) = (braille_rows(screen), rows_for(file))
+  (shown, expected) = (braille_rows(screen), rows_for(pages))
   expect shown == expected.last_items(if is_tall { 50 } else { 6 })
 
-  pages = file.trim_suffix("\x0c").split('\x0c').list()
-  last_line = pages[pages.size - 1].lines().size
+  last_line = pages[pages.size - 1].size
   expect screen.contains(
     "Page {pages.size} of {pages.size}, line {last_line} of {lines} · "
-      + "{file.bytes.count(byte => byte >= ' ')} cell"
+      + "{emboss.brf(letter).count(byte => byte >= ' ')} cell"
   )
 }
 
@@ -197,7 +207,7 @@ test "wherever the caret is in a styled letter, the screen shows the saved pages
   // A narrower pane would cut its pages' banners short.
   var letter = any_letter(seed)
   letter.set_up_pages(PageSetup { ..letter.setup, cells: letter.setup.cells + 12 })
-  all = rows_for(emboss.brf(letter).utf8_lossy())
+  all = rows_for(saved_pages(letter))
   var app = App(letter)
   keys = "\t" + up.repeat(ups % 16)
   frame = frame_after(edit app, keys, (80, 16))
@@ -243,27 +253,20 @@ test "a title that isn't written has nothing to report" {
 }
 
 test "a paste goes in as text" {
-  var app = App(letter_of(""))
-  _ = frame_after(edit app, paste("one\rtwo") + "!")
-  expect print_of(app.editor.letter) == "one\ntwo!"
-}
-
-fn print_after(keys: Str) -> Text {
-  var app = App(letter_of(""))
-  _ = frame_after(edit app, keys)
-  print_of(app.editor.letter)
+  expect print_of(letter_after(paste("one\rtwo") + "!")) == "one\ntwo!"
 }
 
 test "a line feed starts a paragraph, and so does CR LF" {
-  expect print_after("one\ntwo\r\ncats") == "one\ntwo\ncats"
+  expect print_of(letter_after("one\ntwo\r\ncats")) == "one\ntwo\ncats"
 }
 
 test "a CR LF that closes a dialog starts no paragraph" {
-  expect print_after("other" + each(open_contractions, open_page_dialog) + "\r\ns") == "others"
+  expect print_of(letter_after("other" + each(open_contractions, open_page_dialog) + "\r\ns"))
+    == "others"
 }
 
 test "Ctrl-H does what Backspace does" {
-  expect print_after("one\ntwo\r\ncats{ctrl_h}") == "one\ntwo\ncat"
+  expect print_of(letter_after("one\ntwo\r\ncats{ctrl_h}")) == "one\ntwo\ncat"
   expect lines_after("aaa aaa{open_page_dialog}{ctrl_h}\r") == ["aaa", "aaa"]
 }
 
@@ -276,7 +279,7 @@ test "any typing gives its print, however the terminal sends Enter and Backspace
     if char is '\x7f' | '\x08' { _ = expected.pop() } else { expected.push_char(char) }
   }
 
-  expect print_after(sent) == expected
+  expect print_of(letter_after(sent)) == expected
 }
 
 test "the cells at the caret are traced to their print or their rule" {
@@ -359,12 +362,6 @@ test "a letter sign before punctuation is counted, colored and explained like an
   expect frame.runs()[2].any(run => run.text == "⠰" and run.style.color == :yellow)
 }
 
-fn lines_after(keys: Str) -> List<Text> {
-  var app = App(letter_of(""))
-  _ = frame_after(edit app, keys)
-  lines_of(app.editor.letter)
-}
-
 test "Ctrl-F lists a word's contractions, and whether each is used" {
   screen = screen_of("other{open_contractions}")
   expect screen.contains("Contractions in “other”")
@@ -414,9 +411,7 @@ test "a ban in one word outlasts a change of apostrophe" {
 fn lines_after_sittings(sittings: [Str]) -> List<Text> {
   var letter = letter_of("")
   for keys in sittings {
-    var app = App(letter)
-    _ = frame_after(edit app, keys)
-    letter = letter_file.decode(letter.braille, letter_file.encode(app.editor.letter))
+    letter = letter_file.decode(letter.braille, letter_file.encode(letter_after(keys, letter)))
   }
 
   lines_of(letter)
@@ -481,30 +476,25 @@ test "a contraction can be allowed again from outside any word" {
   expect lines_after("other{open_contractions}e\r {open_contractions}we") == ["o!r "]
 }
 
-fn lines_at_20_cells(keys: Str) -> List<Text> {
-  var app = App(styled([""]))
-  _ = frame_after(edit app, keys)
-  lines_of(app.editor.letter)
-}
-
 test "Ctrl-T and one key set a style, which lasts through Enter and Backspace" {
+  narrow = styled([""])
   typed = "Club news{open_styles}h\rHello"
-  expect lines_at_20_cells(typed) == ["     ,club news", ",hello"]
-  expect lines_at_20_cells(typed + "{open_styles}a") == ["     ,club news", "  ,hello"]
+  expect lines_after(typed, narrow) == ["     ,club news", ",hello"]
+  expect lines_after(typed + "{open_styles}a", narrow) == ["     ,club news", "  ,hello"]
 
   split = typed + left.repeat(11) + "\r"
-  expect lines_at_20_cells(split) == ["       ,club", "        news", ",hello"]
-  expect lines_at_20_cells(split + backspace) == ["     ,club news", ",hello"]
-  expect lines_at_20_cells("\rClub{open_styles}h{home}{backspace}") == ["       ,club"]
+  expect lines_after(split, narrow) == ["       ,club", "        news", ",hello"]
+  expect lines_after(split + backspace, narrow) == ["     ,club news", ",hello"]
+  expect lines_after("\rClub{open_styles}h{home}{backspace}", narrow) == ["       ,club"]
 }
 
 test "each key of the styles' dialog acts once and closes it, and can be undone" {
-  word = "a".repeat(12)
+  (narrow, word) = (styled([""]), "a".repeat(12))
   (key, first, second) = each(("p", 0, 0), ("b", 2, 0), ("l", 0, 2), ("h", 4, 4), ("a", 2, 0))
   keys = "{word} {word}{open_styles}{key}"
-  expect lines_at_20_cells(keys) == [" ".repeat(first) + word, " ".repeat(second) + word]
+  expect lines_after(keys, narrow) == [" ".repeat(first) + word, " ".repeat(second) + word]
   expect not screen_of(keys).contains("Style of")
-  expect lines_at_20_cells(keys + "{open_styles}h{open_styles}p" + undo)
+  expect lines_after(keys + "{open_styles}h{open_styles}p" + undo, narrow)
     == ["    {word}", "    {word}"]
 }
 
@@ -585,8 +575,7 @@ test "so is any number with 1 line to a page" {
 
 // The saved pages' top lines, with · for a blank cell.
 fn top_lines(app: App) -> List<Text> {
-  file = emboss.brf(app.editor.letter).utf8_lossy().replace(" ", "·")
-  file.trim_suffix("\x0c").split('\x0c').map(page => Text(page.lines()[0]))
+  saved_pages(app.editor.letter).map(page => page[0].replace(" ", "·"))
 }
 
 test "a title is put into braille as a paragraph is, without the spaces at its ends" {
