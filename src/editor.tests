@@ -80,7 +80,7 @@ test "page up and down go by pages of braille" {
   expect editor.caret == editor.letter.end()
 }
 
-test "they go to the adjacent page's same line, or its nearest" {
+test "Page Up and Page Down go to the adjacent page's same line, or its nearest" {
   var editor = Editor(styled(["one", "two", "six", "h:Club news", "", "ten", "n:aa", "n:a", "a"]))
   if each(false, true) {
     editor.set_up_pages(PageSetup { cells: 20, lines: 6, first_number: 1 })
@@ -99,14 +99,14 @@ test "they go to the adjacent page's same line, or its nearest" {
   expect editor.caret == Position { paragraph: 3 }
 }
 
-test "they stay on a line that ends inside a word, when the caret's column is past its end" {
+test "Page Up stays on a line that ends inside a word, when the caret's column is past its end" {
   word = "a".repeat(20)
   var editor = Editor(styled(["h:{word}", "n:{word}"]))
   editor.move(:page_up, 10)
   expect editor.spot().line == 0 and editor.caret == Position { at: 12 }
 }
 
-test "from anywhere, in either pane, they reach the adjacent page's nearest line" (
+test "anywhere in either pane, Page Up and Page Down reach the adjacent page's nearest line" (
   seed: u64,
   steps_back: u8,
   is_in_braille: Bool,

@@ -48,7 +48,7 @@ test "blank paragraphs at the end, or before a mark, make no sheet of their own"
   expect saved(marked) == [first, ["··················#B", "SIX"]] and marked.cell_count() == 48
 }
 
-test "other blank lines are saved" {
+test "blank lines are saved if they fit their page, are marked or have text after them" {
   setup = PageSetup { cells: 20, lines: 2 }
   expect saved(styled(["one", "", "", "n:six"], setup)) == [[`"O`, ""], ["SIX"]]
   expect saved(styled(["one", "two", "", "six"], setup)) == [[`"O`, "TWO"], ["", "SIX"]]
@@ -138,7 +138,7 @@ test "there are no pages if the title would touch any page's number" {
   expect brf(titled(title + " aaa aaa")) fails numbering.Problem.long_title(9, 8)
 }
 
-test "nor if the title has a character that the table lacks" {
+test "there are no pages if the title has a character that the table lacks" {
   expect brf(titled(each("5€", "a\ttab", "two\nlines"))) fails MissingCharacters {}
 }
 

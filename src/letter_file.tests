@@ -17,13 +17,13 @@ const laid_out = `{"cells_per_line":10,"lines_per_page":3,"forbidden_everywhere"
   + `"formats":[{"style":"heading","is_marked":false},{"style":"body","is_marked":true}],`
   + `"first_page_number":7}`
 
-test "so is one with styles, a new page and numbers" {
+test "a letter with styles, a new page and numbers is read, and written as it was" {
   letter = decode(Frozen.of(english), laid_out)
   expect lines_of(letter) == ["    a", "  i"] and letter.page_count() == 2
   expect encode(letter) == laid_out
 }
 
-test "so is one with a running title, whether or not it has numbers" {
+test "a letter with a running title is read, and written as it was, with or without numbers" {
   contents = each(sample, laid_out).trim_suffix("}") + `,"running_title":"Club news"}`
   letter = decode(Frozen.of(english), contents)
   expect letter.setup.title == "Club news" and encode(letter) == contents
@@ -87,7 +87,7 @@ test "any letter reads back the same" (
     and read.forbidden == forbidden
 }
 
-test "anything else is refused" {
+test "a file that isn't a letter of this version is refused" {
   too_narrow = sample.replace(":8", ":1")
   from_a_later_version = sample.replace(`"lines_per_page"`, `"margin":2,"lines_per_page"`)
   contents: Str = each("", "Dear Ann", `{}`, too_narrow, from_a_later_version)

@@ -48,7 +48,7 @@ fn refusal(command: Str = arguments) -> Text {
   outcome.stderr
 }
 
-test "it translates by the table that it's given" with scenarios {
+test "the program translates by the table that it's given" with scenarios {
   with_machine(() => {
     write_file("t", english_table + "contraction zebra 1356-12 word\n")
     app = start()
@@ -65,7 +65,7 @@ test "a table that can't be used is reported" with scenarios {
   })
 }
 
-test "it says so if there's no terminal" with scenarios {
+test "the program says so if there's no terminal" with scenarios {
   with_machine(() => expect refusal().contains("can't use the terminal"))
 }
 

@@ -10,7 +10,7 @@ test "a number is the number sign and its digits, if they fit" {
   expect shown(english, 100, 3) fails :too_wide(100)
 }
 
-test "the sign and the digits are the table's own, however long" {
+test "a page's number has the table's own sign and digits, however long" {
   braille = table_file.parse(
     english_table
       .replace("3456\nindicator", "4-3456\nindicator")

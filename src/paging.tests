@@ -20,11 +20,11 @@ test "a heading goes to the page that has the start of its text" {
   expect shown(["a", "h:aaaaaaaa iiiiiiii", "o"], 3) == "a|aaaaaaaa/iiiiiiii/o"
 }
 
-test "it stays if no page could hold both" {
+test "a heading stays where it is if no page could hold it with the start of its text" {
   expect shown(["one", "h:Club news", "", "ten"], 2) == `"o/,club news|/t5`
 }
 
-test "only the first line of its text has to fit" {
+test "only the first line of a heading's text has to fit on its page" {
   word = "o".repeat(20)
   expect shown(["a", "h:i", "{word} o"], 3) == "a/i/{word}|o"
 }
@@ -47,7 +47,7 @@ test "a paragraph of spaces is blank in any style, and a blank heading keeps not
   expect shown(["a", blank, "o"], 2) == "a/|o"
 }
 
-test "a character that the table lacks is text" {
+test "a character that the table lacks counts as a heading's text" {
   expect shown(["a", "h:i", "☃", "o"], 3) == "a/i/|o"
 }
 

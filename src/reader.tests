@@ -1,5 +1,5 @@
-// Checks translations against a reader who has only the cells and the table, and who shares no code
-// with the translator.
+// Reads contracted braille back into print, by any table, and checks that it can't be misread. The
+// reader has only the cells and the table, and shares no code with the translator.
 import random
 import unicode
 import ./dots

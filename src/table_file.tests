@@ -78,6 +78,6 @@ test "every indicator is needed, and the continuation sign is one cell" {
   expect mistake_in(base.replace("continuation 5", "continuation 5-5")).contains("one cell")
 }
 
-test "no entry makes it panic" (keyword: Kind?, name: Text, rest: Text) {
+test "no entry makes reading a table panic" (keyword: Kind?, name: Text, rest: Text) {
   _ = mistake_in(base + "{keyword?.name else "contraction"} {name} 2 {rest}")
 }

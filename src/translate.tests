@@ -163,12 +163,12 @@ test "a word that begins with a joined contraction keeps its own" {
   expect with_joined("I c't come") == ",i ;c't come" and with_joined("can/can you'd") == "c_/c y'd"
 }
 
-test "if it can't have its own, it's spelled out" {
+test "a word that begins with a joined contraction is spelled out if it can't have its own" {
   expect with_joined("I can't come", [each("can't", "can’t")]) == ",i can't come"
   expect with_joined("can|'t CAN'T") == "can't ,,can',t"
 }
 
-test "the same goes for a word that begins with a contraction for its start" {
+test "a word whose start could be contracted keeps its own contraction, or has neither" {
   expect also_allowed("start", ["friend"], "friends frs friendly") == "frs ;frs frly"
   expect also_allowed("start", ["friend"], "friends", ["friends"]) == "fri5ds"
   expect also_allowed("start", ["friend"], "friend|s") == "fri5ds"
@@ -199,7 +199,7 @@ test "a contraction can be forbidden in one word, and allowed again" {
   expect ascii(paragraph(english, items, [])) == `c"o 3e`
 }
 
-test "a word's choice covers letters that are typed into it later" {
+test "a ban in one word covers letters that are typed into it later" {
   var items = marked("s")
   bans.forbid(english, edit items, "ing")
   expect ascii(paragraph(english, items + marked("ing sing"), [])) == "s9g s+"

@@ -236,7 +236,7 @@ test "missing characters are reported" {
   expect screen_of("a{next_missing}").contains("Every character is in the table.")
 }
 
-test "so are a title's, and Ctrl-N says where they are once the text has none" {
+test "a title's missing characters are reported, and Ctrl-N says so once the text has none" {
   var app = App(titled("5€ ☃", ["€", "two", "six"]))
   expect frame_after(edit app, "").text().contains("table: € (U+20AC) ×2, ☃ (U+2603) ×1")
   expect frame_after(edit app, next_missing).text().contains("€ (U+20AC) isn't in the table")
@@ -498,7 +498,7 @@ test "each key of the styles' dialog acts once and closes it, and can be undone"
     == ["    {word}", "    {word}"]
 }
 
-test "n sets or clears the mark, and a style leaves it alone" {
+test "Ctrl-T and n set or clear the mark for a new page, and a style leaves it alone" {
   expect screen_of("a\ri{open_styles}n{open_styles}b")
     .contains("Page 2 of 2, line 1 of 25 · 4 cells")
   expect screen_of("a\ri{open_styles}b{open_styles}n{open_styles}n")
@@ -527,7 +527,7 @@ test "the caret moves by the rows that are drawn beside the tags" {
   expect frame_after(edit app, up).cursor == (15, 1)
 }
 
-test "other keys do nothing in the styles' dialog, and Esc cancels it" {
+test "keys that the styles' dialog doesn't list do nothing, and Esc cancels it" {
   keys = "a" + open_styles + each("x", "\r", backspace, undo, paste("hb"))
   expect screen_of(keys).contains("p  plain (as it is now)") and lines_after(keys) == ["a"]
   expect not screen_of(keys + escape).contains("Style of") and lines_after(keys + escape) == ["a"]
@@ -545,14 +545,14 @@ test "a page size that can't be is refused" {
   expect screen.contains("at least 2 cells") and screen.contains("line 1 of 25")
 }
 
-test "the first page number is set in the same dialog, as one undo step" {
+test "the first page number is set in the page's dialog, as one undo step" {
   var app = App(styled(["one", "two", "h:Club news", "", "ten"]))
   numbered = frame_after(edit app, "{up}{up}" + enter_setup(first_number: "9")).text()
   expect numbered.contains("Page 2 of 2, line 2 of 5 · 62 cells")
   expect frame_after(edit app, undo).text().contains("Page 1 of 1, line 3 of 5 · 22 cells")
 }
 
-test "the number is kept when the size changes, until it's cleared" {
+test "the first page number is kept when the size changes, until it's cleared" {
   keys = enter_setup(first_number: each("1", " 9999 ")) + enter_setup("10", "2")
   expect screen_of(keys).contains("line 2 of 2 · 10 cells")
   expect screen_of(keys + enter_setup(first_number: each("", " ")))
@@ -565,7 +565,7 @@ test "a first number that can't be is refused" {
   expect screen.contains("has to be 1 to 9999, or empty.") and screen.contains("line 1 of 25")
 }
 
-test "so is any number with 1 line to a page" {
+test "a first page number is refused with 1 line to a page" {
   keys = each(
     enter_setup("40", "1") + enter_setup(first_number: "1"),
     enter_setup(first_number: "1") + enter_setup("40", "1"),

@@ -1,5 +1,6 @@
-// Checks translations against a reader and a transcriber that are written from the rules of
-// braille, and share no code with the translator.
+// Tries made-up print on the sample table alone: its indicators have to read as English Braille's
+// do, its words have to be as short as they can be, and no character may be skipped. These checks
+// share no code with the translator, or with reader.tests and model.tests, which take any table.
 import ./code { Place }
 import ./samples { ascii, english, marked }
 import ./translate
