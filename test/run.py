@@ -1,6 +1,10 @@
 #!/usr/bin/env python3
-"""Types into the built program, $PROGRAM, on a pseudo-terminal, and checks the pages it saves."""
+"""Types into the built program, $PROGRAM, on a pseudo-terminal, and checks the pages it saves.
+
+Each test_ function is a case that stands alone, with files of its own.
+"""
 import fcntl
+import functools
 import os
 import pty
 import select
@@ -10,8 +14,24 @@ import termios
 import time
 from pathlib import Path
 
-examples = Path(__file__).resolve().parent.parent / "examples"
+EXAMPLES = Path(__file__).resolve().parent.parent / "examples"
+NEWSLETTER = (EXAMPLES / "newsletter.txt").read_text(encoding="utf-8")
+
 SAVE_PAGES, QUIT = b"\x13", b"\x11"
+BOUNDARY, FORBID_HERE = b"\x02", b"\x06w\r"
+PAGE_DIALOG, CLEAR_FIELD = b"\x10", b"\x15"
+HEADING, ALL_BODY = b"\x14h", b"\x14a"
+HOME, END, CTRL_HOME = b"\x1b[H", b"\x1b[F", b"\x1b[1;5H"
+BACKSPACE, DELETE = b"\x7f", b"\x1b[3~"
+
+
+def paste(text):
+    return b"\x1b[200~" + text + b"\x1b[201~"
+
+
+def numbering(first, title=b""):
+    """The keys that give a new letter its first page number and its running title."""
+    return PAGE_DIALOG + b"\t\t%d\t%s\r" % (first, title)
 
 
 def run(name, text, keys, meanwhile=lambda: None, exit_code=0):
@@ -19,7 +39,7 @@ def run(name, text, keys, meanwhile=lambda: None, exit_code=0):
     Path(f"{name}.txt").write_text(text, encoding="utf-8")
     keyboard, terminal = pty.openpty()
     fcntl.ioctl(terminal, termios.TIOCSWINSZ, struct.pack("4H", 24, 80, 0, 0))
-    arguments = [f"{name}.json", "--table", examples / "english.table"]
+    arguments = [f"{name}.json", "--table", EXAMPLES / "english.table"]
     arguments += ["--from", f"{name}.txt", "--pages", f"{name}.brf"]
     started = time.monotonic()
     program = subprocess.Popen([os.environ["PROGRAM"], *arguments], stdin=terminal, stdout=terminal)
@@ -48,7 +68,8 @@ def run(name, text, keys, meanwhile=lambda: None, exit_code=0):
     finally:
         program.kill()
 
-    print(f"{name}: opened in {opened - started:.2f}s, finished in {time.monotonic() - opened:.2f}s")
+    finished = time.monotonic()
+    print(f"{name}: opened in {opened - started:.2f}s, finished in {finished - opened:.2f}s")
 
 
 def prepare(name, text, keys, short_pages=0):
@@ -67,85 +88,138 @@ def words(pages):
     return [word for page in pages for line in page for word in line.split()]
 
 
-newsletter = (examples / "newsletter.txt").read_text(encoding="utf-8")
-pages = prepare("short", newsletter, b"\rP.S. mis\x02hap")
-assert pages[0][2] == ",DE> ,MIRIAM1" and pages[0][-1] == ",P4,S4 MISHAP", pages
-once = words(pages)[:-2]
-
-# A megabyte, which is over a thousand pages.
-assert words(prepare("book", newsletter * 2500, b" the end")) == once * 2500 + ["!", "5D"]
-
-# The same as body, with numbers that go on past 9999.
-pages = prepare("numbered", newsletter * 2500, b"\x14a\x10\t\t9999\r the end")
-assert words(page[1:] for page in pages) == once * 2500 + ["!", "5D"]
-assert pages[0][1].startswith("  ,,G>D5")
-for number, page in enumerate(pages, 9999):
-    assert page[0] == ("#" + "".join("JABCDEFGHI"[int(digit)] for digit in str(number))).rjust(40)
-
-# A running title changes nothing but the start of each top line, even where it only just fits.
-title = b"Club news Club news aaaaaaaaaaa"
-titled = prepare("titled", newsletter * 2500, b"\x14a\x10\t\t9999\t%s\r the end" % title)
-start = ",CLUB NEWS " * 2 + "A" * 11
-assert titled == [[start + page[0][len(start) :], *page[1:]] for page in pages]
-
-# A whole book that's pasted into the title by mistake stops the pages, and the letter is kept.
-paste = b"\x1b[200~" + newsletter.encode() * 500 + b"\x1b[201~"
-run("pasted", "hi", b"\x10\t\t1\t" + paste + b"\rgh")
-assert not Path("pasted.brf").exists() and '"high"' in Path("pasted.json").read_text()
-
-# Each heading looks ahead for its text, which mustn't mean going through all the others again.
-# Here, pasting splits one heading into very many, of which the last 24 go with the text.
-paste = b"\x1b[200~" + b"a\r" * 100_000 + b"\x1b[201~"
-pages = prepare("headings", "aa", b"\x14h\x1b[H" + paste + b"\x1b[F\ri", short_pages=1)
-assert pages[-1][-2:] == [" " * 19 + "AA", "I"] and len(words(pages)) == 100_002
-
-# A page that ends among blank lines looks ahead for a mark, which mustn't mean going through the
-# rest of them again. They're left out once no text follows.
-blanks = "a" + "\n" * 100_000 + "i"
-assert len(prepare("blanks", blanks, b"")) == 4001
-assert prepare("spare", blanks, b"\x7f") == [["A"] + [""] * 24]
-
-# Each key translates its whole paragraph again, so one huge paragraph is the slowest case.
-flat = newsletter.replace("\n", " ")
-assert words(prepare("paragraph", flat * 250, b" the end")) == once * 250 + ["!", "5D"]
-
-divided = words(prepare("word", "the" * 30000, b"the"))
-assert "".join(divided).replace('"', "") == "!" * 30001
-
-# A ban is passed on through a very long word.
-paste = b"\x1b[200~" + b"the" * 30000 + b"\x1b[201~"
-divided = words(prepare("banned", "thethe", b"\x06w\r" + paste + b"\x1b[1;5H" + b"\x1b[3~" * 6))
-assert "".join(divided).replace('"', "") == "?E" * 30000
-
-# Each mark is checked against the contractions, which mustn't mean going through its word again.
-divided = words(prepare("marks", ",;" * 50000 + "s,t" * 10000, b"s,t"))
-assert "".join(divided).replace('"', "") == "12" * 50000 + "S;1T" * 10001
-
-# Pages that are too wide to make aren't saved, and the letter still is.
-run("wide", "hi", b"\x10\x15%d\r\x14h" % (1 << 56) + SAVE_PAGES + b"gh")
-assert not Path("wide.brf").exists() and '"high"' in Path("wide.json").read_text()
-
-# Neither a pipe nor a huge file holds the editor up, and both are left as they were.
-os.mkfifo("pipe.brf")
-run("pipe", "hi", b"")
-assert Path("pipe.brf").is_fifo()
-
-with open("huge.brf", "wb") as huge:
-    huge.truncate(1 << 33)
-run("huge", "hi", b"")
-assert Path("huge.brf").stat().st_size == 1 << 33
-Path("huge.brf").unlink()
+def undivided(pages):
+    """The cells of one long word, without its continuation signs."""
+    return "".join(words(pages)).replace('"', "")
 
 
-def replace_with_pipe():
-    letter, deadline = Path("piped.json"), time.monotonic() + 50
-    while not letter.exists():
-        assert time.monotonic() < deadline, "the letter wasn't saved"
-        time.sleep(0.1)
-    os.mkfifo("new_pipe")
-    os.replace("new_pipe", letter)
+@functools.cache
+def newsletter_words():
+    return tuple(words(prepare("newsletter", NEWSLETTER, b"")))
 
 
-# Nor does a pipe that takes the place of the letter's file after its last save.
-run("piped", "hi", b"", replace_with_pipe, exit_code=1)
-assert Path("piped.json").is_fifo()
+def book_words(copies):
+    """The words of that many newsletters, and then of "the end"."""
+    return [*newsletter_words() * copies, "!", "5D"]
+
+
+def numbered_book(name, title=b""):
+    return prepare(name, NEWSLETTER * 2500, ALL_BODY + numbering(9999, title) + b" the end")
+
+
+def assert_only_the_letter_is_saved(name, text):
+    assert not Path(f"{name}.brf").exists() and f'"{text}"' in Path(f"{name}.json").read_text()
+
+
+def test_short_letter():
+    pages = prepare("short", NEWSLETTER, b"\rP.S. mis" + BOUNDARY + b"hap")
+    assert pages[0][2] == ",DE> ,MIRIAM1" and pages[0][-1] == ",P4,S4 MISHAP", pages
+    assert tuple(words(pages)[:-2]) == newsletter_words()
+
+
+def test_book():
+    """A megabyte is over a thousand pages."""
+    assert words(prepare("book", NEWSLETTER * 2500, b" the end")) == book_words(2500)
+
+
+def test_numbers_go_on_past_9999():
+    pages = numbered_book("numbered")
+    assert words(page[1:] for page in pages) == book_words(2500)
+    assert pages[0][1].startswith("  ,,G>D5")
+    for number, page in enumerate(pages, 9999):
+        digits = "".join("JABCDEFGHI"[int(digit)] for digit in str(number))
+        assert page[0] == f"#{digits}".rjust(40)
+
+
+def test_title_that_only_just_fits():
+    """A running title changes nothing but the start of each top line."""
+    untitled = numbered_book("untitled")
+    titled = numbered_book("titled", b"Club news Club news aaaaaaaaaaa")
+    start = ",CLUB NEWS " * 2 + "A" * 11
+    assert titled == [[start + page[0][len(start) :], *page[1:]] for page in untitled]
+
+
+def test_book_pasted_into_the_title():
+    run("pasted", "hi", numbering(1, paste(NEWSLETTER.encode() * 500)) + b"gh")
+    assert_only_the_letter_is_saved("pasted", "high")
+
+
+def test_very_many_headings():
+    """Each looks ahead for its text, which mustn't mean going through all the others again."""
+    # Pasting splits one heading into very many, of which the last 24 go with the text.
+    keys = HEADING + HOME + paste(b"a\r" * 100_000) + END + b"\ri"
+    pages = prepare("headings", "aa", keys, short_pages=1)
+    assert pages[-1][-2:] == [" " * 19 + "AA", "I"] and len(words(pages)) == 100_002
+
+
+def test_very_many_blank_lines():
+    """Looking ahead for a mark mustn't mean going through the rest of them for each page."""
+    text = "a" + "\n" * 100_000 + "i"
+    assert len(prepare("blanks", text, b"")) == 4001
+
+    # They're left out once no text follows.
+    assert prepare("spare", text, BACKSPACE) == [["A"] + [""] * 24]
+
+
+def test_huge_paragraph():
+    """Each key translates its whole paragraph again, so this is the slowest case."""
+    text = NEWSLETTER.replace("\n", " ") * 250
+    assert words(prepare("paragraph", text, b" the end")) == book_words(250)
+
+
+def test_very_long_word():
+    assert undivided(prepare("word", "the" * 30000, b"the")) == "!" * 30001
+
+
+def test_ban_passed_on_through_a_very_long_word():
+    keys = FORBID_HERE + paste(b"the" * 30000) + CTRL_HOME + DELETE * 6
+    assert undivided(prepare("banned", "thethe", keys)) == "?E" * 30000
+
+
+def test_very_long_word_of_punctuation():
+    """Checking each mark against the contractions mustn't mean going through its word again."""
+    pages = prepare("marks", ",;" * 50000 + "s,t" * 10000, b"s,t")
+    assert undivided(pages) == "12" * 50000 + "S;1T" * 10001
+
+
+def test_pages_too_wide_to_make():
+    width = PAGE_DIALOG + CLEAR_FIELD + b"%d\r" % (1 << 56)
+    run("wide", "hi", width + HEADING + SAVE_PAGES + b"gh")
+    assert_only_the_letter_is_saved("wide", "high")
+
+
+def test_pipe_named_for_the_pages():
+    """It doesn't hold the editor up, and is left as it was."""
+    os.mkfifo("pipe.brf")
+    run("pipe", "hi", b"")
+    assert Path("pipe.brf").is_fifo()
+
+
+def test_huge_file_named_for_the_pages():
+    """It doesn't hold the editor up, and is left as it was."""
+    with open("huge.brf", "wb") as huge:
+        huge.truncate(1 << 33)
+    run("huge", "hi", b"")
+    assert Path("huge.brf").stat().st_size == 1 << 33
+    Path("huge.brf").unlink()
+
+
+def test_pipe_in_place_of_the_letter():
+    """A pipe that replaces the letter's file after its last save doesn't hold the editor up."""
+    letter = Path("piped.json")
+
+    def replace_with_pipe():
+        deadline = time.monotonic() + 50
+        while not letter.exists():
+            assert time.monotonic() < deadline, "the letter wasn't saved"
+            time.sleep(0.1)
+        os.mkfifo("new_pipe")
+        os.replace("new_pipe", letter)
+
+    run("piped", "hi", b"", replace_with_pipe, exit_code=1)
+    assert letter.is_fifo()
+
+
+if __name__ == "__main__":
+    for test in [value for name, value in globals().items() if name.startswith("test_")]:
+        test()
