@@ -33,7 +33,7 @@ These are the ones that neither SPEC.md nor README.md gives.
 - Lines end only at spaces, and not at hyphens, unless a word has to be divided. Spaces at a paragraph's start are dropped if they leave no room for its first word.
 - The count of cells includes the blank ones within and before lines, and a page's number counts as a full line, with or without a running title. A missing character counts as one until it's replaced.
 - A page has at least 2 cells and 1 line, or 2 lines if it's numbered.
-- A paragraph is blank if its print raises no dot and has no missing character, so a plain one of spaces, or of no-break spaces that the table has, doesn't count as a heading's text. It's empty only if it holds nothing at all, not even a space or a boundary.
+- A plain paragraph of spaces, or of no-break spaces that the table has, is blank, and doesn't count as a heading's text. A paragraph is empty only if it holds nothing at all, not even a space or a boundary.
 - A letter always has a first page, even if all of it is blank.
 - Blank paragraphs that end up left out of the pages still count among the lines that go with a heading.
 - A page's number that can't be written is drawn as a red ?. Only a `digit` entry counts as a digit for it.
